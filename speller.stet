@@ -1,0 +1,1 @@
+// Checks words against the stems and rules that a language academy publishes.
