@@ -1,0 +1,22 @@
+fn complaint(source: [u8]) -> Text {
+  _ = read_rulebook(source) catch e { return "{e}" }
+  "none"
+}
+
+test "comments, blank lines, CR LF and a byte order mark are passed over" {
+  book = read_rulebook("\u{feff}# Nouns\r\n\r\nclass noun\r\n\tstems noun  mor lun # hus\r\n")
+  expect book.stems.map(stem => stem.text) == ["mor", "lun"]
+}
+
+test "accents are composed" {
+  expect read_rulebook("class noun\nstems noun sko\u{308}l").stems[0].text == "sköl"
+}
+
+test "a bad class or stem is reported with its line" {
+  expect complaint("\nstem noun mor") == "line 2: no rule begins with `stem`"
+  expect complaint("class") == "line 1: expected the name of a class"
+  expect complaint("class noun\nbound noun") == "line 2: there's already a class `noun`"
+  expect complaint("stems noun mor") == "line 1: there's no class `noun`"
+  expect complaint("class noun\nstems noun") == "line 2: expected `stems CLASS STEM...`"
+  expect complaint(['\n', 0xff]) == "line 2: this isn't UTF-8"
+}
