@@ -1,0 +1,17 @@
+fn piece(kind: Kind, text: Str, drops: Str = "") -> Piece { Piece { kind, name: "", text, drops } }
+
+fn spelled(pieces: [Piece]) -> Text? { Construction { pieces, word_class: "" }.spell() }
+
+test "affixes drop letters from their neighbors" {
+  expect spelled([piece(:stem, "lampa"), piece(:suffix, "or", "a"), piece(:suffix, "na")])
+    == "lamporna"
+  expect spelled([piece(:prefix, "ur", "ä"), piece(:stem, "ära"), piece(:suffix, "", "a")]) == "urr"
+  expect spelled([piece(:stem, "rosa"), piece(:link, "e", "a"), piece(:stem, "dal")]) == "rosedal"
+}
+
+test "letters that aren't there can't be dropped, and none is dropped twice" {
+  expect spelled([piece(:stem, "mor"), piece(:suffix, "or", "a")]) is none
+  expect spelled([piece(:prefix, "u", "a"), piece(:stem, "mor")]) is none
+  expect spelled([piece(:prefix, "u", "ab"), piece(:stem, "abc"), piece(:suffix, "e", "bc")])
+    is none
+}
