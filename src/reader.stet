@@ -1,7 +1,8 @@
 // Reads a rulebook's text. README.md describes the format.
 
 import unicode
-import ./rulebook { Class, ClassId, Rulebook, Stem }
+import ./pattern { Pattern }
+import ./rulebook { Affix, AffixId, Class, ClassId, Form, FormId, Rulebook, Stem }
 
 // The first thing that's wrong with a rulebook. Lines count from 1.
 pub data BadRule { line: Size, message: Text }
@@ -20,20 +21,34 @@ pub fn read_rulebook(source: [u8]) -> Rulebook fails BadRule {
     reader.read_rule(unicode.words(composed))
   }
 
+  reader.end_forms()
   take reader.book
 }
 
-type Reader { book: Rulebook = Rulebook {}, line: Size = 0, class_ids: Map<Text, ClassId> = Map() }
+type Reader {
+  book: Rulebook = Rulebook {},
+  line: Size = 0,
+  class_ids: Map<Text, ClassId> = Map(),
+  affix_ids: Map<Text, AffixId> = Map(),
+  heading: Heading? = none,
+}
+
+// The line that the `form` lines below it belong to.
+type Heading { affix: AffixId, line: Size, has_forms: Bool = false }
 
 fn Reader.bad(self, take message: Text) -> BadRule { BadRule { line: @line, message } }
 
 fn Reader.read_rule(edit self, words: [Str]) {
   keyword = words.first() else return
   rest = words[1..]
+  if keyword == "form" { return @add_form(rest) }
+
+  @end_forms()
   match keyword {
     "class" => @add_classes(rest, stands_alone: true)
     "bound" => @add_classes(rest, stands_alone: false)
     "stems" => @add_stems(rest)
+    "suffix" => @add_affix(rest)
     else => fail @bad("no rule begins with `{keyword}`")
   }
 }
@@ -55,4 +70,44 @@ fn Reader.add_stems(edit self, words: [Str]) {
   [class_name, _, ..] = words else fail @bad("expected `stems CLASS STEM...`")
   class = @class_named(class_name)
   for text in words[1..] { @book.stems.push(Stem { text, class }) }
+}
+
+fn Reader.add_affix(edit self, words: [Str]) {
+  [name, takes, "->", gives] = words else fail @bad("expected `suffix NAME CLASS -> CLASS`")
+  if @affix_ids.has(name) { fail @bad("there's already an affix `{name}`") }
+
+  @book.affixes.push(Affix { name, takes: @class_named(takes), gives: @class_named(gives) })
+  affix = AffixId.at(@book.affixes, @book.affixes.size - 1)
+  @affix_ids[name] = affix
+  @heading = Heading { affix, line: @line }
+}
+
+fn Reader.add_form(edit self, words: [Str]) {
+  heading = @heading else fail @bad("a form has to follow its affix")
+  var form = Form { affix: heading.affix }, seen = List<Str>()
+  for pair in words.chunks(2) {
+    [key, value] = pair else fail @bad("expected something after `{pair[0]}`")
+    if seen.has(key) { fail @bad("`{key}` is given twice") }
+    seen.push(key)
+    match key {
+      "add" => form.adds = value
+      "drop" => form.drops = value
+      "after" => form.after = @pattern(value)
+      else => fail @bad("a form of this affix can't have `{key}`")
+    }
+  }
+
+  @book.forms.push(form)
+  @book.affixes[heading.affix].forms.push(FormId.at(@book.forms, @book.forms.size - 1))
+  @heading = Heading { ..heading, has_forms: true }
+}
+
+fn Reader.pattern(self, text: Str) -> Pattern {
+  Pattern.parse(text) else fail @bad("the brackets in `{text}` are wrong")
+}
+
+fn Reader.end_forms(edit self) {
+  if @heading.take() is some(heading) and not heading.has_forms {
+    fail BadRule { line: heading.line, message: "expected a form below this line" }
+  }
 }

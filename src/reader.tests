@@ -20,3 +20,20 @@ test "a bad class or stem is reported with its line" {
   expect complaint("class noun\nstems noun") == "line 2: expected `stems CLASS STEM...`"
   expect complaint(['\n', 0xff]) == "line 2: this isn't UTF-8"
 }
+
+const plural = "class noun\nsuffix plural noun -> noun\n"
+
+test "a bad suffix or form is reported with its line" {
+  expect complaint("class noun\nsuffix plural noun noun")
+    == "line 2: expected `suffix NAME CLASS -> CLASS`"
+  expect complaint("class noun\nsuffix plural noun -> nouns") == "line 2: there's no class `nouns`"
+  expect complaint(plural) == "line 2: expected a form below this line"
+  expect complaint(plural + "\nclass verb") == "line 2: expected a form below this line"
+  expect complaint(plural + "form\nsuffix plural noun -> noun")
+    == "line 4: there's already an affix `plural`"
+  expect complaint(plural + "form\nclass verb\nform") == "line 5: a form has to follow its affix"
+  expect complaint(plural + "form add") == "line 3: expected something after `add`"
+  expect complaint(plural + "form add a add b") == "line 3: `add` is given twice"
+  expect complaint(plural + "form before a") == "line 3: a form of this affix can't have `before`"
+  expect complaint(plural + "form after [a") == "line 3: the brackets in `[a` are wrong"
+}

@@ -1,11 +1,63 @@
 // What an academy publishes. `reader` makes one from its text.
 
+import ./construction { Piece }
+import ./pattern { Pattern }
+
 pub type ClassId = index of Rulebook.classes
 pub type StemId = index of Rulebook.stems
+pub type AffixId = index of Rulebook.affixes
+pub type FormId = index of Rulebook.forms
 
 // A class says which affixes fit. One that doesn't stand alone needs an affix to become a word.
 pub data Class { name: Text, stands_alone: Bool }
 
 pub data Stem { text: Text, class: ClassId }
 
-pub data Rulebook { classes: List<Class> = [], stems: List<Stem> = [] }
+// Turns something of the class that it takes into the class that it gives.
+pub data Affix { name: Text, takes: ClassId, gives: ClassId, forms: List<FormId> = [] }
+
+// One way to write an affix.
+pub data Form {
+  affix: AffixId,
+  adds: Text = "",
+  drops: Text = "",
+  after: Pattern = Pattern.anything(),
+}
+
+// One piece of a word.
+pub type Morph = stem(StemId) | form(FormId)
+
+pub data Rulebook {
+  classes: List<Class> = [],
+  stems: List<Stem> = [],
+  affixes: List<Affix> = [],
+  forms: List<Form> = [],
+}
+
+pub fn Rulebook.text_of(self, morph: Morph) -> Str {
+  match morph {
+    :stem(id) => @stems[id].text
+    :form(id) => @forms[id].adds
+  }
+}
+
+// Returns the form that an affix has after the piece `left`, which is the first one that fits.
+pub fn Rulebook.choose_form(self, affix: AffixId, left: Str) -> FormId? {
+  try @affixes[affix].forms.first_where(id => {
+    form = @forms[id]
+    form.after.ends(left) and left.ends_with(form.drops)
+  })
+}
+
+pub fn Rulebook.describe(self, morph: Morph) -> Piece {
+  match morph {
+    :stem(id) => {
+      stem = @stems[id]
+      Piece { kind: :stem, name: @classes[stem.class].name, text: stem.text, drops: "" }
+    }
+    :form(id) => {
+      form = @forms[id]
+      Piece { kind: :suffix, name: @affixes[form.affix].name, text: form.adds, drops: form.drops }
+    }
+  }
+}
