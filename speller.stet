@@ -3,33 +3,34 @@
 // Text comes in as bytes and not as Str, because C's call would be stopped if a Str weren't UTF-8,
 // and a document can hold anything.
 
+import ./src/analysis { analyze }
+import ./src/construction { Construction }
+import ./src/grammar { Grammar }
 import ./src/reader { BadRule, read_rulebook }
-import ./src/rulebook { Rulebook, StemId }
-import ./src/trie { Trie }
 
 // A compiled rulebook. It never changes, so any number of threads can use one at once.
-pub type Speller { book: Rulebook, stems: Trie<StemId> }
+pub type Speller { grammar: Grammar }
+
+pub type Verdict = accepted(Construction) | unknown | not_utf8
 
 // Compiles the text of a rulebook, which isn't needed afterward.
 export fn Speller.compile(source: [u8]) -> Speller fails BadRule {
-  book = read_rulebook(source)
-  var pairs = List<(Text, StemId)>()
-  for id: StemId, stem in book.stems { pairs.push((stem.text, id)) }
-  Speller { book, stems: Trie<StemId>.of(pairs) }
+  Speller { grammar: Grammar.new(read_rulebook(source)) }
 }
 
 // Returns whether a word is right under the current spelling.
 export fn Speller.accepts(self, word: [u8]) -> Bool {
-  text = word.utf8() else return false
-  var node = trie.root
-  for wanted in text.chars {
-    var next: trie.NodeId? = none
-    @stems.each_child(node, (letter, child) => {
-      if letter == wanted { next = child }
-    })
+  word.utf8() is some(text) and analyze(@grammar, text) is not none
+}
 
-    node = next else return false
-  }
+// Says whether a word is right, and how it's built.
+export fn Speller.check(self, word: [u8]) -> Verdict {
+  claim (result is :accepted(_)) == @accepts(word)
+  claim if result is :accepted(built) { built.spell() is some(text) and text.bytes == word }
 
-  @stems.values_at(node).any(id => @book.classes[@book.stems[id].class].stands_alone)
+  text = word.utf8() else return :not_utf8
+  found = analyze(@grammar, text) else return :unknown
+  built = found.describe(@grammar.book)
+  if built.spell() != text { panic("a word's pieces don't spell it") }
+  :accepted(built)
 }

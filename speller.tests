@@ -11,3 +11,49 @@ test "a stem is a word, unless its class is bound" {
 test "bytes that aren't UTF-8 are no word" { expect not velmish().accepts(['s', 'k', 0xf6, 'l']) }
 
 test "an empty rulebook accepts nothing" { expect not Speller.compile("").accepts(each("", "a")) }
+
+// Writes a construction as in "lampa:noun -a+or:plural".
+fn shown(built: Construction) -> Text {
+  built.pieces
+    .map(piece => {
+      dropped = if piece.drops.is_empty() { "" } else { "-{piece.drops}+" }
+      "{dropped}{piece.text}:{piece.name}"
+    })
+    .join(" ")
+}
+
+fn explain(word: Str) -> Text? {
+  :accepted(built) = velmish().check(word) else return none
+  shown(built)
+}
+
+test "a suffix takes the first form that fits" {
+  expect explain("lampor") == "lampa:noun -a+or:plural"
+  expect explain("huser") == "hus:noun er:plural"
+  expect explain("talte") == "tale:verb -e+te:past"
+  expect explain("lesede") == "lese:verb de:past"
+  expect explain("les") == "lese:verb -e+:command"
+  expect explain(each("lampaer", "husor", "talede", "leste", "lamp", "husn")) is none
+}
+
+test "suffixes stack by their classes" {
+  expect explain("lesareerna") == "lese:verb -e+are:agent er:plural na:definite-plural"
+  expect explain("bryllupen") == "bryll:root up:event en:definite"
+  expect explain(each("husna", "huserer", "hushet", "er")) is none
+  expect velmish().check("mildhet") is :accepted(built) and built.word_class == "noun"
+}
+
+test "the construction with the fewest pieces is reported" { expect explain("tal") == "tal:noun" }
+
+test "suffixes with no letters may form a cycle" {
+  speller = Speller.compile("""
+    class noun verb
+    stems noun mor
+    suffix verbed noun -> verb
+      form
+    suffix nouned verb -> noun
+      form
+    """)
+
+  expect speller.accepts("mor") and not speller.accepts("more")
+}

@@ -1,0 +1,73 @@
+// Finds the pieces that a word is made of.
+
+import ./construction { Construction }
+import ./grammar { Grammar, State }
+import ./rulebook { ClassId, Morph, Rulebook }
+import ./trie
+
+pub data Analysis { morphs: List<Morph>, class: ClassId }
+
+pub fn Analysis.describe(self, book: Rulebook) -> Construction {
+  Construction {
+    pieces: @morphs.map(morph => book.describe(morph)),
+    word_class: book.classes[@class].name,
+  }
+}
+
+// One way to read the first `at` bytes of the word.
+type Reading {
+  at: Size = 0,
+  state: State = :start,
+  pieces: Size = 0,
+  // The reading that this one adds a piece to, and that piece.
+  source: (Size, Morph)? = none,
+}
+
+// Returns the analysis with the fewest pieces, or none if the rules don't build the word.
+//
+// Readings are taken up in the order of their positions, and the simplest first. Only the first to
+// reach a state at a position is extended, so the time is linear in the word's length, however many
+// ways there are to split it.
+pub fn analyze(grammar: Grammar, word: Str) -> Analysis? {
+  if word.is_empty() { return none }
+
+  var waiting = Heap<Reading>(), kept = List<Reading>(), first_here = 0
+  waiting.push(Reading {}, comes_first)
+  while waiting.pop(comes_first) is some(reading) {
+    if kept.last() is some(last) and last.at < reading.at { first_here = kept.size }
+    if kept[first_here..].any(other => other.state == reading.state) { continue }
+    if reading.at == word.size and grammar.finished_class(reading.state) is some(class) {
+      return Analysis { morphs: trace_back(kept, reading), class }
+    }
+
+    kept.push(reading)
+    pieces = grammar.pieces_after(reading.state)
+    var node = trie.root, rest = word[reading.at..]
+    loop {
+      for entry in pieces.values_at(node) {
+        state = grammar.follow(reading.state, entry) else continue
+        at = word.size - rest.size
+        source = (kept.size - 1, entry.morph)
+        waiting.push(Reading { at, state, pieces: reading.pieces + 1, source }, comes_first)
+      }
+
+      wanted = rest.next_char() else break
+      node = pieces.child(node, wanted) else break
+    }
+  }
+
+  none
+}
+
+fn comes_first(a: Reading, b: Reading) -> Bool { (a.at, a.pieces) < (b.at, b.pieces) }
+
+fn trace_back(kept: [Reading], last: Reading) -> List<Morph> {
+  var morphs = List<Morph>(), source = last.source
+  while source is some((earlier, morph)) {
+    morphs.push(morph)
+    source = kept[earlier].source
+  }
+
+  morphs.reverse()
+  morphs
+}
