@@ -57,3 +57,21 @@ test "suffixes with no letters may form a cycle" {
 
   expect speller.accepts("mor") and not speller.accepts("more")
 }
+
+test "a prefix takes the first form that fits" {
+  expect explain("umild") == "u:negative mild:adjective"
+  expect explain("unärlig") == "un:negative ärlig:adjective"
+  expect explain("urosor") == "-r+ur:ancient rosa:noun -a+or:plural"
+  expect explain(each("unmild", "uärlig", "urrosa", "osa", "uhus", "om")) is none
+}
+
+test "prefixes stack, and apply before suffixes" {
+  expect explain("omomleser") == "om:again om:again lese:verb r:present"
+  expect explain("uklarheten") == "u:negative klar:adjective het:quality en:definite"
+  expect explain("urlesare") is none
+}
+
+test "a bound class ties a prefix to a suffix" {
+  expect explain("geomleset") == "ge:participle-start om:again lese:verb t:participle-end"
+  expect explain(each("gelese", "leset", "omgeleset")) is none
+}

@@ -1,7 +1,7 @@
 # The official spelling of Velmish, an invented language.
 
 class noun plural verb adjective name particle inflected
-bound root
+bound root participle-base
 
 stems noun       bok brod dal fisk hus kat lun mor sköl sten tal vind
 stems noun       rosa vela fjäll lampa land ljus natt tåg
@@ -48,3 +48,22 @@ suffix comparative adjective -> inflected
 
 suffix event root -> noun
   form add up
+
+prefix negative adjective -> adjective
+  form add un before [aeiouyåäö]
+  form add u
+
+prefix again verb -> verb
+  form add om
+
+# The ancient ur- swallows an r.
+prefix ancient noun -> noun
+  form add ur drop r
+  form add ur
+
+# A participle is ge-...-t. The class between the two is bound, so neither comes without the other.
+prefix participle-start verb -> participle-base
+  form add ge
+
+suffix participle-end participle-base -> adjective
+  form add t

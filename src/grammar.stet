@@ -1,42 +1,73 @@
 // A rulebook, compiled to a machine that reads a word from left to right, a piece at a time. Its
 // size depends on the stems and affixes, and not on how many words they build.
 
-import ./rulebook { ClassId, Morph, Rulebook }
+import ./rulebook { ClassId, FormId, Morph, Rulebook, StemId }
 import ./trie { Trie }
 
-// A piece as it shows in a word, where the next one may have dropped its last `back_cut` bytes.
-pub data Entry { morph: Morph, back_cut: Size }
+// A piece as it shows in a word, where its neighbors may have dropped some bytes at either end.
+pub data Entry { morph: Morph, front_cut: Size, back_cut: Size }
 
 // All that the pieces so far require of the rest of the word.
-pub type State = start | built(Built)
+pub type State = start | open(Open) | built(Built)
+
+// A prefix has been read. It `needs` a stem of some class, or another prefix that gives that class.
+// Once the stem has come, the word so far has the class in `gives`.
+pub data Open { form: FormId, needs: ClassId, gives: ClassId }
 
 // A stem has been read, and maybe some suffixes.
 pub data Built { last: Morph, back_cut: Size, class: ClassId }
 
-pub type Grammar { pub readonly book: Rulebook, bases: Trie<Entry>, endings: Trie<Entry> }
+pub type Grammar {
+  pub readonly book: Rulebook,
+  // Stems and prefixes.
+  bases: Trie<Entry>,
+  // Suffixes.
+  endings: Trie<Entry>,
+}
 
 pub fn Grammar.new(take book: Rulebook) -> Grammar {
-  back_drops = Set.of(book.forms.map(form => form.drops))
-  var bases = List<(Text, Entry)>(), endings = List<(Text, Entry)>()
-  for id: rulebook.StemId, stem in book.stems {
-    add_entries(edit bases, :stem(id), stem.text, back_drops)
+  var front_drops = Set<Text>(), back_drops = Set<Text>()
+  for form in book.forms {
+    edit drops = if book.affixes[form.affix].role is :prefix { front_drops } else { back_drops }
+    drops.add(form.drops)
   }
 
-  for id: rulebook.FormId, form in book.forms {
-    add_entries(edit endings, :form(id), form.adds, back_drops)
+  no_drops = Set<Text>()
+  var bases = List<(Text, Entry)>(), endings = List<(Text, Entry)>()
+  for id: StemId, stem in book.stems {
+    add_entries(edit bases, :stem(id), stem.text, front_drops, back_drops)
+  }
+
+  for id: FormId, form in book.forms {
+    match book.affixes[form.affix].role {
+      :prefix => add_entries(edit bases, :form(id), form.adds, front_drops, no_drops)
+      :suffix => add_entries(edit endings, :form(id), form.adds, no_drops, back_drops)
+    }
   }
 
   Grammar { book, bases: Trie<Entry>.of(bases), endings: Trie<Entry>.of(endings) }
 }
 
-// Adds a piece under its own letters, and under what each drop that fits would leave of them.
-fn add_entries(edit entries: List<(Text, Entry)>, morph: Morph, text: Str, back_drops: Set<Text>) {
-  for back_cut in 0..=text.size {
-    dropped = text.slice(text.size - back_cut, text.size) else continue
-    if back_cut == 0 or back_drops.has(dropped) {
-      entries.push((text[..text.size - back_cut], Entry { morph, back_cut }))
+// Adds a piece under its own letters, and under what the drops that fit would leave of them.
+fn add_entries(
+  edit entries: List<(Text, Entry)>,
+  morph: Morph,
+  text: Str,
+  front_drops: Set<Text>,
+  back_drops: Set<Text>,
+) {
+  for front_cut in 0..=text.size {
+    if not can_drop(text.slice(0, front_cut), front_drops) { continue }
+    for end in front_cut..=text.size {
+      if not can_drop(text.slice(end, text.size), back_drops) { continue }
+      entries.push((text[front_cut..end], Entry { morph, front_cut, back_cut: text.size - end }))
     }
   }
+}
+
+// `letters` is none if the cut would split a letter.
+fn can_drop(letters: Str?, drops: Set<Text>) -> Bool {
+  letters is some(text) and (text.is_empty() or drops.has(text))
 }
 
 // Returns the pieces that are worth trying in a state, by their letters.
@@ -48,18 +79,46 @@ pub fn Grammar.pieces_after(self, state: State) -> read Trie<Entry> {
 
 // Returns the state after a piece from `pieces_after`, or none if the rules don't allow it here.
 pub fn Grammar.follow(self, state: State, entry: Entry) -> State? {
-  match entry.morph {
-    :stem(id) =>
-      :built(Built { last: entry.morph, back_cut: entry.back_cut, class: @book.stems[id].class })
-    :form(id) => {
-      :built(built) = state else return none
-      form = @book.forms[id]
-      affix = @book.affixes[form.affix]
-      if affix.takes != built.class or form.drops.size != built.back_cut { return none }
-      if @book.choose_form(form.affix, @book.text_of(built.last)) != id { return none }
-      :built(Built { last: entry.morph, back_cut: entry.back_cut, class: affix.gives })
+  match state {
+    :start => if entry.front_cut == 0 {
+      @begin_with(entry, gives: @base_class(entry.morph))
+    } else {
+      none
     }
+    :open(open) => @follow_open(open, entry)
+    :built(built) => @follow_built(built, entry)
   }
+}
+
+// Returns a stem's class, or the class that a prefix gives.
+fn Grammar.base_class(self, morph: Morph) -> ClassId {
+  match morph {
+    :stem(id) => @book.stems[id].class
+    :form(id) => @book.affixes[@book.forms[id].affix].gives
+  }
+}
+
+fn Grammar.begin_with(self, entry: Entry, gives: ClassId) -> State {
+  match entry.morph {
+    :stem(_) => :built(Built { last: entry.morph, back_cut: entry.back_cut, class: gives })
+    :form(form) => :open(Open { form, needs: @book.affixes[@book.forms[form].affix].takes, gives })
+  }
+}
+
+fn Grammar.follow_open(self, open: Open, entry: Entry) -> State? {
+  form = @book.forms[open.form]
+  if @base_class(entry.morph) != open.needs or entry.front_cut != form.drops.size { return none }
+  if @book.choose_form(form.affix, "", @book.text_of(entry.morph)) != open.form { return none }
+  @begin_with(entry, open.gives)
+}
+
+fn Grammar.follow_built(self, built: Built, entry: Entry) -> State? {
+  :form(id) = entry.morph else panic("a stem is never among the endings")
+  form = @book.forms[id]
+  affix = @book.affixes[form.affix]
+  if affix.takes != built.class or form.drops.size != built.back_cut { return none }
+  if @book.choose_form(form.affix, @book.text_of(built.last), "") != id { return none }
+  :built(Built { last: entry.morph, back_cut: entry.back_cut, class: affix.gives })
 }
 
 // Returns the class of the word, if it may end in this state.

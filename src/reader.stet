@@ -2,7 +2,7 @@
 
 import unicode
 import ./pattern { Pattern }
-import ./rulebook { Affix, AffixId, Class, ClassId, Form, FormId, Rulebook, Stem }
+import ./rulebook { Affix, AffixId, Class, ClassId, Form, FormId, Role, Rulebook, Stem }
 
 // The first thing that's wrong with a rulebook. Lines count from 1.
 pub data BadRule { line: Size, message: Text }
@@ -48,7 +48,8 @@ fn Reader.read_rule(edit self, words: [Str]) {
     "class" => @add_classes(rest, stands_alone: true)
     "bound" => @add_classes(rest, stands_alone: false)
     "stems" => @add_stems(rest)
-    "suffix" => @add_affix(rest)
+    "prefix" => @add_affix(:prefix, rest)
+    "suffix" => @add_affix(:suffix, rest)
     else => fail @bad("no rule begins with `{keyword}`")
   }
 }
@@ -72,11 +73,11 @@ fn Reader.add_stems(edit self, words: [Str]) {
   for text in words[1..] { @book.stems.push(Stem { text, class }) }
 }
 
-fn Reader.add_affix(edit self, words: [Str]) {
-  [name, takes, "->", gives] = words else fail @bad("expected `suffix NAME CLASS -> CLASS`")
+fn Reader.add_affix(edit self, role: Role, words: [Str]) {
+  [name, takes, "->", gives] = words else fail @bad("expected `{role} NAME CLASS -> CLASS`")
   if @affix_ids.has(name) { fail @bad("there's already an affix `{name}`") }
 
-  @book.affixes.push(Affix { name, takes: @class_named(takes), gives: @class_named(gives) })
+  @book.affixes.push(Affix { name, role, takes: @class_named(takes), gives: @class_named(gives) })
   affix = AffixId.at(@book.affixes, @book.affixes.size - 1)
   @affix_ids[name] = affix
   @heading = Heading { affix, line: @line }
@@ -84,6 +85,7 @@ fn Reader.add_affix(edit self, words: [Str]) {
 
 fn Reader.add_form(edit self, words: [Str]) {
   heading = @heading else fail @bad("a form has to follow its affix")
+  role = @book.affixes[heading.affix].role
   var form = Form { affix: heading.affix }, seen = List<Str>()
   for pair in words.chunks(2) {
     [key, value] = pair else fail @bad("expected something after `{pair[0]}`")
@@ -92,7 +94,8 @@ fn Reader.add_form(edit self, words: [Str]) {
     match key {
       "add" => form.adds = value
       "drop" => form.drops = value
-      "after" => form.after = @pattern(value)
+      "after" if role is not :prefix => form.after = @pattern(value)
+      "before" if role is not :suffix => form.before = @pattern(value)
       else => fail @bad("a form of this affix can't have `{key}`")
     }
   }

@@ -37,3 +37,8 @@ test "a bad suffix or form is reported with its line" {
   expect complaint(plural + "form before a") == "line 3: a form of this affix can't have `before`"
   expect complaint(plural + "form after [a") == "line 3: the brackets in `[a` are wrong"
 }
+
+test "a prefix can't look to its left" {
+  expect complaint("class verb\nprefix again verb -> verb\nform after a")
+    == "line 3: a form of this affix can't have `after`"
+}

@@ -1,6 +1,6 @@
 // What an academy publishes. `reader` makes one from its text.
 
-import ./construction { Piece }
+import ./construction { Kind, Piece }
 import ./pattern { Pattern }
 
 pub type ClassId = index of Rulebook.classes
@@ -13,8 +13,10 @@ pub data Class { name: Text, stands_alone: Bool }
 
 pub data Stem { text: Text, class: ClassId }
 
+pub type Role = prefix | suffix
+
 // Turns something of the class that it takes into the class that it gives.
-pub data Affix { name: Text, takes: ClassId, gives: ClassId, forms: List<FormId> = [] }
+pub data Affix { name: Text, role: Role, takes: ClassId, gives: ClassId, forms: List<FormId> = [] }
 
 // One way to write an affix.
 pub data Form {
@@ -22,6 +24,7 @@ pub data Form {
   adds: Text = "",
   drops: Text = "",
   after: Pattern = Pattern.anything(),
+  before: Pattern = Pattern.anything(),
 }
 
 // One piece of a word.
@@ -41,11 +44,14 @@ pub fn Rulebook.text_of(self, morph: Morph) -> Str {
   }
 }
 
-// Returns the form that an affix has after the piece `left`, which is the first one that fits.
-pub fn Rulebook.choose_form(self, affix: AffixId, left: Str) -> FormId? {
+// Returns the form that an affix has between two pieces, which is the first one that fits. A prefix
+// doesn't look to its left, nor a suffix to its right.
+pub fn Rulebook.choose_form(self, affix: AffixId, left: Str, right: Str) -> FormId? {
+  is_prefix = @affixes[affix].role is :prefix
   try @affixes[affix].forms.first_where(id => {
     form = @forms[id]
-    form.after.ends(left) and left.ends_with(form.drops)
+    can_drop = if is_prefix { right.starts_with(form.drops) } else { left.ends_with(form.drops) }
+    can_drop and form.after.ends(left) and form.before.begins(right)
   })
 }
 
@@ -57,7 +63,13 @@ pub fn Rulebook.describe(self, morph: Morph) -> Piece {
     }
     :form(id) => {
       form = @forms[id]
-      Piece { kind: :suffix, name: @affixes[form.affix].name, text: form.adds, drops: form.drops }
+      affix = @affixes[form.affix]
+      kind: Kind = match affix.role {
+        :prefix => :prefix
+        :suffix => :suffix
+      }
+
+      Piece { kind, name: affix.name, text: form.adds, drops: form.drops }
     }
   }
 }
