@@ -75,3 +75,29 @@ test "a bound class ties a prefix to a suffix" {
   expect explain("geomleset") == "ge:participle-start om:again lese:verb t:participle-end"
   expect explain(each("gelese", "leset", "omgeleset")) is none
 }
+
+test "a link takes the first form that fits both its neighbors" {
+  expect explain("stenhus") == "sten:noun :noun-noun hus:noun"
+  expect explain("rosedal") == "rosa:noun -a+e:noun-noun dal:noun"
+  expect explain("vindsfisk") == "vind:noun s:noun-noun fisk:noun"
+  expect explain("lesare-eld") == "lese:verb -e+are:agent -:noun-noun eld:noun"
+  expect explain(each("stenshus", "rosadal", "vindfisk", "lesareeld", "lesare-hus", "vinds"))
+    is none
+}
+
+test "a compound takes affixes and more stems" {
+  expect explain("storurstenhuserna")
+    == "stor:adjective :adjective-noun ur:ancient sten:noun :noun-noun hus:noun er:plural na:definite-plural"
+  expect explain(each("husstor", "husersten", "Velmiahus", "stenoch")) is none
+}
+
+test "the construction with the fewest stems is reported" {
+  expect explain("husboken") == "husbok:noun en:definite"
+}
+
+test "a word that splits in very many ways is quick to check" {
+  speller = Speller.compile("class n\nstems n a aa aaa\nlink joint n + n -> n\nform")
+  word = "a".repeat(3000)
+  expect speller.check(word) is :accepted(built) and built.pieces.size == 1999
+  expect not speller.accepts(word + "b")
+}

@@ -4,7 +4,7 @@ class noun plural verb adjective name particle inflected
 bound root participle-base
 
 stems noun       bok brod dal fisk hus kat lun mor sköl sten tal vind
-stems noun       rosa vela fjäll lampa land ljus natt tåg
+stems noun       rosa vela fjäll lampa land ljus natt tåg eld husbok
 stems verb       lese mala sine skrive tale vandre
 stems adjective  blid gron klar mild stor ärlig
 stems name       Velmia Orlin
@@ -67,3 +67,19 @@ prefix participle-start verb -> participle-base
 
 suffix participle-end participle-base -> adjective
   form add t
+
+# Compounds. What a link gives can take suffixes, and further links.
+link noun-noun noun + noun -> noun
+  form add e drop a
+  form add s after [^aeiouyåäös]d
+  form add s after het
+  form add - after [aeiouyåäö] before [aeiouyåäö]
+  form drop l after ll before l
+  form drop t after tt before t
+  form
+
+link adjective-noun adjective + noun -> noun
+  form
+
+link verb-noun verb + noun -> noun
+  form

@@ -18,12 +18,14 @@ pub fn Analysis.describe(self, book: Rulebook) -> Construction {
 type Reading {
   at: Size = 0,
   state: State = :start,
+  stems: Size = 0,
   pieces: Size = 0,
   // The reading that this one adds a piece to, and that piece.
   source: (Size, Morph)? = none,
 }
 
-// Returns the analysis with the fewest pieces, or none if the rules don't build the word.
+// Returns the analysis with the fewest stems, and then the fewest pieces, or none if the rules
+// don't build the word.
 //
 // Readings are taken up in the order of their positions, and the simplest first. Only the first to
 // reach a state at a position is extended, so the time is linear in the word's length, however many
@@ -47,8 +49,9 @@ pub fn analyze(grammar: Grammar, word: Str) -> Analysis? {
       for entry in pieces.values_at(node) {
         state = grammar.follow(reading.state, entry) else continue
         at = word.size - rest.size
+        stems = reading.stems + Int(entry.morph is :stem(_))
         source = (kept.size - 1, entry.morph)
-        waiting.push(Reading { at, state, pieces: reading.pieces + 1, source }, comes_first)
+        waiting.push(Reading { at, state, stems, pieces: reading.pieces + 1, source }, comes_first)
       }
 
       wanted = rest.next_char() else break
@@ -59,7 +62,9 @@ pub fn analyze(grammar: Grammar, word: Str) -> Analysis? {
   none
 }
 
-fn comes_first(a: Reading, b: Reading) -> Bool { (a.at, a.pieces) < (b.at, b.pieces) }
+fn comes_first(a: Reading, b: Reading) -> Bool {
+  (a.at, a.stems, a.pieces) < (b.at, b.stems, b.pieces)
+}
 
 fn trace_back(kept: [Reading], last: Reading) -> List<Morph> {
   var morphs = List<Morph>(), source = last.source

@@ -10,9 +10,15 @@ pub data Entry { morph: Morph, front_cut: Size, back_cut: Size }
 // All that the pieces so far require of the rest of the word.
 pub type State = start | open(Open) | built(Built)
 
-// A prefix has been read. It `needs` a stem of some class, or another prefix that gives that class.
-// Once the stem has come, the word so far has the class in `gives`.
-pub data Open { form: FormId, needs: ClassId, gives: ClassId }
+// A prefix or a link has been read. It `needs` a stem of some class, or a prefix that gives that
+// class. Once the stem has come, the word so far has the class in `gives`.
+pub data Open {
+  form: FormId,
+  // The piece before a link. Whether the link has the right form depends on both its neighbors.
+  left: Morph? = none,
+  needs: ClassId,
+  gives: ClassId,
+}
 
 // A stem has been read, and maybe some suffixes.
 pub data Built { last: Morph, back_cut: Size, class: ClassId }
@@ -21,7 +27,7 @@ pub type Grammar {
   pub readonly book: Rulebook,
   // Stems and prefixes.
   bases: Trie<Entry>,
-  // Suffixes.
+  // Suffixes and links.
   endings: Trie<Entry>,
 }
 
@@ -42,6 +48,7 @@ pub fn Grammar.new(take book: Rulebook) -> Grammar {
     match book.affixes[form.affix].role {
       :prefix => add_entries(edit bases, :form(id), form.adds, front_drops, no_drops)
       :suffix => add_entries(edit endings, :form(id), form.adds, no_drops, back_drops)
+      :link(_) => add_entries(edit endings, :form(id), form.adds, no_drops, no_drops)
     }
   }
 
@@ -107,8 +114,11 @@ fn Grammar.begin_with(self, entry: Entry, gives: ClassId) -> State {
 
 fn Grammar.follow_open(self, open: Open, entry: Entry) -> State? {
   form = @book.forms[open.form]
-  if @base_class(entry.morph) != open.needs or entry.front_cut != form.drops.size { return none }
-  if @book.choose_form(form.affix, "", @book.text_of(entry.morph)) != open.form { return none }
+  front_cut = if @book.affixes[form.affix].role is :prefix { form.drops.size } else { 0 }
+  if @base_class(entry.morph) != open.needs or entry.front_cut != front_cut { return none }
+
+  left = if open.left is some(morph) { @book.text_of(morph) } else { "" }
+  if @book.choose_form(form.affix, left, @book.text_of(entry.morph)) != open.form { return none }
   @begin_with(entry, open.gives)
 }
 
@@ -117,7 +127,15 @@ fn Grammar.follow_built(self, built: Built, entry: Entry) -> State? {
   form = @book.forms[id]
   affix = @book.affixes[form.affix]
   if affix.takes != built.class or form.drops.size != built.back_cut { return none }
-  if @book.choose_form(form.affix, @book.text_of(built.last), "") != id { return none }
+
+  left = @book.text_of(built.last)
+  if affix.role is :link(needs) {
+    // `follow_open` decides whether this form is right. Testing half of that now saves work.
+    if not form.after.ends(left) { return none }
+    return :open(Open { form: id, left: built.last, needs, gives: affix.gives })
+  }
+
+  if @book.choose_form(form.affix, left, "") != id { return none }
   :built(Built { last: entry.morph, back_cut: entry.back_cut, class: affix.gives })
 }
 

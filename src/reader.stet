@@ -48,8 +48,9 @@ fn Reader.read_rule(edit self, words: [Str]) {
     "class" => @add_classes(rest, stands_alone: true)
     "bound" => @add_classes(rest, stands_alone: false)
     "stems" => @add_stems(rest)
-    "prefix" => @add_affix(:prefix, rest)
-    "suffix" => @add_affix(:suffix, rest)
+    "prefix" => @add_prefix_or_suffix(:prefix, rest)
+    "suffix" => @add_prefix_or_suffix(:suffix, rest)
+    "link" => @add_link(rest)
     else => fail @bad("no rule begins with `{keyword}`")
   }
 }
@@ -73,8 +74,18 @@ fn Reader.add_stems(edit self, words: [Str]) {
   for text in words[1..] { @book.stems.push(Stem { text, class }) }
 }
 
-fn Reader.add_affix(edit self, role: Role, words: [Str]) {
+fn Reader.add_prefix_or_suffix(edit self, role: Role, words: [Str]) {
   [name, takes, "->", gives] = words else fail @bad("expected `{role} NAME CLASS -> CLASS`")
+  @add_affix(name, role, takes, gives)
+}
+
+fn Reader.add_link(edit self, words: [Str]) {
+  [name, takes, "+", joins, "->", gives] =
+    words else fail @bad("expected `link NAME CLASS + CLASS -> CLASS`")
+  @add_affix(name, :link(@class_named(joins)), takes, gives)
+}
+
+fn Reader.add_affix(edit self, name: Str, role: Role, takes: Str, gives: Str) {
   if @affix_ids.has(name) { fail @bad("there's already an affix `{name}`") }
 
   @book.affixes.push(Affix { name, role, takes: @class_named(takes), gives: @class_named(gives) })

@@ -42,3 +42,10 @@ test "a prefix can't look to its left" {
   expect complaint("class verb\nprefix again verb -> verb\nform after a")
     == "line 3: a form of this affix can't have `after`"
 }
+
+test "a link names three classes" {
+  expect complaint("class noun\nlink joint noun -> noun")
+    == "line 2: expected `link NAME CLASS + CLASS -> CLASS`"
+  expect complaint("class noun\nlink joint noun + verb -> noun")
+    == "line 2: there's no class `verb`"
+}

@@ -13,7 +13,8 @@ pub data Class { name: Text, stands_alone: Bool }
 
 pub data Stem { text: Text, class: ClassId }
 
-pub type Role = prefix | suffix
+// A link joins what's before it to a stem of the class that it holds, to make a compound.
+pub type Role = prefix | suffix | link(ClassId)
 
 // Turns something of the class that it takes into the class that it gives.
 pub data Affix { name: Text, role: Role, takes: ClassId, gives: ClassId, forms: List<FormId> = [] }
@@ -67,6 +68,7 @@ pub fn Rulebook.describe(self, morph: Morph) -> Piece {
       kind: Kind = match affix.role {
         :prefix => :prefix
         :suffix => :suffix
+        :link(_) => :link
       }
 
       Piece { kind, name: affix.name, text: form.adds, drops: form.drops }
