@@ -1,0 +1,211 @@
+// Random little languages, and a slow, plain account of their words. It follows README.md's
+// description of the rules, and shares no code with the library.
+
+import random
+
+pub const alphabet: List<Text> = ["a", "b", "é"]
+
+// Only the last of these is bound.
+const classes: List<Text> = ["x", "y", "z"]
+
+// A pattern as it's written, and all that it matches.
+data Condition { pattern: Text, matches: List<Text> }
+
+const no_condition = Condition { pattern: "", matches: [""] }
+
+const conditions: List<Condition> = [
+  Condition { pattern: "a", matches: ["a"] },
+  Condition { pattern: "[^a]", matches: ["b", "é"] },
+  Condition { pattern: "[aé]b", matches: ["ab", "éb"] },
+]
+
+pub type Kind = stem | prefix | suffix | link
+
+data Form { add: Text, drop: Text, after: Condition, before: Condition }
+
+// A stem or an affix. A stem has the class that it `gives`, and only a link `joins`.
+pub data Rule {
+  kind: Kind,
+  name: Text,
+  takes: Text,
+  joins: Text,
+  gives: Text,
+  text: Text = "",
+  forms: List<Form> = [],
+}
+
+pub data Language { rules: List<Rule> }
+
+pub fn random_language(edit rng: random.Rng) -> Language {
+  kinds: List<Kind> = [:stem, :stem, :stem, :prefix, :suffix, :link, pick(edit rng, Kind.all)]
+  var rules = List<Rule>()
+  for at, kind in kinds {
+    var rule = Rule {
+      kind,
+      name: "rule{at}",
+      takes: random_class(edit rng),
+      joins: random_class(edit rng),
+      gives: random_class(edit rng),
+    }
+
+    respell(edit rng, edit rule)
+    rules.push(rule)
+  }
+
+  Language { rules }
+}
+
+fn pick<T: Copy + Owned>(edit rng: random.Rng, choices: [T]) -> T {
+  choices[rng.below(choices.size)]
+}
+
+// One class is much the commonest, so that most rules fit together.
+fn random_class(edit rng: random.Rng) -> Text {
+  if rng.below(3) > 0 { "x" } else { pick(edit rng, classes) }
+}
+
+pub fn random_letters(edit rng: random.Rng, count: Int) -> Text {
+  var text = ""
+  for _ in 0..count { text.add(pick(edit rng, alphabet)) }
+  text
+}
+
+fn random_condition(edit rng: random.Rng, is_allowed: Bool) -> Condition {
+  if is_allowed and rng.below(3) == 0 { pick(edit rng, conditions) } else { no_condition }
+}
+
+// Gives a stem new letters, or an affix new forms.
+fn respell(edit rng: random.Rng, edit rule: Rule) {
+  if rule.kind is :stem {
+    count = 1 + rng.below(3)
+    rule.text = random_letters(edit rng, count)
+    return
+  }
+
+  rule.forms.clear()
+  for _ in 0..=rng.below(3) {
+    (added, dropped) = (rng.below(3), pick(edit rng, [0, 0, 0, 1, 1, 2]))
+    rule.forms.push(Form {
+      add: random_letters(edit rng, added),
+      drop: random_letters(edit rng, dropped),
+      after: random_condition(edit rng, rule.kind is not :prefix),
+      before: random_condition(edit rng, rule.kind is not :suffix),
+    })
+  }
+}
+
+pub fn Language.source(self) -> Text {
+  var text = "class x y\nbound z\n"
+  for rule in @rules {
+    text.add(match rule.kind {
+      :stem => "stems {rule.gives} {rule.text}\n"
+      :link => "link {rule.name} {rule.takes} + {rule.joins} -> {rule.gives}\n"
+      else => "{rule.kind} {rule.name} {rule.takes} -> {rule.gives}\n"
+    })
+
+    text.add(form_lines(rule))
+  }
+
+  text
+}
+
+fn form_lines(rule: Rule) -> Text {
+  var text = ""
+  for form in rule.forms {
+    text.add("form")
+    for (key, value) in [
+      ("add", form.add),
+      ("drop", form.drop),
+      ("after", form.after.pattern),
+      ("before", form.before.pattern),
+    ] {
+      if not value.is_empty() { text.add(" {key} {value}") }
+    }
+
+    text.add("\n")
+  }
+
+  text
+}
+
+// A word's pieces, as positions in `rules`.
+pub type Recipe = List<Int>
+
+// Returns the class of what the pieces make, or none if they don't fit together.
+pub fn Language.class_of(self, recipe: [Int]) -> Text? {
+  last = @rules[try recipe.last()]
+  if last.kind is :suffix {
+    return if @class_of(recipe[..recipe.size - 1]) == last.takes { last.gives } else { none }
+  }
+
+  if recipe.find_last_where(at => @rules[at].kind is :link) is some(at) {
+    link = @rules[recipe[at]]
+    fits = @class_of(recipe[..at]) == link.takes and @prefixed_class(recipe[at + 1..]) == link.joins
+    return if fits { link.gives } else { none }
+  }
+
+  @prefixed_class(recipe)
+}
+
+fn Language.prefixed_class(self, recipe: [Int]) -> Text? {
+  first = @rules[try recipe.first()]
+  fits = match first.kind {
+    :stem => recipe.size == 1
+    :prefix => @prefixed_class(recipe[1..]) == first.takes
+    else => false
+  }
+
+  if fits { first.gives } else { none }
+}
+
+// Returns the word that the pieces make, if they make one.
+pub fn Language.word_of(self, recipe: [Int]) -> Text? {
+  if (try @class_of(recipe)) == "z" { return none }
+
+  // Each affix's form depends on pieces that are nearer to a stem, so those are settled first.
+  rules = recipe.map(at => @rules[at])
+  var texts = rules.map(rule => rule.text)
+  var fronts = List.filled(rules.size, 0), backs = List.filled(rules.size, 0)
+  for at, rule in reverse rules {
+    if rule.kind is not :prefix { continue }
+    form = try first_fit(rule, "", texts[at + 1])
+    (texts[at], fronts[at + 1]) = (form.add, form.drop.size)
+  }
+
+  for at, rule in rules {
+    if rule.kind is :stem | :prefix { continue }
+    form = try first_fit(rule, texts[at - 1], if rule.kind is :link { texts[at + 1] } else { "" })
+    (texts[at], backs[at - 1]) = (form.add, form.drop.size)
+  }
+
+  var word = ""
+  for at, text in texts { word.add(try text.slice(fronts[at], text.size - backs[at])) }
+  if word.is_empty() { none } else { word }
+}
+
+fn first_fit(rule: Rule, left: Str, right: Str) -> Form? {
+  try rule.forms.first_where(form => {
+    form.after.matches.any(text => left.ends_with(text))
+      and form.before.matches.any(text => right.starts_with(text))
+      and if rule.kind is :prefix {
+        right.starts_with(form.drop)
+      } else {
+        left.ends_with(form.drop)
+      }
+  })
+}
+
+// Returns every list of one to `longest` numbers below `count`.
+pub fn all_lists(count: Int, longest: Int) -> List<List<Int>> {
+  var all = List<List<Int>>(), latest: List<List<Int>> = [[]]
+  for _ in 0..longest {
+    latest = latest.flat_map(start => List.filled_by(count, next => start + [next]))
+    all.extend(latest)
+  }
+
+  all
+}
+
+pub fn all_texts(longest: Int) -> List<Text> {
+  all_lists(alphabet.size, longest).map(list => list.map(at => alphabet[at]).join(""))
+}
