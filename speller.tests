@@ -101,3 +101,30 @@ test "a word that splits in very many ways is quick to check" {
   expect speller.check(word) is :accepted(built) and built.pieces.size == 1999
   expect not speller.accepts(word + "b")
 }
+
+fn casing_of(word: Str) -> Text? {
+  :accepted(built) = velmish().check(word) else return none
+  built.casing.name
+}
+
+test casing_of {
+  "ärlig"   => some("as_listed")
+  "Ärlig"   => some("capitalized")
+  "ÄRLIG"   => some("all_capitals")
+  "Urosor"  => some("capitalized")
+  "Velmias" => some("as_listed")
+  "VELMIAS" => some("all_capitals")
+  "I"       => some("capitalized")
+  "äRLIG"   => none
+  "StenHus" => none
+}
+
+test "a word in capitals is explained by its listed pieces" {
+  expect explain("VELMIAS") == "Velmia:name s:genitive"
+}
+
+test "a capital may stand for letters of another size, or for several" {
+  speller = Speller.compile("class n\nstems n sık sil Sim")
+  expect speller.check(each("SIK", "SIL", "SIM")) is :accepted(_)
+  expect not speller.accepts(each("sik", "sim"))
+}

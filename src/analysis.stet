@@ -1,16 +1,18 @@
 // Finds the pieces that a word is made of.
 
+import ./casing { Casing }
 import ./construction { Construction }
 import ./grammar { Grammar, State }
 import ./rulebook { ClassId, Morph, Rulebook }
-import ./trie
+import ./trie { NodeId }
 
-pub data Analysis { morphs: List<Morph>, class: ClassId }
+pub data Analysis { morphs: List<Morph>, class: ClassId, casing: Casing }
 
 pub fn Analysis.describe(self, book: Rulebook) -> Construction {
   Construction {
     pieces: @morphs.map(morph => book.describe(morph)),
     word_class: book.classes[@class].name,
+    casing: @casing,
   }
 }
 
@@ -24,38 +26,50 @@ type Reading {
   source: (Size, Morph)? = none,
 }
 
-// Returns the analysis with the fewest stems, and then the fewest pieces, or none if the rules
-// don't build the word.
+// Returns none if the rules don't build the word. The word as it's written is preferred to one that
+// has been given capitals.
+pub fn analyze(grammar: Grammar, word: Str) -> Analysis? {
+  if word.is_empty() { return none }
+  for casing in Casing.all {
+    if analyze_as(grammar, word, casing) is some(found) { return found }
+  }
+
+  none
+}
+
+// Returns the analysis with the fewest stems, and then the fewest pieces.
 //
 // Readings are taken up in the order of their positions, and the simplest first. Only the first to
 // reach a state at a position is extended, so the time is linear in the word's length, however many
 // ways there are to split it.
-pub fn analyze(grammar: Grammar, word: Str) -> Analysis? {
-  if word.is_empty() { return none }
-
+fn analyze_as(grammar: Grammar, word: Str, casing: Casing) -> Analysis? {
   var waiting = Heap<Reading>(), kept = List<Reading>(), first_here = 0
+
+  // A capital can match more than one listed letter, so a walk through a trie may branch.
+  var walks = List<(NodeId, Size)>()
   waiting.push(Reading {}, comes_first)
   while waiting.pop(comes_first) is some(reading) {
     if kept.last() is some(last) and last.at < reading.at { first_here = kept.size }
     if kept[first_here..].any(other => other.state == reading.state) { continue }
     if reading.at == word.size and grammar.finished_class(reading.state) is some(class) {
-      return Analysis { morphs: trace_back(kept, reading), class }
+      return Analysis { morphs: trace_back(kept, reading), class, casing }
     }
 
     kept.push(reading)
     pieces = grammar.pieces_after(reading.state)
-    var node = trie.root, rest = word[reading.at..]
-    loop {
+    walks.push((trie.root, reading.at))
+    while walks.pop() is some((node, at)) {
       for entry in pieces.values_at(node) {
         state = grammar.follow(reading.state, entry) else continue
-        at = word.size - rest.size
         stems = reading.stems + Int(entry.morph is :stem(_))
         source = (kept.size - 1, entry.morph)
         waiting.push(Reading { at, state, stems, pieces: reading.pieces + 1, source }, comes_first)
       }
 
-      wanted = rest.next_char() else break
-      node = pieces.child(node, wanted) else break
+      (wanted, size) = word.bytes.decode_char(at) else continue
+      pieces.each_child(node, (letter, child) => {
+        if casing.letter(letter, at == 0) == wanted { walks.push((child, at + size)) }
+      })
     }
   }
 

@@ -1,5 +1,7 @@
 // How a word is built, in a form that needs no rulebook to follow.
 
+import ./casing { Casing }
+
 pub type Kind = stem | prefix | suffix | link
 
 // One stem or affix of a word.
@@ -19,9 +21,12 @@ pub data Construction {
   pieces: List<Piece>,
   // The class of the whole word.
   word_class: Text,
+  // What's done to the letters once the pieces are joined.
+  casing: Casing,
 }
 
-// Applies the affixes to the stems. Returns none if one drops letters that its neighbor lacks.
+// Applies the affixes to the stems, and then the casing. Returns none if an affix drops letters
+// that its neighbor lacks.
 export fn Construction.spell(self) -> Text? {
   var word = ""
   for at, piece in @pieces {
@@ -37,5 +42,5 @@ export fn Construction.spell(self) -> Text? {
     word.add(letters)
   }
 
-  word
+  @casing.apply(word)
 }

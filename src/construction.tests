@@ -1,6 +1,8 @@
 fn piece(kind: Kind, text: Str, drops: Str = "") -> Piece { Piece { kind, name: "", text, drops } }
 
-fn spelled(pieces: [Piece]) -> Text? { Construction { pieces, word_class: "" }.spell() }
+fn spelled(pieces: [Piece], casing: Casing = :as_listed) -> Text? {
+  Construction { pieces, word_class: "", casing }.spell()
+}
 
 test "affixes drop letters from their neighbors" {
   expect spelled([piece(:stem, "lampa"), piece(:suffix, "or", "a"), piece(:suffix, "na")])
@@ -14,4 +16,8 @@ test "letters that aren't there can't be dropped, and none is dropped twice" {
   expect spelled([piece(:prefix, "u", "a"), piece(:stem, "mor")]) is none
   expect spelled([piece(:prefix, "u", "ab"), piece(:stem, "abc"), piece(:suffix, "e", "bc")])
     is none
+}
+
+test "the casing applies to what's left after the drops" {
+  expect spelled([piece(:prefix, "", "u"), piece(:stem, "umild")], :capitalized) == "Mild"
 }

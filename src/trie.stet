@@ -71,9 +71,3 @@ pub fn Trie.each_child(self, node: NodeId, visit: fn(Char, NodeId)) {
     visit(@nodes[child].letter, child)
   }
 }
-
-pub fn Trie.child(self, node: NodeId, letter: Char) -> NodeId? {
-  first = @nodes[node].first_child
-  first
-    + u32(try @nodes[first..@nodes[node].children_end].find_where(child => child.letter == letter))
-}

@@ -1,6 +1,14 @@
 fn look_up(trie: Trie<Int>, key: Str) -> List<Int> {
   var node = root
-  for letter in key.chars { node = trie.child(node, letter) else return [] }
+  for wanted in key.chars {
+    var next: NodeId? = none
+    trie.each_child(node, (letter, child) => {
+      if letter == wanted { next = child }
+    })
+
+    node = next else return []
+  }
+
   trie.values_at(node)
 }
 
