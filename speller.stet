@@ -11,7 +11,7 @@ import ./src/reader { BadRule, read_rulebook }
 // A compiled rulebook. It never changes, so any number of threads can use one at once.
 pub type Speller { grammar: Grammar }
 
-pub type Verdict = accepted(Construction) | unknown | not_utf8
+pub type Verdict = accepted(Construction) | forbidden | unknown | not_utf8
 
 // Compiles the text of a rulebook, which isn't needed afterward.
 export fn Speller.compile(source: [u8]) -> Speller fails BadRule {
@@ -20,7 +20,13 @@ export fn Speller.compile(source: [u8]) -> Speller fails BadRule {
 
 // Returns whether a word is right under the current spelling.
 export fn Speller.accepts(self, word: [u8]) -> Bool {
-  word.utf8() is some(text) and analyze(@grammar, text) is not none
+  claim if result {
+    word.utf8() is some(text) and not @grammar.book.forbidden.has(text)
+  }
+
+  word.utf8() is some(text)
+    and not @grammar.book.forbids(text)
+    and analyze(@grammar, text) is not none
 }
 
 // Says whether a word is right, and how it's built.
@@ -29,6 +35,7 @@ export fn Speller.check(self, word: [u8]) -> Verdict {
   claim if result is :accepted(built) { built.spell() is some(text) and text.bytes == word }
 
   text = word.utf8() else return :not_utf8
+  if @grammar.book.forbids(text) { return :forbidden }
   found = analyze(@grammar, text) else return :unknown
   built = found.describe(@grammar.book)
   if built.spell() != text { panic("a word's pieces don't spell it") }

@@ -128,3 +128,25 @@ test "a capital may stand for letters of another size, or for several" {
   expect speller.check(each("SIK", "SIL", "SIM")) is :accepted(_)
   expect not speller.accepts(each("sik", "sim"))
 }
+
+test "a forbidden word is rejected in every casing, though the rules build it" {
+  word = each("ustor", "Ustor", "USTOR", "fisker", "morhus")
+  expect velmish().check(word) is :forbidden and not velmish().accepts(word)
+}
+
+test "only the listed word is forbidden" {
+  expect velmish().accepts(each("stor", "morhusen", "stenmorhus"))
+}
+
+test "a forbidden word may be a stem, be listed first, or be built from a separate accent" {
+  speller = Speller.compile("""
+    forbid mor lá
+    class n
+    stems n mor la
+    suffix stressed n -> n
+      form add \u{301}
+    """)
+
+  expect speller.check(each("mor", "lá", "la\u{301}", "LA\u{301}")) is :forbidden
+  expect speller.accepts("la")
+}

@@ -83,3 +83,6 @@ link adjective-noun adjective + noun -> noun
 
 link verb-noun verb + noun -> noun
   form
+
+# The rules build these, but the academy rejects them.
+forbid ustor fisker morhus

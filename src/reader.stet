@@ -51,6 +51,7 @@ fn Reader.read_rule(edit self, words: [Str]) {
     "prefix" => @add_prefix_or_suffix(:prefix, rest)
     "suffix" => @add_prefix_or_suffix(:suffix, rest)
     "link" => @add_link(rest)
+    "forbid" => @forbid(rest)
     else => fail @bad("no rule begins with `{keyword}`")
   }
 }
@@ -124,4 +125,9 @@ fn Reader.end_forms(edit self) {
   if @heading.take() is some(heading) and not heading.has_forms {
     fail BadRule { line: heading.line, message: "expected a form below this line" }
   }
+}
+
+fn Reader.forbid(edit self, words: [Str]) {
+  if words.is_empty() { fail @bad("expected `forbid WORD...`") }
+  for word in words { @book.forbid(word) }
 }

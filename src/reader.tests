@@ -49,3 +49,5 @@ test "a link names three classes" {
   expect complaint("class noun\nlink joint noun + verb -> noun")
     == "line 2: there's no class `verb`"
 }
+
+expect complaint("forbid") == "line 1: expected `forbid WORD...`"

@@ -1,5 +1,7 @@
 // What an academy publishes. `reader` makes one from its text.
 
+import unicode
+import ./casing { Casing }
 import ./construction { Kind, Piece }
 import ./pattern { Pattern }
 
@@ -36,6 +38,17 @@ pub data Rulebook {
   stems: List<Stem> = [],
   affixes: List<Affix> = [],
   forms: List<Form> = [],
+  // Each word is here in every casing.
+  forbidden: Set<Text> = Set(),
+}
+
+pub fn Rulebook.forbid(edit self, word: Str) {
+  for casing in Casing.all { @forbidden.add(casing.apply(word)) }
+}
+
+// A suffix that begins with an accent can build a word that isn't in NFC, while the list is.
+pub fn Rulebook.forbids(self, word: Str) -> Bool {
+  @forbidden.has(word) or (not word.bytes.is_ascii() and @forbidden.has(unicode.nfc(word)))
 }
 
 pub fn Rulebook.text_of(self, morph: Morph) -> Str {
