@@ -3,15 +3,16 @@
 // Text comes in as bytes and not as Str, because C's call would be stopped if a Str weren't UTF-8,
 // and a document can hold anything.
 
-import ./src/analysis { analyze }
+import ./src/analysis { Analysis, analyze }
 import ./src/construction { Construction }
 import ./src/grammar { Grammar }
 import ./src/reader { BadRule, read_rulebook }
+import ./src/reform { Outdated }
 
 // A compiled rulebook. It never changes, so any number of threads can use one at once.
 pub type Speller { grammar: Grammar }
 
-pub type Verdict = accepted(Construction) | forbidden | unknown | not_utf8
+pub type Verdict = accepted(Construction) | outdated(Outdated) | forbidden | unknown | not_utf8
 
 // Compiles the text of a rulebook, which isn't needed afterward.
 export fn Speller.compile(source: [u8]) -> Speller fails BadRule {
@@ -24,20 +25,30 @@ export fn Speller.accepts(self, word: [u8]) -> Bool {
     word.utf8() is some(text) and not @grammar.book.forbidden.has(text)
   }
 
-  word.utf8() is some(text)
-    and not @grammar.book.forbids(text)
-    and analyze(@grammar, text) is not none
+  word.utf8() is some(text) and not @grammar.book.forbids(text) and @analyze(text) is not none
 }
 
-// Says whether a word is right, and how it's built.
+fn Speller.analyze(self, word: Str) -> Analysis? {
+  analyze(@grammar, word, @grammar.book.current_edition())
+}
+
+// Says how a word is built, or else what's wrong with it.
 export fn Speller.check(self, word: [u8]) -> Verdict {
   claim (result is :accepted(_)) == @accepts(word)
   claim if result is :accepted(built) { built.spell() is some(text) and text.bytes == word }
+  claim if result is :outdated(older) { @accepts(older.new_spelling) }
 
   text = word.utf8() else return :not_utf8
   if @grammar.book.forbids(text) { return :forbidden }
-  found = analyze(@grammar, text) else return :unknown
-  built = found.describe(@grammar.book)
-  if built.spell() != text { panic("a word's pieces don't spell it") }
-  :accepted(built)
+  if @analyze(text) is some(found) {
+    built = found.describe(@grammar.book)
+    if built.spell() != text { panic("a word's pieces don't spell it") }
+    return :accepted(built)
+  }
+
+  if reform.update(@grammar, text) is some(older) and @accepts(older.new_spelling) {
+    return :outdated(older)
+  }
+
+  :unknown
 }

@@ -150,3 +150,44 @@ test "a forbidden word may be a stem, be listed first, or be built from a separa
   expect speller.check(each("mor", "lá", "la\u{301}", "LA\u{301}")) is :forbidden
   expect speller.accepts("la")
 }
+
+fn updated(word: Str) -> Text? {
+  :outdated(older) = velmish().check(word) else return none
+  "{older.new_spelling} since {older.reform}"
+}
+
+test "a respelled stem is updated wherever it's used, in the writer's casing" {
+  expect updated("photo") == "foto since 2011"
+  expect updated("Urphotoer") == "Urfotoer since 2011"
+  expect updated("STENPHOTON") == "STENFOTON since 2011"
+  expect velmish().accepts("urfotoer") and not velmish().accepts("urphotoer")
+}
+
+test "a revised affix or link is updated" {
+  expect updated("lamporne") == "lamporna since 1952"
+  expect updated("fjällampa") == "fjälllampa since 2011"
+}
+
+test "an affix changes its form to suit a respelled stem" {
+  expect updated("theen") == "tehen since 1952"
+  expect updated("thee-eld") == "teheld since 1952"
+}
+
+test "a word is carried through every later reform" {
+  expect updated("qvarnerne") == "kvernerna since 1952"
+  expect updated("kvarnerna") == "kvernerna since 2011"
+}
+
+test "a mixture that was never right is a mistake" {
+  expect velmish().check(each("qvarnerna", "fotoerne", "dataphoto", "phooto")) is :unknown
+}
+
+test "an older spelling of a forbidden word is a mistake" {
+  expect velmish().check("qvarnqvarn") is :unknown
+}
+
+test "a reform may give one stem the spelling that it takes from another" {
+  speller = Speller.compile("class n\nstems n a b\nreform 1\nrespell n a b\nrespell n b c")
+  expect speller.check("a") is :outdated(older) and older.new_spelling == "b"
+  expect speller.accepts("b") and speller.accepts("c")
+}

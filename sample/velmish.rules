@@ -5,6 +5,7 @@ bound root participle-base
 
 stems noun       bok brod dal fisk hus kat lun mor sköl sten tal vind
 stems noun       rosa vela fjäll lampa land ljus natt tåg eld husbok
+stems noun       photo qvarn thee
 stems verb       lese mala sine skrive tale vandre
 stems adjective  blid gron klar mild stor ärlig
 stems name       Velmia Orlin
@@ -21,7 +22,7 @@ suffix definite noun -> inflected
   form add en
 
 suffix definite-plural plural -> inflected
-  form add na
+  form add ne
 
 suffix genitive name -> inflected
   form add s
@@ -85,4 +86,25 @@ link verb-noun verb + noun -> noun
   form
 
 # The rules build these, but the academy rejects them.
-forbid ustor fisker morhus
+forbid ustor fisker morhus kvernkvern
+
+# All of the above is the spelling of the first dictionary. Each reform changes what's before it.
+reform 1952
+respell noun qvarn kvarn
+respell noun thee teh
+
+revise definite-plural
+  form add na
+
+reform 2011
+respell noun kvarn kvern
+respell noun photo foto
+stems noun data
+
+# Three like consonants are now all written.
+revise noun-noun
+  form add e drop a
+  form add s after [^aeiouyåäös]d
+  form add s after het
+  form add - after [aeiouyåäö] before [aeiouyåäö]
+  form

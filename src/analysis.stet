@@ -3,7 +3,7 @@
 import ./casing { Casing }
 import ./construction { Construction }
 import ./grammar { Grammar, State }
-import ./rulebook { ClassId, Morph, Rulebook }
+import ./rulebook { ClassId, Edition, Morph, Rulebook }
 import ./trie { NodeId }
 
 pub data Analysis { morphs: List<Morph>, class: ClassId, casing: Casing }
@@ -28,10 +28,10 @@ type Reading {
 
 // Returns none if the rules don't build the word. The word as it's written is preferred to one that
 // has been given capitals.
-pub fn analyze(grammar: Grammar, word: Str) -> Analysis? {
+pub fn analyze(grammar: Grammar, word: Str, edition: Edition) -> Analysis? {
   if word.is_empty() { return none }
   for casing in Casing.all {
-    if analyze_as(grammar, word, casing) is some(found) { return found }
+    if analyze_as(grammar, word, edition, casing) is some(found) { return found }
   }
 
   none
@@ -42,7 +42,7 @@ pub fn analyze(grammar: Grammar, word: Str) -> Analysis? {
 // Readings are taken up in the order of their positions, and the simplest first. Only the first to
 // reach a state at a position is extended, so the time is linear in the word's length, however many
 // ways there are to split it.
-fn analyze_as(grammar: Grammar, word: Str, casing: Casing) -> Analysis? {
+fn analyze_as(grammar: Grammar, word: Str, edition: Edition, casing: Casing) -> Analysis? {
   var waiting = Heap<Reading>(), kept = List<Reading>(), first_here = 0
 
   // A capital can match more than one listed letter, so a walk through a trie may branch.
@@ -60,7 +60,7 @@ fn analyze_as(grammar: Grammar, word: Str, casing: Casing) -> Analysis? {
     walks.push((trie.root, reading.at))
     while walks.pop() is some((node, at)) {
       for entry in pieces.values_at(node) {
-        state = grammar.follow(reading.state, entry) else continue
+        state = grammar.follow(reading.state, entry, edition) else continue
         stems = reading.stems + Int(entry.morph is :stem(_))
         source = (kept.size - 1, entry.morph)
         waiting.push(Reading { at, state, stems, pieces: reading.pieces + 1, source }, comes_first)

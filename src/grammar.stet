@@ -1,7 +1,7 @@
 // A rulebook, compiled to a machine that reads a word from left to right, a piece at a time. Its
 // size depends on the stems and affixes, and not on how many words they build.
 
-import ./rulebook { ClassId, FormId, Morph, Rulebook, StemId }
+import ./rulebook { ClassId, Edition, FormId, Morph, Rulebook, StemId }
 import ./trie { Trie }
 
 // A piece as it shows in a word, where its neighbors may have dropped some bytes at either end.
@@ -85,15 +85,16 @@ pub fn Grammar.pieces_after(self, state: State) -> read Trie<Entry> {
 }
 
 // Returns the state after a piece from `pieces_after`, or none if the rules don't allow it here.
-pub fn Grammar.follow(self, state: State, entry: Entry) -> State? {
+pub fn Grammar.follow(self, state: State, entry: Entry, edition: Edition) -> State? {
+  if not @book.period_of(entry.morph).has(edition) { return none }
   match state {
     :start => if entry.front_cut == 0 {
       @begin_with(entry, gives: @base_class(entry.morph))
     } else {
       none
     }
-    :open(open) => @follow_open(open, entry)
-    :built(built) => @follow_built(built, entry)
+    :open(open) => @follow_open(open, entry, edition)
+    :built(built) => @follow_built(built, entry, edition)
   }
 }
 
@@ -101,28 +102,29 @@ pub fn Grammar.follow(self, state: State, entry: Entry) -> State? {
 fn Grammar.base_class(self, morph: Morph) -> ClassId {
   match morph {
     :stem(id) => @book.stems[id].class
-    :form(id) => @book.affixes[@book.forms[id].affix].gives
+    :form(id) => @book.affix_of(id).gives
   }
 }
 
 fn Grammar.begin_with(self, entry: Entry, gives: ClassId) -> State {
   match entry.morph {
     :stem(_) => :built(Built { last: entry.morph, back_cut: entry.back_cut, class: gives })
-    :form(form) => :open(Open { form, needs: @book.affixes[@book.forms[form].affix].takes, gives })
+    :form(form) => :open(Open { form, needs: @book.affix_of(form).takes, gives })
   }
 }
 
-fn Grammar.follow_open(self, open: Open, entry: Entry) -> State? {
+fn Grammar.follow_open(self, open: Open, entry: Entry, edition: Edition) -> State? {
   form = @book.forms[open.form]
   front_cut = if @book.affixes[form.affix].role is :prefix { form.drops.size } else { 0 }
   if @base_class(entry.morph) != open.needs or entry.front_cut != front_cut { return none }
 
   left = if open.left is some(morph) { @book.text_of(morph) } else { "" }
-  if @book.choose_form(form.affix, left, @book.text_of(entry.morph)) != open.form { return none }
+  right = @book.text_of(entry.morph)
+  if @book.choose_form(form.affix, left, right, edition) != open.form { return none }
   @begin_with(entry, open.gives)
 }
 
-fn Grammar.follow_built(self, built: Built, entry: Entry) -> State? {
+fn Grammar.follow_built(self, built: Built, entry: Entry, edition: Edition) -> State? {
   :form(id) = entry.morph else panic("a stem is never among the endings")
   form = @book.forms[id]
   affix = @book.affixes[form.affix]
@@ -135,7 +137,7 @@ fn Grammar.follow_built(self, built: Built, entry: Entry) -> State? {
     return :open(Open { form: id, left: built.last, needs, gives: affix.gives })
   }
 
-  if @book.choose_form(form.affix, left, "") != id { return none }
+  if @book.choose_form(form.affix, left, "", edition) != id { return none }
   :built(Built { last: entry.morph, back_cut: entry.back_cut, class: affix.gives })
 }
 

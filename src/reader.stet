@@ -2,7 +2,9 @@
 
 import unicode
 import ./pattern { Pattern }
-import ./rulebook { Affix, AffixId, Class, ClassId, Form, FormId, Role, Rulebook, Stem }
+import ./rulebook {
+  Affix, AffixId, Class, ClassId, Form, FormId, Period, Role, Rulebook, Stem, StemId,
+}
 
 // The first thing that's wrong with a rulebook. Lines count from 1.
 pub data BadRule { line: Size, message: Text }
@@ -31,12 +33,16 @@ type Reader {
   class_ids: Map<Text, ClassId> = Map(),
   affix_ids: Map<Text, AffixId> = Map(),
   heading: Heading? = none,
+  // The stems that the reform being read can still respell.
+  earlier_stems: Map<(ClassId, Text), List<StemId>> = Map(),
 }
 
 // The line that the `form` lines below it belong to.
 type Heading { affix: AffixId, line: Size, has_forms: Bool = false }
 
 fn Reader.bad(self, take message: Text) -> BadRule { BadRule { line: @line, message } }
+
+fn Reader.from_now(self) -> Period { Period { since: @book.current_edition() } }
 
 fn Reader.read_rule(edit self, words: [Str]) {
   keyword = words.first() else return
@@ -52,6 +58,9 @@ fn Reader.read_rule(edit self, words: [Str]) {
     "suffix" => @add_prefix_or_suffix(:suffix, rest)
     "link" => @add_link(rest)
     "forbid" => @forbid(rest)
+    "reform" => @begin_reform(rest)
+    "respell" => @respell(rest)
+    "revise" => @revise(rest)
     else => fail @bad("no rule begins with `{keyword}`")
   }
 }
@@ -72,7 +81,7 @@ fn Reader.class_named(self, name: Str) -> ClassId {
 fn Reader.add_stems(edit self, words: [Str]) {
   [class_name, _, ..] = words else fail @bad("expected `stems CLASS STEM...`")
   class = @class_named(class_name)
-  for text in words[1..] { @book.stems.push(Stem { text, class }) }
+  for text in words[1..] { @book.stems.push(Stem { text, class, period: @from_now() }) }
 }
 
 fn Reader.add_prefix_or_suffix(edit self, role: Role, words: [Str]) {
@@ -98,7 +107,7 @@ fn Reader.add_affix(edit self, name: Str, role: Role, takes: Str, gives: Str) {
 fn Reader.add_form(edit self, words: [Str]) {
   heading = @heading else fail @bad("a form has to follow its affix")
   role = @book.affixes[heading.affix].role
-  var form = Form { affix: heading.affix }, seen = List<Str>()
+  var form = Form { affix: heading.affix, period: @from_now() }, seen = List<Str>()
   for pair in words.chunks(2) {
     [key, value] = pair else fail @bad("expected something after `{pair[0]}`")
     if seen.has(key) { fail @bad("`{key}` is given twice") }
@@ -130,4 +139,46 @@ fn Reader.end_forms(edit self) {
 fn Reader.forbid(edit self, words: [Str]) {
   if words.is_empty() { fail @bad("expected `forbid WORD...`") }
   for word in words { @book.forbid(word) }
+}
+
+fn Reader.begin_reform(edit self, words: [Str]) {
+  [name] = words else fail @bad("expected `reform NAME`")
+  if @book.reforms.has(name) { fail @bad("there's already a reform `{name}`") }
+  @book.reforms.push(name)
+
+  @earlier_stems.clear()
+  for id: StemId, stem in @book.stems {
+    if stem.period.until is none {
+      @earlier_stems.get_or_insert((stem.class, stem.text), []).push(id)
+    }
+  }
+}
+
+fn Reader.respell(edit self, words: [Str]) {
+  [class_name, old_text, text] = words else fail @bad("expected `respell CLASS OLD NEW`")
+  class = @class_named(class_name)
+  replaced = @earlier_stems.swap_remove((class, old_text))
+    else fail @bad("no stem `{old_text}` of that class is left from before a reform")
+
+  @book.stems.push(Stem { text, class, period: @from_now() })
+  for id in replaced {
+    @book.stems[id].period.until = @book.current_edition()
+    @book.stems[id].successor = StemId.at(@book.stems, @book.stems.size - 1)
+  }
+}
+
+fn Reader.revise(edit self, words: [Str]) {
+  [name] = words else fail @bad("expected `revise AFFIX`")
+  affix = @affix_ids.get(name) else fail @bad("there's no affix `{name}`")
+  edition = @book.current_edition()
+  for id in @book.affixes[affix].forms {
+    edit period = @book.forms[id].period
+    if period.since == edition {
+      fail @bad("no forms of `{name}` are left from before a reform")
+    }
+
+    if period.until is none { period.until = edition }
+  }
+
+  @heading = Heading { affix, line: @line }
 }

@@ -51,3 +51,19 @@ test "a link names three classes" {
 }
 
 expect complaint("forbid") == "line 1: expected `forbid WORD...`"
+
+test "a reform only changes what came before it, and only once" {
+  book = "class noun\nstems noun a\nsuffix plural noun -> noun\nform\n"
+  no_stem = "no stem `a` of that class is left from before a reform"
+  no_forms = "no forms of `plural` are left from before a reform"
+  expect complaint(book + "respell noun a b") == "line 5: {no_stem}"
+  expect complaint(book + "reform 1\nrespell noun a b\nrespell noun a c") == "line 7: {no_stem}"
+  expect complaint(book + "revise plural\nform") == "line 5: {no_forms}"
+  expect complaint(book + "reform 1\nrevise plural\nform\nrevise plural") == "line 8: {no_forms}"
+  expect complaint(book + "reform 1\nrevise plural") == "line 6: expected a form below this line"
+  expect complaint("reform 1\nrevise plural") == "line 2: there's no affix `plural`"
+  expect complaint("reform 1\nreform 1") == "line 2: there's already a reform `1`"
+  expect complaint("reform") == "line 1: expected `reform NAME`"
+  expect complaint("respell a b") == "line 1: expected `respell CLASS OLD NEW`"
+  expect complaint("revise") == "line 1: expected `revise AFFIX`"
+}

@@ -10,10 +10,25 @@ pub type StemId = index of Rulebook.stems
 pub type AffixId = index of Rulebook.affixes
 pub type FormId = index of Rulebook.forms
 
+// The spelling as it stood after this many reforms.
+pub type Edition = Size
+
+// The editions that have a rule. It's gone from the one in `until`.
+pub data Period { since: Edition, until: Edition? = none }
+
+pub fn Period.has(self, edition: Edition) -> Bool {
+  @since <= edition and not (@until is some(end) and end <= edition)
+}
+
 // A class says which affixes fit. One that doesn't stand alone needs an affix to become a word.
 pub data Class { name: Text, stands_alone: Bool }
 
-pub data Stem { text: Text, class: ClassId }
+pub data Stem { text: Text, class: ClassId, period: Period, successor: StemId? = none }
+
+// Returns the stem that takes this one's place, if that happens in `edition`.
+pub fn Stem.successor_in(self, edition: Edition) -> StemId? {
+  if @period.until == edition { @successor } else { none }
+}
 
 // A link joins what's before it to a stem of the class that it holds, to make a compound.
 pub type Role = prefix | suffix | link(ClassId)
@@ -24,6 +39,7 @@ pub data Affix { name: Text, role: Role, takes: ClassId, gives: ClassId, forms: 
 // One way to write an affix.
 pub data Form {
   affix: AffixId,
+  period: Period,
   adds: Text = "",
   drops: Text = "",
   after: Pattern = Pattern.anything(),
@@ -40,7 +56,13 @@ pub data Rulebook {
   forms: List<Form> = [],
   // Each word is here in every casing.
   forbidden: Set<Text> = Set(),
+  // Their names, oldest first.
+  reforms: List<Text> = [],
 }
+
+pub fn Rulebook.current_edition(self) -> Edition { @reforms.size }
+
+pub fn Rulebook.affix_of(self, form: FormId) -> read Affix { @affixes[@forms[form].affix] }
 
 pub fn Rulebook.forbid(edit self, word: Str) {
   for casing in Casing.all { @forbidden.add(casing.apply(word)) }
@@ -49,6 +71,13 @@ pub fn Rulebook.forbid(edit self, word: Str) {
 // A suffix that begins with an accent can build a word that isn't in NFC, while the list is.
 pub fn Rulebook.forbids(self, word: Str) -> Bool {
   @forbidden.has(word) or (not word.bytes.is_ascii() and @forbidden.has(unicode.nfc(word)))
+}
+
+pub fn Rulebook.period_of(self, morph: Morph) -> Period {
+  match morph {
+    :stem(id) => @stems[id].period
+    :form(id) => @forms[id].period
+  }
 }
 
 pub fn Rulebook.text_of(self, morph: Morph) -> Str {
@@ -60,12 +89,18 @@ pub fn Rulebook.text_of(self, morph: Morph) -> Str {
 
 // Returns the form that an affix has between two pieces, which is the first one that fits. A prefix
 // doesn't look to its left, nor a suffix to its right.
-pub fn Rulebook.choose_form(self, affix: AffixId, left: Str, right: Str) -> FormId? {
+pub fn Rulebook.choose_form(
+  self,
+  affix: AffixId,
+  left: Str,
+  right: Str,
+  edition: Edition,
+) -> FormId? {
   is_prefix = @affixes[affix].role is :prefix
   try @affixes[affix].forms.first_where(id => {
     form = @forms[id]
     can_drop = if is_prefix { right.starts_with(form.drops) } else { left.ends_with(form.drops) }
-    can_drop and form.after.ends(left) and form.before.begins(right)
+    form.period.has(edition) and can_drop and form.after.ends(left) and form.before.begins(right)
   })
 }
 
