@@ -16,7 +16,9 @@ pub type Verdict = accepted(Construction) | outdated(Outdated) | forbidden | unk
 
 // Compiles the text of a rulebook, which isn't needed afterward.
 export fn Speller.compile(source: [u8]) -> Speller fails BadRule {
-  Speller { grammar: Grammar.new(read_rulebook(source)) }
+  speller = Speller { grammar: Grammar.new(read_rulebook(source)) }
+  reform.check_replacements(speller.grammar)
+  speller
 }
 
 // Returns whether a word is right under the current spelling.

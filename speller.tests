@@ -191,3 +191,38 @@ test "a reform may give one stem the spelling that it takes from another" {
   expect speller.check("a") is :outdated(older) and older.new_spelling == "b"
   expect speller.accepts("b") and speller.accepts("c")
 }
+
+test "a replaced word is updated, whether or not the rules build it" {
+  expect updated("paa") == "på since 1952"
+  expect updated("Dalmor") == "Dalsmor since 2011"
+  expect not velmish().accepts("dalmor") and velmish().accepts("dalmoren")
+}
+
+test "replacing and respelling follow on from each other" {
+  speller = Speller.compile("""
+    class n
+    stems n a c
+    reform 1
+    respell n a b
+    reform 2
+    replace b c
+    reform 3
+    respell n c d
+    """)
+
+  expect speller.check(each("a", "b", "c")) is :outdated(older) and older.new_spelling == "d"
+}
+
+test "a reform may undo a replacement" {
+  speller = Speller.compile("class n\nstems n a b\nreform 1\nreplace a b\nreform 2\nreplace b a")
+  expect speller.accepts("a") and speller.accepts("A")
+  expect speller.check("b") is :outdated(older)
+    and older == Outdated { reform: "2", new_spelling: "a" }
+}
+
+test "a replacement has to be a word" {
+  expect Speller.compile("class n\nstems n a\nreform 1\nreplace a b") fails BadRule {
+    line: 4,
+    message: "`b` isn't a word after this reform",
+  }
+}

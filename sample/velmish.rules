@@ -92,6 +92,7 @@ forbid ustor fisker morhus kvernkvern
 reform 1952
 respell noun qvarn kvarn
 respell noun thee teh
+replace paa på
 
 revise definite-plural
   form add na
@@ -100,6 +101,10 @@ reform 2011
 respell noun kvarn kvern
 respell noun photo foto
 stems noun data
+
+# This one compound gains an s.
+stems noun dalsmor
+replace dalmor dalsmor
 
 # Three like consonants are now all written.
 revise noun-noun

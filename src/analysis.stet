@@ -26,10 +26,10 @@ type Reading {
   source: (Size, Morph)? = none,
 }
 
-// Returns none if the rules don't build the word. The word as it's written is preferred to one that
-// has been given capitals.
+// Returns none if the edition's rules don't build the word, or it has replaced it. The word as it's
+// written is preferred to one that has been given capitals.
 pub fn analyze(grammar: Grammar, word: Str, edition: Edition) -> Analysis? {
-  if word.is_empty() { return none }
+  if word.is_empty() or grammar.book.replacement(word, edition) is not none { return none }
   for casing in Casing.all {
     if analyze_as(grammar, word, edition, casing) is some(found) { return found }
   }

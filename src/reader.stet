@@ -1,9 +1,10 @@
 // Reads a rulebook's text. README.md describes the format.
 
 import unicode
+import ./casing { Casing }
 import ./pattern { Pattern }
 import ./rulebook {
-  Affix, AffixId, Class, ClassId, Form, FormId, Period, Role, Rulebook, Stem, StemId,
+  Affix, AffixId, Class, ClassId, Form, FormId, Period, Replacement, Role, Rulebook, Stem, StemId,
 }
 
 // The first thing that's wrong with a rulebook. Lines count from 1.
@@ -61,6 +62,7 @@ fn Reader.read_rule(edit self, words: [Str]) {
     "reform" => @begin_reform(rest)
     "respell" => @respell(rest)
     "revise" => @revise(rest)
+    "replace" => @replace(rest)
     else => fail @bad("no rule begins with `{keyword}`")
   }
 }
@@ -181,4 +183,34 @@ fn Reader.revise(edit self, words: [Str]) {
   }
 
   @heading = Heading { affix, line: @line }
+}
+
+fn Reader.replace(edit self, words: [Str]) {
+  [old_word, new_word] = words else fail @bad("expected `replace OLD NEW`")
+  edition = @book.current_edition()
+  if edition == 0 { fail @bad("only a reform can replace a word") }
+  if @book.replacement(old_word, edition) is not none {
+    fail @bad("`{old_word}` is already replaced")
+  }
+
+  // The old word is rejected in every casing, which would take the new one with it.
+  if Casing.all_capitals.apply(old_word) == Casing.all_capitals.apply(new_word) {
+    fail @bad("to change only a word's capitals, respell its stem")
+  }
+
+  for casing in Casing.all {
+    new_spelling = casing.apply(new_word)
+
+    // This may bring back a word that an earlier reform replaced.
+    if edit @book.replacements.get(new_spelling) is some(rulings) {
+      for edit ruling in rulings {
+        if ruling.period.since < edition and ruling.period.until is none {
+          ruling.period.until = edition
+        }
+      }
+    }
+
+    ruling = Replacement { new_spelling, period: @from_now(), line: @line }
+    @book.replacements.get_or_insert(casing.apply(old_word), []).push(ruling)
+  }
 }

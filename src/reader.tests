@@ -67,3 +67,11 @@ test "a reform only changes what came before it, and only once" {
   expect complaint("respell a b") == "line 1: expected `respell CLASS OLD NEW`"
   expect complaint("revise") == "line 1: expected `revise AFFIX`"
 }
+
+test "a bad replacement is reported with its line" {
+  expect complaint("replace a") == "line 1: expected `replace OLD NEW`"
+  expect complaint("replace a b") == "line 1: only a reform can replace a word"
+  expect complaint("reform 1\nreplace a b\nreplace a c") == "line 3: `a` is already replaced"
+  expect complaint("reform 1\nreplace Ab ab")
+    == "line 2: to change only a word's capitals, respell its stem"
+}

@@ -2,6 +2,7 @@
 
 import ./analysis { Analysis, analyze }
 import ./grammar { Grammar }
+import ./reader { BadRule }
 import ./rulebook { Edition, Morph, Rulebook }
 
 pub data Outdated {
@@ -16,15 +17,39 @@ pub data Outdated {
 pub fn update(grammar: Grammar, word: Str) -> Outdated? {
   book = grammar.book
   for edition in reverse 0..book.current_edition() {
-    var found = analyze(grammar, word, edition) else continue
-    for later in edition + 1..=book.current_edition() { found = try respell(book, found, later) }
-    return Outdated {
-      reform: book.reforms[edition],
-      new_spelling: try found.describe(book).spell(),
+    // The rulebook needn't be able to build a word that it lists as replaced.
+    is_listed =
+      book.replacement(word, edition) is none and book.replacement(word, edition + 1) is not none
+    if is_listed or analyze(grammar, word, edition) is not none {
+      return Outdated {
+        reform: book.reforms[edition],
+        new_spelling: try carry_forward(grammar, word, edition),
+      }
     }
   }
 
   none
+}
+
+// Takes a word through each reform after `edition`. Its pieces go along with it, since analyzing it
+// afresh at each step could mistake it for another word with the same letters.
+fn carry_forward(grammar: Grammar, word: Str, edition: Edition) -> Text? {
+  book = grammar.book
+  var spelling: Text = word, found = analyze(grammar, word, edition)
+  for later in edition + 1..=book.current_edition() {
+    if book.replacement(spelling, later) is none {
+      respelled = try respell(book, try found, later)
+      spelling = try respelled.describe(book).spell()
+      found = respelled
+    }
+
+    if book.replacement(spelling, later) is some(new_spelling) {
+      spelling = new_spelling
+      found = analyze(grammar, spelling, later)
+    }
+  }
+
+  spelling
 }
 
 // Returns the same stems and affixes as `edition` writes them, given those of the edition before.
@@ -52,4 +77,19 @@ fn respell(book: Rulebook, earlier: Analysis, edition: Edition) -> Analysis? {
   }
 
   Analysis { ..earlier, morphs }
+}
+
+// Refuses a reform that replaces a word with one that it doesn't accept, since the old word would
+// then silently pass for a mistake.
+pub fn check_replacements(grammar: Grammar) fails BadRule {
+  for _, rulings in grammar.book.replacements {
+    for ruling in rulings {
+      if analyze(grammar, ruling.new_spelling, ruling.period.since) is none {
+        fail BadRule {
+          line: ruling.line,
+          message: "`{ruling.new_spelling}` isn't a word after this reform",
+        }
+      }
+    }
+  }
 }

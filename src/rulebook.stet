@@ -46,6 +46,9 @@ pub data Form {
   before: Pattern = Pattern.anything(),
 }
 
+// A reform's ruling on one whole word, from a line of the rulebook.
+pub data Replacement { new_spelling: Text, period: Period, line: Size }
+
 // One piece of a word.
 pub type Morph = stem(StemId) | form(FormId)
 
@@ -56,6 +59,8 @@ pub data Rulebook {
   forms: List<Form> = [],
   // Each word is here in every casing.
   forbidden: Set<Text> = Set(),
+  // By the old spelling, which is here in every casing too.
+  replacements: Map<Text, List<Replacement>> = Map(),
   // Their names, oldest first.
   reforms: List<Text> = [],
 }
@@ -71,6 +76,13 @@ pub fn Rulebook.forbid(edit self, word: Str) {
 // A suffix that begins with an accent can build a word that isn't in NFC, while the list is.
 pub fn Rulebook.forbids(self, word: Str) -> Bool {
   @forbidden.has(word) or (not word.bytes.is_ascii() and @forbidden.has(unicode.nfc(word)))
+}
+
+// Returns what `edition` writes in place of a whole word, if it has replaced that word.
+pub fn Rulebook.replacement(self, word: Str, edition: Edition) -> Str? {
+  from self
+
+  (try (try @replacements.get(word)).first_where(ruling => ruling.period.has(edition))).new_spelling
 }
 
 pub fn Rulebook.period_of(self, morph: Morph) -> Period {
