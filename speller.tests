@@ -226,3 +226,19 @@ test "a replacement has to be a word" {
     message: "`b` isn't a word after this reform",
   }
 }
+
+test "a word is updated even if an edition in between couldn't write it" {
+  speller = Speller.compile("""
+    class n
+    stems n a
+    suffix plural n -> n
+      form add s
+    reform 1
+    revise plural
+      form add t after b
+    reform 2
+    respell n a b
+    """)
+
+  expect speller.check("as") is :outdated(older) and older.new_spelling == "bt"
+}

@@ -35,30 +35,40 @@ pub fn update(grammar: Grammar, word: Str) -> Outdated? {
 // afresh at each step could mistake it for another word with the same letters.
 fn carry_forward(grammar: Grammar, word: Str, edition: Edition) -> Text? {
   book = grammar.book
-  var spelling: Text = word, found = analyze(grammar, word, edition)
+  var spelling: Text? = word, found = analyze(grammar, word, edition)
   for later in edition + 1..=book.current_edition() {
-    if book.replacement(spelling, later) is none {
-      respelled = try respell(book, try found, later)
-      spelling = try respelled.describe(book).spell()
+    if replacement(book, spelling, later) is none {
+      respelled = respell_stems(book, try found, later)
+      spelling = spell_in(book, respelled, later)
       found = respelled
     }
 
-    if book.replacement(spelling, later) is some(new_spelling) {
+    if replacement(book, spelling, later) is some(new_spelling) {
+      found = analyze(grammar, new_spelling, later)
       spelling = new_spelling
-      found = analyze(grammar, spelling, later)
     }
   }
 
   spelling
 }
 
-// Returns the same stems and affixes as `edition` writes them, given those of the edition before.
-// Every affix's form is chosen again, since it depends on its neighbors' letters.
-fn respell(book: Rulebook, earlier: Analysis, edition: Edition) -> Analysis? {
-  var morphs = earlier.morphs.map(morph => match morph {
+// `spelling` is none while the word is in an edition that has no way to write it.
+fn replacement(book: Rulebook, spelling: Text?, edition: Edition) -> Text? {
+  try book.replacement(try spelling, edition)
+}
+
+fn respell_stems(book: Rulebook, earlier: Analysis, edition: Edition) -> Analysis {
+  morphs = earlier.morphs.map(morph => match morph {
     :stem(id) => Morph.stem(book.stems[id].successor_in(edition) else id)
     :form(_) => morph
   })
+
+  Analysis { ..earlier, morphs }
+}
+
+// Every affix's form is chosen again, since it depends on its neighbors' letters.
+fn spell_in(book: Rulebook, found: Analysis, edition: Edition) -> Text? {
+  var morphs = copy found.morphs
 
   // Prefixes are settled outward from their stems, and before the links that look at them.
   for at in reverse 0..morphs.size {
@@ -76,7 +86,7 @@ fn respell(book: Rulebook, earlier: Analysis, edition: Edition) -> Analysis? {
     }
   }
 
-  Analysis { ..earlier, morphs }
+  Analysis { ..found, morphs }.describe(book).spell()
 }
 
 // Refuses a reform that replaces a word with one that it doesn't accept, since the old word would

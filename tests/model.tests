@@ -1,7 +1,8 @@
 // Random little languages, and a slow, plain account of their words. It follows README.md's
-// description of the rules, and shares no code with the library.
+// description of the rules, and calls none of the library's code.
 
 import random
+import /src/construction { Construction }
 
 pub const alphabet: List<Text> = ["a", "b", "é"]
 
@@ -109,6 +110,31 @@ pub fn Language.source(self) -> Text {
   text
 }
 
+// Returns the language after a random reform, and the text of that reform.
+pub fn Language.reformed(self, edit rng: random.Rng, name: Str) -> (Language, Text) {
+  var rules = copy @rules, text = "reform {name}\n", settled = List<Int>()
+  for at, before in @rules {
+    if rng.below(3) > 0 or settled.has(at) { continue }
+    respell(edit rng, edit rules[at])
+    if before.kind is not :stem {
+      text.add("revise {before.name}\n{form_lines(rules[at])}")
+      continue
+    }
+
+    // A stem that's listed twice is still one stem.
+    new_text = rules[at].text
+    text.add("respell {before.gives} {before.text} {new_text}\n")
+    for other, twin in @rules {
+      if twin.kind is :stem and (twin.gives, twin.text) == (before.gives, before.text) {
+        rules[other].text = new_text
+        settled.push(other)
+      }
+    }
+  }
+
+  (Language { rules }, text)
+}
+
 fn form_lines(rule: Rule) -> Text {
   var text = ""
   for form in rule.forms {
@@ -130,6 +156,23 @@ fn form_lines(rule: Rule) -> Text {
 
 // A word's pieces, as positions in `rules`.
 pub type Recipe = List<Int>
+
+// Returns the rules that a reported construction names.
+pub fn Language.recipe_of(self, built: Construction) -> Recipe {
+  built.pieces.map(piece => {
+    found = @rules.find_where(rule => {
+      is_named = if rule.kind is :stem {
+        (rule.gives, rule.text) == (piece.name, piece.text)
+      } else {
+        rule.name == piece.name
+      }
+
+      is_named and rule.kind.name == piece.kind.name
+    })
+
+    found else panic("the piece isn't in the rulebook")
+  })
+}
 
 // Returns the class of what the pieces make, or none if they don't fit together.
 pub fn Language.class_of(self, recipe: [Int]) -> Text? {

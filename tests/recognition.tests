@@ -1,7 +1,6 @@
 import random
 import /speller { Speller }
-import /src/construction { Construction }
-import ./model { Language, Recipe, all_lists, all_texts, random_language }
+import ./model { Language, all_lists, all_texts, random_language }
 
 fn stem_count(language: Language, recipe: [Int]) -> Int {
   recipe.count(at => language.rules[at].kind is :stem)
@@ -19,29 +18,13 @@ test "every word that the rules build is accepted, with its simplest constructio
   }
 }
 
-fn recipe_of(language: Language, built: Construction) -> Recipe {
-  built.pieces.map(piece => {
-    found = language.rules.find_where(rule => {
-      is_named = if rule.kind is :stem {
-        (rule.gives, rule.text) == (piece.name, piece.text)
-      } else {
-        rule.name == piece.name
-      }
-
-      is_named and rule.kind.name == piece.kind.name
-    })
-
-    found else panic("the piece isn't in the rulebook")
-  })
-}
-
 test "only what the rules build is accepted" (seed: u64) {
   var rng = random.new(seed)
   language = random_language(edit rng)
   speller = Speller.compile(language.source())
   for word in all_texts(5) {
     :accepted(built) = speller.check(word) else continue
-    recipe = recipe_of(language, built)
+    recipe = language.recipe_of(built)
     expect language.word_of(recipe) == word and language.class_of(recipe) == built.word_class
   }
 }
