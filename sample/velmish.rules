@@ -88,6 +88,12 @@ link verb-noun verb + noun -> noun
 # The rules build these, but the academy rejects them.
 forbid ustor fisker morhus kvernkvern
 
+# Writers mix these up, so a correction that swaps one for another ranks higher.
+similar a ä å
+similar o ö å
+similar e ä
+similar d t
+
 # All of the above is the spelling of the first dictionary. Each reform changes what's before it.
 reform 1952
 respell noun qvarn kvarn

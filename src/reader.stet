@@ -59,6 +59,7 @@ fn Reader.read_rule(edit self, words: [Str]) {
     "suffix" => @add_prefix_or_suffix(:suffix, rest)
     "link" => @add_link(rest)
     "forbid" => @forbid(rest)
+    "similar" => @add_similar(rest)
     "reform" => @begin_reform(rest)
     "respell" => @respell(rest)
     "revise" => @revise(rest)
@@ -141,6 +142,14 @@ fn Reader.end_forms(edit self) {
 fn Reader.forbid(edit self, words: [Str]) {
   if words.is_empty() { fail @bad("expected `forbid WORD...`") }
   for word in words { @book.forbid(word) }
+}
+
+fn Reader.add_similar(edit self, words: [Str]) {
+  if words.size < 2 or words.any(word => word.char_count() != 1) {
+    fail @bad("expected `similar LETTER LETTER...`")
+  }
+
+  @book.similar.add_group(words.flat_map(word => word.char_list()))
 }
 
 fn Reader.begin_reform(edit self, words: [Str]) {

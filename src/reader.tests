@@ -75,3 +75,8 @@ test "a bad replacement is reported with its line" {
   expect complaint("reform 1\nreplace Ab ab")
     == "line 2: to change only a word's capitals, respell its stem"
 }
+
+test "similar letters are listed one by one" {
+  expect complaint(each("similar a", "similar f ph"))
+    == "line 1: expected `similar LETTER LETTER...`"
+}

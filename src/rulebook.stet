@@ -3,6 +3,7 @@
 import unicode
 import ./casing { Casing }
 import ./construction { Kind, Piece }
+import ./distance { SimilarLetters }
 import ./pattern { Pattern }
 
 pub type ClassId = index of Rulebook.classes
@@ -63,6 +64,7 @@ pub data Rulebook {
   replacements: Map<Text, List<Replacement>> = Map(),
   // Their names, oldest first.
   reforms: List<Text> = [],
+  similar: SimilarLetters = SimilarLetters.new(),
 }
 
 pub fn Rulebook.current_edition(self) -> Edition { @reforms.size }

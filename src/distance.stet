@@ -1,0 +1,108 @@
+// Measures how far a candidate is from what was typed, as the candidate grows letter by letter.
+//
+// An edit adds, removes or changes one letter, or swaps two neighbors. Capitals cost nothing.
+
+import unicode
+
+pub const max_edits = 2
+
+// Swaps, doubled or undoubled letters and similar letters are likely slips. They cost so little
+// less than other edits that fewer edits are always cheaper.
+const edit_cost = 10
+const likely_cost = 9
+
+// Stands for any cost of more than `max_edits` edits.
+const too_far = max_edits * edit_cost + 1
+
+pub type Cost = Int where 0 <= it <= too_far
+
+pub fn edit_count(cost: Cost) -> Int { cost.ceil_div(edit_cost) }
+
+// The letters that are easily confused with each letter. All are capitals.
+pub type SimilarLetters { groups: Map<Char, List<Char>> = Map() }
+
+pub fn SimilarLetters.new() -> SimilarLetters { SimilarLetters {} }
+
+pub fn SimilarLetters.add_group(edit self, letters: [Char]) {
+  capitals = letters.map(letter => unicode.upper_char(letter))
+  for letter in capitals { @groups.get_or_insert(letter, []).extend(capitals) }
+}
+
+pub type Typed { letters: List<TypedLetter> }
+
+type TypedLetter { capital: Char, similar: [Char] }
+
+pub fn Typed.new(word: Str, similar: SimilarLetters) -> Typed {
+  from similar
+
+  var letters = List<TypedLetter>()
+  for letter in word.chars {
+    capital = unicode.upper_char(letter)
+    letters.push(TypedLetter { capital, similar: similar.groups.get(capital) else [] })
+  }
+
+  Typed { letters }
+}
+
+// Cell k is the cost from the candidate's first n letters to the first n + k - max_edits typed
+// ones. The rest of the usual table's row is always too far.
+const width = 2 * max_edits + 1
+type Row = [Cost; width]
+
+pub type Progress { size: Size, last: Char?, row: Row, previous_row: Row }
+
+// Returns the progress of a candidate that has no letters yet.
+pub fn Typed.start(self) -> Progress {
+  var row: Row = [too_far; width], cost = 0
+  for count in 0..=min(max_edits, @letters.size) {
+    if count > 0 { cost += @extra_cost(count - 1) }
+    row[max_edits + count] = cost
+  }
+
+  Progress { size: 0, last: none, row, previous_row: [too_far; width] }
+}
+
+// Returns the cost of having typed the letter at `at` by mistake.
+fn Typed.extra_cost(self, at: Size) -> Int {
+  if at > 0 and @letters[at].capital == @letters[at - 1].capital { likely_cost } else { edit_cost }
+}
+
+pub fn Typed.advance(self, progress: Progress, letter: Char) -> Progress {
+  capital = unicode.upper_char(letter)
+  missing_cost = if progress.last == capital { likely_cost } else { edit_cost }
+  var row: Row = [too_far; width]
+  for k in 0..width {
+    count = progress.size + 1 + k - max_edits
+    if not 0 <= count <= @letters.size { continue }
+
+    var cost = too_far
+    if k + 1 < width { cost = min(cost, progress.row[k + 1] + missing_cost) }
+    if count > 0 {
+      typed = @letters[count - 1]
+      cost = min(cost, progress.row[k] + typed.change_cost(capital))
+      if k > 0 { cost = min(cost, row[k - 1] + @extra_cost(count - 1)) }
+      if count > 1 and progress.last == typed.capital and @letters[count - 2].capital == capital {
+        cost = min(cost, progress.previous_row[k] + likely_cost)
+      }
+    }
+
+    row[k] = cost
+  }
+
+  Progress { size: progress.size + 1, last: capital, row, previous_row: progress.row }
+}
+
+fn TypedLetter.change_cost(self, capital: Char) -> Int {
+  if capital == @capital { 0 } else if @similar.has(capital) { likely_cost } else { edit_cost }
+}
+
+// Returns whether any candidate that begins this way could be within `edits` edits.
+pub fn Progress.can_end_within(self, edits: Int) -> Bool {
+  @row.any(cost => cost <= edits * edit_cost)
+}
+
+// Returns the cost of a candidate that ends here, or none if it's more than `max_edits` edits away.
+pub fn Typed.total(self, progress: Progress) -> Cost? {
+  cost = try progress.row.get(@letters.size - progress.size + max_edits)
+  if cost < too_far { cost } else { none }
+}
