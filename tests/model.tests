@@ -252,3 +252,20 @@ pub fn all_lists(count: Int, longest: Int) -> List<List<Int>> {
 pub fn all_texts(longest: Int) -> List<Text> {
   all_lists(alphabet.size, longest).map(list => list.map(at => alphabet[at]).join(""))
 }
+
+// The textbook count of additions, removals, changes and swaps, with no letter edited twice.
+pub fn edits_between(first: Str, second: Str) -> Int {
+  (a, b) = (first.char_list(), second.char_list())
+  var counts = List.filled_by(a.size + 1, i => List.filled_by(b.size + 1, j => i + j))
+  for i in 1..=a.size {
+    for j in 1..=b.size {
+      changed = counts[i - 1][j - 1] + Int(a[i - 1] != b[j - 1])
+      counts[i][j] = min(changed, min(counts[i - 1][j], counts[i][j - 1]) + 1)
+      if i > 1 and j > 1 and a[i - 1] == b[j - 2] and a[i - 2] == b[j - 1] {
+        counts[i][j] = min(counts[i][j], counts[i - 2][j - 2] + 1)
+      }
+    }
+  }
+
+  counts[a.size][b.size]
+}

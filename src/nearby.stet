@@ -1,0 +1,87 @@
+// Finds the words that the rules build near a typed one. It grows them letter by letter through the
+// grammar, and gives up on each as soon as it has strayed too far.
+
+import ./distance { Cost, Progress, Typed }
+import ./grammar { Grammar, State }
+import ./trie { NodeId }
+
+// One way to read the letters so far: some whole pieces, and then a part of the next.
+type Thread { state: State, node: NodeId }
+
+fn Thread.ends_word(self, grammar: Grammar) -> Bool {
+  @node == trie.root and grammar.finished_class(@state) is not none
+}
+
+// A candidate that's still to be tried. It's the first `kept` bytes of the one that was being tried
+// when it was added, and then a letter.
+type Branch { kept: Size, letter: Char?, progress: Progress, threads: List<Thread> }
+
+// Calls `visit` once with each word, as it's listed, that today's rules build within `edits` edits.
+// Takes the work that it does from `steps`, and returns false if they run out first.
+pub fn each_nearby(
+  grammar: Grammar,
+  typed: Typed,
+  edits: Int,
+  edit steps: Int,
+  visit: fn(Str, Cost),
+) -> Bool {
+  first = Thread { state: :start, node: trie.root }
+  var branches: List<Branch> = [
+    Branch { kept: 0, letter: none, progress: typed.start(), threads: [first] },
+  ]
+  var candidate = "", moves = List<(Char, Thread)>()
+  while branches.pop() is some(branch) {
+    if steps <= 0 { return false }
+    candidate.truncate(branch.kept)
+    if branch.letter is some(letter) { candidate.push_char(letter) }
+
+    threads = with_pieces_ended(grammar, branch.threads)
+    if typed.total(branch.progress) is some(cost)
+        and distance.edit_count(cost) <= edits
+        and not candidate.is_empty()
+        and threads.any(thread => thread.ends_word(grammar)) {
+      visit(candidate, cost)
+      steps -= candidate.size
+    }
+
+    moves.clear()
+    for thread in threads {
+      grammar.pieces_after(thread.state).each_child(thread.node, (letter, node) => {
+        moves.push((letter, Thread { state: thread.state, node }))
+      })
+    }
+
+    steps -= threads.size + moves.size
+    moves.sort_by(move => move.0)
+    for group in moves.chunks_by(move => move.0) {
+      letter = group[0].0
+      progress = typed.advance(branch.progress, letter)
+      if progress.can_end_within(edits) {
+        branches.push(Branch {
+          kept: candidate.size,
+          letter,
+          progress,
+          threads: group.map(move => move.1),
+        })
+      }
+    }
+  }
+
+  true
+}
+
+// Adds a thread for each piece that ends here. Those are followed too, as a piece may be empty.
+fn with_pieces_ended(grammar: Grammar, take threads: List<Thread>) -> List<Thread> {
+  var at = 0
+  while at < threads.size {
+    thread = threads[at]
+    for entry in grammar.pieces_after(thread.state).values_at(thread.node) {
+      state = grammar.follow(thread.state, entry, grammar.book.current_edition()) else continue
+      threads.push_unique(Thread { state, node: trie.root })
+    }
+
+    at += 1
+  }
+
+  threads
+}

@@ -1,0 +1,48 @@
+import random
+import /speller { Speller }
+import /src/distance { Typed }
+import /src/grammar { Grammar }
+import /src/nearby { each_nearby }
+import /src/reader { read_rulebook }
+import ./model { all_texts, edits_between, random_language, random_letters }
+
+test "the search finds each word within reach, once" (seed: u64) {
+  var rng = random.new(seed)
+  language = random_language(edit rng)
+  (_, reform) = language.reformed(edit rng, "last")
+  source = language.source() + reform
+  speller = Speller.compile(source)
+  words = all_texts(6).filter(word => speller.accepts(word))
+
+  grammar = Grammar.new(read_rulebook(source))
+  for size in 0..=4 {
+    word = random_letters(edit rng, size)
+    for edits in 0..=2 {
+      var found = List<(Text, Int)>(), steps = Int.max_value()
+      expect each_nearby(
+        grammar,
+        Typed.new(word, grammar.book.similar),
+        edits,
+        edit steps,
+        (near, cost) => { found.push((near, distance.edit_count(cost))) },
+      )
+
+      expected =
+        words.map(near => (near, edits_between(word, near))).filter(pair => pair.1 <= edits)
+      expect found.sorted() == expected.sorted()
+    }
+  }
+}
+
+test "pieces that drop all their letters make no word" {
+  grammar = Grammar.new(read_rulebook("class n\nstems n a\nsuffix gone n -> n\nform drop a"))
+  var found = List<Text>(), steps = 1000
+  expect each_nearby(
+    grammar,
+    Typed.new("b", grammar.book.similar),
+    2,
+    edit steps,
+    (near, _) => found.push(near),
+  )
+  expect found == ["a"]
+}
