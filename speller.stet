@@ -3,8 +3,9 @@
 // Text comes in as bytes and not as Str, because C's call would be stopped if a Str weren't UTF-8,
 // and a document can hold anything.
 
-import ./src/analysis { Analysis, analyze }
+import ./src/analysis { analyze_current, is_accepted }
 import ./src/construction { Construction }
+import ./src/corrections { Corrections, Limits, corrections_for, default_limits }
 import ./src/grammar { Grammar }
 import ./src/reader { BadRule, read_rulebook }
 import ./src/reform { Outdated }
@@ -12,7 +13,14 @@ import ./src/reform { Outdated }
 // A compiled rulebook. It never changes, so any number of threads can use one at once.
 pub type Speller { grammar: Grammar }
 
-pub type Verdict = accepted(Construction) | outdated(Outdated) | forbidden | unknown | not_utf8
+pub type Verdict =
+  | accepted(Construction)
+  // It was right until a reform replaced it.
+  | outdated(Outdated)
+  | forbidden(Corrections)
+  // Any other mistake.
+  | unknown(Corrections)
+  | not_utf8
 
 // Compiles the text of a rulebook, which isn't needed afterward.
 export fn Speller.compile(source: [u8]) -> Speller fails BadRule {
@@ -27,30 +35,29 @@ export fn Speller.accepts(self, word: [u8]) -> Bool {
     word.utf8() is some(text) and not @grammar.book.forbidden.has(text)
   }
 
-  word.utf8() is some(text) and not @grammar.book.forbids(text) and @analyze(text) is not none
-}
-
-fn Speller.analyze(self, word: Str) -> Analysis? {
-  analyze(@grammar, word, @grammar.book.current_edition())
+  word.utf8() is some(text) and is_accepted(@grammar, text)
 }
 
 // Says how a word is built, or else what's wrong with it.
-export fn Speller.check(self, word: [u8]) -> Verdict {
+export fn Speller.check(self, word: [u8], limits: Limits = default_limits) -> Verdict {
   claim (result is :accepted(_)) == @accepts(word)
   claim if result is :accepted(built) { built.spell() is some(text) and text.bytes == word }
   claim if result is :outdated(older) { @accepts(older.new_spelling) }
+  claim if result is :forbidden(found) | :unknown(found) {
+    every correction in found.words { @accepts(correction) }
+  }
 
   text = word.utf8() else return :not_utf8
-  if @grammar.book.forbids(text) { return :forbidden }
-  if @analyze(text) is some(found) {
+  if analyze_current(@grammar, text) is some(found) {
     built = found.describe(@grammar.book)
     if built.spell() != text { panic("a word's pieces don't spell it") }
     return :accepted(built)
   }
 
+  if @grammar.book.forbids(text) { return :forbidden(corrections_for(@grammar, text, limits)) }
   if reform.update(@grammar, text) is some(older) and @accepts(older.new_spelling) {
     return :outdated(older)
   }
 
-  :unknown
+  :unknown(corrections_for(@grammar, text, limits))
 }

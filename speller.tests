@@ -131,7 +131,7 @@ test "a capital may stand for letters of another size, or for several" {
 
 test "a forbidden word is rejected in every casing, though the rules build it" {
   word = each("ustor", "Ustor", "USTOR", "fisker", "morhus")
-  expect velmish().check(word) is :forbidden and not velmish().accepts(word)
+  expect velmish().check(word) is :forbidden(_) and not velmish().accepts(word)
 }
 
 test "only the listed word is forbidden" {
@@ -147,7 +147,7 @@ test "a forbidden word may be a stem, be listed first, or be built from a separa
       form add \u{301}
     """)
 
-  expect speller.check(each("mor", "lá", "la\u{301}", "LA\u{301}")) is :forbidden
+  expect speller.check(each("mor", "lá", "la\u{301}", "LA\u{301}")) is :forbidden(_)
   expect speller.accepts("la")
 }
 
@@ -179,11 +179,11 @@ test "a word is carried through every later reform" {
 }
 
 test "a mixture that was never right is a mistake" {
-  expect velmish().check(each("qvarnerna", "fotoerne", "dataphoto", "phooto")) is :unknown
+  expect velmish().check(each("qvarnerna", "fotoerne", "dataphoto", "phooto")) is :unknown(_)
 }
 
 test "an older spelling of a forbidden word is a mistake" {
-  expect velmish().check("qvarnqvarn") is :unknown
+  expect velmish().check("qvarnqvarn") is :unknown(_)
 }
 
 test "a reform may give one stem the spelling that it takes from another" {
@@ -241,4 +241,56 @@ test "a word is updated even if an edition in between couldn't write it" {
     """)
 
   expect speller.check("as") is :outdated(older) and older.new_spelling == "bt"
+}
+
+fn corrections(word: Str, max_corrections: u32 = 3) -> Text? {
+  match velmish().check(word, Limits { ..default_limits, max_corrections }) {
+    :forbidden(found) | :unknown(found) => found.words.join(" ")
+    else => none
+  }
+}
+
+test "corrections have affixes and links of their own" {
+  expect corrections("lampro") == "lampor lampa lampan"
+  expect corrections("vindfisk", 1) == "vindsfisk"
+  expect corrections("umlesre", 1) == "omleser"
+  expect corrections("xxxxxxxx") == ""
+}
+
+test "fewer edits rank first, then fewer stems, then likely slips" {
+  expect corrections("skol") == "sköl stor"
+  expect corrections("fiskr") == "fisk fisken fiskmor"
+  expect corrections("dalmo", 4) == "dal dalen daler dalsmor"
+  expect corrections("nat", 2) == "natt kat"
+  expect corrections("tad", 1) == "tal"
+  expect corrections("lant", 1) == "land"
+}
+
+test "corrections keep the writer's capitals, and add those that are missing" {
+  expect corrections("Skol", 1) == "Sköl" and corrections("SKOL", 1) == "SKÖL"
+  expect corrections("velmia", 1) == "Velmia" and corrections("sKÖL", 1) == "sköl"
+
+  speller = Speller.compile("class n\nstems n Rosa rosa")
+  expect speller.check("rosx") is :unknown(found) and found.words == ["rosa", "Rosa"]
+  expect speller.check("ROSX") is :unknown(found) and found.words == ["ROSA"]
+}
+
+test "a word with a separate accent is corrected to the composed one" {
+  expect corrections("sko\u{308}l", 1) == "sköl"
+}
+
+test "a forbidden word gets corrections, and none is forbidden, replaced or outdated" {
+  expect corrections("ustor", 1) == "stor"
+  expect corrections("ustorr", 1) == "stor" and corrections("Fiskerr", 2) == "Fisken Fiskerna"
+  expect corrections("dalmorr", 1) == "dalmorer"
+  expect corrections("phto") == "foto"
+}
+
+test "a search that runs out of steps says so" {
+  speller = velmish()
+  expect speller.check("skol") is :unknown(found) and not found.is_cut_short
+  expect speller.check("skol", Limits { max_corrections: 8, max_steps: 0 }) is :unknown(found)
+    and found == Corrections { words: [], is_cut_short: true }
+  expect speller.check("skol", Limits { max_corrections: 0, max_steps: 0 }) is :unknown(found)
+    and found == Corrections { words: [], is_cut_short: false }
 }

@@ -26,6 +26,16 @@ type Reading {
   source: (Size, Morph)? = none,
 }
 
+// Returns none unless the word is right today.
+pub fn analyze_current(grammar: Grammar, word: Str) -> Analysis? {
+  if grammar.book.forbids(word) { return none }
+  analyze(grammar, word, grammar.book.current_edition())
+}
+
+pub fn is_accepted(grammar: Grammar, word: Str) -> Bool {
+  analyze_current(grammar, word) is not none
+}
+
 // Returns none if the edition's rules don't build the word, or it has replaced it. The word as it's
 // written is preferred to one that has been given capitals.
 pub fn analyze(grammar: Grammar, word: Str, edition: Edition) -> Analysis? {

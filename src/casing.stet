@@ -18,3 +18,16 @@ pub fn Casing.apply(self, listed: Str) -> Text {
   for letter in listed.chars { text.push_char(@letter(letter, text.is_empty())) }
   text
 }
+
+// Returns the casing that the writer of a misspelled word seems to have meant.
+pub fn Casing.guess(word: Str) -> Casing {
+  letters = word.char_list()
+  if letters.count(unicode.is_upper) > 1 and not letters.any(has_capital) { return :all_capitals }
+  if letters.first() is some(first) and unicode.lower_char(first) != first {
+    :capitalized
+  } else {
+    :as_listed
+  }
+}
+
+fn has_capital(letter: Char) -> Bool { unicode.upper_char(letter) != letter }

@@ -5,3 +5,11 @@ test Casing.apply {
   Casing.capitalized, ""         => ""
   Casing.all_capitals, "sköl-eß" => "SKÖL-Eß"
 }
+
+test Casing.guess {
+  ""      => Casing.as_listed
+  "sKÖL"  => Casing.as_listed
+  "Ä"     => Casing.capitalized
+  "SKöl"  => Casing.capitalized
+  "SKÖ-ß" => Casing.all_capitals
+}

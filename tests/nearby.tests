@@ -46,3 +46,24 @@ test "pieces that drop all their letters make no word" {
   )
   expect found == ["a"]
 }
+
+test "corrections are the nearest words that aren't forbidden" (seed: u64) {
+  var rng = random.new(seed)
+  source = random_language(edit rng).source()
+  unrestricted = Speller.compile(source)
+  var allowed = List<Text>(), forbidden: List<Text> = [random_letters(edit rng, 3)]
+  for word in all_texts(5) {
+    if not unrestricted.accepts(word) or forbidden.has(word) { continue }
+    if rng.below(3) == 0 { forbidden.push(word) } else { allowed.push(word) }
+  }
+
+  speller = Speller.compile("{source}forbid {forbidden.join(" ")}")
+  for word in forbidden { expect not speller.accepts(word) }
+
+  word = forbidden[0]
+  distances = allowed.map(near => edits_between(word, near)).filter(edits => edits <= 2).sorted()
+  expect speller.check(word) is :forbidden(found)
+    and found.words.all(near => allowed.has(near))
+    and Set.of(found.words).size == found.words.size
+    and found.words.map(near => edits_between(word, near)) == distances.first_items(8)
+}

@@ -1,9 +1,12 @@
 import random
 import /speller { Speller }
 import /src/analysis { analyze }
+import /src/corrections { Limits }
 import /src/grammar { Grammar }
 import /src/reader { read_rulebook }
 import ./model { Language, all_texts, random_language }
+
+const no_corrections = Limits { max_corrections: 0, max_steps: 0 }
 
 // Each edition is also compiled by itself, as a language that has never had a reform, to say what
 // was right at the time. recognition.tests checks such spellers against the model.
@@ -23,9 +26,9 @@ test "a word is outdated just if it used to be right, and then its pieces are re
   grammar = Grammar.new(read_rulebook(source))
   alone = editions.map(language => Speller.compile(language.source()))
   for word in all_texts(4) {
-    verdict = speller.check(word)
+    verdict = speller.check(word, no_corrections)
     last_right = alone.find_last_where(edition => edition.accepts(word)) else {
-      expect verdict is :unknown
+      expect verdict is :unknown(_)
       continue
     }
 
@@ -44,7 +47,7 @@ test "a word is outdated just if it used to be right, and then its pieces are re
       expect verdict is :outdated(older)
         and (older.reform, older.new_spelling) == ("after{last_right}", today)
     } else {
-      expect verdict is :unknown
+      expect verdict is :unknown(_)
     }
   }
 }

@@ -1,0 +1,77 @@
+// Ranks the words that a writer may have meant.
+
+import unicode
+import ./analysis { analyze_current, is_accepted }
+import ./casing { Casing }
+import ./distance { Cost, Typed }
+import ./grammar { Grammar }
+import ./nearby { each_nearby }
+
+// How much to ask of a search for corrections. If either is 0, there's no search.
+pub data Limits {
+  max_corrections: u32,
+  // A step is about one letter tried in one stem or affix. Compounds have no longest length, so
+  // without this a long word could keep the search busy for hours.
+  max_steps: u32,
+}
+
+export const default_limits = Limits { max_corrections: 8, max_steps: 5_000_000 }
+
+pub data Corrections {
+  // The likeliest is first.
+  words: List<Text>,
+  // Whether `max_steps` ran out. If so, better corrections than these may have been missed.
+  is_cut_short: Bool,
+}
+
+// Lower is better, and each field only settles the ties of those before it.
+data Rank {
+  edits: Int,
+  // Free compounding builds many words that nobody uses, and they mustn't crowd out plain ones.
+  stems: Int,
+  cost: Cost,
+  adds_capitals: Bool,
+}
+
+Rank is Ordered
+
+pub fn corrections_for(grammar: Grammar, word: Str, limits: Limits) -> Corrections {
+  claim every correction in result.words { is_accepted(grammar, correction) }
+  claim result.words.size <= limits.max_corrections
+
+  composed = unicode.nfc(word)
+  typed = Typed.new(composed, grammar.book.similar)
+  casing = Casing.guess(composed)
+  var ranks = Map<Text, Rank>(), steps = Int(limits.max_steps), is_cut_short = false
+
+  // Each further edit costs many times the work, and ranks below all that's been found so far.
+  for edits in 0..=distance.max_edits {
+    invariant every found, _ in ranks { is_accepted(grammar, found) }
+
+    if ranks.size >= limits.max_corrections or is_cut_short { break }
+    is_cut_short = not each_nearby(grammar, typed, edits, edit steps, (listed, cost) => {
+      invariant every found, _ in ranks { is_accepted(grammar, found) }
+
+      offer(edit ranks, grammar, casing, listed, cost)
+    })
+  }
+
+  best = ranks.entry_list().sorted_by(entry => (entry.value, entry.key[..]))
+  Corrections {
+    words: best.first_items(limits.max_corrections).map(entry => entry.key),
+    is_cut_short,
+  }
+}
+
+// Ranks a word in the writer's casing, unless it's forbidden or replaced when it's written that
+// way.
+fn offer(edit ranks: Map<Text, Rank>, grammar: Grammar, casing: Casing, listed: Str, cost: Cost) {
+  word = casing.apply(listed)
+  found = analyze_current(grammar, word) else return
+  ranks[word] = Rank {
+    edits: distance.edit_count(cost),
+    stems: found.morphs.count(morph => morph is :stem(_)),
+    cost,
+    adds_capitals: word != casing.apply(unicode.lower_simple(word)),
+  }
+}
