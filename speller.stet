@@ -6,6 +6,7 @@
 import ./src/analysis { analyze_current, is_accepted }
 import ./src/construction { Construction }
 import ./src/corrections { Corrections, Limits, corrections_for, default_limits }
+import ./src/document
 import ./src/grammar { Grammar }
 import ./src/reader { BadRule, read_rulebook }
 import ./src/reform { Outdated }
