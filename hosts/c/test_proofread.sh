@@ -1,0 +1,33 @@
+# Tests the proofread program that's given. It runs in the package's folder.
+set -e
+program=$1
+rules=sample/velmish.rules
+
+# expect STATUS OUTPUT ARGUMENT... runs the program on this function's standard input.
+expect() {
+  wanted="$1 $2"
+  shift 2
+  status=0
+  output=$("$program" "$@" 2>&1) || status=$?
+  if [ "$status $output" != "$wanted" ]; then
+    printf 'FAILED: expected\n%s\nbut got\n%s\n' "$wanted" "$status $output"
+    exit 1
+  fi
+}
+
+expect 1 "1: skol: unknown; try sköl, stor
+2: Lamporne: older spelling; the 1952 reform replaced it, and today it's Lamporna
+2: qvarnen: older spelling; the 1952 reform replaced it, and today it's kvernen
+2: ustor: forbidden; try stor, dator, unustor
+2: vindfisk: unknown; try vindsfisk, mildfisk, sinefisk
+3: Fjällampa: older spelling; the 2011 reform replaced it, and today it's Fjälllampa" \
+  $rules < sample/letter.txt
+
+echo Urosor | expect 0 "1: Urosor: ur[ancient, drops r] + rosa[noun] + or[plural, drops a]" --explain $rules
+printf 'mor\0hus' | expect 0 "" $rules
+expect 0 "" $rules < /dev/null
+printf '\nsk\366l' | expect 1 "$(printf '2: sk\366l: not UTF-8')" $rules
+
+expect 2 "sample/letter.txt:1: no rule begins with \`Orlin\`" sample/letter.txt < /dev/null
+expect 2 "missing: No such file or directory" missing < /dev/null
+expect 2 "usage: proofread [--explain] RULEBOOK < DOCUMENT" --explain < /dev/null

@@ -1,0 +1,3 @@
+Orlin vandrede i Velmias rosedal, och talte på skol.
+Lamporne i qvarnen omleser en ustor vindfisk.
+«Fjällampa!» skriver lesaren, 1952.
