@@ -101,6 +101,37 @@ pub fn Progress.can_end_within(self, edits: Int) -> Bool {
   @row.any(cost => cost <= edits * edit_cost)
 }
 
+// The letters that are worth trying next in a candidate.
+pub type NextLetters { is_any: Bool, capitals: [Char; 2 * width], count: Size }
+
+// Most candidates have no edit to spare. Only a letter that matches or that completes a swap can
+// continue those, and passing over the others saves most of a search's work.
+pub fn Typed.next_letters(self, progress: Progress, edits: Int) -> NextLetters {
+  var next = NextLetters {
+    is_any: progress.can_end_within(edits - 1),
+    capitals: [' '; 2 * width],
+    count: 0,
+  }
+
+  for k in 0..width {
+    at = progress.size + k - max_edits
+    typed = @letters.get(at) else continue
+    if progress.row[k] <= edits * edit_cost { next.add(typed.capital) }
+    if at > 0 and progress.last == typed.capital { next.add(@letters[at - 1].capital) }
+  }
+
+  next
+}
+
+fn NextLetters.add(edit self, capital: Char) {
+  @capitals[@count] = capital
+  @count += 1
+}
+
+pub fn NextLetters.has(self, letter: Char) -> Bool {
+  @is_any or @capitals[..@count].has(unicode.upper_char(letter))
+}
+
 // Returns the cost of a candidate that ends here, or none if it's more than `max_edits` edits away.
 pub fn Typed.total(self, progress: Progress) -> Cost? {
   cost = try progress.row.get(@letters.size - progress.size + max_edits)

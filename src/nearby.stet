@@ -44,14 +44,16 @@ pub fn each_nearby(
       steps -= candidate.size
     }
 
+    next_letters = typed.next_letters(branch.progress, edits)
     moves.clear()
     for thread in threads {
       grammar.pieces_after(thread.state).each_child(thread.node, (letter, node) => {
-        moves.push((letter, Thread { state: thread.state, node }))
+        steps -= 1
+        if next_letters.has(letter) { moves.push((letter, Thread { state: thread.state, node })) }
       })
     }
 
-    steps -= threads.size + moves.size
+    steps -= threads.size
     moves.sort_by(move => move.0)
     for group in moves.chunks_by(move => move.0) {
       letter = group[0].0
