@@ -15,7 +15,7 @@ pub data Limits {
   max_steps: u32,
 }
 
-export const default_limits = Limits { max_corrections: 8, max_steps: 5_000_000 }
+export const default_limits = Limits { max_corrections: 8, max_steps: 20_000_000 }
 
 pub data Corrections {
   // The likeliest is first.

@@ -10,3 +10,6 @@ build() {
 
 build proofread
 sh hosts/c/test_proofread.sh dist/proofread
+
+build test_library
+dist/test_library
