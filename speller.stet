@@ -43,6 +43,10 @@ export fn Speller.accepts(self, word: [u8]) -> Bool {
 export fn Speller.check(self, word: [u8], limits: Limits = default_limits) -> Verdict {
   claim (result is :accepted(_)) == @accepts(word)
   claim if result is :accepted(built) { built.spell() is some(text) and text.bytes == word }
+  claim if word.utf8() is some(text) and @grammar.book.forbidden.has(text) {
+    result is :forbidden(_)
+  }
+
   claim if result is :outdated(older) { @accepts(older.new_spelling) }
   claim if result is :forbidden(found) | :unknown(found) {
     every correction in found.words { @accepts(correction) }

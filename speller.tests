@@ -8,7 +8,12 @@ test "a stem is a word, unless its class is bound" {
   for word in ["", "mo", "morr", "skol", "velmia", "bryll"] { expect not speller.accepts(word) }
 }
 
-test "bytes that aren't UTF-8 are no word" { expect not velmish().accepts(['s', 'k', 0xf6, 'l']) }
+test "bytes that aren't UTF-8 are no word" {
+  latin1: [u8; 4] = ['s', 'k', 0xf6, 'l']
+  expect not velmish().accepts(latin1) and velmish().check(latin1) is :not_utf8
+}
+
+test "any text gets a verdict" (word: Text) { expect velmish().check(word) is not :not_utf8 }
 
 test "an empty rulebook accepts nothing" { expect not Speller.compile("").accepts(each("", "a")) }
 

@@ -63,8 +63,7 @@ pub fn corrections_for(grammar: Grammar, word: Str, limits: Limits) -> Correctio
   }
 }
 
-// Ranks a word in the writer's casing, unless it's forbidden or replaced when it's written that
-// way.
+// Ranks a word in the writer's casing, unless that spelling is forbidden or replaced.
 fn offer(edit ranks: Map<Text, Rank>, grammar: Grammar, casing: Casing, listed: Str, cost: Cost) {
   word = casing.apply(listed)
   found = analyze_current(grammar, word) else return
