@@ -14,3 +14,14 @@ The brief is silent on these. Each says what the library does today.
 4. Every other word that the current rules build is accepted, and nothing else is.
 5. I'm only told that a spelling is older if it used to be right and no longer is, and the new one that I'm given is accepted.
 6. Nothing in a document crashes the server or keeps it busy without end.
+
+## Other rules
+- A word may be written as it's listed, with a first capital, or in all capitals. A listed capital can't be left out. Each letter stays one letter, so ß isn't SS.
+- A forbidden or replaced word is also rejected with a first capital and in all capitals, even if a name is spelled that way.
+- The forbidden list covers every edition, wherever it stands in the rulebook. An older spelling whose new one is forbidden, or that today's rules can't write, is a mistake.
+- If a word has several constructions, the one that adds no capitals is reported, then the one with the fewest stems, then the one with the fewest pieces. An older spelling is updated by that construction alone.
+- The reform that's named for an older spelling is the one at which it last stopped being right. The spelling that's given is today's.
+- New spellings and corrections keep the writer's capitals. Among corrections that tie, those that add no capitals come first, and then they're in the order of their code points.
+- A correction is one word, so a missing space isn't corrected.
+- A rulebook is converted to NFC as it's read. Straight and curly apostrophes are different letters.
+- A rulebook is refused if a reform replaces a word with one that its rules don't build, or that differs only in capitals. `respell` can change a stem's capitals.

@@ -1,3 +1,103 @@
 # speller
 
-A spelling checker for programs in C. It recognizes words from an academy's stems, affixes and compounding rules. SPEC.md is the brief.
+A spelling checker for programs in C. It compiles an academy's *rulebook* of stems, affixes, compounding rules and reforms, without listing the words that they build. Given a word, it says how the word is built, or that it's an older spelling and what the new one is, or offers ranked corrections.
+
+## Try it
+Build the library, and the small proofreader that calls it:
+```sh
+stet release speller.stet --lib c -o out
+cc -O2 -iquote out hosts/c/proofread.c out/speller_rt.c out/speller_try.c out/libspeller.a -pthread -o out/proofread
+```
+sample/velmish.rules is the rulebook of an invented language.
+```console
+$ out/proofread sample/velmish.rules < sample/letter.txt
+1: skol: unknown; try sköl, stor
+2: Lamporne: older spelling; the 1952 reform replaced it, and today it's Lamporna
+2: qvarnen: older spelling; the 1952 reform replaced it, and today it's kvernen
+2: ustor: forbidden; try stor, dator, unustor
+2: vindfisk: unknown; try vindsfisk, mildfisk, sinefisk
+3: Fjällampa: older spelling; the 2011 reform replaced it, and today it's Fjälllampa
+$ echo Rosedaler | out/proofread --explain sample/velmish.rules
+1: Rosedaler: rosa[noun] + e[noun-noun, drops a] + dal[noun] + er[plural]
+```
+
+## Calling it from C
+```c
+#include <stdio.h>
+#include <string.h>
+#include "speller.h"
+
+static speller_Bytes bytes(const char *text) { return (speller_Bytes){(const uint8_t *)text, strlen(text)}; }
+
+int main(void) {
+  speller_SpellerOrBadRule compiled = speller_Speller_compile(bytes(
+      "class noun\n stems noun photo\n reform 2011\n respell noun photo foto\n"));
+  if (compiled.kind != speller_SpellerOrBadRule_ok) return 1;
+
+  speller_Verdict verdict = speller_Speller_check(&compiled.ok, bytes("Photo"), &speller_default_limits);
+  if (verdict.kind == speller_Verdict_outdated) {
+    speller_Text word = verdict.outdated.new_spelling;
+    printf("%.*s\n", (int)word.size, word.data);  // Foto
+  }
+
+  speller_drop_Verdict(&verdict);
+  speller_drop_Speller(&compiled.ok);
+}
+```
+
+| Function | What it gives |
+|-|-|
+| `speller_Speller_compile` | A speller, or the first bad line of the rulebook. Any number of threads can share a speller |
+| `speller_Speller_check` | A verdict: `accepted` with the construction, `outdated` with the new spelling, `forbidden` or `unknown` with corrections, or `not_utf8` |
+| `speller_Speller_accepts` | Just whether the word is right |
+| `speller_Construction_spell` | The word that a construction makes |
+| `speller_first_word` | Where a document's next word is |
+
+out/speller.h documents each type. A call needs time and memory in proportion to the word's length, and running out of memory ends the process. So a server should give each call a heap with a limit, as hosts/c/proofread.c does.
+
+Corrections are the accepted words within two edits. An edit adds, removes or changes a letter, or swaps two neighbors. Fewer edits rank first, then fewer stems, then likely slips (a swap, a doubled or undoubled letter, or `similar` letters). The caller sets how many corrections it wants and how much work the search may do, and is told if that cut the search short.
+
+## Writing a rulebook
+It's UTF-8, with one rule on each line. `#` begins a comment. A name has to be declared before it's used.
+
+| Line | Meaning |
+|-|-|
+| `class noun plural` | Declares classes whose members are words |
+| `bound root` | Declares classes whose members need an affix to become words |
+| `stems noun hus rosa` | Lists stems of a class |
+| `prefix again verb -> verb` | Declares an affix by its name, the class that it takes and the class that it gives |
+| `suffix plural noun -> plural` | The same, for a suffix |
+| `link joint adjective + noun -> noun` | The same, for what joins two parts of a compound |
+| `form add or drop a after [^u]a` | One way to write the affix above it |
+| `forbid ustor fisker` | Rejects these words |
+| `similar a ä å` | Says that writers confuse these letters |
+| `reform 2011` | Begins a reform. The stems and affixes below it are new in it. List the oldest reform first |
+| `respell noun photo foto` | In a reform, changes a stem in every word that has it |
+| `revise plural` | In a reform, replaces an affix's forms with those below this line |
+| `replace paa på` | In a reform, replaces one whole word, but not what's built from it |
+
+**A word** is read from left to right. It begins with a *base*, which is a stem with any number of prefixes. Then come any number of suffixes, and of links that each bring another base. A suffix or a link takes the class of all that's before it.
+
+**An affix takes the first of its forms that fits,** and makes no word if none does. Each part of a form is optional:
+- `add` gives its letters.
+- `drop` gives letters that it takes off its neighbor: off the start of the next piece for a prefix, and otherwise off the end of the previous one. It only fits if they're there, and no letter can be dropped twice.
+- `after` is how the previous piece has to end, for a suffix or a link, and `before` is how the next has to begin, for a prefix or a link. In these, `[aä]` is any one of those letters, and `[^aä]` is any other.
+
+A form sees only the stem or affix right beside it, as the rulebook lists it, even if that's an affix with no letters.
+
+## What's proved and what's tested
+**Proved,** for every rulebook and word, in each call that returns:
+- Every correction is a word that the speller accepts, and so is the new spelling that's given for an older one.
+- A word that's on the compiled forbidden list is never accepted, and `check` calls it forbidden. Reading that list from the rulebook, with its capitals, is only tested.
+- `check` and `accepts` agree, so an accepted word is never called outdated or a mistake.
+- `first_word` never crashes, and what it finds is inside the text and isn't empty.
+
+**Checked on every call:** the construction that `check` reports spells the word exactly. If a bug broke that, the call would stop and not answer.
+
+**Only tested:**
+- That the accepted words are just those that the rules build, that older spellings are found and rightly updated, and that the nearest corrections are found. tests/ compares these with a plain model on random languages, apart from capitals, `replace` and the ranking of ties, which have examples.
+- That `compile`, `check` and `accepts` don't crash or hang, on generated and damaged input.
+- The C interface, with four threads sharing a speller, and with a word of a million letters.
+
+## Speed
+hosts/c/test_library.c has a rulebook of 500,000 stems that all compound with each other, which is a hard case. On one core, it compiles in 0.6 s, a right word takes 9 µs to explain, and a mistake takes 15 ms on average to correct. The whole test needs 240 MB. With the sample language, the proofreader checks 1.5 million right words a second.
