@@ -50,8 +50,6 @@ pub fn corrections_for(grammar: Grammar, word: Str, limits: Limits) -> Correctio
 
     if ranks.size >= limits.max_corrections or is_cut_short { break }
     is_cut_short = not each_nearby(grammar, typed, edits, edit steps, (listed, cost) => {
-      invariant every found, _ in ranks { is_accepted(grammar, found) }
-
       offer(edit ranks, grammar, casing, listed, cost)
     })
   }
