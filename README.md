@@ -53,7 +53,7 @@ int main(void) {
 | `speller_Construction_spell` | The word that a construction makes |
 | `speller_first_word` | Where a document's next word is |
 
-out/speller.h documents each type. A call needs time and memory in proportion to the word's length, and running out of memory ends the process. So a server should give each call a heap with a limit, as hosts/c/proofread.c does.
+out/speller.h documents each type. A call needs memory in proportion to the word's length, and running out of it ends the process. So a server should give each call a heap with a limit, as hosts/c/proofread.c does.
 
 Corrections are the accepted words within two edits. An edit adds, removes or changes a letter, or swaps two neighbors. Fewer edits rank first, then fewer stems, then likely slips (a swap, a doubled or undoubled letter, or `similar` letters). The caller sets how many corrections it wants and how much work the search may do, and is told if that cut the search short.
 
@@ -92,7 +92,7 @@ A form sees only the stem or affix right beside it, as the rulebook lists it, ev
 - `check` and `accepts` agree, so an accepted word is never called outdated or a mistake.
 - `first_word` never crashes, and what it finds is inside the text and isn't empty.
 
-**Checked on every call:** the construction that `check` reports spells the word exactly. If a bug broke that, the call would stop and not answer.
+**Checked on every call:** `Construction_spell` turns the construction that `check` reports into exactly the word. If a bug broke that, the call would stop and not answer. That function itself is only tested.
 
 **Only tested:**
 - That the accepted words are just those that the rules build, that older spellings are found and rightly updated, and that the nearest corrections are found. tests/ compares these with a plain model on random languages, apart from capitals, `replace` and the ranking of ties, which have examples.
