@@ -101,6 +101,9 @@ pub fn Progress.can_end_within(self, edits: Int) -> Bool {
   @row.any(cost => cost <= edits * edit_cost)
 }
 
+// Returns the least that a candidate which begins this way can cost.
+pub fn Progress.least_cost(self) -> Cost { @row.min() else too_far }
+
 // The letters that are worth trying next in a candidate.
 pub type NextLetters { is_any: Bool, capitals: [Char; 2 * width], count: Size }
 

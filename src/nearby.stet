@@ -55,6 +55,7 @@ pub fn each_nearby(
 
     steps -= threads.size
     moves.sort_by(move => move.0)
+    first_new = branches.size
     for group in moves.chunks_by(move => move.0) {
       letter = group[0].0
       progress = typed.advance(branch.progress, letter)
@@ -67,9 +68,26 @@ pub fn each_nearby(
         })
       }
     }
+
+    put_closest_first(edit branches[first_new..])
   }
 
   true
+}
+
+// Branches are taken from the end, so this makes the closest wait until its siblings are done. It
+// may run on to the word's end, and if it went first, the siblings at each of its letters would all
+// be waiting at once. A tie goes to the later letter, since a capital tends to begin a name, which
+// soon ends.
+fn put_closest_first(edit siblings: [Branch]) {
+  var closest = 0
+  for at in 1..siblings.size {
+    if siblings[at].progress.least_cost() <= siblings[closest].progress.least_cost() {
+      closest = at
+    }
+  }
+
+  if closest > 0 { siblings.swap(0, closest) }
 }
 
 // Adds a thread for each piece that ends here. Those are followed too, as a piece may be empty.

@@ -13,3 +13,6 @@ sh hosts/c/test_proofread.sh dist/proofread
 
 build test_library
 dist/test_library
+
+build test_long_words
+dist/test_long_words
