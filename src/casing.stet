@@ -14,9 +14,43 @@ pub fn Casing.letter(self, listed: Char, is_first: Bool) -> Char {
 }
 
 pub fn Casing.apply(self, listed: Str) -> Text {
+  claim result.bytes == @applied(listed.bytes)
+
   var text = ""
-  for letter in listed.chars { text.push_char(@letter(letter, text.is_empty())) }
+  spec var done: [u8] = []
+  for letter in listed.chars {
+    invariant is_utf8(done) and done + _rest.bytes == listed.bytes
+    invariant text.bytes == @applied(done) and text.is_empty() == (done.size == 0)
+
+    proof one_more_letter(self, done, letter)
+    text.push_char(@letter(letter, text.is_empty()))
+    spec done += encoded(letter)
+  }
+
   text
+}
+
+pub spec fn encoded(letter: Char) -> [u8] { utf8_of(Int(letter)) }
+
+// What `apply` gives: each letter in turn, in this casing.
+pub spec fn Casing.applied(self, listed: [u8]) -> [u8] { @applied_to_points(utf8_chars(listed)) }
+
+spec fn Casing.applied_to_points(self, points: [Int]) -> [u8] {
+  last = points.last() else return []
+  letter = letter_for(last)
+  @applied_to_points(points[..points.size - 1]) + encoded(@letter(letter, points.size == 1))
+}
+
+spec fn letter_for(point: Int) -> Char { Char.of(u32.of(point) else 0) else ' ' }
+
+pub proof fn one_more_letter(casing: Casing, listed: [u8], letter: Char) {
+  require is_utf8(listed)
+  claim is_utf8(listed + encoded(letter))
+  claim casing.applied(listed + encoded(letter))
+    == casing.applied(listed) + encoded(casing.letter(letter, listed.size == 0))
+
+  utf8_push(listed, Int(letter))
+  if listed.size > 0 { utf8_rest(listed) }
 }
 
 // Returns the casing that the writer of a misspelled word seems to have meant.

@@ -28,8 +28,15 @@ pub data Construction {
 // Applies the affixes to the stems, and then the casing. Returns none if an affix drops letters
 // that its neighbor lacks.
 export fn Construction.spell(self) -> Text? {
+  // Each piece gives what its neighbors leave of it, in order, and nothing else is written.
+  claim (result is not none) == can_join(@pieces)
+  claim if result is some(word) { word.bytes == @casing.applied(joined(@pieces)) }
+
   var word = ""
   for at, piece in @pieces {
+    invariant every i in 0..at { can_drop_from(@pieces, i) }
+    invariant word.bytes == joined_up_to(@pieces, at)
+
     var letters = piece.text[..]
     if @pieces.get(at - 1) is some(before) and before.kind is :prefix {
       letters = try letters.strip_prefix(before.drops)
@@ -44,3 +51,54 @@ export fn Construction.spell(self) -> Text? {
 
   @casing.apply(word)
 }
+
+// What the piece before the one at `at` takes off its start.
+pub spec fn front_drop(pieces: [Piece], at: Int) -> [u8] {
+  if pieces.get(at - 1) is some(before) and before.kind is :prefix {
+    before.drops.bytes
+  } else {
+    []
+  }
+}
+
+// What the piece after the one at `at` takes off its end.
+pub spec fn back_drop(pieces: [Piece], at: Int) -> [u8] {
+  if pieces.get(at + 1) is some(after) and after.kind is :suffix | :link {
+    after.drops.bytes
+  } else {
+    []
+  }
+}
+
+// The piece has the letters that its neighbors drop, and they don't overlap.
+pub spec fn can_drop_from(pieces: [Piece], at: Int) -> Bool {
+  pieces.get(at) is some(piece)
+    and piece.text.bytes.starts_with(front_drop(pieces, at))
+    and piece.text.bytes.ends_with(back_drop(pieces, at))
+    and front_drop(pieces, at).size + back_drop(pieces, at).size <= piece.text.size
+}
+
+pub spec fn can_join(pieces: [Piece]) -> Bool {
+  every at in 0..pieces.size { can_drop_from(pieces, at) }
+}
+
+// All but the first `front` and the last `back` bytes.
+pub spec fn trimmed(text: [u8], front: Int, back: Int) -> [u8] {
+  if 0 <= front and 0 <= back and front + back <= text.size {
+    text[front..text.size - back]
+  } else {
+    []
+  }
+}
+
+// What their neighbors leave of the first `count` pieces.
+pub spec fn joined_up_to(pieces: [Piece], count: Int) -> [u8] {
+  decreases max(count, 0)
+
+  if not 0 < count <= pieces.size { return [] }
+  at = count - 1
+  joined_up_to(pieces, at)
+    + trimmed(pieces[at].text.bytes, front_drop(pieces, at).size, back_drop(pieces, at).size)
+}
+
+pub spec fn joined(pieces: [Piece]) -> [u8] { joined_up_to(pieces, pieces.size) }
