@@ -8,7 +8,7 @@ import ./src/construction { Construction }
 import ./src/corrections { Corrections, Limits, corrections_for, default_limits }
 import ./src/document
 import ./src/grammar { Grammar }
-import ./src/reader { BadRule, read_rulebook }
+import ./src/reader { BadRule, is_forbidden_by, lines_of, read_rulebook }
 import ./src/reform { Outdated }
 
 // A compiled rulebook. It never changes, so any number of threads can use one at once.
@@ -25,6 +25,13 @@ pub type Verdict =
 
 // Compiles the text of a rulebook, which isn't needed afterward.
 export fn Speller.compile(source: [u8]) -> Speller fails BadRule {
+  // Each word of a `forbid` line is on the forbidden list, in each casing, and no other word is.
+  claim if succeeds {
+    every text: Text {
+      result.grammar.book.forbidden.has(text) == is_forbidden_by(lines_of(source), text.bytes)
+    }
+  }
+
   speller = Speller { grammar: Grammar.new(read_rulebook(source)) }
   reform.check_replacements(speller.grammar)
   speller

@@ -5,6 +5,7 @@ import ./casing { Casing }
 import ./pattern { Pattern }
 import ./rulebook {
   Affix, AffixId, Class, ClassId, Form, FormId, Period, Replacement, Role, Rulebook, Stem, StemId,
+  is_casing_of,
 }
 
 // The first thing that's wrong with a rulebook. Lines count from 1.
@@ -15,17 +16,50 @@ BadRule is Shown {
 }
 
 pub fn read_rulebook(source: [u8]) -> Rulebook fails BadRule {
+  // The forbidden list has the words of the `forbid` lines in each casing, and no others.
+  claim if succeeds {
+    every text: Text {
+      result.forbidden.has(text) == is_forbidden_by(lines_of(source), text.bytes)
+    }
+  }
+
   var reader = Reader {}
+  spec var done: [[u8]] = []
   for bytes in (source.strip_prefix("\u{feff}") else source).split('\n') {
+    invariant done + _rest.remaining() == lines_of(source)
+    invariant every text: Text {
+      reader.book.forbidden.has(text) == is_forbidden_by(done, text.bytes)
+    }
+
     reader.line += 1
     text = bytes.utf8() else fail reader.bad("this isn't UTF-8")
     (rule, _) = text.cut('#')
     composed = unicode.nfc(rule)
     reader.read_rule(unicode.words(composed))
+    spec done += [bytes]
   }
 
   reader.end_forms()
   take reader.book
+}
+
+pub spec fn lines_of(source: [u8]) -> [[u8]] {
+  (if source.starts_with("\u{feff}") { source[3..] } else { source }).parts('\n')
+}
+
+// One of the lines is a `forbid` line, and has a word of which `text` is a casing.
+pub spec fn is_forbidden_by(lines: [[u8]], text: [u8]) -> Bool {
+  line = lines.last() else return false
+  is_forbidden_by(lines[..lines.size - 1], text) or forbids(words_on(line), text)
+}
+
+spec fn words_on(line: [u8]) -> [Str] {
+  text = line.utf8() else return []
+  unicode.words(unicode.nfc(text.cut('#').0))
+}
+
+spec fn forbids(words: [Str], text: [u8]) -> Bool {
+  words.first() == "forbid" and any word in words[1..] { is_casing_of(text, word.bytes) }
 }
 
 type Reader {
@@ -46,6 +80,12 @@ fn Reader.bad(self, take message: Text) -> BadRule { BadRule { line: @line, mess
 fn Reader.from_now(self) -> Period { Period { since: @book.current_edition() } }
 
 fn Reader.read_rule(edit self, words: [Str]) {
+  claim if succeeds {
+    every text: Text {
+      @book.forbidden.has(text) == ((old @book.forbidden).has(text) or forbids(words, text.bytes))
+    }
+  }
+
   keyword = words.first() else return
   rest = words[1..]
   if keyword == "form" { return @add_form(rest) }
@@ -140,6 +180,14 @@ fn Reader.end_forms(edit self) {
 }
 
 fn Reader.forbid(edit self, words: [Str]) {
+  claim if succeeds {
+    every text: Text {
+      @book.forbidden.has(text)
+        == ((old @book.forbidden).has(text)
+          or any word in words { is_casing_of(text.bytes, word.bytes) })
+    }
+  }
+
   if words.is_empty() { fail @bad("expected `forbid WORD...`") }
   for word in words { @book.forbid(word) }
 }

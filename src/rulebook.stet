@@ -72,7 +72,17 @@ pub fn Rulebook.current_edition(self) -> Edition { @reforms.size }
 pub fn Rulebook.affix_of(self, form: FormId) -> read Affix { @affixes[@forms[form].affix] }
 
 pub fn Rulebook.forbid(edit self, word: Str) {
+  claim every text: Text {
+    @forbidden.has(text) == ((old @forbidden).has(text) or is_casing_of(text.bytes, word.bytes))
+  }
+
   for casing in Casing.all { @forbidden.add(casing.apply(word)) }
+}
+
+pub spec fn is_casing_of(text: [u8], word: [u8]) -> Bool {
+  text == Casing.as_listed.applied(word)
+    or text == Casing.capitalized.applied(word)
+    or text == Casing.all_capitals.applied(word)
 }
 
 // A suffix that begins with an accent can build a word that isn't in NFC, while the list is.
