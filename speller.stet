@@ -10,6 +10,7 @@ import ./src/document
 import ./src/grammar { Grammar }
 import ./src/reader { BadRule, is_forbidden_by, lines_of, read_rulebook }
 import ./src/reform { Outdated }
+import ./src/rules { is_by_the_rules, is_word }
 
 // A compiled rulebook. It never changes, so any number of threads can use one at once.
 pub type Speller { grammar: Grammar }
@@ -40,7 +41,9 @@ export fn Speller.compile(source: [u8]) -> Speller fails BadRule {
 // Returns whether a word is right under the current spelling.
 export fn Speller.accepts(self, word: [u8]) -> Bool {
   claim if result {
-    word.utf8() is some(text) and not @grammar.book.forbidden.has(text)
+    word.utf8() is some(text)
+      and not @grammar.book.forbidden.has(text)
+      and is_word(@grammar.book, text, @grammar.book.current_edition())
   }
 
   word.utf8() is some(text) and is_accepted(@grammar, text)
@@ -49,7 +52,13 @@ export fn Speller.accepts(self, word: [u8]) -> Bool {
 // Says how a word is built, or else what's wrong with it.
 export fn Speller.check(self, word: [u8], limits: Limits = default_limits) -> Verdict {
   claim (result is :accepted(_)) == @accepts(word)
-  claim if result is :accepted(built) { built.spell() is some(text) and text.bytes == word }
+
+  // The pieces are the rulebook's, they fit together, and they spell exactly the word.
+  claim if result is :accepted(built) { is_by_the_rules(@grammar.book, built) }
+  claim if result is :accepted(built) {
+    if built.spell() returns spelled { spelled is some(text) and text.bytes == word }
+  }
+
   claim if word.utf8() is some(text) and @grammar.book.forbidden.has(text) {
     result is :forbidden(_)
   }
@@ -61,9 +70,7 @@ export fn Speller.check(self, word: [u8], limits: Limits = default_limits) -> Ve
 
   text = word.utf8() else return :not_utf8
   if analyze_current(@grammar, text) is some(found) {
-    built = found.describe(@grammar.book)
-    if built.spell() != text { panic("a word's pieces don't spell it") }
-    return :accepted(built)
+    return :accepted(found.describe(@grammar.book))
   }
 
   if @grammar.book.forbids(text) { return :forbidden(corrections_for(@grammar, text, limits)) }

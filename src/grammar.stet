@@ -1,6 +1,7 @@
 // A rulebook, compiled to a machine that reads a word from left to right, a piece at a time. Its
 // size depends on the stems and affixes, and not on how many words they build.
 
+import ./construction { trimmed }
 import ./rulebook { ClassId, Edition, FormId, Morph, Rulebook, StemId }
 import ./trie { Trie }
 
@@ -30,8 +31,36 @@ pub type Grammar {
   // Suffixes and links.
   endings: Trie<Entry>,
 }
+  claim @book.is_whole()
+  claim every pair in @bases.pairs() { is_entry(@book, pair.0.bytes, pair.1, true) }
+  claim every pair in @endings.pairs() { is_entry(@book, pair.0.bytes, pair.1, false) }
+
+// The key is what's left of the piece, which is only cut where it can have a neighbor that drops.
+pub spec fn is_entry(book: Rulebook, key: [u8], entry: Entry, is_base: Bool) -> Bool {
+  text = book.piece_of(entry.morph).text.bytes
+  book.has(entry.morph)
+    and book.begins_base(entry.morph) == is_base
+    and entry.front_cut + entry.back_cut <= text.size
+    and key == trimmed(text, entry.front_cut, entry.back_cut)
+    and (entry.front_cut == 0 or is_base)
+    and (entry.back_cut == 0 or not book.awaits_base(entry.morph))
+}
+
+// Every id in the state stands for something.
+pub spec fn is_state(book: Rulebook, state: State) -> Bool {
+  match state {
+    :start => true
+    :open(open) => book.has(:form(open.form))
+      and Int(open.gives) < book.classes.size
+      and if open.left is some(left) { book.has(left) }
+    :built(built) => book.has(built.last) and Int(built.class) < book.classes.size
+  }
+}
 
 pub fn Grammar.new(take book: Rulebook) -> Grammar {
+  proved require book.is_whole()
+  claim identical(result.book, old book)
+
   var front_drops = Set<Text>(), back_drops = Set<Text>()
   for form in book.forms {
     edit drops = if book.affixes[form.affix].role is :prefix { front_drops } else { back_drops }
@@ -41,10 +70,15 @@ pub fn Grammar.new(take book: Rulebook) -> Grammar {
   no_drops = Set<Text>()
   var bases = List<(Text, Entry)>(), endings = List<(Text, Entry)>()
   for id: StemId, stem in book.stems {
+    invariant every pair in bases { is_entry(book, pair.0.bytes, pair.1, true) }
+
     add_entries(edit bases, :stem(id), stem.text, front_drops, back_drops)
   }
 
   for id: FormId, form in book.forms {
+    invariant every pair in bases { is_entry(book, pair.0.bytes, pair.1, true) }
+    invariant every pair in endings { is_entry(book, pair.0.bytes, pair.1, false) }
+
     match book.affixes[form.affix].role {
       :prefix => add_entries(edit bases, :form(id), form.adds, front_drops, no_drops)
       :suffix => add_entries(edit endings, :form(id), form.adds, no_drops, back_drops)
@@ -63,13 +97,43 @@ fn add_entries(
   front_drops: Set<Text>,
   back_drops: Set<Text>,
 ) {
-  for front_cut in 0..=text.size {
+  claim (old entries).is_prefix_of(entries)
+  claim every at in old entries.size..entries.size {
+    is_cut_of(entries[at], morph, text, front_drops, back_drops)
+  }
+
+  for front_cut in 0..text.size + 1 {
+    invariant (old entries).is_prefix_of(entries)
+    invariant every at in old entries.size..entries.size {
+      is_cut_of(entries[at], morph, text, front_drops, back_drops)
+    }
+
     if not can_drop(text.slice(0, front_cut), front_drops) { continue }
-    for end in front_cut..=text.size {
+    for end in front_cut..text.size + 1 {
+      invariant (old entries).is_prefix_of(entries)
+      invariant every at in old entries.size..entries.size {
+        is_cut_of(entries[at], morph, text, front_drops, back_drops)
+      }
+
       if not can_drop(text.slice(end, text.size), back_drops) { continue }
       entries.push((text[front_cut..end], Entry { morph, front_cut, back_cut: text.size - end }))
     }
   }
+}
+
+spec fn is_cut_of(
+  pair: (Text, Entry),
+  morph: Morph,
+  text: Str,
+  front_drops: Set<Text>,
+  back_drops: Set<Text>,
+) -> Bool {
+  (key, entry) = pair
+  entry.morph == morph
+    and entry.front_cut + entry.back_cut <= text.size
+    and key.bytes == trimmed(text.bytes, entry.front_cut, entry.back_cut)
+    and (entry.front_cut == 0 or not front_drops.is_empty())
+    and (entry.back_cut == 0 or not back_drops.is_empty())
 }
 
 // `letters` is none if the cut would split a letter.
@@ -80,12 +144,21 @@ fn can_drop(letters: Str?, drops: Set<Text>) -> Bool {
 // Returns the pieces that are worth trying in a state, by their letters.
 pub fn Grammar.pieces_after(self, state: State) -> read Trie<Entry> {
   from self
+  claim every pair in result.pairs() {
+    is_entry(@book, pair.0.bytes, pair.1, state is not :built(_))
+  }
 
   if state is :built(_) { @endings } else { @bases }
 }
 
 // Returns the state after a piece from `pieces_after`, or none if the rules don't allow it here.
 pub fn Grammar.follow(self, state: State, entry: Entry, edition: Edition) -> State? {
+  proved require is_state(@book, state) and @book.has(entry.morph)
+  proved require @book.begins_base(entry.morph) == (state is not :built(_))
+  claim if result is some(next) { is_state(@book, next) }
+  claim never panics
+  claim terminates
+
   if not @book.period_of(entry.morph).has(edition) { return none }
   match state {
     :start => if entry.front_cut == 0 {

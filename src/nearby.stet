@@ -2,11 +2,19 @@
 // grammar, and gives up on each as soon as it has strayed too far.
 
 import ./distance { Cost, Progress, Typed }
-import ./grammar { Grammar, State }
+import ./grammar { Grammar, State, is_state }
 import ./trie { NodeId }
 
 // One way to read the letters so far: some whole pieces, and then a part of the next.
 type Thread { state: State, node: NodeId }
+
+spec fn Thread.is_in(self, grammar: Grammar) -> Bool {
+  is_state(grammar.book, @state) and grammar.pieces_after(@state).has_node(@node)
+}
+
+spec fn are_in(threads: [Thread], grammar: Grammar) -> Bool {
+  every thread in threads { thread.is_in(grammar) }
+}
 
 fn Thread.ends_word(self, grammar: Grammar) -> Bool {
   @node == trie.root and grammar.finished_class(@state) is not none
@@ -31,6 +39,8 @@ pub fn each_nearby(
   ]
   var candidate = "", moves = List<(Char, Thread)>()
   while branches.pop() is some(branch) {
+    invariant every each in branches { are_in(each.threads, grammar) }
+
     if steps <= 0 { return false }
     candidate.truncate(branch.kept)
     if branch.letter is some(letter) { candidate.push_char(letter) }
@@ -47,16 +57,26 @@ pub fn each_nearby(
     next_letters = typed.next_letters(branch.progress, edits)
     moves.clear()
     for thread in threads {
-      grammar.pieces_after(thread.state).each_child(thread.node, (letter, node) => {
+      invariant every move in moves { move.1.is_in(grammar) }
+
+      pieces = grammar.pieces_after(thread.state)
+      (first_child, end) = pieces.children_of(thread.node)
+      for node in first_child..end {
+        invariant every move in moves { move.1.is_in(grammar) }
+
         steps -= 1
+        letter = pieces.letter_of(node)
         if next_letters.has(letter) { moves.push((letter, Thread { state: thread.state, node })) }
-      })
+      }
     }
 
     steps -= threads.size
     moves.sort_by(move => move.0)
     first_new = branches.size
     for group in moves.chunks_by(move => move.0) {
+      invariant first_new <= branches.size
+        and every each in branches { are_in(each.threads, grammar) }
+
       letter = group[0].0
       progress = typed.advance(branch.progress, letter)
       if progress.can_end_within(edits) {
@@ -92,10 +112,17 @@ fn put_closest_first(edit siblings: [Branch]) {
 
 // Adds a thread for each piece that ends here. Those are followed too, as a piece may be empty.
 fn with_pieces_ended(grammar: Grammar, take threads: List<Thread>) -> List<Thread> {
+  proved require are_in(threads, grammar)
+  claim are_in(result, grammar)
+
   var at = 0
   while at < threads.size {
+    invariant are_in(threads, grammar)
+
     thread = threads[at]
     for entry in grammar.pieces_after(thread.state).values_at(thread.node) {
+      invariant are_in(threads, grammar)
+
       state = grammar.follow(thread.state, entry, grammar.book.current_edition()) else continue
       threads.push_unique(Thread { state, node: trie.root })
     }

@@ -29,6 +29,9 @@ pub fn Pattern.parse(text: Str) -> Pattern? {
 }
 
 pub fn Pattern.begins(self, text: Str) -> Bool {
+  claim never panics
+  claim terminates
+
   var rest = text
   for choice in @choices {
     if not choice.matches(rest.next_char()) { return false }
@@ -38,6 +41,9 @@ pub fn Pattern.begins(self, text: Str) -> Bool {
 }
 
 pub fn Pattern.ends(self, text: Str) -> Bool {
+  claim never panics
+  claim terminates
+
   var rest = text
   for choice in reverse @choices {
     if not choice.matches(rest.next_back()) { return false }

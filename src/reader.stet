@@ -16,6 +16,8 @@ BadRule is Shown {
 }
 
 pub fn read_rulebook(source: [u8]) -> Rulebook fails BadRule {
+  claim if succeeds { result.is_whole() }
+
   // The forbidden list has the words of the `forbid` lines in each casing, and no others.
   claim if succeeds {
     every text: Text {
@@ -71,6 +73,8 @@ type Reader {
   // The stems that the reform being read can still respell.
   earlier_stems: Map<(ClassId, Text), List<StemId>> = Map(),
 }
+  claim @book.is_whole()
+  claim every _, id in @class_ids { Int(id) < @book.classes.size }
 
 // The line that the `form` lines below it belong to.
 type Heading { affix: AffixId, line: Size, has_forms: Bool = false }

@@ -68,6 +68,8 @@ fn respell_stems(book: Rulebook, earlier: Analysis, edition: Edition) -> Analysi
 
 // Every affix's form is chosen again, since it depends on its neighbors' letters.
 fn spell_in(book: Rulebook, found: Analysis, edition: Edition) -> Text? {
+  proved require book.is_whole()
+
   var morphs = copy found.morphs
 
   // Prefixes are settled outward from their stems, and before the links that look at them.

@@ -93,6 +93,7 @@ pub fn Rulebook.forbids(self, word: Str) -> Bool {
 // Returns what `edition` writes in place of a whole word, if it has replaced that word.
 pub fn Rulebook.replacement(self, word: Str, edition: Edition) -> Str? {
   from self
+  claim (result is not none) == @replaces(word, edition)
 
   (try (try @replacements.get(word)).first_where(ruling => ruling.period.has(edition))).new_spelling
 }
@@ -120,6 +121,10 @@ pub fn Rulebook.choose_form(
   right: Str,
   edition: Edition,
 ) -> FormId? {
+  proved require @is_whole() and Int(affix) < @affixes.size
+  claim result == @first_fit(@affixes[affix], left, right, edition)
+  claim if result is some(id) { @has(:form(id)) and @forms[id].affix == affix }
+
   is_prefix = @affixes[affix].role is :prefix
   try @affixes[affix].forms.first_where(id => {
     form = @forms[id]
@@ -129,6 +134,8 @@ pub fn Rulebook.choose_form(
 }
 
 pub fn Rulebook.describe(self, morph: Morph) -> Piece {
+  claim result == @piece_of(morph)
+
   match morph {
     :stem(id) => {
       stem = @stems[id]
@@ -146,4 +153,139 @@ pub fn Rulebook.describe(self, morph: Morph) -> Piece {
       Piece { kind, name: affix.name, text: form.adds, drops: form.drops }
     }
   }
+}
+
+// Every id in it stands for something, and each affix lists only its own forms.
+pub spec fn Rulebook.is_whole(self) -> Bool {
+  (every stem in @stems { @is_stem(stem) })
+    and (every form in @forms { Int(form.affix) < @affixes.size })
+    and every id, affix in @affixes {
+      Int(affix.gives) < @classes.size
+        and every form in affix.forms { Int(form) < @forms.size and Int(@forms[form].affix) == id }
+    }
+}
+
+spec fn Rulebook.is_stem(self, stem: Stem) -> Bool {
+  Int(stem.class) < @classes.size and if stem.successor is some(id) { Int(id) < @stems.size }
+}
+
+pub spec fn Rulebook.has(self, morph: Morph) -> Bool {
+  match morph {
+    :stem(id) => @stems.get(Int(id)) is some(stem) and Int(stem.class) < @classes.size
+    :form(_) => @affix_for(morph) is not none
+  }
+}
+
+pub spec fn Rulebook.has_in(self, morph: Morph, edition: Edition) -> Bool {
+  @has(morph) and match morph {
+    :stem(id) => @stems[id].period.has(edition)
+    :form(id) => @forms[id].period.has(edition)
+  }
+}
+
+pub spec fn Rulebook.replaces(self, word: Str, edition: Edition) -> Bool {
+  @replacements.get(word) is some(rulings) and any ruling in rulings { ruling.period.has(edition) }
+}
+
+pub spec fn Rulebook.affix_for(self, morph: Morph) -> Affix? {
+  :form(id) = morph else return none
+  form = @forms.get(Int(id)) else return none
+  affix = @affixes.get(Int(form.affix)) else return none
+  affix
+}
+
+pub spec fn Rulebook.kind_of(self, morph: Morph) -> Kind {
+  affix = @affix_for(morph) else return :stem
+  match affix.role {
+    :prefix => :prefix
+    :suffix => :suffix
+    :link(_) => :link
+  }
+}
+
+pub spec fn Rulebook.begins_base(self, morph: Morph) -> Bool { @kind_of(morph) is :stem | :prefix }
+
+pub spec fn Rulebook.awaits_base(self, morph: Morph) -> Bool { @kind_of(morph) is :prefix | :link }
+
+pub spec fn Rulebook.gives(self, morph: Morph) -> Int {
+  if morph is :stem(id) and @stems.get(Int(id)) is some(stem) { return Int(stem.class) }
+  if @affix_for(morph) is some(affix) { Int(affix.gives) } else { -1 }
+}
+
+pub spec fn Rulebook.takes(self, morph: Morph) -> Int {
+  if @affix_for(morph) is some(affix) { Int(affix.takes) } else { -1 }
+}
+
+// The class of the base that has to come after a prefix or a link.
+pub spec fn Rulebook.needs(self, morph: Morph) -> Int {
+  if @affix_for(morph) is some(affix) and affix.role is :link(class) {
+    Int(class)
+  } else {
+    @takes(morph)
+  }
+}
+
+pub spec fn Rulebook.piece_of(self, morph: Morph) -> Piece {
+  if not @has(morph) { return Piece { kind: :stem, name: "", text: "", drops: "" } }
+  match morph {
+    :stem(id) => Piece {
+      kind: :stem,
+      name: @classes[@stems[id].class].name,
+      text: @stems[id].text,
+      drops: "",
+    }
+    :form(id) => Piece {
+      kind: @kind_of(morph),
+      name: @affixes[@forms[id].affix].name,
+      text: @forms[id].adds,
+      drops: @forms[id].drops,
+    }
+  }
+}
+
+pub spec fn Rulebook.letters_of(self, neighbor: Morph?) -> Text {
+  if neighbor is some(morph) { @piece_of(morph).text } else { "" }
+}
+
+// This form is the one that its affix has between these neighbors.
+pub spec fn Rulebook.is_first_fit(
+  self,
+  morph: Morph,
+  left: Morph?,
+  right: Morph?,
+  edition: Edition,
+) -> Bool {
+  morph is :form(id)
+    and @affix_for(morph) is some(affix)
+    and @first_fit(affix, @letters_of(left), @letters_of(right), edition) == id
+}
+
+pub spec fn Rulebook.first_fit(
+  self,
+  affix: Affix,
+  left: Str,
+  right: Str,
+  edition: Edition,
+) -> FormId? {
+  at = affix.forms.find_where(id => @fits(id, affix.role, left, right, edition)) else return none
+  affix.forms[at]
+}
+
+pub spec fn Rulebook.fits(
+  self,
+  id: FormId,
+  role: Role,
+  left: Str,
+  right: Str,
+  edition: Edition,
+) -> Bool {
+  @forms.get(Int(id)) is some(form)
+    and form.period.has(edition)
+    and form.after.ends(left)
+    and form.before.begins(right)
+    and if role is :prefix {
+      right.bytes.starts_with(form.drops.bytes)
+    } else {
+      left.bytes.ends_with(form.drops.bytes)
+    }
 }

@@ -2,9 +2,10 @@ fn look_up(trie: Trie<Int>, key: Str) -> List<Int> {
   var node = root
   for wanted in key.chars {
     var next: NodeId? = none
-    trie.each_child(node, (letter, child) => {
-      if letter == wanted { next = child }
-    })
+    (first, end) = trie.children_of(node)
+    for child in first..end {
+      if trie.letter_of(child) == wanted { next = child }
+    }
 
     node = next else return []
   }

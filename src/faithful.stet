@@ -1,0 +1,171 @@
+// The proof that the grammar's machine follows the rules. It has no code that runs.
+
+import ./casing { Casing }
+import ./construction { Piece, back_drop, can_drop_from, front_drop, joined_up_to, trimmed }
+import ./grammar { Entry, Grammar, State, is_entry, is_state }
+import ./rulebook { Edition, Morph, Rulebook }
+import ./rules { builds, can_begin, can_follow, class_of, pieces_of, spells }
+
+// The pieces can begin a word, show as these letters, and leave the machine in this state.
+pub spec fn leads_to(
+  book: Rulebook,
+  morphs: [Morph],
+  letters: [u8],
+  state: State,
+  edition: Edition,
+) -> Bool {
+  opaque
+
+  can_begin(book, morphs, edition)
+    and stands_for(book, state, morphs)
+    and shows_as(pieces_of(book, morphs), last_cut(state), letters)
+}
+
+pub spec fn stands_for(book: Rulebook, state: State, morphs: [Morph]) -> Bool {
+  last = morphs.last() else return state is :start
+  match state {
+    :start => false
+    :open(open) => last == :form(open.form)
+      and book.awaits_base(last)
+      and Int(open.needs) == book.needs(last)
+      and Int(open.gives) == class_of(book, morphs)
+      and open.left == if book.kind_of(last) is :link { morphs.get(morphs.size - 2) } else { none }
+    :built(built) => last == built.last
+      and not book.awaits_base(last)
+      and Int(built.class) == class_of(book, morphs)
+  }
+}
+
+// How many bytes the next piece has to drop.
+pub spec fn last_cut(state: State) -> Int {
+  if state is :built(built) { built.back_cut } else { 0 }
+}
+
+// The pieces come to these letters, if the next one drops `cut` bytes.
+pub spec fn shows_as(pieces: [Piece], cut: Int, letters: [u8]) -> Bool {
+  last = pieces.last() else return letters.size == 0
+  at = pieces.size - 1
+  (every i in 0..at { has_room(pieces, i) })
+    and front_drop(pieces, at).size + cut <= last.text.size
+    and letters
+      == joined_up_to(pieces, at) + trimmed(last.text.bytes, front_drop(pieces, at).size, cut)
+}
+
+spec fn has_room(pieces: [Piece], at: Int) -> Bool {
+  pieces.get(at) is some(piece)
+    and front_drop(pieces, at).size + back_drop(pieces, at).size <= piece.text.size
+}
+
+pub proof fn starts_out(book: Rulebook, edition: Edition) {
+  claim leads_to(book, [], [], :start, edition)
+}
+
+// A step of the machine adds a piece that the rules allow.
+pub proof fn follows_rules(
+  grammar: Grammar,
+  morphs: [Morph],
+  letters: [u8],
+  state: State,
+  key: [u8],
+  entry: Entry,
+  next: State,
+  edition: Edition,
+) {
+  require is_state(grammar.book, state), leads_to(grammar.book, morphs, letters, state, edition)
+  require is_entry(grammar.book, key, entry, state is not :built(_))
+  require grammar.follow(state, entry, edition) == next
+  claim leads_to(grammar.book, morphs + [entry.morph], letters + key, next, edition)
+
+  book = grammar.book
+  pieces = pieces_of(book, morphs)
+  piece = book.piece_of(entry.morph)
+  step_is_allowed(grammar, morphs, state, key, entry, next, edition)
+  begins_longer(book, morphs, entry.morph, edition)
+  prove pieces_of(book, morphs + [entry.morph]) == pieces + [piece]
+  shows_longer(pieces, last_cut(state), letters, piece, entry.back_cut)
+}
+
+proof fn step_is_allowed(
+  grammar: Grammar,
+  morphs: [Morph],
+  state: State,
+  key: [u8],
+  entry: Entry,
+  next: State,
+  edition: Edition,
+) {
+  require is_state(grammar.book, state), stands_for(grammar.book, state, morphs)
+  require is_entry(grammar.book, key, entry, state is not :built(_))
+  require grammar.follow(state, entry, edition) == next
+  claim can_follow(grammar.book, morphs, entry.morph, edition)
+  claim stands_for(grammar.book, next, morphs + [entry.morph])
+  claim last_cut(next) == entry.back_cut
+  claim entry.front_cut == front_drop(pieces_of(grammar.book, morphs), morphs.size).size
+  claim last_cut(state) == back_drop([grammar.book.piece_of(entry.morph)], -1).size
+}
+
+proof fn begins_longer(book: Rulebook, morphs: [Morph], next: Morph, edition: Edition) {
+  require can_begin(book, morphs, edition), can_follow(book, morphs, next, edition)
+  claim can_begin(book, morphs + [next], edition)
+
+  prove every at in 0..=morphs.size { (morphs + [next])[..at] == morphs[..at] }
+}
+
+proof fn shows_longer(pieces: [Piece], cut: Int, letters: [u8], piece: Piece, next_cut: Int) {
+  require shows_as(pieces, cut, letters), cut == back_drop([piece], -1).size
+  require 0 <= next_cut, front_drop(pieces, pieces.size).size + next_cut <= piece.text.size
+  claim shows_as(
+    pieces + [piece],
+    next_cut,
+    letters + trimmed(piece.text.bytes, front_drop(pieces, pieces.size).size, next_cut),
+  )
+
+  if pieces.size > 0 { joins_alike(pieces, piece, pieces.size - 1) }
+}
+
+proof fn joins_alike(pieces: [Piece], piece: Piece, count: Int) {
+  require 0 <= count < pieces.size
+  claim joined_up_to(pieces + [piece], count) == joined_up_to(pieces, count)
+
+  if count > 0 { joins_alike(pieces, piece, count - 1) }
+}
+
+// Where the machine may stop, the pieces are a word of that class, and spell the letters.
+pub proof fn finishes_word(
+  grammar: Grammar,
+  morphs: [Morph],
+  letters: [u8],
+  state: State,
+  casing: Casing,
+  edition: Edition,
+) {
+  require is_state(grammar.book, state), leads_to(grammar.book, morphs, letters, state, edition)
+  require grammar.finished_class(state) is not none
+  claim builds(grammar.book, morphs, edition)
+  claim grammar.finished_class(state) is some(class)
+    and Int(class) == class_of(grammar.book, morphs)
+  claim spells(grammar.book, morphs, casing, casing.applied(letters))
+
+  pieces = pieces_of(grammar.book, morphs)
+  prove builds(grammar.book, morphs, edition)
+  prove every at in 0..morphs.size { can_drop_from(pieces, at) } by {
+    drops_are_there(grammar.book, morphs, at, edition)
+  }
+}
+
+// A form only fits where it finds the letters that it drops.
+proof fn drops_are_there(book: Rulebook, morphs: [Morph], at: Int, edition: Edition) {
+  require builds(book, morphs, edition), 0 <= at < morphs.size
+  claim book.piece_of(morphs[at]).text.bytes.starts_with(front_drop(pieces_of(book, morphs), at))
+  claim book.piece_of(morphs[at]).text.bytes.ends_with(back_drop(pieces_of(book, morphs), at))
+
+  prove can_follow(book, morphs[..at], morphs[at], edition)
+
+  if at + 1 < morphs.size {
+    prove can_follow(book, morphs[..at + 1], morphs[at + 1], edition)
+  }
+
+  if at + 2 < morphs.size {
+    prove can_follow(book, morphs[..at + 2], morphs[at + 2], edition)
+  }
+}

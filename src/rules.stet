@@ -1,0 +1,69 @@
+// What it means for a rulebook to build a word, as README.md describes it. Only claims use this
+// module. It knows nothing of the tries, the states or the search that recognize words.
+
+import ./casing { Casing }
+import ./construction { Construction, Piece, can_join, joined }
+import ./rulebook { Edition, Morph, Rulebook }
+
+// The edition's rules build the word, and none of its reforms has replaced it.
+pub spec fn is_word(book: Rulebook, word: Str, edition: Edition) -> Bool {
+  word.size > 0 and not book.replaces(word, edition) and any morphs: List<Morph> {
+    any casing: Casing {
+      builds(book, morphs, edition) and spells(book, morphs, casing, word.bytes)
+    }
+  }
+}
+
+// Today's rules allow these pieces in this order, and they make a word of this class.
+pub spec fn is_by_the_rules(book: Rulebook, built: Construction) -> Bool {
+  any morphs: List<Morph> {
+    builds(book, morphs, book.current_edition())
+      and built.pieces == pieces_of(book, morphs)
+      and built.word_class == book.classes[class_of(book, morphs)].name
+  }
+}
+
+// The pieces fit together, and make something that stands alone.
+pub spec fn builds(book: Rulebook, morphs: [Morph], edition: Edition) -> Bool {
+  can_begin(book, morphs, edition)
+    and morphs.last() is some(last)
+    and not book.awaits_base(last)
+    and book.classes.get(class_of(book, morphs)) is some(class)
+    and class.stands_alone
+}
+
+pub spec fn spells(book: Rulebook, morphs: [Morph], casing: Casing, word: [u8]) -> Bool {
+  can_join(pieces_of(book, morphs)) and casing.applied(joined(pieces_of(book, morphs))) == word
+}
+
+pub spec fn pieces_of(book: Rulebook, morphs: [Morph]) -> [Piece] {
+  morphs.map(morph => book.piece_of(morph))
+}
+
+pub spec fn can_begin(book: Rulebook, morphs: [Morph], edition: Edition) -> Bool {
+  every at in 0..morphs.size { can_follow(book, morphs[..at], morphs[at], edition) }
+}
+
+pub spec fn can_follow(book: Rulebook, before: [Morph], next: Morph, edition: Edition) -> Bool {
+  if not book.has_in(next, edition) { return false }
+  previous = before.last() else return book.begins_base(next)
+
+  // A prefix or a link gets its form once the piece after it is known.
+  if book.awaits_base(previous) {
+    left = if book.kind_of(previous) is :link { before.get(before.size - 2) } else { none }
+    return book.begins_base(next)
+      and book.gives(next) == book.needs(previous)
+      and book.is_first_fit(previous, left, next, edition)
+  }
+
+  not book.begins_base(next)
+    and book.takes(next) == class_of(book, before)
+    and (book.kind_of(next) is :link or book.is_first_fit(next, previous, none, edition))
+}
+
+// It's what the last suffix or link gives, or if there's none, what the first piece does.
+pub spec fn class_of(book: Rulebook, morphs: [Morph]) -> Int {
+  last = morphs.last() else return -1
+  if morphs.size == 1 or not book.begins_base(last) { return book.gives(last) }
+  class_of(book, morphs[..morphs.size - 1])
+}
