@@ -10,7 +10,7 @@ import ./src/document
 import ./src/grammar { Grammar }
 import ./src/reader { BadRule, is_forbidden_by, lines_of, read_rulebook }
 import ./src/reform { Outdated }
-import ./src/rules { is_by_the_rules, is_word }
+import ./src/rules { ended_at, is_by_the_rules, is_right, is_word }
 
 // A compiled rulebook. It never changes, so any number of threads can use one at once.
 pub type Speller { grammar: Grammar }
@@ -40,18 +40,20 @@ export fn Speller.compile(source: [u8]) -> Speller fails BadRule {
 
 // Returns whether a word is right under the current spelling.
 export fn Speller.accepts(self, word: [u8]) -> Bool {
+  claim result == (word.utf8() is some(text) and is_right(@grammar.book, text))
   claim if result {
-    word.utf8() is some(text)
-      and not @grammar.book.forbidden.has(text)
-      and is_word(@grammar.book, text, @grammar.book.current_edition())
+    word.utf8() is some(text) and not @grammar.book.forbidden.has(text)
   }
+
+  claim never panics
+  claim terminates
 
   word.utf8() is some(text) and is_accepted(@grammar, text)
 }
 
 // Says how a word is built, or else what's wrong with it.
 export fn Speller.check(self, word: [u8], limits: Limits = default_limits) -> Verdict {
-  claim (result is :accepted(_)) == @accepts(word)
+  claim (result is :accepted(_)) == (word.utf8() is some(text) and is_right(@grammar.book, text))
 
   // The pieces are the rulebook's, they fit together, and they spell exactly the word.
   claim if result is :accepted(built) { is_by_the_rules(@grammar.book, built) }
@@ -59,13 +61,20 @@ export fn Speller.check(self, word: [u8], limits: Limits = default_limits) -> Ve
     if built.spell() returns spelled { spelled is some(text) and text.bytes == word }
   }
 
-  claim if word.utf8() is some(text) and @grammar.book.forbidden.has(text) {
-    result is :forbidden(_)
+  claim (result is :forbidden(_))
+    == (word.utf8() is some(text) and @grammar.book.is_forbidden(text))
+  claim (result is :not_utf8) == (word.utf8() is none)
+
+  claim if result is :outdated(older) {
+    word.utf8() is some(text)
+      and ended_at(@grammar.book, text, older.reform)
+      and not is_word(@grammar.book, text, @grammar.book.current_edition())
+      and not @grammar.book.is_forbidden(text)
+      and is_right(@grammar.book, older.new_spelling)
   }
 
-  claim if result is :outdated(older) { @accepts(older.new_spelling) }
   claim if result is :forbidden(found) | :unknown(found) {
-    every correction in found.words { @accepts(correction) }
+    every correction in found.words { is_right(@grammar.book, correction) }
   }
 
   text = word.utf8() else return :not_utf8

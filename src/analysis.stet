@@ -1,11 +1,18 @@
 // Finds the pieces that a word is made of.
 
-import ./casing { Casing, encoded, one_more_letter }
-import ./construction { Construction }
-import ./faithful { finishes_word, follows_rules, leads_to, starts_out }
-import ./grammar { Entry, Grammar, State, is_state }
+part proofs/analysis
+
+import ./casing { Casing, applies_in_parts, encoded, keeps_start, one_more_letter }
+import ./construction {
+  Construction, Piece, back_drop, can_drop_from, front_drop, joined, joined_up_to,
+}
+import ./faithful {
+  finishes_word, follows_rules, is_in_trie, is_partway, leads_to, starts_out, step_is_allowed,
+  takes_step,
+}
+import ./grammar { Entry, Grammar, State, is_state, lists }
 import ./rulebook { ClassId, Edition, Morph, Rulebook }
-import ./rules { builds, class_of, is_word, pieces_of, spells }
+import ./rules { builds, can_follow, class_of, is_right, is_word, pieces_of, spells }
 import ./trie { NodeId, Trie }
 
 pub data Analysis { morphs: List<Morph>, class: ClassId, casing: Casing }
@@ -41,28 +48,9 @@ type Reading {
   letters: ProofOnly<List<u8>> = proof_only([]),
 }
 
-spec fn Reading.is_of(self, book: Rulebook, word: Str, edition: Edition, casing: Casing) -> Bool {
-  is_state(book, @state)
-    and leads_to(book, @morphs, @letters, @state, edition)
-    and matches_up_to(word, @at, casing, @letters)
-    and @stems <= @pieces
-}
-
-// In this casing, the letters are the word's first `at` bytes.
-spec fn matches_up_to(word: Str, at: Int, casing: Casing, letters: [u8]) -> Bool {
-  0 <= at <= word.size
-    and is_utf8(letters)
-    and casing.applied(letters) == word.bytes[..at]
-    and (at == 0) == (letters.size == 0)
-}
-
-spec fn Reading.grows_from(self, kept: [Reading]) -> Bool {
-  (earlier, morph) = @source else return @morphs.size == 0 and @pieces == 0
-  earlier < kept.size and @morphs == kept[earlier].morphs + [morph] and @pieces <= earlier + 1
-}
-
 // Returns none unless the word is right today.
 pub fn analyze_current(grammar: Grammar, word: Str) -> Analysis? {
+  claim (result is not none) == is_right(grammar.book, word)
   claim if result is some(found) {
     found.explains(grammar.book, word, grammar.book.current_edition())
   }
@@ -78,9 +66,10 @@ pub fn is_accepted(grammar: Grammar, word: Str) -> Bool {
 // Returns none if the edition's rules don't build the word, or it has replaced it. The word as it's
 // written is preferred to one that has been given capitals.
 pub fn analyze(grammar: Grammar, word: Str, edition: Edition) -> Analysis? {
-  claim if result is some(found) {
-    found.explains(grammar.book, word, edition) and is_word(grammar.book, word, edition)
-  }
+  claim (result is not none) == is_word(grammar.book, word, edition)
+  claim if result is some(found) { found.explains(grammar.book, word, edition) }
+  claim never panics
+  claim terminates
 
   if word.is_empty() or grammar.book.replacement(word, edition) is not none { return none }
   for casing in Casing.all {
@@ -97,17 +86,41 @@ pub fn analyze(grammar: Grammar, word: Str, edition: Edition) -> Analysis? {
 // ways there are to split it.
 fn analyze_as(grammar: Grammar, word: Str, edition: Edition, casing: Casing) -> Analysis? {
   claim if result is some(found) { found.explains(grammar.book, word, edition) }
+  claim if result is none {
+    every morphs: List<Morph> {
+      not (builds(grammar.book, morphs, edition)
+        and spells(grammar.book, morphs, casing, word.bytes))
+    }
+  }
+
+  claim never panics
+  claim terminates
 
   var waiting = Heap<Reading>(), kept = List<Reading>(), first_here = 0, walks = List<Walk>()
   proof starts_out(grammar.book, edition)
   waiting.push(Reading {}, comes_first)
+
+  // Every reading that has ever waited.
+  spec var offered = waiting.items()
   while waiting.pop(comes_first) is some(reading) {
-    invariant 0 <= first_here <= kept.size and walks.is_empty()
-    invariant every each in waiting.items() {
-      each.is_of(grammar.book, word, edition, casing) and each.grows_from(kept)
+    invariant 0 <= first_here <= kept.size
+      and walks.is_empty()
+      and is_heap(waiting.items(), comes_first)
+    invariant are_readings(waiting.items(), kept, grammar.book, word, edition, casing)
+    invariant are_readings(kept, kept, grammar.book, word, edition, casing)
+    invariant reaches(offered, 0, :start)
+    invariant every each in offered {
+      reaches(kept, each.at, each.state) or reaches(waiting.items(), each.at, each.state)
     }
 
-    invariant every each in kept { each.grows_from(kept) }
+    invariant every each in kept {
+      each.is_extended(offered, grammar, word, edition, casing)
+        and not each.is_whole_word(grammar, word)
+    }
+
+    // No state is kept twice at one position, which is why `kept` can't grow for ever.
+    invariant is_in_order(kept, first_here, waiting.items())
+    decreases ((1 << 56) - kept.size, waiting.size)
 
     if kept.last() is some(last) and last.at < reading.at { first_here = kept.size }
     if kept[first_here..].any(other => other.state == reading.state) { continue }
@@ -118,6 +131,26 @@ fn analyze_as(grammar: Grammar, word: Str, edition: Edition, casing: Casing) -> 
 
     kept.push(reading)
     extend_last(kept, edit waiting, edit walks, grammar, word, edition, casing)
+    spec earlier = offered
+    spec offered += waiting.items()
+    prove covers(offered, earlier) and covers(offered, waiting.items())
+    prove every each in kept[..kept.size - 1] {
+      each.is_extended(offered, grammar, word, edition, casing)
+    } by {
+      stays_extended(each, earlier, offered, grammar, word, edition, casing)
+    }
+
+    proof stays_extended(reading, waiting.items(), offered, grammar, word, edition, casing)
+  }
+
+  prove every each in kept { each.is_extended(kept, grammar, word, edition, casing) } by {
+    stays_extended(each, offered, kept, grammar, word, edition, casing)
+  }
+
+  prove every morphs: List<Morph> {
+    not (builds(grammar.book, morphs, edition) and spells(grammar.book, morphs, casing, word.bytes))
+  } by {
+    misses_nothing(kept, morphs, grammar, word, edition, casing)
   }
 
   none
@@ -138,36 +171,43 @@ fn extend_last(
   edition: Edition,
   casing: Casing,
 ) {
-  proved require walks.is_empty() and kept.size > 0
-  proved require kept[kept.size - 1].is_of(grammar.book, word, edition, casing)
-    and kept[kept.size - 1].grows_from(kept[..kept.size - 1])
-  proved require every each in waiting.items() {
-    each.is_of(grammar.book, word, edition, casing) and each.grows_from(kept)
-  }
-
-  claim every each in waiting.items() {
-    each.is_of(grammar.book, word, edition, casing) and each.grows_from(kept)
-  }
-
-  claim walks.is_empty()
+  proved require walks.is_empty() and kept.size > 0 and is_heap(waiting.items(), comes_first)
+  proved require are_readings(kept, kept, grammar.book, word, edition, casing)
+    and kept[kept.size - 1].pieces < kept.size
+  proved require are_readings(waiting.items(), kept, grammar.book, word, edition, casing)
+  claim are_readings(waiting.items(), kept, grammar.book, word, edition, casing)
+  claim kept[kept.size - 1].is_extended(waiting.items(), grammar, word, edition, casing)
+  claim only_gains(waiting.items(), old waiting.items(), kept[kept.size - 1].at)
+  claim walks.is_empty() and is_heap(waiting.items(), comes_first)
+  claim never panics
+  claim terminates
 
   reading = kept[kept.size - 1]
   pieces = grammar.pieces_after(reading.state)
   walks.push((trie.root, reading.at))
   while walks.pop() is some((node, at)) {
-    invariant every each in waiting.items() {
-      each.is_of(grammar.book, word, edition, casing) and each.grows_from(kept)
+    invariant are_readings(waiting.items(), kept, grammar.book, word, edition, casing)
+    invariant only_gains(waiting.items(), old waiting.items(), reading.at)
+      and is_heap(waiting.items(), comes_first)
+    invariant every walk in walks { is_walk(walk, pieces, reading, word, casing) }
+    invariant every index, pair in pieces.pairs() {
+      is_ahead_of(index, walks, pieces)
+        or reading.has_tried(pair, waiting.items(), grammar, word, edition, casing)
     }
 
-    invariant every walk in walks {
-      pieces.has_node(walk.0)
-        and matches_up_to(word, walk.1, casing, reading.letters + pieces.key_of(walk.0))
-    }
+    decreases work_left(walks, pieces.node_count())
 
     spec key = pieces.key_of(node)
-    for entry in pieces.values_at(node) {
-      invariant every each in waiting.items() {
-        each.is_of(grammar.book, word, edition, casing) and each.grows_from(kept)
+    spec earlier = waiting.items()
+    for done, entry in pieces.values_at(node) {
+      invariant are_readings(waiting.items(), kept, grammar.book, word, edition, casing)
+      invariant only_gains(waiting.items(), old waiting.items(), reading.at)
+        and is_heap(waiting.items(), comes_first)
+      invariant covers(waiting.items(), earlier)
+      invariant every tried in pieces.values_at(node)[..done] {
+        if state_after(grammar, reading.state, tried, edition) is some(next) {
+          reaches(waiting.items(), at, next)
+        }
       }
 
       state = grammar.follow(reading.state, entry, edition) else continue
@@ -187,13 +227,46 @@ fn extend_last(
       waiting.push(longer, comes_first)
     }
 
-    (wanted, size) = word.bytes.decode_char(at) else continue
     (first, end) = pieces.children_of(node)
-    for child in first..end {
-      invariant every walk in walks {
-        pieces.has_node(walk.0)
-          and matches_up_to(word, walk.1, casing, reading.letters + pieces.key_of(walk.0))
+
+    // A piece that the word goes on with has been tried, or else its next letter is the word's.
+    prove every index, pair in pieces.pairs() {
+      is_ahead_of(index, walks, pieces)
+        or reading.has_tried(pair, waiting.items(), grammar, word, edition, casing)
+        or any child in first..end {
+          pieces.is_under(index, child) and is_next(word, at, casing, pieces.last_letter(child))
+        }
+    } by {
+      prove every child in first..end {
+        if pieces.is_under(index, child) and reading.goes_on_with(pair.0.bytes, word, casing) {
+          is_next(word, at, casing, pieces.last_letter(child))
+        }
+      } by {
+        has_next_letter(
+          word,
+          at,
+          casing,
+          reading.letters + key,
+          pieces.last_letter(child),
+          reading.letters + pair.0.bytes,
+        )
       }
+    }
+
+    (wanted, size) = word.bytes.decode_char(at) else continue
+    spec others = walks
+    proof less_work_later(pieces.node_count() - first, pieces.node_count() - node)
+    for child in first..end {
+      invariant every walk in walks { is_walk(walk, pieces, reading, word, casing) }
+      invariant others.is_prefix_of(walks)
+      invariant every done in first..child {
+        if is_next(word, at, casing, pieces.last_letter(done)) {
+          any walk in walks { walk.0 == done }
+        }
+      }
+
+      invariant work_left(walks, pieces.node_count()) + 2 * work_under(pieces.node_count() - child)
+        <= work_left(others, pieces.node_count()) + work_under(pieces.node_count() - node)
 
       letter = pieces.letter_of(child)
       if casing.letter(letter, at == 0) == wanted {
@@ -202,22 +275,6 @@ fn extend_last(
       }
     }
   }
-}
-
-proof fn matches_one_more(
-  word: Str,
-  at: Int,
-  casing: Casing,
-  letters: [u8],
-  letter: Char,
-  size: Size,
-) {
-  require matches_up_to(word, at, casing, letters)
-  require word.bytes.decode_char(at) == (casing.letter(letter, at == 0), size)
-  claim matches_up_to(word, at + size, casing, letters + encoded(letter))
-
-  one_more_letter(casing, letters, letter)
-  prove word.bytes[at..at + size] == encoded(casing.letter(letter, at == 0))
 }
 
 fn comes_first(a: Reading, b: Reading) -> Bool {

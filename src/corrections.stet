@@ -1,11 +1,12 @@
 // Ranks the words that a writer may have meant.
 
 import unicode
-import ./analysis { analyze_current, is_accepted }
+import ./analysis { analyze_current }
 import ./casing { Casing }
 import ./distance { Cost, Typed }
 import ./grammar { Grammar }
 import ./nearby { each_nearby }
+import ./rules { is_right }
 
 // How much to ask of a search for corrections. If either is 0, there's no search.
 pub data Limits {
@@ -36,7 +37,7 @@ data Rank {
 Rank is Ordered
 
 pub fn corrections_for(grammar: Grammar, word: Str, limits: Limits) -> Corrections {
-  claim every correction in result.words { is_accepted(grammar, correction) }
+  claim every correction in result.words { is_right(grammar.book, correction) }
   claim result.words.size <= limits.max_corrections
 
   composed = unicode.nfc(word)
@@ -46,10 +47,12 @@ pub fn corrections_for(grammar: Grammar, word: Str, limits: Limits) -> Correctio
 
   // Each further edit costs many times the work, and ranks below all that's been found so far.
   for edits in 0..=distance.max_edits {
-    invariant every found, _ in ranks { is_accepted(grammar, found) }
+    invariant every found, _ in ranks { is_right(grammar.book, found) }
 
     if ranks.size >= limits.max_corrections or is_cut_short { break }
     is_cut_short = not each_nearby(grammar, typed, edits, edit steps, (listed, cost) => {
+      invariant every found, _ in ranks { is_right(grammar.book, found) }
+
       offer(edit ranks, grammar, casing, listed, cost)
     })
   }
@@ -63,6 +66,8 @@ pub fn corrections_for(grammar: Grammar, word: Str, limits: Limits) -> Correctio
 
 // Ranks a word in the writer's casing, unless that spelling is forbidden or replaced.
 fn offer(edit ranks: Map<Text, Rank>, grammar: Grammar, casing: Casing, listed: Str, cost: Cost) {
+  claim every near, _ in ranks { (old ranks).has(near) or is_right(grammar.book, near) }
+
   word = casing.apply(listed)
   found = analyze_current(grammar, word) else return
   ranks[word] = Rank {

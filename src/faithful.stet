@@ -1,8 +1,10 @@
 // The proof that the grammar's machine follows the rules. It has no code that runs.
 
 import ./casing { Casing }
-import ./construction { Piece, back_drop, can_drop_from, front_drop, joined_up_to, trimmed }
-import ./grammar { Entry, Grammar, State, is_entry, is_state }
+import ./construction {
+  Piece, back_drop, can_drop_from, can_join, front_drop, joined_up_to, trimmed,
+}
+import ./grammar { Entry, Grammar, State, can_show, is_dropped, is_entry, is_state }
 import ./rulebook { Edition, Morph, Rulebook }
 import ./rules { builds, can_begin, can_follow, class_of, pieces_of, spells }
 
@@ -85,7 +87,7 @@ pub proof fn follows_rules(
   shows_longer(pieces, last_cut(state), letters, piece, entry.back_cut)
 }
 
-proof fn step_is_allowed(
+pub proof fn step_is_allowed(
   grammar: Grammar,
   morphs: [Morph],
   state: State,
@@ -167,5 +169,65 @@ proof fn drops_are_there(book: Rulebook, morphs: [Morph], at: Int, edition: Edit
 
   if at + 2 < morphs.size {
     prove can_follow(book, morphs[..at + 2], morphs[at + 2], edition)
+  }
+}
+
+// The piece at `at`, with the cuts that its neighbors make.
+pub spec fn is_entry_at(book: Rulebook, morphs: [Morph], at: Int, entry: Entry) -> Bool {
+  morphs.get(at) == entry.morph
+    and entry.front_cut == front_drop(pieces_of(book, morphs), at).size
+    and entry.back_cut == back_drop(pieces_of(book, morphs), at).size
+}
+
+// The machine has read the first `count` pieces of a word.
+pub spec fn is_partway(book: Rulebook, morphs: [Morph], count: Int, state: State) -> Bool {
+  0 <= count <= morphs.size
+    and is_state(book, state)
+    and stands_for(book, state, morphs[..count])
+    and last_cut(state) == back_drop(pieces_of(book, morphs), count - 1).size
+}
+
+// Each piece of a word is in a trie, with the cuts that it has there.
+pub proof fn is_in_trie(book: Rulebook, morphs: [Morph], at: Int, entry: Entry, edition: Edition) {
+  require builds(book, morphs, edition),
+    can_join(pieces_of(book, morphs)),
+    is_entry_at(book, morphs, at, entry)
+  claim can_show(book, entry)
+
+  pieces = pieces_of(book, morphs)
+  text = book.piece_of(entry.morph).text.bytes
+  prove can_drop_from(pieces, at)
+  prove can_follow(book, morphs[..at], morphs[at], edition)
+  if entry.front_cut > 0 and morphs[at - 1] is :form(id) {
+    prove book.forms[id].drops.bytes == text[..entry.front_cut]
+    prove is_dropped(book, text[..entry.front_cut], true)
+  }
+
+  if entry.back_cut > 0 and morphs[at + 1] is :form(id) {
+    prove can_follow(book, morphs[..at + 1], morphs[at + 1], edition)
+    prove book.forms[id].drops.bytes == text[text.size - entry.back_cut..]
+    prove is_dropped(book, text[text.size - entry.back_cut..], false)
+  }
+}
+
+// The machine takes each step that the rules allow.
+pub proof fn takes_step(
+  grammar: Grammar,
+  morphs: [Morph],
+  at: Int,
+  state: State,
+  entry: Entry,
+  edition: Edition,
+) {
+  require builds(grammar.book, morphs, edition), is_entry_at(grammar.book, morphs, at, entry)
+  require is_partway(grammar.book, morphs, at, state)
+  claim grammar.book.has(entry.morph)
+    and grammar.book.begins_base(entry.morph) == (state is not :built(_))
+  claim grammar.follow(state, entry, edition) is not none
+
+  prove can_follow(grammar.book, morphs[..at], morphs[at], edition)
+
+  if at + 1 < morphs.size {
+    prove can_follow(grammar.book, morphs[..at + 1], morphs[at + 1], edition)
   }
 }

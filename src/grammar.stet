@@ -34,6 +34,35 @@ pub type Grammar {
   claim @book.is_whole()
   claim every pair in @bases.pairs() { is_entry(@book, pair.0.bytes, pair.1, true) }
   claim every pair in @endings.pairs() { is_entry(@book, pair.0.bytes, pair.1, false) }
+  claim every entry: Entry {
+    if can_show(@book, entry) {
+      lists(if @book.begins_base(entry.morph) { @bases.pairs() } else { @endings.pairs() }, entry)
+    }
+  }
+
+pub spec fn lists(pairs: [(Text, Entry)], entry: Entry) -> Bool {
+  any pair in pairs { pair.1 == entry }
+}
+
+// Each of the entry's cuts is none at all, or one that some form could make.
+pub spec fn can_show(book: Rulebook, entry: Entry) -> Bool {
+  text = book.piece_of(entry.morph).text.bytes
+  book.has(entry.morph)
+    and entry.front_cut + entry.back_cut <= text.size
+    and (entry.front_cut == 0
+      or book.begins_base(entry.morph) and is_dropped(book, text[..entry.front_cut], true))
+    and (entry.back_cut == 0
+      or not book.awaits_base(entry.morph)
+        and is_dropped(book, text[text.size - entry.back_cut..], false))
+}
+
+pub spec fn is_dropped(book: Rulebook, letters: [u8], by_prefix: Bool) -> Bool {
+  any form in book.forms {
+    form.drops.bytes == letters
+      and book.affixes.get(Int(form.affix)) is some(affix)
+      and (affix.role is :prefix) == by_prefix
+  }
+}
 
 // The key is what's left of the piece, which is only cut where it can have a neighbor that drops.
 pub spec fn is_entry(book: Rulebook, key: [u8], entry: Entry, is_base: Bool) -> Bool {
@@ -62,15 +91,46 @@ pub fn Grammar.new(take book: Rulebook) -> Grammar {
   claim identical(result.book, old book)
 
   var front_drops = Set<Text>(), back_drops = Set<Text>()
-  for form in book.forms {
+  for at, form in book.forms {
+    invariant every done in book.forms[..at] {
+      if book.affixes[done.affix].role is :prefix {
+        front_drops.has(done.drops)
+      } else {
+        back_drops.has(done.drops)
+      }
+    }
+
     edit drops = if book.affixes[form.affix].role is :prefix { front_drops } else { back_drops }
     drops.add(form.drops)
   }
 
   no_drops = Set<Text>()
+  prove every entry: Entry {
+    if can_show(book, entry) {
+      can_cut(
+        book.piece_of(entry.morph).text,
+        entry,
+        if book.begins_base(entry.morph) { front_drops } else { no_drops },
+        if book.awaits_base(entry.morph) { no_drops } else { back_drops },
+      )
+    }
+  } by {
+    cuts_between_letters(
+      book,
+      entry,
+      if book.begins_base(entry.morph) { front_drops } else { no_drops },
+      if book.awaits_base(entry.morph) { no_drops } else { back_drops },
+    )
+  }
+
   var bases = List<(Text, Entry)>(), endings = List<(Text, Entry)>()
   for id: StemId, stem in book.stems {
     invariant every pair in bases { is_entry(book, pair.0.bytes, pair.1, true) }
+    invariant every entry: Entry {
+      if can_show(book, entry) and entry.morph is :stem(done) and Int(done) < Int(id) {
+        lists(bases, entry)
+      }
+    }
 
     add_entries(edit bases, :stem(id), stem.text, front_drops, back_drops)
   }
@@ -78,6 +138,11 @@ pub fn Grammar.new(take book: Rulebook) -> Grammar {
   for id: FormId, form in book.forms {
     invariant every pair in bases { is_entry(book, pair.0.bytes, pair.1, true) }
     invariant every pair in endings { is_entry(book, pair.0.bytes, pair.1, false) }
+    invariant every entry: Entry {
+      if can_show(book, entry) and not (entry.morph is :form(later) and Int(later) >= Int(id)) {
+        lists(if book.begins_base(entry.morph) { bases } else { endings }, entry)
+      }
+    }
 
     match book.affixes[form.affix].role {
       :prefix => add_entries(edit bases, :form(id), form.adds, front_drops, no_drops)
@@ -102,10 +167,25 @@ fn add_entries(
     is_cut_of(entries[at], morph, text, front_drops, back_drops)
   }
 
+  claim every entry: Entry {
+    if lists(old entries, entry)
+        or entry.morph == morph and can_cut(text, entry, front_drops, back_drops) {
+      lists(entries, entry)
+    }
+  }
+
   for front_cut in 0..text.size + 1 {
     invariant (old entries).is_prefix_of(entries)
     invariant every at in old entries.size..entries.size {
       is_cut_of(entries[at], morph, text, front_drops, back_drops)
+    }
+
+    invariant every entry: Entry {
+      if entry.morph == morph
+          and can_cut(text, entry, front_drops, back_drops)
+          and entry.front_cut < front_cut {
+        lists(entries, entry)
+      }
     }
 
     if not can_drop(text.slice(0, front_cut), front_drops) { continue }
@@ -115,9 +195,60 @@ fn add_entries(
         is_cut_of(entries[at], morph, text, front_drops, back_drops)
       }
 
+      invariant every entry: Entry {
+        if entry.morph == morph
+            and can_cut(text, entry, front_drops, back_drops)
+            and (entry.front_cut < front_cut
+              or entry.front_cut == front_cut and text.size - entry.back_cut < end) {
+          lists(entries, entry)
+        }
+      }
+
       if not can_drop(text.slice(end, text.size), back_drops) { continue }
       entries.push((text[front_cut..end], Entry { morph, front_cut, back_cut: text.size - end }))
     }
+  }
+}
+
+spec fn can_cut(text: Str, entry: Entry, front_drops: Set<Text>, back_drops: Set<Text>) -> Bool {
+  entry.front_cut + entry.back_cut <= text.size
+    and can_drop(text.slice(0, entry.front_cut), front_drops)
+    and can_drop(text.slice(text.size - entry.back_cut, text.size), back_drops)
+}
+
+// A drop that fits a text has whole letters, so its cut doesn't split one.
+proof fn cuts_between_letters(
+  book: Rulebook,
+  entry: Entry,
+  front_drops: Set<Text>,
+  back_drops: Set<Text>,
+) {
+  require can_show(book, entry), book.is_whole()
+  require entry.front_cut == 0 or every form in book.forms {
+    if book.affixes[form.affix].role is :prefix { front_drops.has(form.drops) }
+  }
+
+  require entry.back_cut == 0 or every form in book.forms {
+    if book.affixes[form.affix].role is not :prefix { back_drops.has(form.drops) }
+  }
+
+  claim can_cut(book.piece_of(entry.morph).text, entry, front_drops, back_drops)
+
+  text = book.piece_of(entry.morph).text
+  prove every form in book.forms {
+    if entry.front_cut > 0 and form.drops.bytes == text.bytes[..entry.front_cut] {
+      text.slice(0, entry.front_cut) == form.drops
+    }
+  } by {
+    utf8_match(text.bytes, form.drops.bytes, 0)
+  }
+
+  prove every form in book.forms {
+    if entry.back_cut > 0 and form.drops.bytes == text.bytes[text.size - entry.back_cut..] {
+      text.slice(text.size - entry.back_cut, text.size) == form.drops
+    }
+  } by {
+    utf8_match(text.bytes, form.drops.bytes, text.size - entry.back_cut)
   }
 }
 
@@ -146,6 +277,12 @@ pub fn Grammar.pieces_after(self, state: State) -> read Trie<Entry> {
   from self
   claim every pair in result.pairs() {
     is_entry(@book, pair.0.bytes, pair.1, state is not :built(_))
+  }
+
+  claim every entry: Entry {
+    if can_show(@book, entry) and @book.begins_base(entry.morph) == (state is not :built(_)) {
+      lists(result.pairs(), entry)
+    }
   }
 
   if state is :built(_) { @endings } else { @bases }
@@ -216,6 +353,9 @@ fn Grammar.follow_built(self, built: Built, entry: Entry, edition: Edition) -> S
 
 // Returns the class of the word, if it may end in this state.
 pub fn Grammar.finished_class(self, state: State) -> ClassId? {
+  proved require is_state(@book, state)
+  claim never panics
+
   :built(built) = state else return none
   if built.back_cut == 0 and @book.classes[built.class].stands_alone { built.class } else { none }
 }

@@ -17,6 +17,8 @@ spec fn are_in(threads: [Thread], grammar: Grammar) -> Bool {
 }
 
 fn Thread.ends_word(self, grammar: Grammar) -> Bool {
+  proved require @is_in(grammar)
+
   @node == trie.root and grammar.finished_class(@state) is not none
 }
 

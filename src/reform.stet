@@ -4,6 +4,7 @@ import ./analysis { Analysis, analyze }
 import ./grammar { Grammar }
 import ./reader { BadRule }
 import ./rulebook { Edition, Morph, Rulebook }
+import ./rules { ended_at, was_right }
 
 pub data Outdated {
   // The name of the reform at which the spelling stopped being right.
@@ -15,8 +16,12 @@ pub data Outdated {
 // Takes a word that isn't right today. Returns none if it never was, or if the rules no longer have
 // a spelling for it.
 pub fn update(grammar: Grammar, word: Str) -> Outdated? {
+  claim if result is some(older) { ended_at(grammar.book, word, older.reform) }
+
   book = grammar.book
   for edition in reverse 0..book.current_edition() {
+    invariant every later in edition..book.current_edition() { not was_right(book, word, later) }
+
     // The rulebook needn't be able to build a word that it lists as replaced.
     is_listed =
       book.replacement(word, edition) is none and book.replacement(word, edition + 1) is not none

@@ -87,6 +87,8 @@ pub spec fn is_casing_of(text: [u8], word: [u8]) -> Bool {
 
 // A suffix that begins with an accent can build a word that isn't in NFC, while the list is.
 pub fn Rulebook.forbids(self, word: Str) -> Bool {
+  claim result == @is_forbidden(word)
+
   @forbidden.has(word) or (not word.bytes.is_ascii() and @forbidden.has(unicode.nfc(word)))
 }
 
@@ -181,6 +183,12 @@ pub spec fn Rulebook.has_in(self, morph: Morph, edition: Edition) -> Bool {
     :stem(id) => @stems[id].period.has(edition)
     :form(id) => @forms[id].period.has(edition)
   }
+}
+
+pub spec fn Rulebook.is_forbidden(self, word: Str) -> Bool {
+  @forbidden.has(word)
+    or not word.bytes.is_ascii()
+      and any listed in @forbidden { listed.bytes == unicode.nfc_spec(word) }
 }
 
 pub spec fn Rulebook.replaces(self, word: Str, edition: Edition) -> Bool {

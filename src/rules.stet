@@ -5,6 +5,28 @@ import ./casing { Casing }
 import ./construction { Construction, Piece, can_join, joined }
 import ./rulebook { Edition, Morph, Rulebook }
 
+// The word is right under the current spelling.
+pub spec fn is_right(book: Rulebook, word: Str) -> Bool {
+  is_word(book, word, book.current_edition()) and not book.is_forbidden(word)
+}
+
+// The word was right in this edition, or the next reform lists it as a word that it replaces.
+pub spec fn was_right(book: Rulebook, word: Str, edition: Edition) -> Bool {
+  is_word(book, word, edition)
+    or edition < book.current_edition()
+      and book.replaces(word, edition + 1)
+      and not book.replaces(word, edition)
+}
+
+// The word was right until the reform of this name, and hasn't been since.
+pub spec fn ended_at(book: Rulebook, word: Str, reform: Str) -> Bool {
+  any edition in 0..book.current_edition() {
+    book.reforms[edition] == reform
+      and was_right(book, word, edition)
+      and every later in edition + 1..book.current_edition() { not was_right(book, word, later) }
+  }
+}
+
 // The edition's rules build the word, and none of its reforms has replaced it.
 pub spec fn is_word(book: Rulebook, word: Str, edition: Edition) -> Bool {
   word.size > 0 and not book.replaces(word, edition) and any morphs: List<Morph> {

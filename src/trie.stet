@@ -25,6 +25,7 @@ pub type Trie<T: Owned + Copy> {
   claim every branch in @branches { shares_key(branch, @sorted_pairs) }
   claim every id, node in @nodes {
     node.letter == @branches[id].letter
+      and id < node.first_child
       and has_own_values(node, @branches[id], @values, @sorted_pairs)
       and has_own_children(node, @branches[id], @branches)
   }
@@ -48,7 +49,10 @@ pub fn Trie.of(take pairs: List<(Text, T)>) -> Trie<T> {
     invariant nodes.size + waiting.size == branches.size and starts_at_root(branches, pairs.size)
     invariant identical(waiting.items(), branches[nodes.size..])
     invariant every each in branches { shares_key(each, pairs) }
-    invariant every id, node in nodes { node.letter == branches[id].letter }
+    invariant every id, node in nodes {
+      node.letter == branches[id].letter and id < node.first_child
+    }
+
     invariant every id, node in nodes { has_own_values(node, branches[id], values, pairs) }
     invariant every id, node in nodes { has_own_children(node, branches[id], branches) }
 
@@ -160,7 +164,7 @@ pub fn Trie.values_at(self, node: NodeId) -> [T] {
 pub fn Trie.children_of(self, node: NodeId) -> (NodeId, NodeId) {
   proved require @has_node(node)
   claim never panics
-  claim result.0 <= result.1 <= @node_count()
+  claim node < result.0 <= result.1 <= @node_count()
   claim every child in result.0..result.1 {
     @key_of(child) == @key_of(node) + encoded(@last_letter(child))
   }
