@@ -6,6 +6,8 @@ import /src/construction { Construction }
 
 pub const alphabet: List<Text> = ["a", "b", "é"]
 
+const capitals: List<Text> = ["A", "B", "É"]
+
 // Only the last of these is bound.
 const classes: List<Text> = ["x", "y", "z"]
 
@@ -16,7 +18,7 @@ const no_condition = Condition { pattern: "", matches: [""] }
 
 const conditions: List<Condition> = [
   Condition { pattern: "a", matches: ["a"] },
-  Condition { pattern: "[^a]", matches: ["b", "é"] },
+  Condition { pattern: "[^a]", matches: ["b", "é", "A", "B", "É"] },
   Condition { pattern: "[aé]b", matches: ["ab", "éb"] },
 ]
 
@@ -35,9 +37,9 @@ pub data Rule {
   forms: List<Form> = [],
 }
 
-pub data Language { rules: List<Rule> }
+pub data Language { rules: List<Rule>, has_capitals: Bool = false }
 
-pub fn random_language(edit rng: random.Rng) -> Language {
+pub fn random_language(edit rng: random.Rng, has_capitals: Bool = false) -> Language {
   kinds: List<Kind> = [:stem, :stem, :stem, :prefix, :suffix, :link, pick(edit rng, Kind.all)]
   var rules = List<Rule>()
   for at, kind in kinds {
@@ -49,14 +51,14 @@ pub fn random_language(edit rng: random.Rng) -> Language {
       gives: random_class(edit rng),
     }
 
-    respell(edit rng, edit rule)
+    respell(edit rng, edit rule, has_capitals)
     rules.push(rule)
   }
 
-  Language { rules }
+  Language { rules, has_capitals }
 }
 
-fn pick<T: Copy + Owned>(edit rng: random.Rng, choices: [T]) -> T {
+pub fn pick<T: Copy + Owned>(edit rng: random.Rng, choices: [T]) -> T {
   choices[rng.below(choices.size)]
 }
 
@@ -65,9 +67,13 @@ fn random_class(edit rng: random.Rng) -> Text {
   if rng.below(3) > 0 { "x" } else { pick(edit rng, classes) }
 }
 
-pub fn random_letters(edit rng: random.Rng, count: Int) -> Text {
+pub fn random_letters(edit rng: random.Rng, count: Int, has_capitals: Bool = false) -> Text {
   var text = ""
-  for _ in 0..count { text.add(pick(edit rng, alphabet)) }
+  for _ in 0..count {
+    is_capital = has_capitals and rng.below(5) == 0
+    text.add(pick(edit rng, if is_capital { capitals } else { alphabet }))
+  }
+
   text
 }
 
@@ -76,10 +82,10 @@ fn random_condition(edit rng: random.Rng, is_allowed: Bool) -> Condition {
 }
 
 // Gives a stem new letters, or an affix new forms.
-fn respell(edit rng: random.Rng, edit rule: Rule) {
+fn respell(edit rng: random.Rng, edit rule: Rule, has_capitals: Bool) {
   if rule.kind is :stem {
     count = 1 + rng.below(3)
-    rule.text = random_letters(edit rng, count)
+    rule.text = random_letters(edit rng, count, has_capitals)
     return
   }
 
@@ -87,7 +93,7 @@ fn respell(edit rng: random.Rng, edit rule: Rule) {
   for _ in 0..=rng.below(3) {
     (added, dropped) = (rng.below(3), pick(edit rng, [0, 0, 0, 1, 1, 2]))
     rule.forms.push(Form {
-      add: random_letters(edit rng, added),
+      add: random_letters(edit rng, added, has_capitals),
       drop: random_letters(edit rng, dropped),
       after: random_condition(edit rng, rule.kind is not :prefix),
       before: random_condition(edit rng, rule.kind is not :suffix),
@@ -115,7 +121,7 @@ pub fn Language.reformed(self, edit rng: random.Rng, name: Str) -> (Language, Te
   var rules = copy @rules, text = "reform {name}\n", settled = List<Int>()
   for at, before in @rules {
     if rng.below(3) > 0 or settled.has(at) { continue }
-    respell(edit rng, edit rules[at])
+    respell(edit rng, edit rules[at], @has_capitals)
     if before.kind is not :stem {
       text.add("revise {before.name}\n{form_lines(rules[at])}")
       continue
@@ -132,7 +138,14 @@ pub fn Language.reformed(self, edit rng: random.Rng, name: Str) -> (Language, Te
     }
   }
 
-  (Language { rules }, text)
+  if rng.below(2) == 0 {
+    var stem = Rule { kind: :stem, name: "", takes: "", joins: "", gives: random_class(edit rng) }
+    respell(edit rng, edit stem, @has_capitals)
+    text.add("stems {stem.gives} {stem.text}\n")
+    rules.push(stem)
+  }
+
+  (Language { ..self, rules }, text)
 }
 
 fn form_lines(rule: Rule) -> Text {
@@ -249,8 +262,19 @@ pub fn all_lists(count: Int, longest: Int) -> List<List<Int>> {
   all
 }
 
-pub fn all_texts(longest: Int) -> List<Text> {
-  all_lists(alphabet.size, longest).map(list => list.map(at => alphabet[at]).join(""))
+pub fn all_texts(longest: Int, has_capitals: Bool = false) -> List<Text> {
+  letters = if has_capitals { alphabet + capitals } else { copy alphabet }
+  all_lists(letters.size, longest).map(list => list.map(at => letters[at]).join(""))
+}
+
+pub fn upper(word: Str) -> Text { word.replace("a", "A").replace("b", "B").replace("é", "É") }
+
+pub fn lower(word: Str) -> Text { word.replace("A", "a").replace("B", "b").replace("É", "é") }
+
+// Returns the word as it's listed, with a first capital, and in all capitals.
+pub fn casings_of(word: Str) -> List<Text> {
+  first_size = word.char_list()[0].utf8_size()
+  [word, upper(word[..first_size]) + word[first_size..], upper(word)]
 }
 
 // The textbook count of additions, removals, changes and swaps, with no letter edited twice.

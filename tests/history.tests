@@ -1,0 +1,98 @@
+// Random rulebooks that use every kind of rule at once: capitals, two reforms with new stems and
+// replaced words, a forbidden list and similar letters.
+
+import random
+import /speller { Speller }
+import ./model { Language, all_texts, casings_of, pick, random_language, random_letters, upper }
+import /src/corrections { Limits }
+
+pub const no_corrections = Limits { max_corrections: 0, max_steps: 0 }
+
+pub data Edition {
+  language: Language,
+  // The short words that its rules build, as they're listed.
+  listed: List<Text>,
+  // The same words in every casing, each with the position of the first casing that gives it.
+  written: Map<Text, Int>,
+  // What it writes in place of each word that has been replaced.
+  replaced: Map<Text, Text>,
+}
+
+pub fn Edition.has(self, word: Str) -> Bool { @written.has(word) and not @replaced.has(word) }
+
+pub data History {
+  source: Text,
+  editions: List<Edition>,
+  forbidden: List<Text>,
+  similar: List<Char>,
+}
+
+// Its editions list the words of up to `longest` letters.
+pub fn random_history(edit rng: random.Rng, longest: Int) -> History {
+  texts = all_texts(longest, has_capitals: true)
+  first = random_language(edit rng, has_capitals: true)
+  var editions: List<Edition> = [edition_of(first, texts, Map())]
+  var sections: List<Text> = [first.source()]
+  for earlier in 0..2 {
+    (language, reform) = editions[earlier].language.reformed(edit rng, "after{earlier}")
+    var edition = edition_of(language, texts, editions[earlier].replaced)
+    sections.push(reform + replace_one(edit rng, edit edition, editions[earlier]))
+    editions.push(edition)
+  }
+
+  // A word of any edition may be forbidden, in any part of the rulebook.
+  var forbidden = List<Text>()
+  for edition in editions {
+    word = any_word(edit rng, edition)
+    forbidden.append(casings_of(word))
+    at = rng.below(sections.size)
+    sections[at].add("forbid {word}\n")
+  }
+
+  similar = pick(edit rng, ["aé", "Ab", "bÉa"]).char_list()
+  sections.push("similar {similar.map(letter => "{letter}").join(" ")}\n")
+  History { source: sections.join(""), editions, forbidden, similar }
+}
+
+// The language is compiled by itself, with no reforms, to say which words it lists. Such spellers
+// are checked against the model in recognition.tests.
+fn edition_of(language: Language, texts: [Text], take replaced: Map<Text, Text>) -> Edition {
+  speller = Speller.compile(language.source()) catch e { panic("{e}") }
+  listed = texts.filter(text => {
+    speller.check(text, no_corrections) is :accepted(built) and built.casing is :as_listed
+  })
+
+  var written = Map<Text, Int>()
+  for casing in reverse 0..3 {
+    for word in listed { written[casings_of(word)[casing]] = casing }
+  }
+
+  Edition { language, listed, written, replaced }
+}
+
+// It's usually a word of the edition.
+fn any_word(edit rng: random.Rng, edition: Edition) -> Text {
+  if edition.listed.is_empty() or rng.below(4) == 0 {
+    random_letters(edit rng, 2, has_capitals: true)
+  } else {
+    pick(edit rng, edition.listed)
+  }
+}
+
+// Returns the `replace` line, if the words that were drawn allow one.
+fn replace_one(edit rng: random.Rng, edit edition: Edition, earlier: Edition) -> Text {
+  if edition.listed.is_empty() { return "" }
+  old_word = any_word(edit rng, earlier)
+  brought_back = edition.listed.filter(word => edition.replaced.has(word))
+  is_undoing = not brought_back.is_empty() and rng.below(3) == 0
+  new_word = pick(edit rng, if is_undoing { brought_back } else { edition.listed })
+  if edition.replaced.has(old_word) or upper(old_word) == upper(new_word) { return "" }
+
+  for casing in 0..3 {
+    (before, after) = (casings_of(old_word)[casing], casings_of(new_word)[casing])
+    _ = edition.replaced.swap_remove(after)
+    if not edition.replaced.has(before) { edition.replaced[before] = after }
+  }
+
+  "replace {old_word} {new_word}\n"
+}

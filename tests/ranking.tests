@@ -1,0 +1,81 @@
+import random
+import /speller { Speller }
+import /src/corrections { Limits, default_limits }
+import ./history { no_corrections, random_history }
+import ./model { casings_of, lower, random_letters, upper }
+
+// The whole table of costs, in which an edit is 10 and a likely slip is 9.
+fn cost_between(typed: Str, meant: Str, similar: [Char]) -> Int {
+  (a, b) = (upper(typed).char_list(), upper(meant).char_list())
+  alike = similar.map(letter => upper("{letter}").char_list()[0])
+  var costs = List.filled(a.size + 1, List.filled(b.size + 1, 0))
+  for i in 0..=a.size {
+    for j in 0..=b.size {
+      var ways = List<Int>()
+      if i > 0 {
+        ways.push(costs[i - 1][j] + 10 - Int(i > 1 and a[i - 1] == a[i - 2]))
+      }
+
+      if j > 0 {
+        ways.push(costs[i][j - 1] + 10 - Int(j > 1 and b[j - 1] == b[j - 2]))
+      }
+
+      if i > 0 and j > 0 {
+        change = 10 - Int(alike.has(a[i - 1]) and alike.has(b[j - 1]))
+        ways.push(costs[i - 1][j - 1] + if a[i - 1] == b[j - 1] { 0 } else { change })
+      }
+
+      if i > 1 and j > 1 and a[i - 1] == b[j - 2] and a[i - 2] == b[j - 1] {
+        ways.push(costs[i - 2][j - 2] + 9)
+      }
+
+      costs[i][j] = ways.min() else 0
+    }
+  }
+
+  costs[a.size][b.size]
+}
+
+// Returns a position in `casings_of`.
+fn casing_meant(typed: Str) -> Int {
+  if typed.char_count() > 1 and typed == upper(typed) { return 2 }
+  Int(typed == casings_of(typed)[1])
+}
+
+fn corrections(speller: Speller, word: Str, max_corrections: u32) -> List<Text>? {
+  match speller.check(word, Limits { ..default_limits, max_corrections }) {
+    :forbidden(found) | :unknown(found) => found.words
+    else => none
+  }
+}
+
+const longest = 4
+
+test "corrections come in the model's order, with every kind of rule at once" (seed: u64) {
+  var rng = random.new(seed)
+  history = random_history(edit rng, longest)
+  current = history.editions[2]
+  speller = Speller.compile(history.source)
+  for size in [1, 2, 2, 3, 3, 4] {
+    casing_drawn = rng.below(3)
+    typed = casings_of(random_letters(edit rng, size, has_capitals: true))[casing_drawn]
+    all = corrections(speller, typed, 1_000_000) else continue
+
+    casing = casing_meant(typed)
+    var ranked = List<(Int, Int, Int, Bool, Text)>()
+    for listed in current.listed {
+      word = casings_of(listed)[casing]
+      cost = cost_between(typed, word, history.similar)
+      if cost > 20 or not current.has(word) or history.forbidden.has(word) { continue }
+      :accepted(built) = speller.check(word, no_corrections) else panic("{word} is a word")
+      stems = built.pieces.count(piece => piece.kind is :stem)
+      adds_capitals = word != casings_of(lower(word))[casing]
+      ranked.push_unique((cost.ceil_div(10), stems, cost, adds_capitals, word))
+    }
+
+    expect all.filter(word => word.char_count() <= longest) == ranked.sorted().map(rank => rank.4)
+    for count in [u32(1), 3] {
+      expect corrections(speller, typed, count) == all.first_items(count)
+    }
+  }
+}

@@ -1,0 +1,83 @@
+import random
+import /speller { Speller }
+import /src/analysis { analyze }
+import /src/grammar { Grammar }
+import /src/reader { read_rulebook }
+import ./history { History, no_corrections, random_history }
+import ./model { Recipe, all_texts, casings_of }
+
+data Built { recipe: Recipe, casing: Int }
+
+// A word may have several constructions that are as simple as each other, so this takes the
+// library's choice, and has the model confirm it.
+fn built_in(history: History, grammar: Grammar, word: Str, edition: Size) -> Built? {
+  found = (try analyze(grammar, word, edition)).describe(grammar.book)
+  language = history.editions[edition].language
+  built = Built { recipe: language.recipe_of(found), casing: Int(found.casing) }
+  if written_in(history, built, edition) != word {
+    panic("the model doesn't build {word} that way")
+  }
+
+  built
+}
+
+fn written_in(history: History, built: Built, edition: Size) -> Text? {
+  casings_of(try history.editions[edition].language.word_of(built.recipe))[built.casing]
+}
+
+// Returns how a word of an earlier edition is written today, if it can be.
+fn today(history: History, grammar: Grammar, word: Str, edition: Size) -> Text? {
+  var spelling: Text? = word, built = built_in(history, grammar, word, edition)
+  for later in edition + 1..3 {
+    replaced = history.editions[later].replaced
+    if not (spelling is some(text) and replaced.has(text)) {
+      spelling = written_in(history, try built, later)
+    }
+
+    if spelling is some(text) and replaced.get(text) is some(new_word) {
+      built = built_in(history, grammar, new_word, later)
+      spelling = new_word
+    }
+  }
+
+  spelling
+}
+
+test "each verdict is the model's, with every kind of rule at once" (seed: u64) {
+  var rng = random.new(seed)
+  history = random_history(edit rng, 3)
+  editions = history.editions
+  speller = Speller.compile(history.source)
+  grammar = Grammar.new(read_rulebook(history.source))
+  for word in all_texts(3, has_capitals: true) {
+    verdict = speller.check(word, no_corrections)
+    expect speller.accepts(word) == (verdict is :accepted(_))
+    if history.forbidden.has(word) {
+      expect verdict is :forbidden(_)
+      continue
+    }
+
+    if editions[2].has(word) {
+      expect verdict is :accepted(built)
+        and editions[2].written.get(word) == Int(built.casing)
+        and built.spell() == word
+        and built_in(history, grammar, word, 2) is not none
+      continue
+    }
+
+    last_right = [0, 1].last_where(at => {
+      editions[at].has(word)
+        or (editions[at + 1].replaced.has(word) and not editions[at].replaced.has(word))
+    })
+
+    if last_right is some(at)
+        and today(history, grammar, word, at) is some(new_word)
+        and not history.forbidden.has(new_word)
+        and not editions[2].replaced.has(new_word) {
+      expect verdict is :outdated(older)
+        and (older.reform, older.new_spelling) == ("after{at}", new_word)
+    } else {
+      expect verdict is :unknown(_)
+    }
+  }
+}
