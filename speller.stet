@@ -77,6 +77,9 @@ export fn Speller.check(self, word: [u8], limits: Limits = default_limits) -> Ve
     every correction in found.words { is_right(@grammar.book, correction) }
   }
 
+  claim never panics
+  claim terminates
+
   text = word.utf8() else return :not_utf8
   if analyze_current(@grammar, text) is some(found) {
     return :accepted(found.describe(@grammar.book))

@@ -18,6 +18,7 @@ import ./trie { NodeId, Trie }
 pub data Analysis { morphs: List<Morph>, class: ClassId, casing: Casing }
 
 pub fn Analysis.describe(self, book: Rulebook) -> Construction {
+  proved require @is_in(book)
   claim result.pieces == pieces_of(book, @morphs) and result.casing == @casing
   claim result.word_class == book.classes[@class].name
 
@@ -28,11 +29,25 @@ pub fn Analysis.describe(self, book: Rulebook) -> Construction {
   }
 }
 
+// Its ids stand for something, and each affix has the neighbors that it looks at.
+pub spec fn Analysis.is_in(self, book: Rulebook) -> Bool {
+  Int(@class) < book.classes.size and are_in(book, @morphs)
+}
+
+pub spec fn are_in(book: Rulebook, morphs: [Morph]) -> Bool {
+  every at, morph in morphs {
+    book.has(morph)
+      and (at > 0 or book.begins_base(morph))
+      and (at + 1 < morphs.size or not book.awaits_base(morph))
+  }
+}
+
 // The edition's rules build the word from these pieces, in this class and this casing.
 pub spec fn Analysis.explains(self, book: Rulebook, word: Str, edition: Edition) -> Bool {
   builds(book, @morphs, edition)
     and spells(book, @morphs, @casing, word.bytes)
     and Int(@class) == class_of(book, @morphs)
+    and @is_in(book)
 }
 
 // One way to read the first `at` bytes of the word.

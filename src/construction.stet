@@ -31,6 +31,8 @@ export fn Construction.spell(self) -> Text? {
   // Each piece gives what its neighbors leave of it, in order, and nothing else is written.
   claim (result is not none) == can_join(@pieces)
   claim if result is some(word) { word.bytes == @casing.applied(joined(@pieces)) }
+  claim never panics
+  claim terminates
 
   var word = ""
   for at, piece in @pieces {

@@ -39,6 +39,8 @@ Rank is Ordered
 pub fn corrections_for(grammar: Grammar, word: Str, limits: Limits) -> Corrections {
   claim every correction in result.words { is_right(grammar.book, correction) }
   claim result.words.size <= limits.max_corrections
+  claim never panics
+  claim terminates
 
   composed = unicode.nfc(word)
   typed = Typed.new(composed, grammar.book.similar)
@@ -67,6 +69,8 @@ pub fn corrections_for(grammar: Grammar, word: Str, limits: Limits) -> Correctio
 // Ranks a word in the writer's casing, unless that spelling is forbidden or replaced.
 fn offer(edit ranks: Map<Text, Rank>, grammar: Grammar, casing: Casing, listed: Str, cost: Cost) {
   claim every near, _ in ranks { (old ranks).has(near) or is_right(grammar.book, near) }
+  claim never panics
+  claim terminates
 
   word = casing.apply(listed)
   found = analyze_current(grammar, word) else return

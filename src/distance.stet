@@ -51,10 +51,20 @@ type Row = [Cost; width]
 
 pub type Progress { size: Size, last: Char?, row: Row, previous_row: Row }
 
+// The candidate isn't so much longer than what was typed that it's too far for that alone.
+pub spec fn Typed.is_near(self, progress: Progress) -> Bool {
+  progress.size <= @letters.size + max_edits
+}
+
 // Returns the progress of a candidate that has no letters yet.
 pub fn Typed.start(self) -> Progress {
+  claim @is_near(result)
+  claim never panics
+
   var row: Row = [too_far; width], cost = 0
   for count in 0..=min(max_edits, @letters.size) {
+    invariant 0 <= cost <= max(count - 1, 0) * edit_cost
+
     if count > 0 { cost += @extra_cost(count - 1) }
     row[max_edits + count] = cost
   }
@@ -68,10 +78,16 @@ fn Typed.extra_cost(self, at: Size) -> Int {
 }
 
 pub fn Typed.advance(self, progress: Progress, letter: Char) -> Progress {
+  proved require @is_near(progress)
+  claim @is_near(result) or result.is_too_far()
+  claim never panics
+
   capital = unicode.upper_char(letter)
   missing_cost = if progress.last == capital { likely_cost } else { edit_cost }
   var row: Row = [too_far; width]
   for k in 0..width {
+    invariant progress.size < @letters.size + max_edits or row.all(cell => cell == too_far)
+
     count = progress.size + 1 + k - max_edits
     if not 0 <= count <= @letters.size { continue }
 
@@ -96,8 +112,14 @@ fn TypedLetter.change_cost(self, capital: Char) -> Int {
   if capital == @capital { 0 } else if @similar.has(capital) { likely_cost } else { edit_cost }
 }
 
+pub spec fn Progress.is_too_far(self) -> Bool { every k in 0..width { @row[k] == too_far } }
+
 // Returns whether any candidate that begins this way could be within `edits` edits.
 pub fn Progress.can_end_within(self, edits: Int) -> Bool {
+  proved require -1 <= edits <= max_edits
+  claim if result { not @is_too_far() }
+  claim never panics
+
   @row.any(cost => cost <= edits * edit_cost)
 }
 
@@ -106,10 +128,14 @@ pub fn Progress.least_cost(self) -> Cost { @row.min() else too_far }
 
 // The letters that are worth trying next in a candidate.
 pub type NextLetters { is_any: Bool, capitals: [Char; 2 * width], count: Size }
+  claim @count <= 2 * width
 
 // Most candidates have no edit to spare. Only a letter that matches or that completes a swap can
 // continue those, and passing over the others saves most of a search's work.
 pub fn Typed.next_letters(self, progress: Progress, edits: Int) -> NextLetters {
+  proved require 0 <= edits <= max_edits
+  claim never panics
+
   var next = NextLetters {
     is_any: progress.can_end_within(edits - 1),
     capitals: [' '; 2 * width],
@@ -117,6 +143,8 @@ pub fn Typed.next_letters(self, progress: Progress, edits: Int) -> NextLetters {
   }
 
   for k in 0..width {
+    invariant next.count <= 2 * k
+
     at = progress.size + k - max_edits
     typed = @letters.get(at) else continue
     if progress.row[k] <= edits * edit_cost { next.add(typed.capital) }
@@ -127,6 +155,9 @@ pub fn Typed.next_letters(self, progress: Progress, edits: Int) -> NextLetters {
 }
 
 fn NextLetters.add(edit self, capital: Char) {
+  proved require @count < 2 * width
+  claim @count == old @count + 1
+
   @capitals[@count] = capital
   @count += 1
 }

@@ -26,6 +26,17 @@ fn Thread.ends_word(self, grammar: Grammar) -> Bool {
 // when it was added, and then a letter.
 type Branch { kept: Size, letter: Char?, progress: Progress, threads: List<Thread> }
 
+// Each branch keeps whole letters of the candidate, and no fewer than those that wait behind it.
+spec fn can_wait(branches: [Branch], candidate: Str, grammar: Grammar, typed: Typed) -> Bool {
+  every at, branch in branches {
+    are_in(branch.threads, grammar)
+      and branch.threads.size > 0
+      and typed.is_near(branch.progress)
+      and candidate.bytes.is_boundary(branch.kept)
+      and every behind in 0..at { branches[behind].kept <= branch.kept }
+  }
+}
+
 // Calls `visit` once with each word, as it's listed, that today's rules build within `edits` edits.
 // Takes the work that it does from `steps`, and returns false if they run out first.
 pub fn each_nearby(
@@ -35,15 +46,19 @@ pub fn each_nearby(
   edit steps: Int,
   visit: fn(Str, Cost),
 ) -> Bool {
+  proved require 0 <= edits <= distance.max_edits
+
   first = Thread { state: :start, node: trie.root }
   var branches: List<Branch> = [
     Branch { kept: 0, letter: none, progress: typed.start(), threads: [first] },
   ]
   var candidate = "", moves = List<(Char, Thread)>()
   while branches.pop() is some(branch) {
-    invariant every each in branches { are_in(each.threads, grammar) }
+    invariant can_wait(branches, candidate, grammar, typed)
+    decreases max(steps, 0)
 
     if steps <= 0 { return false }
+    spec allowed = steps
     candidate.truncate(branch.kept)
     if branch.letter is some(letter) { candidate.push_char(letter) }
 
@@ -53,31 +68,32 @@ pub fn each_nearby(
         and not candidate.is_empty()
         and threads.any(thread => thread.ends_word(grammar)) {
       visit(candidate, cost)
-      steps -= candidate.size
+      spend(edit steps, candidate.size)
     }
 
     next_letters = typed.next_letters(branch.progress, edits)
     moves.clear()
     for thread in threads {
+      invariant 0 <= steps <= allowed
       invariant every move in moves { move.1.is_in(grammar) }
 
       pieces = grammar.pieces_after(thread.state)
       (first_child, end) = pieces.children_of(thread.node)
+      spend(edit steps, end - first_child)
       for node in first_child..end {
         invariant every move in moves { move.1.is_in(grammar) }
 
-        steps -= 1
         letter = pieces.letter_of(node)
         if next_letters.has(letter) { moves.push((letter, Thread { state: thread.state, node })) }
       }
     }
 
-    steps -= threads.size
+    spend(edit steps, threads.size)
     moves.sort_by(move => move.0)
     first_new = branches.size
     for group in moves.chunks_by(move => move.0) {
-      invariant first_new <= branches.size
-        and every each in branches { are_in(each.threads, grammar) }
+      invariant first_new <= branches.size and can_wait(branches, candidate, grammar, typed)
+      invariant every sibling in branches[first_new..] { sibling.kept == candidate.size }
 
       letter = group[0].0
       progress = typed.advance(branch.progress, letter)
@@ -97,11 +113,20 @@ pub fn each_nearby(
   true
 }
 
+fn spend(edit steps: Int, work: Size) {
+  proved require steps >= 0
+
+  steps = max(steps - work, 0)
+}
+
 // Branches are taken from the end, so this makes the closest wait until its siblings are done. It
 // may run on to the word's end, and if it went first, the siblings at each of its letters would all
 // be waiting at once. A tie goes to the later letter, since a capital tends to begin a name, which
 // soon ends.
 fn put_closest_first(edit siblings: [Branch]) {
+  claim is_permutation(siblings, old siblings)
+  claim never panics
+
   var closest = 0
   for at in 1..siblings.size {
     if siblings[at].progress.least_cost() <= siblings[closest].progress.least_cost() {
@@ -115,15 +140,21 @@ fn put_closest_first(edit siblings: [Branch]) {
 // Adds a thread for each piece that ends here. Those are followed too, as a piece may be empty.
 fn with_pieces_ended(grammar: Grammar, take threads: List<Thread>) -> List<Thread> {
   proved require are_in(threads, grammar)
-  claim are_in(result, grammar)
+  claim are_in(result, grammar) and result.size >= old threads.size
+  claim never panics
+  claim terminates
 
   var at = 0
   while at < threads.size {
-    invariant are_in(threads, grammar)
+    invariant are_in(threads, grammar) and 0 <= at
+
+    // No thread is added twice, which is why the list can't grow for ever.
+    invariant has_no_repeats(threads, old threads.size)
+    decreases (1 << 56) - at
 
     thread = threads[at]
     for entry in grammar.pieces_after(thread.state).values_at(thread.node) {
-      invariant are_in(threads, grammar)
+      invariant are_in(threads, grammar) and has_no_repeats(threads, old threads.size)
 
       state = grammar.follow(thread.state, entry, grammar.book.current_edition()) else continue
       threads.push_unique(Thread { state, node: trie.root })
@@ -133,4 +164,10 @@ fn with_pieces_ended(grammar: Grammar, take threads: List<Thread>) -> List<Threa
   }
 
   threads
+}
+
+spec fn has_no_repeats(threads: [Thread], first_added: Int) -> Bool {
+  0 <= first_added <= threads.size and every at in first_added..threads.size {
+    every earlier in 0..at { threads[earlier] != threads[at] }
+  }
 }

@@ -1,6 +1,6 @@
 // Tells a spelling that used to be right from a mistake, and brings it up to date.
 
-import ./analysis { Analysis, analyze }
+import ./analysis { Analysis, analyze, are_in }
 import ./grammar { Grammar }
 import ./reader { BadRule }
 import ./rulebook { Edition, Morph, Rulebook }
@@ -17,6 +17,8 @@ pub data Outdated {
 // a spelling for it.
 pub fn update(grammar: Grammar, word: Str) -> Outdated? {
   claim if result is some(older) { ended_at(grammar.book, word, older.reform) }
+  claim never panics
+  claim terminates
 
   book = grammar.book
   for edition in reverse 0..book.current_edition() {
@@ -39,9 +41,15 @@ pub fn update(grammar: Grammar, word: Str) -> Outdated? {
 // Takes a word through each reform after `edition`. Its pieces go along with it, since analyzing it
 // afresh at each step could mistake it for another word with the same letters.
 fn carry_forward(grammar: Grammar, word: Str, edition: Edition) -> Text? {
+  proved require edition < grammar.book.current_edition()
+  claim never panics
+  claim terminates
+
   book = grammar.book
   var spelling: Text? = word, found = analyze(grammar, word, edition)
   for later in edition + 1..=book.current_edition() {
+    invariant if found is some(pieces) { pieces.is_in(book) }
+
     if replacement(book, spelling, later) is none {
       respelled = respell_stems(book, try found, later)
       spelling = spell_in(book, respelled, later)
@@ -63,6 +71,10 @@ fn replacement(book: Rulebook, spelling: Text?, edition: Edition) -> Text? {
 }
 
 fn respell_stems(book: Rulebook, earlier: Analysis, edition: Edition) -> Analysis {
+  proved require book.is_whole() and earlier.is_in(book)
+  claim result.is_in(book)
+  claim never panics
+
   morphs = earlier.morphs.map(morph => match morph {
     :stem(id) => Morph.stem(book.stems[id].successor_in(edition) else id)
     :form(_) => morph
@@ -73,12 +85,16 @@ fn respell_stems(book: Rulebook, earlier: Analysis, edition: Edition) -> Analysi
 
 // Every affix's form is chosen again, since it depends on its neighbors' letters.
 fn spell_in(book: Rulebook, found: Analysis, edition: Edition) -> Text? {
-  proved require book.is_whole()
+  proved require book.is_whole() and found.is_in(book)
+  claim never panics
+  claim terminates
 
   var morphs = copy found.morphs
 
   // Prefixes are settled outward from their stems, and before the links that look at them.
   for at in reverse 0..morphs.size {
+    invariant morphs.size == found.morphs.size and are_in(book, morphs)
+
     if morphs[at] is :form(id) and book.affix_of(id).role is :prefix {
       right = book.text_of(morphs[at + 1])
       morphs[at] = :form(try book.choose_form(book.forms[id].affix, "", right, edition))
@@ -86,6 +102,8 @@ fn spell_in(book: Rulebook, found: Analysis, edition: Edition) -> Text? {
   }
 
   for at in 0..morphs.size {
+    invariant morphs.size == found.morphs.size and are_in(book, morphs)
+
     if morphs[at] is :form(id) and book.affix_of(id).role is not :prefix {
       left = book.text_of(morphs[at - 1])
       right = if book.affix_of(id).role is :link(_) { book.text_of(morphs[at + 1]) } else { "" }
