@@ -248,6 +248,21 @@ test "a word is updated even if an edition in between couldn't write it" {
   expect speller.check("as") is :outdated(older) and older.new_spelling == "bt"
 }
 
+test "a word that's respelled into a replaced one is a mistake, if the replacement is gone too" {
+  speller = Speller.compile("""
+    class n
+    stems n a c
+    reform 1
+    replace b c
+    reform 2
+    respell n a b
+    respell n c d
+    """)
+
+  expect speller.check("a") is :unknown(_)
+  expect speller.check("b") is :outdated(older) and older.new_spelling == "d"
+}
+
 fn corrections(word: Str, max_corrections: u32 = 3) -> Text? {
   match velmish().check(word, Limits { ..default_limits, max_corrections }) {
     :forbidden(found) | :unknown(found) => found.words.join(" ")

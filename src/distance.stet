@@ -112,7 +112,9 @@ fn TypedLetter.change_cost(self, capital: Char) -> Int {
   if capital == @capital { 0 } else if @similar.has(capital) { likely_cost } else { edit_cost }
 }
 
-pub spec fn Progress.is_too_far(self) -> Bool { every k in 0..width { @row[k] == too_far } }
+pub spec fn Progress.is_too_far(self) -> Bool {
+  every k in 0..width { @row[k] == too_far }
+}
 
 // Returns whether any candidate that begins this way could be within `edits` edits.
 pub fn Progress.can_end_within(self, edits: Int) -> Bool {

@@ -73,7 +73,7 @@ test "each verdict is the model's, with every kind of rule at once" (seed: u64) 
     if last_right is some(at)
         and today(history, grammar, word, at) is some(new_word)
         and not history.forbidden.has(new_word)
-        and not editions[2].replaced.has(new_word) {
+        and built_in(history, grammar, new_word, 2) is not none {
       expect verdict is :outdated(older)
         and (older.reform, older.new_spelling) == ("after{at}", new_word)
     } else {
