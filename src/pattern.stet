@@ -29,11 +29,16 @@ pub fn Pattern.parse(text: Str) -> Pattern? {
 }
 
 pub fn Pattern.begins(self, text: Str) -> Bool {
+  claim result == @matches_at(utf8_chars(text.bytes), 0)
   claim never panics
   claim terminates
 
   var rest = text
-  for choice in @choices {
+  for at, choice in @choices {
+    invariant at <= utf8_chars(text.bytes).size
+      and utf8_chars(rest.bytes) == utf8_chars(text.bytes)[at..]
+    invariant every done in 0..at { @choices[done].allows(utf8_chars(text.bytes)[done]) }
+
     if not choice.matches(rest.next_char()) { return false }
   }
 
@@ -41,12 +46,25 @@ pub fn Pattern.begins(self, text: Str) -> Bool {
 }
 
 pub fn Pattern.ends(self, text: Str) -> Bool {
+  spec points = utf8_chars(text.bytes)
+
+  claim result == @matches_at(points, points.size - @choices.size)
   claim never panics
   claim terminates
 
   var rest = text
-  for choice in reverse @choices {
-    if not choice.matches(rest.next_back()) { return false }
+  for at, choice in reverse @choices {
+    invariant 0 <= points.size - @choices.size + at
+      and utf8_chars(rest.bytes) == points[..points.size - @choices.size + at]
+    invariant every done in at..@choices.size {
+      @choices[done].allows(points[points.size - @choices.size + done])
+    }
+
+    spec before = rest.bytes
+    letter = rest.next_back()
+    proof utf8_chars_cut(before, rest.size)
+    prove if letter is some(last) { utf8_chars(before[rest.size..]) == [Int(last)] }
+    if not choice.matches(letter) { return false }
   }
 
   true
@@ -54,4 +72,15 @@ pub fn Pattern.ends(self, text: Str) -> Bool {
 
 fn Choice.matches(self, found: Char?) -> Bool {
   found is some(letter) and @letters.has(letter) != @is_negated
+}
+
+// Each choice allows one of the letters, in order from `start`.
+spec fn Pattern.matches_at(self, points: [Int], start: Int) -> Bool {
+  0 <= start <= points.size - @choices.size
+    and every at, choice in @choices { choice.allows(points[start + at]) }
+}
+
+spec fn Choice.allows(self, point: Int) -> Bool {
+  is_listed = any letter in @letters { Int(letter) == point }
+  if @is_negated { not is_listed } else { is_listed }
 }
