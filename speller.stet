@@ -92,3 +92,12 @@ export fn Speller.check(self, word: [u8], limits: Limits = default_limits) -> Ve
 
   :unknown(corrections_for(@grammar, text, limits))
 }
+
+// A word that a rulebook's text forbids is never accepted, whatever else the rulebook says.
+pub proof fn forbid_lines_are_obeyed(source: [u8], word: Text, limits: Limits) {
+  require is_forbidden_by(lines_of(source), word.bytes)
+  claim if Speller.compile(source) returns speller {
+    (if speller.accepts(word.bytes) returns is_right_word { not is_right_word })
+      and if speller.check(word.bytes, limits) returns verdict { verdict is :forbidden(_) }
+  }
+}
