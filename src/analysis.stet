@@ -112,7 +112,6 @@ fn analyze_as(grammar: Grammar, word: Str, edition: Edition, casing: Casing) -> 
   claim terminates
 
   var waiting = Heap<Reading>(), kept = List<Reading>(), first_here = 0, walks = List<Walk>()
-  proof starts_out(grammar.book, edition)
   waiting.push(Reading {}, comes_first)
 
   // Every reading that has ever waited.

@@ -76,8 +76,6 @@ pub proof fn applies_in_parts(casing: Casing, start: [u8], rest: [u8]) {
   claim casing.applied(start + rest) == casing.applied(start) + casing.after(start).applied(rest)
   claim (casing.applied(start).size == 0) == (start.size == 0)
 
-  utf8_chars_join(start, rest)
-  if start.size > 0 { utf8_rest(start) }
   applies_to_both(casing, utf8_chars(start), utf8_chars(rest), casing.after(start))
 }
 
@@ -86,17 +84,12 @@ proof fn applies_to_both(casing: Casing, start: [Int], rest: [Int], later: Casin
   claim casing.applied_to_points(start + rest)
     == casing.applied_to_points(start) + later.applied_to_points(rest)
 
-  if rest.size > 0 {
-    prove (start + rest)[..start.size + rest.size - 1] == start + rest[..rest.size - 1]
-    applies_to_both(casing, start, rest[..rest.size - 1], later)
-  }
+  if rest.size > 0 { applies_to_both(casing, start, rest[..rest.size - 1], later) }
 }
 
 pub proof fn keeps_start(casing: Casing, start: [u8], all: [u8]) {
   require is_utf8(start), all.starts_with(start)
   claim casing.applied(all).starts_with(casing.applied(start))
-
-  prove all == start + all[start.size..]
 
   applies_in_parts(casing, start, all[start.size..])
 }

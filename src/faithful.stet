@@ -82,8 +82,6 @@ pub proof fn follows_rules(
   pieces = pieces_of(book, morphs)
   piece = book.piece_of(entry.morph)
   step_is_allowed(grammar, morphs, state, key, entry, next, edition)
-  begins_longer(book, morphs, entry.morph, edition)
-  prove pieces_of(book, morphs + [entry.morph]) == pieces + [piece]
   shows_longer(pieces, last_cut(state), letters, piece, entry.back_cut)
 }
 
@@ -106,13 +104,6 @@ pub proof fn step_is_allowed(
   claim last_cut(state) == back_drop([grammar.book.piece_of(entry.morph)], -1).size
 }
 
-proof fn begins_longer(book: Rulebook, morphs: [Morph], next: Morph, edition: Edition) {
-  require can_begin(book, morphs, edition), can_follow(book, morphs, next, edition)
-  claim can_begin(book, morphs + [next], edition)
-
-  prove every at in 0..=morphs.size { (morphs + [next])[..at] == morphs[..at] }
-}
-
 proof fn shows_longer(pieces: [Piece], cut: Int, letters: [u8], piece: Piece, next_cut: Int) {
   require shows_as(pieces, cut, letters), cut == back_drop([piece], -1).size
   require 0 <= next_cut, front_drop(pieces, pieces.size).size + next_cut <= piece.text.size
@@ -121,15 +112,6 @@ proof fn shows_longer(pieces: [Piece], cut: Int, letters: [u8], piece: Piece, ne
     next_cut,
     letters + trimmed(piece.text.bytes, front_drop(pieces, pieces.size).size, next_cut),
   )
-
-  if pieces.size > 0 { joins_alike(pieces, piece, pieces.size - 1) }
-}
-
-proof fn joins_alike(pieces: [Piece], piece: Piece, count: Int) {
-  require 0 <= count < pieces.size
-  claim joined_up_to(pieces + [piece], count) == joined_up_to(pieces, count)
-
-  if count > 0 { joins_alike(pieces, piece, count - 1) }
 }
 
 // Where the machine may stop, the pieces are a word of that class, and spell the letters.
@@ -149,7 +131,6 @@ pub proof fn finishes_word(
   claim spells(grammar.book, morphs, casing, casing.applied(letters))
 
   pieces = pieces_of(grammar.book, morphs)
-  prove builds(grammar.book, morphs, edition)
   prove every at in 0..morphs.size { can_drop_from(pieces, at) } by {
     drops_are_there(grammar.book, morphs, at, edition)
   }
@@ -165,10 +146,6 @@ proof fn drops_are_there(book: Rulebook, morphs: [Morph], at: Int, edition: Edit
 
   if at + 1 < morphs.size {
     prove can_follow(book, morphs[..at + 1], morphs[at + 1], edition)
-  }
-
-  if at + 2 < morphs.size {
-    prove can_follow(book, morphs[..at + 2], morphs[at + 2], edition)
   }
 }
 
@@ -199,13 +176,11 @@ pub proof fn is_in_trie(book: Rulebook, morphs: [Morph], at: Int, entry: Entry, 
   prove can_drop_from(pieces, at)
   prove can_follow(book, morphs[..at], morphs[at], edition)
   if entry.front_cut > 0 and morphs[at - 1] is :form(id) {
-    prove book.forms[id].drops.bytes == text[..entry.front_cut]
     prove is_dropped(book, text[..entry.front_cut], true)
   }
 
   if entry.back_cut > 0 and morphs[at + 1] is :form(id) {
     prove can_follow(book, morphs[..at + 1], morphs[at + 1], edition)
-    prove book.forms[id].drops.bytes == text[text.size - entry.back_cut..]
     prove is_dropped(book, text[text.size - entry.back_cut..], false)
   }
 }

@@ -175,26 +175,8 @@ fn add_entries(
   }
 
   for front_cut in 0..text.size + 1 {
-    invariant (old entries).is_prefix_of(entries)
-    invariant every at in old entries.size..entries.size {
-      is_cut_of(entries[at], morph, text, front_drops, back_drops)
-    }
-
-    invariant every entry: Entry {
-      if entry.morph == morph
-          and can_cut(text, entry, front_drops, back_drops)
-          and entry.front_cut < front_cut {
-        lists(entries, entry)
-      }
-    }
-
     if not can_drop(text.slice(0, front_cut), front_drops) { continue }
     for end in front_cut..text.size + 1 {
-      invariant (old entries).is_prefix_of(entries)
-      invariant every at in old entries.size..entries.size {
-        is_cut_of(entries[at], morph, text, front_drops, back_drops)
-      }
-
       invariant every entry: Entry {
         if entry.morph == morph
             and can_cut(text, entry, front_drops, back_drops)
@@ -233,23 +215,6 @@ proof fn cuts_between_letters(
   }
 
   claim can_cut(book.piece_of(entry.morph).text, entry, front_drops, back_drops)
-
-  text = book.piece_of(entry.morph).text
-  prove every form in book.forms {
-    if entry.front_cut > 0 and form.drops.bytes == text.bytes[..entry.front_cut] {
-      text.slice(0, entry.front_cut) == form.drops
-    }
-  } by {
-    utf8_match(text.bytes, form.drops.bytes, 0)
-  }
-
-  prove every form in book.forms {
-    if entry.back_cut > 0 and form.drops.bytes == text.bytes[text.size - entry.back_cut..] {
-      text.slice(text.size - entry.back_cut, text.size) == form.drops
-    }
-  } by {
-    utf8_match(text.bytes, form.drops.bytes, text.size - entry.back_cut)
-  }
 }
 
 spec fn is_cut_of(

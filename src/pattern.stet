@@ -37,7 +37,6 @@ pub fn Pattern.begins(self, text: Str) -> Bool {
   for at, choice in @choices {
     invariant at <= utf8_chars(text.bytes).size
       and utf8_chars(rest.bytes) == utf8_chars(text.bytes)[at..]
-    invariant every done in 0..at { @choices[done].allows(utf8_chars(text.bytes)[done]) }
 
     if not choice.matches(rest.next_char()) { return false }
   }
@@ -63,7 +62,6 @@ pub fn Pattern.ends(self, text: Str) -> Bool {
     spec before = rest.bytes
     letter = rest.next_back()
     proof utf8_chars_cut(before, rest.size)
-    prove if letter is some(last) { utf8_chars(before[rest.size..]) == [Int(last)] }
     if not choice.matches(letter) { return false }
   }
 

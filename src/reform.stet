@@ -102,8 +102,6 @@ fn spell_in(book: Rulebook, found: Analysis, edition: Edition) -> Text? {
   }
 
   for at in 0..morphs.size {
-    invariant morphs.size == found.morphs.size and are_in(book, morphs)
-
     if morphs[at] is :form(id) and book.affix_of(id).role is not :prefix {
       left = book.text_of(morphs[at - 1])
       right = if book.affix_of(id).role is :link(_) { book.text_of(morphs[at + 1]) } else { "" }

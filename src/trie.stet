@@ -46,15 +46,8 @@ pub fn Trie.of(take pairs: List<(Text, T)>) -> Trie<T> {
   waiting.push_back(whole)
   spec var branches: [Branch] = [whole]
   while waiting.pop_front() is some(branch) {
-    invariant nodes.size + waiting.size == branches.size and starts_at_root(branches, pairs.size)
     invariant identical(waiting.items(), branches[nodes.size..])
     invariant every each in branches { shares_key(each, pairs) }
-    invariant every id, node in nodes {
-      node.letter == branches[id].letter and id < node.first_child
-    }
-
-    invariant every id, node in nodes { has_own_values(node, branches[id], values, pairs) }
-    invariant every id, node in nodes { has_own_children(node, branches[id], branches) }
 
     spec earlier_values = values
     spec earlier = branches
@@ -77,33 +70,17 @@ pub fn Trie.of(take pairs: List<(Text, T)>) -> Trie<T> {
     spec first_longer = at
     while at < branch.end {
       invariant first_longer <= at <= branch.end and earlier.is_prefix_of(branches)
-      invariant nodes.size + 1 + waiting.size == branches.size
-      invariant identical(waiting.items(), branches[nodes.size + 1..])
-      invariant every each in branches { shares_key(each, pairs) }
       invariant every id in first_child..branches.size { is_child(branches[id], branch) }
       invariant every i in first_longer..at { is_among(i, branches, first_child, branches.size) }
 
       child = child_from(pairs, branch, at)
-      spec before = branches
       spec branches += [child]
-      prove every i in first_longer..child.end {
-        is_among(i, branches, first_child, branches.size)
-      } by {
-        if i < at {
-          still_among(i, before, branches, first_child, before.size, branches.size)
-        } else {
-          prove branches[before.size].start <= i < branches[before.size].end
-        }
-      }
 
       waiting.push_back(child)
       at = child.end
     }
 
     children_end = u32(nodes.size + 1 + waiting.size)
-    prove every id, node in nodes { has_own_children(node, branches[id], branches) } by {
-      keeps_children(node, earlier[id], earlier, branches)
-    }
 
     nodes.push(Node {
       letter: branch.letter,
@@ -125,12 +102,7 @@ fn child_from<T: Owned + Copy>(pairs: [(Text, T)], parent: Branch, start: Size) 
 
   letter = letter_at(pairs[start].0, parent.depth)
   var end = start + 1
-  while end < parent.end and letter_at(pairs[end].0, parent.depth) == letter {
-    invariant start < end <= parent.end
-    invariant every i in start..end { pairs[i].0.bytes.starts_with(parent.key + encoded(letter)) }
-
-    end += 1
-  }
+  while end < parent.end and letter_at(pairs[end].0, parent.depth) == letter { end += 1 }
 
   depth = parent.depth + letter.utf8_size()
   Branch { letter, start, end, depth, key: proof_only(parent.key + encoded(letter)) }
@@ -257,23 +229,4 @@ spec fn is_among(at: Int, branches: [Branch], first: Int, end: Int) -> Bool {
   0 <= first
     and end <= branches.size
     and any id in first..end { branches[id].start <= at < branches[id].end }
-}
-
-proof fn still_among(
-  at: Int,
-  before: [Branch],
-  after: [Branch],
-  first: Int,
-  end: Int,
-  later_end: Int,
-) {
-  require is_among(at, before, first, end),
-    before.is_prefix_of(after),
-    end <= later_end <= after.size
-  claim is_among(at, after, first, later_end)
-}
-
-proof fn keeps_children(node: Node, branch: Branch, before: [Branch], after: [Branch]) {
-  require has_own_children(node, branch, before), before.is_prefix_of(after)
-  claim has_own_children(node, branch, after)
 }

@@ -171,7 +171,6 @@ proof fn misses_nothing(
 
   if builds(grammar.book, morphs, edition) and spells(grammar.book, morphs, casing, word.bytes) {
     keeps_each_start(kept, morphs, morphs.size, grammar, word, edition, casing)
-    prove morphs[..morphs.size] == morphs
   }
 }
 
@@ -201,10 +200,7 @@ proof fn keeps_each_start(
   claim is_utf8(joined_up_to(pieces_of(grammar.book, morphs), count))
   claim any reading in kept { reading.has_read(grammar.book, morphs, count, casing) }
 
-  if count == 0 {
-    prove can_follow(grammar.book, morphs[..0], morphs[0], edition)
-    return
-  }
+  if count == 0 { return }
 
   keeps_each_start(kept, morphs, count - 1, grammar, word, edition, casing)
   if kept.first_where(each => each.has_read(grammar.book, morphs, count - 1, casing))
@@ -232,7 +228,6 @@ proof fn keeps_next_piece(
   claim any next in kept { next.has_read(grammar.book, morphs, at + 1, casing) }
 
   pieces = pieces_of(grammar.book, morphs)
-  prove can_drop_from(pieces, at)
   entry = Entry {
     morph: morphs[at],
     front_cut: front_drop(pieces, at).size,
@@ -242,20 +237,16 @@ proof fn keeps_next_piece(
   is_in_trie(grammar.book, morphs, at, entry, edition)
   takes_step(grammar, morphs, at, reading.state, entry, edition)
   pairs = grammar.pieces_after(reading.state).pairs()
-  prove lists(pairs, entry)
   if pairs.first_where(each => each.1 == entry) is some(pair)
       and grammar.follow(reading.state, entry, edition) is some(state) {
     key = pair.0.bytes
     step_is_allowed(grammar, morphs[..at], reading.state, key, entry, state, edition)
-    prove morphs[..at] + [morphs[at]] == morphs[..at + 1]
-    prove is_partway(grammar.book, morphs, at + 1, state)
     prove joined_up_to(pieces, at + 1) == joined_up_to(pieces, at) + key
     utf8_join(joined_up_to(pieces, at), key)
     joins_in_order(pieces, at + 1, pieces.size)
     keeps_start(casing, joined_up_to(pieces, at + 1), joined(pieces))
     goes_on_alike(word, reading.at, casing, reading.letters, joined_up_to(pieces, at), key)
     prove reading.has_tried(pair, kept, grammar, word, edition, casing)
-    prove reaches(kept, casing.applied(joined_up_to(pieces, at + 1)).size, state)
   }
 }
 
@@ -276,7 +267,6 @@ proof fn goes_on_alike(word: Str, at: Int, casing: Casing, letters: [u8], others
 
   applies_in_parts(casing, letters, key)
   applies_in_parts(casing, others, key)
-  prove casing.applied(others) == word.bytes[..at]
 }
 
 // The walk is where the letters of its node lead.
