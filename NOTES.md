@@ -6,6 +6,7 @@ The brief is silent on these. Each says what the library does today.
 - **Does forbidding a word forbid what's built from it?** No. Only the listed word is rejected, so the academy lists each inflection that it wants rejected too.
 - **Is a word that mixes old and new spelling an older spelling?** No. It was never right, so it's a mistake, and gets corrections.
 - **Is a word with decomposed accents (NFD) right?** No, since its stems and affixes wouldn't reproduce it exactly. It's a mistake whose first correction is the composed word. A server that wants it accepted converts its documents to NFC.
+- **Does `replace` cover a word that's built with a separate accent?** No. It matches the letters as they're listed, in NFC. Only the forbidden list also covers a word that a suffix builds by adding an accent.
 
 ## Rules that must always hold
 1. A correction that I'm offered is itself accepted under the current spelling.
@@ -20,6 +21,7 @@ The brief is silent on these. Each says what the library does today.
 - A forbidden or replaced word is also rejected with a first capital and in all capitals, even if a name is spelled that way.
 - The forbidden list covers every edition, wherever it stands in the rulebook. An older spelling whose new one is forbidden, or that today's rules can't write, is a mistake.
 - If a word has several constructions, the one that adds no capitals is reported, then the one with the fewest stems, then the one with the fewest pieces. An older spelling is updated by that construction alone.
+- If a reform respells a word into one that an earlier reform replaced, its new spelling is that replacement as it was listed. If that's no longer a word, the old one is a mistake.
 - The reform that's named for an older spelling is the one at which it last stopped being right. The spelling that's given is today's.
 - New spellings and corrections keep the writer's capitals. Among corrections that tie, those that add no capitals come first, and then they're in the order of their code points.
 - A correction is one word, so a missing space isn't corrected.

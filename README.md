@@ -86,17 +86,32 @@ It's UTF-8, with one rule on each line. `#` begins a comment. A name has to be d
 A form sees only the stem or affix right beside it, as the rulebook lists it, even if that's an affix with no letters.
 
 ## What's proved and what's tested
-**Proved,** for every rulebook and word, in each call that returns:
-- Every correction is a word that the speller accepts, and so is the new spelling that's given for an older one.
-- A word that's on the compiled forbidden list is never accepted, and `check` calls it forbidden. Reading that list from the rulebook, with its capitals, is only tested.
-- `check` and `accepts` agree, so an accepted word is never called outdated or a mistake.
-- `first_word` never crashes, and what it finds is inside the text and isn't empty.
+src/rules.stet says what it means for a rulebook to build a word, with no reference to how words are recognized. The claims in speller.stet are in those terms.
 
-**Checked on every call:** `Construction_spell` turns the construction that `check` reports into exactly the word. If a bug broke that, the call would stop and not answer. That function itself is only tested.
+**Proved,** for every rulebook and word:
+- A word is accepted just if today's rules build it, in one of the three casings, and it's neither replaced nor forbidden. `check` and `accepts` agree on that.
+- The construction that `check` reports has the rulebook's own stems and forms, in an order that today's rules allow, with the class that they give. `Construction_spell` turns it into exactly the word.
+- `Construction_spell` writes what their neighbors leave of the pieces, in order, and then applies the casing. It gives nothing just if a dropped letter isn't there or is dropped twice.
+- The forbidden list is just the words on the rulebook's `forbid` lines, in each of their casings. Such a word is never accepted, and `check` calls it forbidden. It calls no other word so, unless that word's NFC is on the list.
+- Every correction is accepted, and so is the new spelling that's given for an older one.
+- A word is only called outdated if it isn't right today, and was right until the reform that's named and not since. A word that the reform lists after `replace` counts as having been right, even if the rules didn't build it.
+- `check`, `accepts` and `Construction_spell` always end, and never crash, unless memory runs out. `first_word` never crashes, and what it finds is inside the text and isn't empty.
 
-**Only tested:**
-- That the accepted words are just those that the rules build, that older spellings are found and rightly updated, and that the nearest corrections are found. tests/ compares these with a plain model on random languages, apart from capitals, `replace` and the ranking of ties, which have examples.
-- That `compile`, `check` and `accepts` don't crash or hang, on generated and damaged input.
+**Where the proofs stop:**
+- Apart from the `forbid` lines, they're about the rulebook as it was read. That its stems, affixes, patterns and reforms are read rightly from the text is only tested.
+- Which capital a letter has, what NFC is and what counts as a space come from Stet's `unicode` package. The claims share `Casing.letter`, which picks a letter's capital, and `Period.has`, which says whether an edition has a rule, with the code. Those two are only tested.
+- They set no limit on time or memory. Two loops are only shown to end because they add nothing twice to a list, and a list has a largest size.
+
+**Only tested,** against a plain model on random rulebooks (tests/):
+- That every older spelling is found, and that its new spelling is the right one among the accepted words.
+- That the nearest corrections are found, and come in the right order.
+- That the reported construction is the simplest.
+
+Two of those tests use capitals, two reforms, new stems, `replace`, `similar` and a forbidden list all at once. Their words have up to four letters.
+
+**Also only tested:**
+- That `compile` doesn't crash or hang, on generated and damaged input.
+- That each of eleven costly words of 200 KB is checked within 30 s and a heap of 20 MB, with the sample language. Another rulebook may need more.
 - The C interface, with four threads sharing a speller, and with a word of a million letters.
 
 ## Speed
