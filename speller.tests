@@ -248,19 +248,47 @@ test "a word is updated even if an edition in between couldn't write it" {
   expect speller.check("as") is :outdated(older) and older.new_spelling == "bt"
 }
 
-test "a word that's respelled into a replaced one is a mistake, if the replacement is gone too" {
-  speller = Speller.compile("""
+fn new_spelling(source: Str, word: Str) -> Text? {
+  :outdated(older) = Speller.compile(source).check(word) else return none
+  older.new_spelling
+}
+
+test "a word that's respelled into a replaced one gets the replacement as it's spelled today" {
+  source = """
     class n
-    stems n a c
+    stems n a c e
     reform 1
     replace b c
     reform 2
     respell n a b
     respell n c d
-    """)
+    """
 
-  expect speller.check("a") is :unknown(_)
-  expect speller.check("b") is :outdated(older) and older.new_spelling == "d"
+  expect new_spelling(source + each("", "\nrespell n e c"), each("a", "b")) == "d"
+}
+
+test "a first capital doesn't turn a replacement into a name" {
+  source = "class n\nstems n rosa Rosa\nreform 1\nreplace rhosa rosa\nreform 2\nrespell n rosa roza"
+  expect new_spelling(source, "Rhosa") == "Roza"
+}
+
+test "a first capital doesn't get a word the replacement of a name" {
+  source = """
+    class n
+    stems n rhosa blom Rosa Rosalie
+    reform 1
+    respell n rhosa rosa
+    reform 2
+    replace Rosa Rosalie
+    replace rosa blom
+    """
+
+  expect new_spelling(source, "Rhosa") == "Blom" and new_spelling(source, "Rosa") == "Rosalie"
+}
+
+test "a word stays in capitals, even if it once had a single letter" {
+  source = "class n\nstems n å\nreform 1\nreplace aa å\nreform 2\nrespell n å ao"
+  expect new_spelling(source, "AA") == "AO" and new_spelling(source, "Aa") == "Ao"
 }
 
 fn corrections(word: Str, max_corrections: u32 = 3) -> Text? {
