@@ -21,7 +21,7 @@ The brief is silent on these. Each says what the library does today.
 - A forbidden or replaced word is also rejected with a first capital and in all capitals, even if a name is spelled that way.
 - The forbidden list covers every edition, wherever it stands in the rulebook. An older spelling whose new one is forbidden, or that today's rules can't write, is a mistake.
 - If a word has several constructions, the one that adds no capitals is reported, then the one with the fewest stems, then the one with the fewest pieces. An older spelling is updated by that construction alone.
-- If a reform respells a word into one that an earlier reform replaced, its new spelling is that replacement as it was listed. If that's no longer a word, the old one is a mistake.
+- If a reform respells a word into one that an earlier reform replaced, its new spelling is that replacement as it's spelled today. If that leads in a circle, it's a mistake.
 - The reform that's named for an older spelling is the one at which it last stopped being right. The spelling that's given is today's.
 - New spellings and corrections keep the writer's capitals. Among corrections that tie, those that add no capitals come first, and then they're in the order of their code points.
 - A correction is one word, so a missing space isn't corrected.

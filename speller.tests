@@ -267,6 +267,25 @@ test "a word that's respelled into a replaced one gets the replacement as it's s
   expect new_spelling(source + each("", "\nrespell n e c"), each("a", "b")) == "d"
 }
 
+test "a word is a mistake if its reforms lead in a circle" {
+  source = "class n\nstems n b\nreform 1\nreplace a b\nreform 2\nrespell n b a"
+  expect Speller.compile(source).check(each("a", "b")) is :unknown(_)
+}
+
+test "meeting a line again with other capitals isn't a circle" {
+  source = """
+    class n
+    stems n ab c
+    reform 1
+    replace ba ab
+    reform 2
+    replace Ab c
+    respell n ab Ba
+    """
+
+  expect new_spelling(source, "ba") == "C"
+}
+
 test "a first capital doesn't turn a replacement into a name" {
   source = "class n\nstems n rosa Rosa\nreform 1\nreplace rhosa rosa\nreform 2\nrespell n rosa roza"
   expect new_spelling(source, "Rhosa") == "Roza"

@@ -30,6 +30,11 @@ pub fn Casing.apply(self, listed: Str) -> Text {
   text
 }
 
+// Returns the casing that has the capitals of both.
+pub fn Casing.then(self, other: Casing) -> Casing {
+  if self is :as_listed or other is :all_capitals { other } else { self }
+}
+
 pub spec fn encoded(letter: Char) -> [u8] { utf8_of(Int(letter)) }
 
 // What `apply` gives: each letter in turn, in this casing.

@@ -260,10 +260,8 @@ fn Reader.replace(edit self, words: [Str]) {
   }
 
   for casing in Casing.all {
-    new_spelling = casing.apply(new_word)
-
     // This may bring back a word that an earlier reform replaced.
-    if edit @book.replacements.get(new_spelling) is some(rulings) {
+    if edit @book.replacements.get(casing.apply(new_word)) is some(rulings) {
       for edit ruling in rulings {
         if ruling.period.since < edition and ruling.period.until is none {
           ruling.period.until = edition
@@ -271,7 +269,7 @@ fn Reader.replace(edit self, words: [Str]) {
       }
     }
 
-    ruling = Replacement { new_spelling, period: @from_now(), line: @line }
+    ruling = Replacement { new_word, casing, period: @from_now(), line: @line }
     @book.replacements.get_or_insert(casing.apply(old_word), []).push(ruling)
   }
 }

@@ -1,9 +1,10 @@
 // Tells a spelling that used to be right from a mistake, and brings it up to date.
 
 import ./analysis { Analysis, analyze, are_in }
+import ./casing { Casing }
 import ./grammar { Grammar }
 import ./reader { BadRule }
-import ./rulebook { Edition, Morph, Rulebook }
+import ./rulebook { Edition, Morph, Replacement, Rulebook }
 import ./rules { ended_at, was_right }
 
 pub data Outdated {
@@ -38,36 +39,61 @@ pub fn update(grammar: Grammar, word: Str) -> Outdated? {
   none
 }
 
-// Takes a word through each reform after `edition`. Its pieces go along with it, since analyzing it
-// afresh at each step could mistake it for another word with the same letters.
+// A word on its way through the reforms. It's known by its pieces, since its letters could be taken
+// for another word's.
+type Carried { found: Analysis, edition: Edition }
+
+// Takes a word through each reform after `edition`.
 fn carry_forward(grammar: Grammar, word: Str, edition: Edition) -> Text? {
   proved require edition < grammar.book.current_edition()
   claim never panics
   claim terminates
 
   book = grammar.book
-  var spelling: Text? = word, found = analyze(grammar, word, edition)
-  for later in edition + 1..=book.current_edition() {
-    invariant if found is some(pieces) { pieces.is_in(book) }
+  var carried = if book.replacement(word, edition + 1) is some(ruling) {
+    try new_word_of(grammar, ruling, :as_listed)
+  } else {
+    Carried { found: try analyze(grammar, word, edition), edition }
+  }
 
-    if replacement(book, spelling, later) is none {
-      respelled = respell_stems(book, try found, later)
-      spelling = spell_in(book, respelled, later)
-      found = respelled
-    }
+  var followed = List<(Size, Casing)>()
+  while carried.edition < book.current_edition() {
+    invariant carried.found.is_in(book)
+    decreases ((1 << 56) - followed.size, book.current_edition() - carried.edition)
 
-    if replacement(book, spelling, later) is some(new_spelling) {
-      found = analyze(grammar, new_spelling, later)
-      spelling = new_spelling
+    next = carried.edition + 1
+    respelled = Carried { found: respell_stems(book, carried.found, next), edition: next }
+    if (carried.ruling_in(book, next) else respelled.ruling_in(book, next)) is some(ruling) {
+      carried = try new_word_of(grammar, ruling, carried.found.casing)
+
+      // The ruling may be an earlier reform's, so the reforms can lead in a circle.
+      if followed.has((ruling.line, carried.found.casing)) { return none }
+      followed.push((ruling.line, carried.found.casing))
+    } else {
+      carried = respelled
     }
   }
 
-  spelling
+  spell_in(book, carried.found, book.current_edition())
 }
 
-// `spelling` is none while the word is in an edition that has no way to write it.
-fn replacement(book: Rulebook, spelling: Text?, edition: Edition) -> Text? {
-  try book.replacement(try spelling, edition)
+// Returns a ruling's new word as its own reform built it, with at least the capitals of `casing`.
+fn new_word_of(grammar: Grammar, ruling: Replacement, casing: Casing) -> Carried? {
+  claim if result is some(carried) { carried.found.is_in(grammar.book) }
+
+  var found = try analyze(grammar, ruling.new_word, ruling.period.since)
+  found.casing = found.casing.then(ruling.casing).then(casing)
+  Carried { found, edition: ruling.period.since }
+}
+
+// Returns the ruling of `edition` on the word as it's now written. With the writer's capitals it
+// may look like a name that has a ruling too, so the one on the word as it's listed comes first.
+fn Carried.ruling_in(self, book: Rulebook, edition: Edition) -> Replacement? {
+  proved require book.is_whole() and @found.is_in(book)
+
+  listed = try spell_in(book, Analysis { ..@found, casing: :as_listed }, @edition)
+  as_written = try book.replacement(@found.casing.apply(listed), edition)
+  book.replacement(listed, edition) else as_written
 }
 
 fn respell_stems(book: Rulebook, earlier: Analysis, edition: Edition) -> Analysis {
@@ -117,11 +143,9 @@ fn spell_in(book: Rulebook, found: Analysis, edition: Edition) -> Text? {
 pub fn check_replacements(grammar: Grammar) fails BadRule {
   for _, rulings in grammar.book.replacements {
     for ruling in rulings {
-      if analyze(grammar, ruling.new_spelling, ruling.period.since) is none {
-        fail BadRule {
-          line: ruling.line,
-          message: "`{ruling.new_spelling}` isn't a word after this reform",
-        }
+      word = ruling.casing.apply(ruling.new_word)
+      if analyze(grammar, word, ruling.period.since) is none {
+        fail BadRule { line: ruling.line, message: "`{word}` isn't a word after this reform" }
       }
     }
   }

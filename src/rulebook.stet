@@ -47,8 +47,9 @@ pub data Form {
   before: Pattern = Pattern.anything(),
 }
 
-// A reform's ruling on one whole word, from a line of the rulebook.
-pub data Replacement { new_spelling: Text, period: Period, line: Size }
+// A reform's ruling on one whole word in one casing. `new_word` is as the line lists it, since with
+// capitals it could pass for another word.
+pub data Replacement { new_word: Text, casing: Casing, period: Period, line: Size }
 
 // One piece of a word.
 pub type Morph = stem(StemId) | form(FormId)
@@ -92,12 +93,11 @@ pub fn Rulebook.forbids(self, word: Str) -> Bool {
   @forbidden.has(word) or (not word.bytes.is_ascii() and @forbidden.has(unicode.nfc(word)))
 }
 
-// Returns what `edition` writes in place of a whole word, if it has replaced that word.
-pub fn Rulebook.replacement(self, word: Str, edition: Edition) -> Str? {
-  from self
+// Returns the ruling on a whole word, if `edition` has replaced that word.
+pub fn Rulebook.replacement(self, word: Str, edition: Edition) -> Replacement? {
   claim (result is not none) == @replaces(word, edition)
 
-  (try (try @replacements.get(word)).first_where(ruling => ruling.period.has(edition))).new_spelling
+  try (try @replacements.get(word)).first_where(ruling => ruling.period.has(edition))
 }
 
 pub fn Rulebook.period_of(self, morph: Morph) -> Period {

@@ -14,9 +14,12 @@ pub data Edition {
   listed: List<Text>,
   // The same words in every casing, each with the position of the first casing that gives it.
   written: Map<Text, Int>,
-  // What it writes in place of each word that has been replaced.
-  replaced: Map<Text, Text>,
+  // By each word that has been replaced, in every casing.
+  replaced: Map<Text, Ruling>,
 }
+
+// The new word of a `replace` line in this edition, and a position in `casings_of`.
+pub data Ruling { new_word: Text, edition: Size, casing: Int }
 
 pub fn Edition.has(self, word: Str) -> Bool { @written.has(word) and not @replaced.has(word) }
 
@@ -36,7 +39,7 @@ pub fn random_history(edit rng: random.Rng, longest: Int) -> History {
   for earlier in 0..2 {
     (language, reform) = editions[earlier].language.reformed(edit rng, "after{earlier}")
     var edition = edition_of(language, texts, editions[earlier].replaced)
-    sections.push(reform + replace_one(edit rng, edit edition, editions[earlier]))
+    sections.push(reform + replace_one(edit rng, edit edition, editions))
     editions.push(edition)
   }
 
@@ -56,7 +59,7 @@ pub fn random_history(edit rng: random.Rng, longest: Int) -> History {
 
 // The language is compiled by itself, with no reforms, to say which words it lists. Such spellers
 // are checked against the model in recognition.tests.
-fn edition_of(language: Language, texts: [Text], take replaced: Map<Text, Text>) -> Edition {
+fn edition_of(language: Language, texts: [Text], take replaced: Map<Text, Ruling>) -> Edition {
   speller = Speller.compile(language.source()) catch e { panic("{e}") }
   listed = texts.filter(text => {
     speller.check(text, no_corrections) is :accepted(built) and built.casing is :as_listed
@@ -80,9 +83,9 @@ fn any_word(edit rng: random.Rng, edition: Edition) -> Text {
 }
 
 // Returns the `replace` line, if the words that were drawn allow one.
-fn replace_one(edit rng: random.Rng, edit edition: Edition, earlier: Edition) -> Text {
+fn replace_one(edit rng: random.Rng, edit edition: Edition, earlier: [Edition]) -> Text {
   if edition.listed.is_empty() { return "" }
-  old_word = any_word(edit rng, earlier)
+  old_word = any_word(edit rng, earlier[earlier.size - 1])
   brought_back = edition.listed.filter(word => edition.replaced.has(word))
   is_undoing = not brought_back.is_empty() and rng.below(3) == 0
   new_word = pick(edit rng, if is_undoing { brought_back } else { edition.listed })
@@ -91,7 +94,9 @@ fn replace_one(edit rng: random.Rng, edit edition: Edition, earlier: Edition) ->
   for casing in 0..3 {
     (before, after) = (casings_of(old_word)[casing], casings_of(new_word)[casing])
     _ = edition.replaced.swap_remove(after)
-    if not edition.replaced.has(before) { edition.replaced[before] = after }
+    if not edition.replaced.has(before) {
+      edition.replaced[before] = Ruling { new_word, edition: earlier.size, casing }
+    }
   }
 
   "replace {old_word} {new_word}\n"

@@ -3,7 +3,7 @@ import /speller { Speller }
 import /src/analysis { analyze }
 import /src/grammar { Grammar }
 import /src/reader { read_rulebook }
-import ./history { History, no_corrections, random_history }
+import ./history { History, Ruling, no_corrections, random_history }
 import ./model { Recipe, all_texts, casings_of }
 
 data Built { recipe: Recipe, casing: Int }
@@ -25,22 +25,32 @@ fn written_in(history: History, built: Built, edition: Size) -> Text? {
   casings_of(try history.editions[edition].language.word_of(built.recipe))[built.casing]
 }
 
+fn ruling_on(history: History, built: Built, spelled_in: Size, edition: Size) -> Ruling? {
+  replaced = history.editions[edition].replaced
+  as_written = try replaced.get(try written_in(history, built, spelled_in))
+  replaced.get(try written_in(history, Built { ..built, casing: 0 }, spelled_in)) else as_written
+}
+
 // Returns how a word of an earlier edition is written today, if it can be.
 fn today(history: History, grammar: Grammar, word: Str, edition: Size) -> Text? {
-  var spelling: Text? = word, built = built_in(history, grammar, word, edition)
-  for later in edition + 1..3 {
-    replaced = history.editions[later].replaced
-    if not (spelling is some(text) and replaced.has(text)) {
-      spelling = written_in(history, try built, later)
+  var built = built_in(history, grammar, word, edition), at = edition, casing = 0
+  var ruling: Ruling? = history.editions[edition + 1].replaced.get(word)
+
+  // With two reforms, a word that takes more turns than this is going in a circle.
+  for _ in 0..10 {
+    if ruling is some(line) {
+      built = built_in(history, grammar, line.new_word, line.edition)
+      (at, casing) = (line.edition, max(casing, line.casing))
     }
 
-    if spelling is some(text) and replaced.get(text) is some(new_word) {
-      built = built_in(history, grammar, new_word, later)
-      spelling = new_word
-    }
+    casing = max(casing, (try built).casing)
+    cased = Built { recipe: (try built).recipe, casing }
+    if at == 2 { return written_in(history, cased, 2) }
+    ruling = ruling_on(history, cased, at, at + 1) else ruling_on(history, cased, at + 1, at + 1)
+    at += 1
   }
 
-  spelling
+  none
 }
 
 test "each verdict is the model's, with every kind of rule at once" (seed: u64) {
