@@ -156,6 +156,28 @@ test "a forbidden word may be a stem, be listed first, or be built from a separa
   expect speller.accepts("la")
 }
 
+// There's no one letter for a capital ǰ.
+const accents = """
+  class n
+  stems n j la lo
+  suffix acute n -> n
+    form add \u{301}
+  suffix caron n -> n
+    form add \u{30c}
+  link joint n + n -> n
+    form
+  """
+
+test "a forbidden word with a separate accent is rejected in capitals too" {
+  speller = Speller.compile("{accents}\nforbid \u{1f0}la")
+  expect speller.check(each("j\u{30c}la", "J\u{30c}la", "J\u{30c}LA")) is :forbidden(_)
+}
+
+test "a replaced word is outdated, even if it's built from a separate accent" {
+  source = "{accents}\nreform 1\nreplace lá lo"
+  expect new_spelling(source, "la\u{301}") == "lo" and new_spelling(source, "LA\u{301}") == "LO"
+}
+
 fn updated(word: Str) -> Text? {
   :outdated(older) = velmish().check(word) else return none
   "{older.new_spelling} since {older.reform}"
