@@ -1,0 +1,66 @@
+// In this language an accent may be part of a stem's letter or be added by a suffix, so one word
+// has many spellings that look the same.
+
+import random
+import unicode
+import /speller { Speller }
+import /src/casing { Casing }
+import ./history { no_corrections }
+import ./model { pick }
+
+// Each row has the ways to write one letter. There's no one character for the capitals of ǰ and ΐ,
+// while there's one for the capital of the dotted i, and not for the letter itself.
+const letters: List<List<Text>> = [
+  ["b"],
+  ["é", "e\u{301}"],
+  ["ệ", "ẹ\u{302}", "ê\u{323}", "e\u{302}\u{323}"],
+  ["ǰ", "j\u{30c}"],
+  ["ΐ", "ϊ\u{301}", "ι\u{308}\u{301}"],
+  ["ᾳ", "α\u{345}"],
+  ["i\u{307}"],
+  ["간", "가\u{11ab}"],
+]
+
+fn language() -> Text {
+  var source = "class n\nlink joint n + n -> n\nform\n", accents = Set<Char>()
+  for way in letters.flat_map(ways => ways) {
+    chars = way.char_list()
+    source.add("stems n {chars[0]}\n")
+    accents.extend(chars[1..])
+  }
+
+  for accent in accents {
+    source.add("suffix s{Int(accent)} n -> n\nform add {accent}\n")
+  }
+
+  source
+}
+
+// Returns positions in `letters`.
+fn random_word(edit rng: random.Rng) -> List<Int> {
+  size = 1 + rng.below(3)
+  List.filled_by(size, _ => rng.below(letters.size))
+}
+
+fn any_spelling(edit rng: random.Rng, word: [Int]) -> Text {
+  word.map(letter => pick(edit rng, letters[letter])).join("")
+}
+
+test "forbid and replace cover a word however it's written, and no other word" (seed: u64) {
+  var rng = random.new(seed)
+  word = random_word(edit rng)
+  listed = any_spelling(edit rng, word)
+  forbidding = Speller.compile("{language()}forbid {listed}")
+  replacing = Speller.compile("{language()}reform 1\nreplace {listed} bbbb")
+  for casing in Casing.all {
+    written = casing.apply(any_spelling(edit rng, word))
+    expect forbidding.check(written, no_corrections) is :forbidden(_)
+    expect replacing.check(written, no_corrections) is :outdated(older)
+      and unicode.lower(older.new_spelling) == "bbbb"
+
+    other = random_word(edit rng)
+    if other == word { continue }
+    right = casing.apply(any_spelling(edit rng, other))
+    expect forbidding.accepts(right) and replacing.accepts(right)
+  }
+}
