@@ -6,7 +6,6 @@ The brief is silent on these. Each says what the library does today.
 - **Does forbidding a word forbid what's built from it?** No. Only the listed word is rejected, so the academy lists each inflection that it wants rejected too.
 - **Is a word that mixes old and new spelling an older spelling?** No. It was never right, so it's a mistake, and gets corrections.
 - **Is a word with decomposed accents (NFD) right?** No, since its stems and affixes wouldn't reproduce it exactly. It's a mistake whose first correction is the composed word. A server that wants it accepted converts its documents to NFC.
-- **Does `replace` cover a word that's built with a separate accent?** No. It matches the letters as they're listed, in NFC. Only the forbidden list also covers a word that a suffix builds by adding an accent.
 
 ## Rules that must always hold
 1. A correction that I'm offered is itself accepted under the current spelling.
@@ -18,7 +17,7 @@ The brief is silent on these. Each says what the library does today.
 
 ## Other rules
 - A word may be written as it's listed, with a first capital, or in all capitals. A listed capital can't be left out. Each letter stays one letter, so ß isn't SS.
-- A forbidden or replaced word is also rejected with a first capital and in all capitals, even if a name is spelled that way.
+- A forbidden or replaced word is also rejected with a first capital and in all capitals, even if a name is spelled that way, and whether or not its accents are separate characters.
 - The forbidden list covers every edition, wherever it stands in the rulebook. An older spelling whose new one is forbidden, or that today's rules can't write, is a mistake.
 - If a word has several constructions, the one that adds no capitals is reported, then the one with the fewest stems, then the one with the fewest pieces. An older spelling is updated by that construction alone.
 - If a reform respells a word into one that an earlier reform replaced, its new spelling is that replacement as it's spelled today. If that leads in a circle, it's a mistake.

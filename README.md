@@ -92,7 +92,7 @@ src/rules.stet says what it means for a rulebook to build a word, with no refere
 - A word is accepted just if today's rules build it, in one of the three casings, and it's neither replaced nor forbidden. `check` and `accepts` agree on that.
 - The construction that `check` reports has the rulebook's own stems and forms, in an order that today's rules allow, with the class that they give. `Construction_spell` turns it into exactly the word.
 - `Construction_spell` writes what their neighbors leave of the pieces, in order, and then applies the casing. It gives nothing just if a dropped letter isn't there or is dropped twice.
-- The forbidden list is just the words on the rulebook's `forbid` lines, in each of their casings. Such a word is never accepted, and `check` calls it forbidden. It calls no other word so, unless that word's NFC is on the list.
+- The forbidden list is just the words on the rulebook's `forbid` lines, in each of their casings. Such a word is never accepted, and `check` calls it forbidden. It calls no other word so, unless composing that word's accents gives one that's on the list.
 - Every correction is accepted, and so is the new spelling that's given for an older one.
 - A word is only called outdated if it isn't right today, and was right until the reform that's named and not since. A word that the reform lists after `replace` counts as having been right, even if the rules didn't build it.
 - `check`, `accepts` and `Construction_spell` always end, and never crash, unless memory runs out. `first_word` never crashes, and what it finds is inside the text and isn't empty.
@@ -110,6 +110,7 @@ src/rules.stet says what it means for a rulebook to build a word, with no refere
 Two of those tests use capitals, two reforms, new stems, `replace`, `similar` and a forbidden list all at once. Their words have up to four letters.
 
 **Also only tested:**
+- That `forbid` and `replace` cover a word in every casing, however its accents are written.
 - That `compile` doesn't crash or hang, on generated and damaged input.
 - That each of eleven costly words of 200 KB is checked within 30 s and a heap of 20 MB, with the sample language. Another rulebook may need more.
 - The C interface, with four threads sharing a speller, and with a word of a million letters.

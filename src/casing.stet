@@ -30,6 +30,18 @@ pub fn Casing.apply(self, listed: Str) -> Text {
   text
 }
 
+// Like `apply`, but gives the same text, in NFC, however the accents were written. `apply` leaves ǰ
+// alone, since no one letter is its capital, while it does change a j with a separate accent.
+pub fn Casing.apply_composed(self, listed: Str) -> Text {
+  claim result.bytes == @composed(listed)
+
+  unicode.nfc(@apply(unicode.nfd(listed)))
+}
+
+pub spec fn Casing.composed(self, listed: Str) -> [u8] {
+  unicode.nfc_spec(@applied(unicode.nfd(listed).bytes))
+}
+
 // Returns the casing that has the capitals of both.
 pub fn Casing.then(self, other: Casing) -> Casing {
   if self is :as_listed or other is :all_capitals { other } else { self }

@@ -5,7 +5,7 @@ import ./casing { Casing }
 import ./pattern { Pattern }
 import ./rulebook {
   Affix, AffixId, Class, ClassId, Form, FormId, Period, Replacement, Role, Rulebook, Stem, StemId,
-  is_casing_of,
+  is_casing_of, list_entries,
 }
 
 // The first thing that's wrong with a rulebook. Lines count from 1.
@@ -61,7 +61,7 @@ spec fn words_on(line: [u8]) -> [Str] {
 }
 
 spec fn forbids(words: [Str], text: [u8]) -> Bool {
-  words.first() == "forbid" and any word in words[1..] { is_casing_of(text, word.bytes) }
+  words.first() == "forbid" and any word in words[1..] { is_casing_of(text, word) }
 }
 
 type Reader {
@@ -187,8 +187,7 @@ fn Reader.forbid(edit self, words: [Str]) {
   claim if succeeds {
     every text: Text {
       @book.forbidden.has(text)
-        == ((old @book.forbidden).has(text)
-          or any word in words { is_casing_of(text.bytes, word.bytes) })
+        == ((old @book.forbidden).has(text) or any word in words { is_casing_of(text.bytes, word) })
     }
   }
 
@@ -260,16 +259,22 @@ fn Reader.replace(edit self, words: [Str]) {
   }
 
   for casing in Casing.all {
-    // This may bring back a word that an earlier reform replaced.
-    if edit @book.replacements.get(casing.apply(new_word)) is some(rulings) {
-      for edit ruling in rulings {
-        if ruling.period.since < edition and ruling.period.until is none {
-          ruling.period.until = edition
-        }
-      }
-    }
+    for listed in list_entries(new_word, casing) { @bring_back(listed) }
 
     ruling = Replacement { new_word, casing, period: @from_now(), line: @line }
-    @book.replacements.get_or_insert(casing.apply(old_word), []).push(ruling)
+    for listed in list_entries(old_word, casing) {
+      @book.replacements.get_or_insert(listed, []).push(ruling)
+    }
+  }
+}
+
+// Ends an earlier reform's ruling on a word, if there is one.
+fn Reader.bring_back(edit self, listed: Str) {
+  edition = @book.current_edition()
+  edit rulings = @book.replacements.get(listed) else return
+  for edit ruling in rulings {
+    if ruling.period.since < edition and ruling.period.until is none {
+      ruling.period.until = edition
+    }
   }
 }

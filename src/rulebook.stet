@@ -74,30 +74,74 @@ pub fn Rulebook.affix_of(self, form: FormId) -> read Affix { @affixes[@forms[for
 
 pub fn Rulebook.forbid(edit self, word: Str) {
   claim every text: Text {
-    @forbidden.has(text) == ((old @forbidden).has(text) or is_casing_of(text.bytes, word.bytes))
+    @forbidden.has(text) == ((old @forbidden).has(text) or is_casing_of(text.bytes, word))
   }
 
-  for casing in Casing.all { @forbidden.add(casing.apply(word)) }
+  for casing in Casing.all { @forbidden.extend(list_entries(word, casing)) }
 }
 
-pub spec fn is_casing_of(text: [u8], word: [u8]) -> Bool {
-  text == Casing.as_listed.applied(word)
-    or text == Casing.capitalized.applied(word)
-    or text == Casing.all_capitals.applied(word)
+// Returns what the forbidden list or the replacements keep a word under, for one casing.
+pub fn list_entries(word: Str, casing: Casing) -> List<Text> {
+  claim every text: Text { result.has(text) == is_cased(text.bytes, casing, word) }
+
+  var entries: List<Text> = [casing.apply(word)]
+  entries.push_unique(casing.apply_composed(word))
+  entries
 }
 
-// A suffix that begins with an accent can build a word that isn't in NFC, while the list is.
+pub spec fn is_casing_of(text: [u8], word: Str) -> Bool {
+  is_cased(text, :as_listed, word)
+    or is_cased(text, :capitalized, word)
+    or is_cased(text, :all_capitals, word)
+}
+
+pub spec fn is_cased(text: [u8], casing: Casing, word: Str) -> Bool {
+  text == casing.applied(word.bytes) or text == casing.composed(word)
+}
+
+// Returns what else a list may call this word. The lists are in NFC, while an affix that begins
+// with an accent builds words that aren't.
+fn aliases_of(word: Str) -> List<Text> {
+  claim every text: Text { result.has(text) == is_alias_of(text.bytes, word) }
+
+  if word.bytes.is_ascii() { return [] }
+  var aliases: List<Text> = [unicode.nfc(word)]
+  if Casing.all_capitals.apply(word) == word {
+    aliases.push(Casing.all_capitals.apply_composed(word))
+  }
+
+  aliases
+}
+
+spec fn is_alias_of(text: [u8], word: Str) -> Bool {
+  not word.bytes.is_ascii()
+    and (text == unicode.nfc_spec(word)
+      or Casing.all_capitals.applied(word.bytes) == word.bytes
+        and text == Casing.all_capitals.composed(word))
+}
+
 pub fn Rulebook.forbids(self, word: Str) -> Bool {
   claim result == @is_forbidden(word)
 
-  @forbidden.has(word) or (not word.bytes.is_ascii() and @forbidden.has(unicode.nfc(word)))
+  @forbidden.has(word) or aliases_of(word).any(alias => @forbidden.has(alias))
 }
 
 // Returns the ruling on a whole word, if `edition` has replaced that word.
 pub fn Rulebook.replacement(self, word: Str, edition: Edition) -> Replacement? {
   claim (result is not none) == @replaces(word, edition)
 
-  try (try @replacements.get(word)).first_where(ruling => ruling.period.has(edition))
+  if @ruling_under(word, edition) is some(ruling) { return ruling }
+  for alias in aliases_of(word) {
+    if @ruling_under(alias, edition) is some(ruling) { return ruling }
+  }
+
+  none
+}
+
+fn Rulebook.ruling_under(self, listed: Str, edition: Edition) -> Replacement? {
+  claim (result is not none) == @has_ruling_under(listed, edition)
+
+  try (try @replacements.get(listed)).first_where(ruling => ruling.period.has(edition))
 }
 
 pub fn Rulebook.period_of(self, morph: Morph) -> Period {
@@ -186,13 +230,18 @@ pub spec fn Rulebook.has_in(self, morph: Morph, edition: Edition) -> Bool {
 }
 
 pub spec fn Rulebook.is_forbidden(self, word: Str) -> Bool {
-  @forbidden.has(word)
-    or not word.bytes.is_ascii()
-      and any listed in @forbidden { listed.bytes == unicode.nfc_spec(word) }
+  @forbidden.has(word) or any listed in @forbidden { is_alias_of(listed.bytes, word) }
 }
 
 pub spec fn Rulebook.replaces(self, word: Str, edition: Edition) -> Bool {
-  @replacements.get(word) is some(rulings) and any ruling in rulings { ruling.period.has(edition) }
+  @has_ruling_under(word, edition) or any listed: Text {
+    is_alias_of(listed.bytes, word) and @has_ruling_under(listed, edition)
+  }
+}
+
+spec fn Rulebook.has_ruling_under(self, listed: Str, edition: Edition) -> Bool {
+  @replacements.get(listed) is some(rulings)
+    and any ruling in rulings { ruling.period.has(edition) }
 }
 
 pub spec fn Rulebook.affix_for(self, morph: Morph) -> Affix? {
