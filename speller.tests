@@ -368,6 +368,11 @@ test "a word with a separate accent is corrected to the composed one" {
   expect corrections("sko\u{308}l", 1) == "sköl"
 }
 
+test "a word that's built from separate accents is offered as a correction" {
+  expect Speller.compile(accents).check("la\u{301}lo\u{301}x") is :unknown(found)
+    and found.words.has("la\u{301}lo\u{301}")
+}
+
 test "a forbidden word gets corrections, and none is forbidden, replaced or outdated" {
   expect corrections("ustor", 1) == "stor"
   expect corrections("ustorr", 1) == "stor" and corrections("Fiskerr", 2) == "Fisken Fiskerna"
