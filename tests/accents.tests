@@ -5,6 +5,7 @@ import random
 import unicode
 import /speller { Speller }
 import /src/casing { Casing }
+import /src/corrections { Limits, default_limits }
 import ./history { no_corrections }
 import ./model { pick }
 
@@ -63,4 +64,19 @@ test "forbid and replace cover a word however it's written, and no other word" (
     right = casing.apply(any_spelling(edit rng, other))
     expect forbidding.accepts(right) and replacing.accepts(right)
   }
+}
+
+test "a word with two stray letters is corrected, however it's written" (seed: u64) {
+  var rng = random.new(seed)
+  word = random_word(edit rng)
+  meant = any_spelling(edit rng, word)
+  var typed = meant.char_list()
+  for _ in 0..2 {
+    at = rng.below(typed.size + 1)
+    typed.insert(at, 'x')
+  }
+
+  limits = Limits { ..default_limits, max_corrections: 1_000_000 }
+  verdict = Speller.compile(language()).check(typed.map(letter => "{letter}").join(""), limits)
+  expect verdict is :unknown(found) and found.words.has(meant)
 }
