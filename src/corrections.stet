@@ -43,8 +43,12 @@ pub fn corrections_for(grammar: Grammar, word: Str, limits: Limits) -> Correctio
   claim terminates
 
   composed = unicode.nfc(word)
-  typed = Typed.new(composed, grammar.book.similar)
   casing = Casing.guess(composed)
+
+  // A separate accent may stand for part of a stem's letter, or for an affix of its own.
+  var spellings: List<Str> = [composed]
+  spellings.push_unique(word)
+
   var ranks = Map<Text, Rank>(), steps = Int(limits.max_steps), is_cut_short = false
 
   // Each further edit costs many times the work, and ranks below all that's been found so far.
@@ -52,11 +56,17 @@ pub fn corrections_for(grammar: Grammar, word: Str, limits: Limits) -> Correctio
     invariant every found, _ in ranks { is_right(grammar.book, found) }
 
     if ranks.size >= limits.max_corrections or is_cut_short { break }
-    is_cut_short = not each_nearby(grammar, typed, edits, edit steps, (listed, cost) => {
+    for spelling in spellings {
       invariant every found, _ in ranks { is_right(grammar.book, found) }
 
-      offer(edit ranks, grammar, casing, listed, cost)
-    })
+      // Once the steps have run out, a later search is cut short too.
+      typed = Typed.new(spelling, grammar.book.similar)
+      is_cut_short = not each_nearby(grammar, typed, edits, edit steps, (listed, cost) => {
+        invariant every found, _ in ranks { is_right(grammar.book, found) }
+
+        offer(edit ranks, grammar, casing, listed, cost)
+      })
+    }
   }
 
   best = ranks.entry_list().sorted_by(entry => (entry.value, entry.key[..]))
@@ -73,6 +83,7 @@ fn offer(edit ranks: Map<Text, Rank>, grammar: Grammar, casing: Casing, listed: 
   claim terminates
 
   word = casing.apply(listed)
+  if ranks.get(word) is some(rank) and rank.cost <= cost { return }
   found = analyze_current(grammar, word) else return
   ranks[word] = Rank {
     edits: distance.edit_count(cost),
