@@ -8,6 +8,13 @@ test "comments, blank lines, CR LF and a byte order mark are passed over" {
   expect book.stems.map(stem => stem.text) == ["mor", "lun"]
 }
 
+test "a line break other than LF is refused between two rules" {
+  expect complaint("class noun\nstems noun mor\u{2028}forbid hus")
+    == "line 2: this has a line break that isn't LF or CR LF"
+  expect complaint("# Nouns\rclass noun\r")
+    == "line 1: this has a line break that isn't LF or CR LF"
+}
+
 test "accents are composed" {
   expect read_rulebook("class noun\nstems noun sko\u{308}l").stems[0].text == "sköl"
 }
