@@ -15,6 +15,35 @@ test "a line break other than LF is refused between two rules" {
     == "line 1: this has a line break that isn't LF or CR LF"
 }
 
+test "whichever line ends with whichever break, a rulebook means the same or is refused" {
+  lines = [
+    "# Nouns",
+    "class noun",
+    "stems noun a b",
+    "suffix plural noun -> noun",
+    "form add s",
+    "",
+    "forbid as",
+    "similar a b  # Often",
+    "reform 1",
+    "respell noun a c",
+    "replace b c",
+  ]
+
+  // These are all that Unicode has.
+  line_break = each("\r\n", "\r", "\u{b}", "\u{c}", "\u{85}", "\u{2028}", "\u{2029}")
+  at = each(1..lines.size + 1)
+  book = read_rulebook(lines[..at].join("\n") + line_break + lines[at..].join("\n")) catch e {
+    expect e.line == at and line_break != "\r\n"
+    expect not lines[at - 1].is_empty() and not lines[at].is_empty()
+    return
+  }
+
+  plain = read_rulebook(lines.join("\n"))
+  expect (book.classes, book.stems, book.affixes, book.forbidden, book.replacements.keys())
+    == (plain.classes, plain.stems, plain.affixes, plain.forbidden, plain.replacements.keys())
+}
+
 test "accents are composed" {
   expect read_rulebook("class noun\nstems noun sko\u{308}l").stems[0].text == "sköl"
 }
