@@ -58,7 +58,7 @@ out/speller.h documents each type. A call needs memory in proportion to the word
 Corrections are the accepted words within two edits. An edit adds, removes or changes a letter, or swaps two neighbors. Fewer edits rank first, then fewer stems, then likely slips (a swap, a doubled or undoubled letter, or `similar` letters). The caller sets how many corrections it wants and how much work the search may do, and is told if that cut the search short.
 
 ## Writing a rulebook
-It's UTF-8, with one rule on each line. `#` begins a comment. A name has to be declared before it's used.
+It's UTF-8, with one rule on each line. Lines end with LF or CR LF. `#` begins a comment. A name has to be declared before it's used.
 
 | Line | Meaning |
 |-|-|

@@ -35,6 +35,10 @@ pub fn read_rulebook(source: [u8]) -> Rulebook fails BadRule {
 
     reader.line += 1
     text = bytes.utf8() else fail reader.bad("this isn't UTF-8")
+    if has_inner_line_break(text) {
+      fail reader.bad("this has a line break that isn't LF or CR LF")
+    }
+
     (rule, _) = text.cut('#')
     composed = unicode.nfc(rule)
     reader.read_rule(unicode.words(composed))
@@ -43,6 +47,12 @@ pub fn read_rulebook(source: [u8]) -> Rulebook fails BadRule {
 
   reader.end_forms()
   take reader.book
+}
+
+// An editor may show what follows such a break as a rule of its own, while it would be read as more
+// words of this one, or of its comment.
+fn has_inner_line_break(line: Str) -> Bool {
+  unicode.trim(line).chars.any(char => char is '\u{b}'..='\r' | '\u{85}' | '\u{2028}' | '\u{2029}')
 }
 
 pub spec fn lines_of(source: [u8]) -> [[u8]] {
