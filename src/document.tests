@@ -16,6 +16,15 @@ test words {
   "sko\u{308}l"                     => "sko\u{308}l"
 }
 
+test "a soft or unbreakable hyphen doesn't cut a word in two" {
+  word = each("mor\u{ad}hus", "lesare\u{2011}hus")
+  expect words(word) == word
+}
+
+test "an emoji isn't a word, or a part of the next one" {
+  expect words("\u{2764}\u{fe0f} 1\u{fe0f}\u{20e3} \u{2764}\u{fe0f}hus") == "hus"
+}
+
 test "a byte that isn't UTF-8 stays in its word" {
   expect words([' ', 's', 'k', 0xf6, 'l', ' ', 0xc3]) == "sk\u{fffd}l|\u{fffd}"
 }
