@@ -28,3 +28,47 @@ test "an emoji isn't a word, or a part of the next one" {
 test "a byte that isn't UTF-8 stays in its word" {
   expect words([' ', 's', 'k', 0xf6, 'l', ' ', 0xc3]) == "sk\u{fffd}l|\u{fffd}"
 }
+
+// What a reader takes for one word.
+table Word   | text: Str {
+  plain      | "hus"
+  accented   | "sko\u{308}la\u{301}"
+  hyphenated | "a-b\u{2010}c\u{2011}d"
+  elided     | "d'e’f"
+  numbered   | "5-tal"
+  variant    | "葛\u{e0100}"
+}
+
+// What a reader takes for no word.
+table Gap    | text: Str {
+  space      | " "
+  zero_width | "\u{200b}"
+  dash       | "--"
+  number     | " 19-52 "
+  heart      | "\u{2764}\u{fe0f}"
+  keycap     | " 1\u{fe0f}\u{20e3} "
+  unequal    | "=\u{338}"
+}
+
+table Unseen    | text: Str {
+  soft_hyphen   | "\u{ad}"
+  non_joiner    | "\u{200c}"
+  joiner        | "\u{200d}"
+  left_to_right | "\u{200e}"
+  word_joiner   | "\u{2060}"
+  order_mark    | "\u{feff}"
+}
+
+test "a document's words are found, whatever is between them or unseen inside them" (
+  parts: List<(Gap, Word)>,
+  hidden: List<(Size, Unseen)>,
+) {
+  var chars = parts.flat_map(((gap, word)) => "{gap.text}{word.text}".char_list())
+  for (place, unseen) in hidden {
+    chars.insert(place % (chars.size + 1), unseen.text.char_list()[0])
+  }
+
+  var found = words(chars.map(char => "{char}").join(""))
+  for unseen in Unseen.all { found = found.replace(unseen.text, "") }
+  expect found == parts.map(((_, word)) => word.text).join("|")
+}
