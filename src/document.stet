@@ -7,21 +7,25 @@ import unicode
 // In bytes. The one at `end` is the first that isn't in the word.
 pub data Span { start: Size, end: Size }
 
-// Returns where the first word in `text` is. A word is a run of letters, accents and digits, which
-// a single hyphen or apostrophe may join to another run. Bare numbers are passed over. Bytes that
-// aren't UTF-8 count as letters, so that the word that has them is reported and not cut in two.
+// Returns where the first word in `text` is. A word is a run of letters and digits with their
+// accents, which a single hyphen or apostrophe may join to another run. An invisible character,
+// such as a soft hyphen, doesn't end it. Bare numbers are passed over. Bytes that aren't UTF-8
+// count as letters, so that the word that has them is reported and not cut in two.
 export fn first_word(text: [u8]) -> Span? {
   claim if result is some(span) { span.start < span.end <= text.size }
 
-  var at = 0, start = 0, end = 0, has_letter = false
+  var at = 0, start = 0, end = 0, has_letter = false, is_after_joiner = false
   while at < text.size {
     (kind, size) = kind_at(text, at)
     is_inside = start < end
-    if kind is :letter | :digit {
+    if kind is :letter | :digit or (kind is :mark and is_inside) {
       if not is_inside { start = at }
       end = at + size
       has_letter = has_letter or kind is :letter
-    } else if not (kind is :joiner and is_inside and end == at) {
+      is_after_joiner = false
+    } else if kind is :joiner and is_inside and not is_after_joiner {
+      is_after_joiner = true
+    } else if kind is not :invisible {
       if has_letter { break }
       start = end
     }
@@ -32,15 +36,22 @@ export fn first_word(text: [u8]) -> Span? {
   if has_letter { Span { start, end } } else { none }
 }
 
-type Kind = letter | digit | joiner | other
+// A mark belongs to what's before it, which may be a letter, or a symbol such as an emoji.
+type Kind = letter | digit | mark | joiner | invisible | other
+
+// It's invisible, but it's there to part two words.
+const zero_width_space: Char = '\u{200b}'
 
 // Returns the kind of a character, and its size.
 fn kind_at(text: [u8], at: Size) -> (Kind, Size) {
   (char, size) = text.decode_char(at) else return (:letter, 1)
-  if unicode.is_letter(char) or unicode.category(char).label.starts_with("M") {
-    return (:letter, size)
+  if unicode.is_letter(char) { return (:letter, size) }
+  kind: Kind = match unicode.category(char) {
+    :decimal_number => :digit
+    :nonspacing_mark | :spacing_mark | :enclosing_mark => :mark
+    :format if char != zero_width_space => :invisible
+    else => if char is '-' | '\u{2010}' | '\u{2011}' | '\'' | '’' { :joiner } else { :other }
   }
 
-  if unicode.is_digit(char) { return (:digit, size) }
-  (if char is '-' | '\'' | '’' { :joiner } else { :other }, size)
+  (kind, size)
 }
