@@ -16,3 +16,6 @@ dist/test_library
 
 build test_long_words
 dist/test_long_words
+
+build test_steps
+dist/test_steps

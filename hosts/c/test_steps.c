@@ -1,0 +1,64 @@
+// Tests that `max_steps` bounds the time of a search for corrections, on rulebooks with many rules.
+// Each is timed against a plain rulebook, so the machine's speed doesn't matter.
+#include <stdio.h>
+#include <stdlib.h>
+#include <string.h>
+#include <time.h>
+#include "speller.h"
+
+enum { RULES = 200, STEPS = 1000000, MAX_SLOWDOWN = 25 };
+
+// `rule` is written RULES times, with another number each time, between `start` and `end`.
+typedef struct {
+  const char *name, *start, *rule, *end;
+} Case;
+
+static const Case plain = {"plain", "", "# %d\n", ""};
+
+static const Case cases[] = {
+    {"exceptions to a suffix", "suffix s n -> other\n", "form after %d\n", "form add s\n"},
+};
+
+// Every syllable is a stem and they all compound, so that a search always runs out of steps.
+static speller_Speller compile(const Case *test) {
+  static char source[RULES * 128 + 4096];
+  char *end = stpcpy(source, "class n other\nlink joint n + n -> n\nform\nstems n");
+  for (const char *first = "bdfgklmnprst"; *first; first++) {
+    for (const char *second = "aeiou"; *second; second++) end += sprintf(end, " %c%c", *first, *second);
+  }
+  end += sprintf(end, "\n%s", test->start);
+  for (int number = 100; number < 100 + RULES; number++) end += sprintf(end, test->rule, number);
+  end = stpcpy(end, test->end);
+
+  speller_SpellerOrBadRule compiled = speller_Speller_compile((speller_Bytes){(uint8_t *)source, end - source});
+  if (compiled.kind != speller_SpellerOrBadRule_ok) printf("FAILED: %s doesn't compile\n", test->name), exit(1);
+  return compiled.ok;
+}
+
+static double seconds_to_search(const Case *test) {
+  static const uint8_t word[] = "badofukilamobadofukilamobadofukilamobadofukilamobadofukilamozzz";
+  speller_Speller speller = compile(test);
+  speller_Limits limits = {.max_corrections = 1, .max_steps = STEPS};
+
+  clock_t start = clock();
+  speller_Verdict verdict = speller_Speller_check(&speller, (speller_Bytes){word, sizeof word - 1}, &limits);
+  double seconds = (double)(clock() - start) / CLOCKS_PER_SEC;
+  if (verdict.kind != speller_Verdict_unknown || !verdict.unknown.is_cut_short) {
+    printf("FAILED: %s didn't use up its steps\n", test->name), exit(1);
+  }
+
+  speller_drop_Verdict(&verdict);
+  speller_drop_Speller(&speller);
+  return seconds;
+}
+
+int main(void) {
+  double usual = seconds_to_search(&plain);
+  int status = 0;
+  for (const Case *test = cases; test < cases + sizeof cases / sizeof *cases; test++) {
+    double slowdown = seconds_to_search(test) / usual;
+    if (slowdown > MAX_SLOWDOWN) printf("FAILED: "), status = 1;
+    printf("%s: a step takes %.1f times as long\n", test->name, slowdown);
+  }
+  return status;
+}
