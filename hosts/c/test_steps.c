@@ -17,6 +17,17 @@ static const Case plain = {"plain", "", "# %d\n", ""};
 
 static const Case cases[] = {
     {"exceptions to a suffix", "suffix s n -> other\n", "form after %d\n", "form add s\n"},
+    {"exceptions with letters of their own", "suffix s n -> n\n", "form add x after %d\n", "form\n"},
+    {"exceptions that drop letters", "suffix s n -> other\n", "form drop %d\n", "form\nstems n ba299 do299 fu299\n"},
+    {"exceptions to a prefix", "prefix p n -> n\n", "form before %d\n", "form\n"},
+    {"exceptions to the left of a link", "link l n + n -> n\n", "form after %d\n", "form\n"},
+    {"exceptions to the right of a link", "link l n + n -> n\n", "form before %d\n", "form\n"},
+    {"suffixes that fit", "", "suffix s%d n -> other\nform\n", ""},
+    {"suffixes that don't fit", "", "suffix s%d other -> n\nform\n", ""},
+    {"suffixes that stack", "", "suffix s%d n -> n\nform\n", ""},
+    {"prefixes", "", "prefix p%d n -> n\nform add ba\n", ""},
+    {"links", "", "link l%d n + n -> n\nform\n", ""},
+    {"stems that are written alike", "", "stems n ba do fu # %d\n", ""},
 };
 
 // Every syllable is a stem and they all compound, so that a search always runs out of steps.
