@@ -11,8 +11,8 @@ import ./rules { is_right }
 // How much to ask of a search for corrections. If either is 0, there's no search.
 pub data Limits {
   max_corrections: u32,
-  // A step is about one letter tried in one stem or affix. Compounds have no longest length, so
-  // without this a long word could keep the search busy for hours.
+  // A step is about one letter tried in one stem or affix, or one form tried. Compounds have no
+  // longest length, so without this a long word could keep the search busy for hours.
   max_steps: u32,
 }
 

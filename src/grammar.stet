@@ -273,6 +273,18 @@ pub fn Grammar.follow(self, state: State, entry: Entry, edition: Edition) -> Sta
   }
 }
 
+// Returns how many forms `follow` may go through before it allows a piece.
+pub fn Grammar.forms_to_weigh(self, state: State, entry: Entry) -> Size {
+  proved require is_state(@book, state) and @book.has(entry.morph)
+
+  if state is :open(open) { return @book.affix_of(open.form).forms.size }
+  if entry.morph is :form(id) and @book.affix_of(id).role is :suffix {
+    return @book.affix_of(id).forms.size
+  }
+
+  0
+}
+
 // Returns a stem's class, or the class that a prefix gives.
 fn Grammar.base_class(self, morph: Morph) -> ClassId {
   match morph {
@@ -295,7 +307,7 @@ fn Grammar.follow_open(self, open: Open, entry: Entry, edition: Edition) -> Stat
 
   left = if open.left is some(morph) { @book.text_of(morph) } else { "" }
   right = @book.text_of(entry.morph)
-  if @book.choose_form(form.affix, left, right, edition) != open.form { return none }
+  if not @book.is_chosen(open.form, left, right, edition) { return none }
   @begin_with(entry, open.gives)
 }
 
@@ -312,7 +324,7 @@ fn Grammar.follow_built(self, built: Built, entry: Entry, edition: Edition) -> S
     return :open(Open { form: id, left: built.last, needs, gives: affix.gives })
   }
 
-  if @book.choose_form(form.affix, left, "", edition) != id { return none }
+  if not @book.is_chosen(id, left, "", edition) { return none }
   :built(Built { last: entry.morph, back_cut: entry.back_cut, class: affix.gives })
 }
 

@@ -24,7 +24,14 @@ fn Thread.ends_word(self, grammar: Grammar) -> Bool {
 
 // A candidate that's still to be tried. It's the first `kept` bytes of the one that was being tried
 // when it was added, and then a letter.
-type Branch { kept: Size, letter: Char?, progress: Progress, threads: List<Thread> }
+type Branch {
+  kept: Size,
+  letter: Char?,
+  progress: Progress,
+  threads: List<Thread>,
+  // The steps that went on finding the pieces of the letters that it keeps.
+  work: Int = 0,
+}
 
 // Each branch keeps whole letters of the candidate, and no fewer than those that wait behind it.
 spec fn can_wait(branches: [Branch], candidate: Str, grammar: Grammar, typed: Typed) -> Bool {
@@ -55,20 +62,25 @@ pub fn each_nearby(
   var candidate = "", moves = List<(Char, Thread)>()
   while branches.pop() is some(branch) {
     invariant can_wait(branches, candidate, grammar, typed)
+    invariant steps <= old steps and every each in branches { 0 <= each.work <= old steps - steps }
     decreases max(steps, 0)
 
     if steps <= 0 { return false }
-    spec allowed = steps
+    allowed = steps
     candidate.truncate(branch.kept)
     if branch.letter is some(letter) { candidate.push_char(letter) }
 
-    threads = with_pieces_ended(grammar, branch.threads)
+    threads = with_pieces_ended(grammar, branch.threads, edit steps)
+    work = branch.work + (allowed - steps)
     if typed.total(branch.progress) is some(cost)
         and distance.edit_count(cost) <= edits
         and not candidate.is_empty()
         and threads.any(thread => thread.ends_word(grammar)) {
       visit(candidate, cost)
+
+      // The visitor analyzes the word, which finds its pieces again.
       spend(edit steps, candidate.size)
+      spend(edit steps, work)
     }
 
     next_letters = typed.next_letters(branch.progress, edits)
@@ -93,6 +105,7 @@ pub fn each_nearby(
     first_new = branches.size
     for group in moves.chunks_by(move => move.0) {
       invariant first_new <= branches.size and can_wait(branches, candidate, grammar, typed)
+      invariant every each in branches { 0 <= each.work <= old steps - steps }
       invariant every sibling in branches[first_new..] { sibling.kept == candidate.size }
 
       letter = group[0].0
@@ -103,6 +116,7 @@ pub fn each_nearby(
           letter,
           progress,
           threads: group.map(move => move.1),
+          work,
         })
       }
     }
@@ -113,8 +127,8 @@ pub fn each_nearby(
   true
 }
 
-fn spend(edit steps: Int, work: Size) {
-  proved require steps >= 0
+fn spend(edit steps: Int, work: Int) {
+  proved require steps >= 0 and work >= 0
 
   steps = max(steps - work, 0)
 }
@@ -137,16 +151,24 @@ fn put_closest_first(edit siblings: [Branch]) {
   if closest > 0 { siblings.swap(0, closest) }
 }
 
+// Comparing two threads is this much quicker than trying a letter.
+const comparisons_per_step = 8
+
 // Adds a thread for each piece that ends here. Those are followed too, as a piece may be empty.
-fn with_pieces_ended(grammar: Grammar, take threads: List<Thread>) -> List<Thread> {
-  proved require are_in(threads, grammar)
+fn with_pieces_ended(
+  grammar: Grammar,
+  take threads: List<Thread>,
+  edit steps: Int,
+) -> List<Thread> {
+  proved require are_in(threads, grammar) and steps >= 0
+  claim 0 <= steps <= old steps
   claim are_in(result, grammar) and result.size >= old threads.size
   claim never panics
   claim terminates
 
   var at = 0
   while at < threads.size {
-    invariant are_in(threads, grammar) and 0 <= at
+    invariant are_in(threads, grammar) and 0 <= at and 0 <= steps <= old steps
 
     // No thread is added twice, which is why the list can't grow for ever.
     invariant has_no_repeats(threads, old threads.size)
@@ -155,8 +177,12 @@ fn with_pieces_ended(grammar: Grammar, take threads: List<Thread>) -> List<Threa
     thread = threads[at]
     for entry in grammar.pieces_after(thread.state).values_at(thread.node) {
       invariant are_in(threads, grammar) and has_no_repeats(threads, old threads.size)
+      invariant 0 <= steps <= old steps
 
+      spend(edit steps, 1)
       state = grammar.follow(thread.state, entry, grammar.book.current_edition()) else continue
+      spend(edit steps, grammar.forms_to_weigh(thread.state, entry))
+      spend(edit steps, threads.size / comparisons_per_step)
       threads.push_unique(Thread { state, node: trie.root })
     }
 

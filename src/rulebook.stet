@@ -171,12 +171,26 @@ pub fn Rulebook.choose_form(
   claim result == @first_fit(@affixes[affix], left, right, edition)
   claim if result is some(id) { @has(:form(id)) and @forms[id].affix == affix }
 
-  is_prefix = @affixes[affix].role is :prefix
   try @affixes[affix].forms.first_where(id => {
-    form = @forms[id]
-    can_drop = if is_prefix { right.starts_with(form.drops) } else { left.ends_with(form.drops) }
-    form.period.has(edition) and can_drop and form.after.ends(left) and form.before.begins(right)
+    @forms[id].period.has(edition) and @suits(id, left, right)
   })
+}
+
+// Returns whether these neighbors have the letters that a form asks for.
+fn Rulebook.suits(self, id: FormId, left: Str, right: Str) -> Bool {
+  form = @forms[id]
+  is_prefix = @affix_of(id).role is :prefix
+  can_drop = if is_prefix { right.starts_with(form.drops) } else { left.ends_with(form.drops) }
+  can_drop and form.after.ends(left) and form.before.begins(right)
+}
+
+// Returns whether this is the form that its affix has between two pieces. An affix may list
+// hundreds of exceptions, so they're only gone through for a form that suits.
+pub fn Rulebook.is_chosen(self, id: FormId, left: Str, right: Str, edition: Edition) -> Bool {
+  proved require @is_whole() and @has(:form(id))
+  claim result == (@first_fit(@affix_of(id), left, right, edition) == id)
+
+  @suits(id, left, right) and @choose_form(@forms[id].affix, left, right, edition) == id
 }
 
 pub fn Rulebook.describe(self, morph: Morph) -> Piece {

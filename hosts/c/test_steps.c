@@ -33,10 +33,12 @@ static const Case cases[] = {
 // Every syllable is a stem and they all compound, so that a search always runs out of steps.
 static speller_Speller compile(const Case *test) {
   static char source[RULES * 128 + 4096];
-  char *end = stpcpy(source, "class n other\nlink joint n + n -> n\nform\nstems n");
+  char *end = stpcpy(source, "class n other\nlink joint n + n -> n\nform\nstems n vw");
   for (const char *first = "bdfgklmnprst"; *first; first++) {
     for (const char *second = "aeiou"; *second; second++) end += sprintf(end, " %c%c", *first, *second);
   }
+  // These are 256 stems of one Chinese letter, any of which can mend a typo.
+  for (int i = 0; i < 256; i++) end += sprintf(end, " \xe5%c%c", 0x80 + i / 64, 0x80 + i % 64);
   end += sprintf(end, "\n%s", test->start);
   for (int number = 100; number < 100 + RULES; number++) end += sprintf(end, test->rule, number);
   end = stpcpy(end, test->end);
@@ -46,13 +48,12 @@ static speller_Speller compile(const Case *test) {
   return compiled.ok;
 }
 
-static double seconds_to_search(const Case *test) {
-  static const uint8_t word[] = "badofukilamobadofukilamobadofukilamobadofukilamobadofukilamozzz";
+static double seconds_to_search(const Case *test, const char *word) {
   speller_Speller speller = compile(test);
-  speller_Limits limits = {.max_corrections = 1, .max_steps = STEPS};
+  speller_Limits limits = {.max_corrections = STEPS, .max_steps = STEPS};
 
   clock_t start = clock();
-  speller_Verdict verdict = speller_Speller_check(&speller, (speller_Bytes){word, sizeof word - 1}, &limits);
+  speller_Verdict verdict = speller_Speller_check(&speller, (speller_Bytes){(uint8_t *)word, strlen(word)}, &limits);
   double seconds = (double)(clock() - start) / CLOCKS_PER_SEC;
   if (verdict.kind != speller_Verdict_unknown || !verdict.unknown.is_cut_short) {
     printf("FAILED: %s didn't use up its steps\n", test->name), exit(1);
@@ -64,12 +65,19 @@ static double seconds_to_search(const Case *test) {
 }
 
 int main(void) {
-  double usual = seconds_to_search(&plain);
+  // One word has no corrections. The other has many long ones, each of which has to be analyzed.
+  // With a capital second letter they're rejected at once, so that only the search is timed.
+  const char *hopeless = "bAdofukilamobadofukilamobadofukilamobadofukilamobadofukilamozzz";
+  static char fruitful[4096] = "vW";
+  for (int i = 0; i < 150; i++) strcat(fruitful, "vw");
+  strcat(fruitful, "z");
+
+  double usual = seconds_to_search(&plain, hopeless);
   int status = 0;
   for (const Case *test = cases; test < cases + sizeof cases / sizeof *cases; test++) {
-    double slowdown = seconds_to_search(test) / usual;
-    if (slowdown > MAX_SLOWDOWN) printf("FAILED: "), status = 1;
-    printf("%s: a step takes %.1f times as long\n", test->name, slowdown);
+    double first = seconds_to_search(test, hopeless) / usual, second = seconds_to_search(test, fruitful) / usual;
+    if (first > MAX_SLOWDOWN || second > MAX_SLOWDOWN) printf("FAILED: "), status = 1;
+    printf("%s: a step takes %.1f and %.1f times as long\n", test->name, first, second);
   }
   return status;
 }
