@@ -107,6 +107,16 @@ test "a word that splits in very many ways is quick to check" {
   expect not speller.accepts(word + "b")
 }
 
+// A set of this many drops hashes what it's asked for.
+fn many_drops(role: Str) -> Text {
+  "{role} {role} n -> n\n" + List.filled_by(20, number => "form drop {number}\n").join("")
+}
+
+test "a very long stem is quick to compile" {
+  stem = "z".repeat(1_000_000)
+  expect Speller.compile("class n\n{many_drops("suffix")}stems n {stem}").accepts(stem)
+}
+
 fn casing_of(word: Str) -> Text? {
   :accepted(built) = velmish().check(word) else return none
   built.casing.name
