@@ -117,6 +117,22 @@ test "a very long stem is quick to compile" {
   expect Speller.compile("class n\n{many_drops("suffix")}stems n {stem}").accepts(stem)
 }
 
+test "a very long word is quick to compile, in any kind of line" {
+  line = each(
+    "class *",
+    "stems n *",
+    "prefix * n -> n\nform add * drop * before *",
+    "suffix * n -> n\nform add * drop * after *",
+    "link * n + n -> n\nform add * drop * after * before *",
+    "forbid *",
+    "reform *\nrespell n a *",
+    "reform 1\nreplace * a",
+  )
+
+  start = "class n\nstems n a b\n{many_drops("prefix")}{many_drops("suffix")}"
+  expect Speller.compile(start + line.replace("*", "z".repeat(500_000))).accepts("b")
+}
+
 fn casing_of(word: Str) -> Text? {
   :accepted(built) = velmish().check(word) else return none
   built.casing.name
