@@ -234,7 +234,11 @@ spec fn is_cut_of(
 
 // `letters` is none if the cut would split a letter.
 fn can_drop(letters: Str?, drops: Set<Text>) -> Bool {
-  letters is some(text) and (text.is_empty() or drops.has(text))
+  text = letters else return false
+
+  // Hashing each end of a long piece would take time in the square of its length.
+  if text.size > drops.size { return drops.any(dropped => dropped == text) }
+  text.is_empty() or drops.has(text)
 }
 
 // Returns the pieces that are worth trying in a state, by their letters.
