@@ -55,7 +55,7 @@ int main(void) {
 
 out/speller.h documents each type. A call needs memory in proportion to the word's length, and running out of it ends the process. So a server should give each call a heap with a limit, as hosts/c/proofread.c does.
 
-Corrections are the accepted words within two edits. An edit adds, removes or changes a letter, or swaps two neighbors. Fewer edits rank first, then fewer stems, then likely slips (a swap, a doubled or undoubled letter, or `similar` letters). The caller sets how many corrections it wants and how much work the search may do, and is told if that cut the search short.
+Corrections are the accepted words within two edits. An edit adds, removes or changes a letter, or swaps two neighbors. Letters that are swapped have to be side by side in both words. Fewer edits rank first, then fewer stems, then likely slips (a swap, a doubled or undoubled letter, or `similar` letters). The caller sets how many corrections it wants and how much work the search may do, and is told if that cut the search short.
 
 ## Writing a rulebook
 It's UTF-8, with one rule on each line. Lines end with LF or CR LF. `#` begins a comment. A name has to be declared before it's used.
@@ -93,27 +93,31 @@ src/rules.stet says what it means for a rulebook to build a word, with no refere
 - The construction that `check` reports has the rulebook's own stems and forms, in an order that today's rules allow, with the class that they give. `Construction_spell` turns it into exactly the word.
 - `Construction_spell` writes what their neighbors leave of the pieces, in order, and then applies the casing. It gives nothing just if a dropped letter isn't there or is dropped twice.
 - The forbidden list is just the words on the rulebook's `forbid` lines, in each of their casings. Such a word is never accepted, and `check` calls it forbidden. It calls no other word so, unless composing that word's accents gives one that's on the list.
-- Every correction is accepted, and so is the new spelling that's given for an older one.
+- Every correction is accepted, and so is the new spelling that's given for an older one. Each is checked on every call, and left out if it isn't.
 - A word is only called outdated if it isn't right today, and was right until the reform that's named and not since. A word that the reform lists after `replace` counts as having been right, even if the rules didn't build it.
 - `check`, `accepts` and `Construction_spell` always end, and never crash, unless memory runs out. `first_word` never crashes, and what it finds is inside the text and isn't empty.
 
 **Where the proofs stop:**
-- Apart from the `forbid` lines, they're about the rulebook as it was read. That its stems, affixes, patterns and reforms are read rightly from the text is only tested.
-- Which capital a letter has, what NFC is and what counts as a space come from Stet's `unicode` package. The claims share `Casing.letter`, which picks a letter's capital, and `Period.has`, which says whether an edition has a rule, with the code. Those two are only tested.
-- They set no limit on time or memory. Two loops are only shown to end because they add nothing twice to a list, and a list has a largest size.
+- Apart from the `forbid` lines, they're about the rulebook as it was read. That its stems, affixes, patterns and reforms are read rightly from the text is only tested, and so is that a good rulebook compiles at all.
+- Which capital a letter has, what NFC and NFD are and what counts as a space come from Stet's `unicode` package. The claims share `Casing.letter`, which picks a letter's capital, and `Period.has`, which says whether an edition has a rule, with the code. Those two are only tested.
+- They set no limit on time or memory. Three loops are only shown to end because they add nothing twice to a list, and a list has a largest size.
 
 **Only tested,** against a plain model on random rulebooks (tests/):
 - That every older spelling is found, and that its new spelling is the right one among the accepted words.
 - That the nearest corrections are found, and come in the right order.
 - That the reported construction is the simplest.
 
-Two of those tests use capitals, two reforms, new stems, `replace`, `similar` and a forbidden list all at once. Their words have up to four letters.
+Two of those tests use capitals, two reforms, new stems, `replace`, `similar` and a forbidden list all at once. Their words have up to four letters. Another follows bare stems through four reforms, to see that none turns into another word.
 
 **Also only tested:**
 - That `forbid` and `replace` cover a word in every casing, however its accents are written.
 - That `compile` doesn't crash or hang, on generated and damaged input.
 - That each of eleven costly words of 200 KB is checked within 30 s and a heap of 20 MB, with the sample language. Another rulebook may need more.
+- That `max_steps` bounds the time of a search for corrections, on twelve rulebooks with 200 rules of one kind.
+- That `first_word` finds the words that a reader sees.
 - The C interface, with four threads sharing a speller, and with a word of a million letters.
 
 ## Speed
 hosts/c/test_library.c has a rulebook of 500,000 stems that all compound with each other, which is a hard case. On one core, it compiles in 0.6 s, a right word takes 9 µs to explain, and a mistake takes 15 ms on average to correct. The whole test needs 240 MB. With the sample language, the proofreader checks 1.5 million right words a second.
+
+`max_steps` doesn't limit recognizing a word. That takes time in proportion to the word's length, and at least to the square of how many pieces can meet at one letter. If a, aa, aaa and so on up to 30 letters are all stems that compound, a word of 1,000 a's takes seconds.
