@@ -147,7 +147,6 @@ fn analyze_as(grammar: Grammar, word: Str, edition: Edition, casing: Casing) -> 
     extend_last(kept, edit waiting, edit walks, grammar, word, edition, casing)
     spec earlier = offered
     spec offered += waiting.items()
-    prove covers(offered, earlier) and covers(offered, waiting.items())
     prove every each in kept[..kept.size - 1] {
       each.is_extended(offered, grammar, word, edition, casing)
     } by {

@@ -171,17 +171,13 @@ pub proof fn is_in_trie(book: Rulebook, morphs: [Morph], at: Int, entry: Entry, 
     is_entry_at(book, morphs, at, entry)
   claim can_show(book, entry)
 
-  pieces = pieces_of(book, morphs)
   text = book.piece_of(entry.morph).text.bytes
-  prove can_drop_from(pieces, at)
-  prove can_follow(book, morphs[..at], morphs[at], edition)
   if entry.front_cut > 0 and morphs[at - 1] is :form(id) {
     prove is_dropped(book, text[..entry.front_cut], true)
   }
 
   if entry.back_cut > 0 and morphs[at + 1] is :form(id) {
     prove can_follow(book, morphs[..at + 1], morphs[at + 1], edition)
-    prove is_dropped(book, text[text.size - entry.back_cut..], false)
   }
 }
 

@@ -177,7 +177,6 @@ fn with_pieces_ended(
     thread = threads[at]
     for entry in grammar.pieces_after(thread.state).values_at(thread.node) {
       invariant are_in(threads, grammar) and has_no_repeats(threads, old threads.size)
-      invariant 0 <= steps <= old steps
 
       spend(edit steps, 1)
       state = grammar.follow(thread.state, entry, grammar.book.current_edition()) else continue

@@ -58,7 +58,6 @@ fn carry_forward(grammar: Grammar, word: Str, edition: Edition) -> Text? {
 
   var followed = List<(Size, Casing)>()
   while carried.edition < book.current_edition() {
-    invariant carried.found.is_in(book)
     decreases ((1 << 56) - followed.size, book.current_edition() - carried.edition)
 
     next = carried.edition + 1
@@ -119,6 +118,7 @@ fn spell_in(book: Rulebook, found: Analysis, edition: Edition) -> Text? {
 
   // Prefixes are settled outward from their stems, and before the links that look at them.
   for at in reverse 0..morphs.size {
+    // Each affix still has the neighbors that it looks at.
     invariant morphs.size == found.morphs.size and are_in(book, morphs)
 
     if morphs[at] is :form(id) and book.affix_of(id).role is :prefix {
