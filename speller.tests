@@ -273,6 +273,37 @@ test "a reform may undo a replacement" {
     and older == Outdated { reform: "2", new_spelling: "a" }
 }
 
+// Returns the reform that replaced a word, and today's spelling.
+fn reform_of(source: Str, word: Str) -> (Text, Text)? {
+  :outdated(older) = Speller.compile(source).check(word) else return none
+  (older.reform, older.new_spelling)
+}
+
+test "respelling a stem brings back a replaced word" {
+  source = "class p\nstems p på\nreform 1\nreplace paa på\nreform 2\nrespell p på paa"
+  expect Speller.compile(source).accepts(each("paa", "Paa", "PAA"))
+  expect reform_of(source, "på") == ("2", "paa")
+}
+
+const aa_replaced = "class n\nbound r\nstems n aa bb cc\nreform 1\nreplace aa bb\n"
+
+test "listing a stem brings back a replaced word, unless it's forbidden" {
+  source = "{aa_replaced}reform 2\nstems n aa"
+  expect Speller.compile(source).accepts(each("aa", "bb"))
+  expect Speller.compile("{source}\nforbid aa").check("aa") is :forbidden(_)
+}
+
+test "a bound stem brings nothing back, and nor does one in the same reform" {
+  rest = each("reform 2\nstems r aa", "stems n aa", "respell n cc aa")
+  expect reform_of(aa_replaced + rest, "aa") == ("1", "bb")
+}
+
+test "a reform that gives a replaced word may replace it again, in either order" {
+  gives = each("stems n aa", "respell n bb aa")
+  lines = each("{gives}\nreplace aa cc", "replace aa cc\n{gives}")
+  expect reform_of("{aa_replaced}reform 2\n{lines}", "Aa") == ("1", "Cc")
+}
+
 test "a replacement has to be a word" {
   expect Speller.compile("class n\nstems n a\nreform 1\nreplace a b") fails BadRule {
     line: 4,
