@@ -39,7 +39,14 @@ pub fn random_history(edit rng: random.Rng, longest: Int) -> History {
   for earlier in 0..2 {
     (language, reform) = editions[earlier].language.reformed(edit rng, "after{earlier}")
     var edition = edition_of(language, texts, editions[earlier].replaced)
-    sections.push(reform + replace_one(edit rng, edit edition, editions))
+    for stem in word_stems_in(reform) {
+      for word in casings_of(stem) { _ = edition.replaced.swap_remove(word) }
+    }
+
+    // Where the `replace` line stands in its reform makes no difference.
+    ruling = replace_one(edit rng, edit edition, editions)
+    (heading, rules) = (reform.lines()[0], reform.lines()[1..].join("\n"))
+    sections.push(pick(edit rng, [reform + ruling, "{heading}\n{ruling}{rules}\n"]))
     editions.push(edition)
   }
 
@@ -55,6 +62,14 @@ pub fn random_history(edit rng: random.Rng, longest: Int) -> History {
   similar = pick(edit rng, ["aé", "Ab", "bÉa"]).char_list()
   sections.push("similar {similar.map(letter => "{letter}").join(" ")}\n")
   History { source: sections.join(""), editions, forbidden, similar }
+}
+
+// Returns the stems that a reform gives, if they're words by themselves.
+fn word_stems_in(reform: Str) -> List<Text> {
+  reform.lines().filter_map(line => match line.words().list() {
+    ["stems", "x" | "y", stem] | ["respell", "x" | "y", _, stem] => some(Text(stem))
+    else => none
+  })
 }
 
 // The language is compiled by itself, with no reforms, to say which words it lists. Such spellers

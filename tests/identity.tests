@@ -29,7 +29,7 @@ fn random_lexicon(edit rng: random.Rng) -> Lexicon {
     stems[respelled] = text
     lexicon.stems.push(stems)
 
-    // No line overlaps or undoes another. verdicts.tests has those that do.
+    // No `replace` line overlaps or undoes another. verdicts.tests has those that do.
     (old_word, stem) = (pick(edit rng, spellings), rng.below(stem_count))
     words = lexicon.rulings.map(ruling => ruling.old_word) + [old_word, stems[stem]]
     if Set.of(words.map(word => upper(word))).size == words.size {
@@ -48,9 +48,21 @@ fn Lexicon.written(self, word: Word) -> Text {
   casings_of(@stems[word.edition][word.stem])[word.casing]
 }
 
+// One of the reforms from `first` to `last` respells a stem so that it can be written this way.
+fn Lexicon.gives(self, text: Str, first: Int, last: Int) -> Bool {
+  for edition in first..=last {
+    new_stems = @stems[edition].filter(stem => not @stems[edition - 1].has(stem))
+    if new_stems.any(stem => casings_of(stem).has(text)) { return true }
+  }
+
+  false
+}
+
 fn Lexicon.in_place_of(self, text: Str, edition: Int) -> Word? {
   for ruling in @rulings {
-    if ruling.since <= edition and casings_of(ruling.old_word).find(text) is some(casing) {
+    if ruling.since <= edition
+        and not @gives(text, ruling.since + 1, edition)
+        and casings_of(ruling.old_word).find(text) is some(casing) {
       return Word { stem: ruling.stem, edition: ruling.since, casing }
     }
   }

@@ -34,7 +34,8 @@ fn ruling_on(history: History, built: Built, spelled_in: Size, edition: Size) ->
 // Returns how a word of an earlier edition is written today, if it can be.
 fn today(history: History, grammar: Grammar, word: Str, edition: Size) -> Text? {
   var built = built_in(history, grammar, word, edition), at = edition, casing = 0
-  var ruling: Ruling? = history.editions[edition + 1].replaced.get(word)
+  var ruling: Ruling? =
+    history.editions[2].replaced.get(word) else history.editions[edition + 1].replaced.get(word)
 
   // With two reforms, a word that takes more turns than this is going in a circle.
   for _ in 0..10 {
