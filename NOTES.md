@@ -10,7 +10,6 @@ The brief is silent on these. Each says what the library does today.
 - **Is a word with a soft hyphen in it right?** No, for the same reason. It's one mistake, whose correction is the word without it. A server that wants it accepted takes soft hyphens out first.
 - **Should a `forbid` word that the rules can't build be refused?** It isn't. So one with a stray comma or soft hyphen silently leaves the word that was meant accepted.
 - **Does a language have its own capitals?** No. Each letter has Unicode's one-letter capital, so German STRASSE, Turkish İki and Greek capitals without accents are mistakes. A rulebook would need a line to say otherwise.
-- **Does listing a stem again, or respelling one, bring back a replaced word?** No, only a `replace` line that gives it does. After `replace paa på`, a later `respell particle på paa` makes both mistakes, unless `replace på paa` goes with it.
 - **Should an older spelling with several constructions get several new ones?** It gets that of its simplest. If that one is forbidden or can't be written, it's a mistake, even if another construction has a new spelling.
 
 ## Rules that must always hold
@@ -26,7 +25,9 @@ The brief is silent on these. Each says what the library does today.
 - A forbidden or replaced word is also rejected with a first capital and in all capitals, even if a name is spelled that way, and whether or not its accents are separate characters.
 - The forbidden list covers every edition, wherever it stands in the rulebook. An older spelling whose new one is forbidden, or that today's rules can't write, is a mistake.
 - If a word has several constructions, the one that adds no capitals is reported, then the one with the fewest stems, then the one with the fewest pieces.
-- If a reform respells a word into one that an earlier reform replaced, its new spelling is that replacement as it's spelled today. If that leads in a circle, it's a mistake.
+- The later reform wins. A replaced word comes back, in every casing, when a later reform gives it on a `replace` line, or on a `stems` or `respell` line whose class isn't bound. Words that are built from that stem don't come back. Within one reform `replace` wins, in either order, and a forbidden word stays forbidden.
+- A reform that brings a word back by `stems` or `respell` may replace it again, and then its new word is the one that's given. Otherwise a rulebook that replaces a word twice is refused.
+- If a reform respells a word into one that's still replaced, its new spelling is that replacement as it's spelled today. If that leads in a circle, it's a mistake.
 - The reform that's named for an older spelling is the one at which it last stopped being right. The spelling that's given is today's.
 - New spellings and corrections keep the writer's capitals. Among corrections that tie, those that add no capitals come first, and then they're in the order of their code points.
 - A correction is one word, so a missing space isn't corrected.

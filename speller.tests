@@ -332,37 +332,40 @@ fn new_spelling(source: Str, word: Str) -> Text? {
   older.new_spelling
 }
 
+// A respelled stem brings back only itself, and not the words that are built from it.
+const with_plural = "class n\nsuffix plural n -> n\nform add s"
+
 test "a word that's respelled into a replaced one gets the replacement as it's spelled today" {
   source = """
-    class n
+    {with_plural}
     stems n a c e
     reform 1
-    replace b c
+    replace bs c
     reform 2
     respell n a b
     respell n c d
     """
 
-  expect new_spelling(source + each("", "\nrespell n e c"), each("a", "b")) == "d"
+  expect new_spelling(source + each("", "\nrespell n e c"), each("as", "bs")) == "d"
 }
 
 test "a word is a mistake if its reforms lead in a circle" {
-  source = "class n\nstems n b\nreform 1\nreplace a b\nreform 2\nrespell n b a"
-  expect Speller.compile(source).check(each("a", "b")) is :unknown(_)
+  source = "{with_plural}\nstems n b\nreform 1\nreplace as bs\nreform 2\nrespell n b a"
+  expect Speller.compile(source).check(each("as", "bs")) is :unknown(_)
 }
 
 test "meeting a line again with other capitals isn't a circle" {
   source = """
-    class n
+    {with_plural}
     stems n ab c
     reform 1
-    replace ba ab
+    replace bas abs
     reform 2
-    replace Ab c
+    replace Abs c
     respell n ab Ba
     """
 
-  expect new_spelling(source, "ba") == "C"
+  expect new_spelling(source, "bas") == "C"
 }
 
 test "a first capital doesn't turn a replacement into a name" {

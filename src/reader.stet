@@ -46,6 +46,7 @@ pub fn read_rulebook(source: [u8]) -> Rulebook fails BadRule {
   }
 
   reader.end_forms()
+  reader.end_reform()
   take reader.book
 }
 
@@ -82,6 +83,8 @@ type Reader {
   heading: Heading? = none,
   // The stems that the reform being read can still respell.
   earlier_stems: Map<(ClassId, Text), List<StemId>> = Map(),
+  // The words that it replaces though an earlier reform has, each with its line.
+  replaced_again: List<(Text, Size)> = [],
 }
   claim @book.is_whole()
   claim every _, id in @class_ids { Int(id) < @book.classes.size }
@@ -138,7 +141,12 @@ fn Reader.class_named(self, name: Str) -> ClassId {
 fn Reader.add_stems(edit self, words: [Str]) {
   [class_name, _, ..] = words else fail @bad("expected `stems CLASS STEM...`")
   class = @class_named(class_name)
-  for text in words[1..] { @book.stems.push(Stem { text, class, period: @from_now() }) }
+  for text in words[1..] { @add_stem(text, class) }
+}
+
+fn Reader.add_stem(edit self, text: Str, class: ClassId) {
+  @book.stems.push(Stem { text, class, period: @from_now() })
+  if @book.classes[class].stands_alone { @bring_back(text) }
 }
 
 fn Reader.add_prefix_or_suffix(edit self, role: Role, words: [Str]) {
@@ -214,6 +222,7 @@ fn Reader.add_similar(edit self, words: [Str]) {
 }
 
 fn Reader.begin_reform(edit self, words: [Str]) {
+  @end_reform()
   [name] = words else fail @bad("expected `reform NAME`")
   if @book.reforms.has(name) { fail @bad("there's already a reform `{name}`") }
   @book.reforms.push(name)
@@ -226,13 +235,28 @@ fn Reader.begin_reform(edit self, words: [Str]) {
   }
 }
 
+// A word can only be replaced again by a reform that brings it back, which a later line may do.
+fn Reader.end_reform(edit self) {
+  for (word, line) in @replaced_again {
+    if @book.replacement(word, @book.current_edition()) is some(ruling) and ruling.line != line {
+      fail already_replaced(word, line)
+    }
+  }
+
+  @replaced_again.clear()
+}
+
+fn already_replaced(word: Str, line: Size) -> BadRule {
+  BadRule { line, message: "`{word}` is already replaced" }
+}
+
 fn Reader.respell(edit self, words: [Str]) {
   [class_name, old_text, text] = words else fail @bad("expected `respell CLASS OLD NEW`")
   class = @class_named(class_name)
   replaced = @earlier_stems.swap_remove((class, old_text))
     else fail @bad("no stem `{old_text}` of that class is left from before a reform")
 
-  @book.stems.push(Stem { text, class, period: @from_now() })
+  @add_stem(text, class)
   for id in replaced {
     @book.stems[id].period.until = @book.current_edition()
     @book.stems[id].successor = StemId.at(@book.stems, @book.stems.size - 1)
@@ -259,8 +283,9 @@ fn Reader.replace(edit self, words: [Str]) {
   [old_word, new_word] = words else fail @bad("expected `replace OLD NEW`")
   edition = @book.current_edition()
   if edition == 0 { fail @bad("only a reform can replace a word") }
-  if @book.replacement(old_word, edition) is not none {
-    fail @bad("`{old_word}` is already replaced")
+  if @book.replacement(old_word, edition) is some(earlier) {
+    if earlier.period.since == edition { fail already_replaced(old_word, @line) }
+    @replaced_again.push((old_word, @line))
   }
 
   // The old word is rejected in every casing, which would take the new one with it.
@@ -268,9 +293,8 @@ fn Reader.replace(edit self, words: [Str]) {
     fail @bad("to change only a word's capitals, respell its stem")
   }
 
+  @bring_back(new_word)
   for casing in Casing.all {
-    for listed in list_entries(new_word, casing) { @bring_back(listed) }
-
     ruling = Replacement { new_word, casing, period: @from_now(), line: @line }
     for listed in list_entries(old_word, casing) {
       @book.replacements.get_or_insert(listed, []).push(ruling)
@@ -278,8 +302,16 @@ fn Reader.replace(edit self, words: [Str]) {
   }
 }
 
-// Ends an earlier reform's ruling on a word, if there is one.
-fn Reader.bring_back(edit self, listed: Str) {
+// Ends what earlier reforms have ruled on a word, in every casing.
+fn Reader.bring_back(edit self, word: Str) {
+  // This saves putting all of the first edition's stems into capitals.
+  if @book.replacements.is_empty() { return }
+  for casing in Casing.all {
+    for listed in list_entries(word, casing) { @end_rulings_under(listed) }
+  }
+}
+
+fn Reader.end_rulings_under(edit self, listed: Str) {
   edition = @book.current_edition()
   edit rulings = @book.replacements.get(listed) else return
   for edit ruling in rulings {

@@ -112,6 +112,15 @@ test "a bad replacement is reported with its line" {
     == "line 2: to change only a word's capitals, respell its stem"
 }
 
+test "a later reform can't replace a word again, unless it gives that word as a stem" {
+  book = "class n\nbound r\nreform 1\nreplace a b\nreform 2\nreplace a c\n"
+  expect complaint(book + each("", "stems r a", "reform 3\nstems n a"))
+    == "line 6: `a` is already replaced"
+  expect complaint(book + "stems n a") == "none"
+  expect complaint(book + each("replace a d\nstems n a", "replace a d\nstems n a\nreform 3"))
+    == "line 7: `a` is already replaced"
+}
+
 test "similar letters are listed one by one" {
   expect complaint(each("similar a", "similar f ph"))
     == "line 1: expected `similar LETTER LETTER...`"

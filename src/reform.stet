@@ -50,7 +50,10 @@ fn carry_forward(grammar: Grammar, word: Str, edition: Edition) -> Text? {
   claim terminates
 
   book = grammar.book
-  var carried = if book.replacement(word, edition + 1) is some(ruling) {
+
+  // If a later reform has replaced the word again, that one wins.
+  latest = book.replacement(word, book.current_edition()) else book.replacement(word, edition + 1)
+  var carried = if latest is some(ruling) {
     try new_word_of(grammar, ruling, :as_listed)
   } else {
     Carried { found: try analyze(grammar, word, edition), edition }
