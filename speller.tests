@@ -182,6 +182,28 @@ test "a forbidden word may be a stem, be listed first, or be built from a separa
   expect speller.accepts("la")
 }
 
+const compounds = "class n\nstems n mor hus\nlink l n + n -> n\nform\n"
+
+test "a stray character can't undo a forbid line" {
+  expect Speller.compile("{compounds}forbid morhus, husmor") fails BadRule {
+    line: 5,
+    message: "`morhus,` has a comma",
+  }
+
+  expect Speller.compile("{compounds}forbid mor\u{ad}hus") fails BadRule {
+    line: 5,
+    message: "`mor\u{ad}hus` has the invisible character U+00AD",
+  }
+}
+
+test "a comma doesn't become part of a stem" {
+  expect Speller.compile("class n\nstems n mor, hus") fails BadRule { line: 2, .. }
+}
+
+test "a forbidden word needn't be one that the rules build" {
+  expect Speller.compile("{compounds}forbid xyzzy # rude, and old").check("xyzzy") is :forbidden(_)
+}
+
 // There's no one letter for a capital ǰ.
 const accents = """
   class n
