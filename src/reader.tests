@@ -44,6 +44,43 @@ test "whichever line ends with whichever break, a rulebook means the same or is 
     == (plain.classes, plain.stems, plain.affixes, plain.forbidden, plain.replacements.keys())
 }
 
+test "wherever a stray character is in a rulebook, it's refused there or changes no rule" {
+  source = """
+    class n # Nouns
+    stems n ab ba
+    forbid abba baab
+    reform 1
+    respell n ab áb
+    replace ba áb
+    """
+
+  (stray, name) = each(
+    (",", "comma"),
+    (";", "semicolon"),
+    ("\u{ad}", "U+00AD"),
+    ("\u{200b}", "U+200B"),
+    ("\u{2060}", "U+2060"),
+    ("\u{feff}", "U+FEFF"),
+  )
+
+  at = each(0..=source.size)
+  (before, after) = (source.slice(0, at) else return, source[at..])
+  line = before.split('\n').list().last() else ""
+
+  // A class or a reform may have any name, and a class that isn't declared is refused anyway.
+  is_name = line.starts_with("reform ") or line == "class " or line == "class n"
+  book = read_rulebook("{before}{stray}{after}") catch e {
+    if is_name { return }
+    expect e.line == before.count("\n") + 1 and not line.has('#')
+    if line.has(' ') { expect e.message.contains(name) }
+    return
+  }
+
+  plain = read_rulebook(source)
+  expect (book.stems, book.forbidden, book.replacements)
+    == (plain.stems, plain.forbidden, plain.replacements)
+}
+
 test "accents are composed" {
   expect read_rulebook("class noun\nstems noun sko\u{308}l").stems[0].text == "sköl"
 }
