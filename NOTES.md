@@ -8,7 +8,7 @@ The brief is silent on these. Each says what the library does today.
 - **Is a word with decomposed accents (NFD) right?** No, since its stems and affixes wouldn't reproduce it exactly. It's a mistake whose first correction is the composed word. A server that wants it accepted converts its documents to NFC.
 - **Is the composed form right, if an affix adds the accent?** No, for the same reason, and it may be too far off to get a correction. So a server for such a language mustn't convert to NFC, and `replace` can't give such a word. An affix can avoid this with `add á drop a`.
 - **Is a word with a soft hyphen in it right?** No, for the same reason. It's one mistake, whose correction is the word without it. A server that wants it accepted takes soft hyphens out first.
-- **Should a `forbid` word that the rules can't build be refused?** It isn't. So one with a stray comma or soft hyphen silently leaves the word that was meant accepted.
+- **Should a stray comma be refused on other lines too?** It isn't. After `form add s,` the suffix has a comma in it, and a class, an affix or a reform may have one in its name.
 - **Does a language have its own capitals?** No. Each letter has Unicode's one-letter capital, so German STRASSE, Turkish İki and Greek capitals without accents are mistakes. A rulebook would need a line to say otherwise.
 - **Should an older spelling with several constructions get several new ones?** It gets that of its simplest. If that one is forbidden or can't be written, it's a mistake, even if another construction has a new spelling.
 
@@ -32,4 +32,5 @@ The brief is silent on these. Each says what the library does today.
 - New spellings and corrections keep the writer's capitals. Among corrections that tie, those that add no capitals come first, and then they're in the order of their code points.
 - A correction is one word, so a missing space isn't corrected.
 - A rulebook is converted to NFC as it's read. Straight and curly apostrophes are different letters.
+- A rulebook is refused if a word on a `stems`, `forbid`, `respell` or `replace` line has a comma, a semicolon, U+00AD, U+200B, U+2060 or U+FEFF. The message names the character. Any other `forbid` word is allowed, even if the rules can't build it.
 - A rulebook is refused if a reform replaces a word with one that its rules don't build, or that differs only in capitals. `respell` can change a stem's capitals. To replace both a name and the same word without its capital, list the name first.

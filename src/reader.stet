@@ -108,6 +108,12 @@ fn Reader.read_rule(edit self, words: [Str]) {
   if keyword == "form" { return @add_form(rest) }
 
   @end_forms()
+  if keyword is "forbid" | "replace" { @refuse_strays(rest) }
+  if keyword is "stems" | "respell" and rest.first() is some(class_name) {
+    // A class may be declared with any name.
+    @refuse_strays(if @class_ids.has(class_name) { rest[1..] } else { rest })
+  }
+
   match keyword {
     "class" => @add_classes(rest, stands_alone: true)
     "bound" => @add_classes(rest, stands_alone: false)
@@ -123,6 +129,25 @@ fn Reader.read_rule(edit self, words: [Str]) {
     "replace" => @replace(rest)
     else => fail @bad("no rule begins with `{keyword}`")
   }
+}
+
+// Taken for a letter, such a character would make the rule miss the word that was meant.
+fn Reader.refuse_strays(self, words: [Str]) {
+  for word in words {
+    for char in word.chars {
+      if stray_name(char) is some(name) { fail @bad("`{word}` has {name}") }
+    }
+  }
+}
+
+table stray_name(char: Char) -> Str? {
+  ','        => "a comma"
+  ';'        => "a semicolon"
+  '\u{ad}'   => "the invisible character U+00AD"
+  '\u{200b}' => "the invisible character U+200B"
+  '\u{2060}' => "the invisible character U+2060"
+  '\u{feff}' => "the invisible character U+FEFF"
+  else       => none
 }
 
 fn Reader.add_classes(edit self, names: [Str], stands_alone: Bool) {
