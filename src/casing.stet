@@ -5,6 +5,17 @@ import unicode
 
 pub type Casing = as_listed | capitalized | all_capitals
 
+pub type Letters = Text where it.size > 0
+
+// A language's own capital for one letter, which takes the place of Unicode's.
+pub data Capital {
+  letter: Char,
+  // What stands for it in a word that's all in capitals.
+  all: Letters,
+  // What stands for it as a word's first capital.
+  first: Letters,
+}
+
 pub fn Casing.letter(self, listed: Char, is_first: Bool) -> Char {
   match self {
     :as_listed => listed
@@ -79,6 +90,10 @@ pub fn Casing.guess(word: Str) -> Casing {
   } else {
     :as_listed
   }
+}
+
+pub fn is_accent(char: Char) -> Bool {
+  unicode.category(char) is :nonspacing_mark | :spacing_mark | :enclosing_mark
 }
 
 fn has_capital(letter: Char) -> Bool { unicode.upper_char(letter) != letter }

@@ -1,7 +1,7 @@
 // Reads a rulebook's text. README.md describes the format.
 
 import unicode
-import ./casing { Casing }
+import ./casing { Capital, Casing }
 import ./pattern { Pattern }
 import ./rulebook {
   Affix, AffixId, Class, ClassId, Form, FormId, Period, Replacement, Role, Rulebook, Stem, StemId,
@@ -78,6 +78,7 @@ spec fn forbids(words: [Str], text: [u8]) -> Bool {
 type Reader {
   book: Rulebook = Rulebook {},
   line: Size = 0,
+  is_past_capitals: Bool = false,
   class_ids: Map<Text, ClassId> = Map(),
   affix_ids: Map<Text, AffixId> = Map(),
   heading: Heading? = none,
@@ -105,6 +106,9 @@ fn Reader.read_rule(edit self, words: [Str]) {
 
   keyword = words.first() else return
   rest = words[1..]
+  if keyword == "capital" { return @add_capital(rest) }
+
+  @is_past_capitals = true
   if keyword == "form" { return @add_form(rest) }
 
   @end_forms()
@@ -148,6 +152,31 @@ table stray_name(char: Char) -> Str? {
   '\u{2060}' => "the invisible character U+2060"
   '\u{feff}' => "the invisible character U+FEFF"
   else       => none
+}
+
+fn Reader.add_capital(edit self, words: [Str]) {
+  // The lists hold each word in every casing, so they can't be made until the capitals are known.
+  if @is_past_capitals {
+    fail @bad("`capital` lines have to come before every other rule")
+  }
+
+  capital = parse_capital(words) else fail @bad("expected `capital LETTER ALL [FIRST]`")
+  if @book.capitals.any(earlier => earlier.letter == capital.letter) {
+    fail @bad("`{capital.letter}` already has a capital")
+  }
+
+  @book.capitals.push(capital)
+}
+
+fn parse_capital(words: [Str]) -> Capital? {
+  if not 2 <= words.size <= 3 or not words.all(word => word.chars.all(is_letter)) { return none }
+  [letter] = words[0].char_list() else return none
+  Capital { letter, all: words[1], first: words[words.size - 1] }
+}
+
+// Some capitals need a separate accent or an apostrophe, as those of ǰ and ŉ do.
+fn is_letter(char: Char) -> Bool {
+  unicode.is_letter(char) or casing.is_accent(char) or char is '\'' | '’'
 }
 
 fn Reader.add_classes(edit self, names: [Str], stands_alone: Bool) {

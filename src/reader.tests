@@ -162,3 +162,21 @@ test "similar letters are listed one by one" {
   expect complaint(each("similar a", "similar f ph"))
     == "line 1: expected `similar LETTER LETTER...`"
 }
+
+test "a capital is the same at the start of a word, unless its line gives another" {
+  source = "# Capitals\n\ncapital ß SS\ncapital ο\u{301} Ο Ό\ncapital ǰ J\u{30c}"
+  expect read_rulebook(source).capitals == [
+    Capital { letter: 'ß', all: "SS", first: "SS" },
+    Capital { letter: 'ό', all: "Ο", first: "Ό" },
+    Capital { letter: 'ǰ', all: "J\u{30c}", first: "J\u{30c}" },
+  ]
+}
+
+test "a bad capital is reported with its line" {
+  expect complaint(each("class n", "forbid a", "similar a b", "reform 1") + "\ncapital i İ")
+    == "line 2: `capital` lines have to come before every other rule"
+  expect complaint("capital i İ\ncapital i I") == "line 2: `i` already has a capital"
+
+  rest = each("", "i", "ij IJ", "i I İ I", "i İ,", "i İ I\u{ad}", "1 I")
+  expect complaint("capital {rest}") == "line 1: expected `capital LETTER ALL [FIRST]`"
+}

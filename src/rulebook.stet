@@ -1,7 +1,7 @@
 // What an academy publishes. `reader` makes one from its text.
 
 import unicode
-import ./casing { Casing }
+import ./casing { Capital, Casing }
 import ./construction { Kind, Piece }
 import ./distance { SimilarLetters }
 import ./pattern { Pattern }
@@ -55,6 +55,7 @@ pub data Replacement { new_word: Text, casing: Casing, period: Period, line: Siz
 pub type Morph = stem(StemId) | form(FormId)
 
 pub data Rulebook {
+  capitals: List<Capital> = [],
   classes: List<Class> = [],
   stems: List<Stem> = [],
   affixes: List<Affix> = [],
