@@ -2,7 +2,7 @@
 
 part proofs/analysis
 
-import ./casing { Casing, applies_in_parts, encoded, keeps_start, one_more_letter }
+import ./casing { Capital, Casing, applies_in_parts, encoded, keeps_start, one_more_letter }
 import ./construction {
   Construction, Piece, back_drop, can_drop_from, front_drop, joined, joined_up_to,
 }
@@ -20,12 +20,13 @@ pub data Analysis { morphs: List<Morph>, class: ClassId, casing: Casing }
 pub fn Analysis.describe(self, book: Rulebook) -> Construction {
   proved require @is_in(book)
   claim result.pieces == pieces_of(book, @morphs) and result.casing == @casing
-  claim result.word_class == book.classes[@class].name
+  claim result.word_class == book.classes[@class].name and result.capitals == book.capitals
 
   Construction {
     pieces: @morphs.map(morph => book.describe(morph)),
     word_class: book.classes[@class].name,
     casing: @casing,
+    capitals: book.capitals,
   }
 }
 
@@ -196,13 +197,14 @@ fn extend_last(
   claim terminates
 
   reading = kept[kept.size - 1]
+  capitals = grammar.book.capitals[..]
   pieces = grammar.pieces_after(reading.state)
   walks.push((trie.root, reading.at))
   while walks.pop() is some((node, at)) {
     invariant are_readings(waiting.items(), kept, grammar.book, word, edition, casing)
     invariant only_gains(waiting.items(), old waiting.items(), reading.at)
       and is_heap(waiting.items(), comes_first)
-    invariant every walk in walks { is_walk(walk, pieces, reading, word, casing) }
+    invariant every walk in walks { is_walk(walk, pieces, reading, word, casing, capitals) }
     invariant every index, pair in pieces.pairs() {
       is_ahead_of(index, walks, pieces)
         or reading.has_tried(pair, waiting.items(), grammar, word, edition, casing)
@@ -247,12 +249,14 @@ fn extend_last(
       is_ahead_of(index, walks, pieces)
         or reading.has_tried(pair, waiting.items(), grammar, word, edition, casing)
         or any child in first..end {
-          pieces.is_under(index, child) and is_next(word, at, casing, pieces.last_letter(child))
+          pieces.is_under(index, child)
+            and is_next(word, at, casing, pieces.last_letter(child), capitals)
         }
     } by {
       prove every child in first..end {
-        if pieces.is_under(index, child) and reading.goes_on_with(pair.0.bytes, word, casing) {
-          is_next(word, at, casing, pieces.last_letter(child))
+        if pieces.is_under(index, child)
+            and reading.goes_on_with(pair.0.bytes, word, casing, capitals) {
+          is_next(word, at, casing, pieces.last_letter(child), capitals)
         }
       } by {
         has_next_letter(
@@ -262,6 +266,7 @@ fn extend_last(
           reading.letters + key,
           pieces.last_letter(child),
           reading.letters + pair.0.bytes,
+          capitals,
         )
       }
     }
@@ -270,10 +275,10 @@ fn extend_last(
     spec others = walks
     proof less_work_later(pieces.node_count() - first, pieces.node_count() - node)
     for child in first..end {
-      invariant every walk in walks { is_walk(walk, pieces, reading, word, casing) }
+      invariant every walk in walks { is_walk(walk, pieces, reading, word, casing, capitals) }
       invariant others.is_prefix_of(walks)
       invariant every done in first..child {
-        if is_next(word, at, casing, pieces.last_letter(done)) {
+        if is_next(word, at, casing, pieces.last_letter(done), capitals) {
           any walk in walks { walk.0 == done }
         }
       }
@@ -282,8 +287,12 @@ fn extend_last(
         <= work_left(others, pieces.node_count()) + work_under(pieces.node_count() - node)
 
       letter = pieces.letter_of(child)
-      if casing.letter(letter, at == 0) == wanted {
-        proof matches_one_more(word, at, casing, reading.letters + key, letter, size)
+      if casing.own_capital(letter, at == 0, capitals) is some(own) {
+        if not word.bytes[at..].starts_with(own) { continue }
+        proof matches_one_more(word, at, casing, reading.letters + key, letter, capitals)
+        walks.push((child, at + own.size))
+      } else if casing.letter(letter, at == 0) == wanted {
+        proof matches_one_more(word, at, casing, reading.letters + key, letter, capitals)
         walks.push((child, at + size))
       }
     }

@@ -1,5 +1,5 @@
-// The ways that a word may be written besides its listed one. Each changes one letter to one
-// letter, so ß stays as it is among capitals.
+// The ways that a word may be written besides its listed one. Unless the language has its own
+// capital for a letter, each changes it to one letter, so ß stays as it is among capitals.
 
 import unicode
 
@@ -16,6 +16,17 @@ pub data Capital {
   first: Letters,
 }
 
+// Returns the language's own capital for a letter, if it has one and this casing calls for it.
+pub fn Casing.own_capital(self, listed: Char, is_first: Bool, capitals: [Capital]) -> Str? {
+  from capitals
+  claim if result is some(letters) { letters.size > 0 }
+
+  if self is :as_listed or (self is :capitalized and not is_first) { return none }
+  own = try capitals.first_where(capital => capital.letter == listed)
+  if self is :all_capitals { own.all[..] } else { own.first[..] }
+}
+
+// Returns what any other letter becomes.
 pub fn Casing.letter(self, listed: Char, is_first: Bool) -> Char {
   match self {
     :as_listed => listed
@@ -24,17 +35,22 @@ pub fn Casing.letter(self, listed: Char, is_first: Bool) -> Char {
   }
 }
 
-pub fn Casing.apply(self, listed: Str) -> Text {
-  claim result.bytes == @applied(listed.bytes)
+pub fn Casing.apply(self, listed: Str, capitals: [Capital]) -> Text {
+  claim result.bytes == @applied(listed.bytes, capitals)
 
   var text = ""
   spec var done: [u8] = []
   for letter in listed.chars {
     invariant is_utf8(done) and done + _rest.bytes == listed.bytes
-    invariant text.bytes == @applied(done) and text.is_empty() == (done.size == 0)
+    invariant text.bytes == @applied(done, capitals) and text.is_empty() == (done.size == 0)
 
-    proof one_more_letter(self, done, letter)
-    text.push_char(@letter(letter, text.is_empty()))
+    proof one_more_letter(self, done, letter, capitals)
+    if @own_capital(letter, text.is_empty(), capitals) is some(own) {
+      text.add(own)
+    } else {
+      text.push_char(@letter(letter, text.is_empty()))
+    }
+
     spec done += encoded(letter)
   }
 
@@ -43,14 +59,14 @@ pub fn Casing.apply(self, listed: Str) -> Text {
 
 // Like `apply`, but gives the same text, in NFC, however the accents were written. `apply` leaves ǰ
 // alone, since no one letter is its capital, while it does change a j with a separate accent.
-pub fn Casing.apply_composed(self, listed: Str) -> Text {
-  claim result.bytes == @composed(listed)
+pub fn Casing.apply_composed(self, listed: Str, capitals: [Capital]) -> Text {
+  claim result.bytes == @composed(listed, capitals)
 
-  unicode.nfc(@apply(unicode.nfd(listed)))
+  unicode.nfc(@apply(unicode.nfd(listed), capitals))
 }
 
-pub spec fn Casing.composed(self, listed: Str) -> [u8] {
-  unicode.nfc_spec(@applied(unicode.nfd(listed).bytes))
+pub spec fn Casing.composed(self, listed: Str, capitals: [Capital]) -> [u8] {
+  unicode.nfc_spec(@applied(unicode.nfd(listed).bytes, capitals))
 }
 
 // Returns the casing that has the capitals of both.
@@ -60,22 +76,35 @@ pub fn Casing.then(self, other: Casing) -> Casing {
 
 pub spec fn encoded(letter: Char) -> [u8] { utf8_of(Int(letter)) }
 
-// What `apply` gives: each letter in turn, in this casing.
-pub spec fn Casing.applied(self, listed: [u8]) -> [u8] { @applied_to_points(utf8_chars(listed)) }
+// What stands for one letter in this casing.
+pub spec fn Casing.written(self, listed: Char, is_first: Bool, capitals: [Capital]) -> [u8] {
+  claim result.size > 0
 
-spec fn Casing.applied_to_points(self, points: [Int]) -> [u8] {
+  if @own_capital(listed, is_first, capitals) is some(own) {
+    own.bytes
+  } else {
+    encoded(@letter(listed, is_first))
+  }
+}
+
+// What `apply` gives: each letter in turn, in this casing.
+pub spec fn Casing.applied(self, listed: [u8], capitals: [Capital]) -> [u8] {
+  @applied_to_points(utf8_chars(listed), capitals)
+}
+
+spec fn Casing.applied_to_points(self, points: [Int], capitals: [Capital]) -> [u8] {
   last = points.last() else return []
-  letter = letter_for(last)
-  @applied_to_points(points[..points.size - 1]) + encoded(@letter(letter, points.size == 1))
+  @applied_to_points(points[..points.size - 1], capitals)
+    + @written(letter_for(last), points.size == 1, capitals)
 }
 
 spec fn letter_for(point: Int) -> Char { Char.of(u32.of(point) else 0) else ' ' }
 
-pub proof fn one_more_letter(casing: Casing, listed: [u8], letter: Char) {
+pub proof fn one_more_letter(casing: Casing, listed: [u8], letter: Char, capitals: [Capital]) {
   require is_utf8(listed)
   claim is_utf8(listed + encoded(letter))
-  claim casing.applied(listed + encoded(letter))
-    == casing.applied(listed) + encoded(casing.letter(letter, listed.size == 0))
+  claim casing.applied(listed + encoded(letter), capitals)
+    == casing.applied(listed, capitals) + casing.written(letter, listed.size == 0, capitals)
 
   utf8_push(listed, Int(letter))
   if listed.size > 0 { utf8_rest(listed) }
@@ -103,25 +132,34 @@ pub spec fn Casing.after(self, letters: [u8]) -> Casing {
   if self is :capitalized and letters.size > 0 { :as_listed } else { self }
 }
 
-pub proof fn applies_in_parts(casing: Casing, start: [u8], rest: [u8]) {
+pub proof fn applies_in_parts(casing: Casing, start: [u8], rest: [u8], capitals: [Capital]) {
   require is_utf8(start)
-  claim casing.applied(start + rest) == casing.applied(start) + casing.after(start).applied(rest)
-  claim (casing.applied(start).size == 0) == (start.size == 0)
+  claim casing.applied(start + rest, capitals)
+    == casing.applied(start, capitals) + casing.after(start).applied(rest, capitals)
+  claim (casing.applied(start, capitals).size == 0) == (start.size == 0)
 
-  applies_to_both(casing, utf8_chars(start), utf8_chars(rest), casing.after(start))
+  applies_to_both(casing, utf8_chars(start), utf8_chars(rest), casing.after(start), capitals)
 }
 
-proof fn applies_to_both(casing: Casing, start: [Int], rest: [Int], later: Casing) {
+proof fn applies_to_both(
+  casing: Casing,
+  start: [Int],
+  rest: [Int],
+  later: Casing,
+  capitals: [Capital],
+) {
   require later == if casing is :capitalized and start.size > 0 { Casing.as_listed } else { casing }
-  claim casing.applied_to_points(start + rest)
-    == casing.applied_to_points(start) + later.applied_to_points(rest)
+  claim casing.applied_to_points(start + rest, capitals)
+    == casing.applied_to_points(start, capitals) + later.applied_to_points(rest, capitals)
 
-  if rest.size > 0 { applies_to_both(casing, start, rest[..rest.size - 1], later) }
+  if rest.size > 0 {
+    applies_to_both(casing, start, rest[..rest.size - 1], later, capitals)
+  }
 }
 
-pub proof fn keeps_start(casing: Casing, start: [u8], all: [u8]) {
+pub proof fn keeps_start(casing: Casing, start: [u8], all: [u8], capitals: [Capital]) {
   require is_utf8(start), all.starts_with(start)
-  claim casing.applied(all).starts_with(casing.applied(start))
+  claim casing.applied(all, capitals).starts_with(casing.applied(start, capitals))
 
-  applies_in_parts(casing, start, all[start.size..])
+  applies_in_parts(casing, start, all[start.size..], capitals)
 }

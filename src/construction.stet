@@ -1,6 +1,6 @@
 // How a word is built, in a form that needs no rulebook to follow.
 
-import ./casing { Casing }
+import ./casing { Capital, Casing }
 
 pub type Kind = stem | prefix | suffix | link
 
@@ -23,6 +23,8 @@ pub data Construction {
   word_class: Text,
   // What's done to the letters once the pieces are joined.
   casing: Casing,
+  // The language's own capitals, which the casing uses in place of Unicode's.
+  capitals: List<Capital> = [],
 }
 
 // Applies the affixes to the stems, and then the casing. Returns none if an affix drops letters
@@ -30,7 +32,7 @@ pub data Construction {
 export fn Construction.spell(self) -> Text? {
   // Each piece gives what its neighbors leave of it, in order, and nothing else is written.
   claim (result is not none) == can_join(@pieces)
-  claim if result is some(word) { word.bytes == @casing.applied(joined(@pieces)) }
+  claim if result is some(word) { word.bytes == @casing.applied(joined(@pieces), @capitals) }
   claim never panics
   claim terminates
 
@@ -51,7 +53,7 @@ export fn Construction.spell(self) -> Text? {
     word.add(letters)
   }
 
-  @casing.apply(word)
+  @casing.apply(word, @capitals)
 }
 
 // What the piece before the one at `at` takes off its start.

@@ -82,13 +82,13 @@ fn offer(edit ranks: Map<Text, Rank>, grammar: Grammar, casing: Casing, listed: 
   claim never panics
   claim terminates
 
-  word = casing.apply(listed)
+  word = casing.apply(listed, grammar.book.capitals)
   if ranks.get(word) is some(rank) and rank.cost <= cost { return }
   found = analyze_current(grammar, word) else return
   ranks[word] = Rank {
     edits: distance.edit_count(cost),
     stems: found.morphs.count(morph => morph is :stem(_)),
     cost,
-    adds_capitals: word != casing.apply(unicode.lower_simple(word)),
+    adds_capitals: word != casing.apply(unicode.lower_simple(word), grammar.book.capitals),
   }
 }

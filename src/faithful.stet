@@ -128,7 +128,7 @@ pub proof fn finishes_word(
   claim builds(grammar.book, morphs, edition)
   claim grammar.finished_class(state) is some(class)
     and Int(class) == class_of(grammar.book, morphs)
-  claim spells(grammar.book, morphs, casing, casing.applied(letters))
+  claim spells(grammar.book, morphs, casing, casing.applied(letters, grammar.book.capitals))
 
   pieces = pieces_of(grammar.book, morphs)
   prove every at in 0..morphs.size { can_drop_from(pieces, at) } by {

@@ -60,10 +60,21 @@ pub spec fn lines_of(source: [u8]) -> [[u8]] {
   (if source.starts_with("\u{feff}") { source[3..] } else { source }).parts('\n')
 }
 
-// One of the lines is a `forbid` line, and has a word of which `text` is a casing.
+// One of the lines is a `forbid` line, and has a word of which `text` is a casing, with the
+// capitals that the lines give.
 pub spec fn is_forbidden_by(lines: [[u8]], text: [u8]) -> Bool {
+  has_forbid_line(lines, text, capitals_of(lines))
+}
+
+spec fn has_forbid_line(lines: [[u8]], text: [u8], capitals: [Capital]) -> Bool {
   line = lines.last() else return false
-  is_forbidden_by(lines[..lines.size - 1], text) or forbids(words_on(line), text)
+  has_forbid_line(lines[..lines.size - 1], text, capitals)
+    or forbids(words_on(line), text, capitals)
+}
+
+pub spec fn capitals_of(lines: [[u8]]) -> [Capital] {
+  line = lines.last() else return []
+  capitals_of(lines[..lines.size - 1]) + capitals_on(words_on(line))
 }
 
 spec fn words_on(line: [u8]) -> [Str] {
@@ -71,8 +82,15 @@ spec fn words_on(line: [u8]) -> [Str] {
   unicode.words(unicode.nfc(text.cut('#').0))
 }
 
-spec fn forbids(words: [Str], text: [u8]) -> Bool {
-  words.first() == "forbid" and any word in words[1..] { is_casing_of(text, word) }
+spec fn forbids(words: [Str], text: [u8], capitals: [Capital]) -> Bool {
+  words.first() == "forbid" and any word in words[1..] { is_casing_of(text, word, capitals) }
+}
+
+spec fn capitals_on(words: [Str]) -> [Capital] {
+  ["capital", listed, all, ..] = words else return []
+  first = words.get(3) else all
+  (letter, _) = listed.bytes.decode_char(0) else return []
+  if all.is_empty() or first.is_empty() { [] } else { [Capital { letter, all, first }] }
 }
 
 type Reader {
@@ -100,7 +118,8 @@ fn Reader.from_now(self) -> Period { Period { since: @book.current_edition() } }
 fn Reader.read_rule(edit self, words: [Str]) {
   claim if succeeds {
     every text: Text {
-      @book.forbidden.has(text) == ((old @book.forbidden).has(text) or forbids(words, text.bytes))
+      @book.forbidden.has(text)
+        == ((old @book.forbidden).has(text) or forbids(words, text.bytes, @book.capitals))
     }
   }
 
@@ -259,7 +278,8 @@ fn Reader.forbid(edit self, words: [Str]) {
   claim if succeeds {
     every text: Text {
       @book.forbidden.has(text)
-        == ((old @book.forbidden).has(text) or any word in words { is_casing_of(text.bytes, word) })
+        == ((old @book.forbidden).has(text)
+          or any word in words { is_casing_of(text.bytes, word, @book.capitals) })
     }
   }
 
@@ -343,14 +363,15 @@ fn Reader.replace(edit self, words: [Str]) {
   }
 
   // The old word is rejected in every casing, which would take the new one with it.
-  if Casing.all_capitals.apply(old_word) == Casing.all_capitals.apply(new_word) {
+  if Casing.all_capitals.apply(old_word, @book.capitals)
+      == Casing.all_capitals.apply(new_word, @book.capitals) {
     fail @bad("to change only a word's capitals, respell its stem")
   }
 
   @bring_back(new_word)
   for casing in Casing.all {
     ruling = Replacement { new_word, casing, period: @from_now(), line: @line }
-    for listed in list_entries(old_word, casing) {
+    for listed in list_entries(old_word, casing, @book.capitals) {
       @book.replacements.get_or_insert(listed, []).push(ruling)
     }
   }
@@ -361,7 +382,7 @@ fn Reader.bring_back(edit self, word: Str) {
   // This saves putting all of the first edition's stems into capitals.
   if @book.replacements.is_empty() { return }
   for casing in Casing.all {
-    for listed in list_entries(word, casing) { @end_rulings_under(listed) }
+    for listed in list_entries(word, casing, @book.capitals) { @end_rulings_under(listed) }
   }
 }
 

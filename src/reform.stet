@@ -94,7 +94,7 @@ fn Carried.ruling_in(self, book: Rulebook, edition: Edition) -> Replacement? {
   proved require book.is_whole() and @found.is_in(book)
 
   listed = try spell_in(book, Analysis { ..@found, casing: :as_listed }, @edition)
-  as_written = try book.replacement(@found.casing.apply(listed), edition)
+  as_written = try book.replacement(@found.casing.apply(listed, book.capitals), edition)
   book.replacement(listed, edition) else as_written
 }
 
@@ -146,7 +146,7 @@ fn spell_in(book: Rulebook, found: Analysis, edition: Edition) -> Text? {
 pub fn check_replacements(grammar: Grammar) fails BadRule {
   for _, rulings in grammar.book.replacements {
     for ruling in rulings {
-      word = ruling.casing.apply(ruling.new_word)
+      word = ruling.casing.apply(ruling.new_word, grammar.book.capitals)
       if analyze(grammar, word, ruling.period.since) is none {
         fail BadRule { line: ruling.line, message: "`{word}` isn't a word after this reform" }
       }

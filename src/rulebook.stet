@@ -75,56 +75,59 @@ pub fn Rulebook.affix_of(self, form: FormId) -> read Affix { @affixes[@forms[for
 
 pub fn Rulebook.forbid(edit self, word: Str) {
   claim every text: Text {
-    @forbidden.has(text) == ((old @forbidden).has(text) or is_casing_of(text.bytes, word))
+    @forbidden.has(text)
+      == ((old @forbidden).has(text) or is_casing_of(text.bytes, word, @capitals))
   }
 
-  for casing in Casing.all { @forbidden.extend(list_entries(word, casing)) }
+  for casing in Casing.all { @forbidden.extend(list_entries(word, casing, @capitals)) }
 }
 
 // Returns what the forbidden list or the replacements keep a word under, for one casing.
-pub fn list_entries(word: Str, casing: Casing) -> List<Text> {
-  claim every text: Text { result.has(text) == is_cased(text.bytes, casing, word) }
+pub fn list_entries(word: Str, casing: Casing, capitals: [Capital]) -> List<Text> {
+  claim every text: Text {
+    result.has(text) == is_cased(text.bytes, casing, word, capitals)
+  }
 
-  var entries: List<Text> = [casing.apply(word)]
-  entries.push_unique(casing.apply_composed(word))
+  var entries: List<Text> = [casing.apply(word, capitals)]
+  entries.push_unique(casing.apply_composed(word, capitals))
   entries
 }
 
-pub spec fn is_casing_of(text: [u8], word: Str) -> Bool {
-  is_cased(text, :as_listed, word)
-    or is_cased(text, :capitalized, word)
-    or is_cased(text, :all_capitals, word)
+pub spec fn is_casing_of(text: [u8], word: Str, capitals: [Capital]) -> Bool {
+  is_cased(text, :as_listed, word, capitals)
+    or is_cased(text, :capitalized, word, capitals)
+    or is_cased(text, :all_capitals, word, capitals)
 }
 
-pub spec fn is_cased(text: [u8], casing: Casing, word: Str) -> Bool {
-  text == casing.applied(word.bytes) or text == casing.composed(word)
+pub spec fn is_cased(text: [u8], casing: Casing, word: Str, capitals: [Capital]) -> Bool {
+  text == casing.applied(word.bytes, capitals) or text == casing.composed(word, capitals)
 }
 
 // Returns what else a list may call this word. The lists are in NFC, while an affix that begins
 // with an accent builds words that aren't.
-fn aliases_of(word: Str) -> List<Text> {
-  claim every text: Text { result.has(text) == is_alias_of(text.bytes, word) }
+fn aliases_of(word: Str, capitals: [Capital]) -> List<Text> {
+  claim every text: Text { result.has(text) == is_alias_of(text.bytes, word, capitals) }
 
   if word.bytes.is_ascii() { return [] }
   var aliases: List<Text> = [unicode.nfc(word)]
-  if Casing.all_capitals.apply(word) == word {
-    aliases.push(Casing.all_capitals.apply_composed(word))
+  if Casing.all_capitals.apply(word, capitals) == word {
+    aliases.push(Casing.all_capitals.apply_composed(word, capitals))
   }
 
   aliases
 }
 
-spec fn is_alias_of(text: [u8], word: Str) -> Bool {
+spec fn is_alias_of(text: [u8], word: Str, capitals: [Capital]) -> Bool {
   not word.bytes.is_ascii()
     and (text == unicode.nfc_spec(word)
-      or Casing.all_capitals.applied(word.bytes) == word.bytes
-        and text == Casing.all_capitals.composed(word))
+      or Casing.all_capitals.applied(word.bytes, capitals) == word.bytes
+        and text == Casing.all_capitals.composed(word, capitals))
 }
 
 pub fn Rulebook.forbids(self, word: Str) -> Bool {
   claim result == @is_forbidden(word)
 
-  @forbidden.has(word) or aliases_of(word).any(alias => @forbidden.has(alias))
+  @forbidden.has(word) or aliases_of(word, @capitals).any(alias => @forbidden.has(alias))
 }
 
 // Returns the ruling on a whole word, if `edition` has replaced that word.
@@ -132,7 +135,7 @@ pub fn Rulebook.replacement(self, word: Str, edition: Edition) -> Replacement? {
   claim (result is not none) == @replaces(word, edition)
 
   if @ruling_under(word, edition) is some(ruling) { return ruling }
-  for alias in aliases_of(word) {
+  for alias in aliases_of(word, @capitals) {
     if @ruling_under(alias, edition) is some(ruling) { return ruling }
   }
 
@@ -245,12 +248,12 @@ pub spec fn Rulebook.has_in(self, morph: Morph, edition: Edition) -> Bool {
 }
 
 pub spec fn Rulebook.is_forbidden(self, word: Str) -> Bool {
-  @forbidden.has(word) or any listed in @forbidden { is_alias_of(listed.bytes, word) }
+  @forbidden.has(word) or any listed in @forbidden { is_alias_of(listed.bytes, word, @capitals) }
 }
 
 pub spec fn Rulebook.replaces(self, word: Str, edition: Edition) -> Bool {
   @has_ruling_under(word, edition) or any listed: Text {
-    is_alias_of(listed.bytes, word) and @has_ruling_under(listed, edition)
+    is_alias_of(listed.bytes, word, @capitals) and @has_ruling_under(listed, edition)
   }
 }
 

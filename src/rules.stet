@@ -42,6 +42,7 @@ pub spec fn is_by_the_rules(book: Rulebook, built: Construction) -> Bool {
     builds(book, morphs, book.current_edition())
       and built.pieces == pieces_of(book, morphs)
       and built.word_class == book.classes[class_of(book, morphs)].name
+      and built.capitals == book.capitals
   }
 }
 
@@ -55,7 +56,8 @@ pub spec fn builds(book: Rulebook, morphs: [Morph], edition: Edition) -> Bool {
 }
 
 pub spec fn spells(book: Rulebook, morphs: [Morph], casing: Casing, word: [u8]) -> Bool {
-  can_join(pieces_of(book, morphs)) and casing.applied(joined(pieces_of(book, morphs))) == word
+  can_join(pieces_of(book, morphs))
+    and casing.applied(joined(pieces_of(book, morphs)), book.capitals) == word
 }
 
 pub spec fn pieces_of(book: Rulebook, morphs: [Morph]) -> [Piece] {

@@ -54,14 +54,14 @@ test "forbid and replace cover a word however it's written, and no other word" (
   forbidding = Speller.compile("{language()}forbid {listed}")
   replacing = Speller.compile("{language()}reform 1\nreplace {listed} bbbb")
   for casing in Casing.all {
-    written = casing.apply(any_spelling(edit rng, word))
+    written = casing.apply(any_spelling(edit rng, word), [])
     expect forbidding.check(written, no_corrections) is :forbidden(_)
     expect replacing.check(written, no_corrections) is :outdated(older)
       and unicode.lower(older.new_spelling) == "bbbb"
 
     other = random_word(edit rng)
     if other == word { continue }
-    right = casing.apply(any_spelling(edit rng, other))
+    right = casing.apply(any_spelling(edit rng, other), [])
     expect forbidding.accepts(right) and replacing.accepts(right)
   }
 }

@@ -5,15 +5,21 @@ part of analysis
 spec fn Reading.is_of(self, book: Rulebook, word: Str, edition: Edition, casing: Casing) -> Bool {
   is_state(book, @state)
     and leads_to(book, @morphs, @letters, @state, edition)
-    and matches_up_to(word, @at, casing, @letters)
+    and matches_up_to(word, @at, casing, @letters, book.capitals)
     and @stems <= @pieces
 }
 
 // In this casing, the letters are the word's first `at` bytes.
-spec fn matches_up_to(word: Str, at: Int, casing: Casing, letters: [u8]) -> Bool {
+spec fn matches_up_to(
+  word: Str,
+  at: Int,
+  casing: Casing,
+  letters: [u8],
+  capitals: [Capital],
+) -> Bool {
   0 <= at <= word.size
     and is_utf8(letters)
-    and casing.applied(letters) == word.bytes[..at]
+    and casing.applied(letters, capitals) == word.bytes[..at]
     and (at == 0) == (letters.size == 0)
 }
 
@@ -28,14 +34,19 @@ proof fn matches_one_more(
   casing: Casing,
   letters: [u8],
   letter: Char,
-  size: Size,
+  capitals: [Capital],
 ) {
-  require matches_up_to(word, at, casing, letters)
-  require word.bytes.decode_char(at) == (casing.letter(letter, at == 0), size)
-  claim matches_up_to(word, at + size, casing, letters + encoded(letter))
+  require matches_up_to(word, at, casing, letters, capitals),
+    is_next(word, at, casing, letter, capitals)
+  claim matches_up_to(
+    word,
+    at + casing.written(letter, at == 0, capitals).size,
+    casing,
+    letters + encoded(letter),
+    capitals,
+  )
 
-  one_more_letter(casing, letters, letter)
-  prove word.bytes[at..at + size] == encoded(casing.letter(letter, at == 0))
+  one_more_letter(casing, letters, letter, capitals)
 }
 
 spec fn are_readings(
@@ -78,8 +89,14 @@ spec fn reaches(readings: [Reading], at: Int, state: State) -> Bool {
 }
 
 // The word goes on with these letters after the reading's own.
-spec fn Reading.goes_on_with(self, key: [u8], word: Str, casing: Casing) -> Bool {
-  word.bytes.starts_with(casing.applied(@letters + key))
+spec fn Reading.goes_on_with(
+  self,
+  key: [u8],
+  word: Str,
+  casing: Casing,
+  capitals: [Capital],
+) -> Bool {
+  word.bytes.starts_with(casing.applied(@letters + key, capitals))
 }
 
 // If the piece can come after the reading, then where that leads has been reached.
@@ -92,9 +109,9 @@ spec fn Reading.has_tried(
   edition: Edition,
   casing: Casing,
 ) -> Bool {
-  if @goes_on_with(pair.0.bytes, word, casing)
+  if @goes_on_with(pair.0.bytes, word, casing, grammar.book.capitals)
       and state_after(grammar, @state, pair.1, edition) is some(next) {
-    reaches(readings, casing.applied(@letters + pair.0.bytes).size, next)
+    reaches(readings, casing.applied(@letters + pair.0.bytes, grammar.book.capitals).size, next)
   }
 }
 
@@ -182,7 +199,7 @@ spec fn Reading.has_read(
   casing: Casing,
 ) -> Bool {
   is_partway(book, morphs, count, @state)
-    and @at == casing.applied(joined_up_to(pieces_of(book, morphs), count)).size
+    and @at == casing.applied(joined_up_to(pieces_of(book, morphs), count), book.capitals).size
 }
 
 // For each start of a word's pieces, some kept reading is where they lead.
@@ -222,7 +239,7 @@ proof fn keeps_next_piece(
   require builds(grammar.book, morphs, edition), spells(grammar.book, morphs, casing, word.bytes)
   require 0 <= at < morphs.size, is_utf8(joined_up_to(pieces_of(grammar.book, morphs), at))
   require reading.has_read(grammar.book, morphs, at, casing),
-    matches_up_to(word, reading.at, casing, reading.letters)
+    matches_up_to(word, reading.at, casing, reading.letters, grammar.book.capitals)
   require reading.is_extended(kept, grammar, word, edition, casing)
   claim is_utf8(joined_up_to(pieces_of(grammar.book, morphs), at + 1))
   claim any next in kept { next.has_read(grammar.book, morphs, at + 1, casing) }
@@ -244,8 +261,16 @@ proof fn keeps_next_piece(
     prove joined_up_to(pieces, at + 1) == joined_up_to(pieces, at) + key
     utf8_join(joined_up_to(pieces, at), key)
     joins_in_order(pieces, at + 1, pieces.size)
-    keeps_start(casing, joined_up_to(pieces, at + 1), joined(pieces))
-    goes_on_alike(word, reading.at, casing, reading.letters, joined_up_to(pieces, at), key)
+    keeps_start(casing, joined_up_to(pieces, at + 1), joined(pieces), grammar.book.capitals)
+    goes_on_alike(
+      word,
+      reading.at,
+      casing,
+      reading.letters,
+      joined_up_to(pieces, at),
+      key,
+      grammar.book.capitals,
+    )
     prove reading.has_tried(pair, kept, grammar, word, edition, casing)
   }
 }
@@ -258,15 +283,23 @@ proof fn joins_in_order(pieces: [Piece], fewer: Int, more: Int) {
 }
 
 // How a word goes on doesn't depend on which listed letters its start stood for.
-proof fn goes_on_alike(word: Str, at: Int, casing: Casing, letters: [u8], others: [u8], key: [u8]) {
-  require matches_up_to(word, at, casing, letters),
+proof fn goes_on_alike(
+  word: Str,
+  at: Int,
+  casing: Casing,
+  letters: [u8],
+  others: [u8],
+  key: [u8],
+  capitals: [Capital],
+) {
+  require matches_up_to(word, at, casing, letters, capitals),
     is_utf8(others),
-    casing.applied(others).size == at
-  require word.bytes.starts_with(casing.applied(others + key))
-  claim casing.applied(letters + key) == casing.applied(others + key)
+    casing.applied(others, capitals).size == at
+  require word.bytes.starts_with(casing.applied(others + key, capitals))
+  claim casing.applied(letters + key, capitals) == casing.applied(others + key, capitals)
 
-  applies_in_parts(casing, letters, key)
-  applies_in_parts(casing, others, key)
+  applies_in_parts(casing, letters, key, capitals)
+  applies_in_parts(casing, others, key, capitals)
 }
 
 // The walk is where the letters of its node lead.
@@ -276,20 +309,19 @@ spec fn is_walk(
   reading: Reading,
   word: Str,
   casing: Casing,
+  capitals: [Capital],
 ) -> Bool {
   pieces.has_node(walk.0)
     and reading.at <= walk.1
-    and matches_up_to(word, walk.1, casing, reading.letters + pieces.key_of(walk.0))
+    and matches_up_to(word, walk.1, casing, reading.letters + pieces.key_of(walk.0), capitals)
 }
 
 spec fn is_ahead_of(index: Int, walks: [Walk], pieces: Trie<Entry>) -> Bool {
   any walk in walks { pieces.is_under(index, walk.0) }
 }
 
-spec fn is_next(word: Str, at: Int, casing: Casing, letter: Char) -> Bool {
-  0 <= at <= word.size
-    and word.bytes.decode_char(at) is some((wanted, _))
-    and wanted == casing.letter(letter, at == 0)
+spec fn is_next(word: Str, at: Int, casing: Casing, letter: Char, capitals: [Capital]) -> Bool {
+  0 <= at <= word.size and word.bytes[at..].starts_with(casing.written(letter, at == 0, capitals))
 }
 
 // If a word goes on with a key, it has that key's next letter at each point on the way.
@@ -300,14 +332,15 @@ proof fn has_next_letter(
   letters: [u8],
   letter: Char,
   all: [u8],
+  capitals: [Capital],
 ) {
-  require matches_up_to(word, at, casing, letters), all.starts_with(letters + encoded(letter))
-  require word.bytes.starts_with(casing.applied(all))
-  claim is_next(word, at, casing, letter)
+  require matches_up_to(word, at, casing, letters, capitals),
+    all.starts_with(letters + encoded(letter))
+  require word.bytes.starts_with(casing.applied(all, capitals))
+  claim is_next(word, at, casing, letter, capitals)
 
-  one_more_letter(casing, letters, letter)
-  keeps_start(casing, letters + encoded(letter), all)
-  prove appears_at(word.bytes, encoded(casing.letter(letter, at == 0)), at)
+  one_more_letter(casing, letters, letter, capitals)
+  keeps_start(casing, letters + encoded(letter), all, capitals)
 }
 
 // More than the work that a node's children can all make, as their ids are higher.

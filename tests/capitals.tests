@@ -1,0 +1,50 @@
+// Languages that have capitals of their own.
+
+import /speller { Speller }
+
+const turkish = "capital i İ\nclass n\nstems n iki ırmak\n"
+const german = "capital ß SS\nclass n\nstems n straße daß\n"
+const greek = "capital ό Ο Ό\nclass n\nstems n οδός όρος\n"
+
+test "a language's own capital takes the place of Unicode's, and other letters keep theirs" {
+  speller = Speller.compile(turkish)
+  for word in ["İki", "İKİ", "Irmak", "IRMAK"] { expect speller.accepts(word) }
+  for word in ["Iki", "IKI", "İKI", "İrmak"] { expect speller.check(word) is :unknown(_) }
+}
+
+test "a capital may be several letters" {
+  speller = Speller.compile(german)
+  expect speller.check("STRASSE") is :accepted(built)
+    and built.pieces.map(piece => piece.text) == ["straße"]
+    and built.spell() == "STRASSE"
+  expect speller.check(each("STRAßE", "strasse", "Strasse", "STRASE", "DAS")) is :unknown(_)
+}
+
+test "a first capital may differ from the one among capitals" {
+  speller = Speller.compile(greek)
+  for word in ["ΟΔΟΣ", "ΟΡΟΣ", "Οδός", "Όρος"] { expect speller.accepts(word) }
+  for word in ["ΟΔΌΣ", "Ορος"] { expect speller.check(word) is :unknown(_) }
+}
+
+test "a forbidden word is rejected in these capitals, even if another word has the same" {
+  expect Speller.compile("{turkish}forbid iki").check(each("İki", "İKİ")) is :forbidden(_)
+
+  speller = Speller.compile("{german}stems n strasse\nforbid straße")
+  expect speller.check("STRASSE") is :forbidden(_) and speller.accepts("Strasse")
+}
+
+fn new_spelling(source: Str, word: Str) -> Text? {
+  :outdated(older) = Speller.compile(source).check(word) else return none
+  older.new_spelling
+}
+
+test "an older spelling and its new one are both in these capitals" {
+  source = "{turkish}reform 1\n" + each("respell n iki ikki", "stems n ikki\nreplace iki ikki")
+  expect new_spelling(source, "İki") == "İkki" and new_spelling(source, "İKİ") == "İKKİ"
+  expect new_spelling(source, "IKI") is none
+}
+
+test "a replaced word comes back in these capitals" {
+  source = "{turkish}reform 1\nreplace iki ırmak\nreform 2\nstems n iki"
+  expect Speller.compile(source).accepts(each("iki", "İki", "İKİ"))
+}
