@@ -110,6 +110,50 @@ pub proof fn one_more_letter(casing: Casing, listed: [u8], letter: Char, capital
   if listed.size > 0 { utf8_rest(listed) }
 }
 
+// Returns whether two words have the same letters, apart from which of them are capitals. It isn't
+// enough that they look the same in all capitals, as daß and dass may.
+pub fn differ_only_in_capitals(first: Str, second: Str, capitals: [Capital]) -> Bool {
+  (first_casings, second_casings) = (casings_in(first, capitals), casings_in(second, capitals))
+  var first_rest = first, second_rest = second
+  while first_rest.bytes.decode_char(0) is some((a, a_size))
+      and second_rest.bytes.decode_char(0) is some((b, b_size)) {
+    if folded(a, capitals) == folded(b, capitals) {
+      (first_rest, second_rest) = (first_rest[a_size..], second_rest[b_size..])
+    } else if after_capital(second_rest, a, second_casings, capitals) is some(rest) {
+      (first_rest, second_rest) = (first_rest[a_size..], rest)
+    } else if after_capital(first_rest, b, first_casings, capitals) is some(rest) {
+      (first_rest, second_rest) = (rest, second_rest[b_size..])
+    } else {
+      return false
+    }
+  }
+
+  first_rest.is_empty() and second_rest.is_empty()
+}
+
+// Returns the casings that a word's capitals may come from.
+fn casings_in(word: Str, capitals: [Capital]) -> List<Casing> {
+  is_all_capitals = Casing.all_capitals.apply(word, capitals) == word
+  if is_all_capitals { [:all_capitals, :capitalized] } else { [:capitalized] }
+}
+
+// Returns the rest of a text that begins with the language's own capital for `letter`.
+fn after_capital(text: Str, letter: Char, casings: [Casing], capitals: [Capital]) -> Str? {
+  from text
+
+  for casing in casings {
+    own = try casing.own_capital(letter, true, capitals)
+    if text.strip_prefix(own) is some(rest) { return rest }
+  }
+
+  none
+}
+
+// Returns Unicode's capital for a letter, unless the language has its own.
+fn folded(letter: Char, capitals: [Capital]) -> Char {
+  if capitals.any(own => own.letter == letter) { letter } else { unicode.upper_char(letter) }
+}
+
 // Returns the casing that the writer of a misspelled word seems to have meant.
 pub fn Casing.guess(word: Str) -> Casing {
   letters = word.char_list()

@@ -1,7 +1,7 @@
 // Reads a rulebook's text. README.md describes the format.
 
 import unicode
-import ./casing { Capital, Casing }
+import ./casing { Capital, Casing, differ_only_in_capitals }
 import ./pattern { Pattern }
 import ./rulebook {
   Affix, AffixId, Class, ClassId, Form, FormId, Period, Replacement, Role, Rulebook, Stem, StemId,
@@ -363,13 +363,16 @@ fn Reader.replace(edit self, words: [Str]) {
   }
 
   // The old word is rejected in every casing, which would take the new one with it.
-  if Casing.all_capitals.apply(old_word, @book.capitals)
-      == Casing.all_capitals.apply(new_word, @book.capitals) {
+  if differ_only_in_capitals(old_word, new_word, @book.capitals) {
     fail @bad("to change only a word's capitals, respell its stem")
   }
 
   @bring_back(new_word)
+  new_spellings = Casing.all.map(casing => casing.apply(new_word, @book.capitals))
   for casing in Casing.all {
+    // Two words may look the same in a language's own capitals, and that spelling stays right.
+    if new_spellings.has(casing.apply(old_word, @book.capitals)) { continue }
+
     ruling = Replacement { new_word, casing, period: @from_now(), line: @line }
     for listed in list_entries(old_word, casing, @book.capitals) {
       @book.replacements.get_or_insert(listed, []).push(ruling)

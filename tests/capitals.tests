@@ -48,3 +48,50 @@ test "a replaced word comes back in these capitals" {
   source = "{turkish}reform 1\nreplace iki ırmak\nreform 2\nstems n iki"
   expect Speller.compile(source).accepts(each("iki", "İki", "İKİ"))
 }
+
+test "a spelling that the old word shares with the new one stays right" {
+  source = "{german}reform 1996\nstems n dass\nreplace daß dass\n"
+  expect new_spelling(source, "Daß") == "Dass" and Speller.compile(source).accepts("DASS")
+
+  undone = "{source}reform 2006\nreplace dass daß"
+  expect new_spelling(undone, "Dass") == "Daß" and Speller.compile(undone).accepts("DASS")
+
+  expect new_spelling("{source}reform 2006\nstems n das\nreplace dass das", "DASS") == "DAS"
+  expect new_spelling("{source}reform 2006\nrespell n dass das\nreplace DASS DAS", "DASS") == "DAS"
+}
+
+test "the two words may share a spelling that's in another casing for each" {
+  source = "capital ß SS\nclass n\nstems n ß ss\nreform 1\nreplace ß ss"
+  expect Speller.compile(source).accepts("SS") and new_spelling(source, "ß") == "ss"
+}
+
+// Returns whether a reform may replace either word with the other.
+fn can_replace(first: Str, second: Str) -> Bool {
+  (old_word, new_word) = each((first, second), (second, first))
+  capitals = "capital i İ\ncapital ß SS\ncapital ό Ο Ό\ncapital Ό Ο Ό\n"
+  source = "{capitals}class n\nreform 1\nstems n {new_word}\nreplace {old_word} {new_word}"
+  _ = Speller.compile(source) catch e {
+    expect e.message == "to change only a word's capitals, respell its stem"
+    return false
+  }
+
+  true
+}
+
+test can_replace {
+  "İki", "iki"     => false
+  "İkİz", "ikiZ"   => false
+  "Irmak", "ırmak" => false
+  "DASS", "daß"    => false
+  "Daß", "daß"     => false
+  "daß", "daß"     => false
+  "Όρος", "όρος"   => false
+  "ΟΡΟΣ", "όρος"   => false
+  "Iki", "iki"     => true
+  "ılık", "ilik"   => true
+  "dass", "daß"    => true
+  "Dass", "daß"    => true
+  "DAS", "daß"     => true
+  "ορος", "όρος"   => true
+  "Ορος", "Όρος"   => true
+}
