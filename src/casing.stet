@@ -58,15 +58,75 @@ pub fn Casing.apply(self, listed: Str, capitals: [Capital]) -> Text {
 }
 
 // Like `apply`, but gives the same text, in NFC, however the accents were written. `apply` leaves ǰ
-// alone, since no one letter is its capital, while it does change a j with a separate accent.
+// alone, since no one letter is its capital, while it does change a j with a separate accent. A
+// letter that has a capital of the language's own has to be given whole.
 pub fn Casing.apply_composed(self, listed: Str, capitals: [Capital]) -> Text {
   claim result.bytes == @composed(listed, capitals)
 
-  unicode.nfc(@apply(unicode.nfd(listed), capitals))
+  unicode.nfc(@apply(decomposed(listed, capitals), capitals))
 }
 
 pub spec fn Casing.composed(self, listed: Str, capitals: [Capital]) -> [u8] {
-  unicode.nfc_spec(@applied(unicode.nfd(listed).bytes, capitals))
+  unicode.nfc_spec(@applied(decomposed(listed, capitals).bytes, capitals))
+}
+
+// Separates the accents, except from the letters whose own capitals would then be lost.
+fn decomposed(word: Str, capitals: [Capital]) -> Text {
+  claim never panics
+  claim terminates
+
+  if not capitals.any(own => word.chars.has(own.letter)) { return unicode.nfd(word) }
+  var text = ""
+  for letter in word.chars {
+    if has_own(letter, capitals) {
+      text.push_char(letter)
+    } else {
+      text.add(unicode.nfd("{letter}"))
+    }
+  }
+
+  text
+}
+
+fn has_own(letter: Char, capitals: [Capital]) -> Bool { capitals.any(own => own.letter == letter) }
+
+// Takes a word in this casing, and returns how it would be written if its accents had been composed
+// before it got its capitals. With `capital é E`, that turns an E with a separate accent into E.
+pub fn Casing.recased(self, word: Str, capitals: [Capital]) -> Text {
+  claim never panics
+  claim terminates
+
+  var listed = ""
+  for letter in word.chars {
+    listed.push_char(@small_letter(letter, listed.is_empty(), capitals))
+  }
+
+  @apply_composed(unicode.nfc(listed), capitals)
+}
+
+// Returns a letter that this casing writes as `written`, and a small one if it can.
+fn Casing.small_letter(self, written: Char, is_first: Bool, capitals: [Capital]) -> Char {
+  small = unicode.lower_char(written)
+  if @writes_as(small, written, is_first, capitals) { return small }
+  capitals.first_where(own => @writes_as(own.letter, written, is_first, capitals))?.letter
+    else written
+}
+
+fn Casing.writes_as(
+  self,
+  listed: Char,
+  written: Char,
+  is_first: Bool,
+  capitals: [Capital],
+) -> Bool {
+  own = @own_capital(listed, is_first, capitals) else return @letter(listed, is_first) == written
+  only_letter(own) == written
+}
+
+// Returns none unless the text is a single letter.
+pub fn only_letter(text: Str) -> Char? {
+  (letter, size) = try text.bytes.decode_char(0)
+  if size == text.size { letter } else { none }
 }
 
 // Returns the casing that has the capitals of both.
@@ -151,7 +211,7 @@ fn after_capital(text: Str, letter: Char, casings: [Casing], capitals: [Capital]
 
 // Returns Unicode's capital for a letter, unless the language has its own.
 fn folded(letter: Char, capitals: [Capital]) -> Char {
-  if capitals.any(own => own.letter == letter) { letter } else { unicode.upper_char(letter) }
+  if has_own(letter, capitals) { letter } else { unicode.upper_char(letter) }
 }
 
 // Returns the casing that the writer of a misspelled word seems to have meant.

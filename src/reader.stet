@@ -189,8 +189,7 @@ fn Reader.add_capital(edit self, words: [Str]) {
 
 fn parse_capital(words: [Str]) -> Capital? {
   if not 2 <= words.size <= 3 or not words.all(word => word.chars.all(is_letter)) { return none }
-  [letter] = words[0].char_list() else return none
-  Capital { letter, all: words[1], first: words[words.size - 1] }
+  Capital { letter: try casing.only_letter(words[0]), all: words[1], first: words[words.size - 1] }
 }
 
 // Some capitals need a separate accent or an apostrophe, as those of ǰ and ŉ do.

@@ -1,7 +1,7 @@
 // What an academy publishes. `reader` makes one from its text.
 
 import unicode
-import ./casing { Capital, Casing }
+import ./casing { Capital, Casing, is_accent }
 import ./construction { Kind, Piece }
 import ./distance { SimilarLetters }
 import ./pattern { Pattern }
@@ -114,14 +114,33 @@ fn aliases_of(word: Str, capitals: [Capital]) -> List<Text> {
     aliases.push(Casing.all_capitals.apply_composed(word, capitals))
   }
 
+  if has_separate_accent(word, capitals) {
+    for casing in [Casing.capitalized, Casing.all_capitals] {
+      if casing.apply(word, capitals) == word { aliases.push(casing.recased(word, capitals)) }
+    }
+  }
+
   aliases
+}
+
+// Only a language's own capitals make it matter whether such an accent is composed first.
+fn has_separate_accent(word: Str, capitals: [Capital]) -> Bool {
+  not capitals.is_empty() and word.chars.any(is_accent)
 }
 
 spec fn is_alias_of(text: [u8], word: Str, capitals: [Capital]) -> Bool {
   not word.bytes.is_ascii()
     and (text == unicode.nfc_spec(word)
       or Casing.all_capitals.applied(word.bytes, capitals) == word.bytes
-        and text == Casing.all_capitals.composed(word, capitals))
+        and text == Casing.all_capitals.composed(word, capitals)
+      or has_separate_accent(word, capitals)
+        and (is_recased(text, :capitalized, word, capitals)
+          or is_recased(text, :all_capitals, word, capitals)))
+}
+
+spec fn is_recased(text: [u8], casing: Casing, word: Str, capitals: [Capital]) -> Bool {
+  casing.applied(word.bytes, capitals) == word.bytes
+    and text == casing.recased(word, capitals).bytes
 }
 
 pub fn Rulebook.forbids(self, word: Str) -> Bool {

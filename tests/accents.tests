@@ -2,9 +2,9 @@
 // has many spellings that look the same.
 
 import random
-import unicode
 import /speller { Speller }
 import /src/casing { Casing }
+import /src/reader { read_rulebook }
 import /src/corrections { Limits, default_limits }
 import ./history { no_corrections }
 import ./model { pick }
@@ -19,6 +19,7 @@ const letters: List<List<Text>> = [
   ["ΐ", "ϊ\u{301}", "ι\u{308}\u{301}"],
   ["ᾳ", "α\u{345}"],
   ["i\u{307}"],
+  ["î", "i\u{302}"],
   ["간", "가\u{11ab}"],
 ]
 
@@ -37,6 +38,14 @@ fn language() -> Text {
   source
 }
 
+// These take accents off, add them, and give several letters. No two rows get the same capitals.
+const capital_lines: List<Text> = [
+  "",
+  "capital é E\ncapital ΐ Ϊ\n",
+  "capital é EH É\ncapital ệ Ẹ\ncapital ǰ J\n",
+  "capital i İ\ncapital ᾳ ΑΙ ᾼ\ncapital ǰ J\u{30c}\ncapital b BB Bb\n",
+]
+
 // Returns positions in `letters`.
 fn random_word(edit rng: random.Rng) -> List<Int> {
   size = 1 + rng.below(3)
@@ -51,17 +60,19 @@ test "forbid and replace cover a word however it's written, and no other word" (
   var rng = random.new(seed)
   word = random_word(edit rng)
   listed = any_spelling(edit rng, word)
-  forbidding = Speller.compile("{language()}forbid {listed}")
-  replacing = Speller.compile("{language()}reform 1\nreplace {listed} bbbb")
+  source = each(capital_lines) + language()
+  capitals = read_rulebook(source).capitals
+  forbidding = Speller.compile("{source}forbid {listed}")
+  replacing = Speller.compile("{source}reform 1\nreplace {listed} bbbb")
   for casing in Casing.all {
-    written = casing.apply(any_spelling(edit rng, word), [])
+    written = casing.apply(any_spelling(edit rng, word), capitals)
     expect forbidding.check(written, no_corrections) is :forbidden(_)
     expect replacing.check(written, no_corrections) is :outdated(older)
-      and unicode.lower(older.new_spelling) == "bbbb"
+      and Casing.all.any(given => older.new_spelling == given.apply("bbbb", capitals))
 
     other = random_word(edit rng)
     if other == word { continue }
-    right = casing.apply(any_spelling(edit rng, other), [])
+    right = casing.apply(any_spelling(edit rng, other), capitals)
     expect forbidding.accepts(right) and replacing.accepts(right)
   }
 }

@@ -95,3 +95,15 @@ test can_replace {
   "ορος", "όρος"   => true
   "Ορος", "Όρος"   => true
 }
+
+test "Unicode's capitals of a forbidden or replaced word are just a mistake" {
+  source = greek + each("forbid οδός", "reform 1\nreplace οδός όρος")
+  expect Speller.compile(source).check("ΟΔΌΣ") is :unknown(_)
+}
+
+test "an accent that a suffix adds doesn't get a forbidden word past its own capitals" {
+  source = "capital é E\nclass n\nstems n éte\nsuffix acute n -> n\nform add \u{301}\n"
+  word = each("ETE\u{301}", "Ete\u{301}")
+  expect Speller.compile(source).accepts(word)
+  expect Speller.compile("{source}forbid été").check(word) is :forbidden(_)
+}
