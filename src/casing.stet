@@ -214,22 +214,86 @@ fn folded(letter: Char, capitals: [Capital]) -> Char {
   if has_own(letter, capitals) { letter } else { unicode.upper_char(letter) }
 }
 
+// Returns what a letter and its capital both count as, when edits are counted. A letter counts as
+// itself if its capital is several letters, or if it would make two small letters count as one.
+pub fn edit_key(letter: Char, capitals: [Capital]) -> Char {
+  claim never panics
+  claim terminates
+
+  usual = unicode.upper_char(letter)
+  own = capitals.first_where(each => each.letter == letter) else return usual
+  for text in [own.first[..], own.all[..]] {
+    capital = only_letter(text) else continue
+    if capital == usual or not is_shared(capital, letter, capitals) { return capital }
+  }
+
+  letter
+}
+
+// Returns whether a capital stands for some other letter than `owner`.
+fn is_shared(capital: Char, owner: Char, capitals: [Capital]) -> Bool {
+  small = unicode.lower_char(capital)
+  if small != capital and not has_own(small, capitals) { return true }
+  capitals.any(own => {
+    own.letter != owner
+      and own.letter != capital
+      and (only_letter(own.first) == capital or only_letter(own.all) == capital)
+  })
+}
+
 // Returns the casing that the writer of a misspelled word seems to have meant.
-pub fn Casing.guess(word: Str) -> Casing {
+pub fn Casing.guess(word: Str, capitals: [Capital]) -> Casing {
   letters = word.char_list()
-  if letters.count(unicode.is_upper) > 1 and not letters.any(has_capital) { return :all_capitals }
-  if letters.first() is some(first) and unicode.lower_char(first) != first {
+  if letters.count(letter => unicode.is_upper(letter) or is_own_capital(letter, capitals)) > 1
+      and not letters.any(letter => is_out_of_place_among_capitals(letter, capitals)) {
+    return :all_capitals
+  }
+
+  first = letters.first() else return :as_listed
+  if unicode.lower_char(first) != first or is_own_capital(first, capitals) {
     :capitalized
   } else {
     :as_listed
   }
 }
 
+// A language may take its capitals from letters that Unicode gives no case.
+fn is_own_capital(letter: Char, capitals: [Capital]) -> Bool {
+  capitals.any(
+    own => own.letter != letter and (begins(own.first, letter) or begins(own.all, letter))
+  ) and not unicode.is_lower(letter)
+}
+
+fn begins(text: Str, letter: Char) -> Bool {
+  text.bytes.decode_char(0) is some((first, _)) and first == letter
+}
+
+fn is_out_of_place_among_capitals(letter: Char, capitals: [Capital]) -> Bool {
+  unicode.upper_char(letter) != letter and not capitals.any(own => own.all.chars.has(letter))
+}
+
+// Returns whether a word is listed with a capital that this casing wouldn't give it anyway.
+pub fn Casing.adds_capitals(self, listed: Str, capitals: [Capital]) -> Bool {
+  claim never panics
+  claim terminates
+
+  var is_first = true
+  for letter in listed.chars {
+    small = unicode.lower_char(letter)
+    if @own_capital(small, is_first, capitals) is none
+        and @letter(small, is_first) != @letter(letter, is_first) {
+      return true
+    }
+
+    is_first = false
+  }
+
+  false
+}
+
 pub fn is_accent(char: Char) -> Bool {
   unicode.category(char) is :nonspacing_mark | :spacing_mark | :enclosing_mark
 }
-
-fn has_capital(letter: Char) -> Bool { unicode.upper_char(letter) != letter }
 
 // The casing of what comes after some letters.
 pub spec fn Casing.after(self, letters: [u8]) -> Casing {

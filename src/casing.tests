@@ -14,10 +14,21 @@ test Casing.apply {
   Casing.all_capitals, "ßiıIa", own  => "SSİIIA"
 }
 
+const unusual: List<Capital> = [
+  Capital { letter: 'あ', all: "ア", first: "ア" },
+  Capital { letter: 'n', all: "n", first: "N" },
+]
+
 test Casing.guess {
-  ""      => Casing.as_listed
-  "sKÖL"  => Casing.as_listed
-  "Ä"     => Casing.capitalized
-  "SKöl"  => Casing.capitalized
-  "SKÖ-ß" => Casing.all_capitals
+  "", []           => Casing.as_listed
+  "sKÖL", []       => Casing.as_listed
+  "Ä", []          => Casing.capitalized
+  "SKöl", []       => Casing.capitalized
+  "SKÖ-ß", []      => Casing.all_capitals
+  "İKİ", own       => Casing.all_capitals
+  "STRAßE", own    => Casing.all_capitals
+  "Ssa", own       => Casing.capitalized
+  "アあ", unusual  => Casing.capitalized
+  "あア", unusual  => Casing.as_listed
+  "アnア", unusual => Casing.all_capitals
 }

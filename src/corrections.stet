@@ -43,7 +43,7 @@ pub fn corrections_for(grammar: Grammar, word: Str, limits: Limits) -> Correctio
   claim terminates
 
   composed = unicode.nfc(word)
-  casing = Casing.guess(composed)
+  casing = Casing.guess(composed, grammar.book.capitals)
 
   // A separate accent may stand for part of a stem's letter, or for an affix of its own.
   var spellings: List<Str> = [composed]
@@ -60,7 +60,7 @@ pub fn corrections_for(grammar: Grammar, word: Str, limits: Limits) -> Correctio
       invariant every found, _ in ranks { is_right(grammar.book, found) }
 
       // Once the steps have run out, a later search is cut short too.
-      typed = Typed.new(spelling, grammar.book.similar)
+      typed = Typed.new(spelling, grammar.book.similar, casing, grammar.book.capitals)
       is_cut_short = not each_nearby(grammar, typed, edits, edit steps, (listed, cost) => {
         invariant every found, _ in ranks { is_right(grammar.book, found) }
 
@@ -83,12 +83,16 @@ fn offer(edit ranks: Map<Text, Rank>, grammar: Grammar, casing: Casing, listed: 
   claim terminates
 
   word = casing.apply(listed, grammar.book.capitals)
-  if ranks.get(word) is some(rank) and rank.cost <= cost { return }
+  adds_capitals = casing.adds_capitals(listed, grammar.book.capitals)
+  if ranks.get(word) is some(rank) and (rank.cost, rank.adds_capitals) <= (cost, adds_capitals) {
+    return
+  }
+
   found = analyze_current(grammar, word) else return
   ranks[word] = Rank {
     edits: distance.edit_count(cost),
     stems: found.morphs.count(morph => morph is :stem(_)),
     cost,
-    adds_capitals: word != casing.apply(unicode.lower_simple(word), grammar.book.capitals),
+    adds_capitals,
   }
 }

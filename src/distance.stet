@@ -1,8 +1,10 @@
 // Measures how far a candidate is from what was typed, as the candidate grows letter by letter.
 //
-// An edit adds, removes or changes one letter, or swaps two neighbors. Capitals cost nothing.
+// An edit adds, removes or changes one letter, or swaps two neighbors. Capitals cost nothing,
+// since letters are compared by their `edit_key`. A candidate's letters are counted as they'll be
+// offered, so ß may be two of them.
 
-import unicode
+import ./casing { Capital, Casing, edit_key }
 
 pub const max_edits = 2
 
@@ -18,30 +20,31 @@ pub type Cost = Int where 0 <= it <= too_far
 
 pub fn edit_count(cost: Cost) -> Int { cost.ceil_div(edit_cost) }
 
-// The letters that are easily confused with each letter. All are capitals.
+// The letters that are easily confused with each letter. All are keys.
 pub type SimilarLetters { groups: Map<Char, List<Char>> = Map() }
 
 pub fn SimilarLetters.new() -> SimilarLetters { SimilarLetters {} }
 
-pub fn SimilarLetters.add_group(edit self, letters: [Char]) {
-  capitals = letters.map(letter => unicode.upper_char(letter))
-  for letter in capitals { @groups.get_or_insert(letter, []).extend(capitals) }
+pub fn SimilarLetters.add_group(edit self, letters: [Char], capitals: [Capital]) {
+  keys = letters.map(letter => edit_key(letter, capitals))
+  for key in keys { @groups.get_or_insert(key, []).extend(keys) }
 }
 
-pub type Typed { letters: List<TypedLetter> }
+// Candidates will be offered in `casing`.
+pub type Typed { letters: List<TypedLetter>, casing: Casing, capitals: [Capital] }
 
-type TypedLetter { capital: Char, similar: [Char] }
+type TypedLetter { key: Char, similar: [Char] }
 
-pub fn Typed.new(word: Str, similar: SimilarLetters) -> Typed {
-  from similar
+pub fn Typed.new(word: Str, similar: SimilarLetters, casing: Casing, capitals: [Capital]) -> Typed {
+  from similar, capitals
 
   var letters = List<TypedLetter>()
   for letter in word.chars {
-    capital = unicode.upper_char(letter)
-    letters.push(TypedLetter { capital, similar: similar.groups.get(capital) else [] })
+    key = edit_key(letter, capitals)
+    letters.push(TypedLetter { key, similar: similar.groups.get(key) else [] })
   }
 
-  Typed { letters }
+  Typed { letters, casing, capitals }
 }
 
 // Cell k is the cost from the candidate's first n letters to the first n + k - max_edits typed
@@ -49,7 +52,7 @@ pub fn Typed.new(word: Str, similar: SimilarLetters) -> Typed {
 const width = 2 * max_edits + 1
 type Row = [Cost; width]
 
-pub type Progress { size: Size, last: Char?, row: Row, previous_row: Row }
+pub type Progress { pub readonly size: Size, last: Char?, row: Row, previous_row: Row }
 
 // The candidate isn't so much longer than what was typed that it's too far for that alone.
 pub spec fn Typed.is_near(self, progress: Progress) -> Bool {
@@ -74,16 +77,35 @@ pub fn Typed.start(self) -> Progress {
 
 // Returns the cost of having typed the letter at `at` by mistake.
 fn Typed.extra_cost(self, at: Size) -> Int {
-  if at > 0 and @letters[at].capital == @letters[at - 1].capital { likely_cost } else { edit_cost }
+  if at > 0 and @letters[at].key == @letters[at - 1].key { likely_cost } else { edit_cost }
 }
 
+// Adds a letter to a candidate, as the rulebook lists it.
 pub fn Typed.advance(self, progress: Progress, letter: Char) -> Progress {
   proved require @is_near(progress)
   claim @is_near(result) or result.is_too_far()
   claim never panics
 
-  capital = unicode.upper_char(letter)
-  missing_cost = if progress.last == capital { likely_cost } else { edit_cost }
+  own = @casing.own_capital(letter, progress.size == 0, @capitals)
+    else return @advance_by(progress, edit_key(letter, @capitals))
+
+  var further = progress
+  for offered in own.chars {
+    invariant @is_near(further)
+
+    further = @advance_by(further, edit_key(offered, @capitals))
+    if not further.can_end_within(max_edits) { break }
+  }
+
+  further
+}
+
+fn Typed.advance_by(self, progress: Progress, key: Char) -> Progress {
+  proved require @is_near(progress)
+  claim @is_near(result) or result.is_too_far()
+  claim never panics
+
+  missing_cost = if progress.last == key { likely_cost } else { edit_cost }
   var row: Row = [too_far; width]
   for k in 0..width {
     invariant progress.size < @letters.size + max_edits or row.all(cell => cell == too_far)
@@ -95,9 +117,9 @@ pub fn Typed.advance(self, progress: Progress, letter: Char) -> Progress {
     if k + 1 < width { cost = min(cost, progress.row[k + 1] + missing_cost) }
     if count > 0 {
       typed = @letters[count - 1]
-      cost = min(cost, progress.row[k] + typed.change_cost(capital))
+      cost = min(cost, progress.row[k] + typed.change_cost(key))
       if k > 0 { cost = min(cost, row[k - 1] + @extra_cost(count - 1)) }
-      if count > 1 and progress.last == typed.capital and @letters[count - 2].capital == capital {
+      if count > 1 and progress.last == typed.key and @letters[count - 2].key == key {
         cost = min(cost, progress.previous_row[k] + likely_cost)
       }
     }
@@ -105,11 +127,11 @@ pub fn Typed.advance(self, progress: Progress, letter: Char) -> Progress {
     row[k] = cost
   }
 
-  Progress { size: progress.size + 1, last: capital, row, previous_row: progress.row }
+  Progress { size: progress.size + 1, last: key, row, previous_row: progress.row }
 }
 
-fn TypedLetter.change_cost(self, capital: Char) -> Int {
-  if capital == @capital { 0 } else if @similar.has(capital) { likely_cost } else { edit_cost }
+fn TypedLetter.change_cost(self, key: Char) -> Int {
+  if key == @key { 0 } else if @similar.has(key) { likely_cost } else { edit_cost }
 }
 
 pub spec fn Progress.is_too_far(self) -> Bool {
@@ -129,7 +151,7 @@ pub fn Progress.can_end_within(self, edits: Int) -> Bool {
 pub fn Progress.least_cost(self) -> Cost { @row.min() else too_far }
 
 // The letters that are worth trying next in a candidate.
-pub type NextLetters { is_any: Bool, capitals: [Char; 2 * width], count: Size }
+pub type NextLetters { is_any: Bool, keys: [Char; 2 * width], count: Size }
   claim @count <= 2 * width
 
 // Most candidates have no edit to spare. Only a letter that matches or that completes a swap can
@@ -140,7 +162,7 @@ pub fn Typed.next_letters(self, progress: Progress, edits: Int) -> NextLetters {
 
   var next = NextLetters {
     is_any: progress.can_end_within(edits - 1),
-    capitals: [' '; 2 * width],
+    keys: [' '; 2 * width],
     count: 0,
   }
 
@@ -149,23 +171,32 @@ pub fn Typed.next_letters(self, progress: Progress, edits: Int) -> NextLetters {
 
     at = progress.size + k - max_edits
     typed = @letters.get(at) else continue
-    if progress.row[k] <= edits * edit_cost { next.add(typed.capital) }
-    if at > 0 and progress.last == typed.capital { next.add(@letters[at - 1].capital) }
+    if progress.row[k] <= edits * edit_cost { next.add(typed.key) }
+    if at > 0 and progress.last == typed.key { next.add(@letters[at - 1].key) }
   }
 
   next
 }
 
-fn NextLetters.add(edit self, capital: Char) {
+fn NextLetters.add(edit self, key: Char) {
   proved require @count < 2 * width
   claim @count == old @count + 1
 
-  @capitals[@count] = capital
+  @keys[@count] = key
   @count += 1
 }
 
-pub fn NextLetters.has(self, letter: Char) -> Bool {
-  @is_any or @capitals[..@count].has(unicode.upper_char(letter))
+// Returns whether a listed letter is offered as something that begins with one of `next`.
+pub fn Typed.is_worth_trying(self, letter: Char, progress: Progress, next: NextLetters) -> Bool {
+  if next.is_any { return true }
+  own = @casing.own_capital(letter, progress.size == 0, @capitals)
+  offered = if own is some(text) and text.bytes.decode_char(0) is some((first, _)) {
+    first
+  } else {
+    letter
+  }
+
+  next.keys[..next.count].has(edit_key(offered, @capitals))
 }
 
 // Returns the cost of a candidate that ends here, or none if it's more than `max_edits` edits away.

@@ -1,7 +1,7 @@
 fn cost_between(word: Str, candidate: Str) -> Int? {
   var similar = SimilarLetters.new()
-  similar.add_group(['a', 'ä', 'å'])
-  typed = Typed.new(word, similar)
+  similar.add_group(['a', 'ä', 'å'], [])
+  typed = Typed.new(word, similar, :as_listed, [])
   var progress = typed.start()
   for letter in candidate.chars { progress = typed.advance(progress, letter) }
   try typed.total(progress)

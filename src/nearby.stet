@@ -79,7 +79,7 @@ pub fn each_nearby(
       visit(candidate, cost)
 
       // The visitor analyzes the word, which finds its pieces again.
-      spend(edit steps, candidate.size)
+      spend(edit steps, max(candidate.size, branch.progress.size))
       spend(edit steps, work)
     }
 
@@ -96,7 +96,10 @@ pub fn each_nearby(
         invariant every move in moves { move.1.is_in(grammar) }
 
         letter = pieces.letter_of(node)
-        if next_letters.has(letter) { moves.push((letter, Thread { state: thread.state, node })) }
+        spend(edit steps, grammar.book.capitals.size / comparisons_per_step)
+        if typed.is_worth_trying(letter, branch.progress, next_letters) {
+          moves.push((letter, Thread { state: thread.state, node }))
+        }
       }
     }
 
@@ -110,6 +113,9 @@ pub fn each_nearby(
 
       letter = group[0].0
       progress = typed.advance(branch.progress, letter)
+
+      // A capital of several letters takes a step for each further one.
+      spend(edit steps, max(progress.size - branch.progress.size - 1, 0))
       if progress.can_end_within(edits) {
         branches.push(Branch {
           kept: candidate.size,
@@ -151,7 +157,8 @@ fn put_closest_first(edit siblings: [Branch]) {
   if closest > 0 { siblings.swap(0, closest) }
 }
 
-// Comparing two threads is this much quicker than trying a letter.
+// Comparing two threads, or a letter with a `capital` line, is this much quicker than trying a
+// letter.
 const comparisons_per_step = 8
 
 // Adds a thread for each piece that ends here. Those are followed too, as a piece may be empty.

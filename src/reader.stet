@@ -291,7 +291,7 @@ fn Reader.add_similar(edit self, words: [Str]) {
     fail @bad("expected `similar LETTER LETTER...`")
   }
 
-  @book.similar.add_group(words.flat_map(word => word.char_list()))
+  @book.similar.add_group(words.flat_map(word => word.char_list()), @book.capitals)
 }
 
 fn Reader.begin_reform(edit self, words: [Str]) {

@@ -107,3 +107,39 @@ test "an accent that a suffix adds doesn't get a forbidden word past its own cap
   expect Speller.compile(source).accepts(word)
   expect Speller.compile("{source}forbid été").check(word) is :forbidden(_)
 }
+
+fn corrections(source: Str, word: Str) -> Text? {
+  match Speller.compile(source).check(word) {
+    :forbidden(found) | :unknown(found) => found.words.join(" ")
+    else => none
+  }
+}
+
+test "corrections are in the language's own capitals, and none is forbidden" {
+  expect corrections(turkish, "Iki") == "İki" and corrections(turkish, "IKI") == "İKİ"
+  expect corrections("{turkish}forbid iki", each("Iki", "IKI")) == ""
+  expect corrections(greek, "ΟΔΌΣ") == "ΟΔΟΣ ΟΡΟΣ" and corrections(greek, "Ορος") == "Όρος Οδός"
+}
+
+test "edits are counted on a correction's letters as it's offered" {
+  expect corrections(german, each("STRASE", "STRAE", "STRAßE", "XTRASSEX")) == "STRASSE"
+  expect corrections(german, each("STRA", "XTRAE", "XTRASEX")) == ""
+  expect corrections(german, each("strasse", "stra")) == "straße"
+  expect corrections(german, "xtrasse") == ""
+  expect corrections(greek, "ΧΧΟΣ") == "ΟΔΟΣ ΟΡΟΣ" and corrections(greek, "χχος") == "όρος"
+}
+
+test "a letter is no edit from its own capital, and is one from any other letter" {
+  names = "{turkish}stems n İzmir Irak\n"
+  expect corrections(names, "izmxx") == "İzmir" and corrections(names, "ırxx") == "Irak"
+  expect corrections(names, each("ızmxx", "irxx")) == ""
+
+  french = "capital é E\nclass n\nstems n été\n"
+  expect corrections(french, "EXX") == "ETE" and corrections(french, "exx") == ""
+}
+
+test "similar letters, and capitals that are added, are the language's own" {
+  expect corrections("{turkish}stems n aki\nsimilar i ı", "IKİ") == "İKİ AKİ"
+  expect corrections("{turkish}stems n ırk Irak zrk", "Xrk") == "Irk Zrk Irak"
+  expect corrections("{turkish}stems n ikz ikA", "İkx") == "İki İkz İkA"
+}

@@ -21,7 +21,7 @@ test "the search finds each word within reach, once" (seed: u64) {
       var found = List<(Text, Int)>(), steps = Int.max_value()
       expect each_nearby(
         grammar,
-        Typed.new(word, grammar.book.similar),
+        Typed.new(word, grammar.book.similar, :as_listed, []),
         edits,
         edit steps,
         (near, cost) => { found.push((near, distance.edit_count(cost))) },
@@ -39,7 +39,7 @@ test "pieces that drop all their letters make no word" {
   var found = List<Text>(), steps = 1000
   expect each_nearby(
     grammar,
-    Typed.new("b", grammar.book.similar),
+    Typed.new("b", grammar.book.similar, :as_listed, []),
     2,
     edit steps,
     (near, _) => found.push(near),

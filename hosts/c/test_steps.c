@@ -11,29 +11,34 @@ enum { RULES = 200, STEPS = 1000000, MAX_SLOWDOWN = 25 };
 // `rule` is written RULES times, with another number each time, between `start` and `end`.
 typedef struct {
   const char *name, *start, *rule, *end;
+  // How many `capital` lines come first.
+  int capitals;
 } Case;
 
-static const Case plain = {"plain", "", "# %d\n", ""};
+static const Case plain = {"plain", "", "# %d\n", "", 0};
 
 static const Case cases[] = {
-    {"exceptions to a suffix", "suffix s n -> other\n", "form after %d\n", "form add s\n"},
-    {"exceptions with letters of their own", "suffix s n -> n\n", "form add x after %d\n", "form\n"},
-    {"exceptions that drop letters", "suffix s n -> other\n", "form drop %d\n", "form\nstems n ba299 do299 fu299\n"},
-    {"exceptions to a prefix", "prefix p n -> n\n", "form before %d\n", "form\n"},
-    {"exceptions to the left of a link", "link l n + n -> n\n", "form after %d\n", "form\n"},
-    {"exceptions to the right of a link", "link l n + n -> n\n", "form before %d\n", "form\n"},
-    {"suffixes that fit", "", "suffix s%d n -> other\nform\n", ""},
-    {"suffixes that don't fit", "", "suffix s%d other -> n\nform\n", ""},
-    {"suffixes that stack", "", "suffix s%d n -> n\nform\n", ""},
-    {"prefixes", "", "prefix p%d n -> n\nform add ba\n", ""},
-    {"links", "", "link l%d n + n -> n\nform\n", ""},
-    {"stems that are written alike", "", "stems n ba do fu # %d\n", ""},
+    {"exceptions to a suffix", "suffix s n -> other\n", "form after %d\n", "form add s\n", 0},
+    {"exceptions with letters of their own", "suffix s n -> n\n", "form add x after %d\n", "form\n", 0},
+    {"exceptions that drop letters", "suffix s n -> other\n", "form drop %d\n", "form\nstems n ba299 do299 fu299\n", 0},
+    {"exceptions to a prefix", "prefix p n -> n\n", "form before %d\n", "form\n", 0},
+    {"exceptions to the left of a link", "link l n + n -> n\n", "form after %d\n", "form\n", 0},
+    {"exceptions to the right of a link", "link l n + n -> n\n", "form before %d\n", "form\n", 0},
+    {"suffixes that fit", "", "suffix s%d n -> other\nform\n", "", 0},
+    {"suffixes that don't fit", "", "suffix s%d other -> n\nform\n", "", 0},
+    {"suffixes that stack", "", "suffix s%d n -> n\nform\n", "", 0},
+    {"prefixes", "", "prefix p%d n -> n\nform add ba\n", "", 0},
+    {"links", "", "link l%d n + n -> n\nform\n", "", 0},
+    {"stems that are written alike", "", "stems n ba do fu # %d\n", "", 0},
+    {"capitals", "", "# %d\n", "", 10 * RULES},
 };
 
 // Every syllable is a stem and they all compound, so that a search always runs out of steps.
 static speller_Speller compile(const Case *test) {
-  static char source[RULES * 128 + 4096];
-  char *end = stpcpy(source, "class n other\nlink joint n + n -> n\nform\nstems n vw");
+  static char source[RULES * 256 + 4096];
+  char *end = source;
+  for (int i = 0; i < test->capitals; i++) end += sprintf(end, "capital \xe6%c%c X\n", 0x80 + i / 64, 0x80 + i % 64);
+  end = stpcpy(end, "class n other\nlink joint n + n -> n\nform\nstems n vw");
   for (const char *first = "bdfgklmnprst"; *first; first++) {
     for (const char *second = "aeiou"; *second; second++) end += sprintf(end, " %c%c", *first, *second);
   }
