@@ -21,6 +21,7 @@ pub fn Casing.own_capital(self, listed: Char, is_first: Bool, capitals: [Capital
   from capitals
   claim if result is some(letters) { letters.size > 0 }
 
+  if capitals.is_empty() { return none }
   if self is :as_listed or (self is :capitalized and not is_first) { return none }
   own = try capitals.first_where(capital => capital.letter == listed)
   if self is :all_capitals { own.all[..] } else { own.first[..] }
@@ -216,7 +217,11 @@ fn folded(letter: Char, capitals: [Capital]) -> Char {
 
 // Returns what a letter and its capital both count as, when edits are counted. A letter counts as
 // itself if its capital is several letters, or if it would make two small letters count as one.
-pub fn edit_key(letter: Char, capitals: [Capital]) -> Char {
+pub inline fn edit_key(letter: Char, capitals: [Capital]) -> Char {
+  if capitals.is_empty() { unicode.upper_char(letter) } else { own_edit_key(letter, capitals) }
+}
+
+fn own_edit_key(letter: Char, capitals: [Capital]) -> Char {
   claim never panics
   claim terminates
 

@@ -4,6 +4,7 @@
 // since letters are compared by their `edit_key`. A candidate's letters are counted as they'll be
 // offered, so ß may be two of them.
 
+import unicode
 import ./casing { Capital, Casing, edit_key }
 
 pub const max_edits = 2
@@ -151,7 +152,13 @@ pub fn Progress.can_end_within(self, edits: Int) -> Bool {
 pub fn Progress.least_cost(self) -> Cost { @row.min() else too_far }
 
 // The letters that are worth trying next in a candidate.
-pub type NextLetters { is_any: Bool, keys: [Char; 2 * width], count: Size }
+pub type NextLetters {
+  is_any: Bool,
+  keys: [Char; 2 * width],
+  count: Size,
+  // Has the bit for each key, which rules out most other letters at once.
+  bits: u64 = 0,
+}
   claim @count <= 2 * width
 
 // Most candidates have no edit to spare. Only a letter that matches or that completes a swap can
@@ -184,19 +191,21 @@ fn NextLetters.add(edit self, key: Char) {
 
   @keys[@count] = key
   @count += 1
+  @bits |= bit_for(key)
 }
 
 // Returns whether a listed letter is offered as something that begins with one of `next`.
 pub fn Typed.is_worth_trying(self, letter: Char, progress: Progress, next: NextLetters) -> Bool {
   if next.is_any { return true }
-  own = @casing.own_capital(letter, progress.size == 0, @capitals)
-  offered = if own is some(text) and text.bytes.decode_char(0) is some((first, _)) {
-    first
-  } else {
-    letter
-  }
+  key = if @capitals.is_empty() { unicode.upper_char(letter) } else { @first_key(letter, progress) }
+  (next.bits & bit_for(key)) != 0 and next.keys[..next.count].has(key)
+}
 
-  next.keys[..next.count].has(edit_key(offered, @capitals))
+fn bit_for(key: Char) -> u64 { u64(1) << (Int(key) & 63) }
+
+fn Typed.first_key(self, letter: Char, progress: Progress) -> Char {
+  own = @casing.own_capital(letter, progress.size == 0, @capitals)
+  edit_key(own?.chars.first() else letter, @capitals)
 }
 
 // Returns the cost of a candidate that ends here, or none if it's more than `max_edits` edits away.

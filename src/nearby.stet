@@ -55,6 +55,7 @@ pub fn each_nearby(
 ) -> Bool {
   proved require 0 <= edits <= distance.max_edits
 
+  steps_per_letter = 1 + grammar.book.capitals.size / comparisons_per_step
   first = Thread { state: :start, node: trie.root }
   var branches: List<Branch> = [
     Branch { kept: 0, letter: none, progress: typed.start(), threads: [first] },
@@ -91,12 +92,11 @@ pub fn each_nearby(
 
       pieces = grammar.pieces_after(thread.state)
       (first_child, end) = pieces.children_of(thread.node)
-      spend(edit steps, end - first_child)
+      spend(edit steps, Int(end - first_child).saturating_mul(steps_per_letter))
       for node in first_child..end {
         invariant every move in moves { move.1.is_in(grammar) }
 
         letter = pieces.letter_of(node)
-        spend(edit steps, grammar.book.capitals.size / comparisons_per_step)
         if typed.is_worth_trying(letter, branch.progress, next_letters) {
           moves.push((letter, Thread { state: thread.state, node }))
         }
