@@ -1,9 +1,12 @@
 // Random rulebooks that use every kind of rule at once: capitals, two reforms with new stems and
-// replaced words, a forbidden list and similar letters.
+// replaced words, a forbidden list, similar letters and perhaps the language's own capitals.
 
 import random
 import /speller { Speller }
-import ./model { Language, all_texts, casings_of, pick, random_language, random_letters, upper }
+import ./model {
+  Language, Own, all_texts, casings_of, lower, own_capitals, pick, random_language, random_letters,
+  upper,
+}
 import /src/corrections { Limits }
 
 pub const no_corrections = Limits { max_corrections: 0, max_steps: 0 }
@@ -25,26 +28,29 @@ pub fn Edition.has(self, word: Str) -> Bool { @written.has(word) and not @replac
 
 pub data History {
   source: Text,
+  own: List<Own>,
   editions: List<Edition>,
   forbidden: List<Text>,
   similar: List<Char>,
 }
 
 // Its editions list the words of up to `longest` letters.
-pub fn random_history(edit rng: random.Rng, longest: Int) -> History {
+pub fn random_history(edit rng: random.Rng, longest: Int, has_own_capitals: Bool) -> History {
+  own: List<Own> = if has_own_capitals { pick(edit rng, own_capitals) } else { [] }
   texts = all_texts(longest, has_capitals: true)
   first = random_language(edit rng, has_capitals: true)
-  var editions: List<Edition> = [edition_of(first, texts, Map())]
-  var sections: List<Text> = [first.source()]
+  var editions: List<Edition> = [edition_of(first, own, texts, Map())]
+  capital_lines = own.map(line => "capital {line.letter} {line.all} {line.first}\n").join("")
+  var sections: List<Text> = [capital_lines + first.source()]
   for earlier in 0..2 {
     (language, reform) = editions[earlier].language.reformed(edit rng, "after{earlier}")
-    var edition = edition_of(language, texts, editions[earlier].replaced)
+    var edition = edition_of(language, own, texts, editions[earlier].replaced)
     for stem in word_stems_in(reform) {
-      for word in casings_of(stem) { _ = edition.replaced.swap_remove(word) }
+      for word in casings_of(stem, own) { _ = edition.replaced.swap_remove(word) }
     }
 
     // Where the `replace` line stands in its reform makes no difference.
-    ruling = replace_one(edit rng, edit edition, editions)
+    ruling = replace_one(edit rng, edit edition, editions, own)
     (heading, rules) = (reform.lines()[0], reform.lines()[1..].join("\n"))
     sections.push(pick(edit rng, [reform + ruling, "{heading}\n{ruling}{rules}\n"]))
     editions.push(edition)
@@ -54,14 +60,14 @@ pub fn random_history(edit rng: random.Rng, longest: Int) -> History {
   var forbidden = List<Text>()
   for edition in editions {
     word = any_word(edit rng, edition)
-    forbidden.append(casings_of(word))
+    forbidden.append(casings_of(word, own))
     at = rng.below(sections.size)
     sections[at].add("forbid {word}\n")
   }
 
   similar = pick(edit rng, ["aé", "Ab", "bÉa"]).char_list()
   sections.push("similar {similar.map(letter => "{letter}").join(" ")}\n")
-  History { source: sections.join(""), editions, forbidden, similar }
+  History { source: sections.join(""), own, editions, forbidden, similar }
 }
 
 // Returns the stems that a reform gives, if they're words by themselves.
@@ -74,7 +80,12 @@ fn word_stems_in(reform: Str) -> List<Text> {
 
 // The language is compiled by itself, with no reforms, to say which words it lists. Such spellers
 // are checked against the model in recognition.tests.
-fn edition_of(language: Language, texts: [Text], take replaced: Map<Text, Ruling>) -> Edition {
+fn edition_of(
+  language: Language,
+  own: [Own],
+  texts: [Text],
+  take replaced: Map<Text, Ruling>,
+) -> Edition {
   speller = Speller.compile(language.source()) catch e { panic("{e}") }
   listed = texts.filter(text => {
     speller.check(text, no_corrections) is :accepted(built) and built.casing is :as_listed
@@ -82,7 +93,7 @@ fn edition_of(language: Language, texts: [Text], take replaced: Map<Text, Ruling
 
   var written = Map<Text, Int>()
   for casing in reverse 0..3 {
-    for word in listed { written[casings_of(word)[casing]] = casing }
+    for word in listed { written[casings_of(word, own)[casing]] = casing }
   }
 
   Edition { language, listed, written, replaced }
@@ -98,7 +109,12 @@ fn any_word(edit rng: random.Rng, edition: Edition) -> Text {
 }
 
 // Returns the `replace` line, if the words that were drawn allow one.
-fn replace_one(edit rng: random.Rng, edit edition: Edition, earlier: [Edition]) -> Text {
+fn replace_one(
+  edit rng: random.Rng,
+  edit edition: Edition,
+  earlier: [Edition],
+  own: [Own],
+) -> Text {
   if edition.listed.is_empty() { return "" }
   old_word = any_word(edit rng, earlier[earlier.size - 1])
   brought_back = edition.listed.filter(word => edition.replaced.has(word))
@@ -106,10 +122,13 @@ fn replace_one(edit rng: random.Rng, edit edition: Edition, earlier: [Edition]) 
   new_word = pick(edit rng, if is_undoing { brought_back } else { edition.listed })
   if edition.replaced.has(old_word) or upper(old_word) == upper(new_word) { return "" }
 
-  for casing in 0..3 {
-    (before, after) = (casings_of(old_word)[casing], casings_of(new_word)[casing])
-    _ = edition.replaced.swap_remove(after)
-    if not edition.replaced.has(before) {
+  // capitals.tests says which words with these capitals differ in nothing else.
+  if not own.is_empty() and lower(old_word + new_word) != old_word + new_word { return "" }
+
+  new_spellings = casings_of(new_word, own)
+  for after in new_spellings { _ = edition.replaced.swap_remove(after) }
+  for casing, before in casings_of(old_word, own) {
+    if not edition.replaced.has(before) and not new_spellings.has(before) {
       edition.replaced[before] = Ruling { new_word, edition: earlier.size, casing }
     }
   }

@@ -271,10 +271,33 @@ pub fn upper(word: Str) -> Text { word.replace("a", "A").replace("b", "B").repla
 
 pub fn lower(word: Str) -> Text { word.replace("A", "a").replace("B", "b").replace("É", "é") }
 
+// A `capital` line. The letter is no edit away from `counts_as`.
+pub data Own { letter: Text, all: Text, first: Text, counts_as: Text }
+
+// These capitals are shared with another letter, are several letters, or have changed places.
+pub const own_capitals: List<List<Own>> = [
+  [Own { letter: "é", all: "A", first: "A", counts_as: "é" }],
+  [Own { letter: "é", all: "A", first: "É", counts_as: "É" }],
+  [Own { letter: "é", all: "BB", first: "Bb", counts_as: "é" }],
+  [
+    Own { letter: "b", all: "AÉ", first: "AÉ", counts_as: "b" },
+    Own { letter: "é", all: "ÉAÉ", first: "É", counts_as: "É" },
+  ],
+  [
+    Own { letter: "a", all: "B", first: "B", counts_as: "B" },
+    Own { letter: "b", all: "A", first: "A", counts_as: "A" },
+  ],
+]
+
 // Returns the word as it's listed, with a first capital, and in all capitals.
-pub fn casings_of(word: Str) -> List<Text> {
+pub fn casings_of(word: Str, own: [Own] = []) -> List<Text> {
   first_size = word.char_list()[0].utf8_size()
-  [word, upper(word[..first_size]) + word[first_size..], upper(word)]
+  first =
+    own.first_where(line => line.letter == word[..first_size])?.first else upper(word[..first_size])
+
+  var all = Text(word)
+  for line in own { all = all.replace(line.letter, line.all) }
+  [word, first + word[first_size..], upper(all)]
 }
 
 // The textbook count of additions, removals, changes and swaps, with no letter edited twice.

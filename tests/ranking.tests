@@ -2,12 +2,19 @@ import random
 import /speller { Speller }
 import /src/corrections { Limits, default_limits }
 import ./history { no_corrections, random_history }
-import ./model { casings_of, lower, random_letters, upper }
+import ./model { Own, casings_of, lower, random_letters, upper }
+
+// Returns what each letter counts as, since capitals cost nothing.
+fn counted(word: Str, own: [Own]) -> List<Text> {
+  word.chars.map(
+    letter => own.first_where(line => line.letter == "{letter}")?.counts_as else upper("{letter}")
+  )
+}
 
 // The whole table of costs, in which an edit is 10 and a likely slip is 9.
-fn cost_between(typed: Str, meant: Str, similar: [Char]) -> Int {
-  (a, b) = (upper(typed).char_list(), upper(meant).char_list())
-  alike = similar.map(letter => upper("{letter}").char_list()[0])
+fn cost_between(typed: Str, meant: Str, similar: [Char], own: [Own]) -> Int {
+  (a, b) = (counted(typed, own), counted(meant, own))
+  alike = similar.flat_map(letter => counted("{letter}", own))
   var costs = List.filled(a.size + 1, List.filled(b.size + 1, 0))
   for i in 0..=a.size {
     for j in 0..=b.size {
@@ -42,6 +49,11 @@ fn casing_meant(typed: Str) -> Int {
   Int(typed == casings_of(typed)[1])
 }
 
+// Any capitals that the word is listed with are where this casing has them anyway.
+fn adds_no_capitals(listed: Str, casing: Int) -> Bool {
+  casings_of(listed)[casing] == casings_of(lower(listed))[casing]
+}
+
 fn corrections(speller: Speller, word: Str, max_corrections: u32) -> List<Text>? {
   match speller.check(word, Limits { ..default_limits, max_corrections }) {
     :forbidden(found) | :unknown(found) => found.words
@@ -53,7 +65,7 @@ const longest = 4
 
 test "corrections come in the model's order, with every kind of rule at once" (seed: u64) {
   var rng = random.new(seed)
-  history = random_history(edit rng, longest)
+  history = random_history(edit rng, longest, has_own_capitals: each(false, true))
   current = history.editions[2]
   speller = Speller.compile(history.source)
   for size in [1, 2, 2, 3, 3, 4] {
@@ -62,14 +74,20 @@ test "corrections come in the model's order, with every kind of rule at once" (s
     all = corrections(speller, typed, 1_000_000) else continue
 
     casing = casing_meant(typed)
+    plain = Set.of(
+      current.listed
+        .filter(listed => adds_no_capitals(listed, casing))
+        .map(listed => casings_of(listed, history.own)[casing])
+    )
     var ranked = List<(Int, Int, Int, Bool, Text)>()
     for listed in current.listed {
-      word = casings_of(listed)[casing]
-      cost = cost_between(typed, word, history.similar)
+      word = casings_of(listed, history.own)[casing]
+      if word.char_count() > longest { continue }
+      cost = cost_between(typed, word, history.similar, history.own)
       if cost > 20 or not current.has(word) or history.forbidden.has(word) { continue }
       :accepted(built) = speller.check(word, no_corrections) else panic("{word} is a word")
       stems = built.pieces.count(piece => piece.kind is :stem)
-      adds_capitals = word != casings_of(lower(word))[casing]
+      adds_capitals = not plain.has(word)
       ranked.push_unique((cost.ceil_div(10), stems, cost, adds_capitals, word))
     }
 

@@ -22,7 +22,10 @@ fn built_in(history: History, grammar: Grammar, word: Str, edition: Size) -> Bui
 }
 
 fn written_in(history: History, built: Built, edition: Size) -> Text? {
-  casings_of(try history.editions[edition].language.word_of(built.recipe))[built.casing]
+  casings_of(
+    try history.editions[edition].language.word_of(built.recipe),
+    history.own,
+  )[built.casing]
 }
 
 fn ruling_on(history: History, built: Built, spelled_in: Size, edition: Size) -> Ruling? {
@@ -56,7 +59,7 @@ fn today(history: History, grammar: Grammar, word: Str, edition: Size) -> Text? 
 
 test "each verdict is the model's, with every kind of rule at once" (seed: u64) {
   var rng = random.new(seed)
-  history = random_history(edit rng, 3)
+  history = random_history(edit rng, 3, has_own_capitals: each(false, true))
   editions = history.editions
   speller = Speller.compile(history.source)
   grammar = Grammar.new(read_rulebook(history.source))
