@@ -8,7 +8,7 @@ import ./src/construction { Construction }
 import ./src/corrections { Corrections, Limits, corrections_for, default_limits }
 import ./src/document
 import ./src/grammar { Grammar }
-import ./src/reader { BadRule, is_forbidden_by, lines_of, read_rulebook }
+import ./src/reader { BadRule, capitals_of, is_forbidden_by, lines_of, read_rulebook }
 import ./src/reform { Outdated }
 import ./src/rules { ended_at, is_by_the_rules, is_right, is_word }
 
@@ -26,6 +26,11 @@ pub type Verdict =
 
 // Compiles the text of a rulebook, which isn't needed afterward.
 export fn Speller.compile(source: [u8]) -> Speller fails BadRule {
+  // The language's own capitals are just those that its `capital` lines give.
+  claim if succeeds {
+    result.grammar.book.capitals == capitals_of(lines_of(source))
+  }
+
   // Each word of a `forbid` line is on the forbidden list, in each casing, and no other word is.
   claim if succeeds {
     every text: Text {

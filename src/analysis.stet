@@ -253,22 +253,7 @@ fn extend_last(
             and is_next(word, at, casing, pieces.last_letter(child), capitals)
         }
     } by {
-      prove every child in first..end {
-        if pieces.is_under(index, child)
-            and reading.goes_on_with(pair.0.bytes, word, casing, capitals) {
-          is_next(word, at, casing, pieces.last_letter(child), capitals)
-        }
-      } by {
-        has_next_letter(
-          word,
-          at,
-          casing,
-          reading.letters + key,
-          pieces.last_letter(child),
-          reading.letters + pair.0.bytes,
-          capitals,
-        )
-      }
+      leads_to_child(pieces, (node, at), index, reading, word, casing, capitals)
     }
 
     (wanted, size) = word.bytes.decode_char(at) else continue

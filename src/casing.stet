@@ -68,25 +68,50 @@ pub fn Casing.apply_composed(self, listed: Str, capitals: [Capital]) -> Text {
 }
 
 pub spec fn Casing.composed(self, listed: Str, capitals: [Capital]) -> [u8] {
-  unicode.nfc_spec(@applied(decomposed(listed, capitals).bytes, capitals))
+  unicode.nfc_spec(@applied(separated(listed, capitals), capitals))
 }
 
 // Separates the accents, except from the letters whose own capitals would then be lost.
 fn decomposed(word: Str, capitals: [Capital]) -> Text {
-  claim never panics
-  claim terminates
+  claim result.bytes == separated(word, capitals)
 
-  if not capitals.any(own => word.chars.has(own.letter)) { return unicode.nfd(word) }
+  if not has_any_own(word, capitals) { return unicode.nfd(word) }
   var text = ""
+  spec var done: [u8] = []
   for letter in word.chars {
+    invariant is_utf8(done) and done + _rest.bytes == word.bytes
+    invariant text.bytes == separated_points(utf8_chars(done), capitals)
+
+    proof utf8_push(done, Int(letter))
     if has_own(letter, capitals) {
       text.push_char(letter)
     } else {
       text.add(unicode.nfd("{letter}"))
     }
+
+    spec done += encoded(letter)
   }
 
   text
+}
+
+spec fn separated(word: Str, capitals: [Capital]) -> [u8] {
+  if has_any_own(word, capitals) {
+    separated_points(utf8_chars(word.bytes), capitals)
+  } else {
+    unicode.nfd(word).bytes
+  }
+}
+
+spec fn separated_points(points: [Int], capitals: [Capital]) -> [u8] {
+  last = points.last() else return []
+  letter = letter_for(last)
+  separated_points(points[..points.size - 1], capitals)
+    + if has_own(letter, capitals) { encoded(letter) } else { unicode.nfd("{letter}").bytes }
+}
+
+fn has_any_own(word: Str, capitals: [Capital]) -> Bool {
+  not capitals.is_empty() and word.chars.any(letter => has_own(letter, capitals))
 }
 
 fn has_own(letter: Char, capitals: [Capital]) -> Bool { capitals.any(own => own.letter == letter) }

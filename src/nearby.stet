@@ -108,6 +108,7 @@ pub fn each_nearby(
     first_new = branches.size
     for group in moves.chunks_by(move => move.0) {
       invariant first_new <= branches.size and can_wait(branches, candidate, grammar, typed)
+      invariant 0 <= steps and 0 <= work <= old steps - steps
       invariant every each in branches { 0 <= each.work <= old steps - steps }
       invariant every sibling in branches[first_new..] { sibling.kept == candidate.size }
 

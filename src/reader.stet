@@ -16,7 +16,9 @@ BadRule is Shown {
 }
 
 pub fn read_rulebook(source: [u8]) -> Rulebook fails BadRule {
-  claim if succeeds { result.is_whole() }
+  claim if succeeds {
+    result.is_whole() and result.capitals == capitals_of(lines_of(source))
+  }
 
   // The forbidden list has the words of the `forbid` lines in each casing, and no others.
   claim if succeeds {
@@ -29,8 +31,10 @@ pub fn read_rulebook(source: [u8]) -> Rulebook fails BadRule {
   spec var done: [[u8]] = []
   for bytes in (source.strip_prefix("\u{feff}") else source).split('\n') {
     invariant done + _rest.remaining() == lines_of(source)
+    invariant reader.book.capitals == capitals_of(done)
+    invariant reader.is_past_capitals or not any_forbids(done)
     invariant every text: Text {
-      reader.book.forbidden.has(text) == is_forbidden_by(done, text.bytes)
+      reader.book.forbidden.has(text) == has_forbid_line(done, text.bytes, reader.book.capitals)
     }
 
     reader.line += 1
@@ -41,7 +45,29 @@ pub fn read_rulebook(source: [u8]) -> Rulebook fails BadRule {
 
     (rule, _) = text.cut('#')
     composed = unicode.nfc(rule)
+    spec before = reader
     reader.read_rule(unicode.words(composed))
+    prove every listed: Text {
+      before.book.forbidden.has(listed) == has_forbid_line(done, listed.bytes, reader.book.capitals)
+    } by {
+      if not before.is_past_capitals {
+        forbids_nothing_yet(done, listed.bytes, before.book.capitals)
+        forbids_nothing_yet(done, listed.bytes, reader.book.capitals)
+      }
+    }
+
+    prove unicode.words(composed) == words_on(bytes)
+    prove every listed: Text {
+      reader.book.forbidden.has(listed)
+        == (has_forbid_line(done, listed.bytes, reader.book.capitals)
+          or forbids(words_on(bytes), listed.bytes, reader.book.capitals))
+    }
+
+    prove every listed: Text {
+      reader.book.forbidden.has(listed)
+        == has_forbid_line(done + [bytes], listed.bytes, reader.book.capitals)
+    }
+
     spec done += [bytes]
   }
 
@@ -63,13 +89,27 @@ pub spec fn lines_of(source: [u8]) -> [[u8]] {
 // One of the lines is a `forbid` line, and has a word of which `text` is a casing, with the
 // capitals that the lines give.
 pub spec fn is_forbidden_by(lines: [[u8]], text: [u8]) -> Bool {
-  has_forbid_line(lines, text, capitals_of(lines))
+  capitals = capitals_of(lines)
+  capitals.size <= Size.max_items() and has_forbid_line(lines, text, capitals)
 }
 
 spec fn has_forbid_line(lines: [[u8]], text: [u8], capitals: [Capital]) -> Bool {
   line = lines.last() else return false
   has_forbid_line(lines[..lines.size - 1], text, capitals)
     or forbids(words_on(line), text, capitals)
+}
+
+spec fn any_forbids(lines: [[u8]]) -> Bool {
+  line = lines.last() else return false
+  any_forbids(lines[..lines.size - 1]) or words_on(line).first() == "forbid"
+}
+
+// Until the first `forbid` line, nothing is forbidden, whatever the capitals turn out to be.
+proof fn forbids_nothing_yet(lines: [[u8]], text: [u8], capitals: [Capital]) {
+  require not any_forbids(lines)
+  claim not has_forbid_line(lines, text, capitals)
+
+  if lines.size > 0 { forbids_nothing_yet(lines[..lines.size - 1], text, capitals) }
 }
 
 pub spec fn capitals_of(lines: [[u8]]) -> [Capital] {
@@ -116,6 +156,11 @@ fn Reader.bad(self, take message: Text) -> BadRule { BadRule { line: @line, mess
 fn Reader.from_now(self) -> Period { Period { since: @book.current_edition() } }
 
 fn Reader.read_rule(edit self, words: [Str]) {
+  claim if succeeds { @book.capitals == old @book.capitals + capitals_on(words) }
+  claim if succeeds and (old @is_past_capitals or words.first() == "forbid") {
+    @is_past_capitals and @book.capitals == old @book.capitals
+  }
+
   claim if succeeds {
     every text: Text {
       @book.forbidden.has(text)

@@ -47,6 +47,8 @@ proof fn matches_one_more(
   )
 
   one_more_letter(casing, letters, letter, capitals)
+  written = casing.written(letter, at == 0, capitals)
+  prove word.bytes[at..at + written.size] == written
 }
 
 spec fn are_readings(
@@ -321,7 +323,50 @@ spec fn is_ahead_of(index: Int, walks: [Walk], pieces: Trie<Entry>) -> Bool {
 }
 
 spec fn is_next(word: Str, at: Int, casing: Casing, letter: Char, capitals: [Capital]) -> Bool {
-  0 <= at <= word.size and word.bytes[at..].starts_with(casing.written(letter, at == 0, capitals))
+  0 <= at <= word.size
+    and word.bytes.decode_char(at) is some((wanted, _))
+    and if casing.own_capital(letter, at == 0, capitals) is some(own) {
+      word.bytes[at..].starts_with(own.bytes)
+    } else {
+      wanted == casing.letter(letter, at == 0)
+    }
+}
+
+// If the word goes on with a pair, any child of the walk's node that's on its way is next.
+proof fn leads_to_child(
+  pieces: Trie<Entry>,
+  walk: Walk,
+  index: Int,
+  reading: Reading,
+  word: Str,
+  casing: Casing,
+  capitals: [Capital],
+) {
+  require is_walk(walk, pieces, reading, word, casing, capitals), 0 <= index < pieces.pairs().size
+
+  spec key = pieces.pairs()[index].0.bytes
+
+  claim every child in pieces.children_of(walk.0).0..pieces.children_of(walk.0).1 {
+    if pieces.is_under(index, child) and reading.goes_on_with(key, word, casing, capitals) {
+      is_next(word, walk.1, casing, pieces.last_letter(child), capitals)
+    }
+  } by {
+    letters = reading.letters + pieces.key_of(walk.0)
+    prove matches_up_to(word, walk.1, casing, letters, capitals)
+    prove if pieces.is_under(index, child) { key.starts_with(pieces.key_of(child)) }
+    prove pieces.is_under(index, child)
+    prove (reading.letters + key).starts_with(letters + encoded(pieces.last_letter(child)))
+    prove word.bytes.starts_with(casing.applied(reading.letters + key, capitals))
+    has_next_letter(
+      word,
+      walk.1,
+      casing,
+      letters,
+      pieces.last_letter(child),
+      reading.letters + key,
+      capitals,
+    )
+  }
 }
 
 // If a word goes on with a key, it has that key's next letter at each point on the way.
@@ -341,6 +386,27 @@ proof fn has_next_letter(
 
   one_more_letter(casing, letters, letter, capitals)
   keeps_start(casing, letters + encoded(letter), all, capitals)
+  prove appears_at(word.bytes, casing.written(letter, at == 0, capitals), at)
+  is_next_if_written(word, at, casing, letter, capitals)
+}
+
+proof fn is_next_if_written(word: Str, at: Int, casing: Casing, letter: Char, capitals: [Capital]) {
+  require appears_at(word.bytes, casing.written(letter, at == 0, capitals), at)
+  claim is_next(word, at, casing, letter, capitals)
+
+  if casing.own_capital(letter, at == 0, capitals) is some(own) {
+    prove own.bytes.decode_char(0) is not none
+    if own.bytes.decode_char(0) is some((first, _)) { decodes_as(word, at, first) }
+  } else {
+    decodes_as(word, at, casing.letter(letter, at == 0))
+  }
+}
+
+proof fn decodes_as(word: Str, at: Int, letter: Char) {
+  require appears_at(word.bytes, encoded(letter), at)
+  claim word.bytes.decode_char(at) is some((found, _)) and found == letter
+
+  prove word.bytes[at..at + encoded(letter).size] == encoded(letter)
 }
 
 // More than the work that a node's children can all make, as their ids are higher.
