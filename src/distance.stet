@@ -92,8 +92,6 @@ pub fn Typed.advance(self, progress: Progress, letter: Char) -> Progress {
 
   var further = progress
   for offered in own.chars {
-    invariant @is_near(further)
-
     further = @advance_by(further, edit_key(offered, @capitals))
     if not further.can_end_within(max_edits) { break }
   }
@@ -109,8 +107,6 @@ fn Typed.advance_by(self, progress: Progress, key: Char) -> Progress {
   missing_cost = if progress.last == key { likely_cost } else { edit_cost }
   var row: Row = [too_far; width]
   for k in 0..width {
-    invariant progress.size < @letters.size + max_edits or row.all(cell => cell == too_far)
-
     count = progress.size + 1 + k - max_edits
     if not 0 <= count <= @letters.size { continue }
 

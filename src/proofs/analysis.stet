@@ -352,11 +352,6 @@ proof fn leads_to_child(
     }
   } by {
     letters = reading.letters + pieces.key_of(walk.0)
-    prove matches_up_to(word, walk.1, casing, letters, capitals)
-    prove if pieces.is_under(index, child) { key.starts_with(pieces.key_of(child)) }
-    prove pieces.is_under(index, child)
-    prove (reading.letters + key).starts_with(letters + encoded(pieces.last_letter(child)))
-    prove word.bytes.starts_with(casing.applied(reading.letters + key, capitals))
     has_next_letter(
       word,
       walk.1,
@@ -386,7 +381,6 @@ proof fn has_next_letter(
 
   one_more_letter(casing, letters, letter, capitals)
   keeps_start(casing, letters + encoded(letter), all, capitals)
-  prove appears_at(word.bytes, casing.written(letter, at == 0, capitals), at)
   is_next_if_written(word, at, casing, letter, capitals)
 }
 
