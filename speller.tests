@@ -129,7 +129,8 @@ test "a very long word is quick to compile, in any kind of line" {
     "reform 1\nreplace * a",
   )
 
-  start = "class n\nstems n a b\n{many_drops("prefix")}{many_drops("suffix")}"
+  start = each("", "capital z ZZ\n")
+    + "class n\nstems n a b\n{many_drops("prefix")}{many_drops("suffix")}"
   expect Speller.compile(start + line.replace("*", "z".repeat(500_000))).accepts("b")
 }
 

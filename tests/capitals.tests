@@ -52,6 +52,7 @@ test "a replaced word comes back in these capitals" {
 test "a spelling that the old word shares with the new one stays right" {
   source = "{german}reform 1996\nstems n dass\nreplace daß dass\n"
   expect new_spelling(source, "Daß") == "Dass" and Speller.compile(source).accepts("DASS")
+  expect Speller.compile(source).accepts("STRASSE") and corrections(source, "STRASE") == "STRASSE"
 
   undone = "{source}reform 2006\nreplace dass daß"
   expect new_spelling(undone, "Dass") == "Daß" and Speller.compile(undone).accepts("DASS")

@@ -148,6 +148,31 @@ static void test_other_verdicts(void) {
   EXPECT(!speller_Speller_accepts(&speller, (speller_Bytes){NULL, 0}), "no bytes");
 }
 
+// A construction has to carry the language's capitals, since it's spelled without the speller.
+static void test_own_capitals(void) {
+  speller_SpellerOrBadRule compiled = speller_Speller_compile(
+      bytes_of("capital ß SS\nclass n\nstems n straße ß s\nlink joint n + n -> n\nform\n"));
+  EXPECT(compiled.kind == speller_SpellerOrBadRule_ok, "the rulebook");
+  speller_Verdict verdict = speller_Speller_check(&compiled.ok, bytes_of("STRASSE"), &speller_default_limits);
+
+  // Each S here may be a letter, or either half of one.
+  enum { SIZE = 200000 };
+  char *word = memset(calloc(SIZE + 1, 1), 'S', SIZE);
+  EXPECT(speller_Speller_accepts(&compiled.ok, bytes_of(word)), word);
+  word[SIZE - 1] = 'Z';
+  speller_Verdict mistake = speller_Speller_check(&compiled.ok, bytes_of(word), &speller_default_limits);
+  EXPECT(mistake.kind == speller_Verdict_unknown && mistake.unknown.is_cut_short, word);
+  speller_drop_Verdict(&mistake);
+  free(word);
+  speller_drop_Speller(&compiled.ok);
+
+  EXPECT(verdict.kind == speller_Verdict_accepted, "STRASSE");
+  speller_TextOrNone spelled = speller_Construction_spell(&verdict.accepted);
+  EXPECT(spelled.is_some && equals(spelled.value, "STRASSE"), "STRASSE");
+  speller_drop_TextOrNone(&spelled);
+  speller_drop_Verdict(&verdict);
+}
+
 static void test_huge_word(void) {
   enum { SIZE = 1000000 };
   char *word = calloc(SIZE + WORD_ROOM, 1);
@@ -186,6 +211,7 @@ int main(void) {
   run("right words", test_right_words);
   run("typos", test_typos);
   run("other verdicts", test_other_verdicts);
+  run("own capitals", test_own_capitals);
   run("a huge word", test_huge_word);
   speller_drop_Speller(&speller);
 }
