@@ -5,6 +5,7 @@ The brief is silent on these. Each says what the library does today.
 
 - **Should a stray comma be refused on other lines too?** It isn't. After `form add s,` the suffix has a comma in it, and a class, an affix or a reform may have one in its name.
 - **How long does a spelling that an old and a new word share stay right?** As long as the rules build it from either word. After `replace daß dass`, DASS may be explained by either stem. If a later reform respells dass, DASS is still built from daß, until that reform also has `replace DASS DAS`.
+- **What if an affix adds an accent to a letter that has a `capital` line?** The accent goes on that line's capital. If that's several letters, or another letter's too, then `forbid` and `replace` may miss this spelling in capitals. With `capital ê E`, `forbid ệ` doesn't cover the Ẹ that ê and a separate dot give, which is also how ẹ is written. An affix can avoid this with `add ệ drop ê`.
 - **Is a ß among capitals only a slip of capitals?** No. With `capital ß SS`, STRAßE is two edits from STRASSE, so nearer words rank before it.
 
 ## Rules that must always hold

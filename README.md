@@ -50,18 +50,19 @@ int main(void) {
 | `speller_Speller_compile` | A speller, or the first bad line of the rulebook. Any number of threads can share a speller |
 | `speller_Speller_check` | A verdict: `accepted` with the construction, `outdated` with the new spelling, `forbidden` or `unknown` with corrections, or `not_utf8` |
 | `speller_Speller_accepts` | Just whether the word is right |
-| `speller_Construction_spell` | The word that a construction makes |
+| `speller_Construction_spell` | The word that a construction makes. A construction carries the language's own capitals, so this needs no speller |
 | `speller_first_word` | Where a document's next word is |
 
 out/speller.h documents each type. A call needs memory in proportion to the word's length, and running out of it ends the process. So a server should give each call a heap with a limit, as hosts/c/proofread.c does.
 
-Corrections are the accepted words within two edits. An edit adds, removes or changes a letter, or swaps two neighbors. Letters that are swapped have to be side by side in both words. Fewer edits rank first, then fewer stems, then likely slips (a swap, a doubled or undoubled letter, or `similar` letters). The caller sets how many corrections it wants and how much work the search may do, and is told if that cut the search short.
+Corrections are the accepted words within two edits. An edit adds, removes or changes a letter, or swaps two neighbors. Letters that are swapped have to be side by side in both words. Edits are counted on a correction's letters as it's offered, so STRASE is one edit from STRASSE. Fewer edits rank first, then fewer stems, then likely slips (a swap, a doubled or undoubled letter, or `similar` letters). The caller sets how many corrections it wants and how much work the search may do, and is told if that cut the search short.
 
 ## Writing a rulebook
-It's UTF-8, with one rule on each line. Lines end with LF or CR LF. `#` begins a comment. A name has to be declared before it's used.
+It's UTF-8, with one rule on each line. Lines end with LF or CR LF. `#` begins a comment. A name has to be declared before it's used. Words are separated by spaces alone, so one on a `stems`, `forbid`, `respell` or `replace` line is refused if it has a comma, a semicolon, or the invisible U+00AD, U+200B, U+2060 or U+FEFF.
 
 | Line | Meaning |
 |-|-|
+| `capital ό Ο Ό` | Gives a letter the language's own capital. These lines come before every other rule |
 | `class noun plural` | Declares classes whose members are words |
 | `bound root` | Declares classes whose members need an affix to become words |
 | `stems noun hus rosa` | Lists stems of a class |
@@ -76,6 +77,12 @@ It's UTF-8, with one rule on each line. Lines end with LF or CR LF. `#` begins a
 | `revise plural` | In a reform, replaces an affix's forms with those below this line |
 | `replace paa på` | In a reform, replaces one whole word, but not what's built from it |
 
+**A later reform wins.** A replaced word comes back if a later reform gives it with `replace`, or with `stems` or `respell` in a class that isn't bound.
+
+**`capital LETTER ALL [FIRST]`** takes the place of Unicode's capital for one letter, in every edition. ALL is the one or more letters that stand for it in a word in all capitals. FIRST stands for it as a word's first capital, and is ALL if it's left out. So Turkish has `capital i İ`, and German has `capital ß SS`. Two words may then have the same capitals:
+- A forbidden word's capitals are rejected even if another word has the same capitals. After `forbid maße`, MASSE is forbidden, though masse is right.
+- So are a replaced word's, unless the other word is the one that replaces it. After `replace daß dass`, DASS stays right.
+
 **A word** is read from left to right. It begins with a *base*, which is a stem with any number of prefixes. Then come any number of suffixes, and of links that each bring another base. A suffix or a link takes the class of all that's before it.
 
 **An affix takes the first of its forms that fits,** and makes no word if none does. Each part of a form is optional:
@@ -88,18 +95,19 @@ A form sees only the stem or affix right beside it, as the rulebook lists it, ev
 ## What's proved and what's tested
 src/rules.stet says what it means for a rulebook to build a word, with no reference to how words are recognized. The claims in speller.stet are in those terms.
 
-**Proved,** for every rulebook and word:
+**Proved,** for every word and every rulebook, with or without `capital` lines:
 - A word is accepted just if today's rules build it, in one of the three casings, and it's neither replaced nor forbidden. `check` and `accepts` agree on that.
 - The construction that `check` reports has the rulebook's own stems and forms, in an order that today's rules allow, with the class that they give. `Construction_spell` turns it into exactly the word.
 - `Construction_spell` writes what their neighbors leave of the pieces, in order, and then applies the casing. It gives nothing just if a dropped letter isn't there or is dropped twice.
-- The forbidden list is just the words on the rulebook's `forbid` lines, in each of their casings. Such a word is never accepted, and `check` calls it forbidden. It calls no other word so, unless composing that word's accents gives one that's on the list.
+- The language's own capitals are just those on the rulebook's `capital` lines, and a reported construction carries them.
+- The forbidden list is just the words on the rulebook's `forbid` lines, in each of their casings. Such a word is never accepted, and `check` calls it forbidden. It calls no other word so, unless composing that word's accents, before or after it gets its capitals, gives one that's on the list.
 - Every correction is accepted, and so is the new spelling that's given for an older one. Each is checked on every call, and left out if it isn't.
 - A word is only called outdated if it isn't right today, and was right until the reform that's named and not since. A word that the reform lists after `replace` counts as having been right, even if the rules didn't build it.
 - `check`, `accepts` and `Construction_spell` always end, and never crash, unless memory runs out. `first_word` never crashes, and what it finds is inside the text and isn't empty.
 
 **Where the proofs stop:**
-- Apart from the `forbid` lines, they're about the rulebook as it was read. That its stems, affixes, patterns and reforms are read rightly from the text is only tested, and so is that a good rulebook compiles at all.
-- Which capital a letter has, what NFC and NFD are and what counts as a space come from Stet's `unicode` package. The claims share `Casing.letter`, which picks a letter's capital, and `Period.has`, which says whether an edition has a rule, with the code. Those two are only tested.
+- Apart from the `capital` and `forbid` lines, they're about the rulebook as it was read. That its stems, affixes, patterns and reforms are read rightly from the text is only tested, including which words a reform replaces or brings back. So is that a good rulebook compiles at all, and that a bad one is refused.
+- Which capital Unicode gives a letter, what NFC and NFD are and what counts as a space come from Stet's `unicode` package. The claims share a few functions with the code, and those are only tested. `Casing.own_capital` and `Casing.letter` pick a letter's capital, `Casing.recased` and its helpers find the word that one with separate accents stands for, and `Period.has` says whether an edition has a rule.
 - They set no limit on time or memory. Three loops are only shown to end because they add nothing twice to a list, and a list has a largest size.
 
 **Only tested,** against a plain model on random rulebooks (tests/):
@@ -107,17 +115,19 @@ src/rules.stet says what it means for a rulebook to build a word, with no refere
 - That the nearest corrections are found, and come in the right order.
 - That the reported construction is the simplest.
 
-Two of those tests use capitals, two reforms, new stems, `replace`, `similar` and a forbidden list all at once. Their words have up to four letters. Another follows bare stems through four reforms, to see that none turns into another word.
+Two of those tests use capitals, two reforms, new stems, `replace`, `similar` and a forbidden list all at once, with and without `capital` lines. Their words have up to four letters. Another follows bare stems through four reforms, to see that none turns into another word.
 
 **Also only tested:**
-- That `forbid` and `replace` cover a word in every casing, however its accents are written.
+- That `forbid` and `replace` cover a word in every casing, however its accents are written, with four sets of capitals. NOTES.md has one case that they don't cover.
 - That `compile` doesn't crash or hang, on generated and damaged input.
 - That each of eleven costly words of 200 KB is checked within 30 s and a heap of 20 MB, with the sample language. Another rulebook may need more.
-- That `max_steps` bounds the time of a search for corrections, on twelve rulebooks with 200 rules of one kind.
+- That `max_steps` bounds the time of a search for corrections, on twelve rulebooks with 200 rules of one kind, and one with 2,000 `capital` lines.
 - That `first_word` finds the words that a reader sees.
 - The C interface, with four threads sharing a speller, and with a word of a million letters.
 
 ## Speed
 hosts/c/test_library.c has a rulebook of 500,000 stems that all compound with each other, which is a hard case. On one core, it compiles in 0.6 s, a right word takes 9 µs to explain, and a mistake takes 15 ms on average to correct. The whole test needs 240 MB. With the sample language, the proofreader checks 1.5 million right words a second.
+
+Where a capital stands for two letters, a search has to try both. With 500,000 random Greek stems whose accents are dropped in capitals, a mistake in all capitals takes 100 ms to correct, and 15 ms without the `capital` lines.
 
 `max_steps` doesn't limit recognizing a word. That takes time in proportion to the word's length, and at least to the square of how many pieces can meet at one letter. If a, aa, aaa and so on up to 30 letters are all stems that compound, a word of 1,000 a's takes seconds.
