@@ -288,6 +288,7 @@ fn Reader.add_affix(edit self, name: Str, role: Role, takes: Str, gives: Str) {
 
 fn Reader.add_form(edit self, words: [Str]) {
   heading = @heading else fail @bad("a form has to follow its affix")
+  @refuse_strays(words)
   role = @book.affixes[heading.affix].role
   var form = Form { affix: heading.affix, period: @from_now() }, seen = List<Str>()
   for pair in words.chunks(2) {

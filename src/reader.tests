@@ -81,6 +81,24 @@ test "wherever a stray character is in a rulebook, it's refused there or changes
     == (plain.stems, plain.forbidden, plain.replacements)
 }
 
+const strays: List<(Text, Text)> = [
+  (",", "a comma"),
+  (";", "a semicolon"),
+  ("\u{ad}", "the invisible character U+00AD"),
+  ("\u{200b}", "the invisible character U+200B"),
+  ("\u{2060}", "the invisible character U+2060"),
+  ("\u{feff}", "the invisible character U+FEFF"),
+]
+
+test "a stray character is refused in each part of a form, and not in a name" {
+  (stray, name) = each(strays)
+  link = "class n{stray}\nlink l{stray} n{stray} + n{stray} -> n{stray}\n"
+  (key, value) = each(("add", "s*"), ("drop", "*s"), ("after", "[a*e]"), ("before", "a*"))
+  word = value.replace("*", stray)
+  expect complaint("{link}form {key} {word}") == "line 3: `{word}` has {name}"
+  expect complaint("{link}form add s # {word}") == "none"
+}
+
 test "accents are composed" {
   expect read_rulebook("class noun\nstems noun sko\u{308}l").stems[0].text == "sköl"
 }
