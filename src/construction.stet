@@ -14,7 +14,13 @@ pub data Piece {
   // The letters that it takes off its neighbor: off the start of the next piece for a prefix, and
   // off the end of the previous one for a suffix or a link. It's empty for a stem.
   drops: Text,
+  // It's true for both a stem and the suffix after it, if they're irregular together. The suffix's
+  // text is then the form that they have together, and the stem's is left out of the word. So the
+  // affixes on either side drop their letters from the suffix's text.
+  is_irregular: Bool = false,
 }
+
+fn Piece.is_written(self) -> Bool { not (@kind is :stem and @is_irregular) }
 
 pub data Construction {
   // In the order in which they're written.
@@ -30,30 +36,55 @@ pub data Construction {
 // Applies the affixes to the stems, and then the casing. Returns none if an affix drops letters
 // that its neighbor lacks.
 export fn Construction.spell(self) -> Text? {
-  // Each piece gives what its neighbors leave of it, in order, and nothing else is written.
-  claim (result is not none) == can_join(@pieces)
-  claim if result is some(word) { word.bytes == @casing.applied(joined(@pieces), @capitals) }
+  // Each written piece gives what its neighbors leave of it, in order, and nothing else is written.
+  claim (result is not none) == can_join(written_of(@pieces))
+  claim if result is some(word) {
+    word.bytes == @casing.applied(joined(written_of(@pieces)), @capitals)
+  }
+
+  claim never panics
+  claim terminates
+
+  // Most words have no irregular stem, and their pieces needn't be copied.
+  letters = if @pieces.all(piece => piece.is_written()) {
+    join(@pieces)
+  } else {
+    join(@pieces.filter(piece => piece.is_written()))
+  }
+
+  @casing.apply(try letters, @capitals)
+}
+
+// Takes pieces that are all written. Returns none if one drops letters that its neighbor lacks.
+pub fn join(pieces: [Piece]) -> Text? {
+  claim (result is not none) == can_join(pieces)
+  claim if result is some(word) { word.bytes == joined(pieces) }
   claim never panics
   claim terminates
 
   var word = ""
-  for at, piece in @pieces {
-    invariant every i in 0..at { can_drop_from(@pieces, i) }
-    invariant word.bytes == joined_up_to(@pieces, at)
+  for at, piece in pieces {
+    invariant every i in 0..at { can_drop_from(pieces, i) }
+    invariant word.bytes == joined_up_to(pieces, at)
 
     var letters = piece.text[..]
-    if @pieces.get(at - 1) is some(before) and before.kind is :prefix {
+    if pieces.get(at - 1) is some(before) and before.kind is :prefix {
       letters = try letters.strip_prefix(before.drops)
     }
 
-    if @pieces.get(at + 1) is some(after) and after.kind is :suffix | :link {
+    if pieces.get(at + 1) is some(after) and after.kind is :suffix | :link {
       letters = try letters.strip_suffix(after.drops)
     }
 
     word.add(letters)
   }
 
-  @casing.apply(word, @capitals)
+  word
+}
+
+// All of the pieces but the irregular stems.
+pub spec fn written_of(pieces: [Piece]) -> [Piece] {
+  pieces.filter(piece => not (piece.kind is :stem and piece.is_irregular))
 }
 
 // What the piece before the one at `at` takes off its start.

@@ -21,3 +21,15 @@ test "letters that aren't there can't be dropped, and none is dropped twice" {
 test "the casing applies to what's left after the drops" {
   expect spelled([piece(:prefix, "", "u"), piece(:stem, "umild")], :capitalized) == "Mild"
 }
+
+test "an irregular suffix is written in place of its stem, and its neighbors drop from it" {
+  geese: List<Piece> = [
+    Piece { ..piece(:stem, "gås"), is_irregular: true },
+    Piece { ..piece(:suffix, "jäss"), is_irregular: true },
+  ]
+
+  expect spelled(geese, :capitalized) == "Jäss"
+  expect spelled([piece(:prefix, "ur", "j")] + geese + [piece(:suffix, "en", "s")]) == "uräsen"
+  expect spelled([piece(:prefix, "ur", "g")] + geese) is none
+  expect spelled(geese + [piece(:suffix, "en", "ås")]) is none
+}
