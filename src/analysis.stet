@@ -12,18 +12,30 @@ import ./faithful {
 }
 import ./grammar { Entry, Grammar, State, is_state, lists }
 import ./rulebook { ClassId, Edition, Morph, Rulebook }
-import ./rules { builds, can_follow, class_of, is_right, is_word, pieces_of, spells }
+import ./rules { builds, can_follow, class_of, is_right, is_word, pieces_of, reported, spells }
 import ./trie { NodeId, Trie }
 
 pub data Analysis { morphs: List<Morph>, class: ClassId, casing: Casing }
 
 pub fn Analysis.describe(self, book: Rulebook) -> Construction {
   proved require @is_in(book)
-  claim result.pieces == pieces_of(book, @morphs) and result.casing == @casing
+  claim result.pieces == reported(book, @morphs) and result.casing == @casing
   claim result.word_class == book.classes[@class].name and result.capitals == book.capitals
 
+  var pieces = List<Piece>()
+  pieces.reserve(@morphs.size + @morphs.count(morph => morph is :irregular(_)))
+  for at, morph in @morphs {
+    invariant pieces == reported(book, @morphs[..at])
+
+    if morph is :irregular(id) {
+      pieces.push(Piece { ..book.describe(:stem(book.irregulars[id].stem)), is_irregular: true })
+    }
+
+    pieces.push(book.describe(morph))
+  }
+
   Construction {
-    pieces: @morphs.map(morph => book.describe(morph)),
+    pieces,
     word_class: book.classes[@class].name,
     casing: @casing,
     capitals: book.capitals,
@@ -187,7 +199,7 @@ fn extend_last(
 ) {
   proved require walks.is_empty() and kept.size > 0 and is_heap(waiting.items(), comes_first)
   proved require are_readings(kept, kept, grammar.book, word, edition, casing)
-    and kept[kept.size - 1].pieces < kept.size
+    and kept[kept.size - 1].pieces <= 2 * (kept.size - 1)
   proved require are_readings(waiting.items(), kept, grammar.book, word, edition, casing)
   claim are_readings(waiting.items(), kept, grammar.book, word, edition, casing)
   claim kept[kept.size - 1].is_extended(waiting.items(), grammar, word, edition, casing)
@@ -232,8 +244,8 @@ fn extend_last(
       longer = Reading {
         at,
         state,
-        stems: reading.stems + Int(entry.morph is :stem(_)),
-        pieces: reading.pieces + 1,
+        stems: reading.stems + Int(entry.morph.has_stem()),
+        pieces: reading.pieces + if entry.morph is :irregular(_) { 2 } else { 1 },
         source: (kept.size - 1, entry.morph),
         morphs: proof_only(reading.morphs + [entry.morph]),
         letters: proof_only(reading.letters + key),

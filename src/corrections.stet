@@ -91,7 +91,7 @@ fn offer(edit ranks: Map<Text, Rank>, grammar: Grammar, casing: Casing, listed: 
   found = analyze_current(grammar, word) else return
   ranks[word] = Rank {
     edits: distance.edit_count(cost),
-    stems: found.morphs.count(morph => morph is :stem(_)),
+    stems: found.morphs.count(morph => morph.has_stem()),
     cost,
     adds_capitals,
   }

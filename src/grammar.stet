@@ -2,7 +2,7 @@
 // size depends on the stems and affixes, and not on how many words they build.
 
 import ./construction { trimmed }
-import ./rulebook { ClassId, Edition, FormId, Morph, Rulebook, StemId }
+import ./rulebook { ClassId, Edition, FormId, IrregularId, Morph, Rulebook, StemId }
 import ./trie { Trie }
 
 // A piece as it shows in a word, where its neighbors may have dropped some bytes at either end.
@@ -26,7 +26,7 @@ pub data Built { last: Morph, back_cut: Size, class: ClassId }
 
 pub type Grammar {
   pub readonly book: Rulebook,
-  // Stems and prefixes.
+  // Stems, irregular forms and prefixes.
   bases: Trie<Entry>,
   // Suffixes and links.
   endings: Trie<Entry>,
@@ -133,6 +133,19 @@ pub fn Grammar.new(take book: Rulebook) -> Grammar {
     }
 
     add_entries(edit bases, :stem(id), stem.text, front_drops, back_drops)
+  }
+
+  for id: IrregularId, irregular in book.irregulars {
+    invariant every pair in bases { is_entry(book, pair.0.bytes, pair.1, true) }
+    invariant every entry: Entry {
+      if can_show(book, entry)
+          and (entry.morph is :stem(_) or entry.morph is :irregular(done) and Int(done) < Int(id)) {
+        lists(bases, entry)
+      }
+    }
+
+    if irregular.form.is_empty() { continue }
+    add_entries(edit bases, :irregular(id), irregular.form, front_drops, back_drops)
   }
 
   for id: FormId, form in book.forms {
@@ -294,13 +307,19 @@ fn Grammar.base_class(self, morph: Morph) -> ClassId {
   match morph {
     :stem(id) => @book.stems[id].class
     :form(id) => @book.affix_of(id).gives
+    :irregular(id) => @book.stems[@book.irregulars[id].stem].class
   }
 }
 
-fn Grammar.begin_with(self, entry: Entry, gives: ClassId) -> State {
+fn Grammar.begin_with(self, entry: Entry, gives: ClassId) -> State? {
   match entry.morph {
     :stem(_) => :built(Built { last: entry.morph, back_cut: entry.back_cut, class: gives })
     :form(form) => :open(Open { form, needs: @book.affix_of(form).takes, gives })
+    :irregular(id) => {
+      suffix = @book.affixes[@book.irregulars[id].suffix]
+      if suffix.takes != gives { return none }
+      :built(Built { last: entry.morph, back_cut: entry.back_cut, class: suffix.gives })
+    }
   }
 }
 
@@ -329,6 +348,7 @@ fn Grammar.follow_built(self, built: Built, entry: Entry, edition: Edition) -> S
   }
 
   if not @book.is_chosen(id, left, "", edition) { return none }
+  if built.last is :stem(stem) and @book.is_irregular(stem, form.affix, edition) { return none }
   :built(Built { last: entry.morph, back_cut: entry.back_cut, class: affix.gives })
 }
 

@@ -4,8 +4,8 @@ import unicode
 import ./casing { Capital, Casing, differ_only_in_capitals }
 import ./pattern { Pattern }
 import ./rulebook {
-  Affix, AffixId, Class, ClassId, Form, FormId, Period, Replacement, Role, Rulebook, Stem, StemId,
-  is_casing_of, list_entries,
+  Affix, AffixId, Class, ClassId, Form, FormId, Irregular, Period, Replacement, Role, Rulebook,
+  Stem, StemId, is_casing_of, list_entries,
 }
 
 // The first thing that's wrong with a rulebook. Lines count from 1.
@@ -142,6 +142,11 @@ type Reader {
   heading: Heading? = none,
   // The stems that the reform being read can still respell.
   earlier_stems: Map<(ClassId, Text), List<StemId>> = Map(),
+  // The edition's own stems, up to `stems_indexed`. Few lines need them, so those fill this in.
+  new_stems: Map<(ClassId, Text), List<StemId>> = Map(),
+  stems_indexed: Size = 0,
+  // The stems and suffixes that the edition has a line for.
+  settled: Set<(StemId, AffixId)> = Set(),
   // The words that it replaces though an earlier reform has, each with its line.
   replaced_again: List<(Text, Size)> = [],
 }
@@ -189,6 +194,7 @@ fn Reader.read_rule(edit self, words: [Str]) {
     "prefix" => @add_prefix_or_suffix(:prefix, rest)
     "suffix" => @add_prefix_or_suffix(:suffix, rest)
     "link" => @add_link(rest)
+    "irregular" => @add_irregular(rest)
     "forbid" => @forbid(rest)
     "similar" => @add_similar(rest)
     "reform" => @begin_reform(rest)
@@ -319,6 +325,59 @@ fn Reader.end_forms(edit self) {
   }
 }
 
+fn Reader.add_irregular(edit self, words: [Str]) {
+  [class_name, letters, suffix_name, ..] =
+    words else fail @bad("expected `irregular CLASS STEM SUFFIX FORM...`")
+  @refuse_strays(words[3..])
+  (stems, suffix) = @settle(class_name, letters, suffix_name)
+  forms: [Str] = if words.size > 3 { words[3..] } else { [""] }
+  for stem in stems {
+    for form in forms {
+      @book.add_irregular(Irregular { stem, suffix, form, period: @from_now() })
+    }
+  }
+}
+
+// Returns the stem and the suffix that a line names, which no other line of its edition may. If the
+// stem is listed both in this reform and before it, this gives an id from each, since a later
+// `respell` may yet part them.
+fn Reader.settle(
+  edit self,
+  class_name: Str,
+  letters: Str,
+  suffix_name: Str,
+) -> (List<StemId>, AffixId) {
+  @refuse_strays([letters])
+  key = (@class_named(class_name), Text(letters))
+  @index_new_stems()
+  earlier: [StemId] = @earlier_stems.get(key) else []
+  newer: [StemId] = @new_stems.get(key) else []
+  stems = earlier.first_items(1) + newer.first_items(1)
+  if stems.is_empty() { fail @bad("there's no stem `{letters}` of that class") }
+
+  suffix = @suffix_named(suffix_name)
+  if (earlier + newer).any(stem => @settled.has((stem, suffix))) {
+    fail @bad("this edition already has a line for `{letters}` with `{suffix_name}`")
+  }
+
+  for stem in stems { @settled.add((stem, suffix)) }
+  (stems, suffix)
+}
+
+fn Reader.index_new_stems(edit self) {
+  for at in @stems_indexed..@book.stems.size {
+    id = StemId.at(@book.stems, at)
+    @new_stems.get_or_insert((@book.stems[id].class, @book.stems[id].text), []).push(id)
+  }
+
+  @stems_indexed = @book.stems.size
+}
+
+fn Reader.suffix_named(self, name: Str) -> AffixId {
+  if @affix_ids.get(name) is some(id) and @book.affixes[id].role is :suffix { return id }
+  fail @bad("there's no suffix `{name}`")
+}
+
 fn Reader.forbid(edit self, words: [Str]) {
   claim if succeeds {
     every text: Text {
@@ -346,6 +405,9 @@ fn Reader.begin_reform(edit self, words: [Str]) {
   if @book.reforms.has(name) { fail @bad("there's already a reform `{name}`") }
   @book.reforms.push(name)
 
+  @settled.clear()
+  @new_stems.clear()
+  @stems_indexed = @book.stems.size
   @earlier_stems.clear()
   for id: StemId, stem in @book.stems {
     if stem.period.until is none {

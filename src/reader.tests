@@ -99,6 +99,12 @@ test "a stray character is refused in each part of a form, and not in a name" {
   expect complaint("{link}form add s # {word}") == "none"
 }
 
+test "a stray character is refused in an irregular form" {
+  (stray, name) = each(strays)
+  expect complaint("{plural}form\nstems noun a\nirregular noun a plural b c{stray}d")
+    == "line 5: `c{stray}d` has {name}"
+}
+
 test "accents are composed" {
   expect read_rulebook("class noun\nstems noun sko\u{308}l").stems[0].text == "sköl"
 }

@@ -105,7 +105,7 @@ fn respell_stems(book: Rulebook, earlier: Analysis, edition: Edition) -> Analysi
 
   morphs = earlier.morphs.map(morph => match morph {
     :stem(id) => Morph.stem(book.stems[id].successor_in(edition) else id)
-    :form(_) => morph
+    :form(_) | :irregular(_) => morph
   })
 
   Analysis { ..earlier, morphs }

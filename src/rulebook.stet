@@ -10,6 +10,7 @@ pub type ClassId = index of Rulebook.classes
 pub type StemId = index of Rulebook.stems
 pub type AffixId = index of Rulebook.affixes
 pub type FormId = index of Rulebook.forms
+pub type IrregularId = index of Rulebook.irregulars
 
 // The spelling as it stood after this many reforms.
 pub type Edition = Size
@@ -47,12 +48,18 @@ pub data Form {
   before: Pattern = Pattern.anything(),
 }
 
+// One way to write a stem and a suffix together, which takes the place of the regular one. An empty
+// `form` builds nothing, and stands for a line with no FORM.
+pub data Irregular { stem: StemId, suffix: AffixId, form: Text, period: Period }
+
 // A reform's ruling on one whole word in one casing. `new_word` is as the line lists it, since with
 // capitals it could pass for another word.
 pub data Replacement { new_word: Text, casing: Casing, period: Period, line: Size }
 
-// One piece of a word.
-pub type Morph = stem(StemId) | form(FormId)
+// One piece of a word. An irregular form is a stem and a suffix in one.
+pub type Morph = stem(StemId) | form(FormId) | irregular(IrregularId)
+
+pub fn Morph.has_stem(self) -> Bool { self is not :form(_) }
 
 pub data Rulebook {
   capitals: List<Capital> = [],
@@ -60,6 +67,9 @@ pub data Rulebook {
   stems: List<Stem> = [],
   affixes: List<Affix> = [],
   forms: List<Form> = [],
+  irregulars: List<Irregular> = [],
+  // By suffix, and then by the stem's letters, since a stem that's listed twice has two ids.
+  irregular_ids: Map<AffixId, Map<Text, List<IrregularId>>> = Map(),
   // Each word is here in every casing.
   forbidden: Set<Text> = Set(),
   // By the old spelling, which is here in every casing too.
@@ -167,10 +177,39 @@ fn Rulebook.ruling_under(self, listed: Str, edition: Edition) -> Replacement? {
   try (try @replacements.get(listed)).first_where(ruling => ruling.period.has(edition))
 }
 
+pub fn Rulebook.add_irregular(edit self, take irregular: Irregular) {
+  edit by_letters = @irregular_ids.get_or_insert(irregular.suffix, Map())
+  edit ids = by_letters.get_or_insert(@stems[irregular.stem].text, [])
+  @irregulars.push(irregular)
+  ids.push(IrregularId.at(@irregulars, @irregulars.size - 1))
+}
+
+// Returns whether an `irregular` line holds for a stem and a suffix in this edition.
+pub fn Rulebook.is_irregular(self, stem: StemId, suffix: AffixId, edition: Edition) -> Bool {
+  proved require @is_whole() and Int(stem) < @stems.size
+  claim result == @has_irregular(stem, suffix, edition)
+
+  @irregulars_under(suffix, @stems[stem].text).any(id => @applies_to(id, stem, edition))
+}
+
+// Returns those of every class and edition.
+fn Rulebook.irregulars_under(self, suffix: AffixId, letters: Str) -> [IrregularId] {
+  from self
+
+  by_letters = @irregular_ids.get(suffix) else return []
+  by_letters.get(letters) else []
+}
+
+fn Rulebook.applies_to(self, id: IrregularId, stem: StemId, edition: Edition) -> Bool {
+  irregular = @irregulars[id]
+  irregular.period.has(edition) and @stems[irregular.stem].class == @stems[stem].class
+}
+
 pub fn Rulebook.period_of(self, morph: Morph) -> Period {
   match morph {
     :stem(id) => @stems[id].period
     :form(id) => @forms[id].period
+    :irregular(id) => @irregulars[id].period
   }
 }
 
@@ -178,6 +217,7 @@ pub fn Rulebook.text_of(self, morph: Morph) -> Str {
   match morph {
     :stem(id) => @stems[id].text
     :form(id) => @forms[id].adds
+    :irregular(id) => @irregulars[id].form
   }
 }
 
@@ -216,6 +256,7 @@ pub fn Rulebook.is_chosen(self, id: FormId, left: Str, right: Str, edition: Edit
   @suits(id, left, right) and @choose_form(@forms[id].affix, left, right, edition) == id
 }
 
+// Returns the piece that has a morph's letters. For an irregular form, that's the suffix.
 pub fn Rulebook.describe(self, morph: Morph) -> Piece {
   claim result == @piece_of(morph)
 
@@ -235,6 +276,11 @@ pub fn Rulebook.describe(self, morph: Morph) -> Piece {
 
       Piece { kind, name: affix.name, text: form.adds, drops: form.drops }
     }
+    :irregular(id) => {
+      irregular = @irregulars[id]
+      name = @affixes[irregular.suffix].name
+      Piece { kind: :suffix, name, text: irregular.form, drops: "", is_irregular: true }
+    }
   }
 }
 
@@ -242,6 +288,8 @@ pub fn Rulebook.describe(self, morph: Morph) -> Piece {
 pub spec fn Rulebook.is_whole(self) -> Bool {
   (every stem in @stems { @is_stem(stem) })
     and (every form in @forms { Int(form.affix) < @affixes.size })
+    and (every irregular in @irregulars { @is_irregular_whole(irregular) })
+    and are_below(@irregular_ids, @irregulars.size)
     and every id, affix in @affixes {
       Int(affix.gives) < @classes.size
         and every form in affix.forms { Int(form) < @forms.size and Int(@forms[form].affix) == id }
@@ -252,10 +300,27 @@ spec fn Rulebook.is_stem(self, stem: Stem) -> Bool {
   Int(stem.class) < @classes.size and if stem.successor is some(id) { Int(id) < @stems.size }
 }
 
+spec fn Rulebook.is_irregular_whole(self, irregular: Irregular) -> Bool {
+  Int(irregular.stem) < @stems.size and Int(irregular.suffix) < @affixes.size
+}
+
+spec fn are_below(index: Map<AffixId, Map<Text, List<IrregularId>>>, count: Int) -> Bool {
+  every _, by_letters in index {
+    every _, ids in by_letters {
+      every id in ids { Int(id) < count }
+    }
+  }
+}
+
 pub spec fn Rulebook.has(self, morph: Morph) -> Bool {
   match morph {
     :stem(id) => @stems.get(Int(id)) is some(stem) and Int(stem.class) < @classes.size
     :form(_) => @affix_for(morph) is not none
+    :irregular(id) => @irregulars.get(Int(id)) is some(irregular)
+      and irregular.form.size > 0
+      and @stems.get(Int(irregular.stem)) is some(stem)
+      and Int(stem.class) < @classes.size
+      and Int(irregular.suffix) < @affixes.size
   }
 }
 
@@ -263,7 +328,29 @@ pub spec fn Rulebook.has_in(self, morph: Morph, edition: Edition) -> Bool {
   @has(morph) and match morph {
     :stem(id) => @stems[id].period.has(edition)
     :form(id) => @forms[id].period.has(edition)
+    :irregular(id) => @irregulars[id].period.has(edition)
   }
+}
+
+// In this edition, the suffix has an `irregular` line for a stem of this one's class and letters.
+pub spec fn Rulebook.has_irregular(self, stem: StemId, suffix: AffixId, edition: Edition) -> Bool {
+  @stems.get(Int(stem)) is some(given)
+    and @irregular_ids.get(suffix) is some(by_letters)
+    and by_letters.get(given.text) is some(ids)
+    and any id in ids {
+      @irregulars.get(Int(id)) is some(irregular)
+        and irregular.period.has(edition)
+        and @stems.get(Int(irregular.stem)) is some(listed)
+        and listed.class == given.class
+    }
+}
+
+// The suffix that's part of an irregular form.
+pub spec fn Rulebook.suffix_in(self, morph: Morph) -> Affix? {
+  :irregular(id) = morph else return none
+  irregular = @irregulars.get(Int(id)) else return none
+  suffix = @affixes.get(Int(irregular.suffix)) else return none
+  suffix
 }
 
 pub spec fn Rulebook.is_forbidden(self, word: Str) -> Bool {
@@ -288,6 +375,7 @@ pub spec fn Rulebook.affix_for(self, morph: Morph) -> Affix? {
   affix
 }
 
+// An irregular form stands where a stem does.
 pub spec fn Rulebook.kind_of(self, morph: Morph) -> Kind {
   affix = @affix_for(morph) else return :stem
   match affix.role {
@@ -301,7 +389,9 @@ pub spec fn Rulebook.begins_base(self, morph: Morph) -> Bool { @kind_of(morph) i
 
 pub spec fn Rulebook.awaits_base(self, morph: Morph) -> Bool { @kind_of(morph) is :prefix | :link }
 
+// For an irregular form it's the stem's class, which is what a prefix or a link before it sees.
 pub spec fn Rulebook.gives(self, morph: Morph) -> Int {
+  if morph is :irregular(id) and @has(morph) { return Int(@stems[@irregulars[id].stem].class) }
   if morph is :stem(id) and @stems.get(Int(id)) is some(stem) { return Int(stem.class) }
   if @affix_for(morph) is some(affix) { Int(affix.gives) } else { -1 }
 }
@@ -333,6 +423,13 @@ pub spec fn Rulebook.piece_of(self, morph: Morph) -> Piece {
       name: @affixes[@forms[id].affix].name,
       text: @forms[id].adds,
       drops: @forms[id].drops,
+    }
+    :irregular(id) => Piece {
+      kind: :suffix,
+      name: @affixes[@irregulars[id].suffix].name,
+      text: @irregulars[id].form,
+      drops: "",
+      is_irregular: true,
     }
   }
 }

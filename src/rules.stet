@@ -40,7 +40,7 @@ pub spec fn is_word(book: Rulebook, word: Str, edition: Edition) -> Bool {
 pub spec fn is_by_the_rules(book: Rulebook, built: Construction) -> Bool {
   any morphs: List<Morph> {
     builds(book, morphs, book.current_edition())
-      and built.pieces == pieces_of(book, morphs)
+      and built.pieces == reported(book, morphs)
       and built.word_class == book.classes[class_of(book, morphs)].name
       and built.capitals == book.capitals
   }
@@ -64,12 +64,28 @@ pub spec fn pieces_of(book: Rulebook, morphs: [Morph]) -> [Piece] {
   morphs.map(morph => book.piece_of(morph))
 }
 
+// The pieces that a caller is given, which also name the stem of each irregular form.
+pub spec fn reported(book: Rulebook, morphs: [Morph]) -> [Piece] {
+  last = morphs.last() else return []
+  earlier = reported(book, morphs[..morphs.size - 1])
+  if last is :irregular(id) and book.irregulars.get(Int(id)) is some(irregular) {
+    stem = Piece { ..book.piece_of(:stem(irregular.stem)), is_irregular: true }
+    earlier + [stem] + [book.piece_of(last)]
+  } else {
+    earlier + [book.piece_of(last)]
+  }
+}
+
 pub spec fn can_begin(book: Rulebook, morphs: [Morph], edition: Edition) -> Bool {
   every at in 0..morphs.size { can_follow(book, morphs[..at], morphs[at], edition) }
 }
 
 pub spec fn can_follow(book: Rulebook, before: [Morph], next: Morph, edition: Edition) -> Bool {
   if not book.has_in(next, edition) { return false }
+
+  // The suffix in an irregular form takes the class of all that's before it, like any other.
+  class_so_far = if before.size == 0 { book.gives(next) } else { class_of(book, before) }
+  if book.suffix_in(next) is some(suffix) and Int(suffix.takes) != class_so_far { return false }
   previous = before.last() else return book.begins_base(next)
 
   // A prefix or a link gets its form once the piece after it is known.
@@ -82,12 +98,23 @@ pub spec fn can_follow(book: Rulebook, before: [Morph], next: Morph, edition: Ed
 
   not book.begins_base(next)
     and book.takes(next) == class_of(book, before)
-    and (book.kind_of(next) is :link or book.is_first_fit(next, previous, none, edition))
+    and (book.kind_of(next) is :link
+      or book.is_first_fit(next, previous, none, edition)
+        and not has_other_forms(book, previous, next, edition))
+}
+
+// These are a stem and a form of a suffix, and the edition says that the two are irregular.
+pub spec fn has_other_forms(book: Rulebook, left: Morph, right: Morph, edition: Edition) -> Bool {
+  left is :stem(stem)
+    and right is :form(id)
+    and book.forms.get(Int(id)) is some(form)
+    and book.has_irregular(stem, form.affix, edition)
 }
 
 // It's what the last suffix or link gives, or if there's none, what the first piece does.
 pub spec fn class_of(book: Rulebook, morphs: [Morph]) -> Int {
   last = morphs.last() else return -1
+  if book.suffix_in(last) is some(suffix) { return Int(suffix.gives) }
   if morphs.size == 1 or not book.begins_base(last) { return book.gives(last) }
   class_of(book, morphs[..morphs.size - 1])
 }

@@ -25,7 +25,7 @@ spec fn matches_up_to(
 
 spec fn Reading.grows_from(self, kept: [Reading]) -> Bool {
   (earlier, morph) = @source else return @morphs.size == 0 and @pieces == 0
-  earlier < kept.size and @morphs == kept[earlier].morphs + [morph] and @pieces <= earlier + 1
+  earlier < kept.size and @morphs == kept[earlier].morphs + [morph] and @pieces <= 2 * (earlier + 1)
 }
 
 proof fn matches_one_more(

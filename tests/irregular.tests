@@ -1,0 +1,163 @@
+// Stems that have forms of their own with a suffix.
+
+import /speller { Speller }
+import /src/construction { Construction }
+import /src/reader { BadRule }
+
+const base = """
+  class n pl def
+  stems n mus hus dal mjölk
+  prefix old n -> n
+  form add ur
+  suffix plural n -> pl
+  form add er
+  suffix the pl -> def
+  form add en after ss
+  form add na
+  link join n + n -> n
+  form
+  irregular n mus plural möss
+  irregular n mjölk plural
+  """
+
+// A slash separates the lines that follow `base`.
+fn base_and(lines: Str = "") -> Speller { Speller.compile("{base}\n{lines.replace(" / ", "\n")}") }
+
+// Writes a construction as in "hus:n :join *mus:n *möss:plural", with a star for what's irregular.
+fn explain(speller: Speller, word: Str) -> Text? {
+  :accepted(built) = speller.check(word) else return none
+  if built.spell() != word { panic("the construction doesn't spell {word}") }
+  built.pieces
+    .map(piece => "{if piece.is_irregular { "*" } else { "" }}{piece.text}:{piece.name}")
+    .join(" ")
+}
+
+test "an irregular form holds after prefixes, in compounds and before more suffixes" {
+  speller = base_and()
+  for word in ["möss", "Möss", "MÖSS", "mössen", "urmöss", "mushuser", "huserna"] {
+    expect explain(speller, word) is not none
+  }
+
+  for word in ["muser", "mössna", "mösshus", "mjölker", "husmjölker", "muserna", "husmuser"] {
+    expect speller.check(word) is :unknown(_)
+  }
+}
+
+test "a construction names the stem and the suffix, and marks only those" {
+  expect explain(base_and(), "husmössen") == "hus:n :join *mus:n *möss:plural en:the"
+  expect base_and().check("möss") is :accepted(built)
+    and built.word_class == "pl"
+    and built.pieces.map(piece => piece.kind.name) == ["stem", "suffix"]
+}
+
+const several_forms = "stems n pasmus / stems def muser / irregular n dal plural dalar däler"
+  + " / irregular n hus plural hus huser"
+
+test "a stem may have several forms, and other stems are untouched" {
+  speller = base_and(several_forms)
+  for word in ["pasmuser", "muser", "dalar", "däler", "husna", "huserna"] {
+    expect speller.accepts(word)
+  }
+
+  expect speller.check(each("pasmöss", "daler")) is :unknown(_)
+  expect explain(speller, "huser") == "*hus:n *huser:plural"
+}
+
+test "a stem with the same letters in another class is untouched" {
+  speller = base_and("class v / stems v mus / prefix new v -> n / form add ny")
+  expect speller.accepts("nymuser") and not speller.accepts("nymöss")
+}
+
+test "a stem that's listed twice is one stem" {
+  speller = base_and(each("", "reform 1 / ") + "stems n mus")
+  expect speller.accepts("möss") and not speller.accepts("muser")
+}
+
+const participles = """
+  class v part
+  bound half
+  stems v sing ess
+  prefix start v -> half
+  form add g before e
+  form add ge
+  suffix end half -> part
+  form add t
+  irregular v sing end sungen
+  irregular v ess end gessen
+  """
+
+test "the suffix takes the class of all that's before it, and a prefix sees the form" {
+  speller = Speller.compile(participles)
+  expect speller.accepts(each("gesungen", "gegessen"))
+  expect speller.check(each("sungen", "ggessen", "gesingt", "gesst")) is :unknown(_)
+}
+
+test "none of the suffix's own forms need fit" {
+  speller = base_and("suffix tiny n -> n / form add y after x / irregular n mus tiny mysse")
+  expect explain(speller, "myssehus") == "*mus:n *mysse:tiny :join hus:n"
+}
+
+test "prefixes, suffixes and links drop from the form, and no letter twice" {
+  speller = Speller.compile("""
+    class n
+    stems n gås ko
+    prefix old n -> n
+    form add ur drop j
+    suffix plural n -> n
+    form add er
+    suffix the n -> n
+    form add a drop s
+    form add a drop j
+    link join n + n -> n
+    form add - drop ss before j
+    irregular n gås plural jäss
+    irregular n ko plural j
+    """)
+
+  expect explain(speller, "uräsa") == "ur:old *gås:n *jäss:plural a:the"
+  expect speller.accepts(each("jä-jäss", "ur", "a")) and not speller.accepts("ura")
+}
+
+test "a form counts as one stem and two pieces" {
+  expect explain(base_and("stems pl möss"), "möss") == "möss:pl"
+  expect explain(base_and("stems n mö ss"), "möss") == "*mus:n *möss:plural"
+  expect explain(base_and("stems n husmö / suffix s n -> pl / form add ss"), "husmöss")
+    == "husmö:n ss:s"
+}
+
+test "a form has the language's own capitals, and may be forbidden" {
+  speller = Speller.compile("capital ö OE\n{base}\nforbid urmöss")
+  expect explain(speller, "MOESS") == "*mus:n *möss:plural" and not speller.accepts("MÖSS")
+  expect speller.check("URMOESS") is :forbidden(_)
+}
+
+fn complaint(lines: Str) -> Text {
+  _ = base_and(lines) catch e { return "{e}" }
+  "none"
+}
+
+test complaint {
+  "irregular n katt plural katter"  => "line 14: there's no stem `katt` of that class"
+  "irregular pl mus plural möss"    => "line 14: there's no stem `mus` of that class"
+  "irregular v mus plural möss"     => "line 14: there's no class `v`"
+  "irregular n mus old urmus"       => "line 14: there's no suffix `old`"
+  "irregular n mus join musa"       => "line 14: there's no suffix `join`"
+  "irregular n mus dual musa"       => "line 14: there's no suffix `dual`"
+  "irregular n hus plural hös, hus" => "line 14: `hös,` has a comma"
+  "irregular n hus"                 => "line 14: expected `irregular CLASS STEM SUFFIX FORM...`"
+  "suffix s n -> pl / form add s,"  => "line 15: `s,` has a comma"
+}
+
+test "a line has to come after its stem, and an edition has only one for a stem and a suffix" {
+  expect complaint("irregular n ko plural kor / stems n ko").starts_with("line 14: ")
+  expect complaint("stems n ko / irregular n ko plural kor") == "none"
+
+  twice = "this edition already has a line for `mus` with `plural`"
+  expect complaint("irregular n mus plural mös") == "line 14: {twice}"
+  expect complaint("stems n mus / irregular n mus plural mös") == "line 15: {twice}"
+}
+
+test "the class and the suffix may have a comma in their names" {
+  expect complaint("class a, / stems a, b / suffix c, a, -> n / form / irregular a, b c, d")
+    == "none"
+}
