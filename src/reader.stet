@@ -200,6 +200,7 @@ fn Reader.read_rule(edit self, words: [Str]) {
     "reform" => @begin_reform(rest)
     "respell" => @respell(rest)
     "revise" => @revise(rest)
+    "regular" => @make_regular(rest)
     "replace" => @replace(rest)
     else => fail @bad("no rule begins with `{keyword}`")
   }
@@ -331,10 +332,30 @@ fn Reader.add_irregular(edit self, words: [Str]) {
   @refuse_strays(words[3..])
   (stems, suffix) = @settle(class_name, letters, suffix_name)
   forms: [Str] = if words.size > 3 { words[3..] } else { [""] }
+  @end_irregulars(stems[0], suffix)
   for stem in stems {
     for form in forms {
       @book.add_irregular(Irregular { stem, suffix, form, period: @from_now() })
     }
+  }
+}
+
+fn Reader.make_regular(edit self, words: [Str]) {
+  [class_name, letters, suffix_name] = words else fail @bad("expected `regular CLASS STEM SUFFIX`")
+  edition = @book.current_edition()
+  if edition == 0 { fail @bad("only a reform can make a stem regular") }
+  (stems, suffix) = @settle(class_name, letters, suffix_name)
+  if not @book.is_irregular(stems[0], suffix, edition) {
+    fail @bad("`{letters}` isn't irregular with `{suffix_name}`")
+  }
+
+  @end_irregulars(stems[0], suffix)
+}
+
+fn Reader.end_irregulars(edit self, stem: StemId, suffix: AffixId) {
+  edition = @book.current_edition()
+  for id in @book.irregulars_of(stem, suffix, edition) {
+    @book.irregulars[id].period.until = edition
   }
 }
 
@@ -438,10 +459,27 @@ fn Reader.respell(edit self, words: [Str]) {
     else fail @bad("no stem `{old_text}` of that class is left from before a reform")
 
   @add_stem(text, class)
+  successor = StemId.at(@book.stems, @book.stems.size - 1)
   for id in replaced {
     @book.stems[id].period.until = @book.current_edition()
-    @book.stems[id].successor = StemId.at(@book.stems, @book.stems.size - 1)
+    @book.stems[id].successor = successor
   }
+
+  for suffix in @book.irregular_ids.keys() { @hand_on_irregulars(replaced, successor, suffix) }
+}
+
+// Gives a respelled stem's irregular forms to its successor, along with this reform's line for
+// them.
+fn Reader.hand_on_irregulars(edit self, replaced: [StemId], successor: StemId, suffix: AffixId) {
+  edition = @book.current_edition()
+  for id in @book.irregulars_of(replaced[0], suffix, edition) {
+    // This reform may have given the old letters to another stem, which keeps its own forms.
+    if not replaced.has(@book.irregulars[id].stem) { continue }
+    @book.irregulars[id].period.until = edition
+    @book.add_irregular(Irregular { ..@book.irregulars[id], stem: successor, period: @from_now() })
+  }
+
+  if replaced.any(stem => @settled.has((stem, suffix))) { @settled.add((successor, suffix)) }
 }
 
 fn Reader.revise(edit self, words: [Str]) {

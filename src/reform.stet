@@ -1,11 +1,12 @@
 // Tells a spelling that used to be right from a mistake, and brings it up to date.
 
-import ./analysis { Analysis, analyze, are_in }
+import ./analysis { Analysis, analyze }
 import ./casing { Casing }
 import ./grammar { Grammar }
 import ./reader { BadRule }
-import ./rulebook { Edition, Morph, Replacement, Rulebook }
+import ./rulebook { Edition, Replacement, Rulebook }
 import ./rules { ended_at, was_right }
+import ./spelling { spell_in }
 
 pub data Outdated {
   // The name of the reform at which the spelling stopped being right.
@@ -40,7 +41,8 @@ pub fn update(grammar: Grammar, word: Str) -> Outdated? {
 }
 
 // A word on its way through the reforms. It's known by its pieces, since its letters could be taken
-// for another word's.
+// for another word's. Those stay as they were first written, since a later reform may allow the
+// writer's irregular form again.
 type Carried { found: Analysis, edition: Edition }
 
 // Takes a word through each reform after `edition`.
@@ -64,7 +66,7 @@ fn carry_forward(grammar: Grammar, word: Str, edition: Edition) -> Text? {
     decreases ((1 << 56) - followed.size, book.current_edition() - carried.edition)
 
     next = carried.edition + 1
-    respelled = Carried { found: respell_stems(book, carried.found, next), edition: next }
+    respelled = Carried { ..carried, edition: next }
     if (carried.ruling_in(book, next) else respelled.ruling_in(book, next)) is some(ruling) {
       carried = try new_word_of(grammar, ruling, carried.found.casing)
 
@@ -96,49 +98,6 @@ fn Carried.ruling_in(self, book: Rulebook, edition: Edition) -> Replacement? {
   listed = try spell_in(book, Analysis { ..@found, casing: :as_listed }, @edition)
   as_written = try book.replacement(@found.casing.apply(listed, book.capitals), edition)
   book.replacement(listed, edition) else as_written
-}
-
-fn respell_stems(book: Rulebook, earlier: Analysis, edition: Edition) -> Analysis {
-  proved require book.is_whole() and earlier.is_in(book)
-  claim result.is_in(book)
-  claim never panics
-
-  morphs = earlier.morphs.map(morph => match morph {
-    :stem(id) => Morph.stem(book.stems[id].successor_in(edition) else id)
-    :form(_) | :irregular(_) => morph
-  })
-
-  Analysis { ..earlier, morphs }
-}
-
-// Every affix's form is chosen again, since it depends on its neighbors' letters.
-fn spell_in(book: Rulebook, found: Analysis, edition: Edition) -> Text? {
-  proved require book.is_whole() and found.is_in(book)
-  claim never panics
-  claim terminates
-
-  var morphs = copy found.morphs
-
-  // Prefixes are settled outward from their stems, and before the links that look at them.
-  for at in reverse 0..morphs.size {
-    // Each affix still has the neighbors that it looks at.
-    invariant morphs.size == found.morphs.size and are_in(book, morphs)
-
-    if morphs[at] is :form(id) and book.affix_of(id).role is :prefix {
-      right = book.text_of(morphs[at + 1])
-      morphs[at] = :form(try book.choose_form(book.forms[id].affix, "", right, edition))
-    }
-  }
-
-  for at in 0..morphs.size {
-    if morphs[at] is :form(id) and book.affix_of(id).role is not :prefix {
-      left = book.text_of(morphs[at - 1])
-      right = if book.affix_of(id).role is :link(_) { book.text_of(morphs[at + 1]) } else { "" }
-      morphs[at] = :form(try book.choose_form(book.forms[id].affix, left, right, edition))
-    }
-  }
-
-  Analysis { ..found, morphs }.describe(book).spell()
 }
 
 // Refuses a reform that replaces a word with one that it doesn't accept, since the old word would

@@ -2,7 +2,7 @@
 
 import unicode
 import ./casing { Capital, Casing, is_accent }
-import ./construction { Kind, Piece }
+import ./construction { Kind, Piece, join }
 import ./distance { SimilarLetters }
 import ./pattern { Pattern }
 
@@ -26,11 +26,6 @@ pub fn Period.has(self, edition: Edition) -> Bool {
 pub data Class { name: Text, stands_alone: Bool }
 
 pub data Stem { text: Text, class: ClassId, period: Period, successor: StemId? = none }
-
-// Returns the stem that takes this one's place, if that happens in `edition`.
-pub fn Stem.successor_in(self, edition: Edition) -> StemId? {
-  if @period.until == edition { @successor } else { none }
-}
 
 // A link joins what's before it to a stem of the class that it holds, to make a compound.
 pub type Role = prefix | suffix | link(ClassId)
@@ -82,6 +77,23 @@ pub data Rulebook {
 pub fn Rulebook.current_edition(self) -> Edition { @reforms.size }
 
 pub fn Rulebook.affix_of(self, form: FormId) -> read Affix { @affixes[@forms[form].affix] }
+
+// Returns what a stem has become, after the reforms up to `edition`.
+pub fn Rulebook.stem_in(self, first: StemId, edition: Edition) -> StemId {
+  proved require @is_whole() and Int(first) < @stems.size
+  claim Int(result) < @stems.size
+
+  // A reform respells a stem at most once.
+  var id = first
+  for _ in 0..edition {
+    invariant Int(id) < @stems.size
+
+    if not (@stems[id].period.until is some(end) and end <= edition) { break }
+    id = @stems[id].successor else break
+  }
+
+  id
+}
 
 pub fn Rulebook.forbid(edit self, word: Str) {
   claim every text: Text {
@@ -190,6 +202,36 @@ pub fn Rulebook.is_irregular(self, stem: StemId, suffix: AffixId, edition: Editi
   claim result == @has_irregular(stem, suffix, edition)
 
   @irregulars_under(suffix, @stems[stem].text).any(id => @applies_to(id, stem, edition))
+}
+
+// Returns the irregular form that's written as `preferred`, or else the first. Returns none if the
+// stem and the suffix have no such forms.
+pub fn Rulebook.choose_irregular(
+  self,
+  stem: StemId,
+  suffix: AffixId,
+  preferred: Str,
+  edition: Edition,
+) -> IrregularId? {
+  proved require @is_whole() and Int(stem) < @stems.size
+  claim if result is some(id) { @has(:irregular(id)) }
+
+  ids = @irregulars_of(stem, suffix, edition).filter(id => not @irregulars[id].form.is_empty())
+  try (ids.first_where(id => @irregulars[id].form == preferred) else ids.first())
+}
+
+pub fn Rulebook.irregulars_of(
+  self,
+  stem: StemId,
+  suffix: AffixId,
+  edition: Edition,
+) -> List<IrregularId> {
+  @irregulars_under(suffix, @stems[stem].text).filter(id => @applies_to(id, stem, edition))
+}
+
+// Returns a stem and a suffix's form as they're written together, or none if they can't be.
+pub fn Rulebook.regular_form(self, stem: StemId, form: FormId) -> Text? {
+  join([@describe(:stem(stem)), @describe(:form(form))])
 }
 
 // Returns those of every class and edition.

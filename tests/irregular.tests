@@ -161,3 +161,104 @@ test "the class and the suffix may have a comma in their names" {
   expect complaint("class a, / stems a, b / suffix c, a, -> n / form / irregular a, b c, d")
     == "none"
 }
+
+// Returns the reform that replaced a word, and today's spelling.
+fn update(speller: Speller, word: Str) -> Text? {
+  :outdated(older) = speller.check(word) else return none
+  "{older.new_spelling} since {older.reform}"
+}
+
+test "a reform may make a stem irregular, or regular again" {
+  speller = base_and("reform 1 / irregular n dal plural dalar / regular n mus plural")
+  expect speller.accepts(each("muser", "dalar"))
+  expect update(speller, "husdalerna") == "husdalarna since 1"
+  expect update(speller, "Mössen") == "Muserna since 1"
+}
+
+test "a reform's line takes the place of an earlier one" {
+  speller = base_and("reform 1 / irregular n mus plural mys / irregular n mjölk plural mjölkar")
+  expect update(speller, "MÖSSEN") == "MYSNA since 1" and speller.accepts("mjölkar")
+  expect speller.check("muser") is :unknown(_)
+}
+
+test "a word whose suffix a reform takes away is a mistake" {
+  speller = base_and("reform 1 / irregular n mus plural / irregular n hus plural")
+  expect speller.check(each("möss", "huser")) is :unknown(_)
+}
+
+const respelled = "irregular n dal plural dalar däler / reform 1 / respell n mus maus"
+  + " / respell n hus haus / revise plural / form add or"
+
+test "a respelled stem keeps its forms as they're written, and revise leaves them alone" {
+  speller = base_and(respelled)
+  expect explain(speller, "möss") == "*maus:n *möss:plural"
+  expect speller.check(each("mausor", "muser")) is :unknown(_)
+  expect update(speller, "huser") == "hausor since 1"
+  expect update(speller, "husmöss") == "hausmöss since 1"
+  expect update(speller, "husdäler") == "hausdäler since 1"
+}
+
+test "a new spelling keeps the writer's form if it's listed today, and else has the first" {
+  start = "irregular n dal plural dalar däler / reform 1 / respell n hus haus"
+  speller = base_and(
+    "{start} / irregular n dal plural dalor / reform 2 / irregular n dal plural "
+      + "dalur dalor däler"
+  )
+  expect update(speller, "husdäler") == "hausdäler since 1"
+  expect update(speller, "husdalar") == "hausdalur since 1"
+
+  // The writer's form was the regular one.
+  listing = base_and("reform 1 / respell n hus haus / irregular n dal plural dalar daler")
+  expect update(listing, "husdaler") == "hausdaler since 1"
+}
+
+test "a prefix changes its form to suit a reform's irregular form" {
+  speller = Speller.compile("{participles}\nreform 1\nregular v ess end\nirregular v sing end eng")
+  expect update(speller, "gegessen") == "gesst since 1"
+  expect update(speller, "gesungen") == "geng since 1"
+}
+
+test "a line may come before or after its stem is respelled, but not both" {
+  (before, after) = ("irregular n mus plural mys", "irregular n maus plural mys")
+  lines = each("{before} / respell n mus maus", "respell n mus maus / {after}")
+  expect update(base_and("reform 1 / {lines}"), "möss") == "mys since 1"
+  expect complaint("reform 1 / {before} / respell n mus maus / {after}")
+    == "line 17: this edition already has a line for `maus` with `plural`"
+  expect complaint("reform 1 / respell n mus maus / {before}")
+    == "line 16: there's no stem `mus` of that class"
+}
+
+test "forms go with their stem, when another takes its letters" {
+  speller = base_and(
+    "reform 1 / "
+      + each("respell n hus mus / respell n mus hus", "respell n mus hus / respell n hus mus")
+  )
+  expect explain(speller, "möss") == "*hus:n *möss:plural"
+  expect update(speller, "huser") == "muser since 1"
+}
+
+test "a stem that's respelled into another makes one stem, with the forms of both" {
+  speller =
+    base_and("irregular n dal plural dalar / reform 1 / respell n mus dal / respell n hus dal")
+  expect speller.accepts(each("möss", "dalar")) and not speller.accepts("daler")
+  expect update(speller, "huser") == "dalar since 1"
+}
+
+test "a bad regular line is reported with its line" {
+  expect complaint("regular n mus plural") == "line 14: only a reform can make a stem regular"
+  expect complaint("reform 1 / regular n hus plural")
+    == "line 15: `hus` isn't irregular with `plural`"
+  expect complaint("reform 1 / regular n katt plural")
+    == "line 15: there's no stem `katt` of that class"
+  expect complaint("reform 1 / regular n mus old") == "line 15: there's no suffix `old`"
+  expect complaint("reform 1 / regular n mus" + each("", " plural muser"))
+    == "line 15: expected `regular CLASS STEM SUFFIX`"
+  expect complaint("reform 1 / regular n mus plural / reform 2 / regular n mus plural")
+    == "line 17: `mus` isn't irregular with `plural`"
+}
+
+test "a reform has only one line for a stem and a suffix, of either kind" {
+  lines = ["regular n mus plural", "irregular n mus plural mys"]
+  expect complaint("reform 1 / {each(lines)} / {each(lines)}")
+    == "line 16: this edition already has a line for `mus` with `plural`"
+}
