@@ -147,6 +147,8 @@ type Reader {
   stems_indexed: Size = 0,
   // The stems and suffixes that the edition has a line for.
   settled: Set<(StemId, AffixId)> = Set(),
+  // Those of them that it makes regular.
+  made_regular: List<(StemId, AffixId)> = [],
   // The words that it replaces though an earlier reform has, each with its line.
   replaced_again: List<(Text, Size)> = [],
 }
@@ -338,6 +340,16 @@ fn Reader.add_irregular(edit self, words: [Str]) {
       @book.add_irregular(Irregular { stem, suffix, form, period: @from_now() })
     }
   }
+
+  if @makes_word(stems[0], suffix) {
+    for form in words[3..] { @bring_back(form) }
+  }
+}
+
+// Returns whether a stem and a suffix are a word with no other affix.
+fn Reader.makes_word(self, stem: StemId, suffix: AffixId) -> Bool {
+  affix = @book.affixes[suffix]
+  affix.takes == @book.stems[stem].class and @book.classes[affix.gives].stands_alone
 }
 
 fn Reader.make_regular(edit self, words: [Str]) {
@@ -350,6 +362,17 @@ fn Reader.make_regular(edit self, words: [Str]) {
   }
 
   @end_irregulars(stems[0], suffix)
+  for stem in stems { @made_regular.push((stem, suffix)) }
+}
+
+// This has to wait for the reform's end, since a later line may respell the stem or revise the
+// suffix.
+fn Reader.bring_back_regular(edit self, listed: StemId, suffix: AffixId) {
+  edition = @book.current_edition()
+  stem = @book.stem_in(listed, edition)
+  if not @makes_word(stem, suffix) or @book.is_irregular(stem, suffix, edition) { return }
+  form = @book.choose_form(suffix, @book.stems[stem].text, "", edition) else return
+  if @book.regular_form(stem, form) is some(word) { @bring_back(word) }
 }
 
 fn Reader.end_irregulars(edit self, stem: StemId, suffix: AffixId) {
@@ -439,6 +462,7 @@ fn Reader.begin_reform(edit self, words: [Str]) {
 
 // A word can only be replaced again by a reform that brings it back, which a later line may do.
 fn Reader.end_reform(edit self) {
+  for (stem, suffix) in replace(edit @made_regular, []) { @bring_back_regular(stem, suffix) }
   for (word, line) in @replaced_again {
     if @book.replacement(word, @book.current_edition()) is some(ruling) and ruling.line != line {
       fail already_replaced(word, line)

@@ -262,3 +262,49 @@ test "a reform has only one line for a stem and a suffix, of either kind" {
   expect complaint("reform 1 / {each(lines)} / {each(lines)}")
     == "line 16: this edition already has a line for `mus` with `plural`"
 }
+
+const replaced = "reform 1 / replace möss mus / replace muser hus / replace mauser hus"
+
+test "an irregular form may be replaced, which leaves what's built from it" {
+  speller = base_and("reform 1 / replace möss mus")
+  expect update(speller, "möss") == "mus since 1" and speller.accepts("husmöss")
+}
+
+test "an irregular line brings back the replaced words that it lists" {
+  speller = base_and("reform 1 / replace möss mus / reform 2 / irregular n mus plural möss")
+  expect speller.accepts(each("möss", "Möss", "MÖSS"))
+  expect base_and("{replaced} / reform 2 / irregular n mus plural mys muser").accepts("muser")
+}
+
+test "a regular line brings back the form that its reform ends up with" {
+  start = "{replaced} / replace musor hus / reform 2 / regular n mus plural"
+  expect base_and(start).accepts("muser")
+  expect base_and("{start} / respell n mus maus").accepts("mauser")
+
+  revised = base_and("{start} / revise plural / form add or")
+  expect revised.accepts("musor") and update(revised, "muser") == "hus since 1"
+}
+
+test "nothing comes back in the same reform, from a respelled stem, or that's built on a form" {
+  line = "irregular n mus plural möss"
+  lines = each("{replaced} / {line}", "reform 1 / {line} / replace möss mus")
+  expect update(base_and(lines), "möss") == "mus since 1"
+  expect update(base_and("{replaced} / reform 2 / respell n mus maus"), "möss") == "maus since 1"
+  expect not base_and("reform 1 / replace mössen mus / reform 2 / {line}").accepts("mössen")
+}
+
+test "a form that isn't a word by itself brings nothing back" {
+  start = "stems part sungen singt\nreform 1\nreplace sungen sing\nreplace singt sing\nreform 2"
+  line = each("irregular v sing end sungen", "regular v sing end")
+  speller = Speller.compile("{participles}\n{start}\n{line}")
+  expect not speller.accepts(each("sungen", "singt"))
+
+  bound = "bound b / suffix s n -> b / form / {replaced} / reform 2 / irregular n hus s möss"
+  expect not base_and(bound).accepts("möss")
+}
+
+test "a reform that brings a form back may replace it again, in either order" {
+  (line, word) = each(("irregular n mus plural möss", "möss"), ("regular n mus plural", "muser"))
+  lines = each("{line} / replace {word} dal", "replace {word} dal / {line}")
+  expect update(base_and("{replaced} / reform 2 / {lines}"), word) == "dal since 1"
+}
