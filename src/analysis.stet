@@ -11,8 +11,10 @@ import ./faithful {
   takes_step,
 }
 import ./grammar { Entry, Grammar, State, is_state, lists }
-import ./rulebook { ClassId, Edition, Morph, Rulebook }
-import ./rules { builds, can_follow, class_of, is_right, is_word, pieces_of, reported, spells }
+import ./rulebook { ClassId, Edition, Morph, Rulebook, Standard }
+import ./rules {
+  builds, can_follow, class_of, is_built, is_right, is_word, pieces_of, reported, spells,
+}
 import ./trie { NodeId, Trie }
 
 pub data Analysis { morphs: List<Morph>, class: ClassId, casing: Casing }
@@ -55,9 +57,9 @@ pub spec fn are_in(book: Rulebook, morphs: [Morph]) -> Bool {
   }
 }
 
-// The edition's rules build the word from these pieces, in this class and this casing.
-pub spec fn Analysis.explains(self, book: Rulebook, word: Str, edition: Edition) -> Bool {
-  builds(book, @morphs, edition)
+// These rules build the word from these pieces, in this class and this casing.
+pub spec fn Analysis.explains(self, book: Rulebook, word: Str, standard: Standard) -> Bool {
+  builds(book, @morphs, standard)
     and spells(book, @morphs, @casing, word.bytes)
     and Int(@class) == class_of(book, @morphs)
     and @is_in(book)
@@ -80,7 +82,7 @@ type Reading {
 pub fn analyze_current(grammar: Grammar, word: Str) -> Analysis? {
   claim (result is not none) == is_right(grammar.book, word)
   claim if result is some(found) {
-    found.explains(grammar.book, word, grammar.book.current_edition())
+    found.explains(grammar.book, word, Standard { edition: grammar.book.current_edition() })
   }
 
   if grammar.book.forbids(word) { return none }
@@ -91,17 +93,27 @@ pub fn is_accepted(grammar: Grammar, word: Str) -> Bool {
   analyze_current(grammar, word) is not none
 }
 
-// Returns none if the edition's rules don't build the word, or it has replaced it. The word as it's
-// written is preferred to one that has been given capitals.
+// Returns none if the edition's rules don't build the word, or it has replaced it.
 pub fn analyze(grammar: Grammar, word: Str, edition: Edition) -> Analysis? {
   claim (result is not none) == is_word(grammar.book, word, edition)
-  claim if result is some(found) { found.explains(grammar.book, word, edition) }
+  claim if result is some(found) { found.explains(grammar.book, word, Standard { edition }) }
   claim never panics
   claim terminates
 
   if word.is_empty() or grammar.book.replacement(word, edition) is not none { return none }
+  find_pieces(grammar, word, Standard { edition })
+}
+
+// Takes no notice of forbidden or replaced words. The word as it's written is preferred to one that
+// has been given capitals.
+pub fn find_pieces(grammar: Grammar, word: Str, standard: Standard) -> Analysis? {
+  claim (result is not none) == is_built(grammar.book, word, standard)
+  claim if result is some(found) { found.explains(grammar.book, word, standard) }
+  claim never panics
+  claim terminates
+
   for casing in Casing.all {
-    if analyze_as(grammar, word, edition, casing) is some(found) { return found }
+    if analyze_as(grammar, word, standard, casing) is some(found) { return found }
   }
 
   none
@@ -112,11 +124,11 @@ pub fn analyze(grammar: Grammar, word: Str, edition: Edition) -> Analysis? {
 // Readings are taken up in the order of their positions, and the simplest first. Only the first to
 // reach a state at a position is extended, so the time is linear in the word's length, however many
 // ways there are to split it.
-fn analyze_as(grammar: Grammar, word: Str, edition: Edition, casing: Casing) -> Analysis? {
-  claim if result is some(found) { found.explains(grammar.book, word, edition) }
+fn analyze_as(grammar: Grammar, word: Str, standard: Standard, casing: Casing) -> Analysis? {
+  claim if result is some(found) { found.explains(grammar.book, word, standard) }
   claim if result is none {
     every morphs: List<Morph> {
-      not (builds(grammar.book, morphs, edition)
+      not (builds(grammar.book, morphs, standard)
         and spells(grammar.book, morphs, casing, word.bytes))
     }
   }
@@ -133,15 +145,15 @@ fn analyze_as(grammar: Grammar, word: Str, edition: Edition, casing: Casing) -> 
     invariant 0 <= first_here <= kept.size
       and walks.is_empty()
       and is_heap(waiting.items(), comes_first)
-    invariant are_readings(waiting.items(), kept, grammar.book, word, edition, casing)
-    invariant are_readings(kept, kept, grammar.book, word, edition, casing)
+    invariant are_readings(waiting.items(), kept, grammar.book, word, standard, casing)
+    invariant are_readings(kept, kept, grammar.book, word, standard, casing)
     invariant reaches(offered, 0, :start)
     invariant every each in offered {
       reaches(kept, each.at, each.state) or reaches(waiting.items(), each.at, each.state)
     }
 
     invariant every each in kept {
-      each.is_extended(offered, grammar, word, edition, casing)
+      each.is_extended(offered, grammar, word, standard, casing)
         and not each.is_whole_word(grammar, word)
     }
 
@@ -152,31 +164,32 @@ fn analyze_as(grammar: Grammar, word: Str, edition: Edition, casing: Casing) -> 
     if kept.last() is some(last) and last.at < reading.at { first_here = kept.size }
     if kept[first_here..].any(other => other.state == reading.state) { continue }
     if reading.at == word.size and grammar.finished_class(reading.state) is some(class) {
-      proof finishes_word(grammar, reading.morphs, reading.letters, reading.state, casing, edition)
+      proof finishes_word(grammar, reading.morphs, reading.letters, reading.state, casing, standard)
       return Analysis { morphs: trace_back(kept, reading), class, casing }
     }
 
     kept.push(reading)
-    extend_last(kept, edit waiting, edit walks, grammar, word, edition, casing)
+    extend_last(kept, edit waiting, edit walks, grammar, word, standard, casing)
     spec earlier = offered
     spec offered += waiting.items()
     prove every each in kept[..kept.size - 1] {
-      each.is_extended(offered, grammar, word, edition, casing)
+      each.is_extended(offered, grammar, word, standard, casing)
     } by {
-      stays_extended(each, earlier, offered, grammar, word, edition, casing)
+      stays_extended(each, earlier, offered, grammar, word, standard, casing)
     }
 
-    proof stays_extended(reading, waiting.items(), offered, grammar, word, edition, casing)
+    proof stays_extended(reading, waiting.items(), offered, grammar, word, standard, casing)
   }
 
-  prove every each in kept { each.is_extended(kept, grammar, word, edition, casing) } by {
-    stays_extended(each, offered, kept, grammar, word, edition, casing)
+  prove every each in kept { each.is_extended(kept, grammar, word, standard, casing) } by {
+    stays_extended(each, offered, kept, grammar, word, standard, casing)
   }
 
   prove every morphs: List<Morph> {
-    not (builds(grammar.book, morphs, edition) and spells(grammar.book, morphs, casing, word.bytes))
+    not (builds(grammar.book, morphs, standard)
+      and spells(grammar.book, morphs, casing, word.bytes))
   } by {
-    misses_nothing(kept, morphs, grammar, word, edition, casing)
+    misses_nothing(kept, morphs, grammar, word, standard, casing)
   }
 
   none
@@ -194,15 +207,15 @@ fn extend_last(
   edit walks: List<Walk>,
   grammar: Grammar,
   word: Str,
-  edition: Edition,
+  standard: Standard,
   casing: Casing,
 ) {
   proved require walks.is_empty() and kept.size > 0 and is_heap(waiting.items(), comes_first)
-  proved require are_readings(kept, kept, grammar.book, word, edition, casing)
+  proved require are_readings(kept, kept, grammar.book, word, standard, casing)
     and kept[kept.size - 1].pieces <= 2 * (kept.size - 1)
-  proved require are_readings(waiting.items(), kept, grammar.book, word, edition, casing)
-  claim are_readings(waiting.items(), kept, grammar.book, word, edition, casing)
-  claim kept[kept.size - 1].is_extended(waiting.items(), grammar, word, edition, casing)
+  proved require are_readings(waiting.items(), kept, grammar.book, word, standard, casing)
+  claim are_readings(waiting.items(), kept, grammar.book, word, standard, casing)
+  claim kept[kept.size - 1].is_extended(waiting.items(), grammar, word, standard, casing)
   claim only_gains(waiting.items(), old waiting.items(), kept[kept.size - 1].at)
   claim walks.is_empty() and is_heap(waiting.items(), comes_first)
   claim never panics
@@ -213,13 +226,13 @@ fn extend_last(
   pieces = grammar.pieces_after(reading.state)
   walks.push((trie.root, reading.at))
   while walks.pop() is some((node, at)) {
-    invariant are_readings(waiting.items(), kept, grammar.book, word, edition, casing)
+    invariant are_readings(waiting.items(), kept, grammar.book, word, standard, casing)
     invariant only_gains(waiting.items(), old waiting.items(), reading.at)
       and is_heap(waiting.items(), comes_first)
     invariant every walk in walks { is_walk(walk, pieces, reading, word, casing, capitals) }
     invariant every index, pair in pieces.pairs() {
       is_ahead_of(index, walks, pieces)
-        or reading.has_tried(pair, waiting.items(), grammar, word, edition, casing)
+        or reading.has_tried(pair, waiting.items(), grammar, word, standard, casing)
     }
 
     decreases work_left(walks, pieces.node_count())
@@ -227,19 +240,19 @@ fn extend_last(
     spec key = pieces.key_of(node)
     spec earlier = waiting.items()
     for done, entry in pieces.values_at(node) {
-      invariant are_readings(waiting.items(), kept, grammar.book, word, edition, casing)
+      invariant are_readings(waiting.items(), kept, grammar.book, word, standard, casing)
       invariant only_gains(waiting.items(), old waiting.items(), reading.at)
         and is_heap(waiting.items(), comes_first)
       invariant covers(waiting.items(), earlier)
       invariant every tried in pieces.values_at(node)[..done] {
-        if state_after(grammar, reading.state, tried, edition) is some(next) {
+        if state_after(grammar, reading.state, tried, standard) is some(next) {
           reaches(waiting.items(), at, next)
         }
       }
 
-      state = grammar.follow(reading.state, entry, edition) else continue
+      state = grammar.follow(reading.state, entry, standard) else continue
       proof follows_rules(
-        grammar, reading.morphs, reading.letters, reading.state, key, entry, state, edition,
+        grammar, reading.morphs, reading.letters, reading.state, key, entry, state, standard,
       )
       longer = Reading {
         at,
@@ -259,7 +272,7 @@ fn extend_last(
     // A piece that the word goes on with has been tried, or else its next letter is the word's.
     prove every index, pair in pieces.pairs() {
       is_ahead_of(index, walks, pieces)
-        or reading.has_tried(pair, waiting.items(), grammar, word, edition, casing)
+        or reading.has_tried(pair, waiting.items(), grammar, word, standard, casing)
         or any child in first..end {
           pieces.is_under(index, child)
             and is_next(word, at, casing, pieces.last_letter(child), capitals)

@@ -1,14 +1,17 @@
 // Ranks the words that a writer may have meant.
 
 import unicode
-import ./analysis { analyze_current }
+import ./analysis { analyze_current, find_pieces, is_accepted }
 import ./casing { Casing }
 import ./distance { Cost, Typed }
 import ./grammar { Grammar }
 import ./nearby { each_nearby }
+import ./rulebook { Standard }
 import ./rules { is_right }
+import ./spelling { spell_in }
 
-// How much to ask of a search for corrections. If either is 0, there's no search.
+// How much to ask of a search for corrections. If either is 0, there's no search. Correcting a
+// regular form to an irregular one needs no search, and takes no steps.
 pub data Limits {
   max_corrections: u32,
   // A step is about one letter tried in one stem or affix, or one form tried. Compounds have no
@@ -36,6 +39,9 @@ data Rank {
 
 Rank is Ordered
 
+// No word that a search finds ranks as high.
+const first_rank = Rank { edits: -1, stems: 0, cost: 0, adds_capitals: false }
+
 pub fn corrections_for(grammar: Grammar, word: Str, limits: Limits) -> Corrections {
   claim every correction in result.words { is_right(grammar.book, correction) }
   claim result.words.size <= limits.max_corrections
@@ -50,6 +56,9 @@ pub fn corrections_for(grammar: Grammar, word: Str, limits: Limits) -> Correctio
   spellings.push_unique(word)
 
   var ranks = Map<Text, Rank>(), steps = Int(limits.max_steps), is_cut_short = false
+  if limits.max_corrections > 0 and with_irregular_forms(grammar, word, casing) is some(meant) {
+    ranks[meant] = first_rank
+  }
 
   // Each further edit costs many times the work, and ranks below all that's been found so far.
   for edits in 0..=distance.max_edits {
@@ -74,6 +83,22 @@ pub fn corrections_for(grammar: Grammar, word: Str, limits: Limits) -> Correctio
     words: best.first_items(limits.max_corrections).map(entry => entry.key),
     is_cut_short,
   }
+}
+
+// Returns what was meant by a word that has regular forms where the rules ask for irregular ones.
+fn with_irregular_forms(grammar: Grammar, word: Str, casing: Casing) -> Text? {
+  claim if result is some(meant) { is_right(grammar.book, meant) }
+  claim never panics
+  claim terminates
+
+  if grammar.book.irregulars.is_empty() { return none }
+  edition = grammar.book.current_edition()
+  var found = try find_pieces(grammar, word, Standard { edition, allows_regular: true })
+
+  // A capital that the writer's stem is listed with may be missing from the irregular form.
+  found.casing = found.casing.then(casing)
+  meant = try spell_in(grammar.book, found, edition)
+  if is_accepted(grammar, meant) { meant } else { none }
 }
 
 // Ranks a word in the writer's casing, unless that spelling is forbidden or replaced.

@@ -5,7 +5,7 @@ import ./construction {
   Piece, back_drop, can_drop_from, can_join, front_drop, joined_up_to, trimmed,
 }
 import ./grammar { Entry, Grammar, State, can_show, is_dropped, is_entry, is_state }
-import ./rulebook { Edition, Morph, Rulebook }
+import ./rulebook { Morph, Rulebook, Standard }
 import ./rules { builds, can_begin, can_follow, class_of, pieces_of, spells }
 
 // The pieces can begin a word, show as these letters, and leave the machine in this state.
@@ -14,11 +14,11 @@ pub spec fn leads_to(
   morphs: [Morph],
   letters: [u8],
   state: State,
-  edition: Edition,
+  standard: Standard,
 ) -> Bool {
   opaque
 
-  can_begin(book, morphs, edition)
+  can_begin(book, morphs, standard)
     and stands_for(book, state, morphs)
     and shows_as(pieces_of(book, morphs), last_cut(state), letters)
 }
@@ -58,8 +58,8 @@ spec fn has_room(pieces: [Piece], at: Int) -> Bool {
     and front_drop(pieces, at).size + back_drop(pieces, at).size <= piece.text.size
 }
 
-pub proof fn starts_out(book: Rulebook, edition: Edition) {
-  claim leads_to(book, [], [], :start, edition)
+pub proof fn starts_out(book: Rulebook, standard: Standard) {
+  claim leads_to(book, [], [], :start, standard)
 }
 
 // A step of the machine adds a piece that the rules allow.
@@ -71,17 +71,17 @@ pub proof fn follows_rules(
   key: [u8],
   entry: Entry,
   next: State,
-  edition: Edition,
+  standard: Standard,
 ) {
-  require is_state(grammar.book, state), leads_to(grammar.book, morphs, letters, state, edition)
+  require is_state(grammar.book, state), leads_to(grammar.book, morphs, letters, state, standard)
   require is_entry(grammar.book, key, entry, state is not :built(_))
-  require grammar.follow(state, entry, edition) == next
-  claim leads_to(grammar.book, morphs + [entry.morph], letters + key, next, edition)
+  require grammar.follow(state, entry, standard) == next
+  claim leads_to(grammar.book, morphs + [entry.morph], letters + key, next, standard)
 
   book = grammar.book
   pieces = pieces_of(book, morphs)
   piece = book.piece_of(entry.morph)
-  step_is_allowed(grammar, morphs, state, key, entry, next, edition)
+  step_is_allowed(grammar, morphs, state, key, entry, next, standard)
   shows_longer(pieces, last_cut(state), letters, piece, entry.back_cut)
 }
 
@@ -92,12 +92,12 @@ pub proof fn step_is_allowed(
   key: [u8],
   entry: Entry,
   next: State,
-  edition: Edition,
+  standard: Standard,
 ) {
   require is_state(grammar.book, state), stands_for(grammar.book, state, morphs)
   require is_entry(grammar.book, key, entry, state is not :built(_))
-  require grammar.follow(state, entry, edition) == next
-  claim can_follow(grammar.book, morphs, entry.morph, edition)
+  require grammar.follow(state, entry, standard) == next
+  claim can_follow(grammar.book, morphs, entry.morph, standard)
   claim stands_for(grammar.book, next, morphs + [entry.morph])
   claim last_cut(next) == entry.back_cut
   claim entry.front_cut == front_drop(pieces_of(grammar.book, morphs), morphs.size).size
@@ -121,31 +121,31 @@ pub proof fn finishes_word(
   letters: [u8],
   state: State,
   casing: Casing,
-  edition: Edition,
+  standard: Standard,
 ) {
-  require is_state(grammar.book, state), leads_to(grammar.book, morphs, letters, state, edition)
+  require is_state(grammar.book, state), leads_to(grammar.book, morphs, letters, state, standard)
   require grammar.finished_class(state) is not none
-  claim builds(grammar.book, morphs, edition)
+  claim builds(grammar.book, morphs, standard)
   claim grammar.finished_class(state) is some(class)
     and Int(class) == class_of(grammar.book, morphs)
   claim spells(grammar.book, morphs, casing, casing.applied(letters, grammar.book.capitals))
 
   pieces = pieces_of(grammar.book, morphs)
   prove every at in 0..morphs.size { can_drop_from(pieces, at) } by {
-    drops_are_there(grammar.book, morphs, at, edition)
+    drops_are_there(grammar.book, morphs, at, standard)
   }
 }
 
 // A form only fits where it finds the letters that it drops.
-proof fn drops_are_there(book: Rulebook, morphs: [Morph], at: Int, edition: Edition) {
-  require builds(book, morphs, edition), 0 <= at < morphs.size
+proof fn drops_are_there(book: Rulebook, morphs: [Morph], at: Int, standard: Standard) {
+  require builds(book, morphs, standard), 0 <= at < morphs.size
   claim book.piece_of(morphs[at]).text.bytes.starts_with(front_drop(pieces_of(book, morphs), at))
   claim book.piece_of(morphs[at]).text.bytes.ends_with(back_drop(pieces_of(book, morphs), at))
 
-  prove can_follow(book, morphs[..at], morphs[at], edition)
+  prove can_follow(book, morphs[..at], morphs[at], standard)
 
   if at + 1 < morphs.size {
-    prove can_follow(book, morphs[..at + 1], morphs[at + 1], edition)
+    prove can_follow(book, morphs[..at + 1], morphs[at + 1], standard)
   }
 }
 
@@ -165,8 +165,14 @@ pub spec fn is_partway(book: Rulebook, morphs: [Morph], count: Int, state: State
 }
 
 // Each piece of a word is in a trie, with the cuts that it has there.
-pub proof fn is_in_trie(book: Rulebook, morphs: [Morph], at: Int, entry: Entry, edition: Edition) {
-  require builds(book, morphs, edition),
+pub proof fn is_in_trie(
+  book: Rulebook,
+  morphs: [Morph],
+  at: Int,
+  entry: Entry,
+  standard: Standard,
+) {
+  require builds(book, morphs, standard),
     can_join(pieces_of(book, morphs)),
     is_entry_at(book, morphs, at, entry)
   claim can_show(book, entry)
@@ -177,7 +183,7 @@ pub proof fn is_in_trie(book: Rulebook, morphs: [Morph], at: Int, entry: Entry, 
   }
 
   if entry.back_cut > 0 and morphs[at + 1] is :form(id) {
-    prove can_follow(book, morphs[..at + 1], morphs[at + 1], edition)
+    prove can_follow(book, morphs[..at + 1], morphs[at + 1], standard)
   }
 }
 
@@ -188,17 +194,17 @@ pub proof fn takes_step(
   at: Int,
   state: State,
   entry: Entry,
-  edition: Edition,
+  standard: Standard,
 ) {
-  require builds(grammar.book, morphs, edition), is_entry_at(grammar.book, morphs, at, entry)
+  require builds(grammar.book, morphs, standard), is_entry_at(grammar.book, morphs, at, entry)
   require is_partway(grammar.book, morphs, at, state)
   claim grammar.book.has(entry.morph)
     and grammar.book.begins_base(entry.morph) == (state is not :built(_))
-  claim grammar.follow(state, entry, edition) is not none
+  claim grammar.follow(state, entry, standard) is not none
 
-  prove can_follow(grammar.book, morphs[..at], morphs[at], edition)
+  prove can_follow(grammar.book, morphs[..at], morphs[at], standard)
 
   if at + 1 < morphs.size {
-    prove can_follow(grammar.book, morphs[..at + 1], morphs[at + 1], edition)
+    prove can_follow(grammar.book, morphs[..at + 1], morphs[at + 1], standard)
   }
 }

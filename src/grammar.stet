@@ -2,7 +2,7 @@
 // size depends on the stems and affixes, and not on how many words they build.
 
 import ./construction { trimmed }
-import ./rulebook { ClassId, Edition, FormId, IrregularId, Morph, Rulebook, StemId }
+import ./rulebook { ClassId, Edition, FormId, IrregularId, Morph, Rulebook, Standard, StemId }
 import ./trie { Trie }
 
 // A piece as it shows in a word, where its neighbors may have dropped some bytes at either end.
@@ -271,22 +271,22 @@ pub fn Grammar.pieces_after(self, state: State) -> read Trie<Entry> {
 }
 
 // Returns the state after a piece from `pieces_after`, or none if the rules don't allow it here.
-pub fn Grammar.follow(self, state: State, entry: Entry, edition: Edition) -> State? {
+pub fn Grammar.follow(self, state: State, entry: Entry, standard: Standard) -> State? {
   proved require is_state(@book, state) and @book.has(entry.morph)
   proved require @book.begins_base(entry.morph) == (state is not :built(_))
   claim if result is some(next) { is_state(@book, next) }
   claim never panics
   claim terminates
 
-  if not @book.period_of(entry.morph).has(edition) { return none }
+  if not @book.period_of(entry.morph).has(standard.edition) { return none }
   match state {
     :start => if entry.front_cut == 0 {
       @begin_with(entry, gives: @base_class(entry.morph))
     } else {
       none
     }
-    :open(open) => @follow_open(open, entry, edition)
-    :built(built) => @follow_built(built, entry, edition)
+    :open(open) => @follow_open(open, entry, standard.edition)
+    :built(built) => @follow_built(built, entry, standard)
   }
 }
 
@@ -334,7 +334,7 @@ fn Grammar.follow_open(self, open: Open, entry: Entry, edition: Edition) -> Stat
   @begin_with(entry, open.gives)
 }
 
-fn Grammar.follow_built(self, built: Built, entry: Entry, edition: Edition) -> State? {
+fn Grammar.follow_built(self, built: Built, entry: Entry, standard: Standard) -> State? {
   :form(id) = entry.morph else panic("a stem is never among the endings")
   form = @book.forms[id]
   affix = @book.affixes[form.affix]
@@ -347,8 +347,13 @@ fn Grammar.follow_built(self, built: Built, entry: Entry, edition: Edition) -> S
     return :open(Open { form: id, left: built.last, needs, gives: affix.gives })
   }
 
-  if not @book.is_chosen(id, left, "", edition) { return none }
-  if built.last is :stem(stem) and @book.is_irregular(stem, form.affix, edition) { return none }
+  if not @book.is_chosen(id, left, "", standard.edition) { return none }
+  if built.last is :stem(stem)
+      and not standard.allows_regular
+      and @book.is_irregular(stem, form.affix, standard.edition) {
+    return none
+  }
+
   :built(Built { last: entry.morph, back_cut: entry.back_cut, class: affix.gives })
 }
 

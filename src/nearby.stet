@@ -3,6 +3,7 @@
 
 import ./distance { Cost, Progress, Typed }
 import ./grammar { Grammar, State, is_state }
+import ./rulebook { Standard }
 import ./trie { NodeId }
 
 // One way to read the letters so far: some whole pieces, and then a part of the next.
@@ -174,6 +175,7 @@ fn with_pieces_ended(
   claim never panics
   claim terminates
 
+  today = Standard { edition: grammar.book.current_edition() }
   var at = 0
   while at < threads.size {
     invariant are_in(threads, grammar) and 0 <= at and 0 <= steps <= old steps
@@ -187,7 +189,7 @@ fn with_pieces_ended(
       invariant are_in(threads, grammar) and has_no_repeats(threads, old threads.size)
 
       spend(edit steps, 1)
-      state = grammar.follow(thread.state, entry, grammar.book.current_edition()) else continue
+      state = grammar.follow(thread.state, entry, today) else continue
       spend(edit steps, grammar.forms_to_weigh(thread.state, entry))
       spend(edit steps, threads.size / comparisons_per_step)
       threads.push_unique(Thread { state, node: trie.root })

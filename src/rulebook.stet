@@ -15,6 +15,10 @@ pub type IrregularId = index of Rulebook.irregulars
 // The spelling as it stood after this many reforms.
 pub type Edition = Size
 
+// The rules that a word is read by. A mistake may be read as if irregular stems could also take a
+// suffix's regular form, to find out what its writer meant.
+pub data Standard { edition: Edition, allows_regular: Bool = false }
+
 // The editions that have a rule. It's gone from the one in `until`.
 pub data Period { since: Edition, until: Edition? = none }
 

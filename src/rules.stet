@@ -3,7 +3,7 @@
 
 import ./casing { Casing }
 import ./construction { Construction, Piece, can_join, joined }
-import ./rulebook { Edition, Morph, Rulebook }
+import ./rulebook { Edition, Morph, Rulebook, Standard }
 
 // The word is right under the current spelling.
 pub spec fn is_right(book: Rulebook, word: Str) -> Bool {
@@ -29,9 +29,13 @@ pub spec fn ended_at(book: Rulebook, word: Str, reform: Str) -> Bool {
 
 // The edition's rules build the word, and none of its reforms has replaced it.
 pub spec fn is_word(book: Rulebook, word: Str, edition: Edition) -> Bool {
-  word.size > 0 and not book.replaces(word, edition) and any morphs: List<Morph> {
+  word.size > 0 and not book.replaces(word, edition) and is_built(book, word, Standard { edition })
+}
+
+pub spec fn is_built(book: Rulebook, word: Str, standard: Standard) -> Bool {
+  any morphs: List<Morph> {
     any casing: Casing {
-      builds(book, morphs, edition) and spells(book, morphs, casing, word.bytes)
+      builds(book, morphs, standard) and spells(book, morphs, casing, word.bytes)
     }
   }
 }
@@ -39,7 +43,7 @@ pub spec fn is_word(book: Rulebook, word: Str, edition: Edition) -> Bool {
 // Today's rules allow these pieces in this order, and they make a word of this class.
 pub spec fn is_by_the_rules(book: Rulebook, built: Construction) -> Bool {
   any morphs: List<Morph> {
-    builds(book, morphs, book.current_edition())
+    builds(book, morphs, Standard { edition: book.current_edition() })
       and built.pieces == reported(book, morphs)
       and built.word_class == book.classes[class_of(book, morphs)].name
       and built.capitals == book.capitals
@@ -47,8 +51,8 @@ pub spec fn is_by_the_rules(book: Rulebook, built: Construction) -> Bool {
 }
 
 // The pieces fit together, and make something that stands alone.
-pub spec fn builds(book: Rulebook, morphs: [Morph], edition: Edition) -> Bool {
-  can_begin(book, morphs, edition)
+pub spec fn builds(book: Rulebook, morphs: [Morph], standard: Standard) -> Bool {
+  can_begin(book, morphs, standard)
     and morphs.last() is some(last)
     and not book.awaits_base(last)
     and book.classes.get(class_of(book, morphs)) is some(class)
@@ -76,11 +80,12 @@ pub spec fn reported(book: Rulebook, morphs: [Morph]) -> [Piece] {
   }
 }
 
-pub spec fn can_begin(book: Rulebook, morphs: [Morph], edition: Edition) -> Bool {
-  every at in 0..morphs.size { can_follow(book, morphs[..at], morphs[at], edition) }
+pub spec fn can_begin(book: Rulebook, morphs: [Morph], standard: Standard) -> Bool {
+  every at in 0..morphs.size { can_follow(book, morphs[..at], morphs[at], standard) }
 }
 
-pub spec fn can_follow(book: Rulebook, before: [Morph], next: Morph, edition: Edition) -> Bool {
+pub spec fn can_follow(book: Rulebook, before: [Morph], next: Morph, standard: Standard) -> Bool {
+  edition = standard.edition
   if not book.has_in(next, edition) { return false }
 
   // The suffix in an irregular form takes the class of all that's before it, like any other.
@@ -100,7 +105,7 @@ pub spec fn can_follow(book: Rulebook, before: [Morph], next: Morph, edition: Ed
     and book.takes(next) == class_of(book, before)
     and (book.kind_of(next) is :link
       or book.is_first_fit(next, previous, none, edition)
-        and not has_other_forms(book, previous, next, edition))
+        and (standard.allows_regular or not has_other_forms(book, previous, next, edition)))
 }
 
 // These are a stem and a form of a suffix, and the edition says that the two are irregular.

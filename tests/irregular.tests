@@ -2,7 +2,7 @@
 
 import /speller { Speller }
 import /src/construction { Construction }
-import /src/reader { BadRule }
+import /src/corrections { Corrections, Limits, default_limits }
 
 const base = """
   class n pl def
@@ -307,4 +307,65 @@ test "a reform that brings a form back may replace it again, in either order" {
   (line, word) = each(("irregular n mus plural möss", "möss"), ("regular n mus plural", "muser"))
   lines = each("{line} / replace {word} dal", "replace {word} dal / {line}")
   expect update(base_and("{replaced} / reform 2 / {lines}"), word) == "dal since 1"
+}
+
+fn corrections(speller: Speller, word: Str, max_corrections: u32 = 1) -> List<Text>? {
+  match speller.check(word, Limits { ..default_limits, max_corrections }) {
+    :forbidden(found) | :unknown(found) => found.words
+    else => none
+  }
+}
+
+test "a regular form's first correction is the irregular one, and the usual ones follow" {
+  speller = base_and()
+  expect corrections(speller, "muser", 2) == ["möss", "huser"]
+  expect corrections(speller, "muser", 1) == ["möss"] and corrections(speller, "muser", 0) == []
+  expect corrections(speller, "mössn", 2) == ["möss", "mössen"]
+  expect corrections(speller, "mjölker") == ["mjölk"]
+}
+
+test "it keeps the writer's capitals, and the other affixes take the forms that then fit" {
+  expect corrections(base_and(), "MUSER") == ["MÖSS"]
+  expect corrections(base_and(), "Husmuserna") == ["Husmössen"]
+  expect corrections(Speller.compile(participles), "gesingt") == ["gesungen"]
+  expect corrections(Speller.compile(participles), "gesst") == ["gegessen"]
+  expect corrections(Speller.compile("capital ö OE\n{base}"), "MUSER") == ["MOESS"]
+  expect corrections(base_and("stems n Ko / irregular n Ko plural kyr"), "Koer") == ["Kyr"]
+}
+
+test "it has the first form, and isn't offered twice" {
+  expect corrections(base_and(several_forms), "daler", 3) == ["dalar", "däler", "dal"]
+  expect corrections(base_and(respelled), "mausor") == ["möss"]
+}
+
+test "it mends every place, and leaves those where the writer has a listed form" {
+  speller = base_and("{several_forms} / link and pl + n -> n / form add -")
+  expect corrections(speller, "muser-daler-muserna") == ["möss-dalar-mössen"]
+  expect corrections(speller, "däler-huser-muser") == ["däler-huser-möss"]
+}
+
+test "a forbidden word gets it, and it's never a forbidden or replaced word" {
+  expect base_and("forbid muser").check("muser") is :forbidden(found) and found.words[0] == "möss"
+  expect corrections(base_and("forbid muser / reform 1 / replace muser hus"), "muser") == ["möss"]
+
+  speller = base_and(each("forbid möss", "reform 1 / replace möss mus"))
+  expect corrections(speller, "muser", 100) is some(words)
+    and words[0] == "huser"
+    and not words.has("möss")
+  expect speller.accepts("husmöss")
+}
+
+test "only the simplest reading is corrected" {
+  start = "stems n husmus / irregular n husmus plural"
+  expect corrections(base_and("{start} rattor"), "husmuser", 100) is some(words)
+    and words[0] == "rattor"
+    and not words.has("husmöss")
+  expect corrections(base_and(start), "husmuser", 100) is some(words) and not words.has("husmöss")
+}
+
+test "it takes no steps" {
+  expect base_and().check("muser", Limits { max_corrections: 1, max_steps: 0 }) is :unknown(found)
+    and found == Corrections { words: ["möss"], is_cut_short: false }
+  expect base_and().check("muser", Limits { max_corrections: 2, max_steps: 0 }) is :unknown(found)
+    and found == Corrections { words: ["möss"], is_cut_short: true }
 }

@@ -2,9 +2,9 @@
 
 part of analysis
 
-spec fn Reading.is_of(self, book: Rulebook, word: Str, edition: Edition, casing: Casing) -> Bool {
+spec fn Reading.is_of(self, book: Rulebook, word: Str, standard: Standard, casing: Casing) -> Bool {
   is_state(book, @state)
-    and leads_to(book, @morphs, @letters, @state, edition)
+    and leads_to(book, @morphs, @letters, @state, standard)
     and matches_up_to(word, @at, casing, @letters, book.capitals)
     and @stems <= @pieces
 }
@@ -56,11 +56,11 @@ spec fn are_readings(
   kept: [Reading],
   book: Rulebook,
   word: Str,
-  edition: Edition,
+  standard: Standard,
   casing: Casing,
 ) -> Bool {
   every reading in readings {
-    reading.is_of(book, word, edition, casing) and reading.grows_from(kept)
+    reading.is_of(book, word, standard, casing) and reading.grows_from(kept)
   }
 }
 
@@ -108,20 +108,20 @@ spec fn Reading.has_tried(
   readings: [Reading],
   grammar: Grammar,
   word: Str,
-  edition: Edition,
+  standard: Standard,
   casing: Casing,
 ) -> Bool {
   if @goes_on_with(pair.0.bytes, word, casing, grammar.book.capitals)
-      and state_after(grammar, @state, pair.1, edition) is some(next) {
+      and state_after(grammar, @state, pair.1, standard) is some(next) {
     reaches(readings, casing.applied(@letters + pair.0.bytes, grammar.book.capitals).size, next)
   }
 }
 
-spec fn state_after(grammar: Grammar, state: State, entry: Entry, edition: Edition) -> State? {
+spec fn state_after(grammar: Grammar, state: State, entry: Entry, standard: Standard) -> State? {
   is_worth_trying = is_state(grammar.book, state)
     and grammar.book.has(entry.morph)
     and grammar.book.begins_base(entry.morph) == (state is not :built(_))
-  if is_worth_trying { grammar.follow(state, entry, edition) } else { none }
+  if is_worth_trying { grammar.follow(state, entry, standard) } else { none }
 }
 
 spec fn Reading.is_extended(
@@ -129,13 +129,13 @@ spec fn Reading.is_extended(
   readings: [Reading],
   grammar: Grammar,
   word: Str,
-  edition: Edition,
+  standard: Standard,
   casing: Casing,
 ) -> Bool {
   opaque
 
   every pair in grammar.pieces_after(@state).pairs() {
-    @has_tried(pair, readings, grammar, word, edition, casing)
+    @has_tried(pair, readings, grammar, word, standard, casing)
   }
 }
 
@@ -150,11 +150,11 @@ proof fn stays_extended(
   more: [Reading],
   grammar: Grammar,
   word: Str,
-  edition: Edition,
+  standard: Standard,
   casing: Casing,
 ) {
-  require reading.is_extended(fewer, grammar, word, edition, casing), covers(more, fewer)
-  claim reading.is_extended(more, grammar, word, edition, casing)
+  require reading.is_extended(fewer, grammar, word, standard, casing), covers(more, fewer)
+  claim reading.is_extended(more, grammar, word, standard, casing)
 }
 
 // The search is over: every way on from a kept reading leads to another, and none is the word.
@@ -162,12 +162,12 @@ spec fn is_exhausted(
   kept: [Reading],
   grammar: Grammar,
   word: Str,
-  edition: Edition,
+  standard: Standard,
   casing: Casing,
 ) -> Bool {
   reaches(kept, 0, :start) and every reading in kept {
-    reading.is_of(grammar.book, word, edition, casing)
-      and reading.is_extended(kept, grammar, word, edition, casing)
+    reading.is_of(grammar.book, word, standard, casing)
+      and reading.is_extended(kept, grammar, word, standard, casing)
       and not reading.is_whole_word(grammar, word)
   }
 }
@@ -181,15 +181,15 @@ proof fn misses_nothing(
   morphs: [Morph],
   grammar: Grammar,
   word: Str,
-  edition: Edition,
+  standard: Standard,
   casing: Casing,
 ) {
-  require is_exhausted(kept, grammar, word, edition, casing)
-  claim not (builds(grammar.book, morphs, edition)
+  require is_exhausted(kept, grammar, word, standard, casing)
+  claim not (builds(grammar.book, morphs, standard)
     and spells(grammar.book, morphs, casing, word.bytes))
 
-  if builds(grammar.book, morphs, edition) and spells(grammar.book, morphs, casing, word.bytes) {
-    keeps_each_start(kept, morphs, morphs.size, grammar, word, edition, casing)
+  if builds(grammar.book, morphs, standard) and spells(grammar.book, morphs, casing, word.bytes) {
+    keeps_each_start(kept, morphs, morphs.size, grammar, word, standard, casing)
   }
 }
 
@@ -211,20 +211,20 @@ proof fn keeps_each_start(
   count: Int,
   grammar: Grammar,
   word: Str,
-  edition: Edition,
+  standard: Standard,
   casing: Casing,
 ) {
-  require is_exhausted(kept, grammar, word, edition, casing), 0 <= count <= morphs.size
-  require builds(grammar.book, morphs, edition), spells(grammar.book, morphs, casing, word.bytes)
+  require is_exhausted(kept, grammar, word, standard, casing), 0 <= count <= morphs.size
+  require builds(grammar.book, morphs, standard), spells(grammar.book, morphs, casing, word.bytes)
   claim is_utf8(joined_up_to(pieces_of(grammar.book, morphs), count))
   claim any reading in kept { reading.has_read(grammar.book, morphs, count, casing) }
 
   if count == 0 { return }
 
-  keeps_each_start(kept, morphs, count - 1, grammar, word, edition, casing)
+  keeps_each_start(kept, morphs, count - 1, grammar, word, standard, casing)
   if kept.first_where(each => each.has_read(grammar.book, morphs, count - 1, casing))
       is some(reading) {
-    keeps_next_piece(kept, reading, morphs, count - 1, grammar, word, edition, casing)
+    keeps_next_piece(kept, reading, morphs, count - 1, grammar, word, standard, casing)
   }
 }
 
@@ -235,14 +235,14 @@ proof fn keeps_next_piece(
   at: Int,
   grammar: Grammar,
   word: Str,
-  edition: Edition,
+  standard: Standard,
   casing: Casing,
 ) {
-  require builds(grammar.book, morphs, edition), spells(grammar.book, morphs, casing, word.bytes)
+  require builds(grammar.book, morphs, standard), spells(grammar.book, morphs, casing, word.bytes)
   require 0 <= at < morphs.size, is_utf8(joined_up_to(pieces_of(grammar.book, morphs), at))
   require reading.has_read(grammar.book, morphs, at, casing),
     matches_up_to(word, reading.at, casing, reading.letters, grammar.book.capitals)
-  require reading.is_extended(kept, grammar, word, edition, casing)
+  require reading.is_extended(kept, grammar, word, standard, casing)
   claim is_utf8(joined_up_to(pieces_of(grammar.book, morphs), at + 1))
   claim any next in kept { next.has_read(grammar.book, morphs, at + 1, casing) }
 
@@ -253,13 +253,13 @@ proof fn keeps_next_piece(
     back_cut: back_drop(pieces, at).size,
   }
 
-  is_in_trie(grammar.book, morphs, at, entry, edition)
-  takes_step(grammar, morphs, at, reading.state, entry, edition)
+  is_in_trie(grammar.book, morphs, at, entry, standard)
+  takes_step(grammar, morphs, at, reading.state, entry, standard)
   pairs = grammar.pieces_after(reading.state).pairs()
   if pairs.first_where(each => each.1 == entry) is some(pair)
-      and grammar.follow(reading.state, entry, edition) is some(state) {
+      and grammar.follow(reading.state, entry, standard) is some(state) {
     key = pair.0.bytes
-    step_is_allowed(grammar, morphs[..at], reading.state, key, entry, state, edition)
+    step_is_allowed(grammar, morphs[..at], reading.state, key, entry, state, standard)
     prove joined_up_to(pieces, at + 1) == joined_up_to(pieces, at) + key
     utf8_join(joined_up_to(pieces, at), key)
     joins_in_order(pieces, at + 1, pieces.size)
@@ -273,7 +273,7 @@ proof fn keeps_next_piece(
       key,
       grammar.book.capitals,
     )
-    prove reading.has_tried(pair, kept, grammar, word, edition, casing)
+    prove reading.has_tried(pair, kept, grammar, word, standard, casing)
   }
 }
 
