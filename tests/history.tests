@@ -1,5 +1,6 @@
 // Random rulebooks that use every kind of rule at once: capitals, two reforms with new stems and
-// replaced words, a forbidden list, similar letters and perhaps the language's own capitals.
+// replaced words, a forbidden list, similar letters, and perhaps the language's own capitals and
+// irregular forms.
 
 import random
 import /speller { Speller }
@@ -35,18 +36,23 @@ pub data History {
 }
 
 // Its editions list the words of up to `longest` letters.
-pub fn random_history(edit rng: random.Rng, longest: Int, has_own_capitals: Bool) -> History {
+pub fn random_history(
+  edit rng: random.Rng,
+  longest: Int,
+  has_own_capitals: Bool,
+  has_irregulars: Bool = false,
+) -> History {
   own: List<Own> = if has_own_capitals { pick(edit rng, own_capitals) } else { [] }
   texts = all_texts(longest, has_capitals: true)
-  first = random_language(edit rng, has_capitals: true)
+  first = random_language(edit rng, has_capitals: true, has_irregulars: has_irregulars)
   var editions: List<Edition> = [edition_of(first, own, texts, Map())]
   capital_lines = own.map(line => "capital {line.letter} {line.all} {line.first}\n").join("")
   var sections: List<Text> = [capital_lines + first.source()]
   for earlier in 0..2 {
     (language, reform) = editions[earlier].language.reformed(edit rng, "after{earlier}")
     var edition = edition_of(language, own, texts, editions[earlier].replaced)
-    for stem in word_stems_in(reform) {
-      for word in casings_of(stem, own) { _ = edition.replaced.swap_remove(word) }
+    for given in word_stems_in(reform) + language.forms_given_by(reform) {
+      for word in casings_of(given, own) { _ = edition.replaced.swap_remove(word) }
     }
 
     // Where the `replace` line stands in its reform makes no difference.

@@ -37,9 +37,21 @@ pub data Rule {
   forms: List<Form> = [],
 }
 
-pub data Language { rules: List<Rule>, has_capitals: Bool = false }
+// An `irregular` line. Its stem and its suffix are positions in `rules`.
+data Irregular { stem: Int, suffix: Int, forms: List<Text> }
 
-pub fn random_language(edit rng: random.Rng, has_capitals: Bool = false) -> Language {
+pub data Language {
+  rules: List<Rule>,
+  irregulars: List<Irregular> = [],
+  has_capitals: Bool = false,
+  has_irregulars: Bool = false,
+}
+
+pub fn random_language(
+  edit rng: random.Rng,
+  has_capitals: Bool = false,
+  has_irregulars: Bool = false,
+) -> Language {
   kinds: List<Kind> = [:stem, :stem, :stem, :prefix, :suffix, :link, pick(edit rng, Kind.all)]
   var rules = List<Rule>()
   for at, kind in kinds {
@@ -55,7 +67,87 @@ pub fn random_language(edit rng: random.Rng, has_capitals: Bool = false) -> Lang
     rules.push(rule)
   }
 
-  Language { rules, has_capitals }
+  var language = Language { rules, has_capitals, has_irregulars }
+  _ = language.change_irregulars(edit rng)
+  language
+}
+
+// Returns the `irregular` and `regular` lines that make the change.
+fn Language.change_irregulars(edit self, edit rng: random.Rng) -> Text {
+  if not @has_irregulars { return "" }
+  var text = ""
+  for (stem, suffix) in @pairs() {
+    if rng.below(2) == 0 { continue }
+    was_irregular = @forms_of(stem, suffix) is not none
+    @irregulars = @irregulars.filter(line => not @is_for(line, stem, suffix))
+    if was_irregular and rng.below(2) == 0 {
+      text.add("regular {@names_of(stem, suffix)}\n")
+      continue
+    }
+
+    var forms = List<Text>()
+    for _ in 0..pick(edit rng, [0, 1, 1, 2, 2, 3]) {
+      count = 1 + rng.below(3)
+      letters = random_letters(edit rng, count, @has_capitals)
+      forms.push(if rng.below(6) == 0 { @regular_form(stem, suffix) else letters } else { letters })
+    }
+
+    @irregulars.push(Irregular { stem, suffix, forms })
+    text.add("irregular {@names_of(stem, suffix)} {forms.join(" ")}\n")
+  }
+
+  text
+}
+
+// Returns each stem with each suffix. A stem that's listed twice is here once.
+fn Language.pairs(self) -> List<(Int, Int)> {
+  var pairs = List<(Int, Int)>()
+  for stem, rule in @rules {
+    if rule.kind is not :stem or @rules[..stem].any(other => are_one_stem(rule, other)) { continue }
+    for suffix, affix in @rules {
+      if affix.kind is :suffix { pairs.push((stem, suffix)) }
+    }
+  }
+
+  pairs
+}
+
+fn are_one_stem(a: Rule, b: Rule) -> Bool {
+  a.kind is :stem and b.kind is :stem and (a.gives, a.text) == (b.gives, b.text)
+}
+
+fn Language.names_of(self, stem: Int, suffix: Int) -> Text {
+  "{@rules[stem].gives} {@rules[stem].text} {@rules[suffix].name}"
+}
+
+fn Language.is_for(self, line: Irregular, stem: Int, suffix: Int) -> Bool {
+  line.suffix == suffix and are_one_stem(@rules[line.stem], @rules[stem])
+}
+
+// Returns none unless these are a stem and a suffix that are irregular together.
+pub fn Language.forms_of(self, stem: Int, suffix: Int) -> List<Text>? {
+  lines = @irregulars.filter(line => @is_for(line, stem, suffix))
+  if lines.is_empty() { none } else { lines.flat_map(line => line.forms) }
+}
+
+fn Language.regular_form(self, stem: Int, suffix: Int) -> Text? {
+  letters_of([@rules[stem], @rules[suffix]])
+}
+
+// Returns the words that a reform's `irregular` and `regular` lines give with no other affix.
+pub fn Language.forms_given_by(self, reform: Str) -> List<Text> {
+  var words = List<Text>()
+  for (stem, suffix) in @pairs() {
+    if @class_of([stem, suffix]) is none | some("z") { continue }
+    if reform.contains("\nirregular {@names_of(stem, suffix)} ") {
+      words.append(@forms_of(stem, suffix) else [])
+    } else if reform.contains("\nregular {@names_of(stem, suffix)}\n")
+        and @regular_form(stem, suffix) is some(word) {
+      words.push(word)
+    }
+  }
+
+  words
 }
 
 pub fn pick<T: Copy + Owned>(edit rng: random.Rng, choices: [T]) -> T {
@@ -113,12 +205,18 @@ pub fn Language.source(self) -> Text {
     text.add(form_lines(rule))
   }
 
+  for (stem, suffix) in @pairs() {
+    forms = @forms_of(stem, suffix) else continue
+    text.add("irregular {@names_of(stem, suffix)} {forms.join(" ")}\n")
+  }
+
   text
 }
 
 // Returns the language after a random reform, and the text of that reform.
 pub fn Language.reformed(self, edit rng: random.Rng, name: Str) -> (Language, Text) {
   var rules = copy @rules, text = "reform {name}\n", settled = List<Int>()
+  var irregulars = copy @irregulars
   for at, before in @rules {
     if rng.below(3) > 0 or settled.has(at) { continue }
     respell(edit rng, edit rules[at], @has_capitals)
@@ -131,11 +229,14 @@ pub fn Language.reformed(self, edit rng: random.Rng, name: Str) -> (Language, Te
     new_text = rules[at].text
     text.add("respell {before.gives} {before.text} {new_text}\n")
     for other, twin in @rules {
-      if twin.kind is :stem and (twin.gives, twin.text) == (before.gives, before.text) {
+      if are_one_stem(twin, before) {
         rules[other].text = new_text
         settled.push(other)
       }
     }
+
+    // If it joins another stem, that one's irregular forms come first.
+    irregulars.sort_by(line => are_one_stem(@rules[line.stem], before))
   }
 
   if rng.below(2) == 0 {
@@ -145,7 +246,9 @@ pub fn Language.reformed(self, edit rng: random.Rng, name: Str) -> (Language, Te
     rules.push(stem)
   }
 
-  (Language { ..self, rules }, text)
+  var language = Language { ..self, rules, irregulars }
+  text.add(language.change_irregulars(edit rng))
+  (language, text)
 }
 
 fn form_lines(rule: Rule) -> Text {
@@ -187,6 +290,49 @@ pub fn Language.recipe_of(self, built: Construction) -> Recipe {
   })
 }
 
+// How a stem and the suffix after it are written together, by the stem's position in a recipe.
+pub type Joins = Map<Int, Text>
+
+// Returns how a construction writes each stem and suffix, whether or not they're irregular.
+pub fn joins_of(built: Construction) -> Joins {
+  var joins = Joins()
+  for at, stem in built.pieces {
+    suffix = built.pieces.get(at + 1) else continue
+    if stem.kind is not :stem or suffix.kind is not :suffix { continue }
+    kept = if stem.is_irregular { "" } else { stem.text.trim_suffix(suffix.drops) }
+    joins[at] = kept + suffix.text
+  }
+
+  joins
+}
+
+// Returns the FORMs at each place in a recipe that's irregular, by the stem's position.
+pub fn Language.irregular_places(self, recipe: [Int]) -> Map<Int, List<Text>> {
+  var places = Map<Int, List<Text>>()
+  if @irregulars.is_empty() { return places }
+  for at in 1..recipe.size {
+    if @forms_of(recipe[at - 1], recipe[at]) is some(forms) { places[at - 1] = forms }
+  }
+
+  places
+}
+
+// Returns every way to have a FORM at some of a recipe's irregular places, or at all or none.
+pub fn Language.all_joins(self, recipe: [Int]) -> List<Joins> {
+  var all: List<Joins> = [Joins()]
+  for at, forms in @irregular_places(recipe) {
+    for earlier in copy all {
+      for form in forms {
+        var joins = copy earlier
+        joins[at] = form
+        all.push(joins)
+      }
+    }
+  }
+
+  all
+}
+
 // Returns the class of what the pieces make, or none if they don't fit together.
 pub fn Language.class_of(self, recipe: [Int]) -> Text? {
   last = @rules[try recipe.last()]
@@ -214,12 +360,31 @@ fn Language.prefixed_class(self, recipe: [Int]) -> Text? {
   if fits { first.gives } else { none }
 }
 
-// Returns the word that the pieces make, if they make one.
-pub fn Language.word_of(self, recipe: [Int]) -> Text? {
-  if (try @class_of(recipe)) == "z" { return none }
+// Returns the word that the pieces make, if they make one. Where they're irregular, it has the
+// preferred form if that's listed, and otherwise the first.
+pub fn Language.word_of(self, recipe: [Int], preferred: Joins = Joins()) -> Text? {
+  var joins = Joins()
+  for at, forms in @irregular_places(recipe) {
+    joins[at] = try (forms.first_where(form => preferred.get(at) == form) else forms.first())
+  }
 
+  @written_with(recipe, joins)
+}
+
+// Writes the pieces with these irregular forms, and regular ones everywhere else, right or not.
+pub fn Language.written_with(self, recipe: [Int], joins: Joins) -> Text? {
+  if (try @class_of(recipe)) == "z" { return none }
+  var rules = List<Rule>()
+  for at, position in recipe {
+    if joins.has(at - 1) { continue }
+    rules.push(Rule { ..@rules[position], text: joins.get(at) else @rules[position].text })
+  }
+
+  letters_of(rules)
+}
+
+fn letters_of(rules: [Rule]) -> Text? {
   // Each affix's form depends on pieces that are nearer to a stem, so those are settled first.
-  rules = recipe.map(at => @rules[at])
   var texts = rules.map(rule => rule.text)
   var fronts = List.filled(rules.size, 0), backs = List.filled(rules.size, 0)
   for at, rule in reverse rules {

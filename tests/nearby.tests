@@ -8,7 +8,7 @@ import ./model { all_texts, edits_between, random_language, random_letters }
 
 test "the search finds each word within reach, once" (seed: u64) {
   var rng = random.new(seed)
-  language = random_language(edit rng)
+  language = random_language(edit rng, has_irregulars: each(false, true))
   (_, reform) = language.reformed(edit rng, "last")
   source = language.source() + reform
   speller = Speller.compile(source)

@@ -4,7 +4,7 @@ import /src/analysis { analyze }
 import /src/corrections { Limits }
 import /src/grammar { Grammar }
 import /src/reader { read_rulebook }
-import ./model { Language, all_texts, random_language }
+import ./model { Language, all_texts, joins_of, random_language }
 
 const no_corrections = Limits { max_corrections: 0, max_steps: 0 }
 
@@ -14,7 +14,7 @@ test "a word is outdated just if it used to be right, and then its pieces are re
   seed: u64,
 ) {
   var rng = random.new(seed)
-  var editions: List<Language> = [random_language(edit rng)]
+  var editions: List<Language> = [random_language(edit rng, has_irregulars: each(false, true))]
   var source = editions[0].source()
   for earlier in 0..2 {
     (language, text) = editions[earlier].reformed(edit rng, "after{earlier}")
@@ -34,16 +34,16 @@ test "a word is outdated just if it used to be right, and then its pieces are re
 
     if last_right == 2 {
       expect verdict is :accepted(built)
-        and editions[2].word_of(editions[2].recipe_of(built)) == word
+        and editions[2].word_of(editions[2].recipe_of(built), joins_of(built)) == word
       continue
     }
 
     // An old word may have several constructions that are as simple as each other, and any of them
     // will do. So this takes the library's choice, and has the model confirm it.
-    found = try analyze(grammar, word, last_right)
-    recipe = editions[last_right].recipe_of(found.describe(grammar.book))
-    expect editions[last_right].word_of(recipe) == word
-    if editions[2].word_of(recipe) is some(today) {
+    found = (try analyze(grammar, word, last_right)).describe(grammar.book)
+    (recipe, joins) = (editions[last_right].recipe_of(found), joins_of(found))
+    expect editions[last_right].word_of(recipe, joins) == word
+    if editions[2].word_of(recipe, joins) is some(today) {
       expect verdict is :outdated(older)
         and (older.reform, older.new_spelling) == ("after{last_right}", today)
     } else {

@@ -4,16 +4,21 @@ import /src/analysis { analyze }
 import /src/grammar { Grammar }
 import /src/reader { read_rulebook }
 import ./history { History, Ruling, no_corrections, random_history }
-import ./model { Recipe, all_texts, casings_of }
+import ./model { Joins, Recipe, all_texts, casings_of, joins_of }
 
-data Built { recipe: Recipe, casing: Int }
+data Built { recipe: Recipe, joins: Joins, casing: Int }
 
 // A word may have several constructions that are as simple as each other, so this takes the
 // library's choice, and has the model confirm it.
 fn built_in(history: History, grammar: Grammar, word: Str, edition: Size) -> Built? {
   found = (try analyze(grammar, word, edition)).describe(grammar.book)
   language = history.editions[edition].language
-  built = Built { recipe: language.recipe_of(found), casing: Int(found.casing) }
+  built = Built {
+    recipe: language.recipe_of(found),
+    joins: joins_of(found),
+    casing: Int(found.casing),
+  }
+
   if written_in(history, built, edition) != word {
     panic("the model doesn't build {word} that way")
   }
@@ -23,7 +28,7 @@ fn built_in(history: History, grammar: Grammar, word: Str, edition: Size) -> Bui
 
 fn written_in(history: History, built: Built, edition: Size) -> Text? {
   casings_of(
-    try history.editions[edition].language.word_of(built.recipe),
+    try history.editions[edition].language.word_of(built.recipe, built.joins),
     history.own,
   )[built.casing]
 }
@@ -48,7 +53,7 @@ fn today(history: History, grammar: Grammar, word: Str, edition: Size) -> Text? 
     }
 
     casing = max(casing, (try built).casing)
-    cased = Built { recipe: (try built).recipe, casing }
+    cased = Built { ..(try built), casing }
     if at == 2 { return written_in(history, cased, 2) }
     ruling = ruling_on(history, cased, at, at + 1) else ruling_on(history, cased, at + 1, at + 1)
     at += 1
@@ -59,7 +64,12 @@ fn today(history: History, grammar: Grammar, word: Str, edition: Size) -> Text? 
 
 test "each verdict is the model's, with every kind of rule at once" (seed: u64) {
   var rng = random.new(seed)
-  history = random_history(edit rng, 3, has_own_capitals: each(false, true))
+  history = random_history(
+    edit rng,
+    3,
+    has_own_capitals: each(false, true),
+    has_irregulars: each(false, true),
+  )
   editions = history.editions
   speller = Speller.compile(history.source)
   grammar = Grammar.new(read_rulebook(history.source))
