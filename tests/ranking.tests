@@ -1,8 +1,13 @@
 import random
 import /speller { Speller }
+import /src/analysis { find_pieces }
+import /src/construction { Construction }
 import /src/corrections { Limits, default_limits }
-import ./history { no_corrections, random_history }
-import ./model { Own, casings_of, lower, random_letters, upper }
+import /src/grammar { Grammar }
+import /src/reader { read_rulebook }
+import /src/rulebook { Standard }
+import ./history { History, no_corrections, random_history }
+import ./model { Own, all_lists, casings_of, joins_of, lower, pick, random_letters, upper }
 
 // Returns what each letter counts as, since capitals cost nothing.
 fn counted(word: Str, own: [Own]) -> List<Text> {
@@ -61,13 +66,63 @@ fn corrections(speller: Speller, word: Str, max_corrections: u32) -> List<Text>?
   }
 }
 
+// A word may have several readings that are as simple as each other, so this takes the library's
+// choice, and has the model confirm it.
+fn reading_with_regular_forms(history: History, grammar: Grammar, word: Str) -> Construction? {
+  found = try find_pieces(grammar, word, Standard { edition: 2, allows_regular: true })
+  built = found.describe(grammar.book)
+  language = history.editions[2].language
+  var joins = joins_of(built)
+  joins.retain((at, _) => built.pieces[at].is_irregular)
+  listed = language.written_with(language.recipe_of(built), joins) else panic("it isn't built")
+  if casings_of(listed, history.own)[Int(built.casing)] != word { panic("it isn't {word}") }
+  built
+}
+
+// Returns the word that has irregular forms where this reading needs them, if that word is right.
+fn meant_by(history: History, built: Construction, typed: Str) -> Text? {
+  current = history.editions[2]
+  listed = try current.language.word_of(current.language.recipe_of(built), joins_of(built))
+  word = casings_of(listed, history.own)[max(Int(built.casing), casing_meant(typed))]
+  if current.replaced.has(word) or history.forbidden.has(word) { none } else { word }
+}
+
+fn size_of(built: Construction) -> (Int, Int, Int) {
+  (Int(built.casing), built.pieces.count(piece => piece.kind is :stem), built.pieces.size)
+}
+
+test "a word with regular forms is corrected by its simplest reading" (seed: u64) {
+  var rng = random.new(seed)
+  history = random_history(edit rng, 3, has_own_capitals: each(false, true), has_irregulars: true)
+  language = history.editions[2].language
+  speller = Speller.compile(history.source)
+  grammar = Grammar.new(read_rulebook(history.source))
+  for recipe in all_lists(language.rules.size, 4) {
+    if language.irregular_places(recipe).is_empty() { continue }
+    (joins, casing) = (pick(edit rng, language.all_joins(recipe)), rng.below(3))
+    typed = casings_of(language.written_with(recipe, joins) else continue, history.own)[casing]
+    first = corrections(speller, typed, 1) else continue
+
+    built = reading_with_regular_forms(history, grammar, typed) else panic("{typed} has a reading")
+    expect size_of(built)
+      <= (casing, recipe.count(at => language.rules[at].kind is :stem), recipe.size)
+    if meant_by(history, built, typed) is some(meant) { expect first == [meant] }
+  }
+}
+
 const longest = 4
 
 test "corrections come in the model's order, with every kind of rule at once" (seed: u64) {
   var rng = random.new(seed)
-  history = random_history(edit rng, longest, has_own_capitals: each(false, true))
+  history = random_history(
+    edit rng,
+    longest,
+    has_own_capitals: each(false, true),
+    has_irregulars: each(false, true),
+  )
   current = history.editions[2]
   speller = Speller.compile(history.source)
+  grammar = Grammar.new(read_rulebook(history.source))
   for size in [1, 2, 2, 3, 3, 4] {
     casing_drawn = rng.below(3)
     typed = casings_of(random_letters(edit rng, size, has_capitals: true))[casing_drawn]
@@ -91,7 +146,14 @@ test "corrections come in the model's order, with every kind of rule at once" (s
       ranked.push_unique((cost.ceil_div(10), stems, cost, adds_capitals, word))
     }
 
-    expect all.filter(word => word.char_count() <= longest) == ranked.sorted().map(rank => rank.4)
+    var usual = copy all
+    if reading_with_regular_forms(history, grammar, typed) is some(built)
+        and meant_by(history, built, typed) is some(meant) {
+      expect usual.remove(0) == meant
+      ranked.retain(rank => rank.4 != meant)
+    }
+
+    expect usual.filter(word => word.char_count() <= longest) == ranked.sorted().map(rank => rank.4)
     for count in [u32(1), 3] {
       expect corrections(speller, typed, count) == all.first_items(count)
     }
