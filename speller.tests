@@ -96,6 +96,13 @@ test "a compound takes affixes and more stems" {
   expect explain(each("husstor", "husersten", "Velmiahus", "stenoch")) is none
 }
 
+test "the sample language has irregular words" {
+  expect explain("gesjungen") == "ge:participle-start sjunge:verb sjungen:participle-end"
+  expect velmish().accepts(each("urgässen", "ögonna", "mjölken"))
+  expect explain(each("gåser", "mjölker", "gesjunget", "sjungen")) is none
+  expect updated("ögorne") == "ögonna since 1952" and corrections("gåser", 1) == "gäss"
+}
+
 test "the construction with the fewest stems is reported" {
   expect explain("husboken") == "husbok:noun en:definite"
 }

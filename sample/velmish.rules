@@ -6,7 +6,8 @@ bound root participle-base
 stems noun       bok brod dal fisk hus kat lun mor sköl sten tal vind
 stems noun       rosa vela fjäll lampa land ljus natt tåg eld husbok
 stems noun       photo qvarn thee
-stems verb       lese mala sine skrive tale vandre
+stems noun       mus gås öga mjölk
+stems verb       lese mala sine skrive tale vandre sjunge
 stems adjective  blid gron klar mild stor ärlig
 stems name       Velmia Orlin
 stems particle   da en i och på
@@ -22,6 +23,7 @@ suffix definite noun -> inflected
   form add en
 
 suffix definite-plural plural -> inflected
+  form add en after ss
   form add ne
 
 suffix genitive name -> inflected
@@ -85,6 +87,14 @@ link adjective-noun adjective + noun -> noun
 link verb-noun verb + noun -> noun
   form
 
+# These stems have forms of their own with a suffix. Milk has no plural at all.
+irregular noun mus plural möss
+irregular noun gås plural gäss
+irregular noun öga plural ögon ögor
+irregular noun mjölk plural
+irregular verb sjunge past sjöng
+irregular verb sjunge participle-end sjungen
+
 # The rules build these, but the academy rejects them.
 forbid ustor fisker morhus kvernkvern
 
@@ -101,12 +111,17 @@ respell noun thee teh
 replace paa på
 
 revise definite-plural
+  form add en after ss
   form add na
 
 reform 2011
 respell noun kvarn kvern
 respell noun photo foto
 stems noun data
+
+# One verb is now regular, and one noun has lost its second plural.
+regular verb sjunge past
+irregular noun öga plural ögon
 
 # This one compound gains an s.
 stems noun dalsmor

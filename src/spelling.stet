@@ -2,8 +2,7 @@
 
 import unicode
 import ./analysis { Analysis, are_in }
-import ./construction { join }
-import ./rulebook { Edition, Morph, Rulebook, StemId }
+import ./rulebook { Edition, Morph, Rulebook }
 
 // Takes a word from this edition or an earlier one. Returns none if the edition can't write it.
 // Every affix's form is chosen again, since it depends on its neighbors' letters.
@@ -34,7 +33,28 @@ pub fn spell_in(book: Rulebook, found: Analysis, edition: Edition) -> Text? {
     }
   }
 
-  found.casing.apply(try join(morphs.map(morph => book.describe(morph))), book.capitals)
+  found.casing.apply(try letters_of(book, morphs), book.capitals)
+}
+
+// Joins the pieces as a construction does, whose pieces would take many times the memory.
+fn letters_of(book: Rulebook, morphs: [Morph]) -> Text? {
+  proved require book.is_whole() and are_in(book, morphs)
+
+  var word = ""
+  for at, morph in morphs {
+    var letters = book.text_of(morph)
+    if morphs.get(at - 1) is some(:form(id)) and book.affix_of(id).role is :prefix {
+      letters = try letters.strip_prefix(book.forms[id].drops)
+    }
+
+    if morphs.get(at + 1) is some(:form(id)) and book.affix_of(id).role is not :prefix {
+      letters = try letters.strip_suffix(book.forms[id].drops)
+    }
+
+    word.add(letters)
+  }
+
+  word
 }
 
 // Gives a word the edition's stems, and has an irregular form just where the edition asks for one.

@@ -45,7 +45,13 @@ static speller_Speller load(const char *path) {
 static void print_construction(const speller_Construction *built) {
   for (size_t i = 0; i < built->pieces.size; i++) {
     const speller_Piece *piece = &built->pieces.data[i];
-    printf("%s%.*s[%.*s", i ? " + " : "", TEXT(piece->text), TEXT(piece->name));
+    if (i) printf(" + ");
+    if (piece->is_irregular && piece->kind == speller_Kind_suffix) {
+      // Its text isn't added to the stem, but stands for both.
+      printf("[%.*s, irregular: %.*s]", TEXT(piece->name), TEXT(piece->text));
+      continue;
+    }
+    printf("%.*s[%.*s", TEXT(piece->text), TEXT(piece->name));
     if (piece->drops.size) printf(", drops %.*s", TEXT(piece->drops));
     printf("]");
   }

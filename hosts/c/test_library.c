@@ -173,6 +173,41 @@ static void test_own_capitals(void) {
   speller_drop_Verdict(&verdict);
 }
 
+// Each stem's plural is irregular here, and a reform respells every tenth stem.
+static void test_irregular_forms(void) {
+  enum { COUNT = 100000, PLACES = 100000 };
+  char *source = malloc(COUNT * 100 + 4096), *end = source;
+  end += sprintf(end, "class n\nsuffix plural n -> n\nform add er\nlink joint n + n -> n\nform\n"
+                      "stems n mus\nirregular n mus plural möss\n");
+  for (int i = 0; i < COUNT; i++) end += sprintf(end, "stems n a%d\nirregular n a%d plural b%d\n", i, i, i);
+  end = stpcpy(end, "reform 1\n");
+  for (int i = 0; i < COUNT; i += 10) end += sprintf(end, "respell n a%d c%d\n", i, i);
+  speller_SpellerOrBadRule compiled = speller_Speller_compile(bytes_of(source));
+  free(source);
+  EXPECT(compiled.kind == speller_SpellerOrBadRule_ok, "the rulebook");
+
+  speller_Verdict verdict = speller_Speller_check(&compiled.ok, bytes_of("B70"), &speller_default_limits);
+  EXPECT(verdict.kind == speller_Verdict_accepted && verdict.accepted.pieces.size == 2, "B70");
+  const speller_Piece *stem = &verdict.accepted.pieces.data[0], *suffix = stem + 1;
+  EXPECT(stem->kind == speller_Kind_stem && stem->is_irregular && equals(stem->text, "c70"), "B70");
+  EXPECT(suffix->is_irregular && equals(suffix->name, "plural") && equals(suffix->text, "b70"), "B70");
+  speller_TextOrNone spelled = speller_Construction_spell(&verdict.accepted);
+  EXPECT(spelled.is_some && equals(spelled.value, "B70"), "B70");
+  speller_drop_TextOrNone(&spelled);
+  speller_drop_Verdict(&verdict);
+
+  // Every place in a long word is mended.
+  char *word = malloc(PLACES * 5 + 1), *meant = malloc(PLACES * 5 + 1);
+  for (int i = 0; i < PLACES; i++) strcpy(word + i * 5, "muser"), strcpy(meant + i * 5, "möss");
+  verdict = speller_Speller_check(&compiled.ok, bytes_of(word), &speller_default_limits);
+  EXPECT(verdict.kind == speller_Verdict_unknown && verdict.unknown.words.size > 0, word);
+  EXPECT(equals(verdict.unknown.words.data[0], meant), word);
+  speller_drop_Verdict(&verdict);
+  free(word);
+  free(meant);
+  speller_drop_Speller(&compiled.ok);
+}
+
 static void test_huge_word(void) {
   enum { SIZE = 1000000 };
   char *word = calloc(SIZE + WORD_ROOM, 1);
@@ -212,6 +247,7 @@ int main(void) {
   run("typos", test_typos);
   run("other verdicts", test_other_verdicts);
   run("own capitals", test_own_capitals);
+  run("irregular forms", test_irregular_forms);
   run("a huge word", test_huge_word);
   speller_drop_Speller(&speller);
 }

@@ -25,6 +25,9 @@ static const Case cases[] = {
     {"", "tal", "x", speller_Verdict_unknown, NULL},
     {"", "hus", "xx", speller_Verdict_unknown, NULL},
     {"", "photo", "", speller_Verdict_outdated, NULL},
+    {"", "hus", "mössen", speller_Verdict_accepted, NULL},
+    {"", "hus", "muserna", speller_Verdict_unknown, "husmössen"},
+    {"", "photo", "-ögor", speller_Verdict_outdated, NULL},
     {"", "x", "", speller_Verdict_unknown, NULL},
     {"a", "\u0301\u0316", "", speller_Verdict_unknown, NULL},
     {"", "om", "\xff", speller_Verdict_not_utf8, NULL},

@@ -20,10 +20,14 @@ expect 1 "1: skol: unknown; try sköl, stor
 2: qvarnen: older spelling; the 1952 reform replaced it, and today it's kvernen
 2: ustor: forbidden; try stor, dator, unustor
 2: vindfisk: unknown; try vindsfisk, mildfisk, sinefisk
-3: Fjällampa: older spelling; the 2011 reform replaced it, and today it's Fjälllampa" \
+3: Fjällampa: older spelling; the 2011 reform replaced it, and today it's Fjälllampa
+4: Husmuserna: unknown; try Husmössen, Hushuserna, Husljuserna
+4: sjöng: older spelling; the 2011 reform replaced it, and today it's sjungede" \
   $rules < sample/letter.txt
 
 echo Urosor | expect 0 "1: Urosor: ur[ancient, drops r] + rosa[noun] + or[plural, drops a]" --explain $rules
+echo Husmössen | expect 0 \
+  "1: Husmössen: hus[noun] + [noun-noun] + mus[noun] + [plural, irregular: möss] + en[definite-plural]" --explain $rules
 printf 'mor\0hus' | expect 0 "" $rules
 expect 0 "" $rules < /dev/null
 printf '\nsk\366l' | expect 1 "$(printf '2: sk\366l: not UTF-8')" $rules

@@ -30,6 +30,8 @@ static const Case cases[] = {
     {"prefixes", "", "prefix p%d n -> n\nform add ba\n", "", 0},
     {"links", "", "link l%d n + n -> n\nform\n", "", 0},
     {"stems that are written alike", "", "stems n ba do fu # %d\n", "", 0},
+    {"irregular suffixes", "", "suffix s%1$d n -> n\nform\nirregular n ba s%1$d\nirregular n vw s%1$d vw\n", "", 0},
+    {"irregular forms that reforms replaced", "suffix s n -> n\nform\n", "reform %d\nirregular n ba s ba\nirregular n vw s vw\n", "", 0},
     {"capitals", "", "# %d\n", "", 10 * RULES},
 };
 
