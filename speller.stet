@@ -10,7 +10,8 @@ import ./src/document
 import ./src/grammar { Grammar }
 import ./src/reader { BadRule, capitals_of, is_forbidden_by, lines_of, read_rulebook }
 import ./src/reform { Outdated }
-import ./src/rules { ended_at, is_by_the_rules, is_right, is_word }
+import ./src/rulebook { Morph, Rulebook, Standard }
+import ./src/rules { builds, ended_at, is_by_the_rules, is_right, is_word }
 
 // A compiled rulebook. It never changes, so any number of threads can use one at once.
 pub type Speller { grammar: Grammar }
@@ -104,5 +105,20 @@ pub proof fn forbid_lines_are_obeyed(source: [u8], word: Text, limits: Limits) {
   claim if Speller.compile(source) returns speller {
     (if speller.accepts(word.bytes) returns is_right_word { not is_right_word })
       and if speller.check(word.bytes, limits) returns verdict { verdict is :forbidden(_) }
+  }
+}
+
+// However today's rules build a word, a suffix never has its regular form right after a stem that
+// it's irregular with, and each irregular form in the word is one that's listed today.
+pub proof fn irregular_lines_are_obeyed(book: Rulebook, morphs: [Morph], at: Int) {
+  spec today = book.current_edition()
+
+  require builds(book, morphs, Standard { edition: today }), 0 <= at < morphs.size
+
+  claim if morphs[at] is :irregular(id) { book.irregulars[id].period.has(today) }
+  claim if morphs.get(at - 1) is some(:stem(stem))
+      and morphs[at] is :form(id)
+      and book.affix_of(id).role is :suffix {
+    not book.has_irregular(stem, book.forms[id].affix, today)
   }
 }

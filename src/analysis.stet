@@ -4,11 +4,11 @@ part proofs/analysis
 
 import ./casing { Capital, Casing, applies_in_parts, encoded, keeps_start, one_more_letter }
 import ./construction {
-  Construction, Piece, back_drop, can_drop_from, front_drop, joined, joined_up_to,
+  Construction, Piece, back_drop, can_drop_from, front_drop, joined, joined_up_to, written_of,
 }
 import ./faithful {
   finishes_word, follows_rules, is_in_trie, is_partway, leads_to, starts_out, step_is_allowed,
-  takes_step,
+  takes_step, writes_each,
 }
 import ./grammar { Entry, Grammar, State, is_state, lists }
 import ./rulebook { ClassId, Edition, Morph, Rulebook, Standard }
@@ -22,6 +22,7 @@ pub data Analysis { morphs: List<Morph>, class: ClassId, casing: Casing }
 pub fn Analysis.describe(self, book: Rulebook) -> Construction {
   proved require @is_in(book)
   claim result.pieces == reported(book, @morphs) and result.casing == @casing
+  claim written_of(result.pieces) == pieces_of(book, @morphs) by { writes_each(book, @morphs) }
   claim result.word_class == book.classes[@class].name and result.capitals == book.capitals
 
   var pieces = List<Piece>()

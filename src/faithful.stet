@@ -2,11 +2,11 @@
 
 import ./casing { Casing }
 import ./construction {
-  Piece, back_drop, can_drop_from, can_join, front_drop, joined_up_to, trimmed,
+  Piece, back_drop, can_drop_from, can_join, front_drop, joined_up_to, trimmed, written_of,
 }
 import ./grammar { Entry, Grammar, State, can_show, is_dropped, is_entry, is_state }
 import ./rulebook { Morph, Rulebook, Standard }
-import ./rules { builds, can_begin, can_follow, class_of, pieces_of, spells }
+import ./rules { builds, can_begin, can_follow, class_of, pieces_of, reported, spells }
 
 // The pieces can begin a word, show as these letters, and leave the machine in this state.
 pub spec fn leads_to(
@@ -207,4 +207,12 @@ pub proof fn takes_step(
   if at + 1 < morphs.size {
     prove can_follow(grammar.book, morphs[..at + 1], morphs[at + 1], standard)
   }
+}
+
+// Of the pieces that are reported, one is written for each morph.
+pub proof fn writes_each(book: Rulebook, morphs: [Morph]) {
+  require every morph in morphs { book.has(morph) }
+  claim written_of(reported(book, morphs)) == pieces_of(book, morphs)
+
+  if morphs.size > 0 { writes_each(book, morphs[..morphs.size - 1]) }
 }

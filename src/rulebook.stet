@@ -84,7 +84,8 @@ pub fn Rulebook.affix_of(self, form: FormId) -> read Affix { @affixes[@forms[for
 
 // Returns what a stem has become, after the reforms up to `edition`.
 pub fn Rulebook.stem_in(self, first: StemId, edition: Edition) -> StemId {
-  proved require @is_whole() and Int(first) < @stems.size
+  proved require @is_whole()
+  require Int(first) < @stems.size
   claim Int(result) < @stems.size
 
   // A reform respells a stem at most once.
@@ -194,6 +195,8 @@ fn Rulebook.ruling_under(self, listed: Str, edition: Edition) -> Replacement? {
 }
 
 pub fn Rulebook.add_irregular(edit self, take irregular: Irregular) {
+  claim if (old self).is_whole() and (old self).is_irregular_whole(old irregular) { @is_whole() }
+
   edit by_letters = @irregular_ids.get_or_insert(irregular.suffix, Map())
   edit ids = by_letters.get_or_insert(@stems[irregular.stem].text, [])
   @irregulars.push(irregular)
@@ -202,7 +205,8 @@ pub fn Rulebook.add_irregular(edit self, take irregular: Irregular) {
 
 // Returns whether an `irregular` line holds for a stem and a suffix in this edition.
 pub fn Rulebook.is_irregular(self, stem: StemId, suffix: AffixId, edition: Edition) -> Bool {
-  proved require @is_whole() and Int(stem) < @stems.size
+  proved require @is_whole()
+  require Int(stem) < @stems.size
   claim result == @has_irregular(stem, suffix, edition)
 
   @irregulars_under(suffix, @stems[stem].text).any(id => @applies_to(id, stem, edition))
@@ -235,6 +239,8 @@ pub fn Rulebook.irregulars_of(
 
 // Returns a stem and a suffix's form as they're written together, or none if they can't be.
 pub fn Rulebook.regular_form(self, stem: StemId, form: FormId) -> Text? {
+  proved require @has(:stem(stem)) and @has(:form(form))
+
   join([@describe(:stem(stem)), @describe(:form(form))])
 }
 
@@ -304,6 +310,7 @@ pub fn Rulebook.is_chosen(self, id: FormId, left: Str, right: Str, edition: Edit
 
 // Returns the piece that has a morph's letters. For an irregular form, that's the suffix.
 pub fn Rulebook.describe(self, morph: Morph) -> Piece {
+  proved require @has(morph)
   claim result == @piece_of(morph)
 
   match morph {
@@ -347,7 +354,9 @@ spec fn Rulebook.is_stem(self, stem: Stem) -> Bool {
 }
 
 spec fn Rulebook.is_irregular_whole(self, irregular: Irregular) -> Bool {
-  Int(irregular.stem) < @stems.size and Int(irregular.suffix) < @affixes.size
+  Int(irregular.stem) < @stems.size
+    and Int(irregular.suffix) < @affixes.size
+    and @affixes[irregular.suffix].role is :suffix
 }
 
 spec fn are_below(index: Map<AffixId, Map<Text, List<IrregularId>>>, count: Int) -> Bool {

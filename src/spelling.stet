@@ -67,6 +67,12 @@ fn with_stems_of(book: Rulebook, written: [Morph], edition: Edition) -> List<Mor
   var morphs = List<Morph>()
   morphs.reserve(written.size)
   for at, morph in written {
+    invariant (at == 0) == morphs.is_empty() and every each in morphs { book.has(each) }
+    invariant if at > 0 {
+      book.begins_base(morphs[0])
+        and (book.awaits_base(written[at - 1]) or not book.awaits_base(morphs[morphs.size - 1]))
+    }
+
     match morph {
       :stem(id) => morphs.push(:stem(book.stem_in(id, edition)))
       :irregular(id) => {
