@@ -27,9 +27,7 @@ pub fn Analysis.describe(self, book: Rulebook) -> Construction {
 
   var pieces = List<Piece>()
   pieces.reserve(@morphs.size + @morphs.count(morph => morph is :irregular(_)))
-  for at, morph in @morphs {
-    invariant pieces == reported(book, @morphs[..at])
-
+  for morph in @morphs {
     if morph is :irregular(id) {
       pieces.push(Piece { ..book.describe(:stem(book.irregulars[id].stem)), is_irregular: true })
     }

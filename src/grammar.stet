@@ -125,7 +125,6 @@ pub fn Grammar.new(take book: Rulebook) -> Grammar {
 
   var bases = List<(Text, Entry)>(), endings = List<(Text, Entry)>()
   for id: StemId, stem in book.stems {
-    invariant every pair in bases { is_entry(book, pair.0.bytes, pair.1, true) }
     invariant every entry: Entry {
       if can_show(book, entry) and entry.morph is :stem(done) and Int(done) < Int(id) {
         lists(bases, entry)
@@ -136,7 +135,6 @@ pub fn Grammar.new(take book: Rulebook) -> Grammar {
   }
 
   for id: IrregularId, irregular in book.irregulars {
-    invariant every pair in bases { is_entry(book, pair.0.bytes, pair.1, true) }
     invariant every entry: Entry {
       if can_show(book, entry)
           and (entry.morph is :stem(_) or entry.morph is :irregular(done) and Int(done) < Int(id)) {

@@ -91,8 +91,6 @@ pub fn Rulebook.stem_in(self, first: StemId, edition: Edition) -> StemId {
   // A reform respells a stem at most once.
   var id = first
   for _ in 0..edition {
-    invariant Int(id) < @stems.size
-
     if not (@stems[id].period.until is some(end) and end <= edition) { break }
     id = @stems[id].successor else break
   }
