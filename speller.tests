@@ -131,6 +131,7 @@ test "a very long word is quick to compile, in any kind of line" {
     "prefix * n -> n\nform add * drop * before *",
     "suffix * n -> n\nform add * drop * after *",
     "link * n + n -> n\nform add * drop * after * before *",
+    "stems n *\nirregular n * suffix * *\nreform 1\nregular n * suffix",
     "forbid *",
     "reform *\nrespell n a *",
     "reform 1\nreplace * a",
