@@ -1,6 +1,6 @@
 # speller
 
-A spelling checker for programs in C. It compiles an academy's *rulebook* of stems, affixes, compounding rules and reforms, without listing the words that they build. Given a word, it says how the word is built, or that it's an older spelling and what the new one is, or offers ranked corrections.
+A spelling checker for programs in C. It compiles an academy's *rulebook* of stems, affixes, compounding rules, irregular forms and reforms, without listing the words that they build. Given a word, it says how the word is built, or that it's an older spelling and what the new one is, or offers ranked corrections.
 
 ## Try it
 Build the library, and the small proofreader that calls it:
@@ -17,8 +17,11 @@ $ out/proofread sample/velmish.rules < sample/letter.txt
 2: ustor: forbidden; try stor, dator, unustor
 2: vindfisk: unknown; try vindsfisk, mildfisk, sinefisk
 3: Fjällampa: older spelling; the 2011 reform replaced it, and today it's Fjälllampa
-$ echo Rosedaler | out/proofread --explain sample/velmish.rules
+4: Husmuserna: unknown; try Husmössen, Hushuserna, Husljuserna
+4: sjöng: older spelling; the 2011 reform replaced it, and today it's sjungede
+$ echo Rosedaler urmöss | out/proofread --explain sample/velmish.rules
 1: Rosedaler: rosa[noun] + e[noun-noun, drops a] + dal[noun] + er[plural]
+1: urmöss: ur[ancient] + mus[noun] + [plural, irregular: möss]
 ```
 
 ## Calling it from C
@@ -55,10 +58,12 @@ int main(void) {
 
 out/speller.h documents each type. A call needs memory in proportion to the word's length, and running out of it ends the process. So a server should give each call a heap with a limit, as hosts/c/proofread.c does.
 
-Corrections are the accepted words within two edits. An edit adds, removes or changes a letter, or swaps two neighbors. Letters that are swapped have to be side by side in both words. Edits are counted on a correction's letters as it's offered, so STRASE is one edit from STRASSE. Fewer edits rank first, then fewer stems, then likely slips (a swap, a doubled or undoubled letter, or `similar` letters). The caller sets how many corrections it wants and how much work the search may do, and is told if that cut the search short.
+A construction lists a word's stems and affixes in order. If a stem and its suffix are irregular, both pieces have `is_irregular` set. The stem's `text` is then the stem as it's listed, such as mus, and the suffix's is what's written for the two together, such as möss. To apply the pieces yourself, leave that stem out.
+
+Corrections are the accepted words within two edits, apart from the first one for a regular form (see below). An edit adds, removes or changes a letter, or swaps two neighbors. Letters that are swapped have to be side by side in both words. Edits are counted on a correction's letters as it's offered, so STRASE is one edit from STRASSE. Fewer edits rank first, then fewer stems, then likely slips (a swap, a doubled or undoubled letter, or `similar` letters). The caller sets how many corrections it wants and how much work the search may do, and is told if that cut the search short.
 
 ## Writing a rulebook
-It's UTF-8, with one rule on each line. Lines end with LF or CR LF. `#` begins a comment. A name has to be declared before it's used. Words are separated by spaces alone, so one on a `stems`, `forbid`, `respell` or `replace` line is refused if it has a comma, a semicolon, or the invisible U+00AD, U+200B, U+2060 or U+FEFF.
+It's UTF-8, with one rule on each line. Lines end with LF or CR LF. `#` begins a comment. A name has to be declared before it's used. Words are separated by spaces alone, so one on a `stems`, `form`, `forbid`, `respell` or `replace` line, or an irregular form, is refused if it has a comma, a semicolon, or the invisible U+00AD, U+200B, U+2060 or U+FEFF.
 
 | Line | Meaning |
 |-|-|
@@ -70,14 +75,16 @@ It's UTF-8, with one rule on each line. Lines end with LF or CR LF. `#` begins a
 | `suffix plural noun -> plural` | The same, for a suffix |
 | `link joint adjective + noun -> noun` | The same, for what joins two parts of a compound |
 | `form add or drop a after [^u]a` | One way to write the affix above it |
+| `irregular noun mus plural möss` | Lists the right ways to write a stem and a suffix together |
 | `forbid ustor fisker` | Rejects these words |
 | `similar a ä å` | Says that writers confuse these letters |
 | `reform 2011` | Begins a reform. The stems and affixes below it are new in it. List the oldest reform first |
 | `respell noun photo foto` | In a reform, changes a stem in every word that has it |
 | `revise plural` | In a reform, replaces an affix's forms with those below this line |
+| `regular noun mus plural` | In a reform, makes a stem and a suffix regular again |
 | `replace paa på` | In a reform, replaces one whole word, but not what's built from it |
 
-**A later reform wins.** A replaced word comes back if a later reform gives it with `replace`, or with `stems` or `respell` in a class that isn't bound.
+**A later reform wins.** A replaced word comes back if a later reform gives it with `replace`, or with `stems` or `respell` in a class that isn't bound. It also comes back if an `irregular` or `regular` line gives it, as a word that needs no other affix.
 
 **`capital LETTER ALL [FIRST]`** takes the place of Unicode's capital for one letter, in every edition. ALL is the one or more letters that stand for it in a word in all capitals. FIRST stands for it as a word's first capital, and is ALL if it's left out. So Turkish has `capital i İ`, and German has `capital ß SS`. Two words may then have the same capitals:
 - A forbidden word's capitals are rejected even if another word has the same capitals. After `forbid maße`, MASSE is forbidden, though masse is right.
@@ -92,13 +99,28 @@ It's UTF-8, with one rule on each line. Lines end with LF or CR LF. `#` begins a
 
 A form sees only the stem or affix right beside it, as the rulebook lists it, even if that's an affix with no letters.
 
+### Irregular forms
+In **`irregular CLASS STEM SUFFIX FORM...`**, each FORM is a right way to write that stem and suffix together. With no FORM, the stem doesn't take that suffix at all.
+- It holds wherever the suffix comes right after the stem: after prefixes, in compounds, and before more suffixes or links. So möss gives urmöss, husmöss and mössen.
+- The suffix still has to take the class of all that's before it, but none of its own forms need fit. So a participle's sungen can be right only after ge-.
+- The regular form isn't built there, unless it's listed as a FORM. Other stems are untouched, even one with the same letters in another class.
+- The affixes on either side see the FORM as their neighbor, for `before`, `after` and `drop`.
+- Capitals, `forbid`, `replace` and corrections treat these words like any others.
+
+**If a word is wrong only because it has regular forms** in such places, its first correction has the first FORM in each, however many edits away that is. The other affixes take the forms that then fit, and the writer's capitals are kept, so Husmuserna gets Husmössen. Only the word's simplest reading is used. The usual corrections follow, with none twice, and all within `max_corrections`. A forbidden word gets this correction too, while an older spelling is still reported as one.
+
+**In a reform,** an `irregular` line takes the place of an earlier one for that stem and suffix, and `regular CLASS STEM SUFFIX` makes them regular again. Words that stop being right are older spellings. A new spelling keeps the writer's form if that's still a FORM, and otherwise has the first FORM, or the regular form. A respelled stem keeps its irregular forms as they're written, and `revise` leaves them alone.
+
+Either line is refused if it's malformed, if the class has no such stem at that point, if SUFFIX isn't a declared suffix, or if this edition already has a line for that stem and suffix. `regular` is refused if they aren't irregular.
+
 ## What's proved and what's tested
 src/rules.stet says what it means for a rulebook to build a word, with no reference to how words are recognized. The claims in speller.stet are in those terms.
 
-**Proved,** for every word and every rulebook, with or without `capital` lines:
+**Proved,** for every word and every rulebook, with or without `capital`, `irregular` and `regular` lines:
 - A word is accepted just if today's rules build it, in one of the three casings, and it's neither replaced nor forbidden. `check` and `accepts` agree on that.
 - The construction that `check` reports has the rulebook's own stems and forms, in an order that today's rules allow, with the class that they give. `Construction_spell` turns it into exactly the word.
-- `Construction_spell` writes what their neighbors leave of the pieces, in order, and then applies the casing. It gives nothing just if a dropped letter isn't there or is dropped twice.
+- Where a stem and a suffix are irregular today, the rules only join them in a FORM that's listed today, and the construction marks just those pieces as irregular. That covers corrections and new spellings, since they're accepted words.
+- `Construction_spell` leaves out irregular stems, writes what their neighbors leave of the other pieces, in order, and then applies the casing. It gives nothing just if a dropped letter isn't there or is dropped twice.
 - The language's own capitals are just those on the rulebook's `capital` lines, and a reported construction carries them.
 - The forbidden list is just the words on the rulebook's `forbid` lines, in each of their casings. Such a word is never accepted, and `check` calls it forbidden. It calls no other word so, unless composing that word's accents, before or after it gets its capitals, gives one that's on the list.
 - Every correction is accepted, and so is the new spelling that's given for an older one. Each is checked on every call, and left out if it isn't.
@@ -106,28 +128,31 @@ src/rules.stet says what it means for a rulebook to build a word, with no refere
 - `check`, `accepts` and `Construction_spell` always end, and never crash, unless memory runs out. `first_word` never crashes, and what it finds is inside the text and isn't empty.
 
 **Where the proofs stop:**
-- Apart from the `capital` and `forbid` lines, they're about the rulebook as it was read. That its stems, affixes, patterns and reforms are read rightly from the text is only tested, including which words a reform replaces or brings back. So is that a good rulebook compiles at all, and that a bad one is refused.
+- Apart from the `capital` and `forbid` lines, they're about the rulebook as it was read. That its stems, affixes, patterns and reforms are read rightly from the text is only tested, including which stems and suffixes are irregular in each edition, with which FORMs, and which words a reform replaces or brings back. So is that a good rulebook compiles at all, and that a bad one is refused.
 - Which capital Unicode gives a letter, what NFC and NFD are and what counts as a space come from Stet's `unicode` package. The claims share a few functions with the code, and those are only tested. `Casing.own_capital` and `Casing.letter` pick a letter's capital, `Casing.recased` and its helpers find the word that one with separate accents stands for, and `Period.has` says whether an edition has a rule.
 - They set no limit on time or memory. Three loops are only shown to end because they add nothing twice to a list, and a list has a largest size.
 
 **Only tested,** against a plain model on random rulebooks (tests/):
 - That every older spelling is found, and that its new spelling is the right one among the accepted words.
 - That the nearest corrections are found, and come in the right order.
+- That a word with regular forms gets the irregular ones as its first correction.
 - That the reported construction is the simplest.
 
-Two of those tests use capitals, two reforms, new stems, `replace`, `similar` and a forbidden list all at once, with and without `capital` lines. Their words have up to four letters. Another follows bare stems through four reforms, to see that none turns into another word.
+Three of those tests use capitals, two reforms, new stems, `replace`, `similar` and a forbidden list all at once, with and without `capital` lines, and with irregular forms that the reforms change. Their words have up to four letters, or four pieces. Another follows bare stems through four reforms, to see that none turns into another word. One more puts `irregular` and `regular` lines in any order among those that list and respell their stems.
 
 **Also only tested:**
 - That `forbid` and `replace` cover a word in every casing, however its accents are written, with four sets of capitals. NOTES.md has one case that they don't cover.
 - That `compile` doesn't crash or hang, on generated and damaged input.
-- That each of eleven costly words of 200 KB is checked within 30 s and a heap of 20 MB, with the sample language. Another rulebook may need more.
-- That `max_steps` bounds the time of a search for corrections, on twelve rulebooks with 200 rules of one kind, and one with 2,000 `capital` lines.
+- That each of fourteen costly words of 200 KB is checked within 30 s and a heap of 20 MB, with the sample language. Another rulebook may need more.
+- That `max_steps` bounds the time of a search for corrections, on fourteen rulebooks with 200 rules of one kind, and one with 2,000 `capital` lines.
 - That `first_word` finds the words that a reader sees.
-- The C interface, with four threads sharing a speller, and with a word of a million letters.
+- The C interface, with four threads sharing a speller, with a word of a million letters, and with 100,000 irregular stems.
 
 ## Speed
 hosts/c/test_library.c has a rulebook of 500,000 stems that all compound with each other, which is a hard case. On one core, it compiles in 0.6 s, a right word takes 9 µs to explain, and a mistake takes 15 ms on average to correct. The whole test needs 240 MB. With the sample language, the proofreader checks 1.5 million right words a second.
 
 Where a capital stands for two letters, a search has to try both. With 500,000 random Greek stems whose accents are dropped in capitals, a mistake in all capitals takes 100 ms to correct, and 15 ms without the `capital` lines.
+
+With 500,000 stems that each have two irregular forms, a reform that respells them all and another that makes half of them regular, compiling takes 8 s and 900 MB. Correcting a regular form goes through all of that line's FORMs, at each place in the word, and `max_steps` doesn't limit that.
 
 `max_steps` doesn't limit recognizing a word. That takes time in proportion to the word's length, and at least to the square of how many pieces can meet at one letter. If a, aa, aaa and so on up to 30 letters are all stems that compound, a word of 1,000 a's takes seconds.
