@@ -1,5 +1,6 @@
 // How a word is built, in a form that needs no rulebook to follow.
 
+import ./apostrophe { Apostrophe, with_kinds }
 import ./casing { Capital, Casing }
 
 pub type Kind = stem | prefix | suffix | link
@@ -31,10 +32,13 @@ pub data Construction {
   casing: Casing,
   // The language's own capitals, which the casing uses in place of Unicode's.
   capitals: List<Capital> = [],
+  // The kind of each apostrophe in the word, in order, once it has its capitals. The pieces have
+  // the rulebook's kind, which may not be the writer's.
+  apostrophes: List<Apostrophe> = [],
 }
 
-// Applies the affixes to the stems, and then the casing. Returns none if an affix drops letters
-// that its neighbor lacks.
+// Applies the affixes to the stems, then the casing, and then the kinds of apostrophe. Returns none
+// if an affix drops letters that its neighbor lacks.
 export fn Construction.spell(self) -> Text? {
   // Each written piece gives what its neighbors leave of it, in order, and nothing else is written.
   claim (result is not none) == can_join(written_of(@pieces))
@@ -52,7 +56,8 @@ export fn Construction.spell(self) -> Text? {
     join(@pieces.filter(piece => piece.is_written()))
   }
 
-  @casing.apply(try letters, @capitals)
+  cased = @casing.apply(try letters, @capitals)
+  if @apostrophes.is_empty() { cased } else { with_kinds(cased, @apostrophes) }
 }
 
 // Takes pieces that are all written. Returns none if one drops letters that its neighbor lacks.

@@ -33,3 +33,16 @@ test "an irregular suffix is written in place of its stem, and its neighbors dro
   expect spelled([piece(:prefix, "ur", "g")] + geese) is none
   expect spelled(geese + [piece(:suffix, "en", "ås")]) is none
 }
+
+test "the apostrophes that are left after the drops and the casing get their kinds in order" {
+  built = Construction {
+    pieces: [piece(:stem, "ŉa'b'"), piece(:suffix, "‘c'", "'")],
+    word_class: "",
+    casing: :capitalized,
+    capitals: [Capital { letter: 'ŉ', all: "'N", first: "'N" }],
+  }
+
+  expect built.spell() == "'Na'b‘c'"
+  expect Construction { ..built, apostrophes: [:curly, :straight, :curly] }.spell() == "’Na'b‘c’"
+  expect Construction { ..built, apostrophes: [:straight, :curly] }.spell() == "'Na’b‘c'"
+}

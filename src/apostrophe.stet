@@ -1,0 +1,31 @@
+// The two kinds of apostrophe, which count as one letter.
+
+pub table Apostrophe | letter: Char {
+  straight           | '\''
+  curly              | '’'
+}
+
+// Returns none if the letter isn't an apostrophe.
+table kind_of(letter: Char) -> Apostrophe? {
+  '\'' => :straight
+  '’'  => :curly
+  else => none
+}
+
+// Returns the kind of each of a word's apostrophes, in order.
+pub fn kinds_in(word: Str) -> List<Apostrophe> { word.chars.filter_map(kind_of) }
+
+// Gives a word's apostrophes these kinds, in order. Any further ones stay as they are.
+pub fn with_kinds(word: Str, kinds: [Apostrophe]) -> Text {
+  var text = "", count = 0
+  for letter in word.chars {
+    if kind_of(letter) is none {
+      text.push_char(letter)
+    } else {
+      text.push_char(kinds.get(count)?.letter else letter)
+      count += 1
+    }
+  }
+
+  text
+}
