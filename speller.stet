@@ -4,6 +4,7 @@
 // and a document can hold anything.
 
 import ./src/analysis { analyze_current, is_accepted }
+import ./src/apostrophe { kinds_in }
 import ./src/construction { Construction }
 import ./src/corrections { Corrections, Limits, corrections_for, default_limits }
 import ./src/document
@@ -29,13 +30,14 @@ pub type Verdict =
 export fn Speller.compile(source: [u8]) -> Speller fails BadRule {
   // The language's own capitals are just those that its `capital` lines give.
   claim if succeeds {
-    result.grammar.book.capitals == capitals_of(lines_of(source))
+    result.grammar.book.capitals == capitals_of(lines_of(source), result.grammar.book.apostrophe)
   }
 
   // Each word of a `forbid` line is on the forbidden list, in each casing, and no other word is.
   claim if succeeds {
     every text: Text {
-      result.grammar.book.forbidden.has(text) == is_forbidden_by(lines_of(source), text.bytes)
+      result.grammar.book.forbidden.has(text)
+        == is_forbidden_by(lines_of(source), text.bytes, result.grammar.book.apostrophe)
     }
   }
 
@@ -48,7 +50,8 @@ export fn Speller.compile(source: [u8]) -> Speller fails BadRule {
 export fn Speller.accepts(self, word: [u8]) -> Bool {
   claim result == (word.utf8() is some(text) and is_right(@grammar.book, text))
   claim if result {
-    word.utf8() is some(text) and not @grammar.book.forbidden.has(text)
+    word.utf8() is some(text)
+      and not @grammar.book.forbidden.has(@grammar.book.apostrophe.apply(text))
   }
 
   claim never panics
@@ -68,14 +71,19 @@ export fn Speller.check(self, word: [u8], limits: Limits = default_limits) -> Ve
   }
 
   claim (result is :forbidden(_))
-    == (word.utf8() is some(text) and @grammar.book.is_forbidden(text))
+    == (word.utf8() is some(text)
+      and @grammar.book.is_forbidden(@grammar.book.apostrophe.apply(text)))
   claim (result is :not_utf8) == (word.utf8() is none)
 
   claim if result is :outdated(older) {
     word.utf8() is some(text)
-      and ended_at(@grammar.book, text, older.reform)
-      and not is_word(@grammar.book, text, @grammar.book.current_edition())
-      and not @grammar.book.is_forbidden(text)
+      and ended_at(@grammar.book, @grammar.book.apostrophe.apply(text), older.reform)
+      and not is_word(
+        @grammar.book,
+        @grammar.book.apostrophe.apply(text),
+        @grammar.book.current_edition(),
+      )
+      and not @grammar.book.is_forbidden(@grammar.book.apostrophe.apply(text))
       and is_right(@grammar.book, older.new_spelling)
   }
 
@@ -88,23 +96,29 @@ export fn Speller.check(self, word: [u8], limits: Limits = default_limits) -> Ve
 
   text = word.utf8() else return :not_utf8
   if analyze_current(@grammar, text) is some(found) {
-    return :accepted(found.describe(@grammar.book))
+    return :accepted(Construction { ..found.describe(@grammar.book), apostrophes: kinds_in(text) })
   }
 
-  if @grammar.book.forbids(text) { return :forbidden(corrections_for(@grammar, text, limits)) }
-  if reform.update(@grammar, text) is some(older) and @accepts(older.new_spelling) {
+  letters = @grammar.book.apostrophe.apply(text)
+  if @grammar.book.forbids(letters) {
+    return :forbidden(corrections_for(@grammar, letters, limits))
+  }
+
+  if reform.update(@grammar, letters) is some(older) and @accepts(older.new_spelling) {
     return :outdated(older)
   }
 
-  :unknown(corrections_for(@grammar, text, limits))
+  :unknown(corrections_for(@grammar, letters, limits))
 }
 
 // A word that a rulebook's text forbids is never accepted, whatever else the rulebook says.
 pub proof fn forbid_lines_are_obeyed(source: [u8], word: Text, limits: Limits) {
-  require is_forbidden_by(lines_of(source), word.bytes)
   claim if Speller.compile(source) returns speller {
-    (if speller.accepts(word.bytes) returns is_right_word { not is_right_word })
-      and if speller.check(word.bytes, limits) returns verdict { verdict is :forbidden(_) }
+    kind = speller.grammar.book.apostrophe
+    if is_forbidden_by(lines_of(source), kind.apply(word).bytes, kind) {
+      (if speller.accepts(word.bytes) returns is_right_word { not is_right_word })
+        and if speller.check(word.bytes, limits) returns verdict { verdict is :forbidden(_) }
+    }
   }
 }
 

@@ -77,13 +77,20 @@ type Reading {
   letters: ProofOnly<List<u8>> = proof_only([]),
 }
 
-// Returns none unless the word is right today.
+// Returns none unless the word is right today. Its apostrophes may be of either kind.
 pub fn analyze_current(grammar: Grammar, word: Str) -> Analysis? {
+  spec today = Standard { edition: grammar.book.current_edition() }
+
   claim (result is not none) == is_right(grammar.book, word)
   claim if result is some(found) {
-    found.explains(grammar.book, word, Standard { edition: grammar.book.current_edition() })
+    found.explains(grammar.book, grammar.book.apostrophe.apply(word), today)
   }
 
+  if not grammar.book.apostrophe.may_change(word) { return analyze_unless_forbidden(grammar, word) }
+  analyze_unless_forbidden(grammar, grammar.book.apostrophe.apply(word))
+}
+
+fn analyze_unless_forbidden(grammar: Grammar, word: Str) -> Analysis? {
   if grammar.book.forbids(word) { return none }
   analyze(grammar, word, grammar.book.current_edition())
 }

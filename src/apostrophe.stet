@@ -12,6 +12,21 @@ table kind_of(letter: Char) -> Apostrophe? {
   else => none
 }
 
+// Gives every apostrophe in a text this kind.
+pub fn Apostrophe.apply(self, text: Str) -> Text {
+  var changed = ""
+  for letter in text.chars {
+    changed.push_char(if kind_of(letter) is none { letter } else { @letter })
+  }
+
+  changed
+}
+
+// Returns false for most texts, which then needn't be copied.
+pub fn Apostrophe.may_change(self, text: Str) -> Bool {
+  if self is :straight { text.contains("’") } else { text.has('\'') }
+}
+
 // Returns the kind of each of a word's apostrophes, in order.
 pub fn kinds_in(word: Str) -> List<Apostrophe> { word.chars.filter_map(kind_of) }
 

@@ -1,6 +1,7 @@
 // Reads a rulebook's text. README.md describes the format.
 
 import unicode
+import ./apostrophe { Apostrophe, kinds_in }
 import ./casing { Capital, Casing, differ_only_in_capitals }
 import ./pattern { Pattern }
 import ./rulebook {
@@ -17,24 +18,27 @@ BadRule is Shown {
 
 pub fn read_rulebook(source: [u8]) -> Rulebook fails BadRule {
   claim if succeeds {
-    result.is_whole() and result.capitals == capitals_of(lines_of(source))
+    result.is_whole() and result.capitals == capitals_of(lines_of(source), result.apostrophe)
   }
 
   // The forbidden list has the words of the `forbid` lines in each casing, and no others.
   claim if succeeds {
     every text: Text {
-      result.forbidden.has(text) == is_forbidden_by(lines_of(source), text.bytes)
+      result.forbidden.has(text) == is_forbidden_by(lines_of(source), text.bytes, result.apostrophe)
     }
   }
 
-  var reader = Reader {}
+  apostrophe = first_apostrophe(source)
+  var reader = Reader { book: Rulebook { apostrophe } }
   spec var done: [[u8]] = []
   for bytes in (source.strip_prefix("\u{feff}") else source).split('\n') {
     invariant done + _rest.remaining() == lines_of(source)
-    invariant reader.book.capitals == capitals_of(done)
-    invariant reader.is_past_capitals or not any_forbids(done)
+    invariant reader.book.apostrophe == apostrophe
+      and reader.book.capitals == capitals_of(done, apostrophe)
+    invariant reader.is_past_capitals or not any_forbids(done, apostrophe)
     invariant every text: Text {
-      reader.book.forbidden.has(text) == has_forbid_line(done, text.bytes, reader.book.capitals)
+      reader.book.forbidden.has(text)
+        == has_forbid_line(done, text.bytes, reader.book.capitals, apostrophe)
     }
 
     reader.line += 1
@@ -46,26 +50,31 @@ pub fn read_rulebook(source: [u8]) -> Rulebook fails BadRule {
     (rule, _) = text.cut('#')
     composed = unicode.nfc(rule)
     spec before = reader
-    reader.read_rule(unicode.words(composed))
+    if apostrophe.may_change(composed) {
+      reader.read_rule(with_names_of(composed, unicode.words(apostrophe.apply(composed))))
+    } else {
+      reader.read_rule(unicode.words(composed))
+    }
+
     prove every listed: Text {
-      before.book.forbidden.has(listed) == has_forbid_line(done, listed.bytes, reader.book.capitals)
+      before.book.forbidden.has(listed)
+        == has_forbid_line(done, listed.bytes, reader.book.capitals, apostrophe)
     } by {
       if not before.is_past_capitals {
-        forbids_nothing_yet(done, listed.bytes, before.book.capitals)
-        forbids_nothing_yet(done, listed.bytes, reader.book.capitals)
+        forbids_nothing_yet(done, listed.bytes, before.book.capitals, apostrophe)
+        forbids_nothing_yet(done, listed.bytes, reader.book.capitals, apostrophe)
       }
     }
 
-    prove unicode.words(composed) == words_on(bytes)
     prove every listed: Text {
       reader.book.forbidden.has(listed)
-        == (has_forbid_line(done, listed.bytes, reader.book.capitals)
-          or forbids(words_on(bytes), listed.bytes, reader.book.capitals))
+        == (has_forbid_line(done, listed.bytes, reader.book.capitals, apostrophe)
+          or forbids(words_on(bytes, apostrophe), listed.bytes, reader.book.capitals))
     }
 
     prove every listed: Text {
       reader.book.forbidden.has(listed)
-        == has_forbid_line(done + [bytes], listed.bytes, reader.book.capitals)
+        == has_forbid_line(done + [bytes], listed.bytes, reader.book.capitals, apostrophe)
     }
 
     spec done += [bytes]
@@ -74,6 +83,36 @@ pub fn read_rulebook(source: [u8]) -> Rulebook fails BadRule {
   reader.end_forms()
   reader.end_reform()
   take reader.book
+}
+
+// Returns the kind that comes first, comments aside. If there's none, either kind will do.
+fn first_apostrophe(source: [u8]) -> Apostrophe {
+  if not source.contains("’") { return :straight }
+  for line in source.split('\n') {
+    if kinds_in(line.cut('#').0.utf8_lossy()).first() is some(kind) { return kind }
+  }
+
+  :straight
+}
+
+// Takes a rule's words with their apostrophes changed, and puts back its names as they're written.
+fn with_names_of(rule: Str, take words: List<Str>) -> List<Str> {
+  from rule, words
+
+  for at, written in unicode.words(rule) {
+    if is_name(words[0], at) { words[at] = written }
+  }
+
+  words
+}
+
+// Returns whether a rule's word names a class, an affix or a reform. The keyword is at 0.
+table is_name(keyword: Str, at: Int) -> Bool {
+  "class" or "bound" or "reform" | _             => true
+  "prefix" or "suffix" or "link" or "revise" | _ => true
+  "stems" or "respell"           | 1             => true
+  "irregular" or "regular"       | 1 or 3        => true
+  _                              | _             => false
 }
 
 // An editor may show what follows such a break as a rule of its own, while it would be read as more
@@ -87,39 +126,41 @@ pub spec fn lines_of(source: [u8]) -> [[u8]] {
 }
 
 // One of the lines is a `forbid` line, and has a word of which `text` is a casing, with the
-// capitals that the lines give.
-pub spec fn is_forbidden_by(lines: [[u8]], text: [u8]) -> Bool {
-  capitals = capitals_of(lines)
-  capitals.size <= Size.max_items() and has_forbid_line(lines, text, capitals)
+// capitals that the lines give and this kind of apostrophe.
+pub spec fn is_forbidden_by(lines: [[u8]], text: [u8], kind: Apostrophe) -> Bool {
+  capitals = capitals_of(lines, kind)
+  capitals.size <= Size.max_items() and has_forbid_line(lines, text, capitals, kind)
 }
 
-spec fn has_forbid_line(lines: [[u8]], text: [u8], capitals: [Capital]) -> Bool {
+spec fn has_forbid_line(lines: [[u8]], text: [u8], capitals: [Capital], kind: Apostrophe) -> Bool {
   line = lines.last() else return false
-  has_forbid_line(lines[..lines.size - 1], text, capitals)
-    or forbids(words_on(line), text, capitals)
+  has_forbid_line(lines[..lines.size - 1], text, capitals, kind)
+    or forbids(words_on(line, kind), text, capitals)
 }
 
-spec fn any_forbids(lines: [[u8]]) -> Bool {
+spec fn any_forbids(lines: [[u8]], kind: Apostrophe) -> Bool {
   line = lines.last() else return false
-  any_forbids(lines[..lines.size - 1]) or words_on(line).first() == "forbid"
+  any_forbids(lines[..lines.size - 1], kind) or words_on(line, kind).first() == "forbid"
 }
 
 // Until the first `forbid` line, nothing is forbidden, whatever the capitals turn out to be.
-proof fn forbids_nothing_yet(lines: [[u8]], text: [u8], capitals: [Capital]) {
-  require not any_forbids(lines)
-  claim not has_forbid_line(lines, text, capitals)
+proof fn forbids_nothing_yet(lines: [[u8]], text: [u8], capitals: [Capital], kind: Apostrophe) {
+  require not any_forbids(lines, kind)
+  claim not has_forbid_line(lines, text, capitals, kind)
 
-  if lines.size > 0 { forbids_nothing_yet(lines[..lines.size - 1], text, capitals) }
+  if lines.size > 0 {
+    forbids_nothing_yet(lines[..lines.size - 1], text, capitals, kind)
+  }
 }
 
-pub spec fn capitals_of(lines: [[u8]]) -> [Capital] {
+pub spec fn capitals_of(lines: [[u8]], kind: Apostrophe) -> [Capital] {
   line = lines.last() else return []
-  capitals_of(lines[..lines.size - 1]) + capitals_on(words_on(line))
+  capitals_of(lines[..lines.size - 1], kind) + capitals_on(words_on(line, kind))
 }
 
-spec fn words_on(line: [u8]) -> [Str] {
+spec fn words_on(line: [u8], kind: Apostrophe) -> [Str] {
   text = line.utf8() else return []
-  unicode.words(unicode.nfc(text.cut('#').0))
+  unicode.words(kind.apply(unicode.nfc(text.cut('#').0)))
 }
 
 spec fn forbids(words: [Str], text: [u8], capitals: [Capital]) -> Bool {

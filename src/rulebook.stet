@@ -1,6 +1,7 @@
 // What an academy publishes. `reader` makes one from its text.
 
 import unicode
+import ./apostrophe { Apostrophe }
 import ./casing { Capital, Casing, is_accent }
 import ./construction { Kind, Piece, join }
 import ./distance { SimilarLetters }
@@ -61,6 +62,9 @@ pub type Morph = stem(StemId) | form(FormId) | irregular(IrregularId)
 pub fn Morph.has_stem(self) -> Bool { self is not :form(_) }
 
 pub data Rulebook {
+  // The kind that comes first in its text. All but its names have been given that kind, and a word
+  // has to be given it too before it's looked up.
+  apostrophe: Apostrophe = :straight,
   capitals: List<Capital> = [],
   classes: List<Class> = [],
   stems: List<Stem> = [],

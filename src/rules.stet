@@ -5,9 +5,10 @@ import ./casing { Casing }
 import ./construction { Construction, Piece, can_join, joined }
 import ./rulebook { Edition, Morph, Rulebook, Standard }
 
-// The word is right under the current spelling.
+// The word is right under the current spelling, whichever kinds its apostrophes are.
 pub spec fn is_right(book: Rulebook, word: Str) -> Bool {
-  is_word(book, word, book.current_edition()) and not book.is_forbidden(word)
+  letters = book.apostrophe.apply(word)
+  is_word(book, letters, book.current_edition()) and not book.is_forbidden(letters)
 }
 
 // The word was right in this edition, or the next reform lists it as a word that it replaces.
