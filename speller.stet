@@ -100,15 +100,17 @@ export fn Speller.check(self, word: [u8], limits: Limits = default_limits) -> Ve
   }
 
   letters = @grammar.book.apostrophe.apply(text)
+  kind = kinds_in(text).first() else @grammar.book.apostrophe
   if @grammar.book.forbids(letters) {
-    return :forbidden(corrections_for(@grammar, letters, limits))
+    return :forbidden(corrections_for(@grammar, letters, kind, limits))
   }
 
-  if reform.update(@grammar, letters) is some(older) and @accepts(older.new_spelling) {
-    return :outdated(older)
+  if reform.update(@grammar, letters) is some(older) {
+    new_spelling = kind.apply(older.new_spelling)
+    if @accepts(new_spelling) { return :outdated(Outdated { ..older, new_spelling }) }
   }
 
-  :unknown(corrections_for(@grammar, letters, limits))
+  :unknown(corrections_for(@grammar, letters, kind, limits))
 }
 
 // A word that a rulebook's text forbids is never accepted, whatever else the rulebook says.

@@ -2,6 +2,7 @@
 
 import unicode
 import ./analysis { analyze_current, find_pieces, is_accepted }
+import ./apostrophe { Apostrophe }
 import ./casing { Casing }
 import ./distance { Cost, Typed }
 import ./grammar { Grammar }
@@ -42,7 +43,13 @@ Rank is Ordered
 // No word that a search finds ranks as high.
 const first_rank = Rank { edits: -1, stems: 0, cost: 0, adds_capitals: false }
 
-pub fn corrections_for(grammar: Grammar, word: Str, limits: Limits) -> Corrections {
+// Takes a word with the rulebook's kind of apostrophe, and gives corrections with `kind`.
+pub fn corrections_for(
+  grammar: Grammar,
+  word: Str,
+  kind: Apostrophe,
+  limits: Limits,
+) -> Corrections {
   claim every correction in result.words { is_right(grammar.book, correction) }
   claim result.words.size <= limits.max_corrections
   claim never panics
@@ -56,7 +63,8 @@ pub fn corrections_for(grammar: Grammar, word: Str, limits: Limits) -> Correctio
   spellings.push_unique(word)
 
   var ranks = Map<Text, Rank>(), steps = Int(limits.max_steps), is_cut_short = false
-  if limits.max_corrections > 0 and with_irregular_forms(grammar, word, casing) is some(meant) {
+  if limits.max_corrections > 0
+      and with_irregular_forms(grammar, word, casing, kind) is some(meant) {
     ranks[meant] = first_rank
   }
 
@@ -73,7 +81,7 @@ pub fn corrections_for(grammar: Grammar, word: Str, limits: Limits) -> Correctio
       is_cut_short = not each_nearby(grammar, typed, edits, edit steps, (listed, cost) => {
         invariant every found, _ in ranks { is_right(grammar.book, found) }
 
-        offer(edit ranks, grammar, casing, listed, cost)
+        offer(edit ranks, grammar, casing, kind, listed, cost)
       })
     }
   }
@@ -86,7 +94,7 @@ pub fn corrections_for(grammar: Grammar, word: Str, limits: Limits) -> Correctio
 }
 
 // Returns what was meant by a word that has regular forms where the rules ask for irregular ones.
-fn with_irregular_forms(grammar: Grammar, word: Str, casing: Casing) -> Text? {
+fn with_irregular_forms(grammar: Grammar, word: Str, casing: Casing, kind: Apostrophe) -> Text? {
   claim if result is some(meant) { is_right(grammar.book, meant) }
   claim never panics
   claim terminates
@@ -97,17 +105,25 @@ fn with_irregular_forms(grammar: Grammar, word: Str, casing: Casing) -> Text? {
 
   // A capital that the writer's stem is listed with may be missing from the irregular form.
   found.casing = found.casing.then(casing)
-  meant = try spell_in(grammar.book, found, edition)
+  meant = kind.apply(try spell_in(grammar.book, found, edition))
   if is_accepted(grammar, meant) { meant } else { none }
 }
 
-// Ranks a word in the writer's casing, unless that spelling is forbidden or replaced.
-fn offer(edit ranks: Map<Text, Rank>, grammar: Grammar, casing: Casing, listed: Str, cost: Cost) {
+// Ranks a word with the writer's casing and apostrophe, unless that spelling is forbidden or
+// replaced.
+fn offer(
+  edit ranks: Map<Text, Rank>,
+  grammar: Grammar,
+  casing: Casing,
+  kind: Apostrophe,
+  listed: Str,
+  cost: Cost,
+) {
   claim every near, _ in ranks { (old ranks).has(near) or is_right(grammar.book, near) }
   claim never panics
   claim terminates
 
-  word = casing.apply(listed, grammar.book.capitals)
+  word = kind.apply(casing.apply(listed, grammar.book.capitals))
   adds_capitals = casing.adds_capitals(listed, grammar.book.capitals)
   if ranks.get(word) is some(rank) and (rank.cost, rank.adds_capitals) <= (cost, adds_capitals) {
     return

@@ -108,3 +108,70 @@ test "nothing else is taken for an apostrophe" {
   speller = compiled(either("class n / stems n o* l{other}ami"))
   expect is_explained(speller, "l{other}ami") and not speller.accepts(either("l*ami"))
 }
+
+fn corrections(lines: Str, word: Str) -> List<Text> {
+  match compiled(lines).check(word) {
+    :forbidden(found) | :unknown(found) => found.words
+    else => panic("{word} isn't a mistake")
+  }
+}
+
+test "a correction has the kind that comes first in the writer's word" {
+  (word, meant) = each(
+    ("l’amii", "l’ami"),
+    ("l’amiii", "l’ami"),
+    ("l'amii", "l'ami"),
+    ("L’EUA", "L’EAU"),
+    ("aujourd'hu", "aujourd'hui"),
+  )
+
+  expect corrections(french, word) == [meant]
+
+  two = either("class n / stems n a*b*c")
+  expect corrections(two, "a’b'x") == ["a’b’c"] and corrections(two, "a'b’x") == ["a'b'c"]
+  expect corrections("{french} / stems n eaux / forbid l'eau", "l’eau")[0] == "l’eaux"
+}
+
+test "if the word has none, it has the kind that comes first in the rulebook, comments aside" {
+  straight = each("", "# l’académie / ", "class x # ’ / ") + french
+  expect corrections(straight, "lami") == ["ami", "l'ami"]
+  expect corrections(straight, "aujourdhui") == ["aujourd'hui"]
+  expect corrections(straight, each("l‘ami", "lʼami"))[0] == "l'ami"
+
+  curly = each("", "# l'académie / ")
+    + each(french.replace("presqu'île", "presqu’île"), "class x’ / {french}")
+  expect corrections(curly, "lami") == ["ami", "l’ami"]
+  expect corrections(curly, "aujourdhui") == ["aujourd’hui"]
+}
+
+test "no correction is offered twice" {
+  expect corrections("class n / stems n a'b a’b", each("a’bx", "a’x")) == ["a’b"]
+
+  lines = "class n pl / stems n kat / suffix plural n -> pl / form add 's"
+    + " / irregular n kat plural kit's kit’s"
+  expect corrections(lines, "kat’s") == ["kit’s", "kat"]
+}
+
+test "corrections that tie are in the order of their code points as they're offered" {
+  lines = either("class n / stems n o*a* o*ab")
+  expect corrections(lines, "o'ax") == ["o'a'", "o'ab"]
+  expect corrections(lines, "o’ax") == ["o’ab", "o’a’"]
+}
+
+test "the correction of a regular form has the writer's kind" {
+  expect corrections(plurals, "kat's")[0] == "kit'n" and corrections(plurals, "kat’s")[0] == "kit’n"
+}
+
+fn updated(lines: Str, word: Str) -> Text? {
+  :outdated(older) = compiled(lines).check(word) else return none
+  "{older.new_spelling} since {older.reform}"
+}
+
+test "a new spelling has the writer's kind, or else the rulebook's" {
+  lines = "{french} / reform 1990 / respell n eau au / respell done aujourd'hui aujourdhui"
+  expect updated(lines, "l’eau") == "l’au since 1990"
+  expect updated(lines, "L'eau") == "L'au since 1990"
+  expect updated(lines, "aujourd’hui") == "aujourdhui since 1990"
+  expect updated("{french} / reform 1 / replace lami l’ami", "lami") == "l'ami since 1"
+  expect updated("{plurals} / reform 1 / replace os o's", "os") == "o’s since 1"
+}
