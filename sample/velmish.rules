@@ -10,7 +10,7 @@ stems noun       mus gås öga mjölk
 stems verb       lese mala sine skrive tale vandre sjunge
 stems adjective  blid gron klar mild stor ärlig
 stems name       Velmia Orlin
-stems particle   da en i och på
+stems particle   da en i och på i'morgon
 stems root       bryll
 
 # An affix takes the first of its forms that fits.

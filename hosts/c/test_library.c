@@ -173,6 +173,27 @@ static void test_own_capitals(void) {
   speller_drop_Verdict(&verdict);
 }
 
+// A construction has to carry the writer's apostrophes, each of which may be of either kind.
+static void test_apostrophes(void) {
+  enum { PAIRS = 100000 };
+  speller_SpellerOrBadRule compiled =
+      speller_Speller_compile(bytes_of("class n\nstems n o’\nlink joint n + n -> n\nform\n"));
+  EXPECT(compiled.kind == speller_SpellerOrBadRule_ok, "the rulebook");
+  char *word = malloc(PAIRS * sizeof "o'o’"), *end = word;
+  for (int i = 0; i < PAIRS; i++) end = stpcpy(end, "o'o’");
+  speller_Verdict verdict = speller_Speller_check(&compiled.ok, bytes_of(word), &speller_default_limits);
+  speller_drop_Speller(&compiled.ok);
+
+  EXPECT(verdict.kind == speller_Verdict_accepted && verdict.accepted.apostrophes.size == 2 * PAIRS, word);
+  const speller_Apostrophe *kinds = verdict.accepted.apostrophes.data;
+  EXPECT(kinds[0] == speller_Apostrophe_straight && kinds[1] == speller_Apostrophe_curly, word);
+  speller_TextOrNone spelled = speller_Construction_spell(&verdict.accepted);
+  EXPECT(spelled.is_some && equals(spelled.value, word), word);
+  speller_drop_TextOrNone(&spelled);
+  speller_drop_Verdict(&verdict);
+  free(word);
+}
+
 // Each stem's plural is irregular here, and a reform respells every tenth stem.
 static void test_irregular_forms(void) {
   enum { COUNT = 100000, PLACES = 100000 };
@@ -247,6 +268,7 @@ int main(void) {
   run("typos", test_typos);
   run("other verdicts", test_other_verdicts);
   run("own capitals", test_own_capitals);
+  run("apostrophes", test_apostrophes);
   run("irregular forms", test_irregular_forms);
   run("a huge word", test_huge_word);
   speller_drop_Speller(&speller);

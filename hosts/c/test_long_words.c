@@ -28,6 +28,7 @@ static const Case cases[] = {
     {"", "hus", "mössen", speller_Verdict_accepted, NULL},
     {"", "hus", "muserna", speller_Verdict_unknown, "husmössen"},
     {"", "photo", "-ögor", speller_Verdict_outdated, NULL},
+    {"", "i'’", "", speller_Verdict_unknown, NULL},
     {"", "x", "", speller_Verdict_unknown, NULL},
     {"a", "\u0301\u0316", "", speller_Verdict_unknown, NULL},
     {"", "om", "\xff", speller_Verdict_not_utf8, NULL},

@@ -28,6 +28,14 @@ expect 1 "1: skol: unknown; try sköl, stor
 echo Urosor | expect 0 "1: Urosor: ur[ancient, drops r] + rosa[noun] + or[plural, drops a]" --explain $rules
 echo Husmössen | expect 0 \
   "1: Husmössen: hus[noun] + [noun-noun] + mus[noun] + [plural, irregular: möss] + en[definite-plural]" --explain $rules
+echo "i'morgon I’morgon i’morgn imorgon" | expect 1 "1: i’morgn: unknown; try i’morgon
+1: imorgon: unknown; try i'morgon, morögon" $rules
+
+french=dist/french.rules
+printf '%s\n' "class n done" "stems n ami eau clef presqu'île" "stems done aujourd’hui" \
+  "prefix the n -> done" "form add l' before [ae]" > $french
+echo "l'ami l’ami L’ami L’AMI aujourd'hui aujourd’hui presqu’île ‘ami’" | expect 0 "" $french
+
 printf 'mor\0hus' | expect 0 "" $rules
 expect 0 "" $rules < /dev/null
 printf '\nsk\366l' | expect 1 "$(printf '2: sk\366l: not UTF-8')" $rules
