@@ -4,7 +4,7 @@
 // and a document can hold anything.
 
 import ./src/analysis { analyze_current, is_accepted }
-import ./src/apostrophe { kinds_in }
+import ./src/apostrophe { differ_only_in_kinds, kinds_in, restores }
 import ./src/construction { Construction }
 import ./src/corrections { Corrections, Limits, corrections_for, default_limits }
 import ./src/document
@@ -51,7 +51,7 @@ export fn Speller.accepts(self, word: [u8]) -> Bool {
   claim result == (word.utf8() is some(text) and is_right(@grammar.book, text))
   claim if result {
     word.utf8() is some(text)
-      and not @grammar.book.forbidden.has(@grammar.book.apostrophe.apply(text))
+      and not @grammar.book.forbidden.has(@grammar.book.apostrophe.applied(text))
   }
 
   claim never panics
@@ -72,18 +72,18 @@ export fn Speller.check(self, word: [u8], limits: Limits = default_limits) -> Ve
 
   claim (result is :forbidden(_))
     == (word.utf8() is some(text)
-      and @grammar.book.is_forbidden(@grammar.book.apostrophe.apply(text)))
+      and @grammar.book.is_forbidden(@grammar.book.apostrophe.applied(text)))
   claim (result is :not_utf8) == (word.utf8() is none)
 
   claim if result is :outdated(older) {
     word.utf8() is some(text)
-      and ended_at(@grammar.book, @grammar.book.apostrophe.apply(text), older.reform)
+      and ended_at(@grammar.book, @grammar.book.apostrophe.applied(text), older.reform)
       and not is_word(
         @grammar.book,
-        @grammar.book.apostrophe.apply(text),
+        @grammar.book.apostrophe.applied(text),
         @grammar.book.current_edition(),
       )
-      and not @grammar.book.is_forbidden(@grammar.book.apostrophe.apply(text))
+      and not @grammar.book.is_forbidden(@grammar.book.apostrophe.applied(text))
       and is_right(@grammar.book, older.new_spelling)
   }
 
@@ -96,6 +96,14 @@ export fn Speller.check(self, word: [u8], limits: Limits = default_limits) -> Ve
 
   text = word.utf8() else return :not_utf8
   if analyze_current(@grammar, text) is some(found) {
+    prove @grammar.book.apostrophe.applied(text).size > 0
+    proof restores(utf8_chars(text.bytes), @grammar.book.apostrophe, kinds_in(text))
+    prove every spelled: Text {
+      if utf8_chars(spelled.bytes) == utf8_chars(text.bytes) { spelled.bytes == word }
+    } by {
+      utf8_back(spelled.bytes, text.bytes)
+    }
+
     return :accepted(Construction { ..found.describe(@grammar.book), apostrophes: kinds_in(text) })
   }
 
@@ -106,6 +114,8 @@ export fn Speller.check(self, word: [u8], limits: Limits = default_limits) -> Ve
   }
 
   if reform.update(@grammar, letters) is some(older) {
+    prove ended_at(@grammar.book, @grammar.book.apostrophe.applied(text), older.reform)
+    prove not is_word(@grammar.book, letters, @grammar.book.current_edition())
     new_spelling = kind.apply(older.new_spelling)
     if @accepts(new_spelling) { return :outdated(Outdated { ..older, new_spelling }) }
   }
@@ -117,11 +127,29 @@ export fn Speller.check(self, word: [u8], limits: Limits = default_limits) -> Ve
 pub proof fn forbid_lines_are_obeyed(source: [u8], word: Text, limits: Limits) {
   claim if Speller.compile(source) returns speller {
     kind = speller.grammar.book.apostrophe
-    if is_forbidden_by(lines_of(source), kind.apply(word).bytes, kind) {
+    if is_forbidden_by(lines_of(source), kind.applied(word).bytes, kind) {
       (if speller.accepts(word.bytes) returns is_right_word { not is_right_word })
         and if speller.check(word.bytes, limits) returns verdict { verdict is :forbidden(_) }
     }
   }
+}
+
+// Changing any of a word's apostrophes to the other kind never changes whether it's right.
+pub proof fn either_apostrophe_will_do(
+  speller: Speller,
+  word: Text,
+  changed: Text,
+  limits: Limits,
+) {
+  require differ_only_in_kinds(utf8_chars(word.bytes), utf8_chars(changed.bytes))
+  claim speller.accepts(word.bytes) == speller.accepts(changed.bytes)
+  claim (speller.check(word.bytes, limits) is :accepted(_))
+    == (speller.check(changed.bytes, limits) is :accepted(_))
+
+  kind = speller.grammar.book.apostrophe
+  prove kind.applied_to_points(utf8_chars(word.bytes))
+    == kind.applied_to_points(utf8_chars(changed.bytes))
+  prove kind.applied(word) == kind.applied(changed)
 }
 
 // However today's rules build a word, a suffix never has its regular form right after a stem that

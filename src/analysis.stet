@@ -83,7 +83,7 @@ pub fn analyze_current(grammar: Grammar, word: Str) -> Analysis? {
 
   claim (result is not none) == is_right(grammar.book, word)
   claim if result is some(found) {
-    found.explains(grammar.book, grammar.book.apostrophe.apply(word), today)
+    found.explains(grammar.book, grammar.book.apostrophe.applied(word), today)
   }
 
   if not grammar.book.apostrophe.may_change(word) { return analyze_unless_forbidden(grammar, word) }
@@ -91,6 +91,12 @@ pub fn analyze_current(grammar: Grammar, word: Str) -> Analysis? {
 }
 
 fn analyze_unless_forbidden(grammar: Grammar, word: Str) -> Analysis? {
+  spec edition = grammar.book.current_edition()
+
+  claim (result is not none)
+    == (is_word(grammar.book, word, edition) and not grammar.book.is_forbidden(word))
+  claim if result is some(found) { found.explains(grammar.book, word, Standard { edition }) }
+
   if grammar.book.forbids(word) { return none }
   analyze(grammar, word, grammar.book.current_edition())
 }

@@ -1,6 +1,6 @@
 // How a word is built, in a form that needs no rulebook to follow.
 
-import ./apostrophe { Apostrophe, with_kinds }
+import ./apostrophe { Apostrophe, given_kinds, with_kinds }
 import ./casing { Capital, Casing }
 
 pub type Kind = stem | prefix | suffix | link
@@ -43,7 +43,8 @@ export fn Construction.spell(self) -> Text? {
   // Each written piece gives what its neighbors leave of it, in order, and nothing else is written.
   claim (result is not none) == can_join(written_of(@pieces))
   claim if result is some(word) {
-    word.bytes == @casing.applied(joined(written_of(@pieces)), @capitals)
+    letters = @casing.applied(joined(written_of(@pieces)), @capitals)
+    utf8_chars(word.bytes) == given_kinds(utf8_chars(letters), @apostrophes)
   }
 
   claim never panics

@@ -88,7 +88,7 @@ pub fn each_nearby(
     next_letters = typed.next_letters(branch.progress, edits)
     moves.clear()
     for thread in threads {
-      invariant 0 <= steps <= allowed
+      invariant 0 <= steps <= allowed and 0 <= work <= old steps - steps
       invariant every move in moves { move.1.is_in(grammar) }
 
       pieces = grammar.pieces_after(thread.state)
@@ -109,7 +109,7 @@ pub fn each_nearby(
     first_new = branches.size
     for group in moves.chunks_by(move => move.0) {
       invariant first_new <= branches.size and can_wait(branches, candidate, grammar, typed)
-      invariant 0 <= steps and 0 <= work <= old steps - steps
+      invariant 0 <= steps < allowed and 0 <= work <= old steps - steps
       invariant every each in branches { 0 <= each.work <= old steps - steps }
       invariant every sibling in branches[first_new..] { sibling.kept == candidate.size }
 

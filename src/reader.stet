@@ -51,10 +51,16 @@ pub fn read_rulebook(source: [u8]) -> Rulebook fails BadRule {
     composed = unicode.nfc(rule)
     spec before = reader
     if apostrophe.may_change(composed) {
-      reader.read_rule(with_names_of(composed, unicode.words(apostrophe.apply(composed))))
+      changed = apostrophe.apply(composed)
+      words = unicode.words(changed)
+      prove words == words_on(bytes, apostrophe)
+      reader.read_rule(with_names_of(composed, words))
     } else {
+      prove unicode.words(composed) == words_on(bytes, apostrophe)
       reader.read_rule(unicode.words(composed))
     }
+
+    prove reader.book.capitals == before.book.capitals + capitals_on(words_on(bytes, apostrophe))
 
     prove every listed: Text {
       before.book.forbidden.has(listed)
@@ -98,9 +104,16 @@ fn first_apostrophe(source: [u8]) -> Apostrophe {
 // Takes a rule's words with their apostrophes changed, and puts back its names as they're written.
 fn with_names_of(rule: Str, take words: List<Str>) -> List<Str> {
   from rule, words
+  claim result.size == old words.size and result.first() == (old words).first()
+  claim if (old words).first() == "forbid" or (old words).first() == "capital" {
+    result == old words
+  }
 
   for at, written in unicode.words(rule) {
-    if is_name(words[0], at) { words[at] = written }
+    invariant words.size == old words.size and words.first() == (old words).first()
+    invariant if words.first() == "forbid" or words.first() == "capital" { words == old words }
+
+    if at > 0 and is_name(words[0], at) { words[at] = written }
   }
 
   words
@@ -160,7 +173,7 @@ pub spec fn capitals_of(lines: [[u8]], kind: Apostrophe) -> [Capital] {
 
 spec fn words_on(line: [u8], kind: Apostrophe) -> [Str] {
   text = line.utf8() else return []
-  unicode.words(kind.apply(unicode.nfc(text.cut('#').0)))
+  unicode.words(kind.applied(unicode.nfc(text.cut('#').0)))
 }
 
 spec fn forbids(words: [Str], text: [u8], capitals: [Capital]) -> Bool {
@@ -204,6 +217,7 @@ fn Reader.bad(self, take message: Text) -> BadRule { BadRule { line: @line, mess
 fn Reader.from_now(self) -> Period { Period { since: @book.current_edition() } }
 
 fn Reader.read_rule(edit self, words: [Str]) {
+  claim @book.apostrophe == old @book.apostrophe
   claim if succeeds { @book.capitals == old @book.capitals + capitals_on(words) }
   claim if succeeds and (old @is_past_capitals or words.first() == "forbid") {
     @is_past_capitals and @book.capitals == old @book.capitals

@@ -7,7 +7,9 @@ import ./rulebook { Edition, Morph, Rulebook, Standard }
 
 // The word is right under the current spelling, whichever kinds its apostrophes are.
 pub spec fn is_right(book: Rulebook, word: Str) -> Bool {
-  letters = book.apostrophe.apply(word)
+  opaque
+
+  letters = book.apostrophe.applied(word)
   is_word(book, letters, book.current_edition()) and not book.is_forbidden(letters)
 }
 
@@ -21,6 +23,8 @@ pub spec fn was_right(book: Rulebook, word: Str, edition: Edition) -> Bool {
 
 // The word was right until the reform of this name, and hasn't been since.
 pub spec fn ended_at(book: Rulebook, word: Str, reform: Str) -> Bool {
+  opaque
+
   any edition in 0..book.current_edition() {
     book.reforms[edition] == reform
       and was_right(book, word, edition)
