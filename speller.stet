@@ -149,7 +149,6 @@ pub proof fn either_apostrophe_will_do(
   kind = speller.grammar.book.apostrophe
   prove kind.applied_to_points(utf8_chars(word.bytes))
     == kind.applied_to_points(utf8_chars(changed.bytes))
-  prove kind.applied(word) == kind.applied(changed)
 }
 
 // However today's rules build a word, a suffix never has its regular form right after a stem that

@@ -16,9 +16,7 @@ table kind_of(letter: Char) -> Apostrophe? {
 
 // Gives every apostrophe in a text this kind.
 pub fn Apostrophe.apply(self, text: Str) -> Text {
-  claim utf8_chars(result.bytes) == @applied_to_points(utf8_chars(text.bytes)) by {
-    has_first_bytes(text.bytes)
-  }
+  claim utf8_chars(result.bytes) == @applied_to_points(utf8_chars(text.bytes))
 
   claim result == @applied(text) by { unicode.utf8_round_trips_text(result.bytes) }
   claim never panics
@@ -29,6 +27,8 @@ pub fn Apostrophe.apply(self, text: Str) -> Text {
   spec var done: [Int] = []
   for letter in text.chars {
     invariant done + utf8_chars(_rest.bytes) == utf8_chars(text.bytes)
+
+    // Of the letters so far, only the apostrophes have changed.
     invariant utf8_chars(changed.bytes) == @applied_to_points(done)
 
     proof utf8_push(changed.bytes, Int(letter))
@@ -44,7 +44,6 @@ pub fn Apostrophe.apply(self, text: Str) -> Text {
 pub fn Apostrophe.may_change(self, text: Str) -> Bool {
   claim result or @applied(text) == text by {
     has_first_bytes(text.bytes)
-    prove result or @applied_to_points(utf8_chars(text.bytes)) == utf8_chars(text.bytes)
     unicode.utf8_round_trips_text(text.bytes)
   }
 

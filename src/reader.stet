@@ -110,9 +110,6 @@ fn with_names_of(rule: Str, take words: List<Str>) -> List<Str> {
   }
 
   for at, written in unicode.words(rule) {
-    invariant words.size == old words.size and words.first() == (old words).first()
-    invariant if words.first() == "forbid" or words.first() == "capital" { words == old words }
-
     if at > 0 and is_name(words[0], at) { words[at] = written }
   }
 
