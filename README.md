@@ -22,6 +22,8 @@ $ out/proofread sample/velmish.rules < sample/letter.txt
 $ echo Rosedaler urmöss | out/proofread --explain sample/velmish.rules
 1: Rosedaler: rosa[noun] + e[noun-noun, drops a] + dal[noun] + er[plural]
 1: urmöss: ur[ancient] + mus[noun] + [plural, irregular: möss]
+$ echo "i'morgon i’morgon i’morgn" | out/proofread sample/velmish.rules
+1: i’morgn: unknown; try i’morgon
 ```
 
 ## Calling it from C
@@ -53,12 +55,14 @@ int main(void) {
 | `speller_Speller_compile` | A speller, or the first bad line of the rulebook. Any number of threads can share a speller |
 | `speller_Speller_check` | A verdict: `accepted` with the construction, `outdated` with the new spelling, `forbidden` or `unknown` with corrections, or `not_utf8` |
 | `speller_Speller_accepts` | Just whether the word is right |
-| `speller_Construction_spell` | The word that a construction makes. A construction carries the language's own capitals, so this needs no speller |
+| `speller_Construction_spell` | The word that a construction makes. A construction carries the language's own capitals and the writer's apostrophes, so this needs no speller |
 | `speller_first_word` | Where a document's next word is |
 
 out/speller.h documents each type. A call needs memory in proportion to the word's length, and running out of it ends the process. So a server should give each call a heap with a limit, as hosts/c/proofread.c does.
 
 A construction lists a word's stems and affixes in order. If a stem and its suffix are irregular, both pieces have `is_irregular` set. The stem's `text` is then the stem as it's listed, such as mus, and the suffix's is what's written for the two together, such as möss. To apply the pieces yourself, leave that stem out.
+
+The pieces have the kind of apostrophe that comes first in the rulebook, which may not be the writer's. `apostrophes` lists the kind of each one in the word, in order. To apply the pieces yourself, give the word those kinds last, after its capitals.
 
 Corrections are the accepted words within two edits, apart from the first one for a regular form (see below). An edit adds, removes or changes a letter, or swaps two neighbors. Letters that are swapped have to be side by side in both words. Edits are counted on a correction's letters as it's offered, so STRASE is one edit from STRASSE. Fewer edits rank first, then fewer stems, then likely slips (a swap, a doubled or undoubled letter, or `similar` letters). The caller sets how many corrections it wants and how much work the search may do, and is told if that cut the search short.
 
@@ -99,6 +103,13 @@ It's UTF-8, with one rule on each line. Lines end with LF or CR LF. `#` begins a
 
 A form sees only the stem or affix right beside it, as the rulebook lists it, even if that's an affix with no letters.
 
+### Apostrophes
+The straight apostrophe, ' (U+0027), and the curly one, ’ (U+2019), count as one letter.
+- **A writer may use either,** even both in one word, and changing its kind is no edit.
+- **So may the academy,** in its words, forms and patterns. The names of classes, affixes and reforms stay as they're written, so there the two are different.
+- **A correction or a new spelling** has the kind that comes first in the writer's word. If that word has none, it has the kind that comes first in the rulebook, comments aside. No correction is offered twice.
+- Nothing else is taken for an apostrophe, so ‘ (U+2018) and ʼ (U+02BC) stay as they are.
+
 ### Irregular forms
 In **`irregular CLASS STEM SUFFIX FORM...`**, each FORM is a right way to write that stem and suffix together. With no FORM, the stem doesn't take that suffix at all.
 - It holds wherever the suffix comes right after the stem: after prefixes, in compounds, and before more suffixes or links. So möss gives urmöss, husmöss and mössen.
@@ -114,21 +125,22 @@ In **`irregular CLASS STEM SUFFIX FORM...`**, each FORM is a right way to write 
 Either line is refused if it's malformed, if the class has no such stem at that point, if SUFFIX isn't a declared suffix, or if this edition already has a line for that stem and suffix. `regular` is refused if they aren't irregular.
 
 ## What's proved and what's tested
-src/rules.stet says what it means for a rulebook to build a word, with no reference to how words are recognized. The claims in speller.stet are in those terms.
+src/rules.stet says what it means for a rulebook to build a word, with no reference to how words are recognized. The claims in speller.stet are in those terms. They compare a word with the rules and the lists once its apostrophes have the rulebook's kind.
 
 **Proved,** for every word and every rulebook, with or without `capital`, `irregular` and `regular` lines:
 - A word is accepted just if today's rules build it, in one of the three casings, and it's neither replaced nor forbidden. `check` and `accepts` agree on that.
-- The construction that `check` reports has the rulebook's own stems and forms, in an order that today's rules allow, with the class that they give. `Construction_spell` turns it into exactly the word.
+- Changing any of a word's apostrophes to the other kind never changes whether it's accepted.
+- The construction that `check` reports has the rulebook's own stems and forms, in an order that today's rules allow, with the class that they give. `Construction_spell` turns it into exactly the word, with each apostrophe as it was written.
 - Where a stem and a suffix are irregular today, the rules only join them in a FORM that's listed today, and the construction marks just those pieces as irregular. That covers corrections and new spellings, since they're accepted words.
-- `Construction_spell` leaves out irregular stems, writes what their neighbors leave of the other pieces, in order, and then applies the casing. It gives nothing just if a dropped letter isn't there or is dropped twice.
+- `Construction_spell` leaves out irregular stems, writes what their neighbors leave of the other pieces, in order, and then applies the casing and the kinds of apostrophe. It gives nothing just if a dropped letter isn't there or is dropped twice.
 - The language's own capitals are just those on the rulebook's `capital` lines, and a reported construction carries them.
-- The forbidden list is just the words on the rulebook's `forbid` lines, in each of their casings. Such a word is never accepted, and `check` calls it forbidden. It calls no other word so, unless composing that word's accents, before or after it gets its capitals, gives one that's on the list.
+- The forbidden list is just the words on the rulebook's `forbid` lines, in each of their casings, whichever kind of apostrophe the line has. Such a word is never accepted, and `check` calls it forbidden. It calls no other word so, unless composing that word's accents, before or after it gets its capitals, gives one that's on the list.
 - Every correction is accepted, and so is the new spelling that's given for an older one. Each is checked on every call, and left out if it isn't.
 - A word is only called outdated if it isn't right today, and was right until the reform that's named and not since. A word that the reform lists after `replace` counts as having been right, even if the rules didn't build it.
 - `check`, `accepts` and `Construction_spell` always end, and never crash, unless memory runs out. `first_word` never crashes, and what it finds is inside the text and isn't empty.
 
 **Where the proofs stop:**
-- Apart from the `capital` and `forbid` lines, they're about the rulebook as it was read. That its stems, affixes, patterns and reforms are read rightly from the text is only tested, including which stems and suffixes are irregular in each edition, with which FORMs, and which words a reform replaces or brings back. So is that a good rulebook compiles at all, and that a bad one is refused.
+- Apart from the `capital` and `forbid` lines, they're about the rulebook as it was read. That its stems, affixes, patterns and reforms are read rightly from the text is only tested, including which stems and suffixes are irregular in each edition, with which FORMs, and which words a reform replaces or brings back. So is that the other lines' apostrophes are read as one letter, that names keep theirs, and which kind comes first. So is that a good rulebook compiles at all, and that a bad one is refused.
 - Which capital Unicode gives a letter, what NFC and NFD are and what counts as a space come from Stet's `unicode` package. The claims share a few functions with the code, and those are only tested. `Casing.own_capital` and `Casing.letter` pick a letter's capital, `Casing.recased` and its helpers find the word that one with separate accents stands for, and `Period.has` says whether an edition has a rule.
 - They set no limit on time or memory. Three loops are only shown to end because they add nothing twice to a list, and a list has a largest size.
 
@@ -141,12 +153,13 @@ src/rules.stet says what it means for a rulebook to build a word, with no refere
 Three of those tests use capitals, two reforms, new stems, `replace`, `similar` and a forbidden list all at once, with and without `capital` lines, and with irregular forms that the reforms change. Their words have up to four letters, or four pieces. Another follows bare stems through four reforms, to see that none turns into another word. One more puts `irregular` and `regular` lines in any order among those that list and respell their stems.
 
 **Also only tested:**
+- Which kind of apostrophe a correction or a new spelling has, that changing its kind is no edit, and that no correction is offered twice. On random rulebooks, any mix of the two kinds gets the verdicts and corrections that one ordinary letter would.
 - That `forbid` and `replace` cover a word in every casing, however its accents are written, with four sets of capitals. NOTES.md has one case that they don't cover.
 - That `compile` doesn't crash or hang, on generated and damaged input.
-- That each of fourteen costly words of 200 KB is checked within 30 s and a heap of 20 MB, with the sample language. Another rulebook may need more.
+- That each of fifteen costly words of 200 KB is checked within 30 s and a heap of 20 MB, with the sample language. Another rulebook may need more.
 - That `max_steps` bounds the time of a search for corrections, on fourteen rulebooks with 200 rules of one kind, and one with 2,000 `capital` lines.
 - That `first_word` finds the words that a reader sees.
-- The C interface, with four threads sharing a speller, with a word of a million letters, and with 100,000 irregular stems.
+- The C interface, with four threads sharing a speller, with a word of a million letters, with one of 200,000 apostrophes, and with 100,000 irregular stems.
 
 ## Speed
 hosts/c/test_library.c has a rulebook of 500,000 stems that all compound with each other, which is a hard case. On one core, it compiles in 0.6 s, a right word takes 9 µs to explain, and a mistake takes 15 ms on average to correct. The whole test needs 240 MB. With the sample language, the proofreader checks 1.5 million right words a second.
