@@ -12,7 +12,8 @@ const french = "class n done / stems n ami eau clef presqu'île / stems done auj
 const plurals = "class n pl / stems n o’ kat / suffix plural n -> pl / form add s after '"
   + " / form add 's / irregular n kat plural kit’n"
 
-// Gives each star in a text each kind of apostrophe in turn.
+// Gives each star in a text each kind of apostrophe in turn. It would take minutes to rerun all of
+// those mixes with damaged input, so the tests that have many are run as written.
 fn either(text: Str) -> Text {
   (before, after) = text.cut('*')
   rest = after else return text
@@ -24,18 +25,27 @@ fn is_explained(speller: Speller, word: Str) -> Bool {
   speller.accepts(word) and speller.check(word) is :accepted(built) and built.spell() == word
 }
 
+test "a construction keeps a mix of apostrophes, in its pieces and its capitals" {
+  lines =
+    "capital ŉ ’N / class n / stems n ŉa'b / suffix s n -> n / form add 's after [^'] / forbid a’"
+  expect is_explained(compiled(lines), "'NA’B'S")
+}
+
 test "a word may have either apostrophe, whichever the rulebook has" {
+  run_as_written()
   word = either(each("l*ami", "L*ami", "L*AMI", "aujourd*hui", "presqu*île"))
   expect is_explained(compiled(french), word)
   expect compiled(french).check(either("l*clef")) is :unknown(_)
 }
 
 test "each apostrophe in a word may be of either kind" {
+  run_as_written()
   speller = compiled(either("class n / stems n rock*n*roll / suffix s n -> n / form add *s"))
   expect is_explained(speller, either(each("rock*n*roll*s", "ROCK*N*ROLL")))
 }
 
 test "the two are one letter in forms, patterns and irregular forms" {
+  run_as_written()
   expect is_explained(compiled(plurals), either(each("o*s", "kit*n")))
   expect compiled(plurals).check(either(each("o**s", "kat*s"))) is :unknown(_)
 
@@ -48,6 +58,7 @@ test "the two are one letter in forms, patterns and irregular forms" {
 }
 
 test "the two are one letter on a capital line" {
+  run_as_written()
   speller = compiled(either("capital ŉ *N / class n / stems n ŉaŉ"))
   expect is_explained(speller, either("*NA*N"))
   expect is_explained(compiled(either("capital * H / class n / stems n a*a")), "AHA")
@@ -55,6 +66,7 @@ test "the two are one letter on a capital line" {
 }
 
 test "a forbidden word is rejected with either apostrophe" {
+  run_as_written()
   speller = compiled(either("{french} / forbid l*eau"))
   word = either(each("l*eau", "L*eau", "L*EAU"))
   expect speller.check(word) is :forbidden(_) and not speller.accepts(word)
@@ -102,6 +114,7 @@ test "a construction's pieces have the rulebook's first kind, and it lists the w
 }
 
 test "nothing else is taken for an apostrophe" {
+  run_as_written()
   other = each("‘", "ʼ", "`", "´", "′", "＇")
   expect compiled(french).check("l{other}ami") is :unknown(_)
 
