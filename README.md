@@ -125,24 +125,30 @@ In **`irregular CLASS STEM SUFFIX FORM...`**, each FORM is a right way to write 
 Either line is refused if it's malformed, if the class has no such stem at that point, if SUFFIX isn't a declared suffix, or if this edition already has a line for that stem and suffix. `regular` is refused if they aren't irregular.
 
 ## What's proved and what's tested
-src/rules.stet says what it means for a rulebook to build a word, with no reference to how words are recognized. The claims in speller.stet are in those terms. They compare a word with the rules and the lists once its apostrophes have the rulebook's kind.
+The claims are in speller.stet. They rest on src/rules.stet, which says what it means for a rulebook to build a word, apart from how words are recognized. A word's three *casings* are as it's listed, with a first capital, and in all capitals.
 
-**Proved,** for every word and every rulebook, with or without `capital`, `irregular` and `regular` lines:
-- A word is accepted just if today's rules build it, in one of the three casings, and it's neither replaced nor forbidden. `check` and `accepts` agree on that.
-- Changing any of a word's apostrophes to the other kind never changes whether it's accepted.
+**Proved,** for every word and every rulebook:
+- A word is accepted if today's rules build it, in one of its casings, and it's neither replaced nor forbidden. No other word is. `check` and `accepts` agree on that.
+- Changing an apostrophe to the other kind never changes whether a word is accepted.
 - The construction that `check` reports has the rulebook's own stems and forms, in an order that today's rules allow, with the class that they give. `Construction_spell` turns it into exactly the word, with each apostrophe as it was written.
-- Where a stem and a suffix are irregular today, the rules only join them in a FORM that's listed today, and the construction marks just those pieces as irregular. That covers corrections and new spellings, since they're accepted words.
-- `Construction_spell` leaves out irregular stems, writes what their neighbors leave of the other pieces, in order, and then applies the casing and the kinds of apostrophe. It gives nothing just if a dropped letter isn't there or is dropped twice.
+- Where a stem and a suffix are irregular today, an accepted word only joins them in a FORM that's listed today. Its construction marks just those pieces as irregular. The regular form's letters are still accepted if other pieces build them.
+- `Construction_spell` joins the pieces in order, without irregular stems or dropped letters, and then applies the capitals and the kinds of apostrophe. It only fails if a letter to be dropped isn't there, or is dropped twice.
 - The language's own capitals are just those on the rulebook's `capital` lines, and a reported construction carries them.
-- The forbidden list is just the words on the rulebook's `forbid` lines, in each of their casings, whichever kind of apostrophe the line has. Such a word is never accepted, and `check` calls it forbidden. It calls no other word so, unless composing that word's accents, before or after it gets its capitals, gives one that's on the list.
+- A word on a `forbid` line is never accepted, in any casing or with either apostrophe, and `check` calls it forbidden. The only other words that it calls forbidden are those same words with their accents written another way.
 - Every correction is accepted, and so is the new spelling that's given for an older one. Each is checked on every call, and left out if it isn't.
-- A word is only called outdated if it isn't right today, and was right until the reform that's named and not since. A word that the reform lists after `replace` counts as having been right, even if the rules didn't build it.
+- A word is only called an older spelling if it isn't right today, and was last right just before the reform that's named. But any word that the reform replaces with a `replace` line counts as having been right, however its accents are written, and even if the rules never built it. So a word with decomposed accents may be called older though its composed form is right today (see REVIEWS.md).
 - `check`, `accepts` and `Construction_spell` always end, and never crash, unless memory runs out. `first_word` never crashes, and what it finds is inside the text and isn't empty.
 
 **Where the proofs stop:**
-- Apart from the `capital` and `forbid` lines, they're about the rulebook as it was read. That its stems, affixes, patterns and reforms are read rightly from the text is only tested, including which stems and suffixes are irregular in each edition, with which FORMs, and which words a reform replaces or brings back. So is that the other lines' apostrophes are read as one letter, that names keep theirs, and which kind comes first. So is that a good rulebook compiles at all, and that a bad one is refused.
-- Which capital Unicode gives a letter, what NFC and NFD are and what counts as a space come from Stet's `unicode` package. The claims share a few functions with the code, and those are only tested. `Casing.own_capital` and `Casing.letter` pick a letter's capital, `Casing.recased` and its helpers find the word that one with separate accents stands for, and `Period.has` says whether an edition has a rule.
-- They set no limit on time or memory. Three loops are only shown to end because they add nothing twice to a list, and a list has a largest size.
+- Reading a rulebook is only tested, apart from its `capital` and `forbid` lines. The proofs take the rest as it was read, so they don't cover:
+  - its stems, affixes, patterns and reforms, and which FORMs each edition has
+  - which words a reform replaces or brings back, and in which casings. REVIEWS.md has a replaced word that's accepted in capitals
+  - that its two apostrophes are one letter except in names, and which kind comes first
+  - that a good rulebook compiles, and a bad one is refused.
+- They assume that C passes valid values. A word may be any bytes, but if you make a construction yourself and its text isn't UTF-8, `Construction_spell` ends the process.
+- They trust Stet's `unicode` package for Unicode's capitals, NFC, NFD and what counts as a space.
+- The claims share a few functions with the code, and those are only tested. `Casing.own_capital` and `Casing.letter` pick a letter's capital, `Casing.recased` and its helpers find the word that one with separate accents stands for, and `Period.has` says whether an edition has a rule.
+- They set no limit on time or memory, so a call that's proved to end may still take very long. See Speed, below.
 
 **Only tested,** against a plain model on random rulebooks (tests/):
 - That every older spelling is found, and that its new spelling is the right one among the accepted words.
