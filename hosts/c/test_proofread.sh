@@ -36,6 +36,15 @@ printf '%s\n' "class n done" "stems n ami eau clef presqu'île" "stems done aujo
   "prefix the n -> done" "form add l' before [ae]" > $french
 echo "l'ami l’ami L’ami L’AMI aujourd'hui aujourd’hui presqu’île ‘ami’" | expect 0 "" $french
 
+elided=dist/elided.rules
+printf '%s\n' "class n" "stems n un po' 's 'n' ca'" "forbid un'" "reform 1" "respell n ca' casa" > $elided
+echo "un po' po’ PO' 's 'n' 'po' ‘po’ 'un" | expect 0 "" $elided
+echo "un' ca’ po 'xyz' ‘un’" | expect 1 "1: un': forbidden; try 'n', un, po'
+1: ca’: older spelling; the 1 reform replaced it, and today it's casa
+1: po: unknown; try po', 's, un
+1: xyz: unknown
+1: un’: forbidden; try un, ’n’, po’" $elided
+
 printf 'mor\0hus' | expect 0 "" $rules
 expect 0 "" $rules < /dev/null
 printf '\nsk\366l' | expect 1 "$(printf '2: sk\366l: not UTF-8')" $rules
