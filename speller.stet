@@ -7,7 +7,7 @@ import ./src/analysis { analyze_current, is_accepted }
 import ./src/apostrophe { differ_only_in_kinds, kinds_in, restores }
 import ./src/construction { Construction }
 import ./src/corrections { Corrections, Limits, corrections_for, default_limits }
-import ./src/document
+import ./src/document { Span }
 import ./src/grammar { Grammar }
 import ./src/reader { BadRule, capitals_of, is_forbidden_by, lines_of, read_rulebook }
 import ./src/reform { Outdated }
@@ -122,6 +122,9 @@ export fn Speller.check(self, word: [u8], limits: Limits = default_limits) -> Ve
 
   :unknown(corrections_for(@grammar, letters, kind, limits))
 }
+
+// Returns where the first word in `text` is.
+export fn Speller.first_word(self, text: [u8]) -> Span? { document.first_word(text) }
 
 // A word that a rulebook's text forbids is never accepted, whatever else the rulebook says.
 pub proof fn forbid_lines_are_obeyed(source: [u8], word: Text, limits: Limits) {

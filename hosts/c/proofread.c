@@ -107,6 +107,15 @@ static bool is_known_right(const speller_Speller *speller, speller_Bytes word) {
   return has_answer && is_accepted;
 }
 
+// Only a huge word beside an apostrophe can use up the heap. It's then checked without the apostrophe.
+static speller_SpanOrNone first_word(const speller_Speller *speller, speller_Bytes text) {
+  speller_Heap heap = {.limit = MEMORY_FOR_ONE_WORD};
+  speller_SpanOrNone found;
+  bool has_answer = speller_try_Speller_first_word(&heap, speller, text, &found) == speller_RETURNED;
+  speller_free_heap(&heap);
+  return has_answer ? found : speller_first_word(text);
+}
+
 int main(int argc, char **argv) {
   bool should_explain = argc > 1 && strcmp(argv[1], "--explain") == 0;
   if (argc != 2 + should_explain) {
@@ -118,7 +127,7 @@ int main(int argc, char **argv) {
   speller_Bytes document = read_all(stdin, "standard input"), rest = document;
   size_t line = 1;
   bool is_all_right = true;
-  for (speller_SpanOrNone found; (found = speller_first_word(rest)).is_some;) {
+  for (speller_SpanOrNone found; (found = first_word(&speller, rest)).is_some;) {
     size_t start = found.value.start, end = found.value.end;
     for (size_t i = 0; i < start; i++) line += rest.data[i] == '\n';
     speller_Bytes word = {rest.data + start, end - start};
