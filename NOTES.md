@@ -1,7 +1,7 @@
 # Notes
 
 ## Open questions
-There are none.
+1. Should a word with soft hyphens keep an outer apostrophe in a document? Such a word is always unknown, and an apostrophe only joins a word that's then right, forbidden or an older spelling, so today it doesn't. If po' has a soft hyphen, just po is reported, and taking the correction po' doubles the apostrophe. Any other mistake in such a word does the same.
 
 ## Rules that must always hold
 1. A correction that I'm offered is itself accepted under the current spelling, in the language's own capitals too.

@@ -56,9 +56,14 @@ int main(void) {
 | `speller_Speller_check` | A verdict: `accepted` with the construction, `outdated` with the new spelling, `forbidden` or `unknown` with corrections, or `not_utf8` |
 | `speller_Speller_accepts` | Just whether the word is right |
 | `speller_Construction_spell` | The word that a construction makes. A construction carries the language's own capitals and the writer's apostrophes, so this needs no speller |
-| `speller_first_word` | Where a document's next word is |
+| `speller_Speller_first_word` | Where a document's next word is, with any apostrophe at its start or end that belongs to it |
+| `speller_first_word` | The same without a speller, so it takes every such apostrophe for a quotation mark |
 
 out/speller.h documents each type. A call needs memory in proportion to the word's length, and running out of it ends the process. So a server should give each call a heap with a limit, as hosts/c/proofread.c does.
+
+In a document, a word is a run of letters and digits, which a single hyphen or apostrophe may join to another run. For `Speller_first_word`, an apostrophe just before or after it is part of it too, if the word is then right, forbidden or an older spelling. Both apostrophes are tried, then the last alone, and then the first alone. Otherwise they're quotation marks. This has two limits:
+- A closing quotation mark can be taken for an apostrophe. If un' is forbidden, ‘un’ is reported, though un is right.
+- Other punctuation still ends a word, so listed words such as `t.ex.` and `col·legi` are cut up.
 
 A construction lists a word's stems and affixes in order. If a stem and its suffix are irregular, both pieces have `is_irregular` set. The stem's `text` is then the stem as it's listed, such as mus, and the suffix's is what's written for the two together, such as möss. To apply the pieces yourself, leave that stem out.
 
@@ -137,7 +142,7 @@ The claims are in speller.stet. They rest on src/rules.stet, which says what it 
 - A word on a `forbid` line is never accepted, in any casing or with either apostrophe, and `check` calls it forbidden. The only other words that it calls forbidden are those same words with their accents written another way.
 - Every correction is accepted, and so is the new spelling that's given for an older one. Each is checked on every call, and left out if it isn't.
 - A word is only called an older spelling if it isn't right today, and was last right just before the reform that's named. But any word that the reform replaces with a `replace` line counts as having been right, however its accents are written, and even if the rules never built it. So a word with decomposed accents may be called older though its composed form is right today (see REVIEWS.md).
-- `check`, `accepts` and `Construction_spell` always end, and never crash, unless memory runs out. `first_word` never crashes, and what it finds is inside the text and isn't empty.
+- `check`, `accepts` and `Construction_spell` always end, and never crash, unless memory runs out. Neither `first_word` crashes, unless the speller's runs out of memory, and what they find is inside the text and isn't empty.
 
 **Where the proofs stop:**
 - Reading a rulebook is only tested, apart from its `capital` and `forbid` lines. The proofs take the rest as it was read, so they don't cover:
@@ -164,11 +169,13 @@ Three of those tests use capitals, two reforms, new stems, `replace`, `similar` 
 - That `compile` doesn't crash or hang, on generated and damaged input.
 - That each of fifteen costly words of 200 KB is checked within 30 s and a heap of 20 MB, with the sample language. Another rulebook may need more.
 - That `max_steps` bounds the time of a search for corrections, on fourteen rulebooks with 200 rules of one kind, and one with 2,000 `capital` lines.
-- That `first_word` finds the words that a reader sees.
+- That `first_word` finds the words that a reader sees, and that `Speller_first_word` adds just the apostrophes that belong to them.
 - The C interface, with four threads sharing a speller, with a word of a million letters, with one of 200,000 apostrophes, and with 100,000 irregular stems.
 
 ## Speed
 hosts/c/test_library.c has a rulebook of 500,000 stems that all compound with each other, which is a hard case. On one core, it compiles in 0.6 s, a right word takes 9 µs to explain, and a mistake takes 15 ms on average to correct. The whole test needs 240 MB. With the sample language, the proofreader checks 1.5 million right words a second.
+
+If some stem, affix or listed word begins or ends with an apostrophe, `Speller_first_word` checks a word that has one beside it up to three times, without looking for corrections. In any other language it checks nothing.
 
 Where a capital stands for two letters, a search has to try both. With 500,000 random Greek stems whose accents are dropped in capitals, a mistake in all capitals takes 100 ms to correct, and 15 ms without the `capital` lines.
 

@@ -1,4 +1,5 @@
 # Reviews
+Findings are taken out once they're fixed, and the others keep their numbers.
 
 ## 2027-01-07, at 1d94cd3
 
@@ -48,7 +49,7 @@ A slash separates a rulebook's lines.
 
 ### For the owner to decide
 I saw each of these. They follow the written rules, but could hurt a user.
-1. **A document's words lose an apostrophe at either end.** With `class n / stems n un po' / forbid un'`, the proofreader passes the forbidden `un'`. It reports the right `po'` as "po: unknown; try po'", so taking the correction changes nothing. Listed words such as `col·legi` and `t.ex.` are cut in two and reported. The last ticket left word boundaries alone. Should they follow the rulebook?
+1. **A document's words are cut at other punctuation.** Listed words such as `col·legi` and `t.ex.` are cut in two and reported. The last ticket left word boundaries alone. Should they follow the rulebook?
 2. **A first capital can only be the word's first character.** If `ʻāina` (with U+02BB) or `'tis` is listed, `ʻĀina` and `'Tis` are mistakes, so such a word can't begin a sentence.
 3. **A spelling can outlive both its words** (NOTES.md). After `capital ß SS`, `replace daß dass` and a later `respell n dass das`, `DASS` is accepted, though daß and dass are both older spellings.
 4. **A forbidden word can get through in capitals** (NOTES.md). With `capital ê E / class n / stems n ê / forbid ệ` and a suffix that adds U+0323, `E` followed by U+0323 is accepted.

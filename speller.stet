@@ -123,8 +123,31 @@ export fn Speller.check(self, word: [u8], limits: Limits = default_limits) -> Ve
   :unknown(corrections_for(@grammar, letters, kind, limits))
 }
 
-// Returns where the first word in `text` is.
-export fn Speller.first_word(self, text: [u8]) -> Span? { document.first_word(text) }
+// Returns where the first word in `text` is, as the plain `first_word` does. But an apostrophe just
+// before or after it is part of it, if the word is then right, forbidden or an older spelling. Both
+// apostrophes are tried, then the last alone, and then the first alone.
+export fn Speller.first_word(self, text: [u8]) -> Span? {
+  claim if result is some(span) { span.start < span.end <= text.size }
+  claim never panics
+
+  bare = try document.first_word(text)
+
+  // This spares most languages three more checks of each word in quotation marks.
+  if not @grammar.has_outer_apostrophe { return bare }
+
+  wide = document.with_apostrophes(text, bare)
+  (has_first, has_last) = (wide.start < bare.start, bare.end < wide.end)
+  if has_first and has_last and @knows(text[wide.start..wide.end]) { return wide }
+  if has_last and @knows(text[bare.start..wide.end]) { return Span { ..bare, end: wide.end } }
+  if has_first and @knows(text[wide.start..bare.end]) { return Span { ..bare, start: wide.start } }
+  bare
+}
+
+fn Speller.knows(self, word: [u8]) -> Bool {
+  @check(word, Limits { max_corrections: 0, max_steps: 0 }) is :accepted(_)
+    | :forbidden(_)
+    | :outdated(_)
+}
 
 // A word that a rulebook's text forbids is never accepted, whatever else the rulebook says.
 pub proof fn forbid_lines_are_obeyed(source: [u8], word: Text, limits: Limits) {

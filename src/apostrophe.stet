@@ -62,6 +62,11 @@ pub fn kinds_in(word: Str) -> List<Apostrophe> {
   word.chars.filter_map(kind_of)
 }
 
+// Returns whether a text begins or ends with an apostrophe.
+pub fn is_at_either_end(text: Str) -> Bool {
+  text.starts_with("'") or text.starts_with("’") or text.ends_with("'") or text.ends_with("’")
+}
+
 // Gives a word's apostrophes these kinds, in order. Any further ones stay as they are.
 pub fn with_kinds(word: Str, kinds: [Apostrophe]) -> Text {
   claim utf8_chars(result.bytes) == given_kinds(utf8_chars(word.bytes), kinds)

@@ -10,7 +10,8 @@ pub data Span { start: Size, end: Size }
 // Returns where the first word in `text` is. A word is a run of letters and digits with their
 // accents, which a single hyphen or apostrophe may join to another run. An invisible character,
 // such as a soft hyphen, doesn't end it. Bare numbers are passed over. Bytes that aren't UTF-8
-// count as letters, so that the word that has them is reported and not cut in two.
+// count as letters, so that the word that has them is reported and not cut in two. An apostrophe at
+// either end is left out, since only `Speller.first_word` can tell it from a quotation mark.
 export fn first_word(text: [u8]) -> Span? {
   claim if result is some(span) { span.start < span.end <= text.size }
 
@@ -34,6 +35,17 @@ export fn first_word(text: [u8]) -> Span? {
   }
 
   if has_letter { Span { start, end } } else { none }
+}
+
+// Widens a word by the apostrophe just before it and the one just after it, if it has them.
+pub fn with_apostrophes(text: [u8], word: Span) -> Span {
+  proved require word.start < word.end <= text.size
+  claim result.start <= word.start and word.end <= result.end <= text.size
+
+  (before, after) = (text[..word.start], text[word.end..])
+  earlier = before.strip_suffix("'") else before.strip_suffix("’") else before
+  later = after.strip_prefix("'") else after.strip_prefix("’") else after
+  Span { start: earlier.size, end: text.size - later.size }
 }
 
 // A mark belongs to what's before it, which may be a letter, or a symbol such as an emoji.

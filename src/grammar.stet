@@ -1,6 +1,7 @@
 // A rulebook, compiled to a machine that reads a word from left to right, a piece at a time. Its
 // size depends on the stems and affixes, and not on how many words they build.
 
+import ./apostrophe { is_at_either_end }
 import ./construction { trimmed }
 import ./rulebook { ClassId, Edition, FormId, IrregularId, Morph, Rulebook, Standard, StemId }
 import ./trie { Trie }
@@ -30,6 +31,8 @@ pub type Grammar {
   bases: Trie<Entry>,
   // Suffixes and links.
   endings: Trie<Entry>,
+  // If not, no word of any edition or list begins or ends with an apostrophe.
+  pub readonly has_outer_apostrophe: Bool,
 }
   claim @book.is_whole()
   claim every pair in @bases.pairs() { is_entry(@book, pair.0.bytes, pair.1, true) }
@@ -162,7 +165,18 @@ pub fn Grammar.new(take book: Rulebook) -> Grammar {
     }
   }
 
-  Grammar { book, bases: Trie<Entry>.of(bases), endings: Trie<Entry>.of(endings) }
+  has_outer_apostrophe = bases.any(pair => is_at_either_end(pair.0))
+    or endings.any(pair => is_at_either_end(pair.0))
+    or book.capitals.any(own => is_at_either_end(own.all) or is_at_either_end(own.first))
+    or book.forbidden.any(word => is_at_either_end(word))
+    or book.replacements.any((word, _) => is_at_either_end(word))
+
+  Grammar {
+    book,
+    bases: Trie<Entry>.of(bases),
+    endings: Trie<Entry>.of(endings),
+    has_outer_apostrophe,
+  }
 }
 
 // Adds a piece under its own letters, and under what the drops that fit would leave of them.

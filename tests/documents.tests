@@ -83,6 +83,24 @@ test elided_words {
   "'"                  => ""
 }
 
+test "a word keeps its apostrophe, whichever one rule gives it" {
+  (source, word) = each(
+    ("class n\nstems n A*", "A*"),
+    ("class n\nstems n A\nprefix p n -> n\nform add *", "*A"),
+    ("class n\nstems n A\nsuffix s n -> n\nform add *", "A*"),
+    ("class n\nstems n B*A\nprefix p n -> n\nform drop B", "*A"),
+    ("class n\nstems n A*B\nsuffix s n -> n\nform drop B", "A*"),
+    ("class n\nstems n B\nsuffix s n -> n\nform\nirregular n B s A*", "A*"),
+    ("capital ŉ N *N\nclass n\nstems n ŉ", "*N"),
+    ("capital à A* À\nclass n\nstems n à", "A*"),
+    ("forbid *A", "*A"),
+    ("class n\nstems n B\nreform 1\nreplace A* B", "A*"),
+  )
+
+  written = word.replace("*", "'")
+  expect words(Speller.compile(source.replace("*", each("'", "’"))), written) == [written]
+}
+
 test "a word that isn't UTF-8 takes no apostrophe" {
   text: [u8; 4] = ['\'', 's', 0xf6, '\'']
   expect Speller.compile("class n\nstems n 's").first_word(text) is some(span)

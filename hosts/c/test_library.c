@@ -182,7 +182,12 @@ static void test_apostrophes(void) {
   char *word = malloc(PAIRS * sizeof "o'o’"), *end = word;
   for (int i = 0; i < PAIRS; i++) end = stpcpy(end, "o'o’");
   speller_Verdict verdict = speller_Speller_check(&compiled.ok, bytes_of(word), &speller_default_limits);
+  speller_SpanOrNone whole = speller_Speller_first_word(&compiled.ok, bytes_of(word));
   speller_drop_Speller(&compiled.ok);
+
+  // Only the speller knows that the last apostrophe isn't a quotation mark.
+  EXPECT(whole.is_some && whole.value.end == end - word, word);
+  EXPECT(speller_first_word(bytes_of(word)).value.end == end - strlen("’") - word, word);
 
   EXPECT(verdict.kind == speller_Verdict_accepted && verdict.accepted.apostrophes.size == 2 * PAIRS, word);
   const speller_Apostrophe *kinds = verdict.accepted.apostrophes.data;
