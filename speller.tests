@@ -479,3 +479,32 @@ test "a search that runs out of steps says so" {
   expect speller.check("skol", Limits { max_corrections: 0, max_steps: 0 }) is :unknown(found)
     and found == Corrections { words: [], is_cut_short: false }
 }
+
+// A tilde stands for a soft hyphen.
+fn hyphenated(word: Str, limits: Limits = default_limits) -> Corrections? {
+  :unknown(found) = velmish().check(word.replace("~", "\u{ad}"), limits) else return none
+  found
+}
+
+test "a hyphenated word's only correction is the word, or else today's spelling of it" {
+  (word, meant) = each(
+    ("ro~se~da~ler", "rosedaler"),
+    ("Ro~se~da~ler", "Rosedaler"),
+    ("tal~land", "talland"),
+    ("qvar~nen", "kvernen"),
+    ("~i’~~morgon~", "i’morgon"),
+  )
+
+  limits = Limits { max_corrections: each(1, 8), max_steps: each(0, default_limits.max_steps) }
+  expect hyphenated(word, limits) == Corrections { words: [meant], is_cut_short: false }
+  expect hyphenated(word, Limits { ..limits, max_corrections: 0 })
+    == Corrections { words: [], is_cut_short: false }
+}
+
+test "any other hyphenated word gets the corrections that it would without its soft hyphens" {
+  limits = Limits { ..default_limits, max_corrections: 3 }
+  expect hyphenated("vind~fisk", limits)?.words == ["vindsfisk", "mildfisk", "sinefisk"]
+  expect hyphenated("us~tor", limits)?.words == ["stor", "dator", "unustor"]
+  expect hyphenated("Hus~mu~ser~na", limits)?.words == ["Husmössen", "Hushuserna", "Husljuserna"]
+  expect hyphenated("~~~", limits) is some(found) and found.words.join(" ") == corrections("")
+}

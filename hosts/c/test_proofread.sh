@@ -31,6 +31,13 @@ echo Husmössen | expect 0 \
 echo "i'morgon I’morgon i’morgn imorgon" | expect 1 "1: i’morgn: unknown; try i’morgon
 1: imorgon: unknown; try i'morgon, morögon" $rules
 
+# A tilde stands for a soft hyphen.
+hyphenate() { sed "s/~/$(printf '\302\255')/g"; }
+echo "tal~land vind~fisk us~tor Hus~mu~ser~na" | hyphenate | expect 1 "$(echo "1: tal~land: unknown; try talland
+1: vind~fisk: unknown; try vindsfisk, mildfisk, sinefisk
+1: us~tor: unknown; try stor, dator, unustor
+1: Hus~mu~ser~na: unknown; try Husmössen, Hushuserna, Husljuserna" | hyphenate)" $rules
+
 french=dist/french.rules
 printf '%s\n' "class n done" "stems n ami eau clef presqu'île" "stems done aujourd’hui" \
   "prefix the n -> done" "form add l' before [ae]" > $french
