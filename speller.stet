@@ -91,6 +91,12 @@ export fn Speller.check(self, word: [u8], limits: Limits = default_limits) -> Ve
     every correction in found.words { is_right(@grammar.book, correction) }
   }
 
+  // A mistake that's right without its soft hyphens gets just that word.
+  claim if result is :unknown(found) and limits.max_corrections > 0 and word.utf8() is some(text) {
+    plain = text.replace("\u{ad}", "")
+    if is_right(@grammar.book, plain) { found.words == [plain] }
+  }
+
   claim never panics
   claim terminates
 

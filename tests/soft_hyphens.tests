@@ -1,0 +1,51 @@
+// A hyphenated document may have any number of soft hyphens, anywhere in a word. The other tests
+// check words that have none against the model.
+
+import random
+import /speller { Speller }
+import /src/corrections { Corrections, Limits, default_limits }
+import ./history { random_history }
+import ./model { all_texts, pick }
+
+fn hyphenated(edit rng: random.Rng, word: Str) -> Text {
+  var chars = word.char_list()
+  for _ in 0..=rng.below(5) {
+    at = rng.below(chars.size + 1)
+    chars.insert(at, '\u{ad}')
+  }
+
+  chars.map(char => "{char}").join("")
+}
+
+fn just(word: Str, limits: Limits) -> Corrections {
+  Corrections { words: if limits.max_corrections > 0 { [word] } else { [] }, is_cut_short: false }
+}
+
+test "a hyphenated word is unknown, and is offered what the plain word is or gets" (seed: u64) {
+  var rng = random.new(seed)
+  has_own_capitals = rng.below(2) == 0
+  history = random_history(edit rng, 3, has_own_capitals, has_irregulars: true)
+  speller = Speller.compile(history.source)
+  for word in all_texts(3, has_capitals: true) {
+    limits = Limits {
+      max_corrections: u32(rng.below(3)),
+      max_steps: pick(edit rng, [0, 30, default_limits.max_steps]),
+    }
+
+    expected = match speller.check(word, limits) {
+      :accepted(_) => just(word, limits)
+      :outdated(older) => just(older.new_spelling, limits)
+      :forbidden(found) | :unknown(found) => found
+      :not_utf8 => panic("a text is UTF-8")
+    }
+
+    expect speller.check(hyphenated(edit rng, word), limits) is :unknown(found)
+      and found == expected
+  }
+}
+
+test "a word that's right without its soft hyphens keeps each apostrophe as it was written" {
+  speller = Speller.compile("class n\nstems n rock'n'roll\nreform 1\nreplace rok'n'rol rock'n'roll")
+  expect speller.check("rock’n'\u{ad}roll") is :unknown(found) and found.words == ["rock’n'roll"]
+  expect speller.check("rok’n'\u{ad}rol") is :unknown(found) and found.words == ["rock’n’roll"]
+}
