@@ -13,6 +13,7 @@
 7. Where a stem and a suffix are irregular today, no accepted word, correction or new spelling joins them in any way but a listed FORM.
 8. Changing an apostrophe from one kind to the other never changes whether my word is right.
 9. If neither the rulebook nor my word has an apostrophe, the rules for apostrophes change no answer and don't slow it down.
+10. If my word is right without its soft hyphens, that's the correction that I get.
 
 ## Other rules
 - A word may be written as it's listed, with a first capital, or in all capitals. A listed capital can't be left out.
@@ -23,7 +24,7 @@
 - If an affix adds an accent to a letter that has a `capital` line, the accent goes on that line's capital. If that's several letters, or another letter's too, then `forbid` and `replace` may miss this spelling in capitals. With `capital ê E`, `forbid ệ` doesn't cover the Ẹ that ê and a separate dot give, which is also how ẹ is written. An affix can avoid this with `add ệ drop ê`.
 - Forbidding a word doesn't forbid what's built from it, so the academy lists each inflection that it wants rejected too.
 - A word that mixes old and new spelling was never right, so it's a mistake, and gets corrections.
-- A word with a soft hyphen is one mistake, whose correction is the word without it. A server that wants it accepted takes soft hyphens out first.
+- If a word is right or an older spelling without its soft hyphens, its one correction takes none of `max_steps`, so it's given even if that's 0. A server that wants such a word accepted takes soft hyphens out first.
 - A word whose accents aren't written as its pieces write them is a mistake. If they're decomposed (NFD), its first correction is the composed word, and a server that wants it accepted converts its documents to NFC.
 - If an affix adds the accent, it's the composed form that's a mistake, and it may be too far off to get a correction. So a server for such a language mustn't convert to NFC, and `replace` can't give such a word. An affix can avoid this with `add á drop a`.
 - The forbidden list covers every edition, wherever it stands in the rulebook. An older spelling whose new one is forbidden, or that today's rules can't write, is a mistake.

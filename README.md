@@ -69,7 +69,9 @@ A construction lists a word's stems and affixes in order. If a stem and its suff
 
 The pieces have the kind of apostrophe that comes first in the rulebook, which may not be the writer's. `apostrophes` lists the kind of each one in the word, in order. To apply the pieces yourself, give the word those kinds last, after its capitals.
 
-Corrections are the accepted words within two edits, apart from the first one for a regular form (see below). An edit adds, removes or changes a letter, or swaps two neighbors. Letters that are swapped have to be side by side in both words. Edits are counted on a correction's letters as it's offered, so STRASE is one edit from STRASSE. Fewer edits rank first, then fewer stems, then likely slips (a swap, a doubled or undoubled letter, or `similar` letters). The caller sets how many corrections it wants and how much work the search may do, and is told if that cut the search short.
+Corrections are the accepted words within two edits, apart from those for soft hyphens and the first one for a regular form (see below). An edit adds, removes or changes a letter, or swaps two neighbors. Letters that are swapped have to be side by side in both words. Edits are counted on a correction's letters as it's offered, so STRASE is one edit from STRASSE. Fewer edits rank first, then fewer stems, then likely slips (a swap, a doubled or undoubled letter, or `similar` letters). The caller sets how many corrections it wants and how much work the search may do, and is told if that cut the search short.
+
+A word with soft hyphens (U+00AD) is unknown, however many it has. If it's right without them, that's its only correction, with each apostrophe as it was written. If it's an older spelling without them, today's spelling is its only correction. Otherwise it gets the corrections that it would get without them.
 
 ## Writing a rulebook
 It's UTF-8, with one rule on each line. Lines end with LF or CR LF. `#` begins a comment. A name has to be declared before it's used. Words are separated by spaces alone, so one on a `stems`, `form`, `forbid`, `respell` or `replace` line, or an irregular form, is refused if it has a comma, a semicolon, or the invisible U+00AD, U+200B, U+2060 or U+FEFF.
@@ -141,6 +143,7 @@ The claims are in speller.stet. They rest on src/rules.stet, which says what it 
 - The language's own capitals are just those on the rulebook's `capital` lines, and a reported construction carries them.
 - A word on a `forbid` line is never accepted, in any casing or with either apostrophe, and `check` calls it forbidden. The only other words that it calls forbidden are those same words with their accents written another way.
 - Every correction is accepted, and so is the new spelling that's given for an older one. Each is checked on every call, and left out if it isn't.
+- If an unknown word is right without its soft hyphens, that's its only correction, unless the caller asks for none. That a word with soft hyphens is unknown is only tested.
 - A word is only called an older spelling if it isn't right today, and was last right just before the reform that's named. But any word that the reform replaces with a `replace` line counts as having been right, however its accents are written, and even if the rules never built it. So a word with decomposed accents may be called older though its composed form is right today (see REVIEWS.md).
 - `check`, `accepts` and `Construction_spell` always end, and never crash, unless memory runs out. Neither `first_word` crashes, unless the speller's runs out of memory, and what they find is inside the text and isn't empty.
 
@@ -165,9 +168,10 @@ Three of those tests use capitals, two reforms, new stems, `replace`, `similar` 
 
 **Also only tested:**
 - Which kind of apostrophe a correction or a new spelling has, that changing its kind is no edit, and that no correction is offered twice. On random rulebooks, any mix of the two kinds gets the verdicts and corrections that one ordinary letter would.
+- That any other word with soft hyphens gets the new spelling or the corrections that it would without them, on random rulebooks.
 - That `forbid` and `replace` cover a word in every casing, however its accents are written, with four sets of capitals. NOTES.md has one case that they don't cover.
 - That `compile` doesn't crash or hang, on generated and damaged input.
-- That each of fifteen costly words of 200 KB is checked within 30 s and a heap of 20 MB, with the sample language. Another rulebook may need more.
+- That each of eighteen costly words of 200 KB is checked within 30 s and a heap of 20 MB, with the sample language. Another rulebook may need more.
 - That `max_steps` bounds the time of a search for corrections, on fourteen rulebooks with 200 rules of one kind, and one with 2,000 `capital` lines.
 - That `first_word` finds the words that a reader sees, and that `Speller_first_word` adds just the apostrophes that belong to them.
 - The C interface, with four threads sharing a speller, with a word of a million letters, with one of 200,000 apostrophes, and with 100,000 irregular stems.

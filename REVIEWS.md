@@ -32,11 +32,6 @@ A slash separates a rulebook's lines.
 - Seen: line 6 is refused with "`Kvarn` isn't a word after this reform".
 - Line 6 of `capital ß SS / class n / stems n maße masse mase menge / reform 1 / replace maße mase / replace menge masse` is refused too, for `MASSE`.
 
-**4. A word with soft hyphens may get no correction, or another word first.**
-- Rulebook: sample/velmish.rules. Words: `ro-se-da-ler` and `tal-land`, with U+00AD for each hyphen. A hyphenated document has one between any two syllables.
-- Right: `rosedaler` and `talland`, which are both accepted. NOTES.md says that such a word's correction is the word without the soft hyphen.
-- Seen: the first has no correction. The second gets `taleland, talland, dalland`.
-
 **5. `compile` doesn't always give the first bad line.**
 - Rulebook: `class n / stems n a / reform 1 / replace a zz / bogus`.
 - Right: line 4, since zz isn't a word. README.md and speller.h promise the first bad line.
@@ -55,7 +50,7 @@ I saw each of these. They follow the written rules, but could hurt a user.
 4. **A forbidden word can get through in capitals** (NOTES.md). With `capital ê E / class n / stems n ê / forbid ệ` and a suffix that adds U+0323, `E` followed by U+0323 is accepted.
 5. **`forbid` and `replace` don't follow a respelled stem.** After `forbid qvarner` and `respell n qvarn kvarn`, `kvarner` is accepted, and offered as the correction. After `replace dalmor dalsmor` and a later `respell n dal daal`, `daalmor` is accepted.
 6. **Two slips in a rulebook pass without a message.** `forbid hus` followed by an invisible direction mark (U+200F), as right-to-left text often has, forbids nothing. And `after [a-z]` means a, - or z, and not a range.
-7. **An older spelling with a second slip gets little help.** With the sample, `qvarnen` is updated, but with a soft hyphen in it there's no correction. Likewise after `respell n café kaffe`, a decomposed `café` is a mistake, and kaffe isn't offered.
+7. **An older spelling with a second slip gets little help.** After `respell n café kaffe`, a decomposed `café` is a mistake, and kaffe isn't offered.
 
 ## 2027-01-07, second review, at 1e1281e
 The code hasn't changed since the review above, so its findings stand, and the numbers here go on from its own.

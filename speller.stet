@@ -4,7 +4,7 @@
 // and a document can hold anything.
 
 import ./src/analysis { analyze_current, is_accepted }
-import ./src/apostrophe { differ_only_in_kinds, kinds_in, restores }
+import ./src/apostrophe { Apostrophe, differ_only_in_kinds, kinds_in, restores }
 import ./src/construction { Construction }
 import ./src/corrections { Corrections, Limits, corrections_for, default_limits }
 import ./src/document { Span }
@@ -119,14 +119,46 @@ export fn Speller.check(self, word: [u8], limits: Limits = default_limits) -> Ve
     return :forbidden(corrections_for(@grammar, letters, kind, limits))
   }
 
-  if reform.update(@grammar, letters) is some(older) {
-    prove ended_at(@grammar.book, @grammar.book.apostrophe.applied(text), older.reform)
-    prove not is_word(@grammar.book, letters, @grammar.book.current_edition())
-    new_spelling = kind.apply(older.new_spelling)
-    if @accepts(new_spelling) { return :outdated(Outdated { ..older, new_spelling }) }
+  if @update(letters, kind) is some(older) { return :outdated(older) }
+
+  plain = text.replace(soft_hyphen, "")
+  if plain != text { return :unknown(@correct_hyphenated(plain, kind, limits)) }
+  :unknown(corrections_for(@grammar, letters, kind, limits))
+}
+
+const soft_hyphen = "\u{ad}"
+
+// Takes a word that isn't right today, with the rulebook's kind of apostrophe, and gives its new
+// spelling with `kind`.
+fn Speller.update(self, letters: Str, kind: Apostrophe) -> Outdated? {
+  claim if result is some(older) {
+    ended_at(@grammar.book, letters, older.reform) and is_right(@grammar.book, older.new_spelling)
   }
 
-  :unknown(corrections_for(@grammar, letters, kind, limits))
+  claim never panics
+  claim terminates
+
+  older = try reform.update(@grammar, letters)
+  new_spelling = kind.apply(older.new_spelling)
+  if @accepts(new_spelling) { Outdated { ..older, new_spelling } } else { none }
+}
+
+// Takes a word whose soft hyphens have been taken out, since they aren't edits.
+fn Speller.correct_hyphenated(self, plain: Str, kind: Apostrophe, limits: Limits) -> Corrections {
+  claim every correction in result.words { is_right(@grammar.book, correction) }
+  claim if limits.max_corrections > 0 and is_right(@grammar.book, plain) { result.words == [plain] }
+  claim never panics
+  claim terminates
+
+  if limits.max_corrections == 0 { return Corrections { words: [], is_cut_short: false } }
+  if is_accepted(@grammar, plain) { return Corrections { words: [plain], is_cut_short: false } }
+
+  letters = @grammar.book.apostrophe.apply(plain)
+  if not @grammar.book.forbids(letters) and @update(letters, kind) is some(older) {
+    return Corrections { words: [older.new_spelling], is_cut_short: false }
+  }
+
+  corrections_for(@grammar, letters, kind, limits)
 }
 
 // Returns where the first word in `text` is, as the plain `first_word` does. But an apostrophe just

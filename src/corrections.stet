@@ -12,7 +12,8 @@ import ./rules { is_right }
 import ./spelling { spell_in }
 
 // How much to ask of a search for corrections. If either is 0, there's no search. Correcting a
-// regular form to an irregular one needs no search, and takes no steps.
+// regular form to an irregular one needs no search, and takes no steps. Nor does correcting a word
+// that's right or an older spelling without its soft hyphens.
 pub data Limits {
   max_corrections: u32,
   // A step is about one letter tried in one stem or affix, or one form tried. Compounds have no

@@ -28,6 +28,9 @@ static const Case cases[] = {
     {"", "hus", "mössen", speller_Verdict_accepted, NULL},
     {"", "hus", "muserna", speller_Verdict_unknown, "husmössen"},
     {"", "photo", "-ögor", speller_Verdict_outdated, NULL},
+    {"", "hus\u00ad", "mössen", speller_Verdict_unknown, "hushusmössen"},
+    {"", "pho\u00adto", "hus", speller_Verdict_unknown, "fotohus"},
+    {"", "\u00ad", "skol", speller_Verdict_unknown, "sköl"},
     {"", "i'’", "", speller_Verdict_unknown, NULL},
     {"", "x", "", speller_Verdict_unknown, NULL},
     {"a", "\u0301\u0316", "", speller_Verdict_unknown, NULL},
