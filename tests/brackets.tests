@@ -2,6 +2,7 @@
 
 import /speller { Speller }
 import /src/reader { BadRule }
+import ./model { all_lists }
 
 // A slash separates a rulebook's lines.
 fn compiled(lines: Str) -> Speller { Speller.compile(lines.replace(" / ", "\n")) }
@@ -48,4 +49,57 @@ test "a letter and the accents that NFC joins to it are one letter" {
   speller =
     compiled("class n p / stems n ba bä bo / suffix s n -> p / form add s after [aa\u{308}]")
   expect speller.accepts("bas") and speller.accepts("bäs") and speller.check("bos") is :unknown(_)
+}
+
+type Kind = letter | mark | symbol | two_in_one
+
+table Sign   | text: Str | kind: Kind {
+  a          | "a"       | :letter
+  a_umlaut   | "ä"       | :letter
+  umlaut     | "\u{308}" | :mark
+  tamil_ee   | "\u{bc7}" | :mark
+  tamil_aa   | "\u{bbe}" | :mark
+  tamil_oo   | "\u{bcb}" | :mark
+  dda        | "\u{921}" | :letter
+  nukta      | "\u{93c}" | :mark
+  dotted_dda | "\u{95c}" | :two_in_one
+  hyphen     | "-"       | :symbol
+}
+
+// Returns the letters that the academy listed, or none if the text can't show them.
+fn meant_by(written: [Sign]) -> List<Sign>? {
+  var letters = List<Sign>()
+  for sign in written {
+    if sign.kind is :two_in_one { return none }
+    match (letters.last(), sign) {
+      (some(:a), :umlaut) => letters[letters.size - 1] = :a_umlaut
+      (some(:tamil_ee), :tamil_aa) => return none
+      (some(previous), _) if previous.kind is :letter and sign.kind is :mark => return none
+      else => letters.push(sign)
+    }
+  }
+
+  letters
+}
+
+test "brackets match just the letters that were listed, or are refused if that's unclear" {
+  run_as_written()
+  written = each(all_lists(Sign.all.size, 3)).map(at => Sign.all[at])
+  is_negated = each(false, true)
+  brackets = "[{if is_negated { "^" } else { "" }}{written.map(sign => sign.text).join("")}]"
+  letters = Sign.all.filter(sign => sign.kind is not :two_in_one)
+
+  // The letter that's looked at is beside the link. No accent joins a q.
+  (pattern, stem, word) = each(("after [q]*", "q*", "q*+q"), ("before *q", "*q", "q+*q"))
+  stems = letters.map(sign => stem.replace("*", sign.text)).join(" ")
+  form = "form add + {pattern.replace("*", brackets)}"
+  speller = compiled("class n / stems n q {stems} / link l n + n -> n / {form}") catch e {
+    expect e.line == 4 and meant_by(written) is none
+    return
+  }
+
+  meant = try meant_by(written)
+  for sign in letters {
+    expect speller.accepts(word.replace("*", sign.text)) == (meant.has(sign) != is_negated)
+  }
 }
