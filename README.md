@@ -108,6 +108,11 @@ It's UTF-8, with one rule on each line. Lines end with LF or CR LF. `#` begins a
 - `drop` gives letters that it takes off its neighbor: off the start of the next piece for a prefix, and otherwise off the end of the previous one. It only fits if they're there, and no letter can be dropped twice.
 - `after` is how the previous piece has to end, for a suffix or a link, and `before` is how the next has to begin, for a prefix or a link. In these, `[aä]` is any one of those letters, and `[^aä]` is any other.
 
+**Each letter in brackets has to be one character in NFC.** A letter and the accents that NFC joins to it are one, so ä may be written either way. Otherwise the text can't show what was meant, and the line is refused if:
+- NFC would split a character in its brackets, as it does ड़ (U+095C). Write that letter without brackets, in a form of its own.
+- NFC would join two combining marks there into one, as it does the Tamil U+0BC7 and U+0BBE. List them in another order.
+- A mark there follows a letter even after NFC. If the two are one letter, write it without brackets. Otherwise list the mark before any letter.
+
 A form sees only the stem or affix right beside it, as the rulebook lists it, even if that's an affix with no letters.
 
 ### Apostrophes
@@ -170,6 +175,7 @@ Three of those tests use capitals, two reforms, new stems, `replace`, `similar` 
 - Which kind of apostrophe a correction or a new spelling has, that changing its kind is no edit, and that no correction is offered twice. On random rulebooks, any mix of the two kinds gets the verdicts and corrections that one ordinary letter would.
 - That any other word with soft hyphens gets the new spelling or the corrections that it would without them, on random rulebooks.
 - That `forbid` and `replace` cover a word in every casing, however its accents are written, with four sets of capitals. NOTES.md has one case that they don't cover.
+- That brackets match just the letters that are listed in them, or are refused, on every list of up to three of ten letters, marks and symbols.
 - That `compile` doesn't crash or hang, on generated and damaged input.
 - That each of eighteen costly words of 200 KB is checked within 30 s and a heap of 20 MB, with the sample language. Another rulebook may need more.
 - That `max_steps` bounds the time of a search for corrections, on fourteen rulebooks with 200 rules of one kind, and one with 2,000 `capital` lines.

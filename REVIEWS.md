@@ -67,13 +67,6 @@ I called the released library from C, and looked at what that review's model lef
 ### Bugs, worst first
 A slash separates a rulebook's lines.
 
-**7. Brackets can match other letters than those in them, so a right word is rejected and a wrong one accepted.**
-- Rulebook: `class n p / stems n பலா / suffix s n -> p / form add வை after [XY]`, where X is the Tamil vowel sign U+0BC7 and Y is U+0BBE. Word: `பலாவை`.
-- Right: accepted. The stem ends in Y, and README.md says that brackets are any one of their letters.
-- Seen: unknown. With `[YX]` it's accepted, so the order in the brackets decides.
-- With `class n p / stems n खंड / suffix s n -> p / form add ों after [Z] / form add ें`, where Z is the one Hindi character U+095C (ड़), `खंडों` is accepted and `खंडें` rejected, though the stem ends in plain ड. With `after Z`, it's rightly the other way round.
-- NOTES.md does say that a rulebook is converted to NFC, but both rulebooks compile without a message, and nothing says that this changes a list of letters.
-
 **8. With a capital, an older spelling is updated to an unrelated word.**
 - Rulebook: `class n name / stems n qvarn / stems name Kvarn Mölla / reform 1 / respell n qvarn kvarn / reform 2 / respell n kvarn kvern / replace Kvarn Mölla`. Words: `Qvarn` and `QVARN`.
 - Right: `Kvern` and `KVERN`. `qvarn` is updated to kvern, `Kvern` is accepted, and the name was never spelled Qvarn. NOTES.md says that a new spelling keeps the writer's capitals.

@@ -2,6 +2,7 @@
 
 import unicode
 import ./apostrophe { Apostrophe, kinds_in }
+import ./brackets
 import ./casing { Capital, Casing, differ_only_in_capitals }
 import ./pattern { Pattern }
 import ./rulebook {
@@ -59,6 +60,8 @@ pub fn read_rulebook(source: [u8]) -> Rulebook fails BadRule {
       prove unicode.words(composed) == words_on(bytes, apostrophe)
       reader.read_rule(unicode.words(composed))
     }
+
+    reader.refuse_unclear_brackets(rule)
 
     prove reader.book.capitals == before.book.capitals + capitals_on(words_on(bytes, apostrophe))
 
@@ -372,6 +375,18 @@ fn Reader.add_form(edit self, words: [Str]) {
 
 fn Reader.pattern(self, text: Str) -> Pattern {
   Pattern.parse(text) else fail @bad("the brackets in `{text}` are wrong")
+}
+
+// Takes a rule as it was written, since NFC would hide what it changes.
+fn Reader.refuse_unclear_brackets(self, rule: Str) {
+  if not rule.has('[') { return }
+  words = unicode.words(rule)
+  if words.first() != "form" { return }
+  for pair in words[1..].chunks(2) {
+    if pair is ["after" | "before", pattern] and brackets.problem_in(pattern) is some(problem) {
+      fail @bad(problem)
+    }
+  }
 }
 
 fn Reader.end_forms(edit self) {

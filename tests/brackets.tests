@@ -20,7 +20,7 @@ fn hindi(pattern: Str) -> Speller {
 test "two marks that NFC would join are refused, and are two letters in the other order" {
   expect tamil("[\u{bc7}\u{bbe}]") fails BadRule {
     line: 4,
-    message: "in brackets, NFC would join `\u{bc7}` (U+0BC7) and `\u{bbe}` (U+0BBE) into `\u{bca}` (U+0BCA). List them in another order, or write the joined mark if that's what you mean",
+    message: "in brackets, NFC would join `\u{bc7}` (U+0BC7) and `\u{bbe}` (U+0BBE) into `\u{bcb}` (U+0BCB). List them in another order, or write the joined mark if that's what you mean",
   }
 
   expect tamil("[\u{bbe}\u{bc7}]").accepts("பலாவை")
@@ -49,6 +49,28 @@ test "a letter and the accents that NFC joins to it are one letter" {
   speller =
     compiled("class n p / stems n ba bä bo / suffix s n -> p / form add s after [aa\u{308}]")
   expect speller.accepts("bas") and speller.accepts("bäs") and speller.check("bos") is :unknown(_)
+}
+
+// Returns how the message begins.
+fn complaint(form: Str) -> Text {
+  _ = compiled("class n / link l n + n -> n / form {form}") catch e { return e.message.cut('`').0 }
+  "none"
+}
+
+test complaint {
+  // A nukta doesn't keep these two Telugu marks apart.
+  "after [\u{c46}\u{c3c}\u{c56}]"                  => "in brackets, NFC would join "
+  "after [\u{bbe}\u{bc7}\u{bbe}\u{bc7}\u{bcb}]"    => "in brackets, NFC would join "
+  "after [\u{344}]"                                => "in brackets, NFC would split "
+  "after [a] before [b][é\u{323}]"                 => "in brackets, "
+  "after [u\u{344}e\u{302}\u{323}\u{b92}\u{bd7}]"  => "none"
+  "after [\u{301}\u{323}\u{340}\u{212b}]"          => "none"
+  "after q[\u{308}]\u{95c}"                        => "none"
+  "add [\u{95c}] drop [\u{95c}] # after [\u{95c}]" => "none"
+}
+
+test "long brackets are quick to read" {
+  expect complaint("after [{each("a\u{308}", "\u{301}\u{323}").repeat(100_000)}]") == "none"
 }
 
 type Kind = letter | mark | symbol | two_in_one
