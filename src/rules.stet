@@ -21,7 +21,8 @@ pub spec fn was_right(book: Rulebook, word: Str, edition: Edition) -> Bool {
       and not book.replaces(word, edition)
 }
 
-// The word was right until the reform of this name, and hasn't been since.
+// The word was right until the reform of this name, and hasn't been since. If a reform has replaced
+// it since, it's replaced today too.
 pub spec fn ended_at(book: Rulebook, word: Str, reform: Str) -> Bool {
   opaque
 
@@ -29,7 +30,14 @@ pub spec fn ended_at(book: Rulebook, word: Str, reform: Str) -> Bool {
     book.reforms[edition] == reform
       and was_right(book, word, edition)
       and every later in edition + 1..book.current_edition() { not was_right(book, word, later) }
+      and not came_back_after(book, word, edition)
   }
+}
+
+// The word was replaced in an edition after this one, and isn't today.
+pub spec fn came_back_after(book: Rulebook, word: Str, edition: Edition) -> Bool {
+  not book.replaces(word, book.current_edition())
+    and any later in edition + 1..book.current_edition() { book.replaces(word, later) }
 }
 
 // The edition's rules build the word, and none of its reforms has replaced it.

@@ -77,6 +77,34 @@ test "forbid and replace cover a word however it's written, and no other word" (
   }
 }
 
+test "a word that a reform brings back isn't still replaced, however it's written" (seed: u64) {
+  var rng = random.new(seed)
+  word = random_word(edit rng)
+  (listed, given) = (any_spelling(edit rng, word), any_spelling(edit rng, word))
+  stem = given[..given.char_list()[0].utf8_size()]
+  form = if stem == given { "form" } else { "form add {given[stem.size..]}" }
+  gives = pick(edit rng, [
+    "stems n {given}",
+    "respell n x {given}",
+    "stems n {given}\nreplace x {given}",
+    "irregular n x rest {given}",
+    "regular n {stem} rest",
+  ])
+
+  // The rules build every spelling of the word, or hardly any.
+  builds_all = each(false, true)
+  source = each(capital_lines)
+    + (if builds_all { language() } else { "class n\n" })
+    + "class end\nstems n x y {stem}\nsuffix rest n -> end\n{form}\nirregular n {stem} rest\n"
+    + "reform 1\nreplace {listed} y\nreform 2\n{gives}"
+  capitals = read_rulebook(source).capitals
+  speller = Speller.compile(source)
+  for casing in Casing.all {
+    verdict = speller.check(casing.apply(any_spelling(edit rng, word), capitals), no_corrections)
+    expect verdict is :accepted(_) or verdict is :unknown(_) and not builds_all
+  }
+}
+
 test "a word with two stray letters is corrected, however it's written" (seed: u64) {
   var rng = random.new(seed)
   word = random_word(edit rng)
