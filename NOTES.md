@@ -14,6 +14,7 @@
 8. Changing an apostrophe from one kind to the other never changes whether my word is right.
 9. If neither the rulebook nor my word has an apostrophe, the rules for apostrophes change no answer and don't slow it down.
 10. If my word is right without its soft hyphens, that's the correction that I get.
+11. A word that a reform brought back isn't treated as still replaced, however its accents are written.
 
 ## Other rules
 - A word may be written as it's listed, with a first capital, or in all capitals. A listed capital can't be left out.

@@ -149,7 +149,7 @@ The claims are in speller.stet. They rest on src/rules.stet, which says what it 
 - A word on a `forbid` line is never accepted, in any casing or with either apostrophe, and `check` calls it forbidden. The only other words that it calls forbidden are those same words with their accents written another way.
 - Every correction is accepted, and so is the new spelling that's given for an older one. Each is checked on every call, and left out if it isn't.
 - If an unknown word is right without its soft hyphens, that's its only correction, unless the caller asks for none. That a word with soft hyphens is unknown is only tested.
-- A word is only called an older spelling if it isn't right today, and was last right just before the reform that's named. But any word that the reform replaces with a `replace` line counts as having been right, however its accents are written, and even if the rules never built it. So a word with decomposed accents may be called older though its composed form is right today (see REVIEWS.md).
+- A word is only called an older spelling if it isn't right today, and was last right just before the reform that's named. A word that the reform replaces with a `replace` line counts as having been right, however its accents are written, and even if the rules never built it. But a word that isn't replaced today is never called older for a reform that replaced it, or for one before that.
 - `check`, `accepts` and `Construction_spell` always end, and never crash, unless memory runs out. Neither `first_word` crashes, unless the speller's runs out of memory, and what they find is inside the text and isn't empty.
 
 **Where the proofs stop:**
@@ -174,7 +174,7 @@ Three of those tests use capitals, two reforms, new stems, `replace`, `similar` 
 **Also only tested:**
 - Which kind of apostrophe a correction or a new spelling has, that changing its kind is no edit, and that no correction is offered twice. On random rulebooks, any mix of the two kinds gets the verdicts and corrections that one ordinary letter would.
 - That any other word with soft hyphens gets the new spelling or the corrections that it would without them, on random rulebooks.
-- That `forbid` and `replace` cover a word in every casing, however its accents are written, with four sets of capitals. NOTES.md has one case that they don't cover.
+- That `forbid` and `replace` cover a word in every casing, however its accents are written, with four sets of capitals. NOTES.md has one case that they don't cover. Each kind of line that brings a word back is tested in the same way.
 - That brackets match just the letters that are listed in them, or are refused, on every list of up to three of ten letters, marks and symbols.
 - That `compile` doesn't crash or hang, on generated and damaged input.
 - That each of eighteen costly words of 200 KB is checked within 30 s and a heap of 20 MB, with the sample language. Another rulebook may need more.

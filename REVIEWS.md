@@ -20,12 +20,6 @@ A slash separates a rulebook's lines.
 - Seen: both are accepted, and explained as `paa[n]`, while `paa` is still an older spelling of på.
 - The same happens with a language's own capitals. With `capital ß SS / class n / stems n maße mase / reform 1 / replace maße mase / reform 2 / stems n masse / reform 3 / respell n masse mas`, `MASSE` is accepted as `maße[n]`.
 
-**2. A word that has come back is still called an older spelling if its accents are decomposed, and the writer is sent to another word.**
-- Rulebook: `class n / stems n café kafe / reform 1 / replace café kafe / reform 2 / stems n café`. Word: `cafe` followed by U+0301.
-- Right: a mistake whose first correction is `café`, which is right today. NOTES.md says so of decomposed words, and says that a word comes back when a later reform lists it.
-- Seen: "older spelling; the 1 reform replaced it, and today it's kafe". The composed `café` is accepted.
-- With `reform 3 / respell n café kaffé` added, the composed word is updated to kaffé, and the decomposed one still to kafe.
-
 **3. A good rulebook is refused if a new word's capitals look like a word that the same reform replaces.**
 - Rulebook: `class n name / stems n mölla kvarn / stems name Kvarn Kvern / reform 1 / replace Kvarn Kvern / replace mölla kvarn`.
 - Right: it compiles, and mölla is an older spelling of kvarn. NOTES.md refuses a new word that the rules don't build, but they build kvarn, and it's accepted if the last line is left out.

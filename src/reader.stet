@@ -439,7 +439,11 @@ fn Reader.bring_back_regular(edit self, listed: StemId, suffix: AffixId) {
   stem = @book.stem_in(listed, edition)
   if not @makes_word(stem, suffix) or @book.is_irregular(stem, suffix, edition) { return }
   form = @book.choose_form(suffix, @book.stems[stem].text, "", edition) else return
-  if @book.regular_form(stem, form) is some(word) { @bring_back(word) }
+  word = @book.regular_form(stem, form) else return
+  @bring_back(word)
+
+  // Replaced words are listed in NFC, while a suffix may add a separate accent.
+  @bring_back(unicode.nfc(word))
 }
 
 fn Reader.end_irregulars(edit self, stem: StemId, suffix: AffixId) {

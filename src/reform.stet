@@ -15,21 +15,29 @@ pub data Outdated {
   new_spelling: Text,
 }
 
-// Takes a word that isn't right today. Returns none if it never was, or if the rules no longer have
-// a spelling for it.
+// Takes a word that isn't right today. Returns none if it never was, if it came back after it was
+// replaced, or if the rules no longer have a spelling for it.
 pub fn update(grammar: Grammar, word: Str) -> Outdated? {
   claim if result is some(older) { ended_at(grammar.book, word, older.reform) }
   claim never panics
   claim terminates
 
   book = grammar.book
+  is_replaced = book.replacement(word, book.current_edition()) is not none
   for edition in reverse 0..book.current_edition() {
     invariant every later in edition..book.current_edition() { not was_right(book, word, later) }
+    invariant every later in edition..=book.current_edition() {
+      book.replaces(word, later) == is_replaced
+    }
+
+    if book.replacement(word, edition) is not none {
+      // A word that came back was right again, so these aren't the accents that it came back with.
+      if not is_replaced { return none }
+      continue
+    }
 
     // The rulebook needn't be able to build a word that it lists as replaced.
-    is_listed =
-      book.replacement(word, edition) is none and book.replacement(word, edition + 1) is not none
-    if is_listed or analyze(grammar, word, edition) is not none {
+    if is_replaced or analyze(grammar, word, edition) is not none {
       return Outdated {
         reform: book.reforms[edition],
         new_spelling: try carry_forward(grammar, word, edition),
@@ -54,8 +62,7 @@ fn carry_forward(grammar: Grammar, word: Str, edition: Edition) -> Text? {
   book = grammar.book
 
   // If a later reform has replaced the word again, that one wins.
-  latest = book.replacement(word, book.current_edition()) else book.replacement(word, edition + 1)
-  var carried = if latest is some(ruling) {
+  var carried = if book.replacement(word, book.current_edition()) is some(ruling) {
     try new_word_of(grammar, ruling, :as_listed)
   } else {
     Carried { found: try analyze(grammar, word, edition), edition }
