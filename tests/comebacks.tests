@@ -44,3 +44,39 @@ test "a regular form with a separate accent comes back, in the language's own ca
   expect verdict(lines, each("cafe\u{301}", "CAFE\u{301}")) == "right"
   expect compiled(lines).check("café") is :unknown(_)
 }
+
+const paa_named =
+  "class n name / stems n paa på / reform 1 / replace paa på" + " / reform 2 / stems name Paa"
+
+const paa_gone = paa_named + " / reform 3 / respell name Paa Po"
+
+test "a replaced word's capitals are only right while a name is spelled that way" {
+  expect verdict(paa_named, each("Paa", "PAA")) == "right"
+  expect verdict(paa_gone, "paa") == "på since 1"
+  expect verdict(paa_gone, "Paa") == "Po since 3"
+  expect verdict(paa_gone, "PAA") is "PO since 3" | "PÅ since 3"
+  expect verdict("{paa_gone} / reform 4 / respell name Po Pu", "Paa") == "Pu since 3"
+  expect verdict("{paa_gone} / reform 4 / stems {each("n paa", "name Paa")}", "PAA") == "right"
+}
+
+test "the same goes for a word that looks like it in the language's own capitals" {
+  lines = "capital ß SS / class n / stems n maße mase / reform 1 / replace maße mase"
+    + " / reform 2 / stems n masse"
+  expect verdict(lines, "MASSE") == "right"
+  expect verdict("{lines} / reform 3 / respell n masse mas", "MASSE") is "MAS since 3"
+    | "MASE since 3"
+}
+
+test "a reform may still replace the name that has gone" {
+  expect verdict("{paa_gone} / {each("", "reform 4 / ")}replace Paa På", "Paa") == "På since 3"
+}
+
+test "a word that's respelled into those capitals gets the replacement" {
+  lines = "class n name / stems n bo på / suffix a n -> n / form add a / reform 1 / replace poa på"
+    + " / reform 2 / stems name Poa / reform 3 / respell name Poa Pu / reform 4 / respell n bo po"
+  expect verdict(lines, "Boa") == "På since 4" and verdict(lines, "Poa") == "Pu since 3"
+}
+
+test "the name that has gone gets its own new spelling, even if its accents are decomposed" {
+  expect verdict(paa_gone.replace("aa", "áa"), "Pa\u{301}a") == "Po since 3"
+}
