@@ -1,6 +1,9 @@
 // Words that a reform replaces, and spellings that a later one brings back.
 
+import random
 import /speller { Speller }
+import ./history { no_corrections }
+import ./model { Own, casings_of, pick }
 
 // A slash separates a rulebook's lines.
 fn compiled(lines: Str) -> Speller { Speller.compile(lines.replace(" / ", "\n")) }
@@ -79,4 +82,84 @@ test "a word that's respelled into those capitals gets the replacement" {
 
 test "the name that has gone gets its own new spelling, even if its accents are decomposed" {
   expect verdict(paa_gone.replace("aa", "áa"), "Pa\u{301}a") == "Po since 3"
+}
+
+// With this capital, these words keep looking like each other.
+const own: List<Own> = [Own { letter: "é", all: "BB", first: "Bb", counts_as: "é" }]
+const spellings: List<Text> = ["aé", "Aé", "abb", "Abb", "ABB", "ab", "Ab", "ba"]
+
+// The three words that an edition lists, those that its reform gives, and its `replace` line.
+data Edition { words: List<Text>, given: List<Text> = [], replaces: (Text, Text)? = none }
+
+// The first two words are stems. The third is a FORM, or the regular form ba.
+const first_edition = "capital é BB Bb / class c0 c1 end / bound root / stems root b"
+  + " / suffix s root -> end / form add a / stems c0 aé / stems c1 abb"
+
+fn random_reforms(edit rng: random.Rng) -> (Text, List<Edition>) {
+  var lines = Text(first_edition)
+  var editions: List<Edition> = [Edition { words: ["aé", "abb", "ba"] }]
+  for name in 1..=6 {
+    var words = copy editions[name - 1].words
+    (at, word) = (rng.below(3), pick(edit rng, spellings))
+    lines.add(
+      " / reform {name} / "
+        + if at < 2 {
+          "respell c{at} {words[at]} {word}"
+        } else if word == "ba" and words[at] != "ba" {
+          "regular root b s"
+        } else {
+          "irregular root b s {word}"
+        }
+    )
+
+    words[at] = word
+    var edition = Edition { words, given: [word] }
+
+    // reader.tests says which `replace` lines are refused.
+    (old_word, new_word) = (pick(edit rng, spellings + words + words), pick(edit rng, words))
+    line = " / replace {old_word} {new_word}"
+    if rng.below(2) == 0 and compiles(lines + line) {
+      lines.add(line)
+      edition.given.push(new_word)
+      edition.replaces = (old_word, new_word)
+    }
+
+    editions.push(edition)
+  }
+
+  (lines, editions)
+}
+
+fn compiles(lines: Str) -> Bool {
+  _ = compiled(lines) catch _ { return false }
+  true
+}
+
+fn is_casing(text: Str, word: Str) -> Bool { casings_of(word, own).has(text) }
+
+fn is_right(text: Str, editions: [Edition]) -> Bool {
+  today = editions[editions.size - 1].words
+  for at, edition in editions {
+    (old_word, new_word) = edition.replaces else continue
+    if not is_casing(text, old_word) or is_casing(text, new_word) { continue }
+
+    given = editions[at + 1..].flat_map(later => later.given)
+    is_another_word = given.any(word => today.has(word) and is_casing(text, word))
+    if not given.has(old_word) and not is_another_word { return false }
+  }
+
+  today.any(word => is_casing(text, word))
+}
+
+test "a replaced spelling is only right if its word came back, or a later one has it today" (
+  seed: u64,
+) {
+  var rng = random.new(seed)
+  for _ in 0..5 {
+    (lines, editions) = random_reforms(edit rng)
+    speller = compiled(lines)
+    for text in spellings.flat_map(word => casings_of(word, own)) {
+      expect (speller.check(text, no_corrections) is :accepted(_)) == is_right(text, editions)
+    }
+  }
 }

@@ -70,6 +70,26 @@ fn Lexicon.in_place_of(self, text: Str, edition: Int) -> Word? {
   none
 }
 
+// A replacement holds again if its own word hasn't come back, and the words that were given with
+// this spelling have all gone.
+fn Lexicon.again_in_place_of(self, text: Str, edition: Int) -> Word? {
+  for ruling in @rulings {
+    casing = casings_of(ruling.old_word).find(text) else continue
+    var given = List<Text>()
+    for later in ruling.since + 1..=edition {
+      given.append(@stems[later].filter(stem => not @stems[later - 1].has(stem)))
+    }
+
+    alike = given.filter(stem => casings_of(stem).has(text))
+    if not alike.is_empty()
+        and not alike.any(stem => stem == ruling.old_word or @stems[edition].has(stem)) {
+      return Word { stem: ruling.stem, edition: ruling.since, casing }
+    }
+  }
+
+  none
+}
+
 // Returns none if the reforms lead in a circle.
 fn Lexicon.today(self, first: Word) -> Text? {
   var word = first, seen = List<Word>()
@@ -79,6 +99,7 @@ fn Lexicon.today(self, first: Word) -> Text? {
     kept = Word { ..word, edition: word.edition + 1 }
     next = @in_place_of(@written(word), kept.edition)
       else @in_place_of(@written(kept), kept.edition)
+      else @again_in_place_of(@written(kept), kept.edition)
       else kept
     word = Word { ..next, casing: max(word.casing, next.casing) }
   }
@@ -90,6 +111,7 @@ fn Lexicon.today(self, first: Word) -> Text? {
 fn Lexicon.meanings(self, text: Str) -> List<Word> {
   for edition in reverse 0..=reform_count {
     if @in_place_of(text, edition) is some(word) { return [word] }
+    if @again_in_place_of(text, edition) is not none { continue }
     for casing in 0..3 {
       words = List
         .filled_by(stem_count, stem => Word { stem, edition, casing })
