@@ -32,6 +32,7 @@
 - If a word has several constructions, the one that adds no capitals is reported, then the one with the fewest stems, then the one with the fewest pieces. A FORM counts as one stem and two pieces.
 - An older spelling is updated by its simplest construction alone. If that one is forbidden or can't be written, it's a mistake, even if another construction has a new spelling.
 - The later reform wins. A replaced word comes back, in every casing, when a later reform gives it on a `replace` line, or on a `stems` or `respell` line whose class isn't bound. So does a FORM of an `irregular` line, or the regular form that a `regular` line gives as that reform spells it, if it's a word with no other affix. Words that are built from any of these don't come back, and nor do the FORMs that a respelled stem keeps. Within one reform `replace` wins, in either order, and a forbidden word stays forbidden.
+- A later word that only looks like a replaced one, in some casing, doesn't bring it back. The spelling that they share is right in each edition that builds the later word, and is otherwise replaced again. The reform that takes the later word away is then the one that's named, and the spelling is updated by its simplest construction before that reform. A `replace` line may still give it another new word.
 - A reform that brings a word back by `stems`, `respell`, `irregular` or `regular` may replace it again, and then its new word is the one that's given. Otherwise a rulebook that replaces a word twice is refused.
 - If a reform respells a word into one that's still replaced, its new spelling is that replacement as it's spelled today. If that leads in a circle, it's a mistake.
 - The reform that's named for an older spelling is the one at which it last stopped being right. The spelling that's given is today's.

@@ -95,7 +95,7 @@ It's UTF-8, with one rule on each line. Lines end with LF or CR LF. `#` begins a
 | `regular noun mus plural` | In a reform, makes a stem and a suffix regular again |
 | `replace paa på` | In a reform, replaces one whole word, but not what's built from it |
 
-**A later reform wins.** A replaced word comes back if a later reform gives it with `replace`, or with `stems` or `respell` in a class that isn't bound. It also comes back if an `irregular` or `regular` line gives it, as a word that needs no other affix.
+**A later reform wins.** A replaced word comes back if a later reform gives it with `replace`, or with `stems` or `respell` in a class that isn't bound. It also comes back if an `irregular` or `regular` line gives it, as a word that needs no other affix. If the later word only looks like it in some casing, as the name Paa looks like paa with a capital, that spelling is right just as long as the rules build the later word.
 
 **`capital LETTER ALL [FIRST]`** takes the place of Unicode's capital for one letter, in every edition. ALL is the one or more letters that stand for it in a word in all capitals. FIRST stands for it as a word's first capital, and is ALL if it's left out. So Turkish has `capital i İ`, and German has `capital ß SS`. Two words may then have the same capitals:
 - A forbidden word's capitals are rejected even if another word has the same capitals. After `forbid maße`, MASSE is forbidden, though masse is right.
@@ -155,7 +155,7 @@ The claims are in speller.stet. They rest on src/rules.stet, which says what it 
 **Where the proofs stop:**
 - Reading a rulebook is only tested, apart from its `capital` and `forbid` lines. The proofs take the rest as it was read, so they don't cover:
   - its stems, affixes, patterns and reforms, and which FORMs each edition has
-  - which words a reform replaces or brings back, and in which casings. REVIEWS.md has a replaced word that's accepted in capitals
+  - which words a reform replaces or brings back, in which casings, and for how long
   - that its two apostrophes are one letter except in names, and which kind comes first
   - that a good rulebook compiles, and a bad one is refused.
 - They assume that C passes valid values. A word may be any bytes, but if you make a construction yourself and its text isn't UTF-8, `Construction_spell` ends the process.
@@ -169,7 +169,7 @@ The claims are in speller.stet. They rest on src/rules.stet, which says what it 
 - That a word with regular forms gets the irregular ones as its first correction.
 - That the reported construction is the simplest.
 
-Three of those tests use capitals, two reforms, new stems, `replace`, `similar` and a forbidden list all at once, with and without `capital` lines, and with irregular forms that the reforms change. Their words have up to four letters, or four pieces. Another follows bare stems through four reforms, to see that none turns into another word. One more puts `irregular` and `regular` lines in any order among those that list and respell their stems.
+Three of those tests use capitals, two reforms, new stems, `replace`, `similar` and a forbidden list all at once, with and without `capital` lines, and with irregular forms that the reforms change. Their words have up to four letters, or four pieces. A fourth follows bare stems through four reforms, to see that none turns into another word. A fifth follows replaced words through six reforms, as others that look like them come and go. One more puts `irregular` and `regular` lines in any order among those that list and respell their stems.
 
 **Also only tested:**
 - Which kind of apostrophe a correction or a new spelling has, that changing its kind is no edit, and that no correction is offered twice. On random rulebooks, any mix of the two kinds gets the verdicts and corrections that one ordinary letter would.

@@ -14,12 +14,6 @@ I found nothing wrong with the two apostrophes.
 ### Bugs, worst first
 A slash separates a rulebook's lines.
 
-**1. A replaced word is accepted in capitals, if a name that looked like it has come and gone.**
-- Rulebook: `class n name / stems n paa på / reform 1 / replace paa på / reform 2 / stems name Paa / reform 3 / respell name Paa Po`. Words: `Paa` and `PAA`.
-- Right: both are older spellings. The name is gone, and no reform gave paa back. NOTES.md says that a replaced word is also rejected with a first capital and in all capitals.
-- Seen: both are accepted, and explained as `paa[n]`, while `paa` is still an older spelling of på.
-- The same happens with a language's own capitals. With `capital ß SS / class n / stems n maße mase / reform 1 / replace maße mase / reform 2 / stems n masse / reform 3 / respell n masse mas`, `MASSE` is accepted as `maße[n]`.
-
 **3. A good rulebook is refused if a new word's capitals look like a word that the same reform replaces.**
 - Rulebook: `class n name / stems n mölla kvarn / stems name Kvarn Kvern / reform 1 / replace Kvarn Kvern / replace mölla kvarn`.
 - Right: it compiles, and mölla is an older spelling of kvarn. NOTES.md refuses a new word that the rules don't build, but they build kvarn, and it's accepted if the last line is left out.

@@ -41,9 +41,10 @@ export fn Speller.compile(source: [u8]) -> Speller fails BadRule {
     }
   }
 
-  speller = Speller { grammar: Grammar.new(read_rulebook(source)) }
-  reform.check_replacements(speller.grammar)
-  speller
+  var grammar = Grammar.new(read_rulebook(source))
+  reform.check_replacements(grammar)
+  for (listed, ruling) in reform.resumed_rulings(grammar) { grammar.add_ruling(listed, ruling) }
+  Speller { grammar }
 }
 
 // Returns whether a word is right under the current spelling.

@@ -3,7 +3,9 @@
 
 import ./apostrophe { is_at_either_end }
 import ./construction { trimmed }
-import ./rulebook { ClassId, Edition, FormId, IrregularId, Morph, Rulebook, Standard, StemId }
+import ./rulebook {
+  ClassId, Edition, FormId, IrregularId, Morph, Replacement, Rulebook, Standard, StemId,
+}
 import ./trie { Trie }
 
 // A piece as it shows in a word, where its neighbors may have dropped some bytes at either end.
@@ -177,6 +179,11 @@ pub fn Grammar.new(take book: Rulebook) -> Grammar {
     endings: Trie<Entry>.of(endings),
     has_outer_apostrophe,
   }
+}
+
+// Adds a ruling after the others on a spelling, so they win where both hold.
+pub fn Grammar.add_ruling(edit self, listed: Str, take ruling: Replacement) {
+  @book.replacements.get_or_insert(listed, []).push(ruling)
 }
 
 // Adds a piece under its own letters, and under what the drops that fit would leave of them.

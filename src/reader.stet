@@ -6,8 +6,8 @@ import ./brackets
 import ./casing { Capital, Casing, differ_only_in_capitals }
 import ./pattern { Pattern }
 import ./rulebook {
-  Affix, AffixId, Class, ClassId, Form, FormId, Irregular, Period, Replacement, Role, Rulebook,
-  Stem, StemId, is_casing_of, list_entries,
+  Affix, AffixId, Class, ClassId, Form, FormId, Given, Irregular, Period, Replacement, Role,
+  Rulebook, Stem, StemId, is_casing_of, list_entries,
 }
 
 // The first thing that's wrong with a rulebook. Lines count from 1.
@@ -443,7 +443,7 @@ fn Reader.bring_back_regular(edit self, listed: StemId, suffix: AffixId) {
   @bring_back(word)
 
   // Replaced words are listed in NFC, while a suffix may add a separate accent.
-  @bring_back(unicode.nfc(word))
+  @bring_back_as(unicode.nfc(word), word)
 }
 
 fn Reader.end_irregulars(edit self, stem: StemId, suffix: AffixId) {
@@ -613,23 +613,36 @@ fn Reader.replace(edit self, words: [Str]) {
     // Two words may look the same in a language's own capitals, and that spelling stays right.
     if new_spellings.has(casing.apply(old_word, @book.capitals)) { continue }
 
-    ruling = Replacement { new_word, casing, period: @from_now(), line: @line }
+    ruling = Replacement {
+      old_word,
+      new_word,
+      casing,
+      made_in: edition,
+      period: @from_now(),
+      line: @line,
+    }
+
     for listed in list_entries(old_word, casing, @book.capitals) {
       @book.replacements.get_or_insert(listed, []).push(ruling)
     }
   }
 }
 
-// Ends what earlier reforms have ruled on a word, in every casing.
-fn Reader.bring_back(edit self, word: Str) {
+// Ends what earlier reforms have ruled on a word, in every casing. A ruling on another word that
+// only looks like it may hold again later, as `reform.resumed_rulings` finds.
+fn Reader.bring_back(edit self, word: Str) { @bring_back_as(word, word) }
+
+fn Reader.bring_back_as(edit self, spelling: Str, word: Str) {
   // This saves putting all of the first edition's stems into capitals.
   if @book.replacements.is_empty() { return }
   for casing in Casing.all {
-    for listed in list_entries(word, casing, @book.capitals) { @end_rulings_under(listed) }
+    for listed in list_entries(spelling, casing, @book.capitals) {
+      @end_rulings_under(listed, word)
+    }
   }
 }
 
-fn Reader.end_rulings_under(edit self, listed: Str) {
+fn Reader.end_rulings_under(edit self, listed: Str, word: Str) {
   edition = @book.current_edition()
   edit rulings = @book.replacements.get(listed) else return
   for edit ruling in rulings {
@@ -637,4 +650,6 @@ fn Reader.end_rulings_under(edit self, listed: Str) {
       ruling.period.until = edition
     }
   }
+
+  @book.given.get_or_insert(listed, []).push_unique(Given { word, edition })
 }

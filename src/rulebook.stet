@@ -54,7 +54,20 @@ pub data Irregular { stem: StemId, suffix: AffixId, form: Text, period: Period }
 
 // A reform's ruling on one whole word in one casing. `new_word` is as the line lists it, since with
 // capitals it could pass for another word.
-pub data Replacement { new_word: Text, casing: Casing, period: Period, line: Size }
+pub data Replacement {
+  old_word: Text,
+  new_word: Text,
+  casing: Casing,
+  made_in: Edition,
+  period: Period,
+  line: Size,
+}
+
+// Returns whether it holds again, after a time in which another word had its spelling.
+pub fn Replacement.is_resumed(self) -> Bool { @period.since > @made_in }
+
+// A word that a reform gives, which ends the earlier rulings on each of its casings.
+pub data Given { word: Text, edition: Edition }
 
 // One piece of a word. An irregular form is a stem and a suffix in one.
 pub type Morph = stem(StemId) | form(FormId) | irregular(IrregularId)
@@ -77,6 +90,8 @@ pub data Rulebook {
   forbidden: Set<Text> = Set(),
   // By the old spelling, which is here in every casing too.
   replacements: Map<Text, List<Replacement>> = Map(),
+  // By those same spellings, oldest first.
+  given: Map<Text, List<Given>> = Map(),
   // Their names, oldest first.
   reforms: List<Text> = [],
   similar: SimilarLetters = SimilarLetters.new(),
