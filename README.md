@@ -119,7 +119,7 @@ A form sees only the stem or affix right beside it, as the rulebook lists it, ev
 The straight apostrophe, ' (U+0027), and the curly one, ’ (U+2019), count as one letter.
 - **A writer may use either,** even both in one word, and changing its kind is no edit.
 - **So may the academy,** in its words, forms and patterns. The names of classes, affixes and reforms stay as they're written, so there the two are different.
-- **A correction or a new spelling** has the kind that comes first in the writer's word. If that word has none, it has the kind that comes first in the rulebook, comments aside. No correction is offered twice.
+- **A correction or a new spelling** has the kind that comes first in the writer's word. If that word has none, it has the kind that comes first in the rulebook, comments aside. A word that's right without its soft hyphens keeps all of its own. No correction is offered twice.
 - Nothing else is taken for an apostrophe, so ‘ (U+2018) and ʼ (U+02BC) stay as they are.
 
 ### Irregular forms
@@ -149,7 +149,7 @@ The claims are in speller.stet. They rest on src/rules.stet, which says what it 
 - A word on a `forbid` line is never accepted, in any casing or with either apostrophe, and `check` calls it forbidden. The only other words that it calls forbidden are those same words with their accents written another way.
 - Every correction is accepted, and so is the new spelling that's given for an older one. Each is checked on every call, and left out if it isn't.
 - If an unknown word is right without its soft hyphens, that's its only correction, unless the caller asks for none. That a word with soft hyphens is unknown is only tested.
-- A word is only called an older spelling if it isn't right today, and was last right just before the reform that's named. A word that the reform replaces with a `replace` line counts as having been right, however its accents are written, and even if the rules never built it. But a word that isn't replaced today is never called older for a reform that replaced it, or for one before that.
+- A word is only called an older spelling if it isn't right today, and was last right just before the reform that's named. A word that the reform replaces with a `replace` line counts as having been right, however its accents are written, and even if the rules never built it. So does a spelling that's replaced again when a word like it goes. But a word that isn't replaced today is never called older for a reform that replaced it, or for one before that.
 - `check`, `accepts` and `Construction_spell` always end, and never crash, unless memory runs out. Neither `first_word` crashes, unless the speller's runs out of memory, and what they find is inside the text and isn't empty.
 
 **Where the proofs stop:**
@@ -185,7 +185,9 @@ Three of those tests use capitals, two reforms, new stems, `replace`, `similar` 
 ## Speed
 hosts/c/test_library.c has a rulebook of 500,000 stems that all compound with each other, which is a hard case. On one core, it compiles in 0.6 s, a right word takes 9 µs to explain, and a mistake takes 15 ms on average to correct. The whole test needs 240 MB. With the sample language, the proofreader checks 1.5 million right words a second.
 
-If some stem, affix or listed word begins or ends with an apostrophe, `Speller_first_word` checks a word that has one beside it up to three times, without looking for corrections. In any other language it checks nothing.
+If a stem, an affix, a capital or a listed word can begin or end with an apostrophe, `Speller_first_word` checks a word that has one beside it up to three times, without looking for corrections. That adds about 5 µs to a short word in quotation marks. In any other language it checks nothing.
+
+A later word that looks like a replaced one is looked up in each edition after it. With 100,000 such names and 20 reforms, compiling takes 6.5 s.
 
 Where a capital stands for two letters, a search has to try both. With 500,000 random Greek stems whose accents are dropped in capitals, a mistake in all capitals takes 100 ms to correct, and 15 ms without the `capital` lines.
 
