@@ -1,8 +1,5 @@
 # Notes
 
-## Open questions
-1. Should a word with soft hyphens keep an outer apostrophe in a document? Such a word is always unknown, and an apostrophe only joins a word that's then right, forbidden or an older spelling, so today it doesn't. If po' has a soft hyphen, just po is reported, and taking the correction po' doubles the apostrophe. Any other mistake in such a word does the same.
-
 ## Rules that must always hold
 1. A correction that I'm offered is itself accepted under the current spelling, in the language's own capitals too.
 2. A word on the forbidden list is rejected, even if the rules could build it, and in the language's own capitals too.

@@ -61,8 +61,9 @@ int main(void) {
 
 out/speller.h documents each type. A call needs memory in proportion to the word's length, and running out of it ends the process. So a server should give each call a heap with a limit, as hosts/c/proofread.c does.
 
-In a document, a word is a run of letters and digits, which a single hyphen or apostrophe may join to another run. For `Speller_first_word`, an apostrophe just before or after it is part of it too, if the word is then right, forbidden or an older spelling. Both apostrophes are tried, then the last alone, and then the first alone. Otherwise they're quotation marks. This has two limits:
+In a document, a word is a run of letters and digits, which a single hyphen or apostrophe may join to another run. For `Speller_first_word`, an apostrophe just before or after it is part of it too, if the word is then right, forbidden or an older spelling. Both apostrophes are tried, then the last alone, and then the first alone. Otherwise they're quotation marks. This has three limits:
 - A closing quotation mark can be taken for an apostrophe. If un' is forbidden, ‘un’ is reported, though un is right.
+- A word with soft hyphens keeps no outer apostrophe, since it's always unknown. If po' has a soft hyphen, just po is reported, and taking the correction po' doubles the apostrophe.
 - Other punctuation still ends a word, so listed words such as `t.ex.` and `col·legi` are cut up.
 
 A construction lists a word's stems and affixes in order. If a stem and its suffix are irregular, both pieces have `is_irregular` set. The stem's `text` is then the stem as it's listed, such as mus, and the suffix's is what's written for the two together, such as möss. To apply the pieces yourself, leave that stem out.
