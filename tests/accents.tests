@@ -6,8 +6,8 @@ import /speller { Speller }
 import /src/casing { Casing }
 import /src/reader { read_rulebook }
 import /src/corrections { Limits, default_limits }
-import ./history { no_corrections }
-import ./model { pick }
+import ./support/history_model { no_corrections }
+import ./support/language_model { pick }
 
 // Each row has the ways to write one letter. There's no one character for the capitals of ǰ and ΐ,
 // while there's one for the capital of the dotted i, and not for the letter itself.

@@ -2,7 +2,7 @@
 
 import /speller { Speller }
 import /src/reader { BadRule }
-import ./model { all_lists }
+import ./support/language_model { all_lists }
 
 // A slash separates a rulebook's lines.
 fn compiled(lines: Str) -> Speller { Speller.compile(lines.replace(" / ", "\n")) }

@@ -2,8 +2,8 @@
 
 import random
 import /speller { Speller }
-import ./history { no_corrections }
-import ./model { Own, casings_of, pick }
+import ./support/history_model { no_corrections }
+import ./support/language_model { Own, casings_of, pick }
 
 // A slash separates a rulebook's lines.
 fn compiled(lines: Str) -> Speller { Speller.compile(lines.replace(" / ", "\n")) }

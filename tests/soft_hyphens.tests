@@ -4,8 +4,8 @@
 import random
 import /speller { Speller }
 import /src/corrections { Corrections, Limits, default_limits }
-import ./history { random_history }
-import ./model { all_texts, pick }
+import ./support/history_model { random_history }
+import ./support/language_model { all_texts, pick }
 
 fn hyphenated(edit rng: random.Rng, word: Str) -> Text {
   var chars = word.char_list()

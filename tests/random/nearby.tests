@@ -1,10 +1,12 @@
+// Compares the words that the search for corrections finds with a list of all the short ones.
+
 import random
 import /speller { Speller }
 import /src/distance { Typed }
 import /src/grammar { Grammar }
 import /src/nearby { each_nearby }
 import /src/reader { read_rulebook }
-import ./model { all_texts, edits_between, random_language, random_letters }
+import ../support/language_model { all_texts, edits_between, random_language, random_letters }
 
 test "the search finds each word within reach, once" (seed: u64) {
   var rng = random.new(seed)

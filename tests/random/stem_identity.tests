@@ -4,8 +4,8 @@
 
 import random
 import /speller { Speller }
-import ./history { no_corrections }
-import ./model { casings_of, pick, upper }
+import ../support/history_model { no_corrections }
+import ../support/language_model { casings_of, pick, upper }
 
 const spellings: List<Text> = ["a", "b", "ab", "Ab", "ba", "Ba", "éa"]
 const stem_count = 4
@@ -29,7 +29,7 @@ fn random_lexicon(edit rng: random.Rng) -> Lexicon {
     stems[respelled] = text
     lexicon.stems.push(stems)
 
-    // No `replace` line overlaps or undoes another. verdicts.tests has those that do.
+    // No `replace` line overlaps or undoes another. all_rules_at_once.tests has those that do.
     (old_word, stem) = (pick(edit rng, spellings), rng.below(stem_count))
     words = lexicon.rulings.map(ruling => ruling.old_word) + [old_word, stems[stem]]
     if Set.of(words.map(word => upper(word))).size == words.size {

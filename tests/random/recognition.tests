@@ -1,6 +1,8 @@
+// Compares the words that are accepted, and their constructions, with those that the model builds.
+
 import random
 import /speller { Speller }
-import ./model { Language, all_lists, all_texts, joins_of, random_language }
+import ../support/language_model { Language, all_lists, all_texts, joins_of, random_language }
 
 fn stem_count(language: Language, recipe: [Int]) -> Int {
   recipe.count(at => language.rules[at].kind is :stem)

@@ -4,8 +4,8 @@
 import random
 import /speller { Speller, Verdict }
 import /src/corrections { Limits, default_limits }
-import ./history { no_corrections, random_history }
-import ./model { all_texts, pick }
+import ../support/history_model { no_corrections, random_history }
+import ../support/language_model { all_texts, pick }
 
 // Puts an apostrophe of either kind in place of each `letter`.
 fn mixed(edit rng: random.Rng, text: Str, letter: Str) -> Text {

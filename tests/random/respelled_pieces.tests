@@ -1,10 +1,13 @@
+// Follows a word's pieces through reforms that respell stems and revise affixes, but replace no
+// whole word.
+
 import random
 import /speller { Speller }
 import /src/analysis { analyze }
 import /src/corrections { Limits }
 import /src/grammar { Grammar }
 import /src/reader { read_rulebook }
-import ./model { Language, all_texts, joins_of, random_language }
+import ../support/language_model { Language, all_texts, joins_of, random_language }
 
 const no_corrections = Limits { max_corrections: 0, max_steps: 0 }
 

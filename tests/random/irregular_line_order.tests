@@ -4,7 +4,7 @@
 import random
 import /speller { Speller }
 import /src/reader { BadRule }
-import ./model { pick }
+import ../support/language_model { pick }
 
 const spellings: List<Text> = ["a", "b", "c"]
 const form_lists: List<List<Text>> = [[], ["x"], ["y"], ["z", "x"]]

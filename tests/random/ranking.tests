@@ -1,3 +1,5 @@
+// Compares the order of corrections with the model's.
+
 import random
 import /speller { Speller }
 import /src/analysis { find_pieces }
@@ -6,8 +8,10 @@ import /src/corrections { Limits, default_limits }
 import /src/grammar { Grammar }
 import /src/reader { read_rulebook }
 import /src/rulebook { Standard }
-import ./history { History, no_corrections, random_history }
-import ./model { Own, all_lists, casings_of, joins_of, lower, pick, random_letters, upper }
+import ../support/history_model { History, no_corrections, random_history }
+import ../support/language_model {
+  Own, all_lists, casings_of, joins_of, lower, pick, random_letters, upper,
+}
 
 // Returns what each letter counts as, since capitals cost nothing.
 fn counted(word: Str, own: [Own]) -> List<Text> {

@@ -1,10 +1,13 @@
+// Compares every short word's verdict with the model's, on rulebooks that have capitals, two
+// reforms, `replace` lines and a forbidden list all at once.
+
 import random
 import /speller { Speller }
 import /src/analysis { analyze }
 import /src/grammar { Grammar }
 import /src/reader { read_rulebook }
-import ./history { History, Ruling, no_corrections, random_history }
-import ./model { Joins, Recipe, all_texts, casings_of, joins_of }
+import ../support/history_model { History, Ruling, no_corrections, random_history }
+import ../support/language_model { Joins, Recipe, all_texts, casings_of, joins_of }
 
 data Built { recipe: Recipe, joins: Joins, casing: Int }
 

@@ -4,7 +4,7 @@
 
 import random
 import /speller { Speller }
-import ./model {
+import ./language_model {
   Language, Own, all_texts, casings_of, lower, own_capitals, pick, random_language, random_letters,
   upper,
 }
