@@ -1,6 +1,4 @@
-const velmish_rules: [u8] = embed "sample/velmish.rules"
-
-fn velmish() -> Speller { Speller.compile(velmish_rules) }
+import ./tests/support/helpers { compiled, corrections_of, explain, updated, velmish }
 
 test "a stem is a word, unless its class is bound" {
   speller = velmish()
@@ -17,38 +15,25 @@ test "any text gets a verdict" (word: Text) { expect velmish().check(word) is no
 
 test "an empty rulebook accepts nothing" { expect not Speller.compile("").accepts(each("", "a")) }
 
-// Writes a construction as in "lampa:noun -a+or:plural".
-fn shown(built: Construction) -> Text {
-  built.pieces
-    .map(piece => {
-      dropped = if piece.drops.is_empty() { "" } else { "-{piece.drops}+" }
-      "{dropped}{piece.text}:{piece.name}"
-    })
-    .join(" ")
-}
-
-fn explain(word: Str) -> Text? {
-  :accepted(built) = velmish().check(word) else return none
-  shown(built)
-}
-
 test "a suffix takes the first form that fits" {
-  expect explain("lampor") == "lampa:noun -a+or:plural"
-  expect explain("huser") == "hus:noun er:plural"
-  expect explain("talte") == "tale:verb -e+te:past"
-  expect explain("lesede") == "lese:verb de:past"
-  expect explain("les") == "lese:verb -e+:command"
-  expect explain(each("lampaer", "husor", "talede", "leste", "lamp", "husn")) is none
+  expect explain(velmish(), "lampor") == "lampa:noun -a+or:plural"
+  expect explain(velmish(), "huser") == "hus:noun er:plural"
+  expect explain(velmish(), "talte") == "tale:verb -e+te:past"
+  expect explain(velmish(), "lesede") == "lese:verb de:past"
+  expect explain(velmish(), "les") == "lese:verb -e+:command"
+  expect explain(velmish(), each("lampaer", "husor", "talede", "leste", "lamp", "husn")) is none
 }
 
 test "suffixes stack by their classes" {
-  expect explain("lesareerna") == "lese:verb -e+are:agent er:plural na:definite-plural"
-  expect explain("bryllupen") == "bryll:root up:event en:definite"
-  expect explain(each("husna", "huserer", "hushet", "er")) is none
+  expect explain(velmish(), "lesareerna") == "lese:verb -e+are:agent er:plural na:definite-plural"
+  expect explain(velmish(), "bryllupen") == "bryll:root up:event en:definite"
+  expect explain(velmish(), each("husna", "huserer", "hushet", "er")) is none
   expect velmish().check("mildhet") is :accepted(built) and built.word_class == "noun"
 }
 
-test "the construction with the fewest pieces is reported" { expect explain("tal") == "tal:noun" }
+test "the construction with the fewest pieces is reported" {
+  expect explain(velmish(), "tal") == "tal:noun"
+}
 
 test "suffixes with no letters may form a cycle" {
   speller = Speller.compile("""
@@ -64,47 +49,52 @@ test "suffixes with no letters may form a cycle" {
 }
 
 test "a prefix takes the first form that fits" {
-  expect explain("umild") == "u:negative mild:adjective"
-  expect explain("unärlig") == "un:negative ärlig:adjective"
-  expect explain("urosor") == "-r+ur:ancient rosa:noun -a+or:plural"
-  expect explain(each("unmild", "uärlig", "urrosa", "osa", "uhus", "om")) is none
+  expect explain(velmish(), "umild") == "u:negative mild:adjective"
+  expect explain(velmish(), "unärlig") == "un:negative ärlig:adjective"
+  expect explain(velmish(), "urosor") == "-r+ur:ancient rosa:noun -a+or:plural"
+  expect explain(velmish(), each("unmild", "uärlig", "urrosa", "osa", "uhus", "om")) is none
 }
 
 test "prefixes stack, and apply before suffixes" {
-  expect explain("omomleser") == "om:again om:again lese:verb r:present"
-  expect explain("uklarheten") == "u:negative klar:adjective het:quality en:definite"
-  expect explain("urlesare") is none
+  expect explain(velmish(), "omomleser") == "om:again om:again lese:verb r:present"
+  expect explain(velmish(), "uklarheten") == "u:negative klar:adjective het:quality en:definite"
+  expect explain(velmish(), "urlesare") is none
 }
 
 test "a bound class ties a prefix to a suffix" {
-  expect explain("geomleset") == "ge:participle-start om:again lese:verb t:participle-end"
-  expect explain(each("gelese", "leset", "omgeleset")) is none
+  expect explain(velmish(), "geomleset")
+    == "ge:participle-start om:again lese:verb t:participle-end"
+  expect explain(velmish(), each("gelese", "leset", "omgeleset")) is none
 }
 
 test "a link takes the first form that fits both its neighbors" {
-  expect explain("stenhus") == "sten:noun :noun-noun hus:noun"
-  expect explain("rosedal") == "rosa:noun -a+e:noun-noun dal:noun"
-  expect explain("vindsfisk") == "vind:noun s:noun-noun fisk:noun"
-  expect explain("lesare-eld") == "lese:verb -e+are:agent -:noun-noun eld:noun"
-  expect explain(each("stenshus", "rosadal", "vindfisk", "lesareeld", "lesare-hus", "vinds"))
-    is none
+  expect explain(velmish(), "stenhus") == "sten:noun :noun-noun hus:noun"
+  expect explain(velmish(), "rosedal") == "rosa:noun -a+e:noun-noun dal:noun"
+  expect explain(velmish(), "vindsfisk") == "vind:noun s:noun-noun fisk:noun"
+  expect explain(velmish(), "lesare-eld") == "lese:verb -e+are:agent -:noun-noun eld:noun"
+  expect explain(
+    velmish(),
+    each("stenshus", "rosadal", "vindfisk", "lesareeld", "lesare-hus", "vinds"),
+  ) is none
 }
 
 test "a compound takes affixes and more stems" {
-  expect explain("storurstenhuserna")
+  expect explain(velmish(), "storurstenhuserna")
     == "stor:adjective :adjective-noun ur:ancient sten:noun :noun-noun hus:noun er:plural na:definite-plural"
-  expect explain(each("husstor", "husersten", "Velmiahus", "stenoch")) is none
+  expect explain(velmish(), each("husstor", "husersten", "Velmiahus", "stenoch")) is none
 }
 
 test "the sample language has irregular words" {
-  expect explain("gesjungen") == "ge:participle-start sjunge:verb sjungen:participle-end"
+  expect explain(velmish(), "gesjungen")
+    == "ge:participle-start *sjunge:verb *sjungen:participle-end"
   expect velmish().accepts(each("urgässen", "ögonna", "mjölken"))
-  expect explain(each("gåser", "mjölker", "gesjunget", "sjungen")) is none
-  expect updated("ögorne") == "ögonna since 1952" and corrections("gåser", 1) == "gäss"
+  expect explain(velmish(), each("gåser", "mjölker", "gesjunget", "sjungen")) is none
+  expect updated(velmish(), "ögorne") == "ögonna since 1952"
+    and corrections_of(velmish(), "gåser", 1) == ["gäss"]
 }
 
 test "the construction with the fewest stems is reported" {
-  expect explain("husboken") == "husbok:noun en:definite"
+  expect explain(velmish(), "husboken") == "husbok:noun en:definite"
 }
 
 test "a word that splits in very many ways is quick to check" {
@@ -160,7 +150,7 @@ test casing_of {
 }
 
 test "a word in capitals is explained by its listed pieces" {
-  expect explain("VELMIAS") == "Velmia:name s:genitive"
+  expect explain(velmish(), "VELMIAS") == "Velmia:name s:genitive"
 }
 
 test "a capital may stand for letters of another size, or for several" {
@@ -232,34 +222,30 @@ test "a forbidden word with a separate accent is rejected in capitals too" {
 
 test "a replaced word is outdated, even if it's built from a separate accent" {
   source = "{accents}\nreform 1\nreplace lá lo"
-  expect new_spelling(source, "la\u{301}") == "lo" and new_spelling(source, "LA\u{301}") == "LO"
-}
-
-fn updated(word: Str) -> Text? {
-  :outdated(older) = velmish().check(word) else return none
-  "{older.new_spelling} since {older.reform}"
+  expect updated(compiled(source), "la\u{301}") == "lo since 1"
+    and updated(compiled(source), "LA\u{301}") == "LO since 1"
 }
 
 test "a respelled stem is updated wherever it's used, in the writer's casing" {
-  expect updated("photo") == "foto since 2011"
-  expect updated("Urphotoer") == "Urfotoer since 2011"
-  expect updated("STENPHOTON") == "STENFOTON since 2011"
+  expect updated(velmish(), "photo") == "foto since 2011"
+  expect updated(velmish(), "Urphotoer") == "Urfotoer since 2011"
+  expect updated(velmish(), "STENPHOTON") == "STENFOTON since 2011"
   expect velmish().accepts("urfotoer") and not velmish().accepts("urphotoer")
 }
 
 test "a revised affix or link is updated" {
-  expect updated("lamporne") == "lamporna since 1952"
-  expect updated("fjällampa") == "fjälllampa since 2011"
+  expect updated(velmish(), "lamporne") == "lamporna since 1952"
+  expect updated(velmish(), "fjällampa") == "fjälllampa since 2011"
 }
 
 test "an affix changes its form to suit a respelled stem" {
-  expect updated("theen") == "tehen since 1952"
-  expect updated("thee-eld") == "teheld since 1952"
+  expect updated(velmish(), "theen") == "tehen since 1952"
+  expect updated(velmish(), "thee-eld") == "teheld since 1952"
 }
 
 test "a word is carried through every later reform" {
-  expect updated("qvarnerne") == "kvernerna since 1952"
-  expect updated("kvarnerna") == "kvernerna since 2011"
+  expect updated(velmish(), "qvarnerne") == "kvernerna since 1952"
+  expect updated(velmish(), "kvarnerna") == "kvernerna since 2011"
 }
 
 test "a mixture that was never right is a mistake" {
@@ -277,8 +263,8 @@ test "a reform may give one stem the spelling that it takes from another" {
 }
 
 test "a replaced word is updated, whether or not the rules build it" {
-  expect updated("paa") == "på since 1952"
-  expect updated("Dalmor") == "Dalsmor since 2011"
+  expect updated(velmish(), "paa") == "på since 1952"
+  expect updated(velmish(), "Dalmor") == "Dalsmor since 2011"
   expect not velmish().accepts("dalmor") and velmish().accepts("dalmoren")
 }
 
@@ -304,16 +290,10 @@ test "a reform may undo a replacement" {
     and older == Outdated { reform: "2", new_spelling: "a" }
 }
 
-// Returns the reform that replaced a word, and today's spelling.
-fn reform_of(source: Str, word: Str) -> (Text, Text)? {
-  :outdated(older) = Speller.compile(source).check(word) else return none
-  (older.reform, older.new_spelling)
-}
-
 test "respelling a stem brings back a replaced word" {
   source = "class p\nstems p på\nreform 1\nreplace paa på\nreform 2\nrespell p på paa"
   expect Speller.compile(source).accepts(each("paa", "Paa", "PAA"))
-  expect reform_of(source, "på") == ("2", "paa")
+  expect updated(compiled(source), "på") == "paa since 2"
 }
 
 const aa_replaced = "class n\nbound r\nstems n aa bb cc\nreform 1\nreplace aa bb\n"
@@ -326,13 +306,13 @@ test "listing a stem brings back a replaced word, unless it's forbidden" {
 
 test "a bound stem brings nothing back, and nor does one in the same reform" {
   rest = each("reform 2\nstems r aa", "stems n aa", "respell n cc aa")
-  expect reform_of(aa_replaced + rest, "aa") == ("1", "bb")
+  expect updated(compiled(aa_replaced + rest), "aa") == "bb since 1"
 }
 
 test "a reform that gives a replaced word may replace it again, in either order" {
   gives = each("stems n aa", "respell n bb aa")
   lines = each("{gives}\nreplace aa cc", "replace aa cc\n{gives}")
-  expect reform_of("{aa_replaced}reform 2\n{lines}", "Aa") == ("1", "Cc")
+  expect updated(compiled("{aa_replaced}reform 2\n{lines}"), "Aa") == "Cc since 1"
 }
 
 test "a replacement has to be a word" {
@@ -358,11 +338,6 @@ test "a word is updated even if an edition in between couldn't write it" {
   expect speller.check("as") is :outdated(older) and older.new_spelling == "bt"
 }
 
-fn new_spelling(source: Str, word: Str) -> Text? {
-  :outdated(older) = Speller.compile(source).check(word) else return none
-  older.new_spelling
-}
-
 // A respelled stem brings back only itself, and not the words that are built from it.
 const with_plural = "class n\nsuffix plural n -> n\nform add s"
 
@@ -377,7 +352,8 @@ test "a word that's respelled into a replaced one gets the replacement as it's s
     respell n c d
     """
 
-  expect new_spelling(source + each("", "\nrespell n e c"), each("as", "bs")) == "d"
+  speller = compiled(source + each("", "\nrespell n e c"))
+  expect updated(speller, "as") == "d since 2" and updated(speller, "bs") == "d since 1"
 }
 
 test "a word is a mistake if its reforms lead in a circle" {
@@ -396,12 +372,12 @@ test "meeting a line again with other capitals isn't a circle" {
     respell n ab Ba
     """
 
-  expect new_spelling(source, "bas") == "C"
+  expect updated(compiled(source), "bas") == "C since 1"
 }
 
 test "a first capital doesn't turn a replacement into a name" {
   source = "class n\nstems n rosa Rosa\nreform 1\nreplace rhosa rosa\nreform 2\nrespell n rosa roza"
-  expect new_spelling(source, "Rhosa") == "Roza"
+  expect updated(compiled(source), "Rhosa") == "Roza since 1"
 }
 
 test "a first capital doesn't get a word the replacement of a name" {
@@ -415,40 +391,37 @@ test "a first capital doesn't get a word the replacement of a name" {
     replace rosa blom
     """
 
-  expect new_spelling(source, "Rhosa") == "Blom" and new_spelling(source, "Rosa") == "Rosalie"
+  expect updated(compiled(source), "Rhosa") == "Blom since 1"
+    and updated(compiled(source), "Rosa") == "Rosalie since 2"
 }
 
 test "a word stays in capitals, even if it once had a single letter" {
   source = "class n\nstems n å\nreform 1\nreplace aa å\nreform 2\nrespell n å ao"
-  expect new_spelling(source, "AA") == "AO" and new_spelling(source, "Aa") == "Ao"
-}
-
-fn corrections(word: Str, max_corrections: u32 = 3) -> Text? {
-  match velmish().check(word, Limits { ..default_limits, max_corrections }) {
-    :forbidden(found) | :unknown(found) => found.words.join(" ")
-    else => none
-  }
+  expect updated(compiled(source), "AA") == "AO since 1"
+    and updated(compiled(source), "Aa") == "Ao since 1"
 }
 
 test "corrections have affixes and links of their own" {
-  expect corrections("lampro") == "lampor lampa lampan"
-  expect corrections("vindfisk", 1) == "vindsfisk"
-  expect corrections("umlesre", 1) == "omleser"
-  expect corrections("xxxxxxxx") == ""
+  expect corrections_of(velmish(), "lampro", 3) == ["lampor", "lampa", "lampan"]
+  expect corrections_of(velmish(), "vindfisk", 1) == ["vindsfisk"]
+  expect corrections_of(velmish(), "umlesre", 1) == ["omleser"]
+  expect corrections_of(velmish(), "xxxxxxxx", 3) == []
 }
 
 test "fewer edits rank first, then fewer stems, then likely slips" {
-  expect corrections("skol") == "sköl stor"
-  expect corrections("fiskr") == "fisk fisken fiskmor"
-  expect corrections("dalmo", 4) == "dal dalen daler dalsmor"
-  expect corrections("nat", 2) == "natt kat"
-  expect corrections("tad", 1) == "tal"
-  expect corrections("lant", 1) == "land"
+  expect corrections_of(velmish(), "skol", 3) == ["sköl", "stor"]
+  expect corrections_of(velmish(), "fiskr", 3) == ["fisk", "fisken", "fiskmor"]
+  expect corrections_of(velmish(), "dalmo", 4) == ["dal", "dalen", "daler", "dalsmor"]
+  expect corrections_of(velmish(), "nat", 2) == ["natt", "kat"]
+  expect corrections_of(velmish(), "tad", 1) == ["tal"]
+  expect corrections_of(velmish(), "lant", 1) == ["land"]
 }
 
 test "corrections keep the writer's capitals, and add those that are missing" {
-  expect corrections("Skol", 1) == "Sköl" and corrections("SKOL", 1) == "SKÖL"
-  expect corrections("velmia", 1) == "Velmia" and corrections("sKÖL", 1) == "sköl"
+  expect corrections_of(velmish(), "Skol", 1) == ["Sköl"]
+    and corrections_of(velmish(), "SKOL", 1) == ["SKÖL"]
+  expect corrections_of(velmish(), "velmia", 1) == ["Velmia"]
+    and corrections_of(velmish(), "sKÖL", 1) == ["sköl"]
 
   speller = Speller.compile("class n\nstems n Rosa rosa")
   expect speller.check("rosx") is :unknown(found) and found.words == ["rosa", "Rosa"]
@@ -456,7 +429,7 @@ test "corrections keep the writer's capitals, and add those that are missing" {
 }
 
 test "a word with a separate accent is corrected to the composed one" {
-  expect corrections("sko\u{308}l", 1) == "sköl"
+  expect corrections_of(velmish(), "sko\u{308}l", 1) == ["sköl"]
 }
 
 test "a word that's built from separate accents is offered as a correction" {
@@ -465,10 +438,11 @@ test "a word that's built from separate accents is offered as a correction" {
 }
 
 test "a forbidden word gets corrections, and none is forbidden, replaced or outdated" {
-  expect corrections("ustor", 1) == "stor"
-  expect corrections("ustorr", 1) == "stor" and corrections("Fiskerr", 2) == "Fisken Fiskerna"
-  expect corrections("dalmorr", 1) == "dalmorer"
-  expect corrections("phto") == "foto"
+  expect corrections_of(velmish(), "ustor", 1) == ["stor"]
+  expect corrections_of(velmish(), "ustorr", 1) == ["stor"]
+    and corrections_of(velmish(), "Fiskerr", 2) == ["Fisken", "Fiskerna"]
+  expect corrections_of(velmish(), "dalmorr", 1) == ["dalmorer"]
+  expect corrections_of(velmish(), "phto", 3) == ["foto"]
 }
 
 test "a search that runs out of steps says so" {
@@ -506,5 +480,6 @@ test "any other hyphenated word gets the corrections that it would without its s
   expect hyphenated("vind~fisk", limits)?.words == ["vindsfisk", "mildfisk", "sinefisk"]
   expect hyphenated("us~tor", limits)?.words == ["stor", "dator", "unustor"]
   expect hyphenated("Hus~mu~ser~na", limits)?.words == ["Husmössen", "Hushuserna", "Husljuserna"]
-  expect hyphenated("~~~", limits) is some(found) and found.words.join(" ") == corrections("")
+  expect hyphenated("~~~", limits) is some(found)
+    and found.words == corrections_of(velmish(), "", 3)
 }

@@ -6,7 +6,7 @@ import /speller { Speller }
 import /src/casing { Casing }
 import /src/reader { read_rulebook }
 import /src/corrections { Limits, default_limits }
-import ./support/history_model { no_corrections }
+import ./support/helpers { no_corrections }
 import ./support/language_model { pick }
 
 // Each row has the ways to write one letter. There's no one character for the capitals of ǰ and ΐ,

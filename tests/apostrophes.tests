@@ -2,9 +2,7 @@
 
 import /speller { Speller }
 import /src/reader { BadRule }
-
-// A slash separates a rulebook's lines.
-fn compiled(lines: Str) -> Speller { Speller.compile(lines.replace(" / ", "\n")) }
+import ./support/helpers { compiled, corrections_of, updated }
 
 const french = "class n done / stems n ami eau clef presqu'île / stems done aujourd’hui"
   + " / prefix the n -> done / form add l' before [ae]"
@@ -122,13 +120,6 @@ test "nothing else is taken for an apostrophe" {
   expect is_explained(speller, "l{other}ami") and not speller.accepts(either("l*ami"))
 }
 
-fn corrections(lines: Str, word: Str) -> List<Text> {
-  match compiled(lines).check(word) {
-    :forbidden(found) | :unknown(found) => found.words
-    else => panic("{word} isn't a mistake")
-  }
-}
-
 test "a correction has the kind that comes first in the writer's word" {
   (word, meant) = each(
     ("l’amii", "l’ami"),
@@ -138,53 +129,51 @@ test "a correction has the kind that comes first in the writer's word" {
     ("aujourd'hu", "aujourd'hui"),
   )
 
-  expect corrections(french, word) == [meant]
+  expect corrections_of(compiled(french), word) == [meant]
 
   two = either("class n / stems n a*b*c")
-  expect corrections(two, "a’b'x") == ["a’b’c"] and corrections(two, "a'b’x") == ["a'b'c"]
-  expect corrections("{french} / stems n eaux / forbid l'eau", "l’eau")[0] == "l’eaux"
+  expect corrections_of(compiled(two), "a’b'x") == ["a’b’c"]
+    and corrections_of(compiled(two), "a'b’x") == ["a'b'c"]
+  expect corrections_of(compiled("{french} / stems n eaux / forbid l'eau"), "l’eau")?.first()
+    == "l’eaux"
 }
 
 test "if the word has none, it has the kind that comes first in the rulebook, comments aside" {
   straight = each("", "# l’académie / ", "class x # ’ / ") + french
-  expect corrections(straight, "lami") == ["ami", "l'ami"]
-  expect corrections(straight, "aujourdhui") == ["aujourd'hui"]
-  expect corrections(straight, each("l‘ami", "lʼami"))[0] == "l'ami"
+  expect corrections_of(compiled(straight), "lami") == ["ami", "l'ami"]
+  expect corrections_of(compiled(straight), "aujourdhui") == ["aujourd'hui"]
+  expect corrections_of(compiled(straight), each("l‘ami", "lʼami"))?.first() == "l'ami"
 
   curly = each("", "# l'académie / ")
     + each(french.replace("presqu'île", "presqu’île"), "class x’ / {french}")
-  expect corrections(curly, "lami") == ["ami", "l’ami"]
-  expect corrections(curly, "aujourdhui") == ["aujourd’hui"]
+  expect corrections_of(compiled(curly), "lami") == ["ami", "l’ami"]
+  expect corrections_of(compiled(curly), "aujourdhui") == ["aujourd’hui"]
 }
 
 test "no correction is offered twice" {
-  expect corrections("class n / stems n a'b a’b", each("a’bx", "a’x")) == ["a’b"]
+  expect corrections_of(compiled("class n / stems n a'b a’b"), each("a’bx", "a’x")) == ["a’b"]
 
   lines = "class n pl / stems n kat / suffix plural n -> pl / form add 's"
     + " / irregular n kat plural kit's kit’s"
-  expect corrections(lines, "kat’s") == ["kit’s", "kat"]
+  expect corrections_of(compiled(lines), "kat’s") == ["kit’s", "kat"]
 }
 
 test "corrections that tie are in the order of their code points as they're offered" {
   lines = either("class n / stems n o*a* o*ab")
-  expect corrections(lines, "o'ax") == ["o'a'", "o'ab"]
-  expect corrections(lines, "o’ax") == ["o’ab", "o’a’"]
+  expect corrections_of(compiled(lines), "o'ax") == ["o'a'", "o'ab"]
+  expect corrections_of(compiled(lines), "o’ax") == ["o’ab", "o’a’"]
 }
 
 test "the correction of a regular form has the writer's kind" {
-  expect corrections(plurals, "kat's")[0] == "kit'n" and corrections(plurals, "kat’s")[0] == "kit’n"
-}
-
-fn updated(lines: Str, word: Str) -> Text? {
-  :outdated(older) = compiled(lines).check(word) else return none
-  "{older.new_spelling} since {older.reform}"
+  expect corrections_of(compiled(plurals), "kat's")?.first() == "kit'n"
+    and corrections_of(compiled(plurals), "kat’s")?.first() == "kit’n"
 }
 
 test "a new spelling has the writer's kind, or else the rulebook's" {
   lines = "{french} / reform 1990 / respell n eau au / respell done aujourd'hui aujourdhui"
-  expect updated(lines, "l’eau") == "l’au since 1990"
-  expect updated(lines, "L'eau") == "L'au since 1990"
-  expect updated(lines, "aujourd’hui") == "aujourdhui since 1990"
-  expect updated("{french} / reform 1 / replace lami l’ami", "lami") == "l'ami since 1"
-  expect updated("{plurals} / reform 1 / replace os o's", "os") == "o’s since 1"
+  expect updated(compiled(lines), "l’eau") == "l’au since 1990"
+  expect updated(compiled(lines), "L'eau") == "L'au since 1990"
+  expect updated(compiled(lines), "aujourd’hui") == "aujourdhui since 1990"
+  expect updated(compiled("{french} / reform 1 / replace lami l’ami"), "lami") == "l'ami since 1"
+  expect updated(compiled("{plurals} / reform 1 / replace os o's"), "os") == "o’s since 1"
 }

@@ -2,10 +2,8 @@
 
 import /speller { Speller }
 import /src/reader { BadRule }
+import ./support/helpers { compiled }
 import ./support/language_model { all_lists }
-
-// A slash separates a rulebook's lines.
-fn compiled(lines: Str) -> Speller { Speller.compile(lines.replace(" / ", "\n")) }
 
 fn tamil(pattern: Str) -> Speller {
   compiled("class n p / stems n பலா / suffix s n -> p / form add வை after {pattern}")
@@ -51,13 +49,13 @@ test "a letter and the accents that NFC joins to it are one letter" {
   expect speller.accepts("bas") and speller.accepts("bäs") and speller.check("bos") is :unknown(_)
 }
 
-// Returns how the message begins.
-fn complaint(form: Str) -> Text {
+// Returns how the message about a form begins.
+fn refusal(form: Str) -> Text {
   _ = compiled("class n / link l n + n -> n / form {form}") catch e { return e.message.cut('`').0 }
   "none"
 }
 
-test complaint {
+test refusal {
   // A nukta doesn't keep these two Telugu marks apart.
   "after [\u{c46}\u{c3c}\u{c56}]"                  => "in brackets, NFC would join "
   "after [\u{bbe}\u{bc7}\u{bbe}\u{bc7}\u{bcb}]"    => "in brackets, NFC would join "
@@ -70,7 +68,7 @@ test complaint {
 }
 
 test "long brackets are quick to read" {
-  expect complaint("after [{each("a\u{308}", "\u{301}\u{323}").repeat(100_000)}]") == "none"
+  expect refusal("after [{each("a\u{308}", "\u{301}\u{323}").repeat(100_000)}]") == "none"
 }
 
 type Kind = letter | mark | symbol | two_in_one

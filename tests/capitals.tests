@@ -1,19 +1,19 @@
 // Languages that have capitals of their own.
 
-import /speller { Speller }
+import ./support/helpers { compiled, corrections_of, updated }
 
 const turkish = "capital i İ\nclass n\nstems n iki ırmak\n"
 const german = "capital ß SS\nclass n\nstems n straße daß\n"
 const greek = "capital ό Ο Ό\nclass n\nstems n οδός όρος\n"
 
 test "a language's own capital takes the place of Unicode's, and other letters keep theirs" {
-  speller = Speller.compile(turkish)
+  speller = compiled(turkish)
   for word in ["İki", "İKİ", "Irmak", "IRMAK"] { expect speller.accepts(word) }
   for word in ["Iki", "IKI", "İKI", "İrmak"] { expect speller.check(word) is :unknown(_) }
 }
 
 test "a capital may be several letters" {
-  speller = Speller.compile(german)
+  speller = compiled(german)
   expect speller.check("STRASSE") is :accepted(built)
     and built.pieces.map(piece => piece.text) == ["straße"]
     and built.spell() == "STRASSE"
@@ -21,49 +21,48 @@ test "a capital may be several letters" {
 }
 
 test "a first capital may differ from the one among capitals" {
-  speller = Speller.compile(greek)
+  speller = compiled(greek)
   for word in ["ΟΔΟΣ", "ΟΡΟΣ", "Οδός", "Όρος"] { expect speller.accepts(word) }
   for word in ["ΟΔΌΣ", "Ορος"] { expect speller.check(word) is :unknown(_) }
 }
 
 test "a forbidden word is rejected in these capitals, even if another word has the same" {
-  expect Speller.compile("{turkish}forbid iki").check(each("İki", "İKİ")) is :forbidden(_)
+  expect compiled("{turkish}forbid iki").check(each("İki", "İKİ")) is :forbidden(_)
 
-  speller = Speller.compile("{german}stems n strasse\nforbid straße")
+  speller = compiled("{german}stems n strasse\nforbid straße")
   expect speller.check("STRASSE") is :forbidden(_) and speller.accepts("Strasse")
 }
 
-fn new_spelling(source: Str, word: Str) -> Text? {
-  :outdated(older) = Speller.compile(source).check(word) else return none
-  older.new_spelling
-}
-
 test "an older spelling and its new one are both in these capitals" {
-  source = "{turkish}reform 1\n" + each("respell n iki ikki", "stems n ikki\nreplace iki ikki")
-  expect new_spelling(source, "İki") == "İkki" and new_spelling(source, "İKİ") == "İKKİ"
-  expect new_spelling(source, "IKI") is none
+  line = each("respell n iki ikki", "stems n ikki\nreplace iki ikki")
+  speller = compiled("{turkish}reform 1\n{line}")
+  expect updated(speller, "İki") == "İkki since 1" and updated(speller, "İKİ") == "İKKİ since 1"
+  expect updated(speller, "IKI") is none
 }
 
 test "a replaced word comes back in these capitals" {
   source = "{turkish}reform 1\nreplace iki ırmak\nreform 2\nstems n iki"
-  expect Speller.compile(source).accepts(each("iki", "İki", "İKİ"))
+  expect compiled(source).accepts(each("iki", "İki", "İKİ"))
 }
 
 test "a spelling that the old word shares with the new one stays right" {
   source = "{german}reform 1996\nstems n dass\nreplace daß dass\n"
-  expect new_spelling(source, "Daß") == "Dass" and Speller.compile(source).accepts("DASS")
-  expect Speller.compile(source).accepts("STRASSE") and corrections(source, "STRASE") == "STRASSE"
+  speller = compiled(source)
+  expect updated(speller, "Daß") == "Dass since 1996" and speller.accepts("DASS")
+  expect speller.accepts("STRASSE") and corrections_of(speller, "STRASE") == ["STRASSE"]
 
-  undone = "{source}reform 2006\nreplace dass daß"
-  expect new_spelling(undone, "Dass") == "Daß" and Speller.compile(undone).accepts("DASS")
+  undone = compiled("{source}reform 2006\nreplace dass daß")
+  expect updated(undone, "Dass") == "Daß since 2006" and undone.accepts("DASS")
 
-  expect new_spelling("{source}reform 2006\nstems n das\nreplace dass das", "DASS") == "DAS"
-  expect new_spelling("{source}reform 2006\nrespell n dass das\nreplace DASS DAS", "DASS") == "DAS"
+  expect updated(compiled("{source}reform 2006\nstems n das\nreplace dass das"), "DASS")
+    == "DAS since 2006"
+  expect updated(compiled("{source}reform 2006\nrespell n dass das\nreplace DASS DAS"), "DASS")
+    == "DAS since 2006"
 }
 
 test "the two words may share a spelling that's in another casing for each" {
   source = "capital ß SS\nclass n\nstems n ß ss\nreform 1\nreplace ß ss"
-  expect Speller.compile(source).accepts("SS") and new_spelling(source, "ß") == "ss"
+  expect compiled(source).accepts("SS") and updated(compiled(source), "ß") == "ss since 1"
 }
 
 // Returns whether a reform may replace either word with the other.
@@ -71,7 +70,7 @@ fn can_replace(first: Str, second: Str) -> Bool {
   (old_word, new_word) = each((first, second), (second, first))
   capitals = "capital i İ\ncapital ß SS\ncapital ό Ο Ό\ncapital Ό Ο Ό\n"
   source = "{capitals}class n\nreform 1\nstems n {new_word}\nreplace {old_word} {new_word}"
-  _ = Speller.compile(source) catch e {
+  _ = compiled(source) catch e {
     expect e.message == "to change only a word's capitals, respell its stem"
     return false
   }
@@ -99,48 +98,45 @@ test can_replace {
 
 test "Unicode's capitals of a forbidden or replaced word are just a mistake" {
   source = greek + each("forbid οδός", "reform 1\nreplace οδός όρος")
-  expect Speller.compile(source).check("ΟΔΌΣ") is :unknown(_)
+  expect compiled(source).check("ΟΔΌΣ") is :unknown(_)
 }
 
 test "an accent that a suffix adds doesn't get a forbidden word past its own capitals" {
   source = "capital é E\nclass n\nstems n éte\nsuffix acute n -> n\nform add \u{301}\n"
   word = each("ETE\u{301}", "Ete\u{301}")
-  expect Speller.compile(source).accepts(word)
-  expect Speller.compile("{source}forbid été").check(word) is :forbidden(_)
-}
-
-fn corrections(source: Str, word: Str) -> Text? {
-  match Speller.compile(source).check(word) {
-    :forbidden(found) | :unknown(found) => found.words.join(" ")
-    else => none
-  }
+  expect compiled(source).accepts(word)
+  expect compiled("{source}forbid été").check(word) is :forbidden(_)
 }
 
 test "corrections are in the language's own capitals, and none is forbidden" {
-  expect corrections(turkish, "Iki") == "İki" and corrections(turkish, "IKI") == "İKİ"
-  expect corrections("{turkish}forbid iki", each("Iki", "IKI")) == ""
-  expect corrections(greek, "ΟΔΌΣ") == "ΟΔΟΣ ΟΡΟΣ" and corrections(greek, "Ορος") == "Όρος Οδός"
+  expect corrections_of(compiled(turkish), "Iki") == ["İki"]
+    and corrections_of(compiled(turkish), "IKI") == ["İKİ"]
+  expect corrections_of(compiled("{turkish}forbid iki"), each("Iki", "IKI")) == []
+  expect corrections_of(compiled(greek), "ΟΔΌΣ") == ["ΟΔΟΣ", "ΟΡΟΣ"]
+    and corrections_of(compiled(greek), "Ορος") == ["Όρος", "Οδός"]
 }
 
 test "edits are counted on a correction's letters as it's offered" {
-  expect corrections(german, each("STRASE", "STRAE", "STRAßE", "XTRASSEX")) == "STRASSE"
-  expect corrections(german, each("STRA", "XTRAE", "XTRASEX")) == ""
-  expect corrections(german, each("strasse", "stra")) == "straße"
-  expect corrections(german, "xtrasse") == ""
-  expect corrections(greek, "ΧΧΟΣ") == "ΟΔΟΣ ΟΡΟΣ" and corrections(greek, "χχος") == "όρος"
+  expect corrections_of(compiled(german), each("STRASE", "STRAE", "STRAßE", "XTRASSEX"))
+    == ["STRASSE"]
+  expect corrections_of(compiled(german), each("STRA", "XTRAE", "XTRASEX")) == []
+  expect corrections_of(compiled(german), each("strasse", "stra")) == ["straße"]
+  expect corrections_of(compiled(german), "xtrasse") == []
+  expect corrections_of(compiled(greek), "ΧΧΟΣ") == ["ΟΔΟΣ", "ΟΡΟΣ"]
+    and corrections_of(compiled(greek), "χχος") == ["όρος"]
 }
 
 test "a letter is no edit from its own capital, and is one from any other letter" {
-  names = "{turkish}stems n İzmir Irak\n"
-  expect corrections(names, "izmxx") == "İzmir" and corrections(names, "ırxx") == "Irak"
-  expect corrections(names, each("ızmxx", "irxx")) == ""
+  names = compiled("{turkish}stems n İzmir Irak")
+  expect corrections_of(names, "izmxx") == ["İzmir"] and corrections_of(names, "ırxx") == ["Irak"]
+  expect corrections_of(names, each("ızmxx", "irxx")) == []
 
-  french = "capital é E\nclass n\nstems n été\n"
-  expect corrections(french, "EXX") == "ETE" and corrections(french, "exx") == ""
+  french = compiled("capital é E\nclass n\nstems n été")
+  expect corrections_of(french, "EXX") == ["ETE"] and corrections_of(french, "exx") == []
 }
 
 test "similar letters, and capitals that are added, are the language's own" {
-  expect corrections("{turkish}stems n aki\nsimilar i ı", "IKİ") == "İKİ AKİ"
-  expect corrections("{turkish}stems n ırk Irak zrk", "Xrk") == "Irk Zrk Irak"
-  expect corrections("{turkish}stems n ikz ikA", "İkx") == "İki İkz İkA"
+  expect corrections_of(compiled("{turkish}stems n aki\nsimilar i ı"), "IKİ") == ["İKİ", "AKİ"]
+  expect corrections_of(compiled("{turkish}stems n ırk Irak zrk"), "Xrk") == ["Irk", "Zrk", "Irak"]
+  expect corrections_of(compiled("{turkish}stems n ikz ikA"), "İkx") == ["İki", "İkz", "İkA"]
 }

@@ -2,11 +2,8 @@
 
 import random
 import /speller { Speller }
-import ./support/history_model { no_corrections }
+import ./support/helpers { compiled, complaint, no_corrections }
 import ./support/language_model { Own, casings_of, pick }
-
-// A slash separates a rulebook's lines.
-fn compiled(lines: Str) -> Speller { Speller.compile(lines.replace(" / ", "\n")) }
 
 fn verdict(lines: Str, word: Str) -> Text {
   match compiled(lines).check(word) {
@@ -118,7 +115,7 @@ fn random_reforms(edit rng: random.Rng) -> (Text, List<Edition>) {
     // reader.tests says which `replace` lines are refused.
     (old_word, new_word) = (pick(edit rng, spellings + words + words), pick(edit rng, words))
     line = " / replace {old_word} {new_word}"
-    if rng.below(2) == 0 and compiles(lines + line) {
+    if rng.below(2) == 0 and complaint(lines + line) == "none" {
       lines.add(line)
       edition.given.push(new_word)
       edition.replaces = (old_word, new_word)
@@ -128,11 +125,6 @@ fn random_reforms(edit rng: random.Rng) -> (Text, List<Edition>) {
   }
 
   (lines, editions)
-}
-
-fn compiles(lines: Str) -> Bool {
-  _ = compiled(lines) catch _ { return false }
-  true
 }
 
 fn is_casing(text: Str, word: Str) -> Bool { casings_of(word, own).has(text) }

@@ -1,8 +1,8 @@
 // Stems that have forms of their own with a suffix.
 
 import /speller { Speller }
-import /src/construction { Construction }
-import /src/corrections { Corrections, Limits, default_limits }
+import /src/corrections { Corrections, Limits }
+import ./support/helpers { compiled, complaint, corrections_of, explain, updated }
 
 const base = """
   class n pl def
@@ -20,17 +20,7 @@ const base = """
   irregular n mjölk plural
   """
 
-// A slash separates the lines that follow `base`.
-fn base_and(lines: Str = "") -> Speller { Speller.compile("{base}\n{lines.replace(" / ", "\n")}") }
-
-// Writes a construction as in "hus:n :join *mus:n *möss:plural", with a star for what's irregular.
-fn explain(speller: Speller, word: Str) -> Text? {
-  :accepted(built) = speller.check(word) else return none
-  if built.spell() != word { panic("the construction doesn't spell {word}") }
-  built.pieces
-    .map(piece => "{if piece.is_irregular { "*" } else { "" }}{piece.text}:{piece.name}")
-    .join(" ")
-}
+fn base_and(lines: Str = "") -> Speller { compiled("{base} / {lines}") }
 
 test "an irregular form holds after prefixes, in compounds and before more suffixes" {
   speller = base_and()
@@ -114,7 +104,7 @@ test "prefixes, suffixes and links drop from the form, and no letter twice" {
     irregular n ko plural j
     """)
 
-  expect explain(speller, "uräsa") == "ur:old *gås:n *jäss:plural a:the"
+  expect explain(speller, "uräsa") == "-j+ur:old *gås:n *jäss:plural -s+a:the"
   expect speller.accepts(each("jä-jäss", "ur", "a")) and not speller.accepts("ura")
 }
 
@@ -131,12 +121,9 @@ test "a form has the language's own capitals, and may be forbidden" {
   expect speller.check("URMOESS") is :forbidden(_)
 }
 
-fn complaint(lines: Str) -> Text {
-  _ = base_and(lines) catch e { return "{e}" }
-  "none"
-}
+fn base_complaint(lines: Str) -> Text { complaint("{base} / {lines}") }
 
-test complaint {
+test base_complaint {
   "irregular n katt plural katter"  => "line 14: there's no stem `katt` of that class"
   "irregular pl mus plural möss"    => "line 14: there's no stem `mus` of that class"
   "irregular v mus plural möss"     => "line 14: there's no class `v`"
@@ -149,35 +136,29 @@ test complaint {
 }
 
 test "a line has to come after its stem, and an edition has only one for a stem and a suffix" {
-  expect complaint("irregular n ko plural kor / stems n ko").starts_with("line 14: ")
-  expect complaint("stems n ko / irregular n ko plural kor") == "none"
+  expect base_complaint("irregular n ko plural kor / stems n ko").starts_with("line 14: ")
+  expect base_complaint("stems n ko / irregular n ko plural kor") == "none"
 
   twice = "this edition already has a line for `mus` with `plural`"
-  expect complaint("irregular n mus plural mös") == "line 14: {twice}"
-  expect complaint("stems n mus / irregular n mus plural mös") == "line 15: {twice}"
+  expect base_complaint("irregular n mus plural mös") == "line 14: {twice}"
+  expect base_complaint("stems n mus / irregular n mus plural mös") == "line 15: {twice}"
 }
 
 test "the class and the suffix may have a comma in their names" {
-  expect complaint("class a, / stems a, b / suffix c, a, -> n / form / irregular a, b c, d")
+  expect base_complaint("class a, / stems a, b / suffix c, a, -> n / form / irregular a, b c, d")
     == "none"
-}
-
-// Returns the reform that replaced a word, and today's spelling.
-fn update(speller: Speller, word: Str) -> Text? {
-  :outdated(older) = speller.check(word) else return none
-  "{older.new_spelling} since {older.reform}"
 }
 
 test "a reform may make a stem irregular, or regular again" {
   speller = base_and("reform 1 / irregular n dal plural dalar / regular n mus plural")
   expect speller.accepts(each("muser", "dalar"))
-  expect update(speller, "husdalerna") == "husdalarna since 1"
-  expect update(speller, "Mössen") == "Muserna since 1"
+  expect updated(speller, "husdalerna") == "husdalarna since 1"
+  expect updated(speller, "Mössen") == "Muserna since 1"
 }
 
 test "a reform's line takes the place of an earlier one" {
   speller = base_and("reform 1 / irregular n mus plural mys / irregular n mjölk plural mjölkar")
-  expect update(speller, "MÖSSEN") == "MYSNA since 1" and speller.accepts("mjölkar")
+  expect updated(speller, "MÖSSEN") == "MYSNA since 1" and speller.accepts("mjölkar")
   expect speller.check("muser") is :unknown(_)
 }
 
@@ -193,9 +174,9 @@ test "a respelled stem keeps its forms as they're written, and revise leaves the
   speller = base_and(respelled)
   expect explain(speller, "möss") == "*maus:n *möss:plural"
   expect speller.check(each("mausor", "muser")) is :unknown(_)
-  expect update(speller, "huser") == "hausor since 1"
-  expect update(speller, "husmöss") == "hausmöss since 1"
-  expect update(speller, "husdäler") == "hausdäler since 1"
+  expect updated(speller, "huser") == "hausor since 1"
+  expect updated(speller, "husmöss") == "hausmöss since 1"
+  expect updated(speller, "husdäler") == "hausdäler since 1"
 }
 
 test "a new spelling keeps the writer's form if it's listed today, and else has the first" {
@@ -204,27 +185,27 @@ test "a new spelling keeps the writer's form if it's listed today, and else has 
     "{start} / irregular n dal plural dalor / reform 2 / irregular n dal plural "
       + "dalur dalor däler"
   )
-  expect update(speller, "husdäler") == "hausdäler since 1"
-  expect update(speller, "husdalar") == "hausdalur since 1"
+  expect updated(speller, "husdäler") == "hausdäler since 1"
+  expect updated(speller, "husdalar") == "hausdalur since 1"
 
   // The writer's form was the regular one.
   listing = base_and("reform 1 / respell n hus haus / irregular n dal plural dalar daler")
-  expect update(listing, "husdaler") == "hausdaler since 1"
+  expect updated(listing, "husdaler") == "hausdaler since 1"
 }
 
 test "a prefix changes its form to suit a reform's irregular form" {
   speller = Speller.compile("{participles}\nreform 1\nregular v ess end\nirregular v sing end eng")
-  expect update(speller, "gegessen") == "gesst since 1"
-  expect update(speller, "gesungen") == "geng since 1"
+  expect updated(speller, "gegessen") == "gesst since 1"
+  expect updated(speller, "gesungen") == "geng since 1"
 }
 
 test "a line may come before or after its stem is respelled, but not both" {
   (before, after) = ("irregular n mus plural mys", "irregular n maus plural mys")
   lines = each("{before} / respell n mus maus", "respell n mus maus / {after}")
-  expect update(base_and("reform 1 / {lines}"), "möss") == "mys since 1"
-  expect complaint("reform 1 / {before} / respell n mus maus / {after}")
+  expect updated(base_and("reform 1 / {lines}"), "möss") == "mys since 1"
+  expect base_complaint("reform 1 / {before} / respell n mus maus / {after}")
     == "line 17: this edition already has a line for `maus` with `plural`"
-  expect complaint("reform 1 / respell n mus maus / {before}")
+  expect base_complaint("reform 1 / respell n mus maus / {before}")
     == "line 16: there's no stem `mus` of that class"
 }
 
@@ -234,32 +215,32 @@ test "forms go with their stem, when another takes its letters" {
       + each("respell n hus mus / respell n mus hus", "respell n mus hus / respell n hus mus")
   )
   expect explain(speller, "möss") == "*hus:n *möss:plural"
-  expect update(speller, "huser") == "muser since 1"
+  expect updated(speller, "huser") == "muser since 1"
 }
 
 test "a stem that's respelled into another makes one stem, with the forms of both" {
   speller =
     base_and("irregular n dal plural dalar / reform 1 / respell n mus dal / respell n hus dal")
   expect speller.accepts(each("möss", "dalar")) and not speller.accepts("daler")
-  expect update(speller, "huser") == "dalar since 1"
+  expect updated(speller, "huser") == "dalar since 1"
 }
 
 test "a bad regular line is reported with its line" {
-  expect complaint("regular n mus plural") == "line 14: only a reform can make a stem regular"
-  expect complaint("reform 1 / regular n hus plural")
+  expect base_complaint("regular n mus plural") == "line 14: only a reform can make a stem regular"
+  expect base_complaint("reform 1 / regular n hus plural")
     == "line 15: `hus` isn't irregular with `plural`"
-  expect complaint("reform 1 / regular n katt plural")
+  expect base_complaint("reform 1 / regular n katt plural")
     == "line 15: there's no stem `katt` of that class"
-  expect complaint("reform 1 / regular n mus old") == "line 15: there's no suffix `old`"
-  expect complaint("reform 1 / regular n mus" + each("", " plural muser"))
+  expect base_complaint("reform 1 / regular n mus old") == "line 15: there's no suffix `old`"
+  expect base_complaint("reform 1 / regular n mus" + each("", " plural muser"))
     == "line 15: expected `regular CLASS STEM SUFFIX`"
-  expect complaint("reform 1 / regular n mus plural / reform 2 / regular n mus plural")
+  expect base_complaint("reform 1 / regular n mus plural / reform 2 / regular n mus plural")
     == "line 17: `mus` isn't irregular with `plural`"
 }
 
 test "a reform has only one line for a stem and a suffix, of either kind" {
   lines = ["regular n mus plural", "irregular n mus plural mys"]
-  expect complaint("reform 1 / {each(lines)} / {each(lines)}")
+  expect base_complaint("reform 1 / {each(lines)} / {each(lines)}")
     == "line 16: this edition already has a line for `mus` with `plural`"
 }
 
@@ -267,7 +248,7 @@ const replaced = "reform 1 / replace möss mus / replace muser hus / replace mau
 
 test "an irregular form may be replaced, which leaves what's built from it" {
   speller = base_and("reform 1 / replace möss mus")
-  expect update(speller, "möss") == "mus since 1" and speller.accepts("husmöss")
+  expect updated(speller, "möss") == "mus since 1" and speller.accepts("husmöss")
 }
 
 test "an irregular line brings back the replaced words that it lists" {
@@ -282,14 +263,14 @@ test "a regular line brings back the form that its reform ends up with" {
   expect base_and("{start} / respell n mus maus").accepts("mauser")
 
   revised = base_and("{start} / revise plural / form add or")
-  expect revised.accepts("musor") and update(revised, "muser") == "hus since 1"
+  expect revised.accepts("musor") and updated(revised, "muser") == "hus since 1"
 }
 
 test "nothing comes back in the same reform, from a respelled stem, or that's built on a form" {
   line = "irregular n mus plural möss"
   lines = each("{replaced} / {line}", "reform 1 / {line} / replace möss mus")
-  expect update(base_and(lines), "möss") == "mus since 1"
-  expect update(base_and("{replaced} / reform 2 / respell n mus maus"), "möss") == "maus since 1"
+  expect updated(base_and(lines), "möss") == "mus since 1"
+  expect updated(base_and("{replaced} / reform 2 / respell n mus maus"), "möss") == "maus since 1"
   expect not base_and("reform 1 / replace mössen mus / reform 2 / {line}").accepts("mössen")
 }
 
@@ -306,50 +287,45 @@ test "a form that isn't a word by itself brings nothing back" {
 test "a reform that brings a form back may replace it again, in either order" {
   (line, word) = each(("irregular n mus plural möss", "möss"), ("regular n mus plural", "muser"))
   lines = each("{line} / replace {word} dal", "replace {word} dal / {line}")
-  expect update(base_and("{replaced} / reform 2 / {lines}"), word) == "dal since 1"
-}
-
-fn corrections(speller: Speller, word: Str, max_corrections: u32 = 1) -> List<Text>? {
-  match speller.check(word, Limits { ..default_limits, max_corrections }) {
-    :forbidden(found) | :unknown(found) => found.words
-    else => none
-  }
+  expect updated(base_and("{replaced} / reform 2 / {lines}"), word) == "dal since 1"
 }
 
 test "a regular form's first correction is the irregular one, and the usual ones follow" {
   speller = base_and()
-  expect corrections(speller, "muser", 2) == ["möss", "huser"]
-  expect corrections(speller, "muser", 1) == ["möss"] and corrections(speller, "muser", 0) == []
-  expect corrections(speller, "mössn", 2) == ["möss", "mössen"]
-  expect corrections(speller, "mjölker") == ["mjölk"]
+  expect corrections_of(speller, "muser", 2) == ["möss", "huser"]
+  expect corrections_of(speller, "muser", 1) == ["möss"]
+    and corrections_of(speller, "muser", 0) == []
+  expect corrections_of(speller, "mössn", 2) == ["möss", "mössen"]
+  expect corrections_of(speller, "mjölker", 1) == ["mjölk"]
 }
 
 test "it keeps the writer's capitals, and the other affixes take the forms that then fit" {
-  expect corrections(base_and(), "MUSER") == ["MÖSS"]
-  expect corrections(base_and(), "Husmuserna") == ["Husmössen"]
-  expect corrections(Speller.compile(participles), "gesingt") == ["gesungen"]
-  expect corrections(Speller.compile(participles), "gesst") == ["gegessen"]
-  expect corrections(Speller.compile("capital ö OE\n{base}"), "MUSER") == ["MOESS"]
-  expect corrections(base_and("stems n Ko / irregular n Ko plural kyr"), "Koer") == ["Kyr"]
+  expect corrections_of(base_and(), "MUSER", 1) == ["MÖSS"]
+  expect corrections_of(base_and(), "Husmuserna", 1) == ["Husmössen"]
+  expect corrections_of(Speller.compile(participles), "gesingt", 1) == ["gesungen"]
+  expect corrections_of(Speller.compile(participles), "gesst", 1) == ["gegessen"]
+  expect corrections_of(Speller.compile("capital ö OE\n{base}"), "MUSER", 1) == ["MOESS"]
+  expect corrections_of(base_and("stems n Ko / irregular n Ko plural kyr"), "Koer", 1) == ["Kyr"]
 }
 
 test "it has the first form, and isn't offered twice" {
-  expect corrections(base_and(several_forms), "daler", 3) == ["dalar", "däler", "dal"]
-  expect corrections(base_and(respelled), "mausor") == ["möss"]
+  expect corrections_of(base_and(several_forms), "daler", 3) == ["dalar", "däler", "dal"]
+  expect corrections_of(base_and(respelled), "mausor", 1) == ["möss"]
 }
 
 test "it mends every place, and leaves those where the writer has a listed form" {
   speller = base_and("{several_forms} / link and pl + n -> n / form add -")
-  expect corrections(speller, "muser-daler-muserna") == ["möss-dalar-mössen"]
-  expect corrections(speller, "däler-huser-muser") == ["däler-huser-möss"]
+  expect corrections_of(speller, "muser-daler-muserna", 1) == ["möss-dalar-mössen"]
+  expect corrections_of(speller, "däler-huser-muser", 1) == ["däler-huser-möss"]
 }
 
 test "a forbidden word gets it, and it's never a forbidden or replaced word" {
   expect base_and("forbid muser").check("muser") is :forbidden(found) and found.words[0] == "möss"
-  expect corrections(base_and("forbid muser / reform 1 / replace muser hus"), "muser") == ["möss"]
+  expect corrections_of(base_and("forbid muser / reform 1 / replace muser hus"), "muser", 1)
+    == ["möss"]
 
   speller = base_and(each("forbid möss", "reform 1 / replace möss mus"))
-  expect corrections(speller, "muser", 100) is some(words)
+  expect corrections_of(speller, "muser", 100) is some(words)
     and words[0] == "huser"
     and not words.has("möss")
   expect speller.accepts("husmöss")
@@ -357,10 +333,11 @@ test "a forbidden word gets it, and it's never a forbidden or replaced word" {
 
 test "only the simplest reading is corrected" {
   start = "stems n husmus / irregular n husmus plural"
-  expect corrections(base_and("{start} rattor"), "husmuser", 100) is some(words)
+  expect corrections_of(base_and("{start} rattor"), "husmuser", 100) is some(words)
     and words[0] == "rattor"
     and not words.has("husmöss")
-  expect corrections(base_and(start), "husmuser", 100) is some(words) and not words.has("husmöss")
+  expect corrections_of(base_and(start), "husmuser", 100) is some(words)
+    and not words.has("husmöss")
 }
 
 test "it takes no steps" {

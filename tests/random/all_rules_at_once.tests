@@ -6,7 +6,8 @@ import /speller { Speller }
 import /src/analysis { analyze }
 import /src/grammar { Grammar }
 import /src/reader { read_rulebook }
-import ../support/history_model { History, Ruling, no_corrections, random_history }
+import ../support/helpers { no_corrections }
+import ../support/history_model { History, Ruling, random_history }
 import ../support/language_model { Joins, Recipe, all_texts, casings_of, joins_of }
 
 data Built { recipe: Recipe, joins: Joins, casing: Int }

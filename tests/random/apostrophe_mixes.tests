@@ -3,8 +3,8 @@
 
 import random
 import /speller { Speller, Verdict }
-import /src/corrections { Limits, default_limits }
-import ../support/history_model { no_corrections, random_history }
+import ../support/helpers { corrections_of, no_corrections }
+import ../support/history_model { random_history }
 import ../support/language_model { all_texts, pick }
 
 // Puts an apostrophe of either kind in place of each `letter`.
@@ -29,13 +29,6 @@ fn summary(verdict: Verdict) -> Text {
     :forbidden(_) => "forbidden"
     :unknown(_) => "unknown"
     :not_utf8 => "not UTF-8"
-  }
-}
-
-fn corrections(speller: Speller, word: Str) -> List<Text> {
-  match speller.check(word, Limits { ..default_limits, max_corrections: 1_000_000 }) {
-    :forbidden(found) | :unknown(found) => found.words
-    else => []
   }
 }
 
@@ -72,8 +65,9 @@ test "a mix of apostrophes gets the verdicts that one ordinary letter would" (se
     if verdict is :accepted(built) { expect built.spell() == word }
     if rng.below(100) > 0 { continue }
 
-    found = corrections(speller, word)
-    wanted = corrections(plain, plain_word).map(meant => meant.replace(ordinary, kind))
+    found = corrections_of(speller, word, 1_000_000) else []
+    plain_found = corrections_of(plain, plain_word, 1_000_000) else []
+    wanted = plain_found.map(meant => meant.replace(ordinary, kind))
     expect if kind == listed_kind { found == wanted } else { found.sorted() == wanted.sorted() }
   }
 }

@@ -4,11 +4,11 @@ import random
 import /speller { Speller }
 import /src/analysis { find_pieces }
 import /src/construction { Construction }
-import /src/corrections { Limits, default_limits }
 import /src/grammar { Grammar }
 import /src/reader { read_rulebook }
 import /src/rulebook { Standard }
-import ../support/history_model { History, no_corrections, random_history }
+import ../support/helpers { corrections_of, no_corrections }
+import ../support/history_model { History, random_history }
 import ../support/language_model {
   Own, all_lists, casings_of, joins_of, lower, pick, random_letters, upper,
 }
@@ -63,13 +63,6 @@ fn adds_no_capitals(listed: Str, casing: Int) -> Bool {
   casings_of(listed)[casing] == casings_of(lower(listed))[casing]
 }
 
-fn corrections(speller: Speller, word: Str, max_corrections: u32) -> List<Text>? {
-  match speller.check(word, Limits { ..default_limits, max_corrections }) {
-    :forbidden(found) | :unknown(found) => found.words
-    else => none
-  }
-}
-
 // A word may have several readings that are as simple as each other, so this takes the library's
 // choice, and has the model confirm it.
 fn reading_with_regular_forms(history: History, grammar: Grammar, word: Str) -> Construction? {
@@ -105,7 +98,7 @@ test "a word with regular forms is corrected by its simplest reading" (seed: u64
     if language.irregular_places(recipe).is_empty() { continue }
     (joins, casing) = (pick(edit rng, language.all_joins(recipe)), rng.below(3))
     typed = casings_of(language.written_with(recipe, joins) else continue, history.own)[casing]
-    first = corrections(speller, typed, 1) else continue
+    first = corrections_of(speller, typed, 1) else continue
 
     built = reading_with_regular_forms(history, grammar, typed) else panic("{typed} has a reading")
     expect size_of(built)
@@ -130,7 +123,7 @@ test "corrections come in the model's order, with every kind of rule at once" (s
   for size in [1, 2, 2, 3, 3, 4] {
     casing_drawn = rng.below(3)
     typed = casings_of(random_letters(edit rng, size, has_capitals: true))[casing_drawn]
-    all = corrections(speller, typed, 1_000_000) else continue
+    all = corrections_of(speller, typed, 1_000_000) else continue
 
     casing = casing_meant(typed)
     plain = Set.of(
@@ -159,7 +152,7 @@ test "corrections come in the model's order, with every kind of rule at once" (s
 
     expect usual.filter(word => word.char_count() <= longest) == ranked.sorted().map(rank => rank.4)
     for count in [u32(1), 3] {
-      expect corrections(speller, typed, count) == all.first_items(count)
+      expect corrections_of(speller, typed, count) == all.first_items(count)
     }
   }
 }

@@ -4,12 +4,10 @@
 import random
 import /speller { Speller }
 import /src/analysis { analyze }
-import /src/corrections { Limits }
 import /src/grammar { Grammar }
 import /src/reader { read_rulebook }
+import ../support/helpers { no_corrections }
 import ../support/language_model { Language, all_texts, joins_of, random_language }
-
-const no_corrections = Limits { max_corrections: 0, max_steps: 0 }
 
 // Each edition is also compiled by itself, as a language that has never had a reform, to say what
 // was right at the time. recognition.tests checks such spellers against the model.

@@ -4,7 +4,7 @@
 
 import random
 import /speller { Speller }
-import ../support/history_model { no_corrections }
+import ../support/helpers { no_corrections }
 import ../support/language_model { casings_of, pick, upper }
 
 const spellings: List<Text> = ["a", "b", "ab", "Ab", "ba", "Ba", "éa"]

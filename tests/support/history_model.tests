@@ -4,13 +4,11 @@
 
 import random
 import /speller { Speller }
+import ./helpers { no_corrections }
 import ./language_model {
   Language, Own, all_texts, casings_of, lower, own_capitals, pick, random_language, random_letters,
   upper,
 }
-import /src/corrections { Limits }
-
-pub const no_corrections = Limits { max_corrections: 0, max_steps: 0 }
 
 pub data Edition {
   language: Language,
