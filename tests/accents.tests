@@ -1,13 +1,45 @@
-// In this language an accent may be part of a stem's letter or be added by a suffix, so one word
-// has many spellings that look the same.
+// An accent may be part of a stem's letter or be added by a suffix, so one word has many spellings
+// that look the same.
 
 import random
 import /speller { Speller }
 import /src/casing { Casing }
 import /src/reader { read_rulebook }
 import /src/corrections { Limits, default_limits }
-import ./support/helpers { no_corrections }
+import ./support/helpers { compiled, corrections_of, no_corrections, updated, velmish }
 import ./support/language_model { pick }
+
+// There's no one letter for a capital ǰ.
+const accent_suffixes = """
+  class n
+  stems n j la lo
+  suffix acute n -> n
+    form add \u{301}
+  suffix caron n -> n
+    form add \u{30c}
+  link joint n + n -> n
+    form
+  """
+
+test "a forbidden word with a separate accent is rejected in capitals too" {
+  speller = compiled("{accent_suffixes}\nforbid \u{1f0}la")
+  expect speller.check(each("j\u{30c}la", "J\u{30c}la", "J\u{30c}LA")) is :forbidden(_)
+}
+
+test "a replaced word is outdated, even if it's built from a separate accent" {
+  source = "{accent_suffixes}\nreform 1\nreplace lá lo"
+  expect updated(compiled(source), "la\u{301}") == "lo since 1"
+    and updated(compiled(source), "LA\u{301}") == "LO since 1"
+}
+
+test "a word with a separate accent is corrected to the composed one" {
+  expect corrections_of(velmish(), "sko\u{308}l", 1) == ["sköl"]
+}
+
+test "a word that's built from separate accents is offered as a correction" {
+  expect compiled(accent_suffixes).check("la\u{301}lo\u{301}x") is :unknown(found)
+    and found.words.has("la\u{301}lo\u{301}")
+}
 
 // Each row has the ways to write one letter. There's no one character for the capitals of ǰ and ΐ,
 // while there's one for the capital of the dotted i, and not for the letter itself.

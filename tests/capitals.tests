@@ -1,6 +1,33 @@
-// Languages that have capitals of their own.
+// A word's three casings, with Unicode's capitals and with a language's own.
 
-import ./support/helpers { compiled, corrections_of, updated }
+import ./support/helpers { compiled, corrections_of, explain, updated, velmish }
+
+fn casing_of(word: Str) -> Text? {
+  :accepted(built) = velmish().check(word) else return none
+  built.casing.name
+}
+
+test casing_of {
+  "ärlig"   => some("as_listed")
+  "Ärlig"   => some("capitalized")
+  "ÄRLIG"   => some("all_capitals")
+  "Urosor"  => some("capitalized")
+  "Velmias" => some("as_listed")
+  "VELMIAS" => some("all_capitals")
+  "I"       => some("capitalized")
+  "äRLIG"   => none
+  "StenHus" => none
+}
+
+test "a word in capitals is explained by its listed pieces" {
+  expect explain(velmish(), "VELMIAS") == "Velmia:name s:genitive"
+}
+
+test "a capital may stand for letters of another size, or for several" {
+  speller = compiled("class n\nstems n sık sil Sim")
+  expect speller.check(each("SIK", "SIL", "SIM")) is :accepted(_)
+  expect not speller.accepts(each("sik", "sim"))
+}
 
 const turkish = "capital i İ\nclass n\nstems n iki ırmak\n"
 const german = "capital ß SS\nclass n\nstems n straße daß\n"

@@ -1,8 +1,8 @@
 // Words that a reform replaces, and spellings that a later one brings back.
 
 import random
-import /speller { Speller }
-import ./support/helpers { compiled, complaint, no_corrections }
+import /src/reform { Outdated }
+import ./support/helpers { compiled, complaint, no_corrections, updated }
 import ./support/language_model { Own, casings_of, pick }
 
 fn verdict(lines: Str, word: Str) -> Text {
@@ -12,6 +12,38 @@ fn verdict(lines: Str, word: Str) -> Text {
     :unknown(found) => "try {found.words.first() else "nothing"}"
     else => "rejected"
   }
+}
+
+test "a reform may undo a replacement" {
+  speller = compiled("class n\nstems n a b\nreform 1\nreplace a b\nreform 2\nreplace b a")
+  expect speller.accepts("a") and speller.accepts("A")
+  expect speller.check("b") is :outdated(older)
+    and older == Outdated { reform: "2", new_spelling: "a" }
+}
+
+test "respelling a stem brings back a replaced word" {
+  source = "class p\nstems p på\nreform 1\nreplace paa på\nreform 2\nrespell p på paa"
+  expect compiled(source).accepts(each("paa", "Paa", "PAA"))
+  expect updated(compiled(source), "på") == "paa since 2"
+}
+
+const aa_replaced = "class n\nbound r\nstems n aa bb cc\nreform 1\nreplace aa bb\n"
+
+test "listing a stem brings back a replaced word, unless it's forbidden" {
+  source = "{aa_replaced}reform 2\nstems n aa"
+  expect compiled(source).accepts(each("aa", "bb"))
+  expect compiled("{source}\nforbid aa").check("aa") is :forbidden(_)
+}
+
+test "a bound stem brings nothing back, and nor does one in the same reform" {
+  rest = each("reform 2\nstems r aa", "stems n aa", "respell n cc aa")
+  expect updated(compiled(aa_replaced + rest), "aa") == "bb since 1"
+}
+
+test "a reform that gives a replaced word may replace it again, in either order" {
+  gives = each("stems n aa", "respell n bb aa")
+  lines = each("{gives}\nreplace aa cc", "replace aa cc\n{gives}")
+  expect updated(compiled("{aa_replaced}reform 2\n{lines}"), "Aa") == "Cc since 1"
 }
 
 const cafe_replaced = "class n / stems n café kafe / reform 1 / replace café kafe"

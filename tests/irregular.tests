@@ -2,7 +2,7 @@
 
 import /speller { Speller }
 import /src/corrections { Corrections, Limits }
-import ./support/helpers { compiled, complaint, corrections_of, explain, updated }
+import ./support/helpers { compiled, complaint, corrections_of, explain, updated, velmish }
 
 const base = """
   class n pl def
@@ -21,6 +21,15 @@ const base = """
   """
 
 fn base_and(lines: Str = "") -> Speller { compiled("{base} / {lines}") }
+
+test "the sample language has irregular words" {
+  expect explain(velmish(), "gesjungen")
+    == "ge:participle-start *sjunge:verb *sjungen:participle-end"
+  expect velmish().accepts(each("urgässen", "ögonna", "mjölken"))
+  expect explain(velmish(), each("gåser", "mjölker", "gesjunget", "sjungen")) is none
+  expect updated(velmish(), "ögorne") == "ögonna since 1952"
+    and corrections_of(velmish(), "gåser", 1) == ["gäss"]
+}
 
 test "an irregular form holds after prefixes, in compounds and before more suffixes" {
   speller = base_and()

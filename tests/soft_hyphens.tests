@@ -4,8 +4,39 @@
 import random
 import /speller { Speller }
 import /src/corrections { Corrections, Limits, default_limits }
+import ./support/helpers { corrections_of, velmish }
 import ./support/history_model { random_history }
 import ./support/language_model { all_texts, pick }
+
+// A tilde stands for a soft hyphen.
+fn offered_for(word: Str, limits: Limits = default_limits) -> Corrections? {
+  :unknown(found) = velmish().check(word.replace("~", "\u{ad}"), limits) else return none
+  found
+}
+
+test "a hyphenated word's only correction is the word, or else today's spelling of it" {
+  (word, meant) = each(
+    ("ro~se~da~ler", "rosedaler"),
+    ("Ro~se~da~ler", "Rosedaler"),
+    ("tal~land", "talland"),
+    ("qvar~nen", "kvernen"),
+    ("~i’~~morgon~", "i’morgon"),
+  )
+
+  limits = Limits { max_corrections: each(1, 8), max_steps: each(0, default_limits.max_steps) }
+  expect offered_for(word, limits) == Corrections { words: [meant], is_cut_short: false }
+  expect offered_for(word, Limits { ..limits, max_corrections: 0 })
+    == Corrections { words: [], is_cut_short: false }
+}
+
+test "any other hyphenated word gets the corrections that it would without its soft hyphens" {
+  limits = Limits { ..default_limits, max_corrections: 3 }
+  expect offered_for("vind~fisk", limits)?.words == ["vindsfisk", "mildfisk", "sinefisk"]
+  expect offered_for("us~tor", limits)?.words == ["stor", "dator", "unustor"]
+  expect offered_for("Hus~mu~ser~na", limits)?.words == ["Husmössen", "Hushuserna", "Husljuserna"]
+  expect offered_for("~~~", limits) is some(found)
+    and found.words == corrections_of(velmish(), "", 3)
+}
 
 fn hyphenated(edit rng: random.Rng, word: Str) -> Text {
   var chars = word.char_list()
