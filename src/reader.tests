@@ -135,6 +135,31 @@ test "a bad suffix or form is reported with its line" {
   expect complaint(plural + "form after [a") == "line 3: the brackets in `[a` are wrong"
 }
 
+const hus = "class n\nstems n hus\nsuffix s n -> n\n"
+
+test "a form's unclear brackets are only reported if nothing else is wrong with it" {
+  expect complaint("{hus}form after [\u{95c}] add s,") == "line 4: `s,` has a comma"
+  expect complaint("{hus}form after [\u{95c}] add") == "line 4: expected something after `add`"
+  expect complaint("{hus}form before [\u{95c}]")
+    == "line 4: a form of this affix can't have `before`"
+}
+
+test "a comma is reported in a stem, and in what may be one, but not in a name" {
+  expect complaint("{hus}form\nstems n, mus") == "line 5: `n,` has a comma"
+  expect complaint("{hus}form\nirregular n, hus s husar") == "line 5: there's no class `n,`"
+  expect complaint("{hus}form\nirregular n hus, s husar") == "line 5: `hus,` has a comma"
+  expect complaint("{hus}form\nirregular n hus s, husar") == "line 5: there's no suffix `s,`"
+}
+
+test "a line with a comma and another fault is refused for just one of them" {
+  expect complaint("{hus}form\nreplace hus,") == "line 5: `hus,` has a comma"
+  expect complaint("{hus}form\nirregular n hus, s husar,") == "line 5: `husar,` has a comma"
+  expect complaint("{hus}form\nirregular n hus,")
+    == "line 5: expected `irregular CLASS STEM SUFFIX FORM...`"
+  expect complaint("{hus}form\nregular n hus, s") == "line 5: only a reform can make a stem regular"
+  expect complaint("form add s,") == "line 1: a form has to follow its affix"
+}
+
 test "a prefix can't look to its left" {
   expect complaint("class verb\nprefix again verb -> verb\nform after a")
     == "line 3: a form of this affix can't have `after`"

@@ -91,6 +91,18 @@ test "a replaced word's capitals are only right while a name is spelled that way
   expect verdict("{paa_gone} / reform 4 / stems {each("n paa", "name Paa")}", "PAA") == "right"
 }
 
+test "a name may come and go twice, and the word stays replaced by its own reform" {
+  lines = "{paa_gone} / reform 4 / stems name Paa / reform 5 / respell name Paa Pi"
+  expect verdict(lines, each("Po", "Pi")) == "right"
+  expect verdict(lines, "Paa") == "Pi since 5" and verdict(lines, "paa") == "på since 1"
+}
+
+test "once the word itself has come back, its replacement never holds again" {
+  lines = "{paa_gone} / reform 4 / stems n paa / reform 5 / respell n paa pe"
+  (word, today) = each(("paa", "pe"), ("Paa", "Pe"), ("PAA", "PE"))
+  expect verdict(lines, word) == "{today} since 5"
+}
+
 test "the same goes for a word that looks like it in the language's own capitals" {
   lines = "capital ß SS / class n / stems n maße mase / reform 1 / replace maße mase"
     + " / reform 2 / stems n masse"

@@ -4,7 +4,7 @@
 import random
 import /speller { Speller }
 import /src/corrections { Corrections, Limits, default_limits }
-import ./support/helpers { corrections_of, velmish }
+import ./support/helpers { compiled, corrections_of, velmish }
 import ./support/history_model { random_history }
 import ./support/language_model { all_texts, pick }
 
@@ -36,6 +36,21 @@ test "any other hyphenated word gets the corrections that it would without its s
   expect offered_for("Hus~mu~ser~na", limits)?.words == ["Husmössen", "Hushuserna", "Husljuserna"]
   expect offered_for("~~~", limits) is some(found)
     and found.words == corrections_of(velmish(), "", 3)
+}
+
+test "a hyphenated word isn't offered its replacement if it's forbidden too" {
+  lines = "class n / stems n kat mat hund / reform 1 / replace kat hund"
+  expect compiled(lines).check("k\u{ad}at") is :unknown(found) and found.words == ["hund"]
+
+  speller = compiled("{lines} / forbid kat")
+  expect speller.check("kat") is :forbidden(found) and found.words == ["mat"]
+  expect speller.check("k\u{ad}at") is :unknown(found) and found.words == ["mat"]
+}
+
+test "a soft hyphen may stand between a letter and its accent" {
+  word = "sko\u{ad}\u{308}l"
+  expect velmish().first_word(word) is some(span) and (span.start, span.end) == (0, word.size)
+  expect offered_for(word) is some(found) and found.words[..3] == ["sköl", "skölen", "sköler"]
 }
 
 fn hyphenated(edit rng: random.Rng, word: Str) -> Text {

@@ -51,6 +51,11 @@ echo "un' ca’ po 'xyz' ‘un’" | expect 1 "1: un': forbidden; try 'n', un, p
 1: po: unknown; try po', 's, un
 1: xyz: unknown
 1: un’: forbidden; try un, ’n’, po’" $elided
+echo "p~o'" | hyphenate | expect 1 "$(echo "1: p~o: unknown; try po', 's, un" | hyphenate)" $elided
+printf '%s\r\n' "’N’ ‘PO’" "CA’" "" "UN'" | expect 1 "1: ’N’: 'n'[n]
+1: PO’: po'[n]
+2: CA’: older spelling; the 1 reform replaced it, and today it's CASA
+4: UN': forbidden; try 'N', UN, PO'" --explain $elided
 
 printf 'mor\0hus' | expect 0 "" $rules
 expect 0 "" $rules < /dev/null
