@@ -6,7 +6,7 @@ import ./casing { Capital, Casing, applies_in_parts, encoded, keeps_start, one_m
 import ./construction {
   Construction, Piece, back_drop, can_drop_from, front_drop, joined, joined_up_to, written_of,
 }
-import ./faithful {
+import ./proofs/faithful {
   finishes_word, follows_rules, is_in_trie, is_partway, leads_to, starts_out, step_is_allowed,
   takes_step, writes_each,
 }

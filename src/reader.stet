@@ -7,8 +7,10 @@ import ./casing { Capital, Casing, differ_only_in_capitals }
 import ./pattern { Pattern }
 import ./rulebook {
   Affix, AffixId, Class, ClassId, Form, FormId, Given, Irregular, Period, Replacement, Role,
-  Rulebook, Stem, StemId, is_casing_of, list_entries,
+  Rulebook, Stem, StemId,
 }
+import ./rules { is_casing_of }
+import ./word_lists { list_entries }
 
 // The first thing that's wrong with a rulebook. Lines count from 1.
 pub data BadRule { line: Size, message: Text }

@@ -1,11 +1,12 @@
 // What an academy publishes. `reader` makes one from its text.
 
-import unicode
 import ./apostrophe { Apostrophe }
-import ./casing { Capital, Casing, is_accent }
+import ./casing { Capital, Casing }
 import ./construction { Kind, Piece, join }
 import ./distance { SimilarLetters }
 import ./pattern { Pattern }
+import ./rules { is_alias_of, is_casing_of }
+import ./word_lists { aliases_of, list_entries }
 
 pub type ClassId = index of Rulebook.classes
 pub type StemId = index of Rulebook.stems
@@ -124,67 +125,6 @@ pub fn Rulebook.forbid(edit self, word: Str) {
   }
 
   for casing in Casing.all { @forbidden.extend(list_entries(word, casing, @capitals)) }
-}
-
-// Returns what the forbidden list or the replacements keep a word under, for one casing.
-pub fn list_entries(word: Str, casing: Casing, capitals: [Capital]) -> List<Text> {
-  claim every text: Text {
-    result.has(text) == is_cased(text.bytes, casing, word, capitals)
-  }
-
-  var entries: List<Text> = [casing.apply(word, capitals)]
-  entries.push_unique(casing.apply_composed(word, capitals))
-  entries
-}
-
-pub spec fn is_casing_of(text: [u8], word: Str, capitals: [Capital]) -> Bool {
-  is_cased(text, :as_listed, word, capitals)
-    or is_cased(text, :capitalized, word, capitals)
-    or is_cased(text, :all_capitals, word, capitals)
-}
-
-pub spec fn is_cased(text: [u8], casing: Casing, word: Str, capitals: [Capital]) -> Bool {
-  text == casing.applied(word.bytes, capitals) or text == casing.composed(word, capitals)
-}
-
-// Returns what else a list may call this word. The lists are in NFC, while an affix that begins
-// with an accent builds words that aren't.
-fn aliases_of(word: Str, capitals: [Capital]) -> List<Text> {
-  claim every text: Text { result.has(text) == is_alias_of(text.bytes, word, capitals) }
-
-  if word.bytes.is_ascii() { return [] }
-  var aliases: List<Text> = [unicode.nfc(word)]
-  if Casing.all_capitals.apply(word, capitals) == word {
-    aliases.push(Casing.all_capitals.apply_composed(word, capitals))
-  }
-
-  if has_separate_accent(word, capitals) {
-    for casing in [Casing.capitalized, Casing.all_capitals] {
-      if casing.apply(word, capitals) == word { aliases.push(casing.recased(word, capitals)) }
-    }
-  }
-
-  aliases
-}
-
-// Only a language's own capitals make it matter whether such an accent is composed first.
-fn has_separate_accent(word: Str, capitals: [Capital]) -> Bool {
-  not capitals.is_empty() and word.chars.any(is_accent)
-}
-
-spec fn is_alias_of(text: [u8], word: Str, capitals: [Capital]) -> Bool {
-  not word.bytes.is_ascii()
-    and (text == unicode.nfc_spec(word)
-      or Casing.all_capitals.applied(word.bytes, capitals) == word.bytes
-        and text == Casing.all_capitals.composed(word, capitals)
-      or has_separate_accent(word, capitals)
-        and (is_recased(text, :capitalized, word, capitals)
-          or is_recased(text, :all_capitals, word, capitals)))
-}
-
-spec fn is_recased(text: [u8], casing: Casing, word: Str, capitals: [Capital]) -> Bool {
-  casing.applied(word.bytes, capitals) == word.bytes
-    and text == casing.recased(word, capitals).bytes
 }
 
 pub fn Rulebook.forbids(self, word: Str) -> Bool {

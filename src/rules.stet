@@ -1,7 +1,8 @@
 // What it means for a rulebook to build a word, as README.md describes it. Only claims use this
 // module. It knows nothing of the tries, the states or the search that recognize words.
 
-import ./casing { Casing }
+import unicode
+import ./casing { Capital, Casing, is_accent }
 import ./construction { Construction, Piece, can_join, joined }
 import ./rulebook { Edition, Morph, Rulebook, Standard }
 
@@ -135,4 +136,32 @@ pub spec fn class_of(book: Rulebook, morphs: [Morph]) -> Int {
   if book.suffix_in(last) is some(suffix) { return Int(suffix.gives) }
   if morphs.size == 1 or not book.begins_base(last) { return book.gives(last) }
   class_of(book, morphs[..morphs.size - 1])
+}
+
+pub spec fn is_casing_of(text: [u8], word: Str, capitals: [Capital]) -> Bool {
+  is_cased(text, :as_listed, word, capitals)
+    or is_cased(text, :capitalized, word, capitals)
+    or is_cased(text, :all_capitals, word, capitals)
+}
+
+pub spec fn is_cased(text: [u8], casing: Casing, word: Str, capitals: [Capital]) -> Bool {
+  text == casing.applied(word.bytes, capitals) or text == casing.composed(word, capitals)
+}
+
+// A list that has this text covers the word too, since they differ in how their accents are
+// written.
+pub spec fn is_alias_of(text: [u8], word: Str, capitals: [Capital]) -> Bool {
+  not word.bytes.is_ascii()
+    and (text == unicode.nfc_spec(word)
+      or Casing.all_capitals.applied(word.bytes, capitals) == word.bytes
+        and text == Casing.all_capitals.composed(word, capitals)
+      or not capitals.is_empty()
+        and word.chars.any(is_accent)
+        and (is_recased(text, :capitalized, word, capitals)
+          or is_recased(text, :all_capitals, word, capitals)))
+}
+
+spec fn is_recased(text: [u8], casing: Casing, word: Str, capitals: [Capital]) -> Bool {
+  casing.applied(word.bytes, capitals) == word.bytes
+    and text == casing.recased(word, capitals).bytes
 }

@@ -1,12 +1,12 @@
 // The proof that the grammar's machine follows the rules. It has no code that runs.
 
-import ./casing { Casing }
-import ./construction {
+import ../casing { Casing }
+import ../construction {
   Piece, back_drop, can_drop_from, can_join, front_drop, joined_up_to, trimmed, written_of,
 }
-import ./grammar { Entry, Grammar, State, can_show, is_dropped, is_entry, is_state }
-import ./rulebook { Morph, Rulebook, Standard }
-import ./rules { builds, can_begin, can_follow, class_of, pieces_of, reported, spells }
+import ../grammar { Entry, Grammar, State, can_show, is_dropped, is_entry, is_state }
+import ../rulebook { Morph, Rulebook, Standard }
+import ../rules { builds, can_begin, can_follow, class_of, pieces_of, reported, spells }
 
 // The pieces can begin a word, show as these letters, and leave the machine in this state.
 pub spec fn leads_to(
