@@ -12,7 +12,9 @@ import ./src/grammar { Grammar }
 import ./src/reader { BadRule, capitals_of, is_forbidden_by, lines_of, read_rulebook }
 import ./src/reform { Outdated }
 import ./src/rulebook { Morph, Rulebook, Standard }
-import ./src/rules { builds, ended_at, is_by_the_rules, is_right, is_word }
+import ./src/rules {
+  builds, ended_at, has_irregular, is_by_the_rules, is_forbidden, is_right, is_word,
+}
 
 // A compiled rulebook. It never changes, so any number of threads can use one at once.
 pub type Speller { grammar: Grammar }
@@ -73,7 +75,7 @@ export fn Speller.check(self, word: [u8], limits: Limits = default_limits) -> Ve
 
   claim (result is :forbidden(_))
     == (word.utf8() is some(text)
-      and @grammar.book.is_forbidden(@grammar.book.apostrophe.applied(text)))
+      and is_forbidden(@grammar.book, @grammar.book.apostrophe.applied(text)))
   claim (result is :not_utf8) == (word.utf8() is none)
 
   claim if result is :outdated(older) {
@@ -84,7 +86,7 @@ export fn Speller.check(self, word: [u8], limits: Limits = default_limits) -> Ve
         @grammar.book.apostrophe.applied(text),
         @grammar.book.current_edition(),
       )
-      and not @grammar.book.is_forbidden(@grammar.book.apostrophe.applied(text))
+      and not is_forbidden(@grammar.book, @grammar.book.apostrophe.applied(text))
       and is_right(@grammar.book, older.new_spelling)
   }
 
@@ -227,6 +229,6 @@ pub proof fn irregular_lines_are_obeyed(book: Rulebook, morphs: [Morph], at: Int
   claim if morphs.get(at - 1) is some(:stem(stem))
       and morphs[at] is :form(id)
       and book.affix_of(id).role is :suffix {
-    not book.has_irregular(stem, book.forms[id].affix, today)
+    not has_irregular(book, stem, book.forms[id].affix, today)
   }
 }

@@ -13,7 +13,8 @@ import ./proofs/faithful {
 import ./grammar { Entry, Grammar, State, is_state, lists }
 import ./rulebook { ClassId, Edition, Morph, Rulebook, Standard }
 import ./rules {
-  builds, can_follow, class_of, is_built, is_right, is_word, pieces_of, reported, spells,
+  awaits_base, begins_base, builds, can_follow, class_of, has_morph, is_built, is_forbidden,
+  is_right, is_word, pieces_of, reported, spells,
 }
 import ./trie { NodeId, Trie }
 
@@ -50,9 +51,9 @@ pub spec fn Analysis.is_in(self, book: Rulebook) -> Bool {
 
 pub spec fn are_in(book: Rulebook, morphs: [Morph]) -> Bool {
   every at, morph in morphs {
-    book.has(morph)
-      and (at > 0 or book.begins_base(morph))
-      and (at + 1 < morphs.size or not book.awaits_base(morph))
+    has_morph(book, morph)
+      and (at > 0 or begins_base(book, morph))
+      and (at + 1 < morphs.size or not awaits_base(book, morph))
   }
 }
 
@@ -94,7 +95,7 @@ fn analyze_unless_forbidden(grammar: Grammar, word: Str) -> Analysis? {
   spec edition = grammar.book.current_edition()
 
   claim (result is not none)
-    == (is_word(grammar.book, word, edition) and not grammar.book.is_forbidden(word))
+    == (is_word(grammar.book, word, edition) and not is_forbidden(grammar.book, word))
   claim if result is some(found) { found.explains(grammar.book, word, Standard { edition }) }
 
   if grammar.book.forbids(word) { return none }

@@ -6,6 +6,7 @@ import ./construction { trimmed }
 import ./rulebook {
   ClassId, Edition, FormId, IrregularId, Morph, Replacement, Rulebook, Standard, StemId,
 }
+import ./rules { awaits_base, begins_base, has_morph, piece_of }
 import ./trie { Trie }
 
 // A piece as it shows in a word, where its neighbors may have dropped some bytes at either end.
@@ -41,7 +42,7 @@ pub type Grammar {
   claim every pair in @endings.pairs() { is_entry(@book, pair.0.bytes, pair.1, false) }
   claim every entry: Entry {
     if can_show(@book, entry) {
-      lists(if @book.begins_base(entry.morph) { @bases.pairs() } else { @endings.pairs() }, entry)
+      lists(if begins_base(@book, entry.morph) { @bases.pairs() } else { @endings.pairs() }, entry)
     }
   }
 
@@ -51,13 +52,13 @@ pub spec fn lists(pairs: [(Text, Entry)], entry: Entry) -> Bool {
 
 // Each of the entry's cuts is none at all, or one that some form could make.
 pub spec fn can_show(book: Rulebook, entry: Entry) -> Bool {
-  text = book.piece_of(entry.morph).text.bytes
-  book.has(entry.morph)
+  text = piece_of(book, entry.morph).text.bytes
+  has_morph(book, entry.morph)
     and entry.front_cut + entry.back_cut <= text.size
     and (entry.front_cut == 0
-      or book.begins_base(entry.morph) and is_dropped(book, text[..entry.front_cut], true))
+      or begins_base(book, entry.morph) and is_dropped(book, text[..entry.front_cut], true))
     and (entry.back_cut == 0
-      or not book.awaits_base(entry.morph)
+      or not awaits_base(book, entry.morph)
         and is_dropped(book, text[text.size - entry.back_cut..], false))
 }
 
@@ -71,23 +72,23 @@ pub spec fn is_dropped(book: Rulebook, letters: [u8], by_prefix: Bool) -> Bool {
 
 // The key is what's left of the piece, which is only cut where it can have a neighbor that drops.
 pub spec fn is_entry(book: Rulebook, key: [u8], entry: Entry, is_base: Bool) -> Bool {
-  text = book.piece_of(entry.morph).text.bytes
-  book.has(entry.morph)
-    and book.begins_base(entry.morph) == is_base
+  text = piece_of(book, entry.morph).text.bytes
+  has_morph(book, entry.morph)
+    and begins_base(book, entry.morph) == is_base
     and entry.front_cut + entry.back_cut <= text.size
     and key == trimmed(text, entry.front_cut, entry.back_cut)
     and (entry.front_cut == 0 or is_base)
-    and (entry.back_cut == 0 or not book.awaits_base(entry.morph))
+    and (entry.back_cut == 0 or not awaits_base(book, entry.morph))
 }
 
 // Every id in the state stands for something.
 pub spec fn is_state(book: Rulebook, state: State) -> Bool {
   match state {
     :start => true
-    :open(open) => book.has(:form(open.form))
+    :open(open) => has_morph(book, :form(open.form))
       and Int(open.gives) < book.classes.size
-      and if open.left is some(left) { book.has(left) }
-    :built(built) => book.has(built.last) and Int(built.class) < book.classes.size
+      and if open.left is some(left) { has_morph(book, left) }
+    :built(built) => has_morph(book, built.last) and Int(built.class) < book.classes.size
   }
 }
 
@@ -113,18 +114,18 @@ pub fn Grammar.new(take book: Rulebook) -> Grammar {
   prove every entry: Entry {
     if can_show(book, entry) {
       can_cut(
-        book.piece_of(entry.morph).text,
+        piece_of(book, entry.morph).text,
         entry,
-        if book.begins_base(entry.morph) { front_drops } else { no_drops },
-        if book.awaits_base(entry.morph) { no_drops } else { back_drops },
+        if begins_base(book, entry.morph) { front_drops } else { no_drops },
+        if awaits_base(book, entry.morph) { no_drops } else { back_drops },
       )
     }
   } by {
     cuts_between_letters(
       book,
       entry,
-      if book.begins_base(entry.morph) { front_drops } else { no_drops },
-      if book.awaits_base(entry.morph) { no_drops } else { back_drops },
+      if begins_base(book, entry.morph) { front_drops } else { no_drops },
+      if awaits_base(book, entry.morph) { no_drops } else { back_drops },
     )
   }
 
@@ -156,7 +157,7 @@ pub fn Grammar.new(take book: Rulebook) -> Grammar {
     invariant every pair in endings { is_entry(book, pair.0.bytes, pair.1, false) }
     invariant every entry: Entry {
       if can_show(book, entry) and not (entry.morph is :form(later) and Int(later) >= Int(id)) {
-        lists(if book.begins_base(entry.morph) { bases } else { endings }, entry)
+        lists(if begins_base(book, entry.morph) { bases } else { endings }, entry)
       }
     }
 
@@ -246,7 +247,7 @@ proof fn cuts_between_letters(
     if book.affixes[form.affix].role is not :prefix { back_drops.has(form.drops) }
   }
 
-  claim can_cut(book.piece_of(entry.morph).text, entry, front_drops, back_drops)
+  claim can_cut(piece_of(book, entry.morph).text, entry, front_drops, back_drops)
 }
 
 spec fn is_cut_of(
@@ -281,7 +282,7 @@ pub fn Grammar.pieces_after(self, state: State) -> read Trie<Entry> {
   }
 
   claim every entry: Entry {
-    if can_show(@book, entry) and @book.begins_base(entry.morph) == (state is not :built(_)) {
+    if can_show(@book, entry) and begins_base(@book, entry.morph) == (state is not :built(_)) {
       lists(result.pairs(), entry)
     }
   }
@@ -291,8 +292,8 @@ pub fn Grammar.pieces_after(self, state: State) -> read Trie<Entry> {
 
 // Returns the state after a piece from `pieces_after`, or none if the rules don't allow it here.
 pub fn Grammar.follow(self, state: State, entry: Entry, standard: Standard) -> State? {
-  proved require is_state(@book, state) and @book.has(entry.morph)
-  proved require @book.begins_base(entry.morph) == (state is not :built(_))
+  proved require is_state(@book, state) and has_morph(@book, entry.morph)
+  proved require begins_base(@book, entry.morph) == (state is not :built(_))
   claim if result is some(next) { is_state(@book, next) }
   claim never panics
   claim terminates
@@ -311,7 +312,7 @@ pub fn Grammar.follow(self, state: State, entry: Entry, standard: Standard) -> S
 
 // Returns how many forms `follow` may go through before it allows a piece.
 pub fn Grammar.forms_to_weigh(self, state: State, entry: Entry) -> Size {
-  proved require is_state(@book, state) and @book.has(entry.morph)
+  proved require is_state(@book, state) and has_morph(@book, entry.morph)
 
   if state is :open(open) { return @book.affix_of(open.form).forms.size }
   if entry.morph is :form(id) and @book.affix_of(id).role is :suffix {

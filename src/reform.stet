@@ -6,7 +6,7 @@ import ./casing { Casing }
 import ./grammar { Grammar }
 import ./reader { BadRule }
 import ./rulebook { Edition, Given, Period, Replacement, Rulebook, Standard }
-import ./rules { ended_at, was_right }
+import ./rules { ended_at, replaces, was_right }
 import ./spelling { spell_in }
 
 pub data Outdated {
@@ -28,7 +28,7 @@ pub fn update(grammar: Grammar, word: Str) -> Outdated? {
   for edition in reverse 0..book.current_edition() {
     invariant every later in edition..book.current_edition() { not was_right(book, word, later) }
     invariant every later in edition..=book.current_edition() {
-      book.replaces(word, later) == is_replaced
+      replaces(book, word, later) == is_replaced
     }
 
     if book.replacement(word, edition) is not none {

@@ -5,7 +5,10 @@ import ./casing { Capital, Casing }
 import ./construction { Kind, Piece, join }
 import ./distance { SimilarLetters }
 import ./pattern { Pattern }
-import ./rules { is_alias_of, is_casing_of }
+import ./rules {
+  first_fit, has_irregular, has_morph, has_ruling_under, is_casing_of, is_forbidden, piece_of,
+  replaces,
+}
 import ./word_lists { aliases_of, list_entries }
 
 pub type ClassId = index of Rulebook.classes
@@ -128,14 +131,14 @@ pub fn Rulebook.forbid(edit self, word: Str) {
 }
 
 pub fn Rulebook.forbids(self, word: Str) -> Bool {
-  claim result == @is_forbidden(word)
+  claim result == is_forbidden(self, word)
 
   @forbidden.has(word) or aliases_of(word, @capitals).any(alias => @forbidden.has(alias))
 }
 
 // Returns the ruling on a whole word, if `edition` has replaced that word.
 pub fn Rulebook.replacement(self, word: Str, edition: Edition) -> Replacement? {
-  claim (result is not none) == @replaces(word, edition)
+  claim (result is not none) == replaces(self, word, edition)
 
   if @ruling_under(word, edition) is some(ruling) { return ruling }
   for alias in aliases_of(word, @capitals) {
@@ -146,7 +149,7 @@ pub fn Rulebook.replacement(self, word: Str, edition: Edition) -> Replacement? {
 }
 
 fn Rulebook.ruling_under(self, listed: Str, edition: Edition) -> Replacement? {
-  claim (result is not none) == @has_ruling_under(listed, edition)
+  claim (result is not none) == has_ruling_under(self, listed, edition)
 
   try (try @replacements.get(listed)).first_where(ruling => ruling.period.has(edition))
 }
@@ -164,7 +167,7 @@ pub fn Rulebook.add_irregular(edit self, take irregular: Irregular) {
 pub fn Rulebook.is_irregular(self, stem: StemId, suffix: AffixId, edition: Edition) -> Bool {
   proved require @is_whole()
   require Int(stem) < @stems.size
-  claim result == @has_irregular(stem, suffix, edition)
+  claim result == has_irregular(self, stem, suffix, edition)
 
   @irregulars_under(suffix, @stems[stem].text).any(id => @applies_to(id, stem, edition))
 }
@@ -179,7 +182,7 @@ pub fn Rulebook.choose_irregular(
   edition: Edition,
 ) -> IrregularId? {
   proved require @is_whole() and Int(stem) < @stems.size
-  claim if result is some(id) { @has(:irregular(id)) }
+  claim if result is some(id) { has_morph(self, :irregular(id)) }
 
   ids = @irregulars_of(stem, suffix, edition).filter(id => not @irregulars[id].form.is_empty())
   try (ids.first_where(id => @irregulars[id].form == preferred) else ids.first())
@@ -196,7 +199,7 @@ pub fn Rulebook.irregulars_of(
 
 // Returns a stem and a suffix's form as they're written together, or none if they can't be.
 pub fn Rulebook.regular_form(self, stem: StemId, form: FormId) -> Text? {
-  proved require @has(:stem(stem)) and @has(:form(form))
+  proved require has_morph(self, :stem(stem)) and has_morph(self, :form(form))
 
   join([@describe(:stem(stem)), @describe(:form(form))])
 }
@@ -240,8 +243,8 @@ pub fn Rulebook.choose_form(
   edition: Edition,
 ) -> FormId? {
   proved require @is_whole() and Int(affix) < @affixes.size
-  claim result == @first_fit(@affixes[affix], left, right, edition)
-  claim if result is some(id) { @has(:form(id)) and @forms[id].affix == affix }
+  claim result == first_fit(self, @affixes[affix], left, right, edition)
+  claim if result is some(id) { has_morph(self, :form(id)) and @forms[id].affix == affix }
 
   try @affixes[affix].forms.first_where(id => {
     @forms[id].period.has(edition) and @suits(id, left, right)
@@ -259,16 +262,16 @@ fn Rulebook.suits(self, id: FormId, left: Str, right: Str) -> Bool {
 // Returns whether this is the form that its affix has between two pieces. An affix may list
 // hundreds of exceptions, so they're only gone through for a form that suits.
 pub fn Rulebook.is_chosen(self, id: FormId, left: Str, right: Str, edition: Edition) -> Bool {
-  proved require @is_whole() and @has(:form(id))
-  claim result == (@first_fit(@affix_of(id), left, right, edition) == id)
+  proved require @is_whole() and has_morph(self, :form(id))
+  claim result == (first_fit(self, @affix_of(id), left, right, edition) == id)
 
   @suits(id, left, right) and @choose_form(@forms[id].affix, left, right, edition) == id
 }
 
 // Returns the piece that has a morph's letters. For an irregular form, that's the suffix.
 pub fn Rulebook.describe(self, morph: Morph) -> Piece {
-  proved require @has(morph)
-  claim result == @piece_of(morph)
+  proved require has_morph(self, morph)
+  claim result == piece_of(self, morph)
 
   match morph {
     :stem(id) => {
@@ -322,173 +325,4 @@ spec fn are_below(index: Map<AffixId, Map<Text, List<IrregularId>>>, count: Int)
       every id in ids { Int(id) < count }
     }
   }
-}
-
-pub spec fn Rulebook.has(self, morph: Morph) -> Bool {
-  match morph {
-    :stem(id) => @stems.get(Int(id)) is some(stem) and Int(stem.class) < @classes.size
-    :form(_) => @affix_for(morph) is not none
-    :irregular(id) => @irregulars.get(Int(id)) is some(irregular)
-      and irregular.form.size > 0
-      and @stems.get(Int(irregular.stem)) is some(stem)
-      and Int(stem.class) < @classes.size
-      and Int(irregular.suffix) < @affixes.size
-  }
-}
-
-pub spec fn Rulebook.has_in(self, morph: Morph, edition: Edition) -> Bool {
-  @has(morph) and match morph {
-    :stem(id) => @stems[id].period.has(edition)
-    :form(id) => @forms[id].period.has(edition)
-    :irregular(id) => @irregulars[id].period.has(edition)
-  }
-}
-
-// In this edition, the suffix has an `irregular` line for a stem of this one's class and letters.
-pub spec fn Rulebook.has_irregular(self, stem: StemId, suffix: AffixId, edition: Edition) -> Bool {
-  @stems.get(Int(stem)) is some(given)
-    and @irregular_ids.get(suffix) is some(by_letters)
-    and by_letters.get(given.text) is some(ids)
-    and any id in ids {
-      @irregulars.get(Int(id)) is some(irregular)
-        and irregular.period.has(edition)
-        and @stems.get(Int(irregular.stem)) is some(listed)
-        and listed.class == given.class
-    }
-}
-
-// The suffix that's part of an irregular form.
-pub spec fn Rulebook.suffix_in(self, morph: Morph) -> Affix? {
-  :irregular(id) = morph else return none
-  irregular = @irregulars.get(Int(id)) else return none
-  suffix = @affixes.get(Int(irregular.suffix)) else return none
-  suffix
-}
-
-pub spec fn Rulebook.is_forbidden(self, word: Str) -> Bool {
-  @forbidden.has(word) or any listed in @forbidden { is_alias_of(listed.bytes, word, @capitals) }
-}
-
-pub spec fn Rulebook.replaces(self, word: Str, edition: Edition) -> Bool {
-  @has_ruling_under(word, edition) or any listed: Text {
-    is_alias_of(listed.bytes, word, @capitals) and @has_ruling_under(listed, edition)
-  }
-}
-
-spec fn Rulebook.has_ruling_under(self, listed: Str, edition: Edition) -> Bool {
-  @replacements.get(listed) is some(rulings)
-    and any ruling in rulings { ruling.period.has(edition) }
-}
-
-pub spec fn Rulebook.affix_for(self, morph: Morph) -> Affix? {
-  :form(id) = morph else return none
-  form = @forms.get(Int(id)) else return none
-  affix = @affixes.get(Int(form.affix)) else return none
-  affix
-}
-
-// An irregular form stands where a stem does.
-pub spec fn Rulebook.kind_of(self, morph: Morph) -> Kind {
-  affix = @affix_for(morph) else return :stem
-  match affix.role {
-    :prefix => :prefix
-    :suffix => :suffix
-    :link(_) => :link
-  }
-}
-
-pub spec fn Rulebook.begins_base(self, morph: Morph) -> Bool { @kind_of(morph) is :stem | :prefix }
-
-pub spec fn Rulebook.awaits_base(self, morph: Morph) -> Bool { @kind_of(morph) is :prefix | :link }
-
-// For an irregular form it's the stem's class, which is what a prefix or a link before it sees.
-pub spec fn Rulebook.gives(self, morph: Morph) -> Int {
-  if morph is :irregular(id) and @has(morph) { return Int(@stems[@irregulars[id].stem].class) }
-  if morph is :stem(id) and @stems.get(Int(id)) is some(stem) { return Int(stem.class) }
-  if @affix_for(morph) is some(affix) { Int(affix.gives) } else { -1 }
-}
-
-pub spec fn Rulebook.takes(self, morph: Morph) -> Int {
-  if @affix_for(morph) is some(affix) { Int(affix.takes) } else { -1 }
-}
-
-// The class of the base that has to come after a prefix or a link.
-pub spec fn Rulebook.needs(self, morph: Morph) -> Int {
-  if @affix_for(morph) is some(affix) and affix.role is :link(class) {
-    Int(class)
-  } else {
-    @takes(morph)
-  }
-}
-
-pub spec fn Rulebook.piece_of(self, morph: Morph) -> Piece {
-  if not @has(morph) { return Piece { kind: :stem, name: "", text: "", drops: "" } }
-  match morph {
-    :stem(id) => Piece {
-      kind: :stem,
-      name: @classes[@stems[id].class].name,
-      text: @stems[id].text,
-      drops: "",
-    }
-    :form(id) => Piece {
-      kind: @kind_of(morph),
-      name: @affixes[@forms[id].affix].name,
-      text: @forms[id].adds,
-      drops: @forms[id].drops,
-    }
-    :irregular(id) => Piece {
-      kind: :suffix,
-      name: @affixes[@irregulars[id].suffix].name,
-      text: @irregulars[id].form,
-      drops: "",
-      is_irregular: true,
-    }
-  }
-}
-
-pub spec fn Rulebook.letters_of(self, neighbor: Morph?) -> Text {
-  if neighbor is some(morph) { @piece_of(morph).text } else { "" }
-}
-
-// This form is the one that its affix has between these neighbors.
-pub spec fn Rulebook.is_first_fit(
-  self,
-  morph: Morph,
-  left: Morph?,
-  right: Morph?,
-  edition: Edition,
-) -> Bool {
-  morph is :form(id)
-    and @affix_for(morph) is some(affix)
-    and @first_fit(affix, @letters_of(left), @letters_of(right), edition) == id
-}
-
-pub spec fn Rulebook.first_fit(
-  self,
-  affix: Affix,
-  left: Str,
-  right: Str,
-  edition: Edition,
-) -> FormId? {
-  at = affix.forms.find_where(id => @fits(id, affix.role, left, right, edition)) else return none
-  affix.forms[at]
-}
-
-pub spec fn Rulebook.fits(
-  self,
-  id: FormId,
-  role: Role,
-  left: Str,
-  right: Str,
-  edition: Edition,
-) -> Bool {
-  @forms.get(Int(id)) is some(form)
-    and form.period.has(edition)
-    and form.after.ends(left)
-    and form.before.begins(right)
-    and if role is :prefix {
-      right.bytes.starts_with(form.drops.bytes)
-    } else {
-      left.bytes.ends_with(form.drops.bytes)
-    }
 }

@@ -3,6 +3,7 @@
 import unicode
 import ./analysis { Analysis, are_in }
 import ./rulebook { Edition, Morph, Rulebook }
+import ./rules { awaits_base, begins_base, has_morph }
 
 // Takes a word from this edition or an earlier one. Returns none if the edition can't write it.
 // Every affix's form is chosen again, since it depends on its neighbors' letters.
@@ -67,10 +68,10 @@ fn with_stems_of(book: Rulebook, written: [Morph], edition: Edition) -> List<Mor
   var morphs = List<Morph>()
   morphs.reserve(written.size)
   for at, morph in written {
-    invariant (at == 0) == morphs.is_empty() and every each in morphs { book.has(each) }
+    invariant (at == 0) == morphs.is_empty() and every each in morphs { has_morph(book, each) }
     invariant if at > 0 {
-      book.begins_base(morphs[0])
-        and (book.awaits_base(written[at - 1]) or not book.awaits_base(morphs[morphs.size - 1]))
+      begins_base(book, morphs[0])
+        and (awaits_base(book, written[at - 1]) or not awaits_base(book, morphs[morphs.size - 1]))
     }
 
     match morph {

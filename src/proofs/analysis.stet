@@ -119,8 +119,8 @@ spec fn Reading.has_tried(
 
 spec fn state_after(grammar: Grammar, state: State, entry: Entry, standard: Standard) -> State? {
   is_worth_trying = is_state(grammar.book, state)
-    and grammar.book.has(entry.morph)
-    and grammar.book.begins_base(entry.morph) == (state is not :built(_))
+    and has_morph(grammar.book, entry.morph)
+    and begins_base(grammar.book, entry.morph) == (state is not :built(_))
   if is_worth_trying { grammar.follow(state, entry, standard) } else { none }
 }
 

@@ -6,7 +6,10 @@ import ../construction {
 }
 import ../grammar { Entry, Grammar, State, can_show, is_dropped, is_entry, is_state }
 import ../rulebook { Morph, Rulebook, Standard }
-import ../rules { builds, can_begin, can_follow, class_of, pieces_of, reported, spells }
+import ../rules {
+  awaits_base, begins_base, builds, can_begin, can_follow, class_needed, class_of, has_morph,
+  kind_of, piece_of, pieces_of, reported, spells,
+}
 
 // The pieces can begin a word, show as these letters, and leave the machine in this state.
 pub spec fn leads_to(
@@ -28,12 +31,12 @@ pub spec fn stands_for(book: Rulebook, state: State, morphs: [Morph]) -> Bool {
   match state {
     :start => false
     :open(open) => last == :form(open.form)
-      and book.awaits_base(last)
-      and Int(open.needs) == book.needs(last)
+      and awaits_base(book, last)
+      and Int(open.needs) == class_needed(book, last)
       and Int(open.gives) == class_of(book, morphs)
-      and open.left == if book.kind_of(last) is :link { morphs.get(morphs.size - 2) } else { none }
+      and open.left == if kind_of(book, last) is :link { morphs.get(morphs.size - 2) } else { none }
     :built(built) => last == built.last
-      and not book.awaits_base(last)
+      and not awaits_base(book, last)
       and Int(built.class) == class_of(book, morphs)
   }
 }
@@ -80,7 +83,7 @@ pub proof fn follows_rules(
 
   book = grammar.book
   pieces = pieces_of(book, morphs)
-  piece = book.piece_of(entry.morph)
+  piece = piece_of(book, entry.morph)
   step_is_allowed(grammar, morphs, state, key, entry, next, standard)
   shows_longer(pieces, last_cut(state), letters, piece, entry.back_cut)
 }
@@ -101,7 +104,7 @@ pub proof fn step_is_allowed(
   claim stands_for(grammar.book, next, morphs + [entry.morph])
   claim last_cut(next) == entry.back_cut
   claim entry.front_cut == front_drop(pieces_of(grammar.book, morphs), morphs.size).size
-  claim last_cut(state) == back_drop([grammar.book.piece_of(entry.morph)], -1).size
+  claim last_cut(state) == back_drop([piece_of(grammar.book, entry.morph)], -1).size
 }
 
 proof fn shows_longer(pieces: [Piece], cut: Int, letters: [u8], piece: Piece, next_cut: Int) {
@@ -139,8 +142,8 @@ pub proof fn finishes_word(
 // A form only fits where it finds the letters that it drops.
 proof fn drops_are_there(book: Rulebook, morphs: [Morph], at: Int, standard: Standard) {
   require builds(book, morphs, standard), 0 <= at < morphs.size
-  claim book.piece_of(morphs[at]).text.bytes.starts_with(front_drop(pieces_of(book, morphs), at))
-  claim book.piece_of(morphs[at]).text.bytes.ends_with(back_drop(pieces_of(book, morphs), at))
+  claim piece_of(book, morphs[at]).text.bytes.starts_with(front_drop(pieces_of(book, morphs), at))
+  claim piece_of(book, morphs[at]).text.bytes.ends_with(back_drop(pieces_of(book, morphs), at))
 
   prove can_follow(book, morphs[..at], morphs[at], standard)
 
@@ -177,7 +180,7 @@ pub proof fn is_in_trie(
     is_entry_at(book, morphs, at, entry)
   claim can_show(book, entry)
 
-  text = book.piece_of(entry.morph).text.bytes
+  text = piece_of(book, entry.morph).text.bytes
   if entry.front_cut > 0 and morphs[at - 1] is :form(id) {
     prove is_dropped(book, text[..entry.front_cut], true)
   }
@@ -198,8 +201,8 @@ pub proof fn takes_step(
 ) {
   require builds(grammar.book, morphs, standard), is_entry_at(grammar.book, morphs, at, entry)
   require is_partway(grammar.book, morphs, at, state)
-  claim grammar.book.has(entry.morph)
-    and grammar.book.begins_base(entry.morph) == (state is not :built(_))
+  claim has_morph(grammar.book, entry.morph)
+    and begins_base(grammar.book, entry.morph) == (state is not :built(_))
   claim grammar.follow(state, entry, standard) is not none
 
   prove can_follow(grammar.book, morphs[..at], morphs[at], standard)
@@ -211,7 +214,7 @@ pub proof fn takes_step(
 
 // Of the pieces that are reported, one is written for each morph.
 pub proof fn writes_each(book: Rulebook, morphs: [Morph]) {
-  require every morph in morphs { book.has(morph) }
+  require every morph in morphs { has_morph(book, morph) }
   claim written_of(reported(book, morphs)) == pieces_of(book, morphs)
 
   if morphs.size > 0 { writes_each(book, morphs[..morphs.size - 1]) }
