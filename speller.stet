@@ -5,11 +5,12 @@
 
 import ./src/analysis { analyze_current, is_accepted }
 import ./src/apostrophe { Apostrophe, differ_only_in_kinds, kinds_in, restores }
+import ./src/bad_rule { BadRule }
 import ./src/construction { Construction }
 import ./src/corrections { Corrections, Limits, corrections_for, default_limits }
 import ./src/document { Span }
 import ./src/grammar { Grammar }
-import ./src/reader { BadRule, capitals_of, is_forbidden_by, lines_of, read_rulebook }
+import ./src/reader { capitals_of, is_forbidden_by, lines_of, read_rulebook }
 import ./src/reform { Outdated }
 import ./src/rulebook { Morph, Rulebook, Standard }
 import ./src/rules {
@@ -43,10 +44,7 @@ export fn Speller.compile(source: [u8]) -> Speller fails BadRule {
     }
   }
 
-  var grammar = Grammar.new(read_rulebook(source))
-  reform.check_replacements(grammar)
-  for (listed, ruling) in reform.resumed_rulings(grammar) { grammar.add_ruling(listed, ruling) }
-  Speller { grammar }
+  Speller { grammar: Grammar.new(read_rulebook(source)) }
 }
 
 // Returns whether a word is right under the current spelling.

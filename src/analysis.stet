@@ -113,7 +113,7 @@ pub fn analyze(grammar: Grammar, word: Str, edition: Edition) -> Analysis? {
   claim never panics
   claim terminates
 
-  if word.is_empty() or grammar.book.replacement(word, edition) is not none { return none }
+  if word.is_empty() or grammar.book.is_replaced(word, edition) { return none }
   find_pieces(grammar, word, Standard { edition })
 }
 

@@ -2,9 +2,10 @@
 // size depends on the stems and affixes, and not on how many words they build.
 
 import ./apostrophe { is_at_either_end }
+import ./bad_rule { BadRule }
 import ./construction { trimmed }
 import ./rulebook {
-  ClassId, Edition, FormId, IrregularId, Morph, Replacement, Rulebook, Standard, StemId,
+  ClassId, Draft, Edition, FormId, IrregularId, Morph, Rulebook, Standard, StemId,
 }
 import ./rules { awaits_base, begins_base, has_morph, piece_of }
 import ./trie { Trie }
@@ -92,7 +93,23 @@ pub spec fn is_state(book: Rulebook, state: State) -> Bool {
   }
 }
 
-pub fn Grammar.new(take book: Rulebook) -> Grammar {
+pub fn Grammar.new(take draft: Draft) -> Grammar fails BadRule {
+  proved require draft.book.is_whole()
+  claim if succeeds {
+    identical(result.book, Rulebook { ..old draft.book, replacements: result.book.replacements })
+  }
+
+  // The machine reads words without the replacements, and they can't be worked out without it.
+  Draft { book, log } = take draft
+  var grammar = Grammar.without_replacements(book)
+  replacements = log.finish(grammar)
+  grammar.has_outer_apostrophe = grammar.has_outer_apostrophe
+    or replacements.by_spelling.any((spelling, _) => is_at_either_end(spelling))
+  grammar.book.replacements = replacements
+  grammar
+}
+
+fn Grammar.without_replacements(take book: Rulebook) -> Grammar {
   proved require book.is_whole()
   claim identical(result.book, old book)
 
@@ -172,7 +189,6 @@ pub fn Grammar.new(take book: Rulebook) -> Grammar {
     or endings.any(pair => is_at_either_end(pair.0))
     or book.capitals.any(own => is_at_either_end(own.all) or is_at_either_end(own.first))
     or book.forbidden.any(word => is_at_either_end(word))
-    or book.replacements.any((word, _) => is_at_either_end(word))
 
   Grammar {
     book,
@@ -180,11 +196,6 @@ pub fn Grammar.new(take book: Rulebook) -> Grammar {
     endings: Trie<Entry>.of(endings),
     has_outer_apostrophe,
   }
-}
-
-// Adds a ruling after the others on a spelling, so they win where both hold.
-pub fn Grammar.add_ruling(edit self, listed: Str, take ruling: Replacement) {
-  @book.replacements.get_or_insert(listed, []).push(ruling)
 }
 
 // Adds a piece under its own letters, and under what the drops that fit would leave of them.

@@ -2,32 +2,28 @@
 
 import unicode
 import ./apostrophe { Apostrophe, kinds_in }
+import ./bad_rule { BadRule }
 import ./brackets
-import ./casing { Capital, Casing, differ_only_in_capitals }
+import ./casing { Capital }
 import ./pattern { Pattern }
+import ./replacements { ReplacementLog }
 import ./rulebook {
-  Affix, AffixId, Class, ClassId, Form, FormId, Given, Irregular, Period, Replacement, Role,
-  Rulebook, Stem, StemId,
+  Affix, AffixId, Class, ClassId, Draft, Form, FormId, Irregular, Period, Role, Rulebook, Stem,
+  StemId,
 }
 import ./rules { is_casing_of }
-import ./word_lists { list_entries }
 
-// The first thing that's wrong with a rulebook. Lines count from 1.
-pub data BadRule { line: Size, message: Text }
-
-BadRule is Shown {
-  fn text(self) -> Text { "line {@line}: {@message}" }
-}
-
-pub fn read_rulebook(source: [u8]) -> Rulebook fails BadRule {
+pub fn read_rulebook(source: [u8]) -> Draft fails BadRule {
   claim if succeeds {
-    result.is_whole() and result.capitals == capitals_of(lines_of(source), result.apostrophe)
+    result.book.is_whole()
+      and result.book.capitals == capitals_of(lines_of(source), result.book.apostrophe)
   }
 
   // The forbidden list has the words of the `forbid` lines in each casing, and no others.
   claim if succeeds {
     every text: Text {
-      result.forbidden.has(text) == is_forbidden_by(lines_of(source), text.bytes, result.apostrophe)
+      result.book.forbidden.has(text)
+        == is_forbidden_by(lines_of(source), text.bytes, result.book.apostrophe)
     }
   }
 
@@ -93,7 +89,7 @@ pub fn read_rulebook(source: [u8]) -> Rulebook fails BadRule {
 
   reader.end_forms()
   reader.end_reform()
-  take reader.book
+  Draft { book: take reader.book, log: take reader.log }
 }
 
 // Returns the kind that comes first, comments aside. If there's none, either kind will do.
@@ -191,6 +187,7 @@ spec fn capitals_on(words: [Str]) -> [Capital] {
 
 type Reader {
   book: Rulebook = Rulebook {},
+  log: ReplacementLog = ReplacementLog.new(),
   line: Size = 0,
   is_past_capitals: Bool = false,
   class_ids: Map<Text, ClassId> = Map(),
@@ -205,8 +202,6 @@ type Reader {
   settled: Set<(StemId, AffixId)> = Set(),
   // Those of them that it makes regular.
   made_regular: List<(StemId, AffixId)> = [],
-  // The words that it replaces though an earlier reform has, each with its line.
-  replaced_again: List<(Text, Size)> = [],
 }
   claim @book.is_whole()
   claim every _, id in @class_ids { Int(id) < @book.classes.size }
@@ -329,7 +324,7 @@ fn Reader.add_stems(edit self, words: [Str]) {
 
 fn Reader.add_stem(edit self, text: Str, class: ClassId) {
   @book.stems.push(Stem { text, class, period: @from_now() })
-  if @book.classes[class].stands_alone { @bring_back(text) }
+  if @book.classes[class].stands_alone { @log.give(text, @book) }
 }
 
 fn Reader.add_prefix_or_suffix(edit self, role: Role, words: [Str]) {
@@ -411,7 +406,7 @@ fn Reader.add_irregular(edit self, words: [Str]) {
   }
 
   if @makes_word(stems[0], suffix) {
-    for form in words[3..] { @bring_back(form) }
+    for form in words[3..] { @log.give(form, @book) }
   }
 }
 
@@ -436,16 +431,13 @@ fn Reader.make_regular(edit self, words: [Str]) {
 
 // This has to wait for the reform's end, since a later line may respell the stem or revise the
 // suffix.
-fn Reader.bring_back_regular(edit self, listed: StemId, suffix: AffixId) {
+fn Reader.give_regular_form(edit self, listed: StemId, suffix: AffixId) {
   edition = @book.current_edition()
   stem = @book.stem_in(listed, edition)
   if not @makes_word(stem, suffix) or @book.is_irregular(stem, suffix, edition) { return }
   form = @book.choose_form(suffix, @book.stems[stem].text, "", edition) else return
   word = @book.regular_form(stem, form) else return
-  @bring_back(word)
-
-  // Replaced words are listed in NFC, while a suffix may add a separate accent.
-  @bring_back_as(unicode.nfc(word), word)
+  @log.give_built(word, @book)
 }
 
 fn Reader.end_irregulars(edit self, stem: StemId, suffix: AffixId) {
@@ -533,20 +525,9 @@ fn Reader.begin_reform(edit self, words: [Str]) {
   }
 }
 
-// A word can only be replaced again by a reform that brings it back, which a later line may do.
 fn Reader.end_reform(edit self) {
-  for (stem, suffix) in replace(edit @made_regular, []) { @bring_back_regular(stem, suffix) }
-  for (word, line) in @replaced_again {
-    if @book.replacement(word, @book.current_edition()) is some(ruling) and ruling.line != line {
-      fail already_replaced(word, line)
-    }
-  }
-
-  @replaced_again.clear()
-}
-
-fn already_replaced(word: Str, line: Size) -> BadRule {
-  BadRule { line, message: "`{word}` is already replaced" }
+  for (stem, suffix) in replace(edit @made_regular, []) { @give_regular_form(stem, suffix) }
+  @log.end_reform(@book)
 }
 
 fn Reader.respell(edit self, words: [Str]) {
@@ -597,61 +578,6 @@ fn Reader.revise(edit self, words: [Str]) {
 
 fn Reader.replace(edit self, words: [Str]) {
   [old_word, new_word] = words else fail @bad("expected `replace OLD NEW`")
-  edition = @book.current_edition()
-  if edition == 0 { fail @bad("only a reform can replace a word") }
-  if @book.replacement(old_word, edition) is some(earlier) {
-    if earlier.period.since == edition { fail already_replaced(old_word, @line) }
-    @replaced_again.push((old_word, @line))
-  }
-
-  // The old word is rejected in every casing, which would take the new one with it.
-  if differ_only_in_capitals(old_word, new_word, @book.capitals) {
-    fail @bad("to change only a word's capitals, respell its stem")
-  }
-
-  @bring_back(new_word)
-  new_spellings = Casing.all.map(casing => casing.apply(new_word, @book.capitals))
-  for casing in Casing.all {
-    // Two words may look the same in a language's own capitals, and that spelling stays right.
-    if new_spellings.has(casing.apply(old_word, @book.capitals)) { continue }
-
-    ruling = Replacement {
-      old_word,
-      new_word,
-      casing,
-      made_in: edition,
-      period: @from_now(),
-      line: @line,
-    }
-
-    for listed in list_entries(old_word, casing, @book.capitals) {
-      @book.replacements.get_or_insert(listed, []).push(ruling)
-    }
-  }
-}
-
-// Ends what earlier reforms have ruled on a word, in every casing. A ruling on another word that
-// only looks like it may hold again later, as `reform.resumed_rulings` finds.
-fn Reader.bring_back(edit self, word: Str) { @bring_back_as(word, word) }
-
-fn Reader.bring_back_as(edit self, spelling: Str, word: Str) {
-  // This saves putting all of the first edition's stems into capitals.
-  if @book.replacements.is_empty() { return }
-  for casing in Casing.all {
-    for listed in list_entries(spelling, casing, @book.capitals) {
-      @end_rulings_under(listed, word)
-    }
-  }
-}
-
-fn Reader.end_rulings_under(edit self, listed: Str, word: Str) {
-  edition = @book.current_edition()
-  edit rulings = @book.replacements.get(listed) else return
-  for edit ruling in rulings {
-    if ruling.period.since < edition and ruling.period.until is none {
-      ruling.period.until = edition
-    }
-  }
-
-  @book.given.get_or_insert(listed, []).push_unique(Given { word, edition })
+  if @book.current_edition() == 0 { fail @bad("only a reform can replace a word") }
+  @log.replace(old_word, new_word, @line, @book)
 }

@@ -4,7 +4,7 @@ fn complaint(source: [u8]) -> Text {
 }
 
 test "comments, blank lines, CR LF and a byte order mark are passed over" {
-  book = read_rulebook("\u{feff}# Nouns\r\n\r\nclass noun\r\n\tstems noun  mor lun # hus\r\n")
+  book = read_rulebook("\u{feff}# Nouns\r\n\r\nclass noun\r\n\tstems noun  mor lun # hus\r\n").book
   expect book.stems.map(stem => stem.text) == ["mor", "lun"]
 }
 
@@ -33,15 +33,18 @@ test "whichever line ends with whichever break, a rulebook means the same or is 
   // These are all that Unicode has.
   line_break = each("\r\n", "\r", "\u{b}", "\u{c}", "\u{85}", "\u{2028}", "\u{2029}")
   at = each(1..lines.size + 1)
-  book = read_rulebook(lines[..at].join("\n") + line_break + lines[at..].join("\n")) catch e {
+  Draft { book, log } = read_rulebook(
+    lines[..at].join("\n") + line_break + lines[at..].join("\n")
+  ) catch e {
     expect e.line == at and line_break != "\r\n"
     expect not lines[at - 1].is_empty() and not lines[at].is_empty()
     return
   }
 
-  plain = read_rulebook(lines.join("\n"))
-  expect (book.classes, book.stems, book.affixes, book.forbidden, book.replacements.keys())
-    == (plain.classes, plain.stems, plain.affixes, plain.forbidden, plain.replacements.keys())
+  Draft { book: plain, log: plain_log } = read_rulebook(lines.join("\n"))
+  expect (book.classes, book.stems, book.affixes, book.forbidden)
+    == (plain.classes, plain.stems, plain.affixes, plain.forbidden)
+  expect log.replacements.by_spelling.keys() == plain_log.replacements.by_spelling.keys()
 }
 
 test "wherever a stray character is in a rulebook, it's refused there or changes no rule" {
@@ -69,7 +72,7 @@ test "wherever a stray character is in a rulebook, it's refused there or changes
 
   // A class or a reform may have any name, and a class that isn't declared is refused anyway.
   is_name = line.starts_with("reform ") or line == "class " or line == "class n"
-  book = read_rulebook("{before}{stray}{after}") catch e {
+  Draft { book, log } = read_rulebook("{before}{stray}{after}") catch e {
     if is_name { return }
     expect e.line == before.count("\n") + 1 and not line.has('#')
     if line.has(' ') { expect e.message.contains(name) }
@@ -77,8 +80,7 @@ test "wherever a stray character is in a rulebook, it's refused there or changes
   }
 
   plain = read_rulebook(source)
-  expect (book.stems, book.forbidden, book.replacements)
-    == (plain.stems, plain.forbidden, plain.replacements)
+  expect (book.stems, book.forbidden, log) == (plain.book.stems, plain.book.forbidden, plain.log)
 }
 
 const strays: List<(Text, Text)> = [
@@ -106,7 +108,7 @@ test "a stray character is refused in an irregular form" {
 }
 
 test "accents are composed" {
-  expect read_rulebook("class noun\nstems noun sko\u{308}l").stems[0].text == "sköl"
+  expect read_rulebook("class noun\nstems noun sko\u{308}l").book.stems[0].text == "sköl"
 }
 
 test "a bad class or stem is reported with its line" {
@@ -214,7 +216,7 @@ test "similar letters are listed one by one" {
 
 test "a capital is the same at the start of a word, unless its line gives another" {
   source = "# Capitals\n\ncapital ß SS\ncapital ο\u{301} Ο Ό\ncapital ǰ J\u{30c}"
-  expect read_rulebook(source).capitals == [
+  expect read_rulebook(source).book.capitals == [
     Capital { letter: 'ß', all: "SS", first: "SS" },
     Capital { letter: 'ό', all: "Ο", first: "Ό" },
     Capital { letter: 'ǰ', all: "J\u{30c}", first: "J\u{30c}" },

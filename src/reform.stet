@@ -1,11 +1,11 @@
 // Tells a spelling that used to be right from a mistake, and brings it up to date.
 
 import unicode
-import ./analysis { Analysis, analyze, find_pieces }
+import ./analysis { Analysis, analyze }
 import ./casing { Casing }
 import ./grammar { Grammar }
-import ./reader { BadRule }
-import ./rulebook { Edition, Given, Period, Replacement, Rulebook, Standard }
+import ./replacements { Replacement }
+import ./rulebook { Edition, Rulebook }
 import ./rules { ended_at, replaces, was_right }
 import ./spelling { spell_in }
 
@@ -24,14 +24,14 @@ pub fn update(grammar: Grammar, word: Str) -> Outdated? {
   claim terminates
 
   book = grammar.book
-  is_replaced = book.replacement(word, book.current_edition()) is not none
+  is_replaced = book.is_replaced(word, book.current_edition())
   for edition in reverse 0..book.current_edition() {
     invariant every later in edition..book.current_edition() { not was_right(book, word, later) }
     invariant every later in edition..=book.current_edition() {
       replaces(book, word, later) == is_replaced
     }
 
-    if book.replacement(word, edition) is not none {
+    if book.is_replaced(word, edition) {
       // A word that came back was right again, so these aren't the accents that it came back with.
       if not is_replaced { return none }
       continue
@@ -63,11 +63,11 @@ fn carry_forward(grammar: Grammar, word: Str, edition: Edition) -> Text? {
   book = grammar.book
 
   // If a later reform has replaced the word again, that one wins.
-  var carried = if book.replacement(word, book.current_edition()) is some(ruling)
-      and not ruling.is_resumed() {
-    try new_word_of(grammar, ruling, :as_listed)
+  latest = book.replacements.find_for_word(word, edition, book.current_edition(), book.capitals)
+  var carried = if latest is some(replacement) {
+    try new_word_of(grammar, replacement, :as_listed)
   } else {
-    // A resumed ruling covers the word however its accents are written.
+    // A resumed replacement covers the spelling however its accents are written.
     found = analyze(grammar, word, edition) else analyze(grammar, unicode.nfc(word), edition)
     Carried { found: try found, edition }
   }
@@ -78,12 +78,13 @@ fn carry_forward(grammar: Grammar, word: Str, edition: Edition) -> Text? {
 
     next = carried.edition + 1
     respelled = Carried { ..carried, edition: next }
-    if (carried.ruling_in(book, next) else respelled.ruling_in(book, next)) is some(ruling) {
-      carried = try new_word_of(grammar, ruling, carried.found.casing)
+    if (carried.replacement_in(book, next) else respelled.replacement_in(book, next))
+        is some(replacement) {
+      carried = try new_word_of(grammar, replacement, carried.found.casing)
 
-      // The ruling may be an earlier reform's, so the reforms can lead in a circle.
-      if followed.has((ruling.line, carried.found.casing)) { return none }
-      followed.push((ruling.line, carried.found.casing))
+      // The replacement may be an earlier reform's, so the reforms can lead in a circle.
+      if followed.has((replacement.line, carried.found.casing)) { return none }
+      followed.push((replacement.line, carried.found.casing))
     } else {
       carried = respelled
     }
@@ -92,85 +93,24 @@ fn carry_forward(grammar: Grammar, word: Str, edition: Edition) -> Text? {
   spell_in(book, carried.found, book.current_edition())
 }
 
-// Returns a ruling's new word as its own reform built it, with at least the capitals of `casing`.
-fn new_word_of(grammar: Grammar, ruling: Replacement, casing: Casing) -> Carried? {
+// Returns a replacement's new word as its own reform built it, with at least the capitals of
+// `casing`.
+fn new_word_of(grammar: Grammar, replacement: Replacement, casing: Casing) -> Carried? {
   claim if result is some(carried) { carried.found.is_in(grammar.book) }
 
-  var found = try analyze(grammar, ruling.new_word, ruling.made_in)
-  found.casing = found.casing.then(ruling.casing).then(casing)
-  Carried { found, edition: ruling.made_in }
+  var found = try analyze(grammar, replacement.new_word, replacement.made_in)
+  found.casing = found.casing.then(replacement.casing).then(casing)
+  Carried { found, edition: replacement.made_in }
 }
 
-// Returns the ruling of `edition` on the word as it's now written. With the writer's capitals it
-// may look like a name that has a ruling too, so the one on the word as it's listed comes first.
-fn Carried.ruling_in(self, book: Rulebook, edition: Edition) -> Replacement? {
+// Returns `edition`'s replacement of the word as it's now written. With the writer's capitals it
+// may look like a name that's replaced too, so the word as it's listed comes first.
+fn Carried.replacement_in(self, book: Rulebook, edition: Edition) -> read Replacement? {
+  from book
   proved require book.is_whole() and @found.is_in(book)
 
   listed = try spell_in(book, Analysis { ..@found, casing: :as_listed }, @edition)
-  as_written = try @ruling_on(book, @found.casing.apply(listed, book.capitals), edition)
-  @ruling_on(book, listed, edition) else as_written
-}
-
-// A ruling resumes when the word that had its spelling goes, so it isn't about that word.
-fn Carried.ruling_on(self, book: Rulebook, spelling: Str, edition: Edition) -> Replacement? {
-  ruling = try book.replacement(spelling, edition)
-  if ruling.is_resumed() and ruling.period.since > @edition { none } else { ruling }
-}
-
-// Returns the rulings that hold again, each with its spelling. The reader ends a ruling as soon as
-// a reform gives any word with that spelling, since it takes a grammar to see when the word goes.
-pub fn resumed_rulings(grammar: Grammar) -> List<(Text, Replacement)> {
-  var resumed = List<(Text, Replacement)>()
-  for listed, given in grammar.book.given {
-    // The later reform wins.
-    for ruling in grammar.book.replacements[listed].sorted_by(each => -each.made_in) {
-      later = given.filter(each => each.edition > ruling.made_in)
-      for period in periods_resumed(grammar, ruling, later) {
-        resumed.push((listed, Replacement { ..ruling, period }))
-      }
-    }
-  }
-
-  resumed
-}
-
-// Takes the words that were given after a ruling, with its spelling. It holds again wherever
-// they've all gone, until the replaced word itself is given.
-fn periods_resumed(grammar: Grammar, ruling: Replacement, given: [Given]) -> List<Period> {
-  first = given.first() else return []
-  end = given.first_where(each => unicode.nfc(each.word) == ruling.old_word)?.edition
-    else grammar.book.current_edition() + 1
-
-  var periods = List<Period>()
-  for edition in first.edition + 1..end {
-    if given.any(each => is_still_built(grammar, each, edition)) { continue }
-    if edit periods.last() is some(last) and last.until == edition {
-      last.until = edition + 1
-    } else {
-      periods.push(Period { since: edition, until: edition + 1 })
-    }
-  }
-
-  periods
-}
-
-// A name has gone if its letters can now only be built by giving another word capitals.
-fn is_still_built(grammar: Grammar, given: Given, edition: Edition) -> Bool {
-  given.edition <= edition
-    and find_pieces(grammar, given.word, Standard { edition }) is some(now)
-    and find_pieces(grammar, given.word, Standard { edition: given.edition }) is some(at_first)
-    and at_first.casing.then(now.casing) == at_first.casing
-}
-
-// Refuses a reform that replaces a word with one that it doesn't accept, since the old word would
-// then silently pass for a mistake.
-pub fn check_replacements(grammar: Grammar) fails BadRule {
-  for _, rulings in grammar.book.replacements {
-    for ruling in rulings {
-      word = ruling.casing.apply(ruling.new_word, grammar.book.capitals)
-      if analyze(grammar, word, ruling.made_in) is none {
-        fail BadRule { line: ruling.line, message: "`{word}` isn't a word after this reform" }
-      }
-    }
-  }
+  written = @found.casing.apply(listed, book.capitals)
+  as_written = try book.replacements.find_for_word(written, @edition, edition, book.capitals)
+  book.replacements.find_for_word(listed, @edition, edition, book.capitals) else as_written
 }

@@ -5,9 +5,9 @@ import ./casing { Capital, Casing }
 import ./construction { Kind, Piece, join }
 import ./distance { SimilarLetters }
 import ./pattern { Pattern }
+import ./replacements { ReplacementLog, Replacements }
 import ./rules {
-  first_fit, has_irregular, has_morph, has_ruling_under, is_casing_of, is_forbidden, piece_of,
-  replaces,
+  first_fit, has_irregular, has_morph, is_casing_of, is_forbidden, piece_of, replaces,
 }
 import ./word_lists { aliases_of, list_entries }
 
@@ -56,23 +56,6 @@ pub data Form {
 // `form` builds nothing, and stands for a line with no FORM.
 pub data Irregular { stem: StemId, suffix: AffixId, form: Text, period: Period }
 
-// A reform's ruling on one whole word in one casing. `new_word` is as the line lists it, since with
-// capitals it could pass for another word.
-pub data Replacement {
-  old_word: Text,
-  new_word: Text,
-  casing: Casing,
-  made_in: Edition,
-  period: Period,
-  line: Size,
-}
-
-// Returns whether it holds again, after a time in which another word had its spelling.
-pub fn Replacement.is_resumed(self) -> Bool { @period.since > @made_in }
-
-// A word that a reform gives, which ends the earlier rulings on each of its casings.
-pub data Given { word: Text, edition: Edition }
-
 // One piece of a word. An irregular form is a stem and a suffix in one.
 pub type Morph = stem(StemId) | form(FormId) | irregular(IrregularId)
 
@@ -92,14 +75,14 @@ pub data Rulebook {
   irregular_ids: Map<AffixId, Map<Text, List<IrregularId>>> = Map(),
   // Each word is here in every casing.
   forbidden: Set<Text> = Set(),
-  // By the old spelling, which is here in every casing too.
-  replacements: Map<Text, List<Replacement>> = Map(),
-  // By those same spellings, oldest first.
-  given: Map<Text, List<Given>> = Map(),
+  replacements: Replacements = Replacements.new(),
   // Their names, oldest first.
   reforms: List<Text> = [],
   similar: SimilarLetters = SimilarLetters.new(),
 }
+
+// A rulebook as it's read. The book has no replacements until `Grammar.new` finishes the log.
+pub data Draft { book: Rulebook, log: ReplacementLog }
 
 pub fn Rulebook.current_edition(self) -> Edition { @reforms.size }
 
@@ -136,22 +119,10 @@ pub fn Rulebook.forbids(self, word: Str) -> Bool {
   @forbidden.has(word) or aliases_of(word, @capitals).any(alias => @forbidden.has(alias))
 }
 
-// Returns the ruling on a whole word, if `edition` has replaced that word.
-pub fn Rulebook.replacement(self, word: Str, edition: Edition) -> Replacement? {
-  claim (result is not none) == replaces(self, word, edition)
+pub fn Rulebook.is_replaced(self, word: Str, edition: Edition) -> Bool {
+  claim result == replaces(self, word, edition)
 
-  if @ruling_under(word, edition) is some(ruling) { return ruling }
-  for alias in aliases_of(word, @capitals) {
-    if @ruling_under(alias, edition) is some(ruling) { return ruling }
-  }
-
-  none
-}
-
-fn Rulebook.ruling_under(self, listed: Str, edition: Edition) -> Replacement? {
-  claim (result is not none) == has_ruling_under(self, listed, edition)
-
-  try (try @replacements.get(listed)).first_where(ruling => ruling.period.has(edition))
+  @replacements.find(word, edition, @capitals) is not none
 }
 
 pub fn Rulebook.add_irregular(edit self, take irregular: Irregular) {

@@ -4,6 +4,7 @@
 import unicode
 import ./casing { Capital, Casing, is_accent }
 import ./construction { Construction, Kind, Piece, can_join, joined }
+import ./replacements { Replacements }
 import ./rulebook { Affix, AffixId, Edition, FormId, Morph, Role, Rulebook, Standard, StemId }
 
 // The word is right under the current spelling, whichever kinds its apostrophes are.
@@ -308,15 +309,25 @@ pub spec fn is_forbidden(book: Rulebook, word: Str) -> Bool {
     or any listed in book.forbidden { is_alias_of(listed.bytes, word, book.capitals) }
 }
 
+// A `replace` line holds for the word in this edition, however its accents are written.
 pub spec fn replaces(book: Rulebook, word: Str, edition: Edition) -> Bool {
-  has_ruling_under(book, word, edition) or any listed: Text {
-    is_alias_of(listed.bytes, word, book.capitals) and has_ruling_under(book, listed, edition)
+  is_replaced_among(book.replacements, word, edition, book.capitals)
+}
+
+pub spec fn is_replaced_among(
+  replacements: Replacements,
+  word: Str,
+  edition: Edition,
+  capitals: [Capital],
+) -> Bool {
+  is_replaced_under(replacements, word, edition) or any listed: Text {
+    is_alias_of(listed.bytes, word, capitals) and is_replaced_under(replacements, listed, edition)
   }
 }
 
-pub spec fn has_ruling_under(book: Rulebook, listed: Str, edition: Edition) -> Bool {
-  book.replacements.get(listed) is some(rulings)
-    and any ruling in rulings { ruling.period.has(edition) }
+pub spec fn is_replaced_under(replacements: Replacements, spelling: Str, edition: Edition) -> Bool {
+  replacements.by_spelling.get(spelling) is some(listed)
+    and any replacement in listed { replacement.period.has(edition) }
 }
 
 pub spec fn is_casing_of(text: [u8], word: Str, capitals: [Capital]) -> Bool {

@@ -93,7 +93,7 @@ test "forbid and replace cover a word however it's written, and no other word" (
   word = random_word(edit rng)
   listed = any_spelling(edit rng, word)
   source = each(capital_lines) + language()
-  capitals = read_rulebook(source).capitals
+  capitals = read_rulebook(source).book.capitals
   forbidding = Speller.compile("{source}forbid {listed}")
   replacing = Speller.compile("{source}reform 1\nreplace {listed} bbbb")
   for casing in Casing.all {
@@ -129,7 +129,7 @@ test "a word that a reform brings back isn't still replaced, however it's writte
     + (if builds_all { language() } else { "class n\n" })
     + "class end\nstems n x y {stem}\nsuffix rest n -> end\n{form}\nirregular n {stem} rest\n"
     + "reform 1\nreplace {listed} y\nreform 2\n{gives}"
-  capitals = read_rulebook(source).capitals
+  capitals = read_rulebook(source).book.capitals
   speller = Speller.compile(source)
   for casing in Casing.all {
     verdict = speller.check(casing.apply(any_spelling(edit rng, word), capitals), no_corrections)

@@ -1,7 +1,7 @@
 // The straight and the curly apostrophe, which count as one letter.
 
 import /speller { Speller }
-import /src/reader { BadRule }
+import /src/bad_rule { BadRule }
 import ./support/helpers { compiled, corrections_of, updated }
 
 const french = "class n done / stems n ami eau clef presqu'île / stems done aujourd’hui"

@@ -1,7 +1,7 @@
 // Brackets list letters one by one, while NFC works on a whole text.
 
 import /speller { Speller }
-import /src/reader { BadRule }
+import /src/bad_rule { BadRule }
 import ./support/helpers { compiled }
 import ./support/language_model { all_lists }
 

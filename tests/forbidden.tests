@@ -1,6 +1,6 @@
 // The forbidden list.
 
-import /src/reader { BadRule }
+import /src/bad_rule { BadRule }
 import ./support/helpers { compiled, velmish }
 
 test "a forbidden word is rejected in every casing, though the rules build it" {

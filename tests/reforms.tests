@@ -1,7 +1,7 @@
 // Older spellings and their new ones. comebacks.tests has the words that a later reform brings
 // back.
 
-import /src/reader { BadRule }
+import /src/bad_rule { BadRule }
 import ./support/helpers { compiled, updated, velmish }
 
 test "a respelled stem is updated wherever it's used, in the writer's casing" {

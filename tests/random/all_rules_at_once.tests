@@ -7,7 +7,7 @@ import /src/analysis { analyze }
 import /src/grammar { Grammar }
 import /src/reader { read_rulebook }
 import ../support/helpers { no_corrections }
-import ../support/history_model { History, Ruling, random_history }
+import ../support/history_model { History, Replacement, random_history }
 import ../support/language_model { Joins, Recipe, all_texts, casings_of, joins_of }
 
 data Built { recipe: Recipe, joins: Joins, casing: Int }
@@ -37,7 +37,7 @@ fn written_in(history: History, built: Built, edition: Size) -> Text? {
   )[built.casing]
 }
 
-fn ruling_on(history: History, built: Built, spelled_in: Size, edition: Size) -> Ruling? {
+fn replacement_of(history: History, built: Built, spelled_in: Size, edition: Size) -> Replacement? {
   replaced = history.editions[edition].replaced
   as_written = try replaced.get(try written_in(history, built, spelled_in))
   replaced.get(try written_in(history, Built { ..built, casing: 0 }, spelled_in)) else as_written
@@ -46,12 +46,12 @@ fn ruling_on(history: History, built: Built, spelled_in: Size, edition: Size) ->
 // Returns how a word of an earlier edition is written today, if it can be.
 fn today(history: History, grammar: Grammar, word: Str, edition: Size) -> Text? {
   var built = built_in(history, grammar, word, edition), at = edition, casing = 0
-  var ruling: Ruling? =
+  var replacement: Replacement? =
     history.editions[2].replaced.get(word) else history.editions[edition + 1].replaced.get(word)
 
   // With two reforms, a word that takes more turns than this is going in a circle.
   for _ in 0..10 {
-    if ruling is some(line) {
+    if replacement is some(line) {
       built = built_in(history, grammar, line.new_word, line.edition)
       (at, casing) = (line.edition, max(casing, line.casing))
     }
@@ -59,7 +59,8 @@ fn today(history: History, grammar: Grammar, word: Str, edition: Size) -> Text? 
     casing = max(casing, (try built).casing)
     cased = Built { ..(try built), casing }
     if at == 2 { return written_in(history, cased, 2) }
-    ruling = ruling_on(history, cased, at, at + 1) else ruling_on(history, cased, at + 1, at + 1)
+    replacement =
+      replacement_of(history, cased, at, at + 1) else replacement_of(history, cased, at + 1, at + 1)
     at += 1
   }
 

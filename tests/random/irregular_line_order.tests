@@ -3,7 +3,7 @@
 
 import random
 import /speller { Speller }
-import /src/reader { BadRule }
+import /src/bad_rule { BadRule }
 import ../support/language_model { pick }
 
 const spellings: List<Text> = ["a", "b", "c"]

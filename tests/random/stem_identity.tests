@@ -12,10 +12,10 @@ const stem_count = 4
 const reform_count = 4
 
 // A `replace` line, whose new word is this stem.
-data Ruling { old_word: Text, stem: Int, since: Int }
+data Replacement { old_word: Text, stem: Int, since: Int }
 
 // `stems` has the spelling of each stem, in each edition.
-data Lexicon { source: Text, stems: List<List<Text>>, rulings: List<Ruling> = [] }
+data Lexicon { source: Text, stems: List<List<Text>>, replacements: List<Replacement> = [] }
 
 fn random_lexicon(edit rng: random.Rng) -> Lexicon {
   var stems = copy spellings
@@ -31,10 +31,10 @@ fn random_lexicon(edit rng: random.Rng) -> Lexicon {
 
     // No `replace` line overlaps or undoes another. all_rules_at_once.tests has those that do.
     (old_word, stem) = (pick(edit rng, spellings), rng.below(stem_count))
-    words = lexicon.rulings.map(ruling => ruling.old_word) + [old_word, stems[stem]]
+    words = lexicon.replacements.map(replacement => replacement.old_word) + [old_word, stems[stem]]
     if Set.of(words.map(word => upper(word))).size == words.size {
       lexicon.source.add("replace {old_word} {stems[stem]}\n")
-      lexicon.rulings.push(Ruling { old_word, stem, since })
+      lexicon.replacements.push(Replacement { old_word, stem, since })
     }
   }
 
@@ -59,11 +59,11 @@ fn Lexicon.gives(self, text: Str, first: Int, last: Int) -> Bool {
 }
 
 fn Lexicon.in_place_of(self, text: Str, edition: Int) -> Word? {
-  for ruling in @rulings {
-    if ruling.since <= edition
-        and not @gives(text, ruling.since + 1, edition)
-        and casings_of(ruling.old_word).find(text) is some(casing) {
-      return Word { stem: ruling.stem, edition: ruling.since, casing }
+  for replacement in @replacements {
+    if replacement.since <= edition
+        and not @gives(text, replacement.since + 1, edition)
+        and casings_of(replacement.old_word).find(text) is some(casing) {
+      return Word { stem: replacement.stem, edition: replacement.since, casing }
     }
   }
 
@@ -73,17 +73,17 @@ fn Lexicon.in_place_of(self, text: Str, edition: Int) -> Word? {
 // A replacement holds again if its own word hasn't come back, and the words that were given with
 // this spelling have all gone.
 fn Lexicon.again_in_place_of(self, text: Str, edition: Int) -> Word? {
-  for ruling in @rulings {
-    casing = casings_of(ruling.old_word).find(text) else continue
+  for replacement in @replacements {
+    casing = casings_of(replacement.old_word).find(text) else continue
     var given = List<Text>()
-    for later in ruling.since + 1..=edition {
+    for later in replacement.since + 1..=edition {
       given.append(@stems[later].filter(stem => not @stems[later - 1].has(stem)))
     }
 
     alike = given.filter(stem => casings_of(stem).has(text))
     if not alike.is_empty()
-        and not alike.any(stem => stem == ruling.old_word or @stems[edition].has(stem)) {
-      return Word { stem: ruling.stem, edition: ruling.since, casing }
+        and not alike.any(stem => stem == replacement.old_word or @stems[edition].has(stem)) {
+      return Word { stem: replacement.stem, edition: replacement.since, casing }
     }
   }
 

@@ -17,11 +17,11 @@ pub data Edition {
   // The same words in every casing, each with the position of the first casing that gives it.
   written: Map<Text, Int>,
   // By each word that has been replaced, in every casing.
-  replaced: Map<Text, Ruling>,
+  replaced: Map<Text, Replacement>,
 }
 
 // The new word of a `replace` line in this edition, and a position in `casings_of`.
-pub data Ruling { new_word: Text, edition: Size, casing: Int }
+pub data Replacement { new_word: Text, edition: Size, casing: Int }
 
 pub fn Edition.has(self, word: Str) -> Bool { @written.has(word) and not @replaced.has(word) }
 
@@ -54,9 +54,9 @@ pub fn random_history(
     }
 
     // Where the `replace` line stands in its reform makes no difference.
-    ruling = replace_one(edit rng, edit edition, editions, own)
+    replacement = replace_one(edit rng, edit edition, editions, own)
     (heading, rules) = (reform.lines()[0], reform.lines()[1..].join("\n"))
-    sections.push(pick(edit rng, [reform + ruling, "{heading}\n{ruling}{rules}\n"]))
+    sections.push(pick(edit rng, [reform + replacement, "{heading}\n{replacement}{rules}\n"]))
     editions.push(edition)
   }
 
@@ -88,7 +88,7 @@ fn edition_of(
   language: Language,
   own: [Own],
   texts: [Text],
-  take replaced: Map<Text, Ruling>,
+  take replaced: Map<Text, Replacement>,
 ) -> Edition {
   speller = Speller.compile(language.source()) catch e { panic("{e}") }
   listed = texts.filter(text => {
@@ -133,7 +133,7 @@ fn replace_one(
   for after in new_spellings { _ = edition.replaced.swap_remove(after) }
   for casing, before in casings_of(old_word, own) {
     if not edition.replaced.has(before) and not new_spellings.has(before) {
-      edition.replaced[before] = Ruling { new_word, edition: earlier.size, casing }
+      edition.replaced[before] = Replacement { new_word, edition: earlier.size, casing }
     }
   }
 

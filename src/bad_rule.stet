@@ -1,0 +1,6 @@
+// The first thing that's wrong with a rulebook. Lines count from 1.
+pub data BadRule { line: Size, message: Text }
+
+BadRule is Shown {
+  fn text(self) -> Text { "line {@line}: {@message}" }
+}
