@@ -10,8 +10,9 @@ import ./src/construction { Construction }
 import ./src/corrections { Corrections, Limits, corrections_for, default_limits }
 import ./src/document { Span }
 import ./src/grammar { Grammar }
-import ./src/reader { capitals_of, is_forbidden_by, lines_of, read_rulebook }
+import ./src/reader { read_rulebook }
 import ./src/reform { Outdated }
+import ./src/rule_lines { capitals_of, is_forbidden_by, lines_of }
 import ./src/rulebook { Morph, Rulebook, Standard }
 import ./src/rules {
   builds, ended_at, has_irregular, is_by_the_rules, is_forbidden, is_right, is_word,

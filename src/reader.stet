@@ -1,5 +1,7 @@
 // Reads a rulebook's text. README.md describes the format.
 
+part proofs/reader
+
 import unicode
 import ./apostrophe { Apostrophe, kinds_in }
 import ./bad_rule { BadRule }
@@ -7,6 +9,9 @@ import ./brackets
 import ./casing { Capital }
 import ./pattern { Pattern }
 import ./replacements { ReplacementLog }
+import ./rule_lines {
+  capitals_of, capitals_on, forbids, has_forbid_line, is_forbidden_by, lines_of, words_on,
+}
 import ./rulebook {
   Affix, AffixId, Class, ClassId, Draft, Form, FormId, Irregular, Period, Role, Rulebook, Stem,
   StemId,
@@ -130,59 +135,6 @@ table is_name(keyword: Str, at: Int) -> Bool {
 // words of this one, or of its comment.
 fn has_inner_line_break(line: Str) -> Bool {
   unicode.trim(line).chars.any(char => char is '\u{b}'..='\r' | '\u{85}' | '\u{2028}' | '\u{2029}')
-}
-
-pub spec fn lines_of(source: [u8]) -> [[u8]] {
-  (if source.starts_with("\u{feff}") { source[3..] } else { source }).parts('\n')
-}
-
-// One of the lines is a `forbid` line, and has a word of which `text` is a casing, with the
-// capitals that the lines give and this kind of apostrophe.
-pub spec fn is_forbidden_by(lines: [[u8]], text: [u8], kind: Apostrophe) -> Bool {
-  capitals = capitals_of(lines, kind)
-  capitals.size <= Size.max_items() and has_forbid_line(lines, text, capitals, kind)
-}
-
-spec fn has_forbid_line(lines: [[u8]], text: [u8], capitals: [Capital], kind: Apostrophe) -> Bool {
-  line = lines.last() else return false
-  has_forbid_line(lines[..lines.size - 1], text, capitals, kind)
-    or forbids(words_on(line, kind), text, capitals)
-}
-
-spec fn any_forbids(lines: [[u8]], kind: Apostrophe) -> Bool {
-  line = lines.last() else return false
-  any_forbids(lines[..lines.size - 1], kind) or words_on(line, kind).first() == "forbid"
-}
-
-// Until the first `forbid` line, nothing is forbidden, whatever the capitals turn out to be.
-proof fn forbids_nothing_yet(lines: [[u8]], text: [u8], capitals: [Capital], kind: Apostrophe) {
-  require not any_forbids(lines, kind)
-  claim not has_forbid_line(lines, text, capitals, kind)
-
-  if lines.size > 0 {
-    forbids_nothing_yet(lines[..lines.size - 1], text, capitals, kind)
-  }
-}
-
-pub spec fn capitals_of(lines: [[u8]], kind: Apostrophe) -> [Capital] {
-  line = lines.last() else return []
-  capitals_of(lines[..lines.size - 1], kind) + capitals_on(words_on(line, kind))
-}
-
-spec fn words_on(line: [u8], kind: Apostrophe) -> [Str] {
-  text = line.utf8() else return []
-  unicode.words(kind.applied(unicode.nfc(text.cut('#').0)))
-}
-
-spec fn forbids(words: [Str], text: [u8], capitals: [Capital]) -> Bool {
-  words.first() == "forbid" and any word in words[1..] { is_casing_of(text, word, capitals) }
-}
-
-spec fn capitals_on(words: [Str]) -> [Capital] {
-  ["capital", listed, all, ..] = words else return []
-  first = words.get(3) else all
-  (letter, _) = listed.bytes.decode_char(0) else return []
-  if all.is_empty() or first.is_empty() { [] } else { [Capital { letter, all, first }] }
 }
 
 type Reader {
