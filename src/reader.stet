@@ -13,10 +13,10 @@ import ./rule_lines {
   capitals_of, capitals_on, forbids, has_forbid_line, is_forbidden_by, lines_of, words_on,
 }
 import ./rulebook {
-  Affix, AffixId, Class, ClassId, Draft, Form, FormId, Irregular, Period, Role, Rulebook, Stem,
-  StemId,
+  Affix, AffixId, Class, ClassId, Draft, Form, FormId, Role, Rulebook, Stem, StemId,
 }
 import ./rules { is_casing_of }
+import ./stem_log { NamedStem, StemLog }
 
 pub fn read_rulebook(source: [u8]) -> Draft fails BadRule {
   claim if succeeds {
@@ -94,7 +94,7 @@ pub fn read_rulebook(source: [u8]) -> Draft fails BadRule {
 
   reader.end_forms()
   reader.end_reform()
-  Draft { book: take reader.book, log: take reader.log }
+  Draft { book: take reader.book, log: take reader.replacement_log }
 }
 
 // Returns the kind that comes first, comments aside. If there's none, either kind will do.
@@ -139,21 +139,13 @@ fn has_inner_line_break(line: Str) -> Bool {
 
 type Reader {
   book: Rulebook = Rulebook {},
-  log: ReplacementLog = ReplacementLog.new(),
+  stem_log: StemLog = StemLog.new(),
+  replacement_log: ReplacementLog = ReplacementLog.new(),
   line: Size = 0,
   is_past_capitals: Bool = false,
   class_ids: Map<Text, ClassId> = Map(),
   affix_ids: Map<Text, AffixId> = Map(),
   heading: Heading? = none,
-  // The stems that the reform being read can still respell.
-  earlier_stems: Map<(ClassId, Text), List<StemId>> = Map(),
-  // The edition's own stems, up to `stems_indexed`. Few lines need them, so those fill this in.
-  new_stems: Map<(ClassId, Text), List<StemId>> = Map(),
-  stems_indexed: Size = 0,
-  // The stems and suffixes that the edition has a line for.
-  settled: Set<(StemId, AffixId)> = Set(),
-  // Those of them that it makes regular.
-  made_regular: List<(StemId, AffixId)> = [],
 }
   claim @book.is_whole()
   claim every _, id in @class_ids { Int(id) < @book.classes.size }
@@ -162,8 +154,6 @@ type Reader {
 type Heading { affix: AffixId, line: Size, has_forms: Bool = false }
 
 fn Reader.bad(self, take message: Text) -> BadRule { BadRule { line: @line, message } }
-
-fn Reader.from_now(self) -> Period { Period { since: @book.current_edition() } }
 
 fn Reader.read_rule(edit self, words: [Str]) {
   claim @book.apostrophe == old @book.apostrophe
@@ -275,8 +265,8 @@ fn Reader.add_stems(edit self, words: [Str]) {
 }
 
 fn Reader.add_stem(edit self, text: Str, class: ClassId) {
-  @book.stems.push(Stem { text, class, period: @from_now() })
-  if @book.classes[class].stands_alone { @log.give(text, @book) }
+  @book.stems.push(Stem { text, class, period: @book.from_now() })
+  if @book.classes[class].stands_alone { @replacement_log.give(text, @book) }
 }
 
 fn Reader.add_prefix_or_suffix(edit self, role: Role, words: [Str]) {
@@ -303,7 +293,7 @@ fn Reader.add_form(edit self, words: [Str]) {
   heading = @heading else fail @bad("a form has to follow its affix")
   @refuse_strays(words)
   role = @book.affixes[heading.affix].role
-  var form = Form { affix: heading.affix, period: @from_now() }, seen = List<Str>()
+  var form = Form { affix: heading.affix, period: @book.from_now() }, seen = List<Str>()
   for pair in words.chunks(2) {
     [key, value] = pair else fail @bad("expected something after `{pair[0]}`")
     if seen.has(key) { fail @bad("`{key}` is given twice") }
@@ -347,91 +337,41 @@ fn Reader.end_forms(edit self) {
 fn Reader.add_irregular(edit self, words: [Str]) {
   [class_name, letters, suffix_name, ..] =
     words else fail @bad("expected `irregular CLASS STEM SUFFIX FORM...`")
-  @refuse_strays(words[3..])
-  (stems, suffix) = @settle(class_name, letters, suffix_name)
-  forms: [Str] = if words.size > 3 { words[3..] } else { [""] }
-  @end_irregulars(stems[0], suffix)
-  for stem in stems {
-    for form in forms {
-      @book.add_irregular(Irregular { stem, suffix, form, period: @from_now() })
-    }
+  forms = words[3..]
+  @refuse_strays(forms)
+  (stem, suffix) = @reserve_pair(class_name, letters, suffix_name)
+  stem.make_irregular(suffix, forms, edit @book)
+  if stem.makes_word(suffix, @book) {
+    for form in forms { @replacement_log.give(form, @book) }
   }
-
-  if @makes_word(stems[0], suffix) {
-    for form in words[3..] { @log.give(form, @book) }
-  }
-}
-
-// Returns whether a stem and a suffix are a word with no other affix.
-fn Reader.makes_word(self, stem: StemId, suffix: AffixId) -> Bool {
-  affix = @book.affixes[suffix]
-  affix.takes == @book.stems[stem].class and @book.classes[affix.gives].stands_alone
 }
 
 fn Reader.make_regular(edit self, words: [Str]) {
   [class_name, letters, suffix_name] = words else fail @bad("expected `regular CLASS STEM SUFFIX`")
-  edition = @book.current_edition()
-  if edition == 0 { fail @bad("only a reform can make a stem regular") }
-  (stems, suffix) = @settle(class_name, letters, suffix_name)
-  if not @book.is_irregular(stems[0], suffix, edition) {
+  if @book.current_edition() == 0 { fail @bad("only a reform can make a stem regular") }
+  (stem, suffix) = @reserve_pair(class_name, letters, suffix_name)
+  if not @stem_log.make_regular(stem, suffix, edit @book) {
     fail @bad("`{letters}` isn't irregular with `{suffix_name}`")
   }
-
-  @end_irregulars(stems[0], suffix)
-  for stem in stems { @made_regular.push((stem, suffix)) }
 }
 
-// This has to wait for the reform's end, since a later line may respell the stem or revise the
-// suffix.
-fn Reader.give_regular_form(edit self, listed: StemId, suffix: AffixId) {
-  edition = @book.current_edition()
-  stem = @book.stem_in(listed, edition)
-  if not @makes_word(stem, suffix) or @book.is_irregular(stem, suffix, edition) { return }
-  form = @book.choose_form(suffix, @book.stems[stem].text, "", edition) else return
-  word = @book.regular_form(stem, form) else return
-  @log.give_built(word, @book)
-}
-
-fn Reader.end_irregulars(edit self, stem: StemId, suffix: AffixId) {
-  edition = @book.current_edition()
-  for id in @book.irregulars_of(stem, suffix, edition) {
-    @book.irregulars[id].period.until = edition
-  }
-}
-
-// Returns the stem and the suffix that a line names, which no other line of its edition may. If the
-// stem is listed both in this reform and before it, this gives an id from each, since a later
-// `respell` may yet part them.
-fn Reader.settle(
+// Returns the stem and the suffix that a line names, which no other line of its edition may.
+fn Reader.reserve_pair(
   edit self,
   class_name: Str,
   letters: Str,
   suffix_name: Str,
-) -> (List<StemId>, AffixId) {
+) -> (NamedStem, AffixId) {
   @refuse_strays([letters])
-  key = (@class_named(class_name), Text(letters))
-  @index_new_stems()
-  earlier: [StemId] = @earlier_stems.get(key) else []
-  newer: [StemId] = @new_stems.get(key) else []
-  stems = earlier.first_items(1) + newer.first_items(1)
-  if stems.is_empty() { fail @bad("there's no stem `{letters}` of that class") }
-
+  class = @class_named(class_name)
+  stem = @stem_log.find(class, letters, @book)
+    else fail @bad("there's no stem `{letters}` of that class")
   suffix = @suffix_named(suffix_name)
-  if (earlier + newer).any(stem => @settled.has((stem, suffix))) {
+  if not @stem_log.reserve_line(stem, suffix) {
     fail @bad("this edition already has a line for `{letters}` with `{suffix_name}`")
   }
 
-  for stem in stems { @settled.add((stem, suffix)) }
-  (stems, suffix)
-}
-
-fn Reader.index_new_stems(edit self) {
-  for at in @stems_indexed..@book.stems.size {
-    id = StemId.at(@book.stems, at)
-    @new_stems.get_or_insert((@book.stems[id].class, @book.stems[id].text), []).push(id)
-  }
-
-  @stems_indexed = @book.stems.size
+  (stem, suffix)
 }
 
 fn Reader.suffix_named(self, name: Str) -> AffixId {
@@ -465,51 +405,23 @@ fn Reader.begin_reform(edit self, words: [Str]) {
   [name] = words else fail @bad("expected `reform NAME`")
   if @book.reforms.has(name) { fail @bad("there's already a reform `{name}`") }
   @book.reforms.push(name)
-
-  @settled.clear()
-  @new_stems.clear()
-  @stems_indexed = @book.stems.size
-  @earlier_stems.clear()
-  for id: StemId, stem in @book.stems {
-    if stem.period.until is none {
-      @earlier_stems.get_or_insert((stem.class, stem.text), []).push(id)
-    }
-  }
+  @stem_log.begin_reform(@book)
 }
 
 fn Reader.end_reform(edit self) {
-  for (stem, suffix) in replace(edit @made_regular, []) { @give_regular_form(stem, suffix) }
-  @log.end_reform(@book)
+  for word in @stem_log.end_reform(@book) { @replacement_log.give_built(word, @book) }
+  @replacement_log.end_reform(@book)
 }
 
 fn Reader.respell(edit self, words: [Str]) {
   [class_name, old_text, text] = words else fail @bad("expected `respell CLASS OLD NEW`")
   class = @class_named(class_name)
-  replaced = @earlier_stems.swap_remove((class, old_text))
+  ended = @stem_log.take_earlier(class, old_text)
     else fail @bad("no stem `{old_text}` of that class is left from before a reform")
 
   @add_stem(text, class)
   successor = StemId.at(@book.stems, @book.stems.size - 1)
-  for id in replaced {
-    @book.stems[id].period.until = @book.current_edition()
-    @book.stems[id].successor = successor
-  }
-
-  for suffix in @book.irregular_ids.keys() { @hand_on_irregulars(replaced, successor, suffix) }
-}
-
-// Gives a respelled stem's irregular forms to its successor, along with this reform's line for
-// them.
-fn Reader.hand_on_irregulars(edit self, replaced: [StemId], successor: StemId, suffix: AffixId) {
-  edition = @book.current_edition()
-  for id in @book.irregulars_of(replaced[0], suffix, edition) {
-    // This reform may have given the old letters to another stem, which keeps its own forms.
-    if not replaced.has(@book.irregulars[id].stem) { continue }
-    @book.irregulars[id].period.until = edition
-    @book.add_irregular(Irregular { ..@book.irregulars[id], stem: successor, period: @from_now() })
-  }
-
-  if replaced.any(stem => @settled.has((stem, suffix))) { @settled.add((successor, suffix)) }
+  @stem_log.respell(ended, successor, edit @book)
 }
 
 fn Reader.revise(edit self, words: [Str]) {
@@ -531,5 +443,5 @@ fn Reader.revise(edit self, words: [Str]) {
 fn Reader.replace(edit self, words: [Str]) {
   [old_word, new_word] = words else fail @bad("expected `replace OLD NEW`")
   if @book.current_edition() == 0 { fail @bad("only a reform can replace a word") }
-  @log.replace(old_word, new_word, @line, @book)
+  @replacement_log.replace(old_word, new_word, @line, @book)
 }

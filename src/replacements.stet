@@ -69,7 +69,7 @@ pub fn ReplacementLog.replace(edit self, old_word: Str, new_word: Str, line: Siz
     // Two words may look the same in a language's own capitals, and that spelling stays right.
     if new_spellings.has(casing.apply(old_word, book.capitals)) { continue }
 
-    period = Period { since: edition }
+    period = book.from_now()
     for spelling in list_entries(old_word, casing, book.capitals) {
       @replacements.add(spelling, Replacement {
         old_word,

@@ -86,6 +86,9 @@ pub data Draft { book: Rulebook, log: ReplacementLog }
 
 pub fn Rulebook.current_edition(self) -> Edition { @reforms.size }
 
+// Returns the period of a rule that's new in the latest edition.
+pub fn Rulebook.from_now(self) -> Period { Period { since: @current_edition() } }
+
 pub fn Rulebook.affix_of(self, form: FormId) -> read Affix { @affixes[@forms[form].affix] }
 
 // Returns what a stem has become, after the reforms up to `edition`.
