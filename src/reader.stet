@@ -7,6 +7,7 @@ import ./apostrophe { Apostrophe, kinds_in }
 import ./bad_rule { BadRule }
 import ./brackets
 import ./casing { Capital }
+import ./fields { stray_in, with_names_of }
 import ./pattern { Pattern }
 import ./replacements { ReplacementLog }
 import ./rule_lines {
@@ -58,13 +59,11 @@ pub fn read_rulebook(source: [u8]) -> Draft fails BadRule {
       changed = apostrophe.apply(composed)
       words = unicode.words(changed)
       prove words == words_on(bytes, apostrophe)
-      reader.read_rule(with_names_of(composed, words))
+      reader.read_rule(with_names_of(composed, words), rule)
     } else {
       prove unicode.words(composed) == words_on(bytes, apostrophe)
-      reader.read_rule(unicode.words(composed))
+      reader.read_rule(unicode.words(composed), rule)
     }
-
-    reader.refuse_unclear_brackets(rule)
 
     prove reader.book.capitals == before.book.capitals + capitals_on(words_on(bytes, apostrophe))
 
@@ -107,30 +106,6 @@ fn first_apostrophe(source: [u8]) -> Apostrophe {
   :straight
 }
 
-// Takes a rule's words with their apostrophes changed, and puts back its names as they're written.
-fn with_names_of(rule: Str, take words: List<Str>) -> List<Str> {
-  from rule, words
-  claim result.size == old words.size and result.first() == (old words).first()
-  claim if (old words).first() == "forbid" or (old words).first() == "capital" {
-    result == old words
-  }
-
-  for at, written in unicode.words(rule) {
-    if at > 0 and is_name(words[0], at) { words[at] = written }
-  }
-
-  words
-}
-
-// Returns whether a rule's word names a class, an affix or a reform. The keyword is at 0.
-table is_name(keyword: Str, at: Int) -> Bool {
-  "class" or "bound" or "reform" | _             => true
-  "prefix" or "suffix" or "link" or "revise" | _ => true
-  "stems" or "respell"           | 1             => true
-  "irregular" or "regular"       | 1 or 3        => true
-  _                              | _             => false
-}
-
 // An editor may show what follows such a break as a rule of its own, while it would be read as more
 // words of this one, or of its comment.
 fn has_inner_line_break(line: Str) -> Bool {
@@ -155,7 +130,8 @@ type Heading { affix: AffixId, line: Size, has_forms: Bool = false }
 
 fn Reader.bad(self, take message: Text) -> BadRule { BadRule { line: @line, message } }
 
-fn Reader.read_rule(edit self, words: [Str]) {
+// Takes a rule's words in NFC, and its text as it was written.
+fn Reader.read_rule(edit self, words: [Str], written: Str) {
   claim @book.apostrophe == old @book.apostrophe
   claim if succeeds { @book.capitals == old @book.capitals + capitals_on(words) }
   claim if succeeds and (old @is_past_capitals or words.first() == "forbid") {
@@ -174,15 +150,15 @@ fn Reader.read_rule(edit self, words: [Str]) {
   if keyword == "capital" { return @add_capital(rest) }
 
   @is_past_capitals = true
-  if keyword == "form" { return @add_form(rest) }
+  if keyword == "form" { return @add_form(words, written) }
 
   @end_forms()
-  if keyword is "forbid" | "replace" { @refuse_strays(rest) }
-  if keyword is "stems" | "respell" and rest.first() is some(class_name) {
-    // A class may be declared with any name.
-    @refuse_strays(if @class_ids.has(class_name) { rest[1..] } else { rest })
-  }
+  if keyword == "irregular" { return @add_irregular(words) }
+  if keyword == "regular" { return @make_regular(words) }
 
+  // `form`, `irregular` and `regular` lines do this themselves, since a wrong shape or place is
+  // reported first.
+  @refuse_strays(words)
   match keyword {
     "class" => @add_classes(rest, stands_alone: true)
     "bound" => @add_classes(rest, stands_alone: false)
@@ -190,35 +166,19 @@ fn Reader.read_rule(edit self, words: [Str]) {
     "prefix" => @add_prefix_or_suffix(:prefix, rest)
     "suffix" => @add_prefix_or_suffix(:suffix, rest)
     "link" => @add_link(rest)
-    "irregular" => @add_irregular(rest)
     "forbid" => @forbid(rest)
     "similar" => @add_similar(rest)
     "reform" => @begin_reform(rest)
     "respell" => @respell(rest)
     "revise" => @revise(rest)
-    "regular" => @make_regular(rest)
     "replace" => @replace(rest)
     else => fail @bad("no rule begins with `{keyword}`")
   }
 }
 
-// Taken for a letter, such a character would make the rule miss the word that was meant.
+// Takes a whole rule, with its keyword.
 fn Reader.refuse_strays(self, words: [Str]) {
-  for word in words {
-    for char in word.chars {
-      if stray_name(char) is some(name) { fail @bad("`{word}` has {name}") }
-    }
-  }
-}
-
-table stray_name(char: Char) -> Str? {
-  ','        => "a comma"
-  ';'        => "a semicolon"
-  '\u{ad}'   => "the invisible character U+00AD"
-  '\u{200b}' => "the invisible character U+200B"
-  '\u{2060}' => "the invisible character U+2060"
-  '\u{feff}' => "the invisible character U+FEFF"
-  else       => none
+  if stray_in(words, name => @class_ids.has(name)) is some(complaint) { fail @bad(complaint) }
 }
 
 fn Reader.add_capital(edit self, words: [Str]) {
@@ -289,13 +249,15 @@ fn Reader.add_affix(edit self, name: Str, role: Role, takes: Str, gives: Str) {
   @heading = Heading { affix, line: @line }
 }
 
-fn Reader.add_form(edit self, words: [Str]) {
+fn Reader.add_form(edit self, words: [Str], written: Str) {
   heading = @heading else fail @bad("a form has to follow its affix")
   @refuse_strays(words)
   role = @book.affixes[heading.affix].role
-  var form = Form { affix: heading.affix, period: @book.from_now() }, seen = List<Str>()
-  for pair in words.chunks(2) {
-    [key, value] = pair else fail @bad("expected something after `{pair[0]}`")
+  var form = Form { affix: heading.affix, period: @book.from_now() }
+  var seen = List<Str>(), bracketed = List<Int>()
+  for at in 1..words.size by 2 {
+    key = words[at]
+    value = words.get(at + 1) else fail @bad("expected something after `{key}`")
     if seen.has(key) { fail @bad("`{key}` is given twice") }
     seen.push(key)
     match key {
@@ -305,6 +267,13 @@ fn Reader.add_form(edit self, words: [Str]) {
       "before" if role is not :suffix => form.before = @pattern(value)
       else => fail @bad("a form of this affix can't have `{key}`")
     }
+
+    if key is "after" | "before" and value.has('[') { bracketed.push(at + 1) }
+  }
+
+  // Brackets are judged as they were written, since NFC would hide what it changes.
+  for at in bracketed {
+    if brackets.problem_in(unicode.words(written)[at]) is some(problem) { fail @bad(problem) }
   }
 
   @book.forms.push(form)
@@ -316,18 +285,6 @@ fn Reader.pattern(self, text: Str) -> Pattern {
   Pattern.parse(text) else fail @bad("the brackets in `{text}` are wrong")
 }
 
-// Takes a rule as it was written, since NFC would hide what it changes.
-fn Reader.refuse_unclear_brackets(self, rule: Str) {
-  if not rule.has('[') { return }
-  words = unicode.words(rule)
-  if words.first() != "form" { return }
-  for pair in words[1..].chunks(2) {
-    if pair is ["after" | "before", pattern] and brackets.problem_in(pattern) is some(problem) {
-      fail @bad(problem)
-    }
-  }
-}
-
 fn Reader.end_forms(edit self) {
   if @heading.take() is some(heading) and not heading.has_forms {
     fail BadRule { line: heading.line, message: "expected a form below this line" }
@@ -335,11 +292,11 @@ fn Reader.end_forms(edit self) {
 }
 
 fn Reader.add_irregular(edit self, words: [Str]) {
-  [class_name, letters, suffix_name, ..] =
+  [_, class_name, letters, suffix_name, ..] =
     words else fail @bad("expected `irregular CLASS STEM SUFFIX FORM...`")
-  forms = words[3..]
-  @refuse_strays(forms)
+  @refuse_strays(words)
   (stem, suffix) = @reserve_pair(class_name, letters, suffix_name)
+  forms = words[4..]
   stem.make_irregular(suffix, forms, edit @book)
   if stem.makes_word(suffix, @book) {
     for form in forms { @replacement_log.give(form, @book) }
@@ -347,8 +304,10 @@ fn Reader.add_irregular(edit self, words: [Str]) {
 }
 
 fn Reader.make_regular(edit self, words: [Str]) {
-  [class_name, letters, suffix_name] = words else fail @bad("expected `regular CLASS STEM SUFFIX`")
+  [_, class_name, letters, suffix_name] =
+    words else fail @bad("expected `regular CLASS STEM SUFFIX`")
   if @book.current_edition() == 0 { fail @bad("only a reform can make a stem regular") }
+  @refuse_strays(words)
   (stem, suffix) = @reserve_pair(class_name, letters, suffix_name)
   if not @stem_log.make_regular(stem, suffix, edit @book) {
     fail @bad("`{letters}` isn't irregular with `{suffix_name}`")
@@ -362,7 +321,6 @@ fn Reader.reserve_pair(
   letters: Str,
   suffix_name: Str,
 ) -> (NamedStem, AffixId) {
-  @refuse_strays([letters])
   class = @class_named(class_name)
   stem = @stem_log.find(class, letters, @book)
     else fail @bad("there's no stem `{letters}` of that class")
