@@ -3,7 +3,7 @@
 // Text comes in as bytes and not as Str, because C's call would be stopped if a Str weren't UTF-8,
 // and a document can hold anything.
 
-import ./src/analysis { analyze_current, is_accepted }
+import ./src/analysis { Analysis, analyze_current, is_accepted }
 import ./src/apostrophe { Apostrophe, differ_only_in_kinds, kinds_in, restores }
 import ./src/bad_rule { BadRule }
 import ./src/construction { Construction }
@@ -103,64 +103,84 @@ export fn Speller.check(self, word: [u8], limits: Limits = default_limits) -> Ve
   claim terminates
 
   text = word.utf8() else return :not_utf8
-  if analyze_current(@grammar, text) is some(found) {
-    prove @grammar.book.apostrophe.applied(text).size > 0
-    proof restores(utf8_chars(text.bytes), @grammar.book.apostrophe, kinds_in(text))
-    prove every spelled: Text {
-      if utf8_chars(spelled.bytes) == utf8_chars(text.bytes) { spelled.bytes == word }
-    } by {
-      utf8_back(spelled.bytes, text.bytes)
+  match @standing_of(text) {
+    :right(found) => {
+      prove @grammar.book.apostrophe.applied(text).size > 0
+      proof restores(utf8_chars(text.bytes), @grammar.book.apostrophe, kinds_in(text))
+      prove every spelled: Text {
+        if utf8_chars(spelled.bytes) == utf8_chars(text.bytes) { spelled.bytes == word }
+      } by {
+        utf8_back(spelled.bytes, text.bytes)
+      }
+
+      :accepted(Construction { ..found.describe(@grammar.book), apostrophes: kinds_in(text) })
     }
-
-    return :accepted(Construction { ..found.describe(@grammar.book), apostrophes: kinds_in(text) })
+    :forbidden(mistake) => :forbidden(@correct(mistake, limits))
+    :outdated(older) => :outdated(older)
+    :unknown(mistake) => {
+      plain = text.replace(soft_hyphen, "")
+      if plain != text { return :unknown(@correct_hyphenated(plain, limits)) }
+      :unknown(@correct(mistake, limits))
+    }
   }
-
-  letters = @grammar.book.apostrophe.apply(text)
-  kind = kinds_in(text).first() else @grammar.book.apostrophe
-  if @grammar.book.forbids(letters) {
-    return :forbidden(corrections_for(@grammar, letters, kind, limits))
-  }
-
-  if @update(letters, kind) is some(older) { return :outdated(older) }
-
-  plain = text.replace(soft_hyphen, "")
-  if plain != text { return :unknown(@correct_hyphenated(plain, kind, limits)) }
-  :unknown(corrections_for(@grammar, letters, kind, limits))
 }
 
 const soft_hyphen = "\u{ad}"
 
-// Takes a word that isn't right today, with the rulebook's kind of apostrophe, and gives its new
-// spelling with `kind`.
-fn Speller.update(self, letters: Str, kind: Apostrophe) -> Outdated? {
-  claim if result is some(older) {
-    ended_at(@grammar.book, letters, older.reform) and is_right(@grammar.book, older.new_spelling)
+// A verdict, without the work of describing the word or correcting it.
+type Standing = right(Analysis) | forbidden(Mistake) | outdated(Outdated) | unknown(Mistake)
+
+// A wrong word with the rulebook's kind of apostrophe, and the kind that it's to be answered with.
+type Mistake { letters: Text, kind: Apostrophe }
+
+// The first of right, forbidden and outdated that fits the word is the one that it gets.
+fn Speller.standing_of(self, text: Str) -> Standing {
+  spec book = @grammar.book
+  spec listed = book.apostrophe.applied(text)
+
+  claim (result is :right(_)) == is_right(book, text)
+  claim if result is :right(found) {
+    found.explains(book, listed, Standard { edition: book.current_edition() })
+  }
+
+  claim (result is :forbidden(_)) == is_forbidden(book, listed)
+  claim if result is :outdated(older) {
+    ended_at(book, listed, older.reform) and is_right(book, older.new_spelling)
   }
 
   claim never panics
   claim terminates
 
-  older = try reform.update(@grammar, letters)
-  new_spelling = kind.apply(older.new_spelling)
-  if @accepts(new_spelling) { Outdated { ..older, new_spelling } } else { none }
+  if analyze_current(@grammar, text) is some(found) { return :right(found) }
+
+  letters = @grammar.book.apostrophe.apply(text)
+  kind = kinds_in(text).first() else @grammar.book.apostrophe
+  if @grammar.book.forbids(letters) { return :forbidden(Mistake { letters, kind }) }
+  if reform.update(@grammar, letters) is some(older) {
+    new_spelling = kind.apply(older.new_spelling)
+    if is_accepted(@grammar, new_spelling) { return :outdated(Outdated { ..older, new_spelling }) }
+  }
+
+  :unknown(Mistake { letters, kind })
+}
+
+fn Speller.correct(self, mistake: Mistake, limits: Limits) -> Corrections {
+  corrections_for(@grammar, mistake.letters, mistake.kind, limits)
 }
 
 // Takes a word whose soft hyphens have been taken out, since they aren't edits.
-fn Speller.correct_hyphenated(self, plain: Str, kind: Apostrophe, limits: Limits) -> Corrections {
+fn Speller.correct_hyphenated(self, plain: Str, limits: Limits) -> Corrections {
   claim every correction in result.words { is_right(@grammar.book, correction) }
   claim if limits.max_corrections > 0 and is_right(@grammar.book, plain) { result.words == [plain] }
   claim never panics
   claim terminates
 
   if limits.max_corrections == 0 { return Corrections { words: [], is_cut_short: false } }
-  if is_accepted(@grammar, plain) { return Corrections { words: [plain], is_cut_short: false } }
-
-  letters = @grammar.book.apostrophe.apply(plain)
-  if not @grammar.book.forbids(letters) and @update(letters, kind) is some(older) {
-    return Corrections { words: [older.new_spelling], is_cut_short: false }
+  match @standing_of(plain) {
+    :right(_) => Corrections { words: [plain], is_cut_short: false }
+    :outdated(older) => Corrections { words: [older.new_spelling], is_cut_short: false }
+    :forbidden(mistake) | :unknown(mistake) => @correct(mistake, limits)
   }
-
-  corrections_for(@grammar, letters, kind, limits)
 }
 
 // Returns where the first word in `text` is, as the plain `first_word` does. But an apostrophe just
@@ -184,9 +204,7 @@ export fn Speller.first_word(self, text: [u8]) -> Span? {
 }
 
 fn Speller.knows(self, word: [u8]) -> Bool {
-  @check(word, Limits { max_corrections: 0, max_steps: 0 }) is :accepted(_)
-    | :forbidden(_)
-    | :outdated(_)
+  word.utf8() is some(text) and @standing_of(text) is not :unknown(_)
 }
 
 // A word that a rulebook's text forbids is never accepted, whatever else the rulebook says.
