@@ -2,13 +2,13 @@
 
 import unicode
 
-pub table Apostrophe | letter: Char | first_byte: u8 {
-  straight           | '\''         | 0x27
-  curly              | '’'          | 0xe2
+pub table Apostrophe | letter: Char | text: Str {
+  straight           | '\''         | "'"
+  curly              | '’'          | "’"
 }
 
 // Returns none if the letter isn't an apostrophe.
-table kind_of(letter: Char) -> Apostrophe? {
+pub table kind_of(letter: Char) -> Apostrophe? {
   '\'' => :straight
   '’'  => :curly
   else => none
@@ -51,7 +51,7 @@ pub fn Apostrophe.may_change(self, text: Str) -> Bool {
 }
 
 // Looking for one byte is much quicker than reading the letters.
-fn Apostrophe.may_be_in(self, text: [u8]) -> Bool { text.has(@first_byte) }
+fn Apostrophe.may_be_in(self, text: [u8]) -> Bool { text.has(@text.bytes[0]) }
 
 // Returns the kind of each of a word's apostrophes, in order.
 pub fn kinds_in(word: Str) -> List<Apostrophe> {
@@ -63,8 +63,28 @@ pub fn kinds_in(word: Str) -> List<Apostrophe> {
 }
 
 // Returns whether a text begins or ends with an apostrophe.
-pub fn is_at_either_end(text: Str) -> Bool {
-  text.starts_with("'") or text.starts_with("’") or text.ends_with("'") or text.ends_with("’")
+pub fn is_at_either_end(text: Str) -> Bool { size_at_start(text) > 0 or size_at_end(text) > 0 }
+
+// Returns the size of the apostrophe that a text begins with, or 0 if it has none there.
+pub fn size_at_start(text: [u8]) -> Size {
+  claim result <= text.size
+
+  for kind in Apostrophe.all {
+    if text.starts_with(kind.text) { return kind.text.size }
+  }
+
+  0
+}
+
+// The same for the one that it ends with.
+pub fn size_at_end(text: [u8]) -> Size {
+  claim result <= text.size
+
+  for kind in Apostrophe.all {
+    if text.ends_with(kind.text) { return kind.text.size }
+  }
+
+  0
 }
 
 // Gives a word's apostrophes these kinds, in order. Any further ones stay as they are.

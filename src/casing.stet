@@ -321,8 +321,10 @@ pub fn Casing.adds_capitals(self, listed: Str, capitals: [Capital]) -> Bool {
   false
 }
 
-pub fn is_accent(char: Char) -> Bool {
-  unicode.category(char) is :nonspacing_mark | :spacing_mark | :enclosing_mark
+pub fn is_accent(char: Char) -> Bool { is_accent_category(unicode.category(char)) }
+
+pub fn is_accent_category(category: unicode.Category) -> Bool {
+  category is :nonspacing_mark | :spacing_mark | :enclosing_mark
 }
 
 // The casing of what comes after some letters.

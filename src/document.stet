@@ -3,6 +3,8 @@
 must not panic
 
 import unicode
+import ./apostrophe
+import ./casing { is_accent_category }
 
 // In bytes. The one at `end` is the first that isn't in the word.
 pub data Span { start: Size, end: Size }
@@ -42,10 +44,10 @@ pub fn with_apostrophes(text: [u8], word: Span) -> Span {
   proved require word.start < word.end <= text.size
   claim result.start <= word.start and word.end <= result.end <= text.size
 
-  (before, after) = (text[..word.start], text[word.end..])
-  earlier = before.strip_suffix("'") else before.strip_suffix("’") else before
-  later = after.strip_prefix("'") else after.strip_prefix("’") else after
-  Span { start: earlier.size, end: text.size - later.size }
+  Span {
+    start: word.start - apostrophe.size_at_end(text[..word.start]),
+    end: word.end + apostrophe.size_at_start(text[word.end..]),
+  }
 }
 
 // A mark belongs to what's before it, which may be a letter, or a symbol such as an emoji.
@@ -60,10 +62,14 @@ fn kind_at(text: [u8], at: Size) -> (Kind, Size) {
   if unicode.is_letter(char) { return (:letter, size) }
   kind: Kind = match unicode.category(char) {
     :decimal_number => :digit
-    :nonspacing_mark | :spacing_mark | :enclosing_mark => :mark
+    category if is_accent_category(category) => :mark
     :format if char != zero_width_space => :invisible
-    else => if char is '-' | '\u{2010}' | '\u{2011}' | '\'' | '’' { :joiner } else { :other }
+    else => if is_joiner(char) { :joiner } else { :other }
   }
 
   (kind, size)
+}
+
+fn is_joiner(char: Char) -> Bool {
+  char is '-' | '\u{2010}' | '\u{2011}' or apostrophe.kind_of(char) is not none
 }

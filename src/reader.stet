@@ -3,7 +3,7 @@
 part proofs/reader
 
 import unicode
-import ./apostrophe { Apostrophe, kinds_in }
+import ./apostrophe { Apostrophe, kind_of, kinds_in }
 import ./bad_rule { BadRule }
 import ./brackets
 import ./casing { Capital }
@@ -98,7 +98,7 @@ pub fn read_rulebook(source: [u8]) -> Draft fails BadRule {
 
 // Returns the kind that comes first, comments aside. If there's none, either kind will do.
 fn first_apostrophe(source: [u8]) -> Apostrophe {
-  if not source.contains("’") { return :straight }
+  if not source.contains(Apostrophe.curly.text) { return :straight }
   for line in source.split('\n') {
     if kinds_in(line.cut('#').0.utf8_lossy()).first() is some(kind) { return kind }
   }
@@ -202,7 +202,7 @@ fn parse_capital(words: [Str]) -> Capital? {
 
 // Some capitals need a separate accent or an apostrophe, as those of ǰ and ŉ do.
 fn is_letter(char: Char) -> Bool {
-  unicode.is_letter(char) or casing.is_accent(char) or char is '\'' | '’'
+  unicode.is_letter(char) or casing.is_accent(char) or kind_of(char) is not none
 }
 
 fn Reader.add_classes(edit self, names: [Str], stands_alone: Bool) {
