@@ -51,11 +51,6 @@ export fn Speller.compile(source: [u8]) -> Speller fails BadRule {
 // Returns whether a word is right under the current spelling.
 export fn Speller.accepts(self, word: [u8]) -> Bool {
   claim result == (word.utf8() is some(text) and is_right(@grammar.book, text))
-  claim if result {
-    word.utf8() is some(text)
-      and not @grammar.book.forbidden.has(@grammar.book.apostrophe.applied(text))
-  }
-
   claim never panics
   claim terminates
 

@@ -170,9 +170,10 @@ fn analyze_as(grammar: Grammar, word: Str, standard: Standard, casing: Casing) -
         and not each.is_whole_word(grammar, word)
     }
 
-    // No state is kept twice at one position, which is why `kept` can't grow for ever.
+    // No state is kept twice at one position, which is why `kept` can't grow for ever. The proof
+    // needs just some bound on it, and takes the most items that any list can have.
     invariant is_in_order(kept, first_here, waiting.items())
-    decreases ((1 << 56) - kept.size, waiting.size)
+    decreases (Size.max_items() - kept.size, waiting.size)
 
     if kept.last() is some(last) and last.at < reading.at { first_here = kept.size }
     if kept[first_here..].any(other => other.state == reading.state) { continue }

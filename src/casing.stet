@@ -155,9 +155,12 @@ pub fn only_letter(text: Str) -> Char? {
   if size == text.size { letter } else { none }
 }
 
-// Returns the casing that has the capitals of both.
-pub fn Casing.then(self, other: Casing) -> Casing {
-  if self is :as_listed or other is :all_capitals { other } else { self }
+// Returns whether this casing gives more capitals than the other. They're declared in that order.
+pub fn Casing.is_stronger_than(self, other: Casing) -> Bool { Int(self) > Int(other) }
+
+// Returns the stronger of the two, which has the capitals of both.
+pub fn Casing.at_least(self, other: Casing) -> Casing {
+  if other.is_stronger_than(self) { other } else { self }
 }
 
 pub spec fn encoded(letter: Char) -> [u8] { utf8_of(Int(letter)) }

@@ -105,7 +105,7 @@ fn with_irregular_forms(grammar: Grammar, word: Str, casing: Casing, kind: Apost
   var found = try find_pieces(grammar, word, Standard { edition, allows_regular: true })
 
   // A capital that the writer's stem is listed with may be missing from the irregular form.
-  found.casing = found.casing.then(casing)
+  found.casing = found.casing.at_least(casing)
   meant = kind.apply(try spell_in(grammar.book, found, edition))
   if is_accepted(grammar, meant) { meant } else { none }
 }

@@ -180,9 +180,10 @@ fn with_pieces_ended(
   while at < threads.size {
     invariant are_in(threads, grammar) and 0 <= at and 0 <= steps <= old steps
 
-    // No thread is added twice, which is why the list can't grow for ever.
+    // No thread is added twice, which is why the list can't grow for ever. The proof needs just
+    // some bound on it, and takes the most items that any list can have.
     invariant has_no_repeats(threads, old threads.size)
-    decreases (1 << 56) - at
+    decreases Size.max_items() - at
 
     thread = threads[at]
     for entry in grammar.pieces_after(thread.state).values_at(thread.node) {

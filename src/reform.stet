@@ -74,7 +74,9 @@ fn carry_forward(grammar: Grammar, word: Str, edition: Edition) -> Text? {
 
   var followed = List<(Size, Casing)>()
   while carried.edition < book.current_edition() {
-    decreases ((1 << 56) - followed.size, book.current_edition() - carried.edition)
+    // No line is followed twice in one casing, so `followed` can't grow for ever. The proof needs
+    // just some bound on it, and takes the most items that any list can have.
+    decreases (Size.max_items() - followed.size, book.current_edition() - carried.edition)
 
     next = carried.edition + 1
     respelled = Carried { ..carried, edition: next }
@@ -99,7 +101,7 @@ fn new_word_of(grammar: Grammar, replacement: Replacement, casing: Casing) -> Ca
   claim if result is some(carried) { carried.found.is_in(grammar.book) }
 
   var found = try analyze(grammar, replacement.new_word, replacement.made_in)
-  found.casing = found.casing.then(replacement.casing).then(casing)
+  found.casing = found.casing.at_least(replacement.casing).at_least(casing)
   Carried { found, edition: replacement.made_in }
 }
 

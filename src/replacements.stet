@@ -184,7 +184,7 @@ fn Given.is_still_built(self, edition: Edition, grammar: Grammar) -> Bool {
   @edition <= edition
     and find_pieces(grammar, @word, Standard { edition }) is some(now)
     and find_pieces(grammar, @word, Standard { edition: @edition }) is some(at_first)
-    and at_first.casing.then(now.casing) == at_first.casing
+    and not now.casing.is_stronger_than(at_first.casing)
 }
 
 // Returns the replacement that holds for a spelling in an edition, however its accents are written.
@@ -243,5 +243,6 @@ fn Replacement.wins_over(self, other: Replacement) -> Bool {
   if @is_resumed() and @made_in != other.made_in { return @made_in > other.made_in }
 
   // Otherwise it's the first line, in its casing with the fewest capitals.
-  (@line, Int(@casing)) < (other.line, Int(other.casing))
+  if @line != other.line { return @line < other.line }
+  other.casing.is_stronger_than(@casing)
 }
