@@ -71,6 +71,10 @@ fn is_word_alone(stem: StemId, suffix: AffixId, book: Rulebook) -> Bool {
 
 // From this edition on, the stem has these forms with a suffix, in place of any that it had.
 pub fn NamedStem.make_irregular(self, suffix: AffixId, forms: [Str], edit book: Rulebook) {
+  proved require book.is_whole()
+  require book.affixes[suffix].role is :suffix
+  claim book.is_whole()
+
   @end_irregulars(suffix, edit book)
   listed: [Str] = if forms.is_empty() { [""] } else { forms }
   for stem in @firsts {
@@ -87,6 +91,9 @@ pub fn StemLog.make_regular(
   suffix: AffixId,
   edit book: Rulebook,
 ) -> Bool {
+  proved require book.is_whole()
+  claim book.is_whole()
+
   if not book.is_irregular(stem.ids[0], suffix, book.current_edition()) { return false }
   stem.end_irregulars(suffix, edit book)
   for id in stem.firsts { @made_regular.push((id, suffix)) }
@@ -94,6 +101,9 @@ pub fn StemLog.make_regular(
 }
 
 fn NamedStem.end_irregulars(self, suffix: AffixId, edit book: Rulebook) {
+  proved require book.is_whole()
+  claim book.is_whole()
+
   edition = book.current_edition()
   for id in book.irregulars_of(@ids[0], suffix, edition) {
     book.irregulars[id].period.until = edition
@@ -108,6 +118,9 @@ pub fn StemLog.take_earlier(edit self, class: ClassId, letters: Str) -> List<Ste
 // Ends a stem, and gives its irregular forms to its successor, along with this reform's lines for
 // them.
 pub fn StemLog.respell(edit self, ended: [StemId], successor: StemId, edit book: Rulebook) {
+  proved require book.is_whole() and Int(successor) < book.stems.size
+  claim book.is_whole()
+
   for id in ended {
     book.stems[id].period.until = book.current_edition()
     book.stems[id].successor = successor
@@ -120,6 +133,9 @@ pub fn StemLog.respell(edit self, ended: [StemId], successor: StemId, edit book:
 }
 
 fn hand_on_irregulars(ended: [StemId], successor: StemId, suffix: AffixId, edit book: Rulebook) {
+  proved require book.is_whole() and Int(successor) < book.stems.size
+  claim book.is_whole()
+
   edition = book.current_edition()
   for id in book.irregulars_of(ended[0], suffix, edition) {
     // This reform may have given the old letters to another stem, which keeps its own forms.
@@ -136,10 +152,14 @@ fn hand_on_irregulars(ended: [StemId], successor: StemId, suffix: AffixId, edit 
 // Returns the words that this reform's `regular` lines give. They aren't known until its end, since
 // a later line may respell the stem or revise the suffix.
 pub fn StemLog.end_reform(edit self, book: Rulebook) -> List<Text> {
+  proved require book.is_whole()
+
   replace(edit @made_regular, []).filter_map(((stem, suffix)) => regular_word(stem, suffix, book))
 }
 
 fn regular_word(listed: StemId, suffix: AffixId, book: Rulebook) -> Text? {
+  proved require book.is_whole()
+
   edition = book.current_edition()
   stem = book.stem_in(listed, edition)
   if not is_word_alone(stem, suffix, book) or book.is_irregular(stem, suffix, edition) {
