@@ -2,9 +2,9 @@
 
 import unicode
 
-pub table Apostrophe | letter: Char | text: Str {
-  straight           | '\''         | "'"
-  curly              | '’'          | "’"
+pub table Apostrophe | letter: Char | text: Str | first_byte: u8 {
+  straight           | '\''         | "'"       | 0x27
+  curly              | '’'          | "’"       | 0xe2
 }
 
 // Returns none if the letter isn't an apostrophe.
@@ -51,7 +51,7 @@ pub fn Apostrophe.may_change(self, text: Str) -> Bool {
 }
 
 // Looking for one byte is much quicker than reading the letters.
-fn Apostrophe.may_be_in(self, text: [u8]) -> Bool { text.has(@text.bytes[0]) }
+fn Apostrophe.may_be_in(self, text: [u8]) -> Bool { text.has(@first_byte) }
 
 // Returns the kind of each of a word's apostrophes, in order.
 pub fn kinds_in(word: Str) -> List<Apostrophe> {

@@ -60,9 +60,10 @@ const zero_width_space: Char = '\u{200b}'
 fn kind_at(text: [u8], at: Size) -> (Kind, Size) {
   (char, size) = text.decode_char(at) else return (:letter, 1)
   if unicode.is_letter(char) { return (:letter, size) }
-  kind: Kind = match unicode.category(char) {
+  category = unicode.category(char)
+  if is_accent_category(category) { return (:mark, size) }
+  kind: Kind = match category {
     :decimal_number => :digit
-    category if is_accent_category(category) => :mark
     :format if char != zero_width_space => :invisible
     else => if is_joiner(char) { :joiner } else { :other }
   }

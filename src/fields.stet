@@ -47,8 +47,10 @@ pub fn with_names_of(rule: Str, take words: List<Str>) -> List<Str> {
 pub fn stray_in(words: [Str], is_class: fn(Str) -> Bool) -> Text? {
   // A line's FORMs are reported before its stem.
   var in_stem: Text? = none
-  for at, word in words {
-    complaint = first_stray(word) else continue
+  for at in 1..words.size {
+    word = words[at]
+    stray = first_stray(word) else continue
+    complaint = "`{word}` has {stray}"
     match field_at(words[0], at) {
       :spelling => return complaint
       :class_before_stems => if not is_class(word) { return complaint }
@@ -60,9 +62,9 @@ pub fn stray_in(words: [Str], is_class: fn(Str) -> Bool) -> Text? {
   in_stem
 }
 
-fn first_stray(word: Str) -> Text? {
+fn first_stray(word: Str) -> Str? {
   for char in word.chars {
-    if stray_name(char) is some(name) { return "`{word}` has {name}" }
+    if stray_name(char) is some(name) { return name }
   }
 
   none

@@ -254,7 +254,7 @@ fn Reader.add_form(edit self, words: [Str], written: Str) {
   @refuse_strays(words)
   role = @book.affixes[heading.affix].role
   var form = Form { affix: heading.affix, period: @book.from_now() }
-  var seen = List<Str>(), bracketed = List<Int>()
+  var seen = List<Str>(), unclear: Text? = none
   for at in 1..words.size by 2 {
     key = words[at]
     value = words.get(at + 1) else fail @bad("expected something after `{key}`")
@@ -268,13 +268,14 @@ fn Reader.add_form(edit self, words: [Str], written: Str) {
       else => fail @bad("a form of this affix can't have `{key}`")
     }
 
-    if key is "after" | "before" and value.has('[') { bracketed.push(at + 1) }
+    // Brackets are judged as they were written, since NFC would hide what it changes.
+    if key is "after" | "before" and value.has('[') and unclear is none {
+      unclear = brackets.problem_in(unicode.words(written)[at + 1])
+    }
   }
 
-  // Brackets are judged as they were written, since NFC would hide what it changes.
-  for at in bracketed {
-    if brackets.problem_in(unicode.words(written)[at]) is some(problem) { fail @bad(problem) }
-  }
+  // Any other fault of the line is reported first.
+  if unclear is some(problem) { fail @bad(problem) }
 
   @book.forms.push(form)
   @book.affixes[heading.affix].forms.push(FormId.at(@book.forms, @book.forms.size - 1))
