@@ -1,4 +1,4 @@
-// The first thing that's wrong with a rulebook. Lines count from 1.
+// Something that's wrong with a rulebook. An earlier line may be bad too. Lines count from 1.
 pub data BadRule { line: Size, message: Text }
 
 BadRule is Shown {

@@ -11,6 +11,9 @@ build() {
 build proofread
 sh hosts/c/test_proofread.sh dist/proofread
 
+build example
+sh hosts/c/test_readme.sh
+
 build test_library
 dist/test_library
 
