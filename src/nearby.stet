@@ -178,6 +178,7 @@ fn with_pieces_ended(
   today = Standard { edition: grammar.book.current_edition() }
   var at = 0
   while at < threads.size {
+    // Each thread is still at a node of its own trie, and steps are only ever spent.
     invariant are_in(threads, grammar) and 0 <= at and 0 <= steps <= old steps
 
     // No thread is added twice, which is why the list can't grow for ever. The proof needs just
