@@ -159,9 +159,10 @@ test "no correction is offered twice" {
 }
 
 test "corrections that tie are in the order of their code points as they're offered" {
-  lines = either("class n / stems n o*a* o*ab")
-  expect corrections_of(compiled(lines), "o'ax") == ["o'a'", "o'ab"]
-  expect corrections_of(compiled(lines), "o’ax") == ["o’ab", "o’a’"]
+  kinds = ["'", "’"]
+  speller = compiled("class n / stems n o{each(kinds)}a{each(kinds)} o{each(kinds)}ab")
+  expect corrections_of(speller, "o'ax") == ["o'a'", "o'ab"]
+  expect corrections_of(speller, "o’ax") == ["o’ab", "o’a’"]
 }
 
 test "the correction of a regular form has the writer's kind" {

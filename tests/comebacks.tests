@@ -121,6 +121,14 @@ test "a word that's respelled into those capitals gets the replacement" {
   expect verdict(lines, "Boa") == "På since 4" and verdict(lines, "Poa") == "Pu since 3"
 }
 
+test "if two replacements resume for one spelling, the later reform's wins" {
+  lines = "class n name / stems n bO på pi / suffix a n -> n / form add a"
+    + " / reform 1 / replace poa på / reform 2 / stems name Poa / reform 3 / replace Poa pi"
+    + " / reform 4 / stems name POA / reform 5 / respell name POA Pu / respell name Poa Py"
+    + " / reform 6 / respell n bO pO"
+  expect verdict(lines, "BOA") == "PI since 6"
+}
+
 test "the name that has gone gets its own new spelling, even if its accents are decomposed" {
   expect verdict(paa_gone.replace("aa", "áa"), "Pa\u{301}a") == "Po since 3"
 }
